@@ -1,0 +1,62 @@
+// Parses the patterns in which a caller describes labels and references, such as `Figure {n}:`.
+import ./phrase { Phrase }
+
+pub table Flaw   | advice: Str {
+  label_slot     | `needs exactly one {n} or {n.n}`
+  reference_slot | `needs exactly one {n} or {list}`
+  no_lead_in     | "needs some text before its number, or it would match every number"
+  leading_space  | "can't begin with a space"
+}
+
+// `text` is the part of the style that's at fault.
+pub data InvalidStyle { text: Text, flaw: Flaw }
+
+InvalidStyle is Shown {
+  fn text(self) -> Text { "\"{@text}\" {@flaw.advice}" }
+}
+
+pub data LabelPattern {
+  // A character that's repeated at the start to show the depth, as # is in Markdown.
+  depth_marker: u8?,
+  before: Phrase,
+  needs_dot: Bool,
+  after: Phrase,
+}
+
+pub data ReferencePattern { before: Phrase, is_plural: Bool, after: Phrase }
+
+pub fn LabelPattern.parse(pattern: Str) -> LabelPattern {
+  depth_marker = leading_marker(pattern)
+  rest = if depth_marker is none { pattern } else { pattern[3..] }
+  (before, slot, after) = cut_slot(rest, [`{n}`, `{n.n}`])
+    else fail InvalidStyle { text: pattern, flaw: :label_slot }
+
+  // A line's indentation is skipped before it's matched, so this pattern would never match.
+  if pattern != pattern.trim_start() { fail InvalidStyle { text: pattern, flaw: :leading_space } }
+  LabelPattern { depth_marker, before, needs_dot: slot == `{n.n}`, after }
+}
+
+pub fn ReferencePattern.parse(pattern: Str) -> ReferencePattern {
+  (before, slot, after) = cut_slot(pattern, [`{n}`, `{list}`])
+    else fail InvalidStyle { text: pattern, flaw: :reference_slot }
+
+  if before.is_blank() { fail InvalidStyle { text: pattern, flaw: :no_lead_in } }
+  ReferencePattern { before, is_plural: slot == `{list}`, after }
+}
+
+fn leading_marker(pattern: Str) -> u8? {
+  ['{', marker, '}', ..] = pattern.bytes else return none
+  if marker.is_letter() or marker.is_digit() or marker.is_space() { none } else { marker }
+}
+
+// Splits a pattern around the place for its number, if it has just one and that's allowed.
+fn cut_slot(pattern: Str, allowed: [Str]) -> (Phrase, Text, Phrase)? {
+  if [`{n}`, `{n.n}`, `{list}`].sum(slot => pattern.count(slot)) != 1 { return none }
+  for slot in allowed {
+    if pattern.cut_text(slot) is (before, some(after)) {
+      return (Phrase(before), slot, Phrase(after))
+    }
+  }
+
+  none
+}

@@ -1,0 +1,51 @@
+// Matches the fixed words around and between numbers, whatever their case and line breaks.
+import unicode
+
+// The characters are case-folded, and each run of white space is one ' '.
+pub type Phrase { chars: List<Char> }
+
+pub fn Phrase.new(text: Str) -> Phrase {
+  var chars = List<Char>()
+  for char in text.chars {
+    if not char.is_space() {
+      chars.push(unicode.fold_char(char))
+    } else if chars.last() != ' ' {
+      chars.push(' ')
+    }
+  }
+
+  Phrase { chars }
+}
+
+pub fn Phrase.is_blank(self) -> Bool { @chars.all(char => char == ' ') }
+
+// Returns where the phrase ends, if the text has it at `start`. A space also matches the text's
+// end, so that a heading needs no title.
+pub fn Phrase.end_in(self, text: Str, start: Size) -> Size? {
+  var at = start
+  for wanted in @chars {
+    if wanted == ' ' {
+      end = skip_space(text, at)
+      if end == at and at < text.size { return none }
+      at = end
+    } else {
+      (char, size) = try text.bytes.decode_char(at)
+      if unicode.fold_char(char) != wanted { return none }
+      at += size
+    }
+  }
+
+  at
+}
+
+// Skips white space, and the ">" that carries a quotation on to another line.
+pub fn skip_space(text: Str, start: Size) -> Size {
+  var at = start, is_new_line = false
+  for char in text[start..].chars {
+    if not char.is_space() and not (is_new_line and char == '>') { break }
+    if char == '\n' { is_new_line = true }
+    at += char.utf8_size()
+  }
+
+  at
+}
