@@ -1,0 +1,22 @@
+// Replaces parts of a text, and copies the rest of it.
+
+// Byte offsets in the document.
+pub data Span { start: Size, end: Size }
+
+pub fn Span.text_in(self, text: Str) -> Str { text[@start..@end] }
+
+pub data Edit { span: Span, text: Text }
+
+// The edits may come in any order, but mustn't overlap.
+pub fn apply(text: Str, take edits: List<Edit>) -> Text {
+  edits.sort_by_int(each => each.span.start)
+  var output = "", copied = 0
+  for each in edits {
+    output.add(text[copied..each.span.start])
+    output.add(each.text)
+    copied = each.span.end
+  }
+
+  output.add(text[copied..])
+  output
+}

@@ -1,0 +1,69 @@
+// Goes through a document's lines, and finds its labels.
+import ./edits { Span }
+import ./grammar { Grammar }
+import ./numbering { Number }
+import ./numeral
+import ./pattern { LabelPattern }
+import ./phrase { skip_space }
+
+const byte_order_mark = "\u{feff}"
+
+pub data Label {
+  series: Size,
+  number: Number,
+  number_span: Span,
+
+  // How many times the depth marker is repeated, if the label's pattern has one.
+  marker_count: Size?,
+}
+
+pub fn find(text: Str, grammar: Grammar) -> List<Label> {
+  var labels = List<Label>(), follows_prose = false
+  for line in line_spans(text) {
+    // Nothing in a label may match past the end of its line.
+    up_to_line_end = text[..line.end]
+    start = skip_space(up_to_line_end, line.start)
+    label = label_at(up_to_line_end, start, follows_prose, grammar)
+    follows_prose = label is none and start < line.end
+    if label is some(found) { labels.push(found) }
+  }
+
+  labels
+}
+
+fn line_spans(text: Str) -> List<Span> {
+  body = text.trim_prefix(byte_order_mark)
+  var spans = List<Span>(), start = text.size - body.size
+  for line in body.split('\n') {
+    spans.push(Span { start, end: start + line.size })
+    start += line.size + 1
+  }
+
+  spans
+}
+
+fn label_at(text: Str, start: Size, follows_prose: Bool, grammar: Grammar) -> Label? {
+  for series, patterns in grammar.labels {
+    if follows_prose and grammar.style.series[series].starts_paragraph { continue }
+    for pattern in patterns {
+      if match_label(text, start, pattern, series) is some(label) { return label }
+    }
+  }
+
+  none
+}
+
+fn match_label(text: Str, start: Size, pattern: LabelPattern, series: Size) -> Label? {
+  var at = start, marker_count: Size? = none
+  if pattern.depth_marker is some(marker) {
+    while text.get(at) == marker { at += 1 }
+    if at == start { return none }
+    marker_count = at - start
+  }
+
+  written = try numeral.read_at(text, try pattern.before.end_in(text, at))
+  number = try written.number
+  if pattern.needs_dot and number.size == 1 { return none }
+  _ = try pattern.after.end_in(text, written.span.end)
+  Label { series, number, number_span: written.span, marker_count }
+}

@@ -1,0 +1,20 @@
+// What a caller says about how a document is written.
+
+pub type Order = by_depth | by_first_mention | by_position
+
+// One kind of item that's numbered on its own, such as sections or notes.
+pub data Series {
+  // What the table and the problems call it.
+  name: Text,
+  order: Order,
+
+  // How a line that labels an item begins, as in `Figure {n}:`. {n.n} is a number that has a dot,
+  // and a leading {#} is a run of that character whose length gives a heading's depth.
+  labels: List<Text>,
+
+  // Whether a label has to follow a blank line or another label. Use it for wrapped text, in which
+  // a line may happen to begin like a label.
+  starts_paragraph: Bool = false,
+}
+
+pub data Style { series: List<Series> }
