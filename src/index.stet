@@ -1,0 +1,48 @@
+// Says which item of a series a number points to.
+import ./numbering { Number }
+
+pub type Lookup = found(Size) | missing | duplicated
+
+// The first and last items that have a number. They differ if it's duplicated.
+data Holders { first: Size, last: Size }
+
+pub type Index { pub readonly numbers: List<Number>, holders: Map<Number, Holders> }
+  claim lists_holders(@holders, @numbers, @numbers.size)
+
+// `numbers` has the number of each item.
+pub fn Index.new(numbers: [Number]) -> Index {
+  claim result.numbers == numbers
+
+  var holders = Map<Number, Holders>()
+  for item, number in numbers {
+    invariant lists_holders(holders, numbers, item)
+
+    holders[number] = Holders { first: holders.get(number)?.first else item, last: item }
+  }
+
+  Index { numbers, holders }
+}
+
+pub fn Index.find(self, number: Number) -> Lookup {
+  claim match result {
+    :found(item) => item < @numbers.size
+      and every i, each in @numbers { (each == number) == (i == item) }
+    :missing => not @numbers.has(number)
+    :duplicated => any i in 0..@numbers.size { @numbers[i] == number and @numbers[..i].has(number) }
+  }
+
+  holders = @holders.get(number) else return :missing
+  if holders.first == holders.last { :found(holders.first) } else { :duplicated }
+}
+
+// Whether the map is right for the first `count` items.
+spec fn lists_holders(map: Map<Number, Holders>, numbers: [Number], count: Int) -> Bool {
+  (every i in 0..count {
+    map.get(numbers[i]) is some(holders) and holders.first <= i <= holders.last
+  })
+    and every number, holders in map {
+      holders.first <= holders.last < count
+        and numbers[holders.first] == number
+        and numbers[holders.last] == number
+    }
+}
