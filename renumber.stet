@@ -12,9 +12,12 @@ import ./src/style as styles
 pub type Style = styles.Style
 pub type Series = styles.Series
 pub type Order = styles.Order
+pub type Spellings = styles.Spellings
 
 pub type Renumbered = report.Renumbered
 pub type Row = report.Row
+pub type Problem = report.Problem
+pub type ProblemKind = report.ProblemKind
 
 pub type InvalidStyle = pattern.InvalidStyle
 pub type Flaw = pattern.Flaw

@@ -1,17 +1,49 @@
 // A Style that has been checked, with its patterns ready for matching.
-import ./pattern { LabelPattern }
-import ./style { Style }
+import ./pattern { InvalidStyle, LabelPattern, ReferencePattern }
+import ./phrase { Phrase }
+import ./style { Series, Style }
+
+pub data Patterns { labels: List<LabelPattern>, references: List<ReferencePattern> }
 
 pub data Grammar {
   style: Style,
 
-  // The patterns of each of the style's series.
-  labels: List<List<LabelPattern>>,
+  // These are in the order of the style's series.
+  patterns: List<Patterns>,
+  commas: List<Phrase>,
+  conjunctions: List<Phrase>,
 }
 
 pub fn Grammar.new(style: Style) -> Grammar {
+  check_punctuation(style.mark)
+
+  // The space before a number is skipped, and would take part of the mark with it.
+  if style.mark.chars.any(char => char.is_space()) {
+    fail InvalidStyle { text: style.mark, flaw: :space_in_mark }
+  }
+
   Grammar {
     style,
-    labels: style.series.map(series => series.labels.map(text => LabelPattern.parse(text))),
+    patterns: style.series.map(parse_patterns),
+    commas: parse_punctuation(style.commas),
+    conjunctions: parse_punctuation(style.conjunctions),
+  }
+}
+
+fn parse_patterns(series: Series) -> Patterns {
+  Patterns {
+    labels: series.labels.map(text => LabelPattern.parse(text)),
+    references: series.references.map(text => ReferencePattern.parse(text)),
+  }
+}
+
+fn parse_punctuation(spellings: [Text]) -> List<Phrase> {
+  for text in spellings { check_punctuation(text) }
+  spellings.map(text => Phrase(text))
+}
+
+fn check_punctuation(text: Str) {
+  if Phrase(text).is_blank() or text == "." or text.bytes.any(byte => byte.is_digit()) {
+    fail InvalidStyle { text, flaw: :runs_into_number }
   }
 }

@@ -1,11 +1,13 @@
 // Parses the patterns in which a caller describes labels and references, such as `Figure {n}:`.
 import ./phrase { Phrase }
 
-pub table Flaw   | advice: Str {
-  label_slot     | `needs exactly one {n} or {n.n}`
-  reference_slot | `needs exactly one {n} or {list}`
-  no_lead_in     | "needs some text before its number, or it would match every number"
-  leading_space  | "can't begin with a space"
+pub table Flaw     | advice: Str {
+  label_slot       | `needs exactly one {n} or {n.n}`
+  reference_slot   | `needs exactly one {n} or {list}`
+  no_lead_in       | "needs some text before its number, or it would match every number"
+  leading_space    | "can't begin with a space"
+  space_in_mark    | "can't be a mark, since it has a space"
+  runs_into_number | "can't be told apart from the numbers beside it"
 }
 
 // `text` is the part of the style that's at fault.
@@ -43,6 +45,9 @@ pub fn ReferencePattern.parse(pattern: Str) -> ReferencePattern {
   if before.is_blank() { fail InvalidStyle { text: pattern, flaw: :no_lead_in } }
   ReferencePattern { before, is_plural: slot == `{list}`, after }
 }
+
+// Whether some text, such as a bracket, shows where the list of numbers ends.
+pub fn ReferencePattern.is_closed(self) -> Bool { not @after.is_blank() }
 
 fn leading_marker(pattern: Str) -> u8? {
   ['{', marker, '}', ..] = pattern.bytes else return none

@@ -49,3 +49,13 @@ pub fn skip_space(text: Str, start: Size) -> Size {
 
   at
 }
+
+// Only letters that have a case count, since Chinese and Japanese put no spaces between words.
+pub fn is_inside_word(text: Str, at: Size) -> Bool {
+  var before = text[..at], after = text[at..]
+  has_case(before.next_back()) and has_case(after.next_char())
+}
+
+fn has_case(char: Char?) -> Bool {
+  char is some(letter) and (unicode.is_lower(letter) or unicode.is_upper(letter))
+}

@@ -1,5 +1,5 @@
 // The old and new numbers of one series.
-import ./labels { Label }
+import ./layout { Label }
 import ./numbering { Depth, Number }
 import ./style { Order }
 

@@ -3,9 +3,35 @@
 // A row of the table: one label, with its numbers as they're written.
 pub data Row { series: Text, old_number: Text, new_number: Text, line: Int }
 
+pub type ProblemKind =
+  | duplicate_label
+  | reference_to_missing
+  | reference_to_duplicate
+  | marked_reference
+
+// Something for the author to put right. `number` is the old number.
+pub data Problem { kind: ProblemKind, series: Text, number: Text, line: Int }
+
+Problem is Shown {
+  fn text(self) -> Text {
+    item = "{@series} {@number}"
+    message = match @kind {
+      :duplicate_label => "{item} is labeled more than once"
+      :reference_to_missing => "refers to {item}, which is missing"
+      :reference_to_duplicate => "refers to {item}, which is labeled more than once"
+      :marked_reference => "the reference to {item} is still marked"
+    }
+
+    "line {@line}: {message}"
+  }
+}
+
 pub data Renumbered {
   text: Text,
 
   // Every label, whether or not it changed, by series and then by line.
   table: List<Row>,
+
+  // These are in order of their lines.
+  problems: List<Problem>,
 }

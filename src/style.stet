@@ -12,9 +12,22 @@ pub data Series {
   // and a leading {#} is a run of that character whose length gives a heading's depth.
   labels: List<Text>,
 
+  // How the text refers to items, as in `figure {n}`, `figures {list}` or `[{list}]`.
+  references: List<Text>,
+
   // Whether a label has to follow a blank line or another label. Use it for wrapped text, in which
   // a line may happen to begin like a label.
   starts_paragraph: Bool = false,
 }
 
-pub data Style { series: List<Series> }
+// All of these are read, and the first is the one that's written.
+pub type Spellings = List<Text> where it.size >= 1
+
+pub data Style {
+  series: List<Series>,
+
+  // What's put before a number that points to no one item.
+  mark: Text = "??",
+  commas: Spellings = [", ", ","],
+  conjunctions: Spellings = [" and ", ", and ", " or ", ", or ", " and/or ", " & "],
+}

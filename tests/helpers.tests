@@ -4,10 +4,33 @@ pub const sections = Series {
   name: "section",
   order: :by_depth,
   labels: [`{#} {n} `, `{n}. `, `{n.n} `],
+  references: [`section {n}`, `sections {list}`, `§{n}`, `§ {n}`],
 }
 
-pub const notes = Series { name: "note", order: :by_first_mention, labels: [`[{n}]:`] }
-pub const figures = Series { name: "figure", order: :by_position, labels: [`Figure {n}:`] }
+pub const notes = Series {
+  name: "note",
+  order: :by_first_mention,
+  labels: [`[{n}]:`],
+  references: [`[{list}]`],
+}
+
+pub const figures = Series {
+  name: "figure",
+  order: :by_position,
+  labels: [`Figure {n}:`],
+  references: [`figure {n}`, `figures {list}`],
+}
+
 pub const style = Style { series: [sections, notes, figures] }
 
 pub fn renumbered(text: Str) -> Text { renumber.apply(text, style).text }
+
+// Renumbers some prose in a document whose sections run 1, 4, 2, 3, 5, 6. So 4 becomes 2, 2 becomes
+// 3, and 3 becomes 4.
+pub fn rewritten(prose: Str) -> Text { rewritten_under("1 4 2 3 5 6", prose) }
+
+pub fn rewritten_under(old_numbers: Str, prose: Str) -> Text {
+  headings = old_numbers.words().map(number => "{number}. Heading").join("\n")
+  text = renumbered("{headings}\n\n{prose}")
+  text.cut_text("\n\n").1 else panic("the blank line was lost")
+}

@@ -1,4 +1,4 @@
-// Goes through a document's lines, and finds its labels.
+// Goes through a document's lines, and separates its labels from its prose.
 import ./edits { Span }
 import ./grammar { Grammar }
 import ./numbering { Number }
@@ -17,18 +17,36 @@ pub data Label {
   marker_count: Size?,
 }
 
-pub fn find(text: Str, grammar: Grammar) -> List<Label> {
-  var labels = List<Label>(), follows_prose = false
+pub data Layout {
+  labels: List<Label> = [],
+
+  // The stretches of prose. A reference may wrap from line to line, but only within one of these.
+  passages: List<Span> = [],
+}
+
+pub fn split(text: Str, grammar: Grammar) -> Layout {
+  var layout = Layout {}, follows_prose = false, is_in_passage = false
   for line in line_spans(text) {
     // Nothing in a label may match past the end of its line.
     up_to_line_end = text[..line.end]
     start = skip_space(up_to_line_end, line.start)
-    label = label_at(up_to_line_end, start, follows_prose, grammar)
-    follows_prose = label is none and start < line.end
-    if label is some(found) { labels.push(found) }
+    if start == line.end {
+      follows_prose = false
+      is_in_passage = false
+    } else if label_at(up_to_line_end, start, follows_prose, grammar) is some(label) {
+      follows_prose = false
+      is_in_passage = grammar.style.series[label.series].order is not :by_depth
+      layout.passages.push(Span { start: label.number_span.end, end: line.end })
+      layout.labels.push(label)
+    } else {
+      if not is_in_passage { layout.passages.push(line) }
+      layout.passages[layout.passages.size - 1].end = line.end
+      follows_prose = true
+      is_in_passage = true
+    }
   }
 
-  labels
+  layout
 }
 
 fn line_spans(text: Str) -> List<Span> {
@@ -43,9 +61,9 @@ fn line_spans(text: Str) -> List<Span> {
 }
 
 fn label_at(text: Str, start: Size, follows_prose: Bool, grammar: Grammar) -> Label? {
-  for series, patterns in grammar.labels {
+  for series, patterns in grammar.patterns {
     if follows_prose and grammar.style.series[series].starts_paragraph { continue }
-    for pattern in patterns {
+    for pattern in patterns.labels {
       if match_label(text, start, pattern, series) is some(label) { return label }
     }
   }

@@ -1,0 +1,106 @@
+// Finds the references in a passage, and takes their lists apart.
+import ./edits { Span }
+import ./grammar { Grammar }
+import ./numbering { Number }
+import ./numeral
+import ./pattern { ReferencePattern }
+import ./phrase { Phrase, is_inside_word }
+
+// A number in a reference. The span includes its mark, and `written` doesn't.
+pub data Mention { span: Span, is_marked: Bool, written: Text, number: Number? }
+
+// One member of a list. `joiner` is the text between it and the member before it.
+pub data Entry { joiner: Text, first: Mention }
+
+pub fn Entry.span(self) -> Span { @first.span }
+
+pub data Reference { series: Size, entries: List<Entry>, end: Size } where entries.size >= 1
+
+// The numbers and what joins them, without the words around them.
+pub fn Reference.list_span(self) -> Span {
+  Span { start: @entries[0].span().start, end: list_end(@entries) }
+}
+
+fn list_end(entries: [Entry]) -> Size { entries[entries.size - 1].span().end }
+
+pub fn find(document: Str, passage: Span, grammar: Grammar) -> List<Reference> {
+  text = document[..passage.end]
+  var found = List<Reference>(), at = passage.start
+  while at < text.size {
+    if longest_at(text, at, grammar) is some(reference) {
+      at = reference.end
+      found.push(reference)
+    } else {
+      at += 1
+    }
+  }
+
+  found
+}
+
+fn longest_at(text: Str, start: Size, grammar: Grammar) -> Reference? {
+  if not text.is_boundary(start) or is_inside_word(text, start) { return none }
+  var longest: Reference? = none
+  for series, patterns in grammar.patterns {
+    reader = Reader { text, grammar, series }
+    for pattern in patterns.references {
+      reference = reader.reference_at(start, pattern) else continue
+      if reference.end > (longest?.end else start) { longest = reference }
+    }
+  }
+
+  longest
+}
+
+// Reads references to one series. The text stops where the passage does.
+type Reader { text: Str, grammar: read Grammar, series: Size }
+
+fn Reader.reference_at(self, start: Size, pattern: ReferencePattern) -> Reference? {
+  first = try @entry_at(try pattern.before.end_in(@text, start), "")
+  entries = @list_from(first, pattern)
+  Reference { series: @series, end: try pattern.after.end_in(@text, list_end(entries)), entries }
+}
+
+// A list that nothing closes may run into the next clause, as in "in sections 3 and 4, 25 people".
+// So it ends with its last conjunction, and only a plural makes a list with commas alone.
+fn Reader.list_from(self, take first: Entry, pattern: ReferencePattern) -> List<Entry> {
+  var entries: List<Entry> = [first], up_to_conjunction = 1
+  loop {
+    if @entry_after(list_end(entries), @grammar.conjunctions) is some(entry) {
+      entries.push(entry)
+      up_to_conjunction = entries.size
+    } else {
+      entry = @entry_after(list_end(entries), @grammar.commas) else break
+      entries.push(entry)
+    }
+  }
+
+  is_whole_list = pattern.is_closed() or (pattern.is_plural and up_to_conjunction == 1)
+  if not is_whole_list { entries.truncate(up_to_conjunction) }
+  entries
+}
+
+fn Reader.entry_after(self, start: Size, joiners: [Phrase]) -> Entry? {
+  for joiner in joiners {
+    end = joiner.end_in(@text, start) else continue
+    if @entry_at(end, @text[start..end]) is some(entry) { return entry }
+  }
+
+  none
+}
+
+fn Reader.entry_at(self, start: Size, joiner: Str) -> Entry? {
+  Entry { first: try @mention_at(start), joiner }
+}
+
+fn Reader.mention_at(self, start: Size) -> Mention? {
+  mark = @grammar.style.mark
+  is_marked = @text[start..].starts_with(mark)
+  found = try numeral.read_at(@text, if is_marked { start + mark.size } else { start })
+  Mention {
+    span: Span { start, end: found.span.end },
+    is_marked,
+    written: found.span.text_in(@text),
+    number: found.number,
+  }
+}
