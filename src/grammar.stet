@@ -12,6 +12,7 @@ pub data Grammar {
   patterns: List<Patterns>,
   commas: List<Phrase>,
   conjunctions: List<Phrase>,
+  dashes: List<Phrase>,
 }
 
 pub fn Grammar.new(style: Style) -> Grammar {
@@ -27,6 +28,7 @@ pub fn Grammar.new(style: Style) -> Grammar {
     patterns: style.series.map(parse_patterns),
     commas: parse_punctuation(style.commas),
     conjunctions: parse_punctuation(style.conjunctions),
+    dashes: parse_punctuation(style.dashes),
   }
 }
 

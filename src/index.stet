@@ -6,7 +6,11 @@ pub type Lookup = found(Size) | missing | duplicated
 // The first and last items that have a number. They differ if it's duplicated.
 data Holders { first: Size, last: Size }
 
-pub type Index { pub readonly numbers: List<Number>, holders: Map<Number, Holders> }
+pub type Index {
+  pub readonly numbers: List<Number>,
+  holders: Map<Number, Holders>,
+  sorted: List<Number>,
+}
   claim lists_holders(@holders, @numbers, @numbers.size)
 
 // `numbers` has the number of each item.
@@ -20,7 +24,7 @@ pub fn Index.new(numbers: [Number]) -> Index {
     holders[number] = Holders { first: holders.get(number)?.first else item, last: item }
   }
 
-  Index { numbers, holders }
+  Index { numbers, sorted: holders.keys().sorted(), holders }
 }
 
 pub fn Index.find(self, number: Number) -> Lookup {
@@ -33,6 +37,12 @@ pub fn Index.find(self, number: Number) -> Lookup {
 
   holders = @holders.get(number) else return :missing
   if holders.first == holders.last { :found(holders.first) } else { :duplicated }
+}
+
+// Returns the numbers in use that come after `low` and before `high`, in order and once each.
+pub fn Index.between(self, low: Number, high: Number) -> [Number] {
+  later = @sorted[@sorted.partition_point(number => number <= low)..]
+  later[..later.partition_point(number => number < high)]
 }
 
 // Whether the map is right for the first `count` items.

@@ -8,7 +8,7 @@ import ./numeral
 import ./plan
 import ./references { Reference }
 import ./report { Problem, ProblemKind, Renumbered, Row }
-import ./rewrite
+import ./rewrite { Writer }
 import ./style { Series, Style }
 import ./targets { Target }
 
@@ -77,11 +77,13 @@ fn Pass.update(
   series: Series,
   new_index: Index,
 ) {
-  text = rewrite.list_text(reference, resolved, new_index, @style)
+  text = Writer { index: new_index, style: @style }.list_text(reference, resolved)
   @edits.push(Edit { span: reference.list_span(), text })
   for position, entry in reference.entries {
     for target in resolved[position] {
-      if target is :broken(broken) { @flag(broken.kind, series, broken.first, entry.span()) }
+      if target is :broken(broken) {
+        @flag(broken.kind, series, broken.ends.join("–"), entry.span())
+      }
     }
   }
 }

@@ -19,6 +19,8 @@ pub fn Phrase.new(text: Str) -> Phrase {
 
 pub fn Phrase.is_blank(self) -> Bool { @chars.all(char => char == ' ') }
 
+pub fn Phrase.plain_text(self) -> Text { @chars.map(char => "{char}").join("") }
+
 // Returns where the phrase ends, if the text has it at `start`. A space also matches the text's
 // end, so that a heading needs no title.
 pub fn Phrase.end_in(self, text: Str, start: Size) -> Size? {

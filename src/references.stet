@@ -9,12 +9,18 @@ import ./phrase { Phrase, is_inside_word }
 // A number in a reference. The span includes its mark, and `written` doesn't.
 pub data Mention { span: Span, is_marked: Bool, written: Text, number: Number? }
 
+// The second half of a range. `dash` is as it was written, and `plain_dash` has no line break.
+pub data RangeEnd { dash: Text, plain_dash: Text, last: Mention }
+
 // One member of a list. `joiner` is the text between it and the member before it.
-pub data Entry { joiner: Text, first: Mention }
+pub data Entry { joiner: Text, first: Mention, range: RangeEnd? }
 
-pub fn Entry.span(self) -> Span { @first.span }
+pub fn Entry.span(self) -> Span {
+  Span { start: @first.span.start, end: @range?.last.span.end else @first.span.end }
+}
 
-pub data Reference { series: Size, entries: List<Entry>, end: Size } where entries.size >= 1
+pub data Reference { series: Size, entries: List<Entry>, is_closed: Bool, end: Size }
+  where entries.size >= 1
 
 // The numbers and what joins them, without the words around them.
 pub fn Reference.list_span(self) -> Span {
@@ -58,7 +64,8 @@ type Reader { text: Str, grammar: read Grammar, series: Size }
 fn Reader.reference_at(self, start: Size, pattern: ReferencePattern) -> Reference? {
   first = try @entry_at(try pattern.before.end_in(@text, start), "")
   entries = @list_from(first, pattern)
-  Reference { series: @series, end: try pattern.after.end_in(@text, list_end(entries)), entries }
+  end = try pattern.after.end_in(@text, list_end(entries))
+  Reference { series: @series, entries, is_closed: pattern.is_closed(), end }
 }
 
 // A list that nothing closes may run into the next clause, as in "in sections 3 and 4, 25 people".
@@ -90,7 +97,18 @@ fn Reader.entry_after(self, start: Size, joiners: [Phrase]) -> Entry? {
 }
 
 fn Reader.entry_at(self, start: Size, joiner: Str) -> Entry? {
-  Entry { first: try @mention_at(start), joiner }
+  first = try @mention_at(start)
+  Entry { range: @range_end_at(first.span.end), first, joiner }
+}
+
+fn Reader.range_end_at(self, start: Size) -> RangeEnd? {
+  for dash in @grammar.dashes {
+    end = dash.end_in(@text, start) else continue
+    last = @mention_at(end) else continue
+    return RangeEnd { dash: @text[start..end], plain_dash: dash.plain_text(), last }
+  }
+
+  none
 }
 
 fn Reader.mention_at(self, start: Size) -> Mention? {

@@ -7,6 +7,7 @@ pub type ProblemKind =
   | duplicate_label
   | reference_to_missing
   | reference_to_duplicate
+  | unclear_range
   | marked_reference
 
 // Something for the author to put right. `number` is the old number.
@@ -19,6 +20,7 @@ Problem is Shown {
       :duplicate_label => "{item} is labeled more than once"
       :reference_to_missing => "refers to {item}, which is missing"
       :reference_to_duplicate => "refers to {item}, which is labeled more than once"
+      :unclear_range => "can't tell what {item} covers"
       :marked_reference => "the reference to {item} is still marked"
     }
 

@@ -30,4 +30,7 @@ pub data Style {
   mark: Text = "??",
   commas: Spellings = [", ", ","],
   conjunctions: Spellings = [" and ", ", and ", " or ", ", or ", " and/or ", " & "],
+
+  // What joins the two ends of a range.
+  dashes: List<Text> = ["–", "-", "--", "—", "‑", " – ", " - ", " to ", " through "],
 }

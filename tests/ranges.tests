@@ -1,0 +1,56 @@
+import renumber
+import ./helpers { renumbered, rewritten, rewritten_under, style }
+
+// Here 4 becomes 2, 2 becomes 3, and 3 becomes 4.
+test rewritten {
+  "sections 2–3"           => "sections 3–4"
+  "sections 2 to\n3"       => "sections 3 to\n4"
+  "sections 2--3, 5 - 6"   => "sections 3--4, 5 - 6"
+  "sections 4–4"           => "sections 2–2"
+  "sections 3–5"           => "sections 4, 2 and 5"
+  "section 3-4"            => "section 4 and 2"
+  "sections 2 through\n6"  => "sections 3 through 4, 2 and 5 through 6"
+  "sections 3–4 and 6"     => "sections 4, 2 and 6"
+  "sections 1 and 3–4"     => "sections 1, 4 and 2"
+  "sections 1, 6, and 3–4" => "sections 1, 6, 4, and 2"
+  "sections 1 or 3–4"      => "sections 1 or 4 and 2"
+  "sections 5–9"           => "sections 5–6 and ??7–??9"
+  "sections 0–1"           => "sections ??0 and 1"
+  "sections 7–9"           => "sections ??7–??9"
+  "sections 5–3"           => "sections ??5–??3"
+  "sections ??2–3"         => "sections ??2–??3"
+  "§6–9223372036854775807" => "§6 and ??7–??9223372036854775807"
+  "§6–9223372036854775808" => "§??6–??9223372036854775808"
+}
+
+test rewritten_under {
+  // An item has come between the ends, or one has gone or been duplicated.
+  "1 9 2", "§1–2"                       => "§1 and 3"
+  "1 3", "§1–3"                         => "§1, ??2 and 2"
+  "1 2 2 3", "§1–3"                     => "§1, ??2 and 4"
+
+  // Subsections come with their sections.
+  "2 2.1 3 9.9 4", "§2–4"               => "§1–3"
+  "1 1.9 1.10 2 1.11", "§1.9–1.11"      => "§1.1–1.2 and 2.1"
+
+  // A range may run from one section into another.
+  "5 5.1 5.2 6 6.1 6.2", "§5.2–6.1"     => "§1.2–2.1"
+  "2 2.1 2.2 2.3 1 1.1 1.2", "§1.1–2.2" => "§2.1–2.2 and 1.1–1.2"
+  "1 1.1 3 3.1 2", "§1.1–3.1"           => "§1.1, 3 and 2.1"
+  "1 1.1 2 2.2", "§1.1–2.2"             => "§1.1, ??2.1 and 2.1"
+  "1 1.1 3 3.1", "§1.1–3.1"             => "§1.1, ??2 and 2.1"
+  "2 2.1 2.2 2.3 3", "§2.1–3"           => "§??2.1–??3"
+}
+
+test "a range mentions each of its notes, and is broken up with commas inside brackets" {
+  notes = "\n[1]: A\n[2]: B\n[3]: C"
+  expect renumbered("[2–3] [1–3]{notes}") == "[1–2] [3, 1–2]\n[3]: A\n[1]: B\n[2]: C"
+}
+
+test "a missing stretch or an unclear range is one problem" {
+  expect renumber.apply("1. A\nsections 1–4,\n21–3", style).problems.map(problem => "{problem}")
+    == [
+      "line 2: refers to section 2–4, which is missing",
+      "line 3: can't tell what section 21–3 covers",
+    ]
+}
