@@ -5,9 +5,11 @@ import ./numbering { Number }
 import ./numeral
 import ./pattern { ReferencePattern }
 import ./phrase { Phrase, is_inside_word }
+import ./suffix
 
-// A number in a reference. The span includes its mark, and `written` doesn't.
-pub data Mention { span: Span, is_marked: Bool, written: Text, number: Number? }
+// A number in a reference. In ??3(b), `written` is "3", `suffix` is "(b)" and the span covers it
+// all.
+pub data Mention { span: Span, is_marked: Bool, written: Text, number: Number?, suffix: Text = "" }
 
 // The second half of a range. `dash` is as it was written, and `plain_dash` has no line break.
 pub data RangeEnd { dash: Text, plain_dash: Text, last: Mention }
@@ -112,6 +114,25 @@ fn Reader.range_end_at(self, start: Size) -> RangeEnd? {
 }
 
 fn Reader.mention_at(self, start: Size) -> Mention? {
+  mention = try @bare_mention_at(start)
+  end = @suffixes_end(mention.span.end)
+  Mention { ..mention, span: Span { start, end }, suffix: @text[mention.span.end..end] }
+}
+
+// In "figures 3a–c and 4", the "–c" has to be passed to reach the 4. If no number follows, it's
+// left to be read as prose, since it may begin another reference.
+fn Reader.suffixes_end(self, start: Size) -> Size {
+  first_end = suffix.end_at(@text, start) else return start
+  joiners = @grammar.conjunctions + @grammar.commas + @grammar.dashes
+  var end = first_end
+  loop {
+    starts = joiners.filter_map(joiner => joiner.end_in(@text, end))
+    if starts.any(next => @bare_mention_at(next) is not none) { return end }
+    end = starts.filter_map(next => suffix.lone_end_at(@text, next)).first() else return first_end
+  }
+}
+
+fn Reader.bare_mention_at(self, start: Size) -> Mention? {
   mark = @grammar.style.mark
   is_marked = @text[start..].starts_with(mark)
   found = try numeral.read_at(@text, if is_marked { start + mark.size } else { start })

@@ -2,7 +2,7 @@
 import ./index { Index }
 import ./numbering { Number }
 import ./numeral
-import ./ranges
+import ./ranges { Run }
 import ./references { Entry, Reference }
 import ./style { Style }
 import ./targets { Target }
@@ -40,20 +40,30 @@ fn Writer.ending(self, joiner: Str, pieces: [Text]) -> Text {
 
 // Returns the numbers and ranges that take an entry's place.
 fn Writer.pieces(self, entry: Entry, members: [Target]) -> List<Text> {
-  range = entry.range else return [@target_text(members[0], "")]
-  if members is [:broken(_)] { return [@target_text(members[0], range.dash)] }
+  range = entry.range else return [@ends(members[0])[0] + entry.first.suffix]
+  runs = @runs(entry, members)
+  dash = if runs.size == 1 { range.dash } else { range.plain_dash }
+  runs.map(run => {
+    var ends = @ends(members[run.first])
 
-  numbers = members.map(member => @new_number(member))
-  runs = ranges.runs(numbers)
-  if runs.size == 1 or (crosses_sections(entry) and @is_one_range(members, numbers)) {
-    return [@range_text(members, range.dash)]
-  }
+    // A range keeps both its ends even if they're one item, as they are in 3a–3c.
+    if run.first < run.last or (runs.size == 1 and ends.size == 1) {
+      ends += @ends(members[run.last])
+    }
 
-  runs.map(run => if run.first == run.last {
-    @target_text(members[run.first], range.plain_dash)
-  } else {
-    @range_text(members[run.first..run.last + 1], range.plain_dash)
+    if run.first == 0 { ends[0] += entry.first.suffix }
+    if run.last == members.size - 1 { ends[ends.size - 1] += range.last.suffix }
+    ends.join(dash)
   })
+}
+
+fn Writer.runs(self, entry: Entry, members: [Target]) -> List<Run> {
+  numbers = members.map(member => @new_number(member))
+  if crosses_sections(entry) and @is_one_range(members, numbers) {
+    [Run { first: 0, last: members.size - 1 }]
+  } else {
+    ranges.runs(numbers)
+  }
 }
 
 // A range such as 1.3–2.2 was never consecutive, and stays whole if it still covers the same items.
@@ -74,13 +84,10 @@ fn Writer.new_number(self, target: Target) -> Number? {
   if target is :item(item) { @index.numbers[item] } else { none }
 }
 
-fn Writer.range_text(self, members: [Target], dash: Str) -> Text {
-  @target_text(members[0], dash) + dash + @target_text(members[members.size - 1], dash)
-}
-
-fn Writer.target_text(self, target: Target, dash: Str) -> Text {
+// Writes a target's number, or its first and last if it's a broken range.
+fn Writer.ends(self, target: Target) -> List<Text> {
   match target {
-    :item(item) => numeral.write(@index.numbers[item])
-    :broken(broken) => broken.ends.map(end => @style.mark + end).join(dash)
+    :item(item) => [numeral.write(@index.numbers[item])]
+    :broken(broken) => broken.ends.map(end => @style.mark + end)
   }
 }

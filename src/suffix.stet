@@ -1,0 +1,21 @@
+// Finds the suffixes that name a part of an item, as in "figure 3b" and "section 2(a)(i)".
+
+const letters = ascii_set_where(byte => byte.is_letter())
+const letters_and_digits = ascii_set_where(byte => byte.is_letter() or byte.is_digit())
+
+// Returns where a suffix ends, if there's one after the number that ends at `start`.
+pub fn end_at(text: Str, start: Size) -> Size? {
+  var end = text.bytes.skip(start, letters)
+  while text.get(end) == '(' {
+    closing = text.bytes.skip(end + 1, letters_and_digits)
+    if text.get(closing) != ')' { break }
+    end = closing + 1
+  }
+
+  if end > start { end } else { none }
+}
+
+// The same for a suffix with no number of its own, where two letters would be a word.
+pub fn lone_end_at(text: Str, start: Size) -> Size? {
+  if text.bytes.skip(start, letters) > start + 1 { none } else { end_at(text, start) }
+}

@@ -1,0 +1,15 @@
+import ./helpers { rewritten }
+
+// Here 4 becomes 2, 2 becomes 3, and 3 becomes 4.
+test rewritten {
+  "sections 2a and 4bis"     => "sections 3a and 2bis"
+  "sections 2(a)(1), 4(3)"   => "sections 3(a)(1), 2(3)"
+  "sections 2a–c, e and 4"   => "sections 3a–c, e and 2"
+  "sections 2(a)–(c) or 4"   => "sections 3(a)–(c) or 2"
+  "section 2a and a 4"       => "section 3a and a 4"
+  "section 2a, then, 4 or 2" => "section 3a, then, 4 or 2"
+  "section 4a–4c"            => "section 2a–2c"
+  "sections 2b–3a"           => "sections 3b–4a"
+  "sections 2b–5a"           => "sections 3b–4, 2 and 5a"
+  "sections 8b, 9a–9c"       => "sections ??8b, ??9a–??9c"
+}
