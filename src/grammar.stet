@@ -13,6 +13,7 @@ pub data Grammar {
   commas: List<Phrase>,
   conjunctions: List<Phrase>,
   dashes: List<Phrase>,
+  outer_dashes: List<Phrase>,
 }
 
 pub fn Grammar.new(style: Style) -> Grammar {
@@ -29,6 +30,7 @@ pub fn Grammar.new(style: Style) -> Grammar {
     commas: parse_punctuation(style.commas),
     conjunctions: parse_punctuation(style.conjunctions),
     dashes: parse_punctuation(style.dashes),
+    outer_dashes: parse_punctuation(style.outer_dashes),
   }
 }
 

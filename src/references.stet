@@ -12,7 +12,17 @@ import ./suffix
 pub data Mention { span: Span, is_marked: Bool, written: Text, number: Number?, suffix: Text = "" }
 
 // The second half of a range. `dash` is as it was written, and `plain_dash` has no line break.
-pub data RangeEnd { dash: Text, plain_dash: Text, last: Mention }
+// If each end is a whole reference, as in [3]–[5], `closing` is the "]" and `opening` is the "[".
+pub data RangeEnd {
+  closing: Text = "",
+  dash: Text,
+  plain_dash: Text,
+  opening: Text = "",
+  last: Mention,
+}
+
+// Returns what goes between two numbers that are written like this range's ends.
+pub fn RangeEnd.around(self, joiner: Str) -> Text { @closing + joiner + @opening }
 
 // One member of a list. `joiner` is the text between it and the member before it.
 pub data Entry { joiner: Text, first: Mention, range: RangeEnd? }
@@ -50,9 +60,9 @@ fn longest_at(text: Str, start: Size, grammar: Grammar) -> Reference? {
   if not text.is_boundary(start) or is_inside_word(text, start) { return none }
   var longest: Reference? = none
   for series, patterns in grammar.patterns {
-    reader = Reader { text, grammar, series }
     for pattern in patterns.references {
-      reference = reader.reference_at(start, pattern) else continue
+      list_start = pattern.before.end_in(text, start) else continue
+      reference = Reader { text, grammar, series, pattern }.reference_at(list_start) else continue
       if reference.end > (longest?.end else start) { longest = reference }
     }
   }
@@ -60,19 +70,18 @@ fn longest_at(text: Str, start: Size, grammar: Grammar) -> Reference? {
   longest
 }
 
-// Reads references to one series. The text stops where the passage does.
-type Reader { text: Str, grammar: read Grammar, series: Size }
+// Reads the references that one pattern describes. The text stops where the passage does.
+type Reader { text: Str, grammar: read Grammar, series: Size, pattern: read ReferencePattern }
 
-fn Reader.reference_at(self, start: Size, pattern: ReferencePattern) -> Reference? {
-  first = try @entry_at(try pattern.before.end_in(@text, start), "")
-  entries = @list_from(first, pattern)
-  end = try pattern.after.end_in(@text, list_end(entries))
-  Reference { series: @series, entries, is_closed: pattern.is_closed(), end }
+fn Reader.reference_at(self, start: Size) -> Reference? {
+  entries = @list_from(try @entry_at(start, ""))
+  end = try @pattern.after.end_in(@text, list_end(entries))
+  Reference { series: @series, entries, is_closed: @pattern.is_closed(), end }
 }
 
 // A list that nothing closes may run into the next clause, as in "in sections 3 and 4, 25 people".
 // So it ends with its last conjunction, and only a plural makes a list with commas alone.
-fn Reader.list_from(self, take first: Entry, pattern: ReferencePattern) -> List<Entry> {
+fn Reader.list_from(self, take first: Entry) -> List<Entry> {
   var entries: List<Entry> = [first], up_to_conjunction = 1
   loop {
     if @entry_after(list_end(entries), @grammar.conjunctions) is some(entry) {
@@ -84,7 +93,7 @@ fn Reader.list_from(self, take first: Entry, pattern: ReferencePattern) -> List<
     }
   }
 
-  is_whole_list = pattern.is_closed() or (pattern.is_plural and up_to_conjunction == 1)
+  is_whole_list = @pattern.is_closed() or (@pattern.is_plural and up_to_conjunction == 1)
   if not is_whole_list { entries.truncate(up_to_conjunction) }
   entries
 }
@@ -100,7 +109,11 @@ fn Reader.entry_after(self, start: Size, joiners: [Phrase]) -> Entry? {
 
 fn Reader.entry_at(self, start: Size, joiner: Str) -> Entry? {
   first = try @mention_at(start)
-  Entry { range: @range_end_at(first.span.end), first, joiner }
+  Entry {
+    range: @range_end_at(first.span.end) else @outer_range_end_at(first.span.end),
+    first,
+    joiner,
+  }
 }
 
 fn Reader.range_end_at(self, start: Size) -> RangeEnd? {
@@ -108,6 +121,24 @@ fn Reader.range_end_at(self, start: Size) -> RangeEnd? {
     end = dash.end_in(@text, start) else continue
     last = @mention_at(end) else continue
     return RangeEnd { dash: @text[start..end], plain_dash: dash.plain_text(), last }
+  }
+
+  none
+}
+
+fn Reader.outer_range_end_at(self, start: Size) -> RangeEnd? {
+  dash_start = try @pattern.after.end_in(@text, start)
+  for dash in @grammar.outer_dashes {
+    dash_end = dash.end_in(@text, dash_start) else continue
+    end = @pattern.before.end_in(@text, dash_end) else continue
+    last = @mention_at(end) else continue
+    return RangeEnd {
+      closing: @text[start..dash_start],
+      dash: @text[dash_start..dash_end],
+      plain_dash: dash.plain_text(),
+      opening: @text[dash_end..end],
+      last,
+    }
   }
 
   none

@@ -16,9 +16,9 @@ pub fn Writer.list_text(self, reference: Reference, resolved: [List<Target>]) ->
   for position, entry in reference.entries {
     pieces = @pieces(entry, resolved[position])
     if pieces.size > 1 and position == resolved.size - 1 and not reference.is_closed {
-      text.add(@ending(entry.joiner, pieces))
+      text.add(@ending(entry, pieces))
     } else {
-      text.add(entry.joiner + pieces.join(@style.commas[0]))
+      text.add(entry.joiner + pieces.join(inner_joiner(entry, @style.commas[0])))
     }
   }
 
@@ -26,16 +26,20 @@ pub fn Writer.list_text(self, reference: Reference, resolved: [List<Target>]) ->
 }
 
 // Joins the pieces that end a list in a sentence. An "and" that came before them moves to the last.
-fn Writer.ending(self, joiner: Str, pieces: [Text]) -> Text {
+fn Writer.ending(self, entry: Entry, pieces: [Text]) -> Text {
   comma = @style.commas[0]
   conjunction = @style.conjunctions[0]
-  leading = pieces[..pieces.size - 1].join(comma)
+  leading = pieces[..pieces.size - 1].join(inner_joiner(entry, comma))
   last = pieces[pieces.size - 1]
-  if joiner.ends_with(conjunction) {
-    "{comma}{leading}{joiner}{last}"
+  if entry.joiner.ends_with(conjunction) {
+    comma + leading + inner_joiner(entry, entry.joiner) + last
   } else {
-    "{joiner}{leading}{conjunction}{last}"
+    entry.joiner + leading + inner_joiner(entry, conjunction) + last
   }
+}
+
+fn inner_joiner(entry: Entry, joiner: Str) -> Text {
+  if entry.range is some(range) { range.around(joiner) } else { joiner }
 }
 
 // Returns the numbers and ranges that take an entry's place.
@@ -53,7 +57,7 @@ fn Writer.pieces(self, entry: Entry, members: [Target]) -> List<Text> {
 
     if run.first == 0 { ends[0] += entry.first.suffix }
     if run.last == members.size - 1 { ends[ends.size - 1] += range.last.suffix }
-    ends.join(dash)
+    ends.join(range.around(dash))
   })
 }
 

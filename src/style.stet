@@ -33,4 +33,8 @@ pub data Style {
 
   // What joins the two ends of a range.
   dashes: List<Text> = ["–", "-", "--", "—", "‑", " – ", " - ", " to ", " through "],
+
+  // What makes a range of two whole references, as in [3]–[5]. It leaves out " to ", because of
+  // "compare figure 3 to figure 5".
+  outer_dashes: List<Text> = ["–", "-", "--", " through "],
 }

@@ -54,3 +54,10 @@ test "a missing stretch or an unclear range is one problem" {
       "line 3: can't tell what section 21–3 covers",
     ]
 }
+
+test "a range's ends may each be a whole reference" {
+  expect rewritten("§2–§3") == "§3–§4"
+  expect rewritten("Section 3 through Section 5") == "Section 4, Section 2 and Section 5"
+  expect rewritten("compare section 3 to section 5") == "compare section 4 to section 5"
+  expect renumbered("[2][3] [1]–[3]\n[1]: A\n[2]: B\n[3]: C").starts_with("[1][2] [3], [1]–[2]\n")
+}
