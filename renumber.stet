@@ -3,8 +3,8 @@
 
 pub module
 
+import ./src/checked
 import ./src/grammar { Grammar }
-import ./src/pass
 import ./src/pattern
 import ./src/report
 import ./src/style as styles
@@ -19,9 +19,12 @@ pub type Row = report.Row
 pub type Problem = report.Problem
 pub type ProblemKind = report.ProblemKind
 
+pub type Ambiguous = report.Ambiguous
 pub type InvalidStyle = pattern.InvalidStyle
 pub type Flaw = pattern.Flaw
 
-pub fn apply(text: Str, style: Style) -> Renumbered fails InvalidStyle {
-  pass.run(text, Grammar(style))
+// Returns the renumbered text, a table of old and new numbers, and the problems that were found.
+// A reference that points to no one label doesn't make it fail, but is marked in the text.
+pub fn apply(text: Str, style: Style) -> Renumbered fails InvalidStyle | Ambiguous {
+  checked.renumber(text, Grammar(style))
 }

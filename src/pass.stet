@@ -12,6 +12,18 @@ import ./rewrite { Writer }
 import ./style { Series, Style }
 import ./targets { Target }
 
+// What a label or a reference means, apart from its numbers. An item is a position among the
+// series' labels, or none where a reference is marked.
+pub data Link { series: Size, is_label: Bool, item: Size? }
+
+pub data Outcome {
+  renumbered: Renumbered,
+
+  // These are in the document's order, and each has its line at the same position in `link_lines`.
+  links: List<Link>,
+  link_lines: List<Int>,
+}
+
 type Pass {
   text: Str,
   style: read Style,
@@ -19,9 +31,10 @@ type Pass {
   edits: List<Edit> = [],
   table: List<Row> = [],
   problems: List<Problem> = [],
+  links: List<(Span, Link)> = [],
 }
 
-pub fn run(text: Str, grammar: Grammar) -> Renumbered {
+pub fn run(text: Str, grammar: Grammar) -> Outcome {
   parts = layout.split(text, grammar)
   found = parts.passages.flat_map(passage => references.find(text, passage, grammar))
   var pass = Pass { text, style: grammar.style, lines: LineIndex(text) }
@@ -34,7 +47,16 @@ pub fn run(text: Str, grammar: Grammar) -> Renumbered {
   }
 
   pass.problems.sort_by_int(problem => problem.line)
-  Renumbered { text: edits.apply(text, pass.edits), table: pass.table, problems: pass.problems }
+  pass.links.sort_by_int(((span, _)) => span.start)
+  Outcome {
+    links: pass.links.map(((_, link)) => link),
+    link_lines: pass.links.map(((span, _)) => pass.line_of(span)),
+    renumbered: Renumbered {
+      text: edits.apply(text, pass.edits),
+      table: pass.table,
+      problems: pass.problems,
+    },
+  }
 }
 
 fn Pass.renumber(edit self, series: Series, labels: [Label], found: [Reference]) {
@@ -48,6 +70,7 @@ fn Pass.renumber(edit self, series: Series, labels: [Label], found: [Reference])
     old_number = span.text_in(@text)
     new_number = numeral.write(new_index.numbers[item])
     @edits.push(Edit { span, text: new_number })
+    @links.push((span, Link { series: label.series, is_label: true, item }))
     @table.push(Row { series: series.name, old_number, new_number, line: @line_of(span) })
     if old_index.find(label.number) is :duplicated {
       @flag(:duplicate_label, series, old_number, span)
@@ -58,16 +81,9 @@ fn Pass.renumber(edit self, series: Series, labels: [Label], found: [Reference])
 }
 
 fn mentioned_items(resolved: [List<List<Target>>]) -> List<Size> {
-  var items = List<Size>()
-  for entries in resolved {
-    for entry in entries {
-      for target in entry {
-        if target is :item(item) { items.push(item) }
-      }
-    }
-  }
-
-  items
+  resolved.flat_map(
+    entries => entries.flat_map(members => members.filter_map(each => each.found()))
+  )
 }
 
 fn Pass.update(
@@ -81,6 +97,9 @@ fn Pass.update(
   @edits.push(Edit { span: reference.list_span(), text })
   for position, entry in reference.entries {
     for target in resolved[position] {
+      @links.push(
+        (entry.span(), Link { series: reference.series, is_label: false, item: target.found() })
+      )
       if target is :broken(broken) {
         @flag(broken.kind, series, broken.ends.join("–"), entry.span())
       }

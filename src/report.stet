@@ -37,3 +37,13 @@ pub data Renumbered {
   // These are in order of their lines.
   problems: List<Problem>,
 }
+
+// The renumbered text wouldn't be read the way that the original was, as when a line that begins
+// with a rewritten range comes to look like a label. Rewrapping or rewording the line mends it.
+pub data Ambiguous { line: Int }
+
+Ambiguous is Shown {
+  fn text(self) -> Text {
+    "line {@line} would be read differently once it's renumbered"
+  }
+}

@@ -11,6 +11,10 @@ pub data Broken { kind: ProblemKind, ends: List<Text> }
 
 pub type Target = item(Size) | broken(Broken)
 
+pub fn Target.found(self) -> Size? {
+  if self is :item(item) { item } else { none }
+}
+
 pub fn of_entry(entry: Entry, index: Index) -> List<Target> {
   claim if entry.first.is_marked or (entry.range is some(marked) and marked.last.is_marked) {
     result is [:broken(_)]
