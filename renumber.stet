@@ -4,6 +4,7 @@
 pub module
 
 import ./src/checked
+import ./src/code
 import ./src/grammar { Grammar }
 import ./src/pattern
 import ./src/report
@@ -20,11 +21,12 @@ pub type Problem = report.Problem
 pub type ProblemKind = report.ProblemKind
 
 pub type Ambiguous = report.Ambiguous
+pub type UnclosedFence = code.UnclosedFence
 pub type InvalidStyle = pattern.InvalidStyle
 pub type Flaw = pattern.Flaw
 
 // Returns the renumbered text, a table of old and new numbers, and the problems that were found.
 // A reference that points to no one label doesn't make it fail, but is marked in the text.
-pub fn apply(text: Str, style: Style) -> Renumbered fails InvalidStyle | Ambiguous {
+pub fn apply(text: Str, style: Style) -> Renumbered fails InvalidStyle | UnclosedFence | Ambiguous {
   checked.renumber(text, Grammar(style))
 }

@@ -1,4 +1,5 @@
 // Goes through a document's lines, and separates its labels from its prose.
+import ./code
 import ./edits { Span }
 import ./grammar { Grammar }
 import ./numbering { Number }
@@ -25,8 +26,11 @@ pub data Layout {
 }
 
 pub fn split(text: Str, grammar: Grammar) -> Layout {
+  var lines = line_spans(text)
+  if grammar.style.skips_code { code.hide_fenced_lines(text, edit lines) }
+
   var layout = Layout {}, follows_prose = false, is_in_passage = false
-  for line in line_spans(text) {
+  for line in lines {
     // Nothing in a label may match past the end of its line.
     up_to_line_end = text[..line.end]
     start = skip_space(up_to_line_end, line.start)

@@ -1,4 +1,5 @@
 // Finds the references in a passage, and takes their lists apart.
+import ./code
 import ./edits { Span }
 import ./grammar { Grammar }
 import ./numbering { Number }
@@ -45,7 +46,9 @@ pub fn find(document: Str, passage: Span, grammar: Grammar) -> List<Reference> {
   text = document[..passage.end]
   var found = List<Reference>(), at = passage.start
   while at < text.size {
-    if longest_at(text, at, grammar) is some(reference) {
+    if grammar.style.skips_code and code.span_end(text, at) is some(end) {
+      at = end
+    } else if longest_at(text, at, grammar) is some(reference) {
       at = reference.end
       found.push(reference)
     } else {

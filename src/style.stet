@@ -26,6 +26,9 @@ pub type Spellings = List<Text> where it.size >= 1
 pub data Style {
   series: List<Series>,
 
+  // Whether to leave Markdown's fenced code and code spans alone.
+  skips_code: Bool = false,
+
   // What's put before a number that points to no one item.
   mark: Text = "??",
   commas: Spellings = [", ", ","],
