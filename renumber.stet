@@ -6,6 +6,7 @@ pub module
 import ./src/checked
 import ./src/code
 import ./src/grammar { Grammar }
+import ./src/numeral
 import ./src/pattern
 import ./src/report
 import ./src/style as styles
@@ -13,6 +14,7 @@ import ./src/style as styles
 pub type Style = styles.Style
 pub type Series = styles.Series
 pub type Order = styles.Order
+pub type Numerals = numeral.Numerals
 pub type Spellings = styles.Spellings
 
 pub type Renumbered = report.Renumbered

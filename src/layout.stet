@@ -3,7 +3,7 @@ import ./code
 import ./edits { Span }
 import ./grammar { Grammar }
 import ./numbering { Number }
-import ./numeral
+import ./numeral { Numerals }
 import ./pattern { LabelPattern }
 import ./phrase { skip_space }
 
@@ -66,16 +66,25 @@ fn line_spans(text: Str) -> List<Span> {
 
 fn label_at(text: Str, start: Size, follows_prose: Bool, grammar: Grammar) -> Label? {
   for series, patterns in grammar.patterns {
-    if follows_prose and grammar.style.series[series].starts_paragraph { continue }
+    described = grammar.style.series[series]
+    if follows_prose and described.starts_paragraph { continue }
     for pattern in patterns.labels {
-      if match_label(text, start, pattern, series) is some(label) { return label }
+      if match_label(text, start, pattern, series, described.numerals) is some(label) {
+        return label
+      }
     }
   }
 
   none
 }
 
-fn match_label(text: Str, start: Size, pattern: LabelPattern, series: Size) -> Label? {
+fn match_label(
+  text: Str,
+  start: Size,
+  pattern: LabelPattern,
+  series: Size,
+  numerals: Numerals,
+) -> Label? {
   var at = start, marker_count: Size? = none
   if pattern.depth_marker is some(marker) {
     while text.get(at) == marker { at += 1 }
@@ -83,7 +92,7 @@ fn match_label(text: Str, start: Size, pattern: LabelPattern, series: Size) -> L
     marker_count = at - start
   }
 
-  written = try numeral.read_at(text, try pattern.before.end_in(text, at))
+  written = try numeral.read_at(text, try pattern.before.end_in(text, at), numerals)
   number = try written.number
   if pattern.needs_dot and number.size == 1 { return none }
   _ = try pattern.after.end_in(text, written.span.end)

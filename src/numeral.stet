@@ -1,24 +1,111 @@
-// Reads and writes numbers such as 2.10.
+// Reads and writes numbers such as 2.10, IV and B.3.
 import ./edits { Span }
 import ./numbering { Number }
+import ./phrase { is_inside_word }
 
 const digits = ascii_set("0123456789")
+const capitals = ascii_set_where(byte => byte is 'A'..='Z')
+
+const roman_signs: List<(Int, Text)> = [
+  (1000, "M"),
+  (900, "CM"),
+  (500, "D"),
+  (400, "CD"),
+  (100, "C"),
+  (90, "XC"),
+  (50, "L"),
+  (40, "XL"),
+  (10, "X"),
+  (9, "IX"),
+  (5, "V"),
+  (4, "IV"),
+  (1, "I"),
+]
+
+// How the first part of a number is written. Later parts are always in digits, and so is 0.
+// Letters are capitals, and go on from Z to AA and BB.
+pub type Numerals = digits | upper_roman | lower_roman | letters
 
 // A number as it's written. `number` is none if a part is too large for an Int.
 pub data Numeral { span: Span, number: Number? }
 
-pub fn read_at(text: Str, start: Size) -> Numeral? {
-  var end = text.bytes.skip(start, digits)
-  if end == start { return none }
-  var parts: List<Int?> = [text[start..end].to_int()]
-  while text.get(end) == '.' and text.get(end + 1) is some('0'..='9') {
-    part_start = end + 1
-    end = text.bytes.skip(part_start, digits)
-    parts.push(text[part_start..end].to_int())
+pub fn read_at(text: Str, start: Size, numerals: Numerals) -> Numeral? {
+  (first, first_end) = try first_part_at(text, start, numerals)
+  var parts: List<Int?> = [first], end = first_end
+  while text.get(end) == '.' and digits_at(text, end + 1) is some((part, part_end)) {
+    parts.push(part)
+    end = part_end
   }
 
   number: Number? = if parts.has(none) { none } else { parts.filter_map(part => part) }
   Numeral { span: Span { start, end }, number }
 }
 
-pub fn write(number: Number) -> Text { number.map(part => "{part}").join(".") }
+// Returns a part's value, and where it ends.
+fn digits_at(text: Str, start: Size) -> (Int?, Size)? {
+  end = text.bytes.skip(start, digits)
+  if end == start { none } else { (text[start..end].to_int(), end) }
+}
+
+fn first_part_at(text: Str, start: Size, numerals: Numerals) -> (Int?, Size)? {
+  if numerals is :digits or text.get(start) == '0' { return digits_at(text, start) }
+  end = text.bytes.skip(
+    start,
+    if numerals is :lower_roman { ascii_set("ivxlcdm") } else { capitals },
+  )
+  if end == start { return none }
+
+  // "IIb" is a part of II, but "In" and "Ice" are words.
+  has_suffix = numerals is :upper_roman and text.get(end) is some('a'..='e')
+  if is_inside_word(text, if has_suffix { end + 1 } else { end }) { return none }
+
+  written = text[start..end]
+  value = if numerals is :letters {
+    letters_value(written)
+  } else {
+    roman_value(written.upper_ascii())
+  }
+
+  if write_first_part(value, numerals) == written { (value, end) } else { none }
+}
+
+// These two may return anything for what isn't a numeral, so the caller writes the value back.
+fn letters_value(written: Str) -> Int { (written.size - 1) * 26 + Int(written[0] - 'A') + 1 }
+
+fn roman_value(written: Str) -> Int {
+  var rest = written, total = 0
+  for (value, sign) in roman_signs {
+    while rest.strip_prefix(sign) is some(after) {
+      rest = after
+      total += value
+    }
+  }
+
+  total
+}
+
+pub fn write(number: Number, numerals: Numerals) -> Text {
+  var text = write_first_part(number[0], numerals)
+  for part in number[1..] { text.add(".{part}") }
+  text
+}
+
+fn write_first_part(part: Int, numerals: Numerals) -> Text {
+  if part == 0 { return "0" }
+  match numerals {
+    :digits => "{part}"
+    :upper_roman => roman(part)
+    :lower_roman => roman(part).lower_ascii()
+    :letters => "{Char('A' + u8((part - 1) % 26))}".repeat(part.ceil_div(26))
+  }
+}
+
+fn roman(part: Int) -> Text {
+  var text = "", rest = part
+  for (value, sign) in roman_signs {
+    text.add(sign.repeat(rest / value))
+    rest %= value
+  }
+
+  text
+}

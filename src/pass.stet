@@ -61,14 +61,15 @@ pub fn run(text: Str, grammar: Grammar) -> Outcome {
 
 fn Pass.renumber(edit self, series: Series, labels: [Label], found: [Reference]) {
   old_index = Index(labels.map(label => label.number))
-  resolved =
-    found.map(reference => reference.entries.map(entry => targets.of_entry(entry, old_index)))
+  resolved = found.map(
+    reference => reference.entries.map(entry => targets.of_entry(entry, old_index, series.numerals))
+  )
   new_index = Index(plan.new_numbers(series.order, labels, mentioned_items(resolved)))
 
   for item, label in labels {
     span = label.number_span
     old_number = span.text_in(@text)
-    new_number = numeral.write(new_index.numbers[item])
+    new_number = numeral.write(new_index.numbers[item], series.numerals)
     @edits.push(Edit { span, text: new_number })
     @links.push((span, Link { series: label.series, is_label: true, item }))
     @table.push(Row { series: series.name, old_number, new_number, line: @line_of(span) })
@@ -93,8 +94,8 @@ fn Pass.update(
   series: Series,
   new_index: Index,
 ) {
-  text = Writer { index: new_index, style: @style }.list_text(reference, resolved)
-  @edits.push(Edit { span: reference.list_span(), text })
+  writer = Writer { index: new_index, numerals: series.numerals, style: @style }
+  @edits.push(Edit { span: reference.list_span(), text: writer.list_text(reference, resolved) })
   for position, entry in reference.entries {
     for target in resolved[position] {
       @links.push(

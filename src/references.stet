@@ -169,7 +169,8 @@ fn Reader.suffixes_end(self, start: Size) -> Size {
 fn Reader.bare_mention_at(self, start: Size) -> Mention? {
   mark = @grammar.style.mark
   is_marked = @text[start..].starts_with(mark)
-  found = try numeral.read_at(@text, if is_marked { start + mark.size } else { start })
+  numerals = @grammar.style.series[@series].numerals
+  found = try numeral.read_at(@text, if is_marked { start + mark.size } else { start }, numerals)
   Mention {
     span: Span { start, end: found.span.end },
     is_marked,

@@ -1,14 +1,14 @@
 // Writes a reference's list with its new numbers.
 import ./index { Index }
 import ./numbering { Number }
-import ./numeral
+import ./numeral { Numerals }
 import ./ranges { Run }
 import ./references { Entry, Reference }
 import ./style { Style }
 import ./targets { Target }
 
 // Writes references to one series. The index has its new numbers.
-pub data Writer { index: read Index, style: read Style }
+pub data Writer { index: read Index, numerals: Numerals, style: read Style }
 
 // `resolved` has the targets of each of the reference's entries.
 pub fn Writer.list_text(self, reference: Reference, resolved: [List<Target>]) -> Text {
@@ -81,7 +81,7 @@ fn crosses_sections(entry: Entry) -> Bool {
 fn Writer.is_one_range(self, members: [Target], numbers: [Number?]) -> Bool {
   first = numbers[0] else return false
   last = numbers[numbers.size - 1] else return false
-  targets.of_range(first, last, @index) is some(covered) and covered == members
+  targets.of_range(first, last, @index, @numerals) is some(covered) and covered == members
 }
 
 fn Writer.new_number(self, target: Target) -> Number? {
@@ -91,7 +91,7 @@ fn Writer.new_number(self, target: Target) -> Number? {
 // Writes a target's number, or its first and last if it's a broken range.
 fn Writer.ends(self, target: Target) -> List<Text> {
   match target {
-    :item(item) => [numeral.write(@index.numbers[item])]
+    :item(item) => [numeral.write(@index.numbers[item], @numerals)]
     :broken(broken) => broken.ends.map(end => @style.mark + end)
   }
 }

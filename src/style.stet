@@ -1,4 +1,5 @@
 // What a caller says about how a document is written.
+import ./numeral { Numerals }
 
 pub type Order = by_depth | by_first_mention | by_position
 
@@ -7,6 +8,7 @@ pub data Series {
   // What the table and the problems call it.
   name: Text,
   order: Order,
+  numerals: Numerals = :digits,
 
   // How a line that labels an item begins, as in `Figure {n}:`. {n.n} is a number that has a dot,
   // and a leading {#} is a run of that character whose length gives a heading's depth.

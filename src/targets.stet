@@ -1,7 +1,7 @@
 // Works out what each member of a reference's list points to.
 import ./index { Index }
 import ./numbering { Number }
-import ./numeral
+import ./numeral { Numerals }
 import ./ranges { Stretch }
 import ./references { Entry, Mention }
 import ./report { ProblemKind }
@@ -15,7 +15,7 @@ pub fn Target.found(self) -> Size? {
   if self is :item(item) { item } else { none }
 }
 
-pub fn of_entry(entry: Entry, index: Index) -> List<Target> {
+pub fn of_entry(entry: Entry, index: Index, numerals: Numerals) -> List<Target> {
   claim if entry.first.is_marked or (entry.range is some(marked) and marked.last.is_marked) {
     result is [:broken(_)]
   }
@@ -28,21 +28,25 @@ pub fn of_entry(entry: Entry, index: Index) -> List<Target> {
 
   if entry.first.number is some(first)
       and range.last.number is some(last)
-      and of_range(first, last, index) is some(members) {
+      and of_range(first, last, index, numerals) is some(members) {
     return members
   }
 
   [:broken(Broken { kind: :unclear_range, ends })]
 }
 
-pub fn of_range(first: Number, last: Number, index: Index) -> List<Target>? {
+pub fn of_range(first: Number, last: Number, index: Index, numerals: Numerals) -> List<Target>? {
   stretches = try ranges.expand(first, last, index)
-  stretches.map(stretch => of_number(stretch.first, index, () => written_ends(stretch)))
+  stretches.map(stretch => of_number(stretch.first, index, () => written_ends(stretch, numerals)))
 }
 
-fn written_ends(stretch: Stretch) -> List<Text> {
-  first = numeral.write(stretch.first)
-  if stretch.first == stretch.last { [first] } else { [first, numeral.write(stretch.last)] }
+fn written_ends(stretch: Stretch, numerals: Numerals) -> List<Text> {
+  first = numeral.write(stretch.first, numerals)
+  if stretch.first == stretch.last {
+    [first]
+  } else {
+    [first, numeral.write(stretch.last, numerals)]
+  }
 }
 
 fn of_mention(mention: Mention, index: Index) -> Target {

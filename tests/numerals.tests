@@ -1,0 +1,15 @@
+import renumber { Series, Style }
+import ./helpers { figures, sections }
+
+test "Roman numerals are renumbered in labels, ranges and problems" {
+  style = Style { series: [Series { ..figures, numerals: :upper_roman }] }
+  result = renumber.apply("Figure V: a\nFigure III: b\nSee figures III–V, and figure Vb.", style)
+  expect result.text == "Figure I: a\nFigure II: b\nSee figures II, ??IV and I, and figure Ib."
+  expect result.problems.map(problem => problem.number) == ["IV"]
+}
+
+test "two series can share their patterns if their numerals differ" {
+  style = Style { series: [sections, Series { ..sections, name: "appendix", numerals: :letters }] }
+  expect renumber.apply("3. x\nC. y\nC.4 z\nSee §3 and §C.4.", style).text
+    == "1. x\nA. y\nA.1 z\nSee §1 and §A.1."
+}
