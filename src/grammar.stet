@@ -24,9 +24,11 @@ pub fn Grammar.new(style: Style) -> Grammar {
     fail InvalidStyle { text: style.mark, flaw: :space_in_mark }
   }
 
+  patterns = style.series.map(parse_patterns)
+  check_unshared(style.series, patterns)
   Grammar {
     style,
-    patterns: style.series.map(parse_patterns),
+    patterns,
     commas: parse_punctuation(style.commas),
     conjunctions: parse_punctuation(style.conjunctions),
     dashes: parse_punctuation(style.dashes),
@@ -38,6 +40,22 @@ fn parse_patterns(series: Series) -> Patterns {
   Patterns {
     labels: series.labels.map(text => LabelPattern.parse(text)),
     references: series.references.map(text => ReferencePattern.parse(text)),
+  }
+}
+
+// If two series were referred to in the same way, the first would take the other's references.
+fn check_unshared(series: [Series], patterns: [Patterns]) {
+  for later in 0..series.size {
+    for earlier in 0..later {
+      if series[earlier].numerals != series[later].numerals { continue }
+      for at, pattern in patterns[later].references {
+        if patterns[earlier].references.any(
+          other => other.before == pattern.before and other.after == pattern.after
+        ) {
+          fail InvalidStyle { text: series[later].references[at], flaw: :shared_pattern }
+        }
+      }
+    }
   }
 }
 

@@ -6,6 +6,7 @@ pub table Flaw     | advice: Str {
   reference_slot   | `needs exactly one {n} or {list}`
   no_lead_in       | "needs some text before its number, or it would match every number"
   leading_space    | "can't begin with a space"
+  shared_pattern   | "refers to two series that have the same numerals"
   space_in_mark    | "can't be a mark, since it has a space"
   runs_into_number | "can't be told apart from the numbers beside it"
 }

@@ -1,4 +1,4 @@
-import renumber { Series, Style }
+import renumber { InvalidStyle, Series, Style }
 import ./helpers { figures, sections }
 
 test "Roman numerals are renumbered in labels, ranges and problems" {
@@ -12,4 +12,12 @@ test "two series can share their patterns if their numerals differ" {
   style = Style { series: [sections, Series { ..sections, name: "appendix", numerals: :letters }] }
   expect renumber.apply("3. x\nC. y\nC.4 z\nSee §3 and §C.4.", style).text
     == "1. x\nA. y\nA.1 z\nSee §1 and §A.1."
+}
+
+test "two series with the same numerals can't share a reference pattern" {
+  style = Style { series: [sections, Series { ..figures, references: [`Section {list}`] }] }
+  expect renumber.apply("", style) fails InvalidStyle {
+    text: `Section {list}`,
+    flaw: :shared_pattern,
+  }
 }
