@@ -32,3 +32,57 @@ pub type Flaw = pattern.Flaw
 pub fn apply(text: Str, style: Style) -> Renumbered fails InvalidStyle | UnclosedFence | Ambiguous {
   checked.renumber(text, Grammar(style))
 }
+
+// Markdown with numbered headings, footnotes such as [^1], and captions such as "Figure 1:".
+pub const markdown: Style = Style {
+  skips_code: true,
+  series: [
+    Series {
+      name: "section",
+      order: :by_depth,
+      labels: [`{#} {n} `, `{#} {n}. `, `{#} {n}: `],
+      references: [
+        `section {n}`,
+        `sections {list}`,
+        `subsection {n}`,
+        `subsections {list}`,
+        `§{n}`,
+        `§ {n}`,
+        `§§{list}`,
+        `§§ {list}`,
+      ],
+    },
+    Series {
+      name: "note",
+      order: :by_first_mention,
+      labels: [`[^{n}]:`],
+      references: [`[^{n}]`, `note {n}`, `notes {list}`, `footnote {n}`, `footnotes {list}`],
+    },
+    Series {
+      name: "figure",
+      order: :by_position,
+      labels: markdown_captions("Figure"),
+      references: [`figure {n}`, `figures {list}`, `fig. {n}`, `figs. {list}`],
+    },
+    Series {
+      name: "table",
+      order: :by_position,
+      labels: markdown_captions("Table"),
+      references: [`table {n}`, `tables {list}`],
+    },
+  ],
+}
+
+// A bare "Figure 3." is left out, since that's also how a wrapped sentence can end.
+fn markdown_captions(noun: Str) -> List<Text> {
+  [
+    `@ {n}:`,
+    `![@ {n}:`,
+    `![@ {n}.`,
+    `*@ {n}:`,
+    `*@ {n}.`,
+    `**@ {n}:`,
+    `**@ {n}.`,
+    `**@ {n}**:`,
+  ].map(caption => caption.replace("@", noun))
+}
