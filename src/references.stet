@@ -5,7 +5,7 @@ import ./grammar { Grammar }
 import ./numbering { Number }
 import ./numeral
 import ./pattern { ReferencePattern }
-import ./phrase { Phrase, is_inside_word }
+import ./phrase { Phrase, is_inside_word, skip_space }
 import ./suffix
 
 // A number in a reference. In ??3(b), `written` is "3", `suffix` is "(b)" and the span covers it
@@ -83,7 +83,8 @@ fn Reader.reference_at(self, start: Size) -> Reference? {
 }
 
 // A list that nothing closes may run into the next clause, as in "in sections 3 and 4, 25 people".
-// So it ends with its last conjunction, and only a plural makes a list with commas alone.
+// So unless its own clause ends there, it stops after its last conjunction, and only a plural makes
+// a list with commas alone.
 fn Reader.list_from(self, take first: Entry) -> List<Entry> {
   var entries: List<Entry> = [first], up_to_conjunction = 1
   loop {
@@ -96,9 +97,15 @@ fn Reader.list_from(self, take first: Entry) -> List<Entry> {
     }
   }
 
-  is_whole_list = @pattern.is_closed() or (@pattern.is_plural and up_to_conjunction == 1)
+  is_whole_list = @pattern.is_closed()
+    or ends_clause(@text, list_end(entries))
+    or (@pattern.is_plural and up_to_conjunction == 1)
   if not is_whole_list { entries.truncate(up_to_conjunction) }
   entries
+}
+
+fn ends_clause(text: Str, at: Size) -> Bool {
+  text.get(at) is some('.' | ';' | '?' | '!' | ')' | ']') or skip_space(text, at) == text.size
 }
 
 fn Reader.entry_after(self, start: Size, joiners: [Phrase]) -> Entry? {

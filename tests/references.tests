@@ -7,6 +7,8 @@ test rewritten {
   "sections 2, 3, and 4"             => "sections 3, 4, and 2"
   "sections 4,2"                     => "sections 2,3"
   "section 2, 3 or 4"                => "section 3, 4 or 2"
+  "(section 2, 4)"                   => "(section 3, 2)"
+  "See sections 1 and 6, 3–4."       => "See sections 1 and 6, 4 and 2."
   "In section 2, 4 people"           => "In section 3, 4 people"
   "In sections 2 and 3, 4 people"    => "In sections 3 and 4, 4 people"
   "intersection 4, résection 4"      => "intersection 4, résection 4"
