@@ -3,9 +3,10 @@ import ./code
 import ./edits { Span }
 import ./grammar { Grammar }
 import ./numbering { Number }
-import ./numeral { Numerals }
+import ./numeral
 import ./pattern { LabelPattern }
 import ./phrase { skip_space }
+import ./style { Style }
 
 const byte_order_mark = "\u{feff}"
 
@@ -18,8 +19,15 @@ pub data Label {
   marker_count: Size?,
 }
 
+// The 3a of a heading or a caption. It's a part of item 3, and is treated as a reference to that,
+// so that it keeps in step with "see section 3a".
+pub data Lettered { series: Size, span: Span }
+
+type Opening = label(Label) | lettered(Lettered)
+
 pub data Layout {
   labels: List<Label> = [],
+  lettered: List<Lettered> = [],
 
   // The stretches of prose. A reference may wrap from line to line, but only within one of these.
   passages: List<Span> = [],
@@ -37,11 +45,13 @@ pub fn split(text: Str, grammar: Grammar) -> Layout {
     if start == line.end {
       follows_prose = false
       is_in_passage = false
-    } else if label_at(up_to_line_end, start, follows_prose, grammar) is some(label) {
+    } else if opening_at(up_to_line_end, start, follows_prose, grammar) is some(opening) {
+      (series, end) = layout.add(opening)
+      layout.passages.push(Span { start: end, end: line.end })
       follows_prose = false
-      is_in_passage = grammar.style.series[label.series].order is not :by_depth
-      layout.passages.push(Span { start: label.number_span.end, end: line.end })
-      layout.labels.push(label)
+
+      // A note or a caption can wrap, but a heading ends with its line.
+      is_in_passage = grammar.style.series[series].order is not :by_depth
     } else {
       if not is_in_passage { layout.passages.push(line) }
       layout.passages[layout.passages.size - 1].end = line.end
@@ -51,6 +61,20 @@ pub fn split(text: Str, grammar: Grammar) -> Layout {
   }
 
   layout
+}
+
+// Returns the opening's series, and where its number ends.
+fn Layout.add(edit self, opening: Opening) -> (Size, Size) {
+  match opening {
+    :label(label) => {
+      @labels.push(label)
+      (label.series, label.number_span.end)
+    }
+    :lettered(lettered) => {
+      @lettered.push(lettered)
+      (lettered.series, lettered.span.end)
+    }
+  }
 }
 
 fn line_spans(text: Str) -> List<Span> {
@@ -64,13 +88,12 @@ fn line_spans(text: Str) -> List<Span> {
   spans
 }
 
-fn label_at(text: Str, start: Size, follows_prose: Bool, grammar: Grammar) -> Label? {
+fn opening_at(text: Str, start: Size, follows_prose: Bool, grammar: Grammar) -> Opening? {
   for series, patterns in grammar.patterns {
-    described = grammar.style.series[series]
-    if follows_prose and described.starts_paragraph { continue }
+    if follows_prose and grammar.style.series[series].starts_paragraph { continue }
     for pattern in patterns.labels {
-      if match_label(text, start, pattern, series, described.numerals) is some(label) {
-        return label
+      if match_opening(text, start, pattern, series, grammar.style) is some(opening) {
+        return opening
       }
     }
   }
@@ -78,13 +101,13 @@ fn label_at(text: Str, start: Size, follows_prose: Bool, grammar: Grammar) -> La
   none
 }
 
-fn match_label(
+fn match_opening(
   text: Str,
   start: Size,
   pattern: LabelPattern,
   series: Size,
-  numerals: Numerals,
-) -> Label? {
+  style: Style,
+) -> Opening? {
   var at = start, marker_count: Size? = none
   if pattern.depth_marker is some(marker) {
     while text.get(at) == marker { at += 1 }
@@ -92,9 +115,17 @@ fn match_label(
     marker_count = at - start
   }
 
-  written = try numeral.read_at(text, try pattern.before.end_in(text, at), numerals)
+  at = try pattern.before.end_in(text, at)
+  mark_size = if text[at..].starts_with(style.mark) { style.mark.size } else { 0 }
+  written = try numeral.read_at(text, at + mark_size, style.series[series].numerals)
   number = try written.number
   if pattern.needs_dot and number.size == 1 { return none }
-  _ = try pattern.after.end_in(text, written.span.end)
-  Label { series, number, number_span: written.span, marker_count }
+
+  end = written.span.end
+  if text.get(end) is some('a'..='z') and pattern.after.end_in(text, end + 1) is not none {
+    return :lettered(Lettered { series, span: Span { start: at, end: end + 1 } })
+  }
+
+  if mark_size > 0 or pattern.after.end_in(text, end) is none { return none }
+  :label(Label { series, number, number_span: written.span, marker_count })
 }

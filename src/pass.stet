@@ -36,7 +36,7 @@ type Pass {
 
 pub fn run(text: Str, grammar: Grammar) -> Outcome {
   parts = layout.split(text, grammar)
-  found = parts.passages.flat_map(passage => references.find(text, passage, grammar))
+  found = references.find(text, parts, grammar)
   var pass = Pass { text, style: grammar.style, lines: LineIndex(text) }
   for position, series in grammar.style.series {
     pass.renumber(

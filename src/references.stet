@@ -1,7 +1,8 @@
-// Finds the references in a passage, and takes their lists apart.
+// Finds the references in a document, and takes their lists apart.
 import ./code
 import ./edits { Span }
 import ./grammar { Grammar }
+import ./layout { Layout, Lettered }
 import ./numbering { Number }
 import ./numeral
 import ./pattern { ReferencePattern }
@@ -42,7 +43,21 @@ pub fn Reference.list_span(self) -> Span {
 
 fn list_end(entries: [Entry]) -> Size { entries[entries.size - 1].span().end }
 
-pub fn find(document: Str, passage: Span, grammar: Grammar) -> List<Reference> {
+// Returns the references in the document's order.
+pub fn find(document: Str, parts: Layout, grammar: Grammar) -> List<Reference> {
+  var found = parts.passages.flat_map(passage => find_in_passage(document, passage, grammar))
+  for lettered in parts.lettered { found.push(of_lettered(document, lettered, grammar)) }
+  found.sort_by_int(reference => reference.end)
+  found
+}
+
+fn of_lettered(document: Str, lettered: Lettered, grammar: Grammar) -> Reference {
+  pattern = ReferencePattern { before: Phrase(""), is_plural: false, after: Phrase("") }
+  reader = Reader { text: document[..lettered.span.end], grammar, series: lettered.series, pattern }
+  reader.reference_at(lettered.span.start) else panic("the layout read a number here")
+}
+
+fn find_in_passage(document: Str, passage: Span, grammar: Grammar) -> List<Reference> {
   text = document[..passage.end]
   var found = List<Reference>(), at = passage.start
   while at < text.size {

@@ -1,4 +1,4 @@
-import ./helpers { rewritten }
+import ./helpers { renumbered, rewritten }
 
 // Here 4 becomes 2, 2 becomes 3, and 3 becomes 4.
 test rewritten {
@@ -12,4 +12,11 @@ test rewritten {
   "sections 2b–3a"           => "sections 3b–4a"
   "sections 2b–5a"           => "sections 3b–4, 2 and 5a"
   "sections 8b, 9a–9c"       => "sections ??8b, ??9a–??9c"
+}
+
+test "a lettered heading or caption keeps in step with the references to it" {
+  expect renumbered("## 3 A\n## 3a B\nSee section 3a.") == "## 1 A\n## 1a B\nSee section 1a."
+  expect renumbered("Figure 5: A\nFigure 5b: B") == "Figure 1: A\nFigure 1b: B"
+  expect renumbered("## 3 A\n## 1a B\nSee section 1a.") == "## 1 A\n## ??1a B\nSee section ??1a."
+  expect renumbered("## 3D printing") == "## 3D printing"
 }
