@@ -1,5 +1,5 @@
-import renumber { InvalidStyle, Problem, Style }
-import ./helpers { renumbered, rewritten, style }
+import renumber { InvalidStyle, Problem, Series, Style }
+import ./helpers { figures, renumbered, rewritten, style }
 
 test rewritten {
   "See section 4."                   => "See section 2."
@@ -57,4 +57,10 @@ test "the caller chooses the mark, but it has to be one that can be read back" {
     ..style,
     mark: each("", "0", ".", " ?"),
   }) fails InvalidStyle { .. }
+}
+
+test "where two patterns match, the longer one wins" {
+  plates = Series { ..figures, name: "plate", labels: [], references: [`figure {n} of the atlas`] }
+  series: List<Series> = if each(true, false) { [figures, plates] } else { [plates, figures] }
+  expect renumber.apply("figure 3 of the atlas", Style { series }).problems[0].series == "plate"
 }

@@ -8,6 +8,7 @@ test rewritten {
   "sections 2(a)–(c) or 4"   => "sections 3(a)–(c) or 2"
   "section 2a and a 4"       => "section 3a and a 4"
   "section 2a, then, 4 or 2" => "section 3a, then, 4 or 2"
+  "section 2(see §4)"        => "section 3(see §2)"
   "section 4a–4c"            => "section 2a–2c"
   "sections 2b–3a"           => "sections 3b–4a"
   "sections 2b–5a"           => "sections 3b–4, 2 and 5a"
