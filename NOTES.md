@@ -12,3 +12,26 @@
 4. Headings are numbered by depth, notes by first mention and figures by position, and no two of a kind share a number.
 5. Nothing in my document changes but the numbers in its labels and references, and what joins them.
 6. The table has every label's old and new number.
+
+## Other rules
+**Labels**
+- A heading with no number is left alone. To have it numbered, give it any number that's unused and outside every range, such as 0.
+- A skipped level counts as 0, so a third-level heading straight after 1 is 1.0.1. With depth markers, the shallowest numbered heading is the first level.
+- Notes and figures are numbered from 1 through the whole document, and not by chapter.
+- Any unmarked reference is a mention, even "see note 5" or one inside another note. Notes with no mention come last.
+- Duplicated labels are each flagged, and each gets a number of its own.
+- A heading or caption such as 3a isn't an item. It's a reference to item 3, and is updated or marked like one.
+- 03 is the same number as 3. A number too large for an Int never makes a label.
+- If several patterns match, a label goes to the first series, and a reference to the longest match and then to the first series.
+
+**Lists**
+- A list that nothing closes is read whole if it ends its clause. Otherwise it stops after its last conjunction, so "in sections 3 and 4, 25 people" leaves the 25 alone. With `{list}` and no conjunction, it takes every number.
+- Other words end a list, so the 4 in "figures 3 (left) and 4" isn't seen.
+- A reference doesn't wrap across a blank line, out of a heading, or onto a line that reads as a label.
+
+**Ranges**
+- A range is flagged and marked for the numbers inside it that are missing or duplicated, and the rest of it is updated.
+- A range such as 1.3–2.2 covers the labels between its ends that are no deeper than its end, apart from those that contain its end. It stays whole if it still covers the same items.
+- A range that runs backward, or ends shallower than it starts, may be an abbreviation, as 21–3 and 2.1–3 may. It's flagged as unclear, and marked.
+- "[3]–[5]" and "section 3 through section 5" are ranges, but "section 3 to section 5" is two references.
+- Breaking a range up removes a line break beside its dash. Lines in the table and the problems are those of the text that was passed in.
