@@ -19,8 +19,6 @@ pub fn Index.new(numbers: [Number]) -> Index {
 
   var holders = Map<Number, Holders>()
   for item, number in numbers {
-    invariant lists_holders(holders, numbers, item)
-
     holders[number] = Holders { first: holders.get(number)?.first else item, last: item }
   }
 

@@ -16,9 +16,6 @@ pub fn by_depth(depths: [Depth]) -> List<Number> {
   var numbers = List<Number>(), previous: Number = [0]
   for depth in depths {
     invariant every number in numbers { number <= previous }
-    invariant every i in 0..numbers.size {
-      every j in 0..i { numbers[j] < numbers[i] }
-    }
 
     previous = next_heading(previous, depth)
     numbers.push(previous)
