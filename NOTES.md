@@ -21,7 +21,7 @@
 - Any unmarked reference is a mention, even "see note 5" or one inside another note. Notes with no mention come last.
 - Duplicated labels are each flagged, and each gets a number of its own.
 - A heading or caption such as 3a isn't an item. It's a reference to item 3, and is updated or marked like one.
-- 03 is the same number as 3. A number too large for an Int never makes a label.
+- 03 is the same number as 3, but is never III or C. A number too large for an Int never makes a label.
 - If several patterns match, a label goes to the first series, and a reference to the longest match and then to the first series.
 
 **Lists**

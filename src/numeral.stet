@@ -48,7 +48,14 @@ fn digits_at(text: Str, start: Size) -> (Int?, Size)? {
 }
 
 fn first_part_at(text: Str, start: Size, numerals: Numerals) -> (Int?, Size)? {
-  if numerals is :digits or text.get(start) == '0' { return digits_at(text, start) }
+  if numerals is :digits { return digits_at(text, start) }
+
+  // Other numerals have no sign for 0. No other digits may pass for one of them, since a large
+  // number would fill the memory when it was written back.
+  if digits_at(text, start) is some((part, digits_end)) {
+    return if part == 0 { (part, digits_end) } else { none }
+  }
+
   end = text.bytes.skip(
     start,
     if numerals is :lower_roman { ascii_set("ivxlcdm") } else { capitals },

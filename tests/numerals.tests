@@ -21,3 +21,12 @@ test "two series with the same numerals can't share a reference pattern" {
     flaw: :shared_pattern,
   }
 }
+
+test "digits that begin with 0 aren't a Roman numeral or a letter" {
+  roman = Style { series: [Series { ..figures, numerals: :upper_roman }] }
+  text = "Figure I: a\nfigures I–09223372036854775807"
+  expect renumber.apply(text, roman).text == text
+
+  style = Style { series: [Series { ..sections, name: "appendix", numerals: :letters }, sections] }
+  expect renumber.apply("03. x\nC. y\nSee §3 and §C.", style).text == "1. x\nA. y\nSee §1 and §A."
+}
