@@ -24,6 +24,9 @@
 - 03 is the same number as 3, but is never III or C. A number too large for an Int never makes a label.
 - If several patterns match, a label goes to the first series, and a reference to the longest match and then to the first series.
 
+**Marks**
+- A style is refused if its mark begins with a numeral of one of its series, as XXX does beside Roman numerals.
+
 **Lists**
 - A list that nothing closes is read whole if it ends its clause. Otherwise it stops after its last conjunction, so "in sections 3 and 4, 25 people" leaves the 25 alone. With `{list}` and no conjunction, it takes every number.
 - Other words end a list, so the 4 in "figures 3 (left) and 4" isn't seen.

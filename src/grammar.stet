@@ -1,4 +1,5 @@
 // A Style that has been checked, with its patterns ready for matching.
+import ./numeral
 import ./pattern { InvalidStyle, LabelPattern, ReferencePattern }
 import ./phrase { Phrase }
 import ./style { Series, Style }
@@ -17,13 +18,7 @@ pub data Grammar {
 }
 
 pub fn Grammar.new(style: Style) -> Grammar {
-  check_punctuation(style.mark)
-
-  // The space before a number is skipped, and would take part of the mark with it.
-  if style.mark.chars.any(char => char.is_space()) {
-    fail InvalidStyle { text: style.mark, flaw: :space_in_mark }
-  }
-
+  check_mark(style.mark, style.series)
   patterns = style.series.map(parse_patterns)
   check_unshared(style.series, patterns)
   Grammar {
@@ -33,6 +28,20 @@ pub fn Grammar.new(style: Style) -> Grammar {
     conjunctions: parse_punctuation(style.conjunctions),
     dashes: parse_punctuation(style.dashes),
     outer_dashes: parse_punctuation(style.outer_dashes),
+  }
+}
+
+fn check_mark(mark: Str, series: [Series]) {
+  check_punctuation(mark)
+
+  // The space before a number is skipped, and would take part of the mark with it.
+  if mark.chars.any(char => char.is_space()) {
+    fail InvalidStyle { text: mark, flaw: :space_in_mark }
+  }
+
+  // With the mark XXX, figure XXX would go unseen, and figure XXXI would be a marked figure I.
+  if series.any(each => numeral.read_at(mark, 0, each.numerals) is not none) {
+    fail InvalidStyle { text: mark, flaw: :runs_into_number }
   }
 }
 

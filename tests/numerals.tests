@@ -1,4 +1,4 @@
-import renumber { InvalidStyle, Series, Style }
+import renumber { InvalidStyle, Numerals, Series, Style }
 import ./helpers { figures, sections }
 
 test "Roman numerals are renumbered in labels, ranges and problems" {
@@ -29,4 +29,16 @@ test "digits that begin with 0 aren't a Roman numeral or a letter" {
 
   style = Style { series: [Series { ..sections, name: "appendix", numerals: :letters }, sections] }
   expect renumber.apply("03. x\nC. y\nSee §3 and §C.", style).text == "1. x\nA. y\nSee §1 and §A."
+}
+
+test "a mark can't be a numeral of one of the series" {
+  (mark, numerals) = each(("XXX", Numerals.upper_roman), ("x", :lower_roman), ("A.", :letters))
+  series: List<Series> = [sections, Series { ..figures, numerals }]
+  expect renumber.apply("", Style { series, mark }) fails InvalidStyle {
+    flaw: :runs_into_number,
+    ..,
+  }
+
+  expect renumber.apply("§7", Style { series: [sections], mark }).text == "§{mark}7"
+  expect renumber.apply("§7", Style { series, mark: "MISSING:" }).text == "§MISSING:7"
 }
