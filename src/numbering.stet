@@ -13,9 +13,31 @@ pub fn by_depth(depths: [Depth]) -> List<Number> {
     every j in 0..i { result[j] < result[i] }
   }
 
+  claim is_outline(result)
+
+  // The first part counts the top-level headings so far, so they can't run 1, 3, 7.
+  claim every i in 0..result.size { result[i][0] == depths[..i + 1].count(depth => depth == 1) }
+
+  // A heading's number begins with that of each heading that it's under, so 5.1 isn't under 2.
+  claim every i in 0..result.size {
+    every j in 0..i {
+      if is_under(depths, i, j) { begins_with(result[i], result[j]) }
+    }
+  }
+
   var numbers = List<Number>(), previous: Number = [0]
-  for depth in depths {
+  for done, depth in depths {
     invariant every number in numbers { number <= previous }
+    invariant numbers.size == done and previous == if done == 0 { [0] } else { numbers[done - 1] }
+    invariant every i in 0..done { numbers[i].size == depths[i] }
+    invariant is_outline(numbers)
+    invariant previous[0] == depths[..done].count(each => each == 1)
+    invariant every i in 0..done { numbers[i][0] == depths[..i + 1].count(each => each == 1) }
+    invariant every i in 0..done {
+      every j in 0..i {
+        if is_under(depths, i, j) { begins_with(numbers[i], numbers[j]) }
+      }
+    }
 
     previous = next_heading(previous, depth)
     numbers.push(previous)
@@ -27,11 +49,35 @@ pub fn by_depth(depths: [Depth]) -> List<Number> {
 // A level that was skipped counts as 0, so that a heading keeps its depth: 1 is followed by 1.0.1.
 fn next_heading(previous: Number, depth: Depth) -> Number {
   claim result.size == depth and previous < result
+  claim follows(previous, result)
 
   var parts = copy previous.first_items(depth)
   parts.grow_to(depth, 0)
   parts[depth - 1] += 1
   parts
+}
+
+// Each number follows the one before it, from 0. That leaves just one list for given depths.
+pub spec fn is_outline(numbers: [Number]) -> Bool {
+  every i in 0..numbers.size {
+    follows(if i == 0 { [0] } else { numbers[i - 1] }, numbers[i])
+  }
+}
+
+// The last part has gone up by 1, and the others are as they were. A part that wasn't there was 0.
+spec fn follows(previous: [Int], next: [Int]) -> Bool {
+  every level in 0..next.size {
+    next[level] == (previous.get(level) else 0) + if level == next.size - 1 { 1 } else { 0 }
+  }
+}
+
+// Every heading since `above` is deeper than it, up to and including `heading`.
+spec fn is_under(depths: [Depth], heading: Int, above: Int) -> Bool {
+  every i in above + 1..heading + 1 { depths[i] > depths[above] }
+}
+
+pub spec fn begins_with(number: [Int], start: [Int]) -> Bool {
+  start.size <= number.size and every level in 0..start.size { number[level] == start[level] }
 }
 
 // Numbers `count` items from 1, in the order of their first mentions. Those that are never
