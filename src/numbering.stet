@@ -83,7 +83,7 @@ pub spec fn begins_with(number: [Int], start: [Int]) -> Bool {
 // Numbers `count` items from 1, in the order of their first mentions. Those that are never
 // mentioned come last, in their own order.
 pub fn by_first_mention(count: Size, mentions: [Size]) -> List<Int> {
-  require every item in mentions { item < count }
+  proved require every item in mentions { item < count }
 
   claim result.size == count
   claim every i in 0..count { 1 <= result[i] <= count }
@@ -96,6 +96,11 @@ pub fn by_first_mention(count: Size, mentions: [Size]) -> List<Int> {
     every other in 0..count {
       mentions[..at + 1].has(other) or result[item] < result[other]
     }
+  }
+
+  // Items with no mention keep their own order.
+  claim every later in 0..count {
+    every item in 0..later { mentions.has(later) or result[item] < result[later] }
   }
 
   // An item's number is 0 until it's given one.
@@ -113,7 +118,11 @@ pub fn by_first_mention(count: Size, mentions: [Size]) -> List<Int> {
 
   for item in 0..count {
     invariant numbers.size == count and is_numbered_up_to(numbers, used)
-    invariant every i in 0..item { numbers[i] > 0 }
+    invariant every i in 0..count { (numbers[i] > 0) == (i < item or mentions.has(i)) }
+    invariant every later in 0..item {
+      every i in 0..later { mentions.has(later) or numbers[i] < numbers[later] }
+    }
+
     invariant follows_mentions(numbers, mentions, mentions.size)
 
     if numbers[item] == 0 {

@@ -64,6 +64,10 @@ fn Pass.renumber(edit self, series: Series, labels: [Label], found: [Reference])
   resolved = found.map(
     reference => reference.entries.map(entry => targets.of_entry(entry, old_index, series.numerals))
   )
+  prove every entries in resolved {
+    every members in entries { targets.are_within(members, labels.size) }
+  }
+
   new_index = Index(plan.new_numbers(series.order, labels, mentioned_items(resolved)))
 
   for item, label in labels {

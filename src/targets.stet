@@ -15,7 +15,14 @@ pub fn Target.found(self) -> Size? {
   if self is :item(item) { item } else { none }
 }
 
+pub spec fn are_within(members: [Target], item_count: Int) -> Bool {
+  every member in members {
+    if member is :item(item) { item < item_count }
+  }
+}
+
 pub fn of_entry(entry: Entry, index: Index, numerals: Numerals) -> List<Target> {
+  claim are_within(result, index.numbers.size)
   claim if entry.first.is_marked or (entry.range is some(marked) and marked.last.is_marked) {
     result is [:broken(_)]
   }
