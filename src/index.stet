@@ -12,6 +12,8 @@ pub type Index {
   sorted: List<Number>,
 }
   claim lists_holders(@holders, @numbers, @numbers.size)
+  claim is_ascending(@sorted)
+  claim every number: Number { @sorted.has(number) == @numbers.has(number) }
 
 // `numbers` has the number of each item.
 pub fn Index.new(numbers: [Number]) -> Index {
@@ -22,7 +24,16 @@ pub fn Index.new(numbers: [Number]) -> Index {
     holders[number] = Holders { first: holders.get(number)?.first else item, last: item }
   }
 
-  Index { numbers, sorted: holders.keys().sorted(), holders }
+  sorted = holders.keys().sorted()
+  prove every i in 0..sorted.size {
+    every j in 0..i { sorted[j] != sorted[i] }
+  }
+
+  prove every i in 0..sorted.size {
+    every j in 0..i { sorted[j] <= sorted[i] }
+  }
+
+  Index { numbers, sorted, holders }
 }
 
 pub fn Index.find(self, number: Number) -> Lookup {
@@ -39,6 +50,11 @@ pub fn Index.find(self, number: Number) -> Lookup {
 
 // Returns the numbers in use that come after `low` and before `high`, in order and once each.
 pub fn Index.between(self, low: Number, high: Number) -> [Number] {
+  claim is_ascending(result)
+  claim every number: Number {
+    result.has(number) == (@numbers.has(number) and low < number < high)
+  }
+
   later = @sorted[@sorted.partition_point(number => number <= low)..]
   later[..later.partition_point(number => number < high)]
 }
@@ -53,4 +69,10 @@ spec fn lists_holders(map: Map<Number, Holders>, numbers: [Number], count: Int) 
         and numbers[holders.first] == number
         and numbers[holders.last] == number
     }
+}
+
+pub spec fn is_ascending(numbers: [Number]) -> Bool {
+  every i in 0..numbers.size {
+    every j in 0..i { numbers[j] < numbers[i] }
+  }
 }
