@@ -1,6 +1,8 @@
 // Says which numbers a range covers, and which numbers can be written as a range.
-import ./index { Index }
-import ./numbering { Number }
+part ranges_proof
+
+import ./index { Index, is_ascending }
+import ./numbering { Number, begins_with }
 
 // Numbers that differ only in their last part, from `first` to `last`.
 pub data Stretch { first: Number, last: Number }
@@ -8,31 +10,93 @@ pub data Stretch { first: Number, last: Number }
 // Returns what a range covers, in order: each number that has a label, and each stretch that has
 // none. It's none if the range may be short for another, as 21–3 and 2.1–3 may.
 pub fn expand(first: Number, last: Number, index: Index) -> List<Stretch>? {
+  claim (result is none) == (last < first or last.size < first.size)
+
+  // The stretches go from one end to the other, in order and skipping no number.
+  claim if result is some(found) {
+    is_listing(found, index.numbers) and found[0].first == first and end_of(found) == last
+  }
+
+  // They take in nothing that the range doesn't cover, and leave out no label that it does.
+  claim if result is some(found) {
+    (every stretch in found { covers(first, last, stretch.first) })
+      and every label in index.numbers {
+        if covers(first, last, label) { is_listed(label, found) }
+      }
+  }
+
   if last < first or last.size < first.size { return none }
   var stops = index.between(first, last).filter(number => is_covered(number, last))
   if last != first { stops.push(last) }
 
+  prove is_ascending(stops)
+  prove every stop in stops { first < stop and covers(first, last, stop) }
+  prove every label in index.numbers {
+    if covers(first, last, label) { label == first or stops.has(label) }
+  }
+
   var stretches: List<Stretch> = [Stretch { first, last: first }]
-  for stop in stops {
-    previous = stretches[stretches.size - 1].last
-    for depth in 1..=stop.size {
-      if gap_between(previous, stop[..depth]) is some(gap) { extend(edit stretches, gap, index) }
+  for done, stop in stops {
+    invariant is_listing(stretches, index.numbers) and stretches[0].first == first
+    invariant end_of(stretches) == if done == 0 { first } else { stops[done - 1] }
+    invariant every stretch in stretches { covers(first, last, stretch.first) }
+    invariant every label in index.numbers {
+      if label == first or stops[..done].has(label) { is_listed(label, stretches) }
     }
 
-    extend(edit stretches, Stretch { first: stop, last: stop }, index)
+    proof no_stop_between(stops, done)
+    proof step_is_covered(first, last, end_of(stretches), stop)
+    extend_to(edit stretches, stop, index)
   }
 
   stretches
 }
 
+// Adds the next label, or the range's end, and any missing numbers on the way to it.
+fn extend_to(edit stretches: List<Stretch>, stop: Number, index: Index) {
+  require stretches.size >= 1
+  proved require is_listing(stretches, index.numbers) and end_of(stretches) < stop
+  proved require every label in index.numbers { not is_inside(end_of(stretches), stop, label) }
+
+  claim is_listing(stretches, index.numbers) and end_of(stretches) == stop
+  claim if index.numbers.has(stop) { is_listed(stop, stretches) }
+  claim keeps_starts(stretches, old stretches)
+  claim every added in stretches[old stretches.size..] {
+    added.first == stop or is_inside(end_of(old stretches), stop, added.first)
+  }
+
+  previous = stretches[stretches.size - 1].last
+  for level in 0..stop.size {
+    invariant is_listing(stretches, index.numbers) and keeps_starts(stretches, old stretches)
+    invariant has_reached(end_of(stretches), previous, stop, level)
+    invariant every i in old stretches.size..stretches.size {
+      is_inside(previous, stop, stretches[i].first)
+    }
+
+    if gap_between(previous, stop, level) is some(gap) {
+      proof gap_is_inside(gap, previous, stop, level)
+      proof gap_is_reached(gap, end_of(stretches), previous, stop, level)
+      extend(edit stretches, gap, index)
+    }
+  }
+
+  extend(edit stretches, Stretch { first: stop, last: stop }, index)
+}
+
 // 2–4 doesn't list 3.1, which comes with 3, and 1.3–2.2 doesn't take in the whole of 2.
 fn is_covered(inner: Number, last: Number) -> Bool {
+  claim result == (inner.size <= last.size and not begins_with(last, inner))
+
   inner.size <= last.size and inner != last[..inner.size]
 }
 
-// The numbers that have to come just before `next`, but after `previous`.
-fn gap_between(previous: [Int], next: [Int]) -> Stretch? {
-  level = next.size - 1
+// The numbers that have to come just before `next` at one of its levels, but after `previous`.
+fn gap_between(previous: Number, next: Number, level: Size) -> Stretch? {
+  require level < next.size
+
+  claim (result is none) == (next[level] <= part_reached(previous, next, level) + 1)
+  claim if result is some(gap) { is_gap(gap, previous, next, level) }
+
   parent = next[..level]
   has_same_parent = previous.size > level and previous[..level] == parent
   reached = if has_same_parent { previous[level] } else { 0 }
@@ -42,6 +106,15 @@ fn gap_between(previous: [Int], next: [Int]) -> Stretch? {
 
 // Missing numbers that are next to each other make one stretch, and so one problem.
 fn extend(edit stretches: List<Stretch>, take next: Stretch, index: Index) {
+  require stretches.size >= 1
+  proved require is_listing(stretches, index.numbers) and is_stretch(next, index.numbers)
+  proved require leads_to(end_of(stretches), next.first)
+
+  claim is_listing(stretches, index.numbers) and end_of(stretches) == next.last
+  claim if index.numbers.has(next.first) { is_listed(next.first, stretches) }
+  claim keeps_starts(stretches, old stretches)
+  claim every i in old stretches.size..stretches.size { stretches[i].first == next.first }
+
   edit previous = stretches[stretches.size - 1]
   if index.find(next.first) is :missing
       and index.find(previous.last) is :missing
@@ -112,4 +185,59 @@ spec fn are_consecutive(previous: [Int], next: [Int]) -> Bool {
   previous.size == next.size and every i in 0..next.size {
     next[i] == previous[i] + if i == next.size - 1 { 1 } else { 0 }
   }
+}
+
+pub spec fn covers(first: Number, last: Number, number: Number) -> Bool {
+  number == first or number == last or is_inside(first, last, number)
+}
+
+// It's between the ends, is no deeper than the last, and doesn't contain the last.
+spec fn is_inside(first: Number, last: Number, number: Number) -> Bool {
+  first < number < last and number.size <= last.size and not begins_with(last, number)
+}
+
+spec fn is_listed(number: Number, stretches: [Stretch]) -> Bool {
+  any stretch in stretches { stretch.first == number }
+}
+
+spec fn end_of(stretches: [Stretch]) -> Number {
+  require stretches.size >= 1
+
+  stretches[stretches.size - 1].last
+}
+
+spec fn is_listing(stretches: [Stretch], labels: [Number]) -> Bool {
+  stretches.size >= 1
+    and (every stretch in stretches { is_stretch(stretch, labels) })
+    and every i in 1..stretches.size { leads_to(stretches[i - 1].last, stretches[i].first) }
+}
+
+// A stretch is either one number, or several that have no labels.
+spec fn is_stretch(stretch: Stretch, labels: [Number]) -> Bool {
+  holds(stretch, stretch.last)
+    and (stretch.first == stretch.last or every label in labels { not holds(stretch, label) })
+}
+
+spec fn holds(stretch: Stretch, number: Number) -> Bool {
+  level = number.size - 1
+  stretch.first.size == number.size
+    and stretch.last.size == number.size
+    and agree(stretch.first, number, level)
+    and agree(stretch.last, number, level)
+    and stretch.first[level] <= number[level] <= stretch.last[level]
+}
+
+// `next` comes later and skips nothing, so 1.3 leads to 1.4, 2 or 2.1, but not to 1.5 or 2.2.
+spec fn leads_to(previous: Number, next: Number) -> Bool {
+  previous < next
+    and every level in 0..next.size { next[level] <= part_reached(previous, next, level) + 1 }
+}
+
+// How far `previous` had counted at one of the levels of `next`, under the same parent.
+spec fn part_reached(previous: [Int], next: [Int], level: Int) -> Int {
+  if 0 <= level < previous.size and agree(previous, next, level) { previous[level] } else { 0 }
+}
+
+spec fn agree(one: [Int], other: [Int], count: Int) -> Bool {
+  count <= one.size and count <= other.size and every i in 0..count { one[i] == other[i] }
 }
