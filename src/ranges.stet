@@ -25,6 +25,27 @@ pub fn expand(first: Number, last: Number, index: Index) -> List<Stretch>? {
       }
   }
 
+  claim if result is some(found) {
+    every i in 0..found.size {
+      every j in 0..i { found[j].first < found[i].first }
+    }
+  } by {
+    if result is some(found) { listing_ascends(found, index.numbers) }
+  }
+
+  // Whatever the labels are, 3–5 accounts for each of 3, 4 and 5.
+  claim if result is some(found) and are_under_one_parent(first, last) {
+    every number: Number {
+      if holds(Stretch { first, last }, number) {
+        any stretch in found { holds(stretch, number) }
+      }
+    }
+  } by {
+    if result is some(found) and are_under_one_parent(first, last) {
+      siblings_are_held(found, first, last, index.numbers)
+    }
+  }
+
   if last < first or last.size < first.size { return none }
   var stops = index.between(first, last).filter(number => is_covered(number, last))
   if last != first { stops.push(last) }
@@ -218,7 +239,11 @@ spec fn is_stretch(stretch: Stretch, labels: [Number]) -> Bool {
     and (stretch.first == stretch.last or every label in labels { not holds(stretch, label) })
 }
 
-spec fn holds(stretch: Stretch, number: Number) -> Bool {
+pub spec fn are_under_one_parent(one: Number, other: Number) -> Bool {
+  one.size == other.size and agree(one, other, one.size - 1)
+}
+
+pub spec fn holds(stretch: Stretch, number: Number) -> Bool {
   level = number.size - 1
   stretch.first.size == number.size
     and stretch.last.size == number.size

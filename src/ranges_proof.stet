@@ -68,3 +68,45 @@ proof fn gap_is_reached(gap: Stretch, end: Number, previous: Number, stop: Numbe
   claim leads_to(end, gap.first)
   claim has_reached(gap.last, previous, stop, level + 1)
 }
+
+proof fn listing_ascends(stretches: [Stretch], labels: [Number]) {
+  require is_listing(stretches, labels)
+
+  claim every i in 0..stretches.size {
+    every j in 0..i { stretches[j].first < stretches[i].first }
+  }
+
+  if stretches.size > 1 {
+    listing_ascends(stretches[..stretches.size - 1], labels)
+    spec before = stretches[stretches.size - 2]
+    prove before.first <= before.last
+    prove before.first < stretches[stretches.size - 1].first
+  }
+}
+
+proof fn siblings_are_held(stretches: [Stretch], first: Number, last: Number, labels: [Number]) {
+  require is_listing(stretches, labels),
+    stretches[0].first == first,
+    are_under_one_parent(first, last)
+  require every stretch in stretches { covers(first, last, stretch.first) }
+  require first <= last
+
+  claim every number: Number {
+    if holds(Stretch { first, last: end_of(stretches) }, number) {
+      any stretch in stretches { holds(stretch, number) }
+    }
+  }
+
+  claim are_under_one_parent(first, end_of(stretches))
+
+  if stretches.size > 1 {
+    siblings_are_held(stretches[..stretches.size - 1], first, last, labels)
+    only_siblings_between(first, last, stretches[stretches.size - 1].first)
+  }
+}
+
+proof fn only_siblings_between(first: Number, last: Number, number: Number) {
+  require are_under_one_parent(first, last), covers(first, last, number)
+
+  claim are_under_one_parent(first, number)
+}

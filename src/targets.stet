@@ -27,6 +27,24 @@ pub fn of_entry(entry: Entry, index: Index, numerals: Numerals) -> List<Target> 
     result is [:broken(_)]
   }
 
+  // A lone number keeps the one label that has it, and a range lists those that it covers.
+  claim if entry.range is none {
+    result.size == 1 and is_target_of(entry.first, result[0], index.numbers)
+  }
+
+  claim if entry.range is some(span) {
+    if entry.first.number is some(low)
+        and span.last.number is some(high)
+        and not entry.first.is_marked
+        and not span.last.is_marked
+        and low <= high
+        and low.size <= high.size {
+      are_members_of(low, high, result, index.numbers)
+    } else {
+      result is [:broken(_)]
+    }
+  }
+
   range = entry.range else return [of_mention(entry.first, index)]
   ends: List<Text> = [entry.first.written, range.last.written]
   if entry.first.is_marked or range.last.is_marked {
@@ -43,8 +61,35 @@ pub fn of_entry(entry: Entry, index: Index, numerals: Numerals) -> List<Target> 
 }
 
 pub fn of_range(first: Number, last: Number, index: Index, numerals: Numerals) -> List<Target>? {
+  claim (result is none) == (last < first or last.size < first.size)
+  claim if result is some(members) {
+    members.size >= 1 and are_members_of(first, last, members, index.numbers)
+  }
+
   stretches = try ranges.expand(first, last, index)
-  stretches.map(stretch => of_number(stretch.first, index, () => written_ends(stretch, numerals)))
+  members =
+    stretches.map(stretch => of_number(stretch.first, index, () => written_ends(stretch, numerals)))
+  prove every at, member in members { is_lookup(stretches[at].first, member, index.numbers) }
+  spec is_clean = every member in members { member is :item(_) }
+  prove if is_clean {
+    every at, stretch in stretches { members[at] is :item(_) and index.numbers.has(stretch.first) }
+  }
+
+  prove if is_clean {
+    every stretch in stretches {
+      ranges.holds(stretch, stretch.first) and stretch.first == stretch.last
+    }
+  }
+
+  prove if is_clean {
+    every stretch in stretches {
+      every number: Number {
+        if ranges.holds(stretch, number) { number == stretch.first }
+      }
+    }
+  }
+
+  members
 }
 
 fn written_ends(stretch: Stretch, numerals: Numerals) -> List<Text> {
@@ -57,6 +102,8 @@ fn written_ends(stretch: Stretch, numerals: Numerals) -> List<Text> {
 }
 
 fn of_mention(mention: Mention, index: Index) -> Target {
+  claim is_target_of(mention, result, index.numbers)
+
   // A marked number never gets a target, and another only gets the one label that has it.
   claim if result is :item(item) {
     not mention.is_marked
@@ -73,9 +120,60 @@ fn of_mention(mention: Mention, index: Index) -> Target {
 }
 
 fn of_number(number: Number, index: Index, ends: fn() -> List<Text>) -> Target {
+  claim is_lookup(number, result, index.numbers)
+
   match index.find(number) {
     :found(item) => :item(item)
     :missing => :broken(Broken { kind: :reference_to_missing, ends: ends() })
     :duplicated => :broken(Broken { kind: :reference_to_duplicate, ends: ends() })
   }
+}
+
+spec fn is_only_holder(item: Int, number: Number, labels: [Number]) -> Bool {
+  0 <= item < labels.size and every i, label in labels { (label == number) == (i == item) }
+}
+
+spec fn is_lookup(number: Number, target: Target, labels: [Number]) -> Bool {
+  match target {
+    :item(item) => is_only_holder(item, number, labels)
+    :broken(_) => every item in 0..labels.size { not is_only_holder(item, number, labels) }
+  }
+}
+
+spec fn is_target_of(mention: Mention, target: Target, labels: [Number]) -> Bool {
+  if not mention.is_marked and mention.number is some(number) {
+    is_lookup(number, target, labels)
+  } else {
+    target is :broken(_)
+  }
+}
+
+spec fn are_members_of(first: Number, last: Number, members: [Target], labels: [Number]) -> Bool {
+  are_within(members, labels.size)
+    // Its items are just those that it covers and that aren't duplicated.
+    and (every item, label in labels {
+      (any member in members { member is :item(each) and each == item })
+        == (ranges.covers(first, last, label) and is_only_holder(item, label, labels))
+    })
+    // They come once each, in the order of their numbers.
+    and (every i in 0..members.size {
+      every j in 0..i {
+        if members[j] is :item(earlier) and members[i] is :item(later) {
+          labels[earlier] < labels[later]
+        }
+      }
+    })
+    // Something is marked if it covers a duplicate, or if 3–5 has no label for one of 3, 4 and 5.
+    and ((any member in members { member is :broken(_) }) or is_whole(first, last, labels))
+}
+
+spec fn is_whole(first: Number, last: Number, labels: [Number]) -> Bool {
+  labels.has(first)
+    and labels.has(last)
+    and (every item, label in labels {
+      if ranges.covers(first, last, label) { is_only_holder(item, label, labels) }
+    })
+    and every number: Number {
+      if ranges.holds(Stretch { first, last }, number) { labels.has(number) }
+    }
 }
