@@ -35,6 +35,7 @@
 **Ranges**
 - A range is flagged and marked for the numbers inside it that are missing or duplicated, and the rest of it is updated.
 - A range such as 1.3–2.2 covers the labels between its ends that are no deeper than its end, apart from those that contain its end. It stays whole if it still covers the same items.
+- A number with no label isn't missing from a range that covers something under it, so 1.1–3.1 needs no label 2 if there's a 2.1.
 - A range that runs backward, or ends shallower than it starts, may be an abbreviation, as 21–3 and 2.1–3 may. It's flagged as unclear, and marked.
 - "[3]–[5]" and "section 3 through section 5" are ranges, but "section 3 to section 5" is two references.
 - Breaking a range up removes a line break beside its dash. Lines in the table and the problems are those of the text that was passed in.

@@ -39,6 +39,7 @@ test rewritten_under {
   "1 1.1 3 3.1 2", "§1.1–3.1"           => "§1.1, 3 and 2.1"
   "1 1.1 2 2.2", "§1.1–2.2"             => "§1.1, ??2.1 and 2.1"
   "1 1.1 3 3.1", "§1.1–3.1"             => "§1.1, ??2 and 2.1"
+  "1.1 2.1 3.1", "§1.1–3.1"             => "§0.1–0.3"
   "2 2.1 2.2 2.3 3", "§2.1–3"           => "§??2.1–??3"
 }
 
