@@ -47,19 +47,28 @@ fn closes(line: Str, fence: Str) -> Bool {
 }
 
 fn leading_run(text: Str) -> Str {
+  claim text.is_boundary(result.size)
+
   text[..max(text.bytes.skip(0, backticks), text.bytes.skip(0, tildes))]
 }
 
 // Returns where to go on reading, if code begins at `start`. Backticks that are escaped, or that
 // the same number of them don't close, hide nothing.
 pub fn span_end(text: Str, start: Size) -> Size? {
+  require start < text.size
+
+  claim if result is some(end) { start < end <= text.size }
+
   if text[start] == '\\' and text.get(start + 1) == '`' { return start + 2 }
   if text[start] != '`' { return none }
   content_start = text.bytes.skip(start, backticks)
   var at = content_start
-  while text[at..].find('`') is some(offset) {
+  while text.bytes[at..].find('`') is some(offset) {
+    invariant content_start <= at <= text.size
+    decreases text.size - at
+
     run_start = at + offset
-    at = text.bytes.skip(run_start, backticks)
+    at = text.bytes.skip(run_start + 1, backticks)
     if at - run_start == content_start - start { return at }
   }
 

@@ -3,7 +3,16 @@
 // Byte offsets in the document.
 pub data Span { start: Size, end: Size }
 
-pub fn Span.text_in(self, text: Str) -> Str { text[@start..@end] }
+// Whether it's a part of the text that splits no character.
+pub fn Span.is_in(self, text: Str) -> Bool {
+  @start <= @end and text.is_boundary(@start) and text.is_boundary(@end)
+}
+
+pub fn Span.text_in(self, text: Str) -> Str {
+  require @is_in(text)
+
+  text[@start..@end]
+}
 
 pub data Edit { span: Span, text: Text }
 

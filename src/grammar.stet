@@ -15,7 +15,7 @@ pub data Grammar {
   conjunctions: List<Phrase>,
   dashes: List<Phrase>,
   outer_dashes: List<Phrase>,
-}
+} where patterns.size == style.series.size
 
 pub fn Grammar.new(style: Style) -> Grammar {
   check_mark(style.mark, style.series)
@@ -54,14 +54,16 @@ fn parse_patterns(series: Series) -> Patterns {
 
 // If two series were referred to in the same way, the first would take the other's references.
 fn check_unshared(series: [Series], patterns: [Patterns]) {
+  require patterns.size == series.size
+
   for later in 0..series.size {
     for earlier in 0..later {
       if series[earlier].numerals != series[later].numerals { continue }
-      for at, pattern in patterns[later].references {
+      for pattern in patterns[later].references {
         if patterns[earlier].references.any(
           other => other.before == pattern.before and other.after == pattern.after
         ) {
-          fail InvalidStyle { text: series[later].references[at], flaw: :shared_pattern }
+          fail InvalidStyle { text: pattern.text, flaw: :shared_pattern }
         }
       }
     }

@@ -1,7 +1,9 @@
 // Chooses the new numbers. An item is known here by its position among the labels of its series.
 
 // The parts of a number, so that 2.10 is [2, 10]. `<` puts numbers in the order of an outline.
-pub type Number = List<Int> where it.size >= 1
+pub type Number = List<Part> where it.size >= 1
+
+pub type Part = Int where it >= 0
 
 pub type Depth = Int where it >= 1
 
@@ -82,7 +84,7 @@ pub spec fn begins_with(number: [Int], start: [Int]) -> Bool {
 
 // Numbers `count` items from 1, in the order of their first mentions. Those that are never
 // mentioned come last, in their own order.
-pub fn by_first_mention(count: Size, mentions: [Size]) -> List<Int> {
+pub fn by_first_mention(count: Size, mentions: [Size]) -> List<Size> {
   proved require every item in mentions { item < count }
 
   claim result.size == count
@@ -104,7 +106,7 @@ pub fn by_first_mention(count: Size, mentions: [Size]) -> List<Int> {
   }
 
   // An item's number is 0 until it's given one.
-  var numbers = List.filled(count, 0), used = 0
+  var numbers: List<Size> = List.filled(count, 0), used = 0
   for done, item in mentions {
     invariant numbers.size == count and is_numbered_up_to(numbers, used)
     invariant every i in 0..count { (numbers[i] > 0) == mentions[..done].has(i) }

@@ -22,7 +22,7 @@ pub data Outcome {
   // These are in the document's order, and each has its line at the same position in `link_lines`.
   links: List<Link>,
   link_lines: List<Int>,
-}
+} where link_lines.size == links.size
 
 type Pass {
   text: Str,

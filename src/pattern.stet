@@ -26,7 +26,7 @@ pub data LabelPattern {
   after: Phrase,
 }
 
-pub data ReferencePattern { before: Phrase, is_plural: Bool, after: Phrase }
+pub data ReferencePattern { text: Text, before: Phrase, is_plural: Bool, after: Phrase }
 
 pub fn LabelPattern.parse(pattern: Str) -> LabelPattern {
   depth_marker = leading_marker(pattern)
@@ -44,7 +44,7 @@ pub fn ReferencePattern.parse(pattern: Str) -> ReferencePattern {
     else fail InvalidStyle { text: pattern, flaw: :reference_slot }
 
   if before.is_blank() { fail InvalidStyle { text: pattern, flaw: :no_lead_in } }
-  ReferencePattern { before, is_plural: slot == `{list}`, after }
+  ReferencePattern { text: pattern, before, is_plural: slot == `{list}`, after }
 }
 
 // Whether some text, such as a bracket, shows where the list of numbers ends.

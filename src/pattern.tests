@@ -3,8 +3,12 @@ test "a pattern is split around its number" {
     == LabelPattern { depth_marker: '#', before: Phrase(" "), needs_dot: true, after: Phrase(". ") }
 
   expect LabelPattern.parse(`{n}. `).depth_marker is none
-  expect ReferencePattern.parse(`\ref{{list}}`)
-    == ReferencePattern { before: Phrase(`\ref{`), is_plural: true, after: Phrase(`}`) }
+  expect ReferencePattern.parse(`\ref{{list}}`) == ReferencePattern {
+    text: `\ref{{list}}`,
+    before: Phrase(`\ref{`),
+    is_plural: true,
+    after: Phrase(`}`),
+  }
 }
 
 test "a pattern needs exactly one place for its number" {

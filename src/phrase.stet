@@ -24,16 +24,22 @@ pub fn Phrase.plain_text(self) -> Text { @chars.map(char => "{char}").join("") }
 // Returns where the phrase ends, if the text has it at `start`. A space also matches the text's
 // end, so that a heading needs no title.
 pub fn Phrase.end_in(self, text: Str, start: Size) -> Size? {
+  require text.is_boundary(start)
+
+  claim if result is some(end) { start <= end and text.is_boundary(end) }
+
   var at = start
   for wanted in @chars {
+    invariant start <= at and text.is_boundary(at)
+
     if wanted == ' ' {
       end = skip_space(text, at)
       if end == at and at < text.size { return none }
       at = end
     } else {
-      (char, size) = try text.bytes.decode_char(at)
+      (char, end) = try char_at(text, at)
       if unicode.fold_char(char) != wanted { return none }
-      at += size
+      at = end
     }
   }
 
@@ -42,18 +48,37 @@ pub fn Phrase.end_in(self, text: Str, start: Size) -> Size? {
 
 // Skips white space, and the ">" that carries a quotation on to another line.
 pub fn skip_space(text: Str, start: Size) -> Size {
+  require text.is_boundary(start)
+
+  claim start <= result and text.is_boundary(result)
+
   var at = start, is_new_line = false
-  for char in text[start..].chars {
+  while char_at(text, at) is some((char, end)) {
+    invariant start <= at and text.is_boundary(at)
+
     if not char.is_space() and not (is_new_line and char == '>') { break }
     if char == '\n' { is_new_line = true }
-    at += char.utf8_size()
+    at = end
   }
 
   at
 }
 
+// Returns a character, and where it ends.
+inline fn char_at(text: Str, start: Size) -> (Char, Size)? {
+  require text.is_boundary(start)
+
+  claim if result is some((_, end)) { start < end and text.is_boundary(end) }
+
+  var rest = text[start..]
+  char = try rest.next_char()
+  (char, text.size - rest.size)
+}
+
 // Only letters that have a case count, since Chinese and Japanese put no spaces between words.
 pub fn is_inside_word(text: Str, at: Size) -> Bool {
+  require text.is_boundary(at)
+
   var before = text[..at], after = text[at..]
   has_case(before.next_back()) and has_case(after.next_char())
 }

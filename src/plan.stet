@@ -1,6 +1,6 @@
 // The old and new numbers of one series.
 import ./layout { Label }
-import ./numbering { Depth, Number }
+import ./numbering { Depth, Number, Part }
 import ./style { Order }
 
 // Returns a number for each label. `mentions` are the items that references point to, in order.
@@ -38,7 +38,7 @@ pub fn new_numbers(order: Order, labels: [Label], mentions: [Size]) -> List<Numb
   }
 }
 
-fn single(part: Int) -> Number { [part] }
+fn single(part: Part) -> Number { [part] }
 
 // Markers count from the fewest that are used, since a document's title often takes the first
 // level.

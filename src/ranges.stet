@@ -67,6 +67,13 @@ pub fn expand(first: Number, last: Number, index: Index) -> List<Stretch>? {
 
     proof no_stop_between(stops, done)
     proof step_is_covered(first, last, end_of(stretches), stop)
+    prove every label in index.numbers {
+      if is_inside(end_of(stretches), stop, label) {
+        is_inside(first, last, label) and stops.has(label)
+      }
+    }
+
+    prove every each in stops { not (end_of(stretches) < each < stop) }
     extend_to(edit stretches, stop, index)
   }
 

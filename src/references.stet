@@ -52,7 +52,7 @@ pub fn find(document: Str, parts: Layout, grammar: Grammar) -> List<Reference> {
 }
 
 fn of_lettered(document: Str, lettered: Lettered, grammar: Grammar) -> Reference {
-  pattern = ReferencePattern { before: Phrase(""), is_plural: false, after: Phrase("") }
+  pattern = ReferencePattern { text: "", before: Phrase(""), is_plural: false, after: Phrase("") }
   reader = Reader { text: document[..lettered.span.end], grammar, series: lettered.series, pattern }
   reader.reference_at(lettered.span.start) else panic("the layout read a number here")
 }

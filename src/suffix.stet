@@ -5,8 +5,14 @@ const letters_and_digits = ascii_set_where(byte => byte.is_letter() or byte.is_d
 
 // Returns where a suffix ends, if there's one after the number that ends at `start`.
 pub fn end_at(text: Str, start: Size) -> Size? {
+  require text.is_boundary(start)
+
+  claim if result is some(end) { start < end and text.is_boundary(end) }
+
   var end = text.bytes.skip(start, letters)
   while text.get(end) == '(' {
+    invariant start <= end and text.is_boundary(end)
+
     closing = text.bytes.skip(end + 1, letters_and_digits)
     if text.get(closing) != ')' { break }
     end = closing + 1
@@ -17,5 +23,9 @@ pub fn end_at(text: Str, start: Size) -> Size? {
 
 // The same for a suffix with no number of its own, where two letters would be a word.
 pub fn lone_end_at(text: Str, start: Size) -> Size? {
+  require text.is_boundary(start)
+
+  claim if result is some(end) { start < end and text.is_boundary(end) }
+
   if text.bytes.skip(start, letters) > start + 1 { none } else { end_at(text, start) }
 }
