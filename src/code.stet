@@ -1,5 +1,5 @@
 // Finds Markdown's fenced code and code spans, in which items[1] isn't a reference.
-import ./edits { Span }
+import ./edits { Span, are_in_order }
 
 const backticks = ascii_set("`")
 const tildes = ascii_set("~")
@@ -17,8 +17,14 @@ UnclosedFence is Shown {
 
 // Empties each line that's part of a fenced block.
 pub fn hide_fenced_lines(text: Str, edit lines: List<Span>) {
+  proved require are_in_order(lines, text)
+
+  claim are_in_order(lines, text)
+
   var open_fence: Str? = none, opened_on = 0
   for at in 0..lines.size {
+    invariant lines.size == old lines.size and are_in_order(lines, text)
+
     line = lines[at].text_in(text)
     if open_fence is some(fence) {
       if closes(line, fence) { open_fence = none }

@@ -14,6 +14,17 @@ pub fn Span.text_in(self, text: Str) -> Str {
   text[@start..@end]
 }
 
+pub spec fn are_apart(one: Span, other: Span) -> Bool {
+  one.end <= other.start or other.end <= one.start
+}
+
+// The spans are parts of the text, in order, and don't overlap.
+pub spec fn are_in_order(spans: [Span], text: Str) -> Bool {
+  every i, span in spans {
+    span.is_in(text) and every j in 0..i { spans[j].end <= span.start }
+  }
+}
+
 pub data Edit { span: Span, text: Text }
 
 // The edits may come in any order, but mustn't overlap.

@@ -1,9 +1,9 @@
 // Goes through a document's lines, and separates its labels from its prose.
 import ./code
-import ./edits { Span }
+import ./edits { Span, are_apart, are_in_order }
 import ./grammar { Grammar }
 import ./numbering { Number }
-import ./numeral
+import ./numeral { Numeral }
 import ./pattern { LabelPattern }
 import ./phrase { skip_space }
 import ./style { Style }
@@ -21,9 +21,24 @@ pub data Label {
 
 // The 3a of a heading or a caption. It's a part of item 3, and is treated as a reference to that,
 // so that it keeps in step with "see section 3a".
-pub data Lettered { series: Size, span: Span }
+// The span has any mark, the numeral and the letter.
+pub data Lettered { series: Size, span: Span, numeral: Numeral }
 
 type Opening = label(Label) | lettered(Lettered)
+
+fn Opening.series(self) -> Size {
+  match self {
+    :label(label) => label.series
+    :lettered(lettered) => lettered.series
+  }
+}
+
+fn Opening.span(self) -> Span {
+  match self {
+    :label(label) => label.number_span
+    :lettered(lettered) => lettered.span
+  }
+}
 
 pub data Layout {
   labels: List<Label> = [],
@@ -34,11 +49,17 @@ pub data Layout {
 }
 
 pub fn split(text: Str, grammar: Grammar) -> Layout {
+  claim if succeeds { result.fits(text, grammar.style.series.size) }
+
   var lines = line_spans(text)
   if grammar.style.skips_code { code.hide_fenced_lines(text, edit lines) }
 
   var layout = Layout {}, follows_prose = false, is_in_passage = false
-  for line in lines {
+  for done, line in lines {
+    invariant layout.fits(text, grammar.style.series.size)
+    invariant if is_in_passage { layout.passages.size > 0 }
+    invariant layout.ends_by(if done == 0 { 0 } else { lines[done - 1].end })
+
     // Nothing in a label may match past the end of its line.
     up_to_line_end = text[..line.end]
     start = skip_space(up_to_line_end, line.start)
@@ -46,12 +67,12 @@ pub fn split(text: Str, grammar: Grammar) -> Layout {
       follows_prose = false
       is_in_passage = false
     } else if opening_at(up_to_line_end, start, follows_prose, grammar) is some(opening) {
-      (series, end) = layout.add(opening)
-      layout.passages.push(Span { start: end, end: line.end })
+      layout.add(opening)
+      layout.passages.push(Span { start: opening.span().end, end: line.end })
       follows_prose = false
 
       // A note or a caption can wrap, but a heading ends with its line.
-      is_in_passage = grammar.style.series[series].order is not :by_depth
+      is_in_passage = grammar.style.series[opening.series()].order is not :by_depth
     } else {
       if not is_in_passage { layout.passages.push(line) }
       layout.passages[layout.passages.size - 1].end = line.end
@@ -63,32 +84,36 @@ pub fn split(text: Str, grammar: Grammar) -> Layout {
   layout
 }
 
-// Returns the opening's series, and where its number ends.
-fn Layout.add(edit self, opening: Opening) -> (Size, Size) {
+fn Layout.add(edit self, opening: Opening) {
   match opening {
-    :label(label) => {
-      @labels.push(label)
-      (label.series, label.number_span.end)
-    }
-    :lettered(lettered) => {
-      @lettered.push(lettered)
-      (lettered.series, lettered.span.end)
-    }
+    :label(label) => @labels.push(label)
+    :lettered(lettered) => @lettered.push(lettered)
   }
 }
 
 fn line_spans(text: Str) -> List<Span> {
-  body = text.trim_prefix(byte_order_mark)
-  var spans = List<Span>(), start = text.size - body.size
-  for line in body.split('\n') {
-    spans.push(Span { start, end: start + line.size })
-    start += line.size + 1
-  }
+  claim are_in_order(result, text)
 
-  spans
+  var spans = List<Span>(), start = text.size - text.trim_prefix(byte_order_mark).size
+  loop {
+    invariant text.is_boundary(start)
+    invariant are_in_order(spans, text) and every line in spans { line.end <= start }
+    decreases text.size - start
+
+    end = start + text.bytes[start..].find_or_end('\n')
+    spans.push(Span { start, end })
+    if end == text.size { return spans }
+    start = end + 1
+  }
 }
 
 fn opening_at(text: Str, start: Size, follows_prose: Bool, grammar: Grammar) -> Opening? {
+  require text.is_boundary(start)
+
+  claim if result is some(opening) { opening.series() < grammar.style.series.size }
+  claim if result is some(opening) { start <= opening.span().start and opening.span().is_in(text) }
+  claim if result is some(opening) { opening.fits(text) }
+
   for series, patterns in grammar.patterns {
     if follows_prose and grammar.style.series[series].starts_paragraph { continue }
     for pattern in patterns.labels {
@@ -108,9 +133,20 @@ fn match_opening(
   series: Size,
   style: Style,
 ) -> Opening? {
+  require text.is_boundary(start) and series < style.series.size
+
+  claim if result is some(opening) { opening.series() == series }
+  claim if result is some(opening) { start <= opening.span().start and opening.span().is_in(text) }
+  claim if result is some(opening) { opening.fits(text) }
+
   var at = start, marker_count: Size? = none
   if pattern.depth_marker is some(marker) {
-    while text.get(at) == marker { at += 1 }
+    while text.get(at) == marker {
+      invariant start <= at and text.is_boundary(at)
+
+      at += 1
+    }
+
     if at == start { return none }
     marker_count = at - start
   }
@@ -123,9 +159,53 @@ fn match_opening(
 
   end = written.span.end
   if text.get(end) is some('a'..='z') and pattern.after.end_in(text, end + 1) is not none {
-    return :lettered(Lettered { series, span: Span { start: at, end: end + 1 } })
+    return :lettered(Lettered { series, span: Span { start: at, end: end + 1 }, numeral: written })
   }
 
   if mark_size > 0 or pattern.after.end_in(text, end) is none { return none }
   :label(Label { series, number, number_span: written.span, marker_count })
+}
+
+// Everything is a part of the text and of one of the series, and no two parts overlap.
+pub spec fn Layout.fits(self, text: Str, series_count: Int) -> Bool {
+  are_in_order(@passages, text)
+    and (every i, label in @labels {
+      label.fits(text)
+        and label.series < series_count
+        and (every j in 0..i { @labels[j].number_span.end <= label.number_span.start })
+        and (every passage in @passages { are_apart(label.number_span, passage) })
+        and every lettered in @lettered { are_apart(label.number_span, lettered.span) }
+    })
+    and every i, lettered in @lettered {
+      lettered.fits(text)
+        and lettered.series < series_count
+        and (every j in 0..i { @lettered[j].span.end <= lettered.span.start })
+        and every passage in @passages { are_apart(lettered.span, passage) }
+    }
+}
+
+pub spec fn Label.fits(self, text: Str) -> Bool {
+  @number_span.is_in(text) and @number_span.start < @number_span.end
+}
+
+pub fn Lettered.fits(self, text: Str) -> Bool {
+  @span.is_in(text)
+    and @numeral.span.is_in(text)
+    and @span.start <= @numeral.span.start
+    and @numeral.span.end < @span.end
+}
+
+spec fn Opening.fits(self, text: Str) -> Bool {
+  match self {
+    :label(label) => label.fits(text)
+    :lettered(lettered) => lettered.fits(text)
+  }
+}
+
+// Nothing goes past `end`, and the last passage comes after every number, so it's free to grow.
+spec fn Layout.ends_by(self, end: Int) -> Bool {
+  last = @passages.last() else return @labels.is_empty() and @lettered.is_empty()
+  last.end <= end
+    and (every label in @labels { label.number_span.end <= last.start })
+    and every lettered in @lettered { lettered.span.end <= last.start }
 }

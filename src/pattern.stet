@@ -20,7 +20,7 @@ InvalidStyle is Shown {
 
 pub data LabelPattern {
   // A character that's repeated at the start to show the depth, as # is in Markdown.
-  depth_marker: u8?,
+  depth_marker: Ascii?,
   before: Phrase,
   needs_dot: Bool,
   after: Phrase,
@@ -50,9 +50,9 @@ pub fn ReferencePattern.parse(pattern: Str) -> ReferencePattern {
 // Whether some text, such as a bracket, shows where the list of numbers ends.
 pub fn ReferencePattern.is_closed(self) -> Bool { not @after.is_blank() }
 
-fn leading_marker(pattern: Str) -> u8? {
+fn leading_marker(pattern: Str) -> Ascii? {
   ['{', marker, '}', ..] = pattern.bytes else return none
-  if marker.is_letter() or marker.is_digit() or marker.is_space() { none } else { marker }
+  if marker.is_letter() or marker.is_digit() or marker.is_space() { none } else { Ascii.of(marker) }
 }
 
 // Splits a pattern around the place for its number, if it has just one and that's allowed.
