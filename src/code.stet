@@ -67,7 +67,7 @@ pub fn span_end(text: Str, start: Size) -> Size? {
 
   if text[start] == '\\' and text.get(start + 1) == '`' { return start + 2 }
   if text[start] != '`' { return none }
-  content_start = text.bytes.skip(start, backticks)
+  content_start = text.bytes.skip(start + 1, backticks)
   var at = content_start
   while text.bytes[at..].find('`') is some(offset) {
     invariant content_start <= at <= text.size

@@ -5,7 +5,7 @@ import ./grammar { Grammar }
 import ./numbering { Number }
 import ./numeral { Numeral }
 import ./pattern { LabelPattern }
-import ./phrase { skip_space }
+import ./phrase { skip_mark, skip_space }
 import ./style { Style }
 
 const byte_order_mark = "\u{feff}"
@@ -152,8 +152,8 @@ fn match_opening(
   }
 
   at = try pattern.before.end_in(text, at)
-  mark_size = if text[at..].starts_with(style.mark) { style.mark.size } else { 0 }
-  written = try numeral.read_at(text, at + mark_size, style.series[series].numerals)
+  written =
+    try numeral.read_at(text, skip_mark(text, at, style.mark), style.series[series].numerals)
   number = try written.number
   if pattern.needs_dot and number.size == 1 { return none }
 
@@ -162,7 +162,7 @@ fn match_opening(
     return :lettered(Lettered { series, span: Span { start: at, end: end + 1 }, numeral: written })
   }
 
-  if mark_size > 0 or pattern.after.end_in(text, end) is none { return none }
+  if written.span.start > at or pattern.after.end_in(text, end) is none { return none }
   :label(Label { series, number, number_span: written.span, marker_count })
 }
 

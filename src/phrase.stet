@@ -64,6 +64,16 @@ pub fn skip_space(text: Str, start: Size) -> Size {
   at
 }
 
+// Returns where the number begins, which is `start` unless it's marked.
+pub fn skip_mark(text: Str, start: Size, mark: Str) -> Size {
+  require text.is_boundary(start)
+
+  claim start <= result and text.is_boundary(result)
+
+  rest = text[start..].strip_prefix(mark) else return start
+  text.size - rest.size
+}
+
 // Returns a character, and where it ends.
 inline fn char_at(text: Str, start: Size) -> (Char, Size)? {
   require text.is_boundary(start)

@@ -1,12 +1,12 @@
 // Finds the references in a document, and takes their lists apart.
 import ./code
-import ./edits { Span }
+import ./edits { Span, are_apart }
 import ./grammar { Grammar }
-import ./layout { Layout, Lettered }
+import ./layout { Label, Layout, Lettered }
 import ./numbering { Number }
 import ./numeral
 import ./pattern { ReferencePattern }
-import ./phrase { Phrase, is_inside_word, skip_space }
+import ./phrase { Phrase, is_inside_word, skip_mark, skip_space }
 import ./suffix
 
 // A number in a reference. In ??3(b), `written` is "3", `suffix` is "(b)" and the span covers it
@@ -29,8 +29,10 @@ pub fn RangeEnd.around(self, joiner: Str) -> Text { @closing + joiner + @opening
 // One member of a list. `joiner` is the text between it and the member before it.
 pub data Entry { joiner: Text, first: Mention, range: RangeEnd? }
 
-pub fn Entry.span(self) -> Span {
-  Span { start: @first.span.start, end: @range?.last.span.end else @first.span.end }
+pub fn Entry.span(self) -> Span { Span { start: @first.span.start, end: @end() } }
+
+fn Entry.end(self) -> Size {
+  if @range is some(range) { range.last.span.end } else { @first.span.end }
 }
 
 pub data Reference { series: Size, entries: List<Entry>, is_closed: Bool, end: Size }
@@ -38,29 +40,87 @@ pub data Reference { series: Size, entries: List<Entry>, is_closed: Bool, end: S
 
 // The numbers and what joins them, without the words around them.
 pub fn Reference.list_span(self) -> Span {
-  Span { start: @entries[0].span().start, end: list_end(@entries) }
+  Span { start: @entries[0].first.span.start, end: list_end(@entries) }
 }
 
-fn list_end(entries: [Entry]) -> Size { entries[entries.size - 1].span().end }
+fn list_end(entries: [Entry]) -> Size {
+  require entries.size >= 1
+
+  entries[entries.size - 1].end()
+}
 
 // Returns the references in the document's order.
 pub fn find(document: Str, parts: Layout, grammar: Grammar) -> List<Reference> {
-  var found = parts.passages.flat_map(passage => find_in_passage(document, passage, grammar))
-  for lettered in parts.lettered { found.push(of_lettered(document, lettered, grammar)) }
+  proved require parts.fits(document, grammar.style.series.size)
+
+  claim are_separate(result, parts.labels, document, grammar.style.series.size)
+
+  var found = List<Reference>()
+  for done, passage in parts.passages {
+    invariant are_separate(found, parts.labels, document, grammar.style.series.size)
+    invariant every reference in found {
+      done > 0 and reference.list_span().end <= parts.passages[done - 1].end
+    }
+
+    invariant every reference in found {
+      every lettered in parts.lettered { are_apart(reference.list_span(), lettered.span) }
+    }
+
+    found.append(find_in_passage(document, passage, grammar))
+  }
+
+  for done, lettered in parts.lettered {
+    invariant are_separate(found, parts.labels, document, grammar.style.series.size)
+    invariant every reference in found {
+      every later in done..parts.lettered.size {
+        are_apart(reference.list_span(), parts.lettered[later].span)
+      }
+    }
+
+    found.push(of_lettered(document, lettered))
+  }
+
   found.sort_by_int(reference => reference.end)
   found
 }
 
-fn of_lettered(document: Str, lettered: Lettered, grammar: Grammar) -> Reference {
-  pattern = ReferencePattern { text: "", before: Phrase(""), is_plural: false, after: Phrase("") }
-  reader = Reader { text: document[..lettered.span.end], grammar, series: lettered.series, pattern }
-  reader.reference_at(lettered.span.start) else panic("the layout read a number here")
+fn of_lettered(document: Str, lettered: Lettered) -> Reference {
+  require lettered.fits(document)
+
+  claim result.list_span() == lettered.span and result.series == lettered.series
+
+  span = lettered.span
+  digits = lettered.numeral.span
+  first = Mention {
+    span,
+    is_marked: digits.start > span.start,
+    written: digits.text_in(document),
+    number: lettered.numeral.number,
+    suffix: document[digits.end..span.end],
+  }
+
+  entries: List<Entry> = [Entry { joiner: "", first, range: none }]
+  Reference { series: lettered.series, entries, is_closed: false, end: span.end }
 }
 
 fn find_in_passage(document: Str, passage: Span, grammar: Grammar) -> List<Reference> {
+  require passage.is_in(document)
+
+  claim are_separate(result, [], document, grammar.style.series.size)
+  claim every reference in result {
+    passage.start <= reference.list_span().start and reference.list_span().end <= passage.end
+  }
+
   text = document[..passage.end]
   var found = List<Reference>(), at = passage.start
   while at < text.size {
+    decreases text.size - at
+    invariant passage.start <= at <= text.size
+    invariant are_separate(found, [], document, grammar.style.series.size)
+    invariant every reference in found {
+      passage.start <= reference.list_span().start and reference.list_span().end <= at
+    }
+
     if grammar.style.skips_code and code.span_end(text, at) is some(end) {
       at = end
     } else if longest_at(text, at, grammar) is some(reference) {
@@ -75,10 +135,25 @@ fn find_in_passage(document: Str, passage: Span, grammar: Grammar) -> List<Refer
 }
 
 fn longest_at(text: Str, start: Size, grammar: Grammar) -> Reference? {
+  claim if result is some(found) { start < found.end <= text.size }
+  claim if result is some(found) {
+    found.lies_after(start, text) and found.series < grammar.style.series.size
+  }
+
   if not text.is_boundary(start) or is_inside_word(text, start) { return none }
   var longest: Reference? = none
   for series, patterns in grammar.patterns {
+    invariant if longest is some(found) { start < found.end }
+    invariant if longest is some(found) {
+      found.lies_after(start, text) and found.series < grammar.style.series.size
+    }
+
     for pattern in patterns.references {
+      invariant if longest is some(found) { start < found.end }
+      invariant if longest is some(found) {
+        found.lies_after(start, text) and found.series < grammar.style.series.size
+      }
+
       list_start = pattern.before.end_in(text, start) else continue
       reference = Reader { text, grammar, series, pattern }.reference_at(list_start) else continue
       if reference.end > (longest?.end else start) { longest = reference }
@@ -90,8 +165,13 @@ fn longest_at(text: Str, start: Size, grammar: Grammar) -> Reference? {
 
 // Reads the references that one pattern describes. The text stops where the passage does.
 type Reader { text: Str, grammar: read Grammar, series: Size, pattern: read ReferencePattern }
+  where series < grammar.style.series.size
 
 fn Reader.reference_at(self, start: Size) -> Reference? {
+  require @text.is_boundary(start)
+
+  claim if result is some(found) { found.lies_after(start, @text) and found.series == @series }
+
   entries = @list_from(try @entry_at(start, ""))
   end = try @pattern.after.end_in(@text, list_end(entries))
   Reference { series: @series, entries, is_closed: @pattern.is_closed(), end }
@@ -101,29 +181,45 @@ fn Reader.reference_at(self, start: Size) -> Reference? {
 // So unless its own clause ends there, it stops after its last conjunction, and only a plural makes
 // a list with commas alone.
 fn Reader.list_from(self, take first: Entry) -> List<Entry> {
-  var entries: List<Entry> = [first], up_to_conjunction = 1
+  require @text.is_boundary(first.end())
+
+  claim result.size >= 1 and result[0] == old first
+  claim old first.end() <= list_end(result) and @text.is_boundary(list_end(result))
+
+  spec first_end = first.end()
+  var end = first.end(), entries: List<Entry> = [first], up_to_conjunction = 1
   loop {
-    if @entry_after(list_end(entries), @grammar.conjunctions) is some(entry) {
-      entries.push(entry)
-      up_to_conjunction = entries.size
-    } else {
-      entry = @entry_after(list_end(entries), @grammar.commas) else break
-      entries.push(entry)
-    }
+    invariant @text.is_boundary(end)
+    invariant 1 <= up_to_conjunction <= entries.size and entries[0] == old first
+    invariant first_end <= end
+      and every entry in entries { first_end <= entry.end() and @text.is_boundary(entry.end()) }
+    decreases @text.size - end
+
+    joined = @entry_after(end, @grammar.conjunctions)
+    if joined is not none { up_to_conjunction = entries.size + 1 }
+    entry = (joined else @entry_after(end, @grammar.commas)) else break
+    end = entry.end()
+    entries.push(entry)
   }
 
   is_whole_list = @pattern.is_closed()
-    or ends_clause(@text, list_end(entries))
+    or ends_clause(@text, end)
     or (@pattern.is_plural and up_to_conjunction == 1)
   if not is_whole_list { entries.truncate(up_to_conjunction) }
   entries
 }
 
 fn ends_clause(text: Str, at: Size) -> Bool {
+  require text.is_boundary(at)
+
   text.get(at) is some('.' | ';' | '?' | '!' | ')' | ']') or skip_space(text, at) == text.size
 }
 
 fn Reader.entry_after(self, start: Size, joiners: [Phrase]) -> Entry? {
+  require @text.is_boundary(start)
+
+  claim if result is some(found) { start < found.end() and @text.is_boundary(found.end()) }
+
   for joiner in joiners {
     end = joiner.end_in(@text, start) else continue
     if @entry_at(end, @text[start..end]) is some(entry) { return entry }
@@ -133,6 +229,12 @@ fn Reader.entry_after(self, start: Size, joiners: [Phrase]) -> Entry? {
 }
 
 fn Reader.entry_at(self, start: Size, joiner: Str) -> Entry? {
+  require @text.is_boundary(start)
+
+  claim if result is some(found) {
+    start == found.first.span.start < found.end() and @text.is_boundary(found.end())
+  }
+
   first = try @mention_at(start)
   Entry {
     range: @range_end_at(first.span.end) else @outer_range_end_at(first.span.end),
@@ -142,6 +244,12 @@ fn Reader.entry_at(self, start: Size, joiner: Str) -> Entry? {
 }
 
 fn Reader.range_end_at(self, start: Size) -> RangeEnd? {
+  require @text.is_boundary(start)
+
+  claim if result is some(found) {
+    start < found.last.span.end and @text.is_boundary(found.last.span.end)
+  }
+
   for dash in @grammar.dashes {
     end = dash.end_in(@text, start) else continue
     last = @mention_at(end) else continue
@@ -152,6 +260,12 @@ fn Reader.range_end_at(self, start: Size) -> RangeEnd? {
 }
 
 fn Reader.outer_range_end_at(self, start: Size) -> RangeEnd? {
+  require @text.is_boundary(start)
+
+  claim if result is some(found) {
+    start < found.last.span.end and @text.is_boundary(found.last.span.end)
+  }
+
   dash_start = try @pattern.after.end_in(@text, start)
   for dash in @grammar.outer_dashes {
     dash_end = dash.end_in(@text, dash_start) else continue
@@ -170,6 +284,12 @@ fn Reader.outer_range_end_at(self, start: Size) -> RangeEnd? {
 }
 
 fn Reader.mention_at(self, start: Size) -> Mention? {
+  require @text.is_boundary(start)
+
+  claim if result is some(found) {
+    start == found.span.start < found.span.end and @text.is_boundary(found.span.end)
+  }
+
   mention = try @bare_mention_at(start)
   end = @suffixes_end(mention.span.end)
   Mention { ..mention, span: Span { start, end }, suffix: @text[mention.span.end..end] }
@@ -178,25 +298,84 @@ fn Reader.mention_at(self, start: Size) -> Mention? {
 // In "figures 3a–c and 4", the "–c" has to be passed to reach the 4. If no number follows, it's
 // left to be read as prose, since it may begin another reference.
 fn Reader.suffixes_end(self, start: Size) -> Size {
+  require @text.is_boundary(start)
+
+  claim start <= result and @text.is_boundary(result)
+
   first_end = suffix.end_at(@text, start) else return start
   joiners = @grammar.conjunctions + @grammar.commas + @grammar.dashes
   var end = first_end
   loop {
-    starts = joiners.filter_map(joiner => joiner.end_in(@text, end))
-    if starts.any(next => @bare_mention_at(next) is not none) { return end }
-    end = starts.filter_map(next => suffix.lone_end_at(@text, next)).first() else return first_end
+    invariant start <= end and @text.is_boundary(end)
+    decreases @text.size - end
+
+    if @has_number_after(end, joiners) { return end }
+    end = @lone_suffix_after(end, joiners) else return first_end
   }
 }
 
+fn Reader.has_number_after(self, start: Size, joiners: [Phrase]) -> Bool {
+  require @text.is_boundary(start)
+
+  joiners.any(
+    joiner => joiner.end_in(@text, start) is some(next) and @bare_mention_at(next) is not none
+  )
+}
+
+// Returns where the suffix ends.
+fn Reader.lone_suffix_after(self, start: Size, joiners: [Phrase]) -> Size? {
+  require @text.is_boundary(start)
+
+  claim if result is some(end) { start < end and @text.is_boundary(end) }
+
+  for joiner in joiners {
+    next = joiner.end_in(@text, start) else continue
+    if suffix.lone_end_at(@text, next) is some(end) { return end }
+  }
+
+  none
+}
+
 fn Reader.bare_mention_at(self, start: Size) -> Mention? {
-  mark = @grammar.style.mark
-  is_marked = @text[start..].starts_with(mark)
+  require @text.is_boundary(start)
+
+  claim if result is some(mention) {
+    start == mention.span.start < mention.span.end and @text.is_boundary(mention.span.end)
+  }
+
+  number_start = skip_mark(@text, start, @grammar.style.mark)
   numerals = @grammar.style.series[@series].numerals
-  found = try numeral.read_at(@text, if is_marked { start + mark.size } else { start }, numerals)
+  found = try numeral.read_at(@text, number_start, numerals)
   Mention {
     span: Span { start, end: found.span.end },
-    is_marked,
-    written: found.span.text_in(@text),
+    is_marked: number_start > start,
+    written: @text[number_start..found.span.end],
     number: found.number,
   }
+}
+
+// Each list is a part of the text and of one of the series, and overlaps no other and no label.
+pub spec fn are_separate(
+  found: [Reference],
+  labels: [Label],
+  text: Str,
+  series_count: Int,
+) -> Bool {
+  (every reference in found {
+    span = reference.list_span()
+    span.is_in(text)
+      and span.start < span.end
+      and reference.series < series_count
+      and every label in labels { are_apart(span, label.number_span) }
+  })
+    and every i in 0..found.size {
+      every j in 0..found.size {
+        i == j or are_apart(found[i].list_span(), found[j].list_span())
+      }
+    }
+}
+
+spec fn Reference.lies_after(self, start: Int, text: Str) -> Bool {
+  span = @list_span()
+  start <= span.start < span.end <= @end <= text.size and span.is_in(text)
 }
