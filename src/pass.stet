@@ -10,7 +10,7 @@ import ./references { Reference }
 import ./report { Problem, ProblemKind, Renumbered, Row }
 import ./rewrite { Writer }
 import ./style { Series, Style }
-import ./targets { Target }
+import ./targets { Members }
 
 // What a label or a reference means, apart from its numbers. An item is a position among the
 // series' labels, or none where a reference is marked.
@@ -85,7 +85,7 @@ fn Pass.renumber(edit self, series: Series, labels: [Label], found: [Reference])
   for position, reference in found { @update(reference, resolved[position], series, new_index) }
 }
 
-fn mentioned_items(resolved: [List<List<Target>>]) -> List<Size> {
+fn mentioned_items(resolved: [List<Members>]) -> List<Size> {
   resolved.flat_map(
     entries => entries.flat_map(members => members.filter_map(each => each.found()))
   )
@@ -94,10 +94,13 @@ fn mentioned_items(resolved: [List<List<Target>>]) -> List<Size> {
 fn Pass.update(
   edit self,
   reference: Reference,
-  resolved: [List<Target>],
+  resolved: [Members],
   series: Series,
   new_index: Index,
 ) {
+  require resolved.size == reference.entries.size
+  proved require every members in resolved { targets.are_within(members, new_index.numbers.size) }
+
   writer = Writer { index: new_index, numerals: series.numerals, style: @style }
   @edits.push(Edit { span: reference.list_span(), text: writer.list_text(reference, resolved) })
   for position, entry in reference.entries {

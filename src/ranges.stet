@@ -12,6 +12,8 @@ pub data Stretch { first: Number, last: Number }
 pub fn expand(first: Number, last: Number, index: Index) -> List<Stretch>? {
   claim (result is none) == (last < first or last.size < first.size)
 
+  claim if result is some(found) { found.size >= 1 }
+
   // The stretches go from one end to the other, in order and skipping no number.
   claim if result is some(found) {
     is_listing(found, index.numbers) and found[0].first == first and end_of(found) == last
@@ -86,6 +88,7 @@ fn extend_to(edit stretches: List<Stretch>, stop: Number, index: Index) {
   proved require is_listing(stretches, index.numbers) and end_of(stretches) < stop
   proved require every label in index.numbers { not is_inside(end_of(stretches), stop, label) }
 
+  claim stretches.size >= 1
   claim is_listing(stretches, index.numbers) and end_of(stretches) == stop
   claim if index.numbers.has(stop) { is_listed(stop, stretches) }
   claim keeps_starts(stretches, old stretches)
@@ -138,6 +141,7 @@ fn extend(edit stretches: List<Stretch>, take next: Stretch, index: Index) {
   proved require is_listing(stretches, index.numbers) and is_stretch(next, index.numbers)
   proved require leads_to(end_of(stretches), next.first)
 
+  claim stretches.size >= 1
   claim is_listing(stretches, index.numbers) and end_of(stretches) == next.last
   claim if index.numbers.has(next.first) { is_listed(next.first, stretches) }
   claim keeps_starts(stretches, old stretches)

@@ -5,13 +5,16 @@ import ./numeral { Numerals }
 import ./ranges { Run }
 import ./references { Entry, Reference }
 import ./style { Style }
-import ./targets { Target }
+import ./targets { Members, Target, are_within }
 
 // Writes references to one series. The index has its new numbers.
 pub data Writer { index: read Index, numerals: Numerals, style: read Style }
 
 // `resolved` has the targets of each of the reference's entries.
-pub fn Writer.list_text(self, reference: Reference, resolved: [List<Target>]) -> Text {
+pub fn Writer.list_text(self, reference: Reference, resolved: [Members]) -> Text {
+  require resolved.size == reference.entries.size
+  proved require every members in resolved { are_within(members, @index.numbers.size) }
+
   var text = ""
   for position, entry in reference.entries {
     pieces = @pieces(entry, resolved[position])
@@ -27,6 +30,8 @@ pub fn Writer.list_text(self, reference: Reference, resolved: [List<Target>]) ->
 
 // Joins the pieces that end a list in a sentence. An "and" that came before them moves to the last.
 fn Writer.ending(self, entry: Entry, pieces: [Text]) -> Text {
+  require pieces.size >= 2
+
   comma = @style.commas[0]
   conjunction = @style.conjunctions[0]
   leading = pieces[..pieces.size - 1].join(inner_joiner(entry, comma))
@@ -43,7 +48,9 @@ fn inner_joiner(entry: Entry, joiner: Str) -> Text {
 }
 
 // Returns the numbers and ranges that take an entry's place.
-fn Writer.pieces(self, entry: Entry, members: [Target]) -> List<Text> {
+fn Writer.pieces(self, entry: Entry, members: Members) -> List<Text> {
+  proved require are_within(members, @index.numbers.size)
+
   range = entry.range else return [@ends(members[0])[0] + entry.first.suffix]
   runs = @runs(entry, members)
   dash = if runs.size == 1 { range.dash } else { range.plain_dash }
@@ -61,7 +68,11 @@ fn Writer.pieces(self, entry: Entry, members: [Target]) -> List<Text> {
   })
 }
 
-fn Writer.runs(self, entry: Entry, members: [Target]) -> List<Run> {
+fn Writer.runs(self, entry: Entry, members: Members) -> List<Run> {
+  proved require are_within(members, @index.numbers.size)
+
+  claim every run in result { run.first <= run.last < members.size }
+
   numbers = members.map(member => @new_number(member))
   if crosses_sections(entry) and @is_one_range(members, numbers) {
     [Run { first: 0, last: members.size - 1 }]
@@ -79,17 +90,25 @@ fn crosses_sections(entry: Entry) -> Bool {
 }
 
 fn Writer.is_one_range(self, members: [Target], numbers: [Number?]) -> Bool {
+  require numbers.size >= 1
+
   first = numbers[0] else return false
   last = numbers[numbers.size - 1] else return false
   targets.of_range(first, last, @index, @numerals) is some(covered) and covered == members
 }
 
 fn Writer.new_number(self, target: Target) -> Number? {
+  require if target is :item(item) { item < @index.numbers.size }
+
   if target is :item(item) { @index.numbers[item] } else { none }
 }
 
 // Writes a target's number, or its first and last if it's a broken range.
 fn Writer.ends(self, target: Target) -> List<Text> {
+  require if target is :item(item) { item < @index.numbers.size }
+
+  claim result.size >= 1
+
   match target {
     :item(item) => [numeral.write(@index.numbers[item], @numerals)]
     :broken(broken) => broken.ends.map(end => @style.mark + end)

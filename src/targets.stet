@@ -7,7 +7,9 @@ import ./references { Entry, Mention }
 import ./report { ProblemKind }
 
 // A number, or the two ends of a range, that has to be marked.
-pub data Broken { kind: ProblemKind, ends: List<Text> }
+pub data Broken { kind: ProblemKind, ends: Ends }
+
+pub type Ends = List<Text> where 1 <= it.size <= 2
 
 pub type Target = item(Size) | broken(Broken)
 
@@ -15,13 +17,16 @@ pub fn Target.found(self) -> Size? {
   if self is :item(item) { item } else { none }
 }
 
+// What one entry of a list points to.
+pub type Members = List<Target> where it.size >= 1
+
 pub spec fn are_within(members: [Target], item_count: Int) -> Bool {
   every member in members {
     if member is :item(item) { item < item_count }
   }
 }
 
-pub fn of_entry(entry: Entry, index: Index, numerals: Numerals) -> List<Target> {
+pub fn of_entry(entry: Entry, index: Index, numerals: Numerals) -> Members {
   claim are_within(result, index.numbers.size)
   claim if entry.first.is_marked or (entry.range is some(marked) and marked.last.is_marked) {
     result is [:broken(_)]
@@ -46,7 +51,7 @@ pub fn of_entry(entry: Entry, index: Index, numerals: Numerals) -> List<Target> 
   }
 
   range = entry.range else return [of_mention(entry.first, index)]
-  ends: List<Text> = [entry.first.written, range.last.written]
+  ends: Ends = [entry.first.written, range.last.written]
   if entry.first.is_marked or range.last.is_marked {
     return [:broken(Broken { kind: :marked_reference, ends })]
   }
@@ -60,11 +65,9 @@ pub fn of_entry(entry: Entry, index: Index, numerals: Numerals) -> List<Target> 
   [:broken(Broken { kind: :unclear_range, ends })]
 }
 
-pub fn of_range(first: Number, last: Number, index: Index, numerals: Numerals) -> List<Target>? {
+pub fn of_range(first: Number, last: Number, index: Index, numerals: Numerals) -> Members? {
   claim (result is none) == (last < first or last.size < first.size)
-  claim if result is some(members) {
-    members.size >= 1 and are_members_of(first, last, members, index.numbers)
-  }
+  claim if result is some(members) { are_members_of(first, last, members, index.numbers) }
 
   stretches = try ranges.expand(first, last, index)
   members =
@@ -92,7 +95,7 @@ pub fn of_range(first: Number, last: Number, index: Index, numerals: Numerals) -
   members
 }
 
-fn written_ends(stretch: Stretch, numerals: Numerals) -> List<Text> {
+fn written_ends(stretch: Stretch, numerals: Numerals) -> Ends {
   first = numeral.write(stretch.first, numerals)
   if stretch.first == stretch.last {
     [first]
@@ -119,7 +122,7 @@ fn of_mention(mention: Mention, index: Index) -> Target {
   :broken(Broken { kind, ends: [mention.written] })
 }
 
-fn of_number(number: Number, index: Index, ends: fn() -> List<Text>) -> Target {
+fn of_number(number: Number, index: Index, ends: fn() -> Ends) -> Target {
   claim is_lookup(number, result, index.numbers)
 
   match index.find(number) {
