@@ -1,7 +1,9 @@
 // A caller's patterns can overlap in any way, so new numbers may change how a line is read. This
 // reads each result back, and refuses one that doesn't mean what the original did.
 import ./grammar { Grammar }
+import ./layout
 import ./pass { Outcome }
+import ./references
 import ./report { Ambiguous, Renumbered }
 
 pub fn renumber(text: Str, grammar: Grammar) -> Renumbered {
@@ -11,6 +13,15 @@ pub fn renumber(text: Str, grammar: Grammar) -> Renumbered {
 
   claim if succeeds {
     pass.run(result.text, grammar).renumbered.text == result.text
+  }
+
+  claim if succeeds and layout.split(text, grammar) returns parts {
+    pass.changes_only_numbers(
+      result.text,
+      text,
+      parts.labels,
+      references.find(text, parts, grammar),
+    )
   }
 
   first = pass.run(text, grammar)

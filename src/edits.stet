@@ -27,11 +27,16 @@ pub spec fn are_in_order(spans: [Span], text: Str) -> Bool {
 
 pub data Edit { span: Span, text: Text }
 
-// The edits may come in any order, but mustn't overlap.
-pub fn apply(text: Str, take edits: List<Edit>) -> Text {
-  edits.sort_by_int(each => each.span.start)
+pub fn apply(text: Str, edits: [Edit]) -> Text {
+  proved require can_apply(edits, text)
+
+  claim is_spliced(result, text, edits)
+
   var output = "", copied = 0
-  for each in edits {
+  for done, each in edits {
+    invariant copied == end_of(edits, done) and text.is_boundary(copied)
+    invariant output.bytes == written(text, edits, done)
+
     output.add(text[copied..each.span.start])
     output.add(each.text)
     copied = each.span.end
@@ -39,4 +44,31 @@ pub fn apply(text: Str, take edits: List<Edit>) -> Text {
 
   output.add(text[copied..])
   output
+}
+
+// The edits are to parts of the text, are in order, and don't overlap.
+pub spec fn can_apply(edits: [Edit], text: Str) -> Bool {
+  every i, each in edits {
+    each.span.is_in(text) and end_of(edits, i) <= each.span.start
+  }
+}
+
+// The output has each edit in the place of its span, and every other byte of the text as it was.
+pub spec fn is_spliced(output: Str, text: Str, edits: [Edit]) -> Bool {
+  can_apply(edits, text)
+    and output.bytes == written(text, edits, edits.size) + text.bytes[end_of(edits, edits.size)..]
+}
+
+// The output up to the end of the first `count` edits.
+spec fn written(text: Str, edits: [Edit], count: Int) -> [u8] {
+  require can_apply(edits, text), 0 <= count <= edits.size
+
+  if count == 0 { return [] }
+  last = edits[count - 1]
+  kept = text.bytes[end_of(edits, count - 1)..last.span.start]
+  written(text, edits, count - 1) + kept + last.text.bytes
+}
+
+spec fn end_of(edits: [Edit], count: Int) -> Int {
+  if edits.get(count - 1) is some(last) { last.span.end } else { 0 }
 }

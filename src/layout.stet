@@ -169,11 +169,9 @@ fn match_opening(
 // Everything is a part of the text and of one of the series, and no two parts overlap.
 pub spec fn Layout.fits(self, text: Str, series_count: Int) -> Bool {
   are_in_order(@passages, text)
-    and (every i, label in @labels {
-      label.fits(text)
-        and label.series < series_count
-        and (every j in 0..i { @labels[j].number_span.end <= label.number_span.start })
-        and (every passage in @passages { are_apart(label.number_span, passage) })
+    and labels_fit(@labels, text, series_count)
+    and (every label in @labels {
+      (every passage in @passages { are_apart(label.number_span, passage) })
         and every lettered in @lettered { are_apart(label.number_span, lettered.span) }
     })
     and every i, lettered in @lettered {
@@ -184,7 +182,15 @@ pub spec fn Layout.fits(self, text: Str, series_count: Int) -> Bool {
     }
 }
 
-pub spec fn Label.fits(self, text: Str) -> Bool {
+pub spec fn labels_fit(labels: [Label], text: Str, series_count: Int) -> Bool {
+  every i, label in labels {
+    label.fits(text)
+      and label.series < series_count
+      and every j in 0..i { labels[j].number_span.end <= label.number_span.start }
+  }
+}
+
+spec fn Label.fits(self, text: Str) -> Bool {
   @number_span.is_in(text) and @number_span.start < @number_span.end
 }
 

@@ -1,12 +1,14 @@
 // Reads a document, numbers each series and writes the document again.
+part pass_proof
+
 import scan { LineIndex }
-import ./edits { Edit, Span }
+import ./edits { Edit, Span, are_apart }
 import ./grammar { Grammar }
 import ./index { Index }
-import ./layout { Label }
+import ./layout { Label, labels_fit }
 import ./numeral
 import ./plan
-import ./references { Reference }
+import ./references { Reference, are_separate }
 import ./report { Problem, ProblemKind, Renumbered, Row }
 import ./rewrite { Writer }
 import ./style { Series, Style }
@@ -35,17 +37,44 @@ type Pass {
 }
 
 pub fn run(text: Str, grammar: Grammar) -> Outcome {
-  parts = layout.split(text, grammar)
-  found = references.find(text, parts, grammar)
-  var pass = Pass { text, style: grammar.style, lines: LineIndex(text) }
-  for position, series in grammar.style.series {
-    pass.renumber(
-      series,
-      parts.labels.filter(label => label.series == position),
-      found.filter(reference => reference.series == position),
+  claim if succeeds and layout.split(text, grammar) returns parts {
+    changes_only_numbers(
+      result.renumbered.text,
+      text,
+      parts.labels,
+      references.find(text, parts, grammar),
     )
   }
 
+  parts = layout.split(text, grammar)
+  renumber_all(text, grammar.style, parts.labels, references.find(text, parts, grammar))
+}
+
+fn renumber_all(text: Str, style: Style, labels: [Label], found: [Reference]) -> Outcome {
+  proved require labels_fit(labels, text, style.series.size)
+  proved require are_separate(found, labels, text, style.series.size)
+
+  claim changes_only_numbers(result.renumbered.text, text, labels, found)
+
+  var pass = Pass { text, style, lines: LineIndex(text) }
+  for position, series in style.series {
+    invariant pass.text == text and pass.style.series.size == style.series.size
+    invariant are_disjoint(pass.edits, text)
+    invariant every each in pass.edits { is_number_of(each.span, labels, found, position) }
+
+    own_labels = labels.filter(label => label.series == position)
+    own_found = found.filter(reference => reference.series == position)
+    prove every each in pass.edits { is_clear_of(each.span, own_labels, own_found) } by {
+      series_are_apart(each.span, labels, found, position, text, style.series.size)
+    }
+
+    pass.renumber(series, own_labels, own_found)
+  }
+
+  pass.edits.sort_by_int(each => each.span.start)
+  prove are_disjoint(pass.edits, text)
+  prove edits.can_apply(pass.edits, text)
+  prove every each in pass.edits { is_number_of(each.span, labels, found, style.series.size) }
   pass.problems.sort_by_int(problem => problem.line)
   pass.links.sort_by_int(((span, _)) => span.start)
   Outcome {
@@ -60,6 +89,14 @@ pub fn run(text: Str, grammar: Grammar) -> Outcome {
 }
 
 fn Pass.renumber(edit self, series: Series, labels: [Label], found: [Reference]) {
+  proved require labels_fit(labels, @text, @style.series.size)
+  proved require are_separate(found, labels, @text, @style.series.size)
+  proved require are_disjoint(@edits, @text)
+  proved require every each in @edits { is_clear_of(each.span, labels, found) }
+
+  claim @text == old @text and are_disjoint(@edits, @text)
+  claim has_added(@edits, old @edits, labels, found)
+
   old_index = Index(labels.map(label => label.number))
   resolved = found.map(
     reference => reference.entries.map(entry => targets.of_entry(entry, old_index, series.numerals))
@@ -71,6 +108,8 @@ fn Pass.renumber(edit self, series: Series, labels: [Label], found: [Reference])
   new_index = Index(plan.new_numbers(series.order, labels, mentioned_items(resolved)))
 
   for item, label in labels {
+    invariant @text == old @text and has_added(@edits, old @edits, labels[..item], [])
+
     span = label.number_span
     old_number = span.text_in(@text)
     new_number = numeral.write(new_index.numbers[item], series.numerals)
@@ -82,7 +121,11 @@ fn Pass.renumber(edit self, series: Series, labels: [Label], found: [Reference])
     }
   }
 
-  for position, reference in found { @update(reference, resolved[position], series, new_index) }
+  for position, reference in found {
+    invariant @text == old @text and has_added(@edits, old @edits, labels, found[..position])
+
+    @update(reference, resolved[position], series, new_index)
+  }
 }
 
 fn mentioned_items(resolved: [List<Members>]) -> List<Size> {
@@ -100,6 +143,10 @@ fn Pass.update(
 ) {
   require resolved.size == reference.entries.size
   proved require every members in resolved { targets.are_within(members, new_index.numbers.size) }
+
+  claim @text == old @text and @edits.size == old @edits.size + 1
+  claim @edits[..@edits.size - 1] == old @edits
+    and @edits[@edits.size - 1].span == reference.list_span()
 
   writer = Writer { index: new_index, numerals: series.numerals, style: @style }
   @edits.push(Edit { span: reference.list_span(), text: writer.list_text(reference, resolved) })
@@ -120,3 +167,18 @@ fn Pass.flag(edit self, kind: ProblemKind, series: Series, number: Str, span: Sp
 }
 
 fn Pass.line_of(self, span: Span) -> Int { @lines.line_at(span.start) }
+
+// The output is the text, byte for byte, apart from the labels' numbers and the references' lists.
+pub spec fn changes_only_numbers(
+  output: Str,
+  text: Str,
+  labels: [Label],
+  found: [Reference],
+) -> Bool {
+  any changes: List<Edit> {
+    edits.is_spliced(output, text, changes) and every change in changes {
+      (any label in labels { change.span == label.number_span })
+        or any reference in found { change.span == reference.list_span() }
+    }
+  }
+}
