@@ -3,6 +3,10 @@
 
 pub module
 
+// A document can come from anywhere, so no text may crash or hang its caller.
+must not panic
+must terminate
+
 import ./src/checked
 import ./src/code
 import ./src/grammar { Grammar }

@@ -32,6 +32,7 @@ pub fn by_depth(depths: [Depth]) -> List<Number> {
     invariant every number in numbers { number <= previous }
     invariant numbers.size == done and previous == if done == 0 { [0] } else { numbers[done - 1] }
     invariant every i in 0..done { numbers[i].size == depths[i] }
+    invariant every part in previous { part <= done }
     invariant is_outline(numbers)
     invariant previous[0] == depths[..done].count(each => each == 1)
     invariant every i in 0..done { numbers[i][0] == depths[..i + 1].count(each => each == 1) }
@@ -50,6 +51,8 @@ pub fn by_depth(depths: [Depth]) -> List<Number> {
 
 // A level that was skipped counts as 0, so that a heading keeps its depth: 1 is followed by 1.0.1.
 fn next_heading(previous: Number, depth: Depth) -> Number {
+  proved require every part in previous { part < Int.max_value() }
+
   claim result.size == depth and previous < result
   claim follows(previous, result)
 

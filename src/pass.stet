@@ -129,6 +129,14 @@ fn Pass.renumber(edit self, series: Series, labels: [Label], found: [Reference])
 }
 
 fn mentioned_items(resolved: [List<Members>]) -> List<Size> {
+  claim every count: Size {
+    if every entries in resolved {
+      every members in entries { targets.are_within(members, count) }
+    } {
+      every item in result { item < count }
+    }
+  }
+
   resolved.flat_map(
     entries => entries.flat_map(members => members.filter_map(each => each.found()))
   )
