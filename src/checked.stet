@@ -24,6 +24,10 @@ pub fn renumber(text: Str, grammar: Grammar) -> Renumbered {
     )
   }
 
+  claim if succeeds and layout.split(text, grammar) returns parts {
+    pass.lists_every_label(result, text, parts.labels, grammar.style)
+  }
+
   first = pass.run(text, grammar)
   second = pass.run(first.renumbered.text, grammar)
   if second.links != first.links or second.renumbered.text != first.renumbered.text {

@@ -46,6 +46,10 @@ pub fn run(text: Str, grammar: Grammar) -> Outcome {
     )
   }
 
+  claim if succeeds and layout.split(text, grammar) returns parts {
+    lists_every_label(result.renumbered, text, parts.labels, grammar.style)
+  }
+
   parts = layout.split(text, grammar)
   renumber_all(text, grammar.style, parts.labels, references.find(text, parts, grammar))
 }
@@ -55,12 +59,20 @@ fn renumber_all(text: Str, style: Style, labels: [Label], found: [Reference]) ->
   proved require are_separate(found, labels, text, style.series.size)
 
   claim changes_only_numbers(result.renumbered.text, text, labels, found)
+  claim lists_every_label(result.renumbered, text, labels, style)
 
   var pass = Pass { text, style, lines: LineIndex(text) }
   for position, series in style.series {
     invariant pass.text == text and pass.style.series.size == style.series.size
     invariant are_disjoint(pass.edits, text)
     invariant every each in pass.edits { is_number_of(each.span, labels, found, position) }
+
+    invariant pass.table.size == labels.count(label => label.series < position)
+    invariant every label in labels {
+      if label.series < position {
+        has_row(pass.table, label, style.series[label.series].name, text, pass.edits)
+      }
+    }
 
     own_labels = labels.filter(label => label.series == position)
     own_found = found.filter(reference => reference.series == position)
@@ -74,6 +86,10 @@ fn renumber_all(text: Str, style: Style, labels: [Label], found: [Reference]) ->
   pass.edits.sort_by_int(each => each.span.start)
   prove are_disjoint(pass.edits, text)
   prove edits.can_apply(pass.edits, text)
+  prove every label in labels {
+    has_row(pass.table, label, style.series[label.series].name, text, pass.edits)
+  }
+
   prove every each in pass.edits { is_number_of(each.span, labels, found, style.series.size) }
   pass.problems.sort_by_int(problem => problem.line)
   pass.links.sort_by_int(((span, _)) => span.start)
@@ -96,6 +112,9 @@ fn Pass.renumber(edit self, series: Series, labels: [Label], found: [Reference])
 
   claim @text == old @text and are_disjoint(@edits, @text)
   claim has_added(@edits, old @edits, labels, found)
+  claim @table.size == old @table.size + labels.size
+  claim every row in old @table { @table.has(row) }
+  claim every label in labels { has_row(@table, label, series.name, @text, @edits) }
 
   old_index = Index(labels.map(label => label.number))
   resolved = found.map(
@@ -109,6 +128,16 @@ fn Pass.renumber(edit self, series: Series, labels: [Label], found: [Reference])
 
   for item, label in labels {
     invariant @text == old @text and has_added(@edits, old @edits, labels[..item], [])
+    invariant @table.size == old @table.size + item and every row in old @table { @table.has(row) }
+    invariant every i in 0..item {
+      is_row_of(
+        @table[old @table.size + i],
+        labels[i],
+        series.name,
+        @text,
+        @edits[old @edits.size + i],
+      )
+    }
 
     span = label.number_span
     old_number = span.text_in(@text)
@@ -123,6 +152,15 @@ fn Pass.renumber(edit self, series: Series, labels: [Label], found: [Reference])
 
   for position, reference in found {
     invariant @text == old @text and has_added(@edits, old @edits, labels, found[..position])
+    invariant every i in 0..labels.size {
+      is_row_of(
+        @table[old @table.size + i],
+        labels[i],
+        series.name,
+        @text,
+        @edits[old @edits.size + i],
+      )
+    }
 
     @update(reference, resolved[position], series, new_index)
   }
@@ -189,4 +227,35 @@ pub spec fn changes_only_numbers(
         or any reference in found { change.span == reference.list_span() }
     }
   }
+}
+
+// The table has a row for each label and no others, with the number that the text had there and the
+// one that took its place.
+pub spec fn lists_every_label(
+  renumbered: Renumbered,
+  text: Str,
+  labels: [Label],
+  style: Style,
+) -> Bool {
+  renumbered.table.size == labels.size and any changes: List<Edit> {
+    edits.is_spliced(renumbered.text, text, changes) and every label in labels {
+      style.series.get(label.series) is some(series)
+        and has_row(renumbered.table, label, series.name, text, changes)
+    }
+  }
+}
+
+spec fn has_row(table: [Row], label: Label, series: Str, text: Str, changes: [Edit]) -> Bool {
+  any row in table {
+    any change in changes { is_row_of(row, label, series, text, change) }
+  }
+}
+
+spec fn is_row_of(row: Row, label: Label, series: Str, text: Str, change: Edit) -> Bool {
+  span = label.number_span
+  row.series == series
+    and span.is_in(text)
+    and row.old_number.bytes == text.bytes[span.start..span.end]
+    and change.span == span
+    and row.new_number == change.text
 }
