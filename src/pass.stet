@@ -15,8 +15,9 @@ import ./style { Series, Style }
 import ./targets { Members }
 
 // What a label or a reference means, apart from its numbers. An item is a position among the
-// series' labels, or none where a reference is marked.
-pub data Link { series: Size, is_label: Bool, item: Size? }
+// series' labels, or none where a reference is marked. The suffix is the b of "figure 3b". It's
+// boxed because there's a link for each member of a range, and few have one.
+pub data Link { series: Size, is_label: Bool, item: Size?, suffix: Box<Text>? = none }
 
 pub data Outcome {
   renumbered: Renumbered,
@@ -197,9 +198,14 @@ fn Pass.update(
   writer = Writer { index: new_index, numerals: series.numerals, style: @style }
   @edits.push(Edit { span: reference.list_span(), text: writer.list_text(reference, resolved) })
   for position, entry in reference.entries {
-    for target in resolved[position] {
+    members = resolved[position]
+    for at, target in members {
+      suffix = entry.suffix_of(at, members.size).map(text => Box.of(text))
       @links.push(
-        (entry.span(), Link { series: reference.series, is_label: false, item: target.found() })
+        (
+          entry.span(),
+          Link { series: reference.series, is_label: false, item: target.found(), suffix },
+        )
       )
       if target is :broken(broken) {
         @flag(broken.kind, series, broken.ends.join("–"), entry.span())

@@ -31,6 +31,14 @@ pub data Entry { joiner: Text, first: Mention, range: RangeEnd? }
 
 pub fn Entry.span(self) -> Span { Span { start: @first.span.start, end: @end() } }
 
+// The suffix of one of the `count` members that it covers. Only a range's ends have them.
+pub fn Entry.suffix_of(self, member: Size, count: Size) -> Text? {
+  var text = ""
+  if member == 0 { text.add(@first.suffix) }
+  if member == count - 1 and @range is some(range) { text.add(range.last.suffix) }
+  if text.is_empty() { none } else { text }
+}
+
 fn Entry.end(self) -> Size {
   if @range is some(range) { range.last.span.end } else { @first.span.end }
 }
