@@ -1,0 +1,82 @@
+// Scraps of labels, references and prose in any order, whose meaning isn't known.
+import random
+import renumber { Ambiguous, Style }
+import ./helpers { style }
+
+const scraps: List<Text> = [
+  "1", "2", "3", "0", "1.1", "2.1", "9223372036854775807", ".", ". ", " ", "\n", "\n\n", "\r\n",
+  "\n1. ", "\n2. ", "\n3. ", "\n2.1 ", "\n## 2 ", "\n[2]:", "\n[1]:", "\nFigure 2:", "section ",
+  "sections ", "section 1", "sections 1–3", "§", "§2", "figure ", "[", "]", "[1]", "[1–2]", ":",
+  "–", "-", " to ", ", ", " and ", " or ", "??", "?", "a", "(b)", "é", "見", ">", "\n[^2]:", "[^1]",
+  "\n## 2a ", "§3b", "–3", ", 2", " through ", "`a[^1]` ",
+] + ["\u{a0}", "\u{feff}"]
+
+const digits = ascii_set("0123456789")
+
+// Puts one N in the place of each number and its mark.
+fn masked(text: Str) -> Text {
+  var output = "", rest = text
+  while rest.find_in(digits) is some(start) {
+    output.add(rest[..start].trim_end_chars("?") + "N")
+    var end = rest.bytes.skip(start, digits)
+    while rest.get(end) == '.' and rest.get(end + 1) is some('0'..='9') {
+      end = rest.bytes.skip(end + 1, digits)
+    }
+
+    rest = rest[end..]
+  }
+
+  output + rest
+}
+
+// What breaking a range up may add or remove: joiners, and the words that its ends repeat.
+const joining: List<Text> = [
+  "N", "–", "-", ",", "through", "to", "and", "sections", "section", "figure", "§", "[", "^", "]",
+  ">", " ", "\r", "\n",
+] + ["\u{a0}"]
+
+// A paragraph is kept exactly, apart from its numbers. If it may have a range, what joins its
+// numbers can change too.
+fn skeleton(paragraph: Str, may_have_range: Bool) -> List<Text> {
+  var text = masked(paragraph)
+  if not may_have_range or not text.has('N') { return [text] }
+  ends: List<Text> = [text.cut('N').0, text.cut_last('N').1 else ""]
+  for word in joining { text = text.replace(word, "") }
+  ends + [text]
+}
+
+fn check(text: Str, chosen: Style) {
+  first = renumber.apply(text, chosen) catch Ambiguous(_) { return }
+  second = renumber.apply(first.text, chosen)
+  expect second.text == first.text
+  expect second.table.map(row => row.old_number) == first.table.map(row => row.new_number)
+  expect second.problems.all(problem => problem.kind is :marked_reference)
+  expect second.problems.size
+    == first.problems.count(problem => problem.kind is not :duplicate_label)
+
+  before = text.split_text("\n\n").list()
+  after = first.text.split_text("\n\n").list()
+  expect after.size == before.size
+  for at, paragraph in before {
+    may_have_range = ["–", "-", "to", "through"].any(dash => paragraph.contains(dash))
+    expect skeleton(after[at], may_have_range) == skeleton(paragraph, may_have_range)
+  }
+}
+
+test "any jumble is either refused, or keeps its marks and its prose and settles at once" (
+  picks: List<u8>,
+) {
+  text = picks.map(pick => scraps[Int(pick) % scraps.size]).join("")
+  check(text, style)
+  check(text, renumber.markdown)
+}
+
+// Generated lists tend to be short, and seldom have both a label and a reference to it.
+test "long jumbles do too" (seed: Int) {
+  var rng = random.new(seed)
+  for _ in 0..10 {
+    text = List.filled_by(40, _ => scraps[rng.below(scraps.size)]).join("")
+    check(text, style)
+    check(text, renumber.markdown)
+  }
+}
