@@ -16,3 +16,22 @@ test "a caption may be emphasized" {
   text = "{caption}\n\nSee table 7."
   expect renumber.apply(text, markdown).text == text.replace("7", "1")
 }
+
+// Item 7 is the second of its kind, and is mentioned first.
+fn rewritten(prose: Str) -> Text {
+  labels = [
+    "# 8 a", "# 7: b", "[^8]:", "[^7]:", "*Figure 8:", "![Figure 7.", "Table 8:", "**Table 7.",
+  ]
+  renumber.apply("{prose}\n\n{labels.join("\n")}", markdown).text.lines()[0]
+}
+
+test rewritten {
+  "section 7; subsection 7; §7; § 7"        => "section 2; subsection 2; §2; § 2"
+  "sections 7, 8 and subsections 7, 8 show" => "sections 2, 1 and subsections 2, 1 show"
+  "§§7, 8 and §§ 7, 8 show"                 => "§§2, 1 and §§ 2, 1 show"
+  "[^7]; note 7; footnote 7"                => "[^1]; note 1; footnote 1"
+  "notes 7, 8 and footnotes 7, 8 show"      => "notes 1, 2 and footnotes 1, 2 show"
+  "figure 7; fig. 7; table 7"               => "figure 2; fig. 2; table 2"
+  "figures 7, 8 and figs. 7, 8 show"        => "figures 2, 1 and figs. 2, 1 show"
+  "tables 7, 8 show"                        => "tables 2, 1 show"
+}

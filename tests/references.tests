@@ -64,3 +64,12 @@ test "where two patterns match, the longer one wins" {
   series: List<Series> = if each(true, false) { [figures, plates] } else { [plates, figures] }
   expect renumber.apply("figure 3 of the atlas", Style { series }).problems[0].series == "plate"
 }
+
+test "a marked number is never a label" {
+  expect renumbered("## ??3 A\nSee section 3.") == "## ??3 A\nSee section ??3."
+}
+
+test "a list that ends its clause is read whole" {
+  end = each(".", ";", "?", "!", ")", "]", " \n")
+  expect rewritten("section 2, 4{end}") == "section 3, 2{end}"
+}

@@ -21,3 +21,8 @@ test "a lettered heading or caption keeps in step with the references to it" {
   expect renumbered("## 3 A\n## 1a B\nSee section 1a.") == "## 1 A\n## ??1a B\nSee section ??1a."
   expect renumbered("## 3D printing") == "## 3D printing"
 }
+
+test "a lettered note is a mention, in its place among the others" {
+  expect renumbered("[2a]: part\n\nSee [1].\n[1]: A\n[2]: B")
+    == "[1a]: part\n\nSee [2].\n[2]: A\n[1]: B"
+}
