@@ -15,6 +15,7 @@ pub fn renumber(text: Str, grammar: Grammar) -> Renumbered {
     pass.run(result.text, grammar).renumbered.text == result.text
   }
 
+  // The two claims above hold because of the check below. These two hold without it.
   claim if succeeds and layout.split(text, grammar) returns parts {
     pass.changes_only_numbers(
       result.text,

@@ -23,8 +23,6 @@ pub fn hide_fenced_lines(text: Str, edit lines: List<Span>) {
 
   var open_fence: Str? = none, opened_on = 0
   for at in 0..lines.size {
-    invariant lines.size == old lines.size and are_in_order(lines, text)
-
     line = lines[at].text_in(text)
     if open_fence is some(fence) {
       if closes(line, fence) { open_fence = none }
@@ -70,7 +68,6 @@ pub fn span_end(text: Str, start: Size) -> Size? {
   content_start = text.bytes.skip(start + 1, backticks)
   var at = content_start
   while text.bytes[at..].find('`') is some(offset) {
-    invariant content_start <= at <= text.size
     decreases text.size - at
 
     run_start = at + offset

@@ -57,7 +57,6 @@ pub fn split(text: Str, grammar: Grammar) -> Layout {
   var layout = Layout {}, follows_prose = false, is_in_passage = false
   for done, line in lines {
     invariant layout.fits(text, grammar.style.series.size)
-    invariant if is_in_passage { layout.passages.size > 0 }
     invariant layout.ends_by(if done == 0 { 0 } else { lines[done - 1].end })
 
     // Nothing in a label may match past the end of its line.
@@ -96,8 +95,6 @@ fn line_spans(text: Str) -> List<Span> {
 
   var spans = List<Span>(), start = text.size - text.trim_prefix(byte_order_mark).size
   loop {
-    invariant text.is_boundary(start)
-    invariant are_in_order(spans, text) and every line in spans { line.end <= start }
     decreases text.size - start
 
     end = start + text.bytes[start..].find_or_end('\n')
@@ -141,11 +138,7 @@ fn match_opening(
 
   var at = start, marker_count: Size? = none
   if pattern.depth_marker is some(marker) {
-    while text.get(at) == marker {
-      invariant start <= at and text.is_boundary(at)
-
-      at += 1
-    }
+    while text.get(at) == marker { at += 1 }
 
     if at == start { return none }
     marker_count = at - start

@@ -29,18 +29,8 @@ pub fn by_depth(depths: [Depth]) -> List<Number> {
 
   var numbers = List<Number>(), previous: Number = [0]
   for done, depth in depths {
-    invariant every number in numbers { number <= previous }
     invariant numbers.size == done and previous == if done == 0 { [0] } else { numbers[done - 1] }
-    invariant every i in 0..done { numbers[i].size == depths[i] }
     invariant every part in previous { part <= done }
-    invariant is_outline(numbers)
-    invariant previous[0] == depths[..done].count(each => each == 1)
-    invariant every i in 0..done { numbers[i][0] == depths[..i + 1].count(each => each == 1) }
-    invariant every i in 0..done {
-      every j in 0..i {
-        if is_under(depths, i, j) { begins_with(numbers[i], numbers[j]) }
-      }
-    }
 
     previous = next_heading(previous, depth)
     numbers.push(previous)

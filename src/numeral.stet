@@ -42,8 +42,6 @@ pub fn read_at(text: Str, start: Size, numerals: Numerals) -> Numeral? {
   (first, first_end) = try first_part_at(text, start, numerals)
   var parts: List<Part?> = [first], end = first_end
   while text.get(end) == '.' and digits_at(text, end + 1) is some((part, part_end)) {
-    invariant start < end and text.is_boundary(end)
-
     parts.push(part)
     end = part_end
   }

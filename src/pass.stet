@@ -64,10 +64,8 @@ fn renumber_all(text: Str, style: Style, labels: [Label], found: [Reference]) ->
 
   var pass = Pass { text, style, lines: LineIndex(text) }
   for position, series in style.series {
-    invariant pass.text == text and pass.style.series.size == style.series.size
     invariant are_disjoint(pass.edits, text)
     invariant every each in pass.edits { is_number_of(each.span, labels, found, position) }
-
     invariant pass.table.size == labels.count(label => label.series < position)
     invariant every label in labels {
       if label.series < position {
@@ -86,12 +84,6 @@ fn renumber_all(text: Str, style: Style, labels: [Label], found: [Reference]) ->
 
   pass.edits.sort_by_int(each => each.span.start)
   prove are_disjoint(pass.edits, text)
-  prove edits.can_apply(pass.edits, text)
-  prove every label in labels {
-    has_row(pass.table, label, style.series[label.series].name, text, pass.edits)
-  }
-
-  prove every each in pass.edits { is_number_of(each.span, labels, found, style.series.size) }
   pass.problems.sort_by_int(problem => problem.line)
   pass.links.sort_by_int(((span, _)) => span.start)
   Outcome {
@@ -121,14 +113,10 @@ fn Pass.renumber(edit self, series: Series, labels: [Label], found: [Reference])
   resolved = found.map(
     reference => reference.entries.map(entry => targets.of_entry(entry, old_index, series.numerals))
   )
-  prove every entries in resolved {
-    every members in entries { targets.are_within(members, labels.size) }
-  }
 
   new_index = Index(plan.new_numbers(series.order, labels, mentioned_items(resolved)))
 
   for item, label in labels {
-    invariant @text == old @text and has_added(@edits, old @edits, labels[..item], [])
     invariant @table.size == old @table.size + item and every row in old @table { @table.has(row) }
     invariant every i in 0..item {
       is_row_of(
@@ -153,15 +141,6 @@ fn Pass.renumber(edit self, series: Series, labels: [Label], found: [Reference])
 
   for position, reference in found {
     invariant @text == old @text and has_added(@edits, old @edits, labels, found[..position])
-    invariant every i in 0..labels.size {
-      is_row_of(
-        @table[old @table.size + i],
-        labels[i],
-        series.name,
-        @text,
-        @edits[old @edits.size + i],
-      )
-    }
 
     @update(reference, resolved[position], series, new_index)
   }

@@ -30,8 +30,6 @@ pub fn Phrase.end_in(self, text: Str, start: Size) -> Size? {
 
   var at = start
   for wanted in @chars {
-    invariant start <= at and text.is_boundary(at)
-
     if wanted == ' ' {
       end = skip_space(text, at)
       if end == at and at < text.size { return none }
@@ -54,8 +52,6 @@ pub fn skip_space(text: Str, start: Size) -> Size {
 
   var at = start, is_new_line = false
   while char_at(text, at) is some((char, end)) {
-    invariant start <= at and text.is_boundary(at)
-
     if not char.is_space() and not (is_new_line and char == '>') { break }
     if char == '\n' { is_new_line = true }
     at = end

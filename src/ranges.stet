@@ -11,7 +11,6 @@ pub data Stretch { first: Number, last: Number }
 // none. It's none if the range may be short for another, as 21–3 and 2.1–3 may.
 pub fn expand(first: Number, last: Number, index: Index) -> List<Stretch>? {
   claim (result is none) == (last < first or last.size < first.size)
-
   claim if result is some(found) { found.size >= 1 }
 
   // The stretches go from one end to the other, in order and skipping no number.
@@ -27,6 +26,7 @@ pub fn expand(first: Number, last: Number, index: Index) -> List<Stretch>? {
       }
   }
 
+  // No number is listed twice.
   claim if result is some(found) {
     every i in 0..found.size {
       every j in 0..i { found[j].first < found[i].first }
@@ -52,7 +52,6 @@ pub fn expand(first: Number, last: Number, index: Index) -> List<Stretch>? {
   var stops = index.between(first, last).filter(number => is_covered(number, last))
   if last != first { stops.push(last) }
 
-  prove is_ascending(stops)
   prove every stop in stops { first < stop and covers(first, last, stop) }
   prove every label in index.numbers {
     if covers(first, last, label) { label == first or stops.has(label) }
@@ -69,11 +68,6 @@ pub fn expand(first: Number, last: Number, index: Index) -> List<Stretch>? {
 
     proof no_stop_between(stops, done)
     proof step_is_covered(first, last, end_of(stretches), stop)
-    prove every label in index.numbers {
-      if is_inside(end_of(stretches), stop, label) {
-        is_inside(first, last, label) and stops.has(label)
-      }
-    }
 
     prove every each in stops { not (end_of(stretches) < each < stop) }
     extend_to(edit stretches, stop, index)
@@ -98,6 +92,7 @@ fn extend_to(edit stretches: List<Stretch>, stop: Number, index: Index) {
 
   previous = stretches[stretches.size - 1].last
   for level in 0..stop.size {
+    // Gaps are filled from the top level down, so each one follows on from the last.
     invariant is_listing(stretches, index.numbers) and keeps_starts(stretches, old stretches)
     invariant has_reached(end_of(stretches), previous, stop, level)
     invariant every i in old stretches.size..stretches.size {
@@ -250,7 +245,7 @@ spec fn is_stretch(stretch: Stretch, labels: [Number]) -> Bool {
     and (stretch.first == stretch.last or every label in labels { not holds(stretch, label) })
 }
 
-pub spec fn are_under_one_parent(one: Number, other: Number) -> Bool {
+spec fn are_under_one_parent(one: Number, other: Number) -> Bool {
   one.size == other.size and agree(one, other, one.size - 1)
 }
 

@@ -65,13 +65,8 @@ pub fn find(document: Str, parts: Layout, grammar: Grammar) -> List<Reference> {
 
   var found = List<Reference>()
   for done, passage in parts.passages {
-    invariant are_separate(found, parts.labels, document, grammar.style.series.size)
     invariant every reference in found {
       done > 0 and reference.list_span().end <= parts.passages[done - 1].end
-    }
-
-    invariant every reference in found {
-      every lettered in parts.lettered { are_apart(reference.list_span(), lettered.span) }
     }
 
     found.append(find_in_passage(document, passage, grammar))
@@ -124,7 +119,6 @@ fn find_in_passage(document: Str, passage: Span, grammar: Grammar) -> List<Refer
   while at < text.size {
     decreases text.size - at
     invariant passage.start <= at <= text.size
-    invariant are_separate(found, [], document, grammar.style.series.size)
     invariant every reference in found {
       passage.start <= reference.list_span().start and reference.list_span().end <= at
     }
@@ -151,17 +145,7 @@ fn longest_at(text: Str, start: Size, grammar: Grammar) -> Reference? {
   if not text.is_boundary(start) or is_inside_word(text, start) { return none }
   var longest: Reference? = none
   for series, patterns in grammar.patterns {
-    invariant if longest is some(found) { start < found.end }
-    invariant if longest is some(found) {
-      found.lies_after(start, text) and found.series < grammar.style.series.size
-    }
-
     for pattern in patterns.references {
-      invariant if longest is some(found) { start < found.end }
-      invariant if longest is some(found) {
-        found.lies_after(start, text) and found.series < grammar.style.series.size
-      }
-
       list_start = pattern.before.end_in(text, start) else continue
       reference = Reader { text, grammar, series, pattern }.reference_at(list_start) else continue
       if reference.end > (longest?.end else start) { longest = reference }
@@ -197,8 +181,6 @@ fn Reader.list_from(self, take first: Entry) -> List<Entry> {
   spec first_end = first.end()
   var end = first.end(), entries: List<Entry> = [first], up_to_conjunction = 1
   loop {
-    invariant @text.is_boundary(end)
-    invariant 1 <= up_to_conjunction <= entries.size and entries[0] == old first
     invariant first_end <= end
       and every entry in entries { first_end <= entry.end() and @text.is_boundary(entry.end()) }
     decreases @text.size - end
@@ -314,7 +296,6 @@ fn Reader.suffixes_end(self, start: Size) -> Size {
   joiners = @grammar.conjunctions + @grammar.commas + @grammar.dashes
   var end = first_end
   loop {
-    invariant start <= end and @text.is_boundary(end)
     decreases @text.size - end
 
     if @has_number_after(end, joiners) { return end }

@@ -11,8 +11,6 @@ pub fn end_at(text: Str, start: Size) -> Size? {
 
   var end = text.bytes.skip(start, letters)
   while text.get(end) == '(' {
-    invariant start <= end and text.is_boundary(end)
-
     closing = text.bytes.skip(end + 1, letters_and_digits)
     if text.get(closing) != ')' { break }
     end = closing + 1
