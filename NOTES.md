@@ -6,12 +6,13 @@
 - **What does a range mean once its items have been moved?** It's read by the old numbers, so "3–5" is whatever is labeled 3, 4 and 5, wherever those now stand.
 
 ## Rules that must always hold
-1. Every reference points to the same items after renumbering as before, in the same order.
+1. Every reference points to the same items after renumbering as before, in the same order and with the same suffixes.
 2. A reference to a missing or duplicated label is flagged and marked, and never acquires a target.
 3. Renumbering the result changes nothing.
 4. Headings are numbered by depth, notes by first mention and figures by position, and no two of a kind share a number.
 5. Nothing in my document changes but the numbers in its labels and references, and what joins them.
 6. The table has every label's old and new number.
+7. No text or style makes a call panic or loop forever.
 
 ## Other rules
 **Labels**
@@ -38,4 +39,4 @@
 - A number with no label isn't missing from a range that covers something under it, so 1.1–3.1 needs no label 2 if there's a 2.1.
 - A range that runs backward, or ends shallower than it starts, may be an abbreviation, as 21–3 and 2.1–3 may. It's flagged as unclear, and marked.
 - "[3]–[5]" and "section 3 through section 5" are ranges, but "section 3 to section 5" is two references.
-- Breaking a range up removes a line break beside its dash. Lines in the table and the problems are those of the text that was passed in.
+- Breaking a range up removes a line break beside its dash. If its ends are whole references, each piece repeats their words, with any line break among them. Lines in the table and the problems are those of the text that was passed in.
