@@ -34,6 +34,9 @@ pub type Flaw = pattern.Flaw
 // Returns the renumbered text, a table of old and new numbers, and the problems that were found.
 // A reference that points to no one label doesn't make it fail, but is marked in the text.
 pub fn apply(text: Str, style: Style) -> Renumbered fails InvalidStyle | UnclosedFence | Ambiguous {
+  // So what's proved and checked there holds of what a caller gets.
+  claim if succeeds { result == checked.renumber(text, Grammar(style)) }
+
   checked.renumber(text, Grammar(style))
 }
 
