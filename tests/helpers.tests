@@ -34,3 +34,10 @@ pub fn rewritten_under(old_numbers: Str, prose: Str) -> Text {
   text = renumbered("{headings}\n\n{prose}")
   text.cut_text("\n\n").1 else panic("the blank line was lost")
 }
+
+// The same sections, in the Markdown style. There are no notes, figures or tables.
+pub fn rewritten_markdown(prose: Str) -> Text {
+  headings = "1 4 2 3 5 6".words().map(number => "## {number} Heading").join("\n")
+  text = renumber.apply("{headings}\n\n{prose}", renumber.markdown).text
+  text.cut_text("\n\n").1 else panic("the blank line was lost")
+}
