@@ -1,4 +1,5 @@
 // Goes through a document's lines, and separates its labels from its prose.
+import ./blocks { Blocks }
 import ./code
 import ./edits { Span, are_apart, are_in_order }
 import ./grammar { Grammar }
@@ -54,7 +55,7 @@ pub fn split(text: Str, grammar: Grammar) -> Layout {
   var lines = line_spans(text)
   if grammar.style.skips_code { code.hide_fenced_lines(text, edit lines) }
 
-  var layout = Layout {}, follows_prose = false, is_in_passage = false
+  var layout = Layout {}, follows_prose = false, blocks = Blocks()
   for done, line in lines {
     invariant layout.fits(text, grammar.style.series.size)
     invariant layout.ends_by(if done == 0 { 0 } else { lines[done - 1].end })
@@ -64,19 +65,19 @@ pub fn split(text: Str, grammar: Grammar) -> Layout {
     start = skip_space(up_to_line_end, line.start)
     if start == line.end {
       follows_prose = false
-      is_in_passage = false
+      blocks.close()
     } else if opening_at(up_to_line_end, start, follows_prose, grammar) is some(opening) {
       layout.add(opening)
       layout.passages.push(Span { start: opening.span().end, end: line.end })
       follows_prose = false
 
       // A note or a caption can wrap, but a heading ends with its line.
-      is_in_passage = grammar.style.series[opening.series()].order is not :by_depth
+      can_wrap = grammar.style.series[opening.series()].order is not :by_depth
+      blocks.add_labeled(line.text_in(text), can_wrap)
     } else {
-      if not is_in_passage { layout.passages.push(line) }
+      if not blocks.add_prose(line.text_in(text), grammar) { layout.passages.push(line) }
       layout.passages[layout.passages.size - 1].end = line.end
       follows_prose = true
-      is_in_passage = true
     }
   }
 

@@ -21,6 +21,13 @@ pub fn Phrase.is_blank(self) -> Bool { @chars.all(char => char == ' ') }
 
 pub fn Phrase.plain_text(self) -> Text { @chars.map(char => "{char}").join("") }
 
+// Whether the line ends with the phrase's last word. The rest of it could be on earlier lines.
+pub fn Phrase.may_end(self, line: Str) -> Bool {
+  wording = @plain_text()
+  word = wording.words().last() else return false
+  Phrase(line).plain_text().trim_end().ends_with(word)
+}
+
 // Returns where the phrase ends, if the text has it at `start`. A space also matches the text's
 // end, so that a heading needs no title.
 pub fn Phrase.end_in(self, text: Str, start: Size) -> Size? {

@@ -1,7 +1,7 @@
 // A reference may wrap from line to line, but not from one block of text into the next.
 import random { Rng }
 import renumber { Series, Style }
-import ./helpers { rewritten_markdown, sections }
+import ./helpers { rewritten, rewritten_markdown, sections }
 
 // Here 4 becomes 2, 2 becomes 3, and 3 becomes 4.
 test rewritten_markdown {
@@ -10,6 +10,19 @@ test rewritten_markdown {
   "## Release notes\n2024 was"    => "## Release notes\n2024 was"
   "> this section\n>\n> 4 people" => "> this section\n>\n> 4 people"
   "- a ` b\n- section 4 `c`"      => "- a ` b\n- section 2 `c`"
+}
+
+test "a list may come straight after prose" {
+  intro = each("Steps:", "Steps")
+  expect rewritten_markdown("{intro}\n1. Read this section\n2. Sign").ends_with("\n2. Sign")
+  expect rewritten_markdown("See section 3\n- 4 apples") == "See section 4\n- 4 apples"
+  expect rewritten("{intro}\n- see section 3\n- 4 apples").ends_with("section 4\n- 4 apples")
+}
+
+test "wrapped references can look like a list" {
+  expect rewritten_markdown("Section\n1. Or section\n2. So") == "Section\n1. Or section\n3. So"
+  expect rewritten_markdown("12. As in section\n4. So") == "12. As in section\n2. So"
+  expect rewritten("Sections 2\n- 3 or sections 2\n- 3") == "Sections 3\n- 4 or sections 3\n- 4"
 }
 
 fn pick(edit rng: Rng, choices: [Str]) -> Text { choices[rng.below(choices.size)] }
