@@ -78,7 +78,7 @@ fn check_unshared(series: [Series], patterns: [Patterns]) {
 
 fn parse_punctuation(spellings: [Text]) -> List<Phrase> {
   for text in spellings { check_punctuation(text) }
-  spellings.map(text => Phrase(text))
+  spellings.map(text => Phrase.joiner(text))
 }
 
 fn check_punctuation(text: Str) {

@@ -2,7 +2,7 @@
 import unicode
 
 // The characters are case-folded, and each run of white space is one ' '.
-pub type Phrase { chars: List<Char> }
+pub type Phrase { chars: List<Char>, may_wrap_after: Bool = false }
 
 pub fn Phrase.new(text: Str) -> Phrase {
   var chars = List<Char>()
@@ -16,6 +16,9 @@ pub fn Phrase.new(text: Str) -> Phrase {
 
   Phrase { chars }
 }
+
+// A line can break after a dash or a comma, though it has no space.
+pub fn Phrase.joiner(text: Str) -> Phrase { Phrase { ..Phrase(text), may_wrap_after: true } }
 
 pub fn Phrase.is_blank(self) -> Bool { @chars.all(char => char == ' ') }
 
@@ -48,7 +51,16 @@ pub fn Phrase.end_in(self, text: Str, start: Size) -> Size? {
     }
   }
 
-  at
+  if @may_wrap_after { skip_line_break(text, at) } else { at }
+}
+
+fn skip_line_break(text: Str, start: Size) -> Size {
+  require text.is_boundary(start)
+
+  claim start <= result and text.is_boundary(result)
+
+  end = skip_space(text, start)
+  if text.bytes[start..end].has('\n') { end } else { start }
 }
 
 // Skips white space, and the ">" that carries a quotation on to another line.

@@ -25,6 +25,10 @@ pub data Series {
 // All of these are read, and the first is the one that's written.
 pub type Spellings = List<Text> where it.size >= 1
 
+// Unicode's hyphen, non-breaking hyphen, figure dash and minus sign, which text that's been typeset
+// may have for a dash.
+const look_alikes: List<Text> = ["\u{2010}", "\u{2011}", "\u{2012}", "\u{2212}"]
+
 pub data Style {
   series: List<Series>,
 
@@ -37,9 +41,9 @@ pub data Style {
   conjunctions: Spellings = [" and ", ", and ", " or ", ", or ", " and/or ", " & "],
 
   // What joins the two ends of a range.
-  dashes: List<Text> = ["–", "-", "--", "—", "‑", " – ", " - ", " to ", " through "],
+  dashes: List<Text> = ["–", "-", "--", "—", " – ", " - ", " to ", " through "] + look_alikes,
 
   // What makes a range of two whole references, as in [3]–[5]. It leaves out " to ", because of
   // "compare figure 3 to figure 5".
-  outer_dashes: List<Text> = ["–", "-", "--", " through "],
+  outer_dashes: List<Text> = ["–", "-", "--", " through "] + look_alikes,
 }

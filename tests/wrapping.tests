@@ -25,7 +25,10 @@ const references: List<Text> = [
   "sections 2 to 4,5",
 ]
 
-fn unwrapped(text: Str) -> Text { text.replace(">", "").words().list().join("") }
+// An "and" that has a line break isn't moved to the end of its list, so it counts as a comma here.
+fn unwrapped(text: Str) -> Text {
+  text.replace(">", "").replace("and", ",").words().list().join("")
+}
 
 test "the kind of dash makes no difference" {
   reference = each(references)
