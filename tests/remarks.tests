@@ -7,3 +7,36 @@ test rewritten {
   "sections 2 (a), 3 (b) or 4 show" => "sections 3 (a), 4 (b) or 2 show"
   "sections 2 (see §4) and 3"       => "sections 3 (see §2) and 4"
 }
+
+// Each ~ is a place for a remark.
+const lists: List<Text> = [
+  "sections 2~ and 4~",
+  "sections 3–4~, 2~, and 1~",
+  "sections 1~, 4~, 3–5~ or 2~",
+  "sections 2a–c~ and 3~ and 9~",
+  "sections 4~, 2~, 3~.",
+  "section 4~ or 2~",
+  "sections 3 and 4~, 2 people",
+]
+
+test "remarks change nothing about a list's numbers, and are kept" (places: u8) {
+  for list in lists {
+    for remark in [" (left)", "\n(top, 4 × 2 mm)", " (é.)"] {
+      var text = ""
+      for at, piece in list.split('~').list() {
+        if at > 0 and (places >> at) & 1 == 1 { text.add(remark) }
+        text.add(piece)
+      }
+
+      result = rewritten("{text} say")
+      expect result.count(remark) == text.count(remark)
+      expect numbers(result.replace(remark, ""))
+        == numbers(rewritten("{list.replace("~", "")} say"))
+    }
+  }
+}
+
+// Where a broken range puts its "and" depends on what follows it.
+fn numbers(text: Str) -> Text {
+  text.replace(", and", ",").replace(" and", ",").replace(" or", ",")
+}
