@@ -30,7 +30,7 @@
 
 **Lists**
 - A list that nothing closes is read whole if it ends its clause. Otherwise it stops after its last conjunction, so "in sections 3 and 4, 25 people" leaves the 25 alone. With `{list}` and no conjunction, it takes every number.
-- Other words end a list, so the 4 in "figures 3 (left) and 4" isn't seen.
+- A list goes on past a remark in parentheses if a conjunction follows, as in "figures 3 (left) and 4". If a comma follows, the list needs `{list}`, and a later conjunction, another remark or the end of its clause. Other words end a list, and so does a remark with parentheses inside it.
 - A reference doesn't wrap across a blank line, into a quotation, into or out of a heading, from one item of a list to the next, or onto a line that reads as a label.
 - A heading with no number is only known by its depth marker.
 - After a line that ends in a word such as "section", a list's first number, or one that's out of turn, is read as a wrapped reference. So is a list's first dash after a digit, unless the style has `skips_code`. A colon or a blank line prevents both.

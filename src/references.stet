@@ -9,6 +9,8 @@ import ./pattern { ReferencePattern }
 import ./phrase { Phrase, is_inside_word, skip_mark, skip_space }
 import ./suffix
 
+const parentheses = ascii_set("()")
+
 // A number in a reference. In ??3(b), `written` is "3", `suffix` is "(b)" and the span covers it
 // all.
 pub data Mention { span: Span, is_marked: Bool, written: Text, number: Number?, suffix: Text = "" }
@@ -45,6 +47,10 @@ fn Entry.end(self) -> Size {
 
 pub data Reference { series: Size, entries: List<Entry>, is_closed: Bool, end: Size }
   where entries.size >= 1
+
+// Where a list may go on, after the remark in "figures 3 (left) and 4", and which of its series'
+// patterns began it. The rest is a Reference of its own, since the remark may have others in it.
+data Sequel { start: Size, series: Size, pattern: Size }
 
 // The numbers and what joins them, without the words around them.
 pub fn Reference.list_span(self) -> Span {
@@ -115,7 +121,7 @@ fn find_in_passage(document: Str, passage: Span, grammar: Grammar) -> List<Refer
   }
 
   text = document[..passage.end]
-  var found = List<Reference>(), at = passage.start
+  var found = List<Reference>(), at = passage.start, awaited: Sequel? = none
   while at < text.size {
     decreases text.size - at
     invariant passage.start <= at <= text.size
@@ -125,8 +131,9 @@ fn find_in_passage(document: Str, passage: Span, grammar: Grammar) -> List<Refer
 
     if grammar.style.skips_code and code.span_end(text, at) is some(end) {
       at = end
-    } else if longest_at(text, at, grammar) is some(reference) {
+    } else if longest_at(text, at, grammar, awaited) is some((reference, sequel)) {
       at = reference.end
+      awaited = sequel else awaited
       found.push(reference)
     } else {
       at += 1
@@ -136,23 +143,49 @@ fn find_in_passage(document: Str, passage: Span, grammar: Grammar) -> List<Refer
   found
 }
 
-fn longest_at(text: Str, start: Size, grammar: Grammar) -> Reference? {
-  claim if result is some(found) { start < found.end <= text.size }
-  claim if result is some(found) {
+fn longest_at(text: Str, start: Size, grammar: Grammar, awaited: Sequel?) -> (Reference, Sequel?)? {
+  claim if result is some((found, _)) { start < found.end <= text.size }
+  claim if result is some((found, _)) {
     found.lies_after(start, text) and found.series < grammar.style.series.size
   }
 
   if not text.is_boundary(start) or is_inside_word(text, start) { return none }
-  var longest: Reference? = none
+  var longest: Reference? = none, sequel: Sequel? = none
   for series, patterns in grammar.patterns {
-    for pattern in patterns.references {
-      list_start = pattern.before.end_in(text, start) else continue
-      reference = Reader { text, grammar, series, pattern }.reference_at(list_start) else continue
-      if reference.end > (longest?.end else start) { longest = reference }
+    for position, pattern in patterns.references {
+      reader = Reader { text, grammar, series, pattern }
+      reference = if awaited == Sequel { start, series, pattern: position } {
+        reader.sequel_at(start) else continue
+      } else {
+        list_start = pattern.before.end_in(text, start) else continue
+        reader.reference_at(list_start) else continue
+      }
+
+      if reference.end <= (longest?.end else start) { continue }
+      remark = if reference.is_closed {
+        none
+      } else {
+        remark_end(text, list_end(reference.entries))
+      }
+
+      sequel = remark.map(end => Sequel { start: end, series, pattern: position })
+      longest = reference
     }
   }
 
-  longest
+  (try longest, sequel)
+}
+
+// Returns where a remark in parentheses ends, if one comes next.
+fn remark_end(text: Str, start: Size) -> Size? {
+  require text.is_boundary(start)
+
+  claim if result is some(end) { text.is_boundary(end) }
+
+  opening = skip_space(text, start)
+  if text.get(opening) != '(' { return none }
+  closing = opening + 1 + try text.bytes[opening + 1..].find_in(parentheses)
+  if text[closing] == ')' { closing + 1 } else { none }
 }
 
 // Reads the references that one pattern describes. The text stops where the passage does.
@@ -164,19 +197,51 @@ fn Reader.reference_at(self, start: Size) -> Reference? {
 
   claim if result is some(found) { found.lies_after(start, @text) and found.series == @series }
 
-  entries = @list_from(try @entry_at(start, ""))
+  var (entries, up_to_conjunction) = @list_from(try @entry_at(start, ""))
+
+  // A list that nothing closes may run into the next clause, as in "in sections 3 and 4, 25
+  // people". So unless its own clause ends there, it stops after its last conjunction, and only a
+  // plural makes a list with commas alone.
+  is_whole_list = @pattern.is_closed()
+    or ends_clause(@text, list_end(entries))
+    or (@pattern.is_plural and up_to_conjunction == 1)
+  if not is_whole_list { entries.truncate(up_to_conjunction) }
   end = try @pattern.after.end_in(@text, list_end(entries))
   Reference { series: @series, entries, is_closed: @pattern.is_closed(), end }
 }
 
-// A list that nothing closes may run into the next clause, as in "in sections 3 and 4, 25 people".
-// So unless its own clause ends there, it stops after its last conjunction, and only a plural makes
-// a list with commas alone.
-fn Reader.list_from(self, take first: Entry) -> List<Entry> {
+// Reads the rest of a list, after a remark. A comma alone isn't enough to carry it on, because of
+// "in sections 3–5 (above), 25 people".
+fn Reader.sequel_at(self, start: Size) -> Reference? {
+  require @text.is_boundary(start)
+
+  claim if result is some(found) { found.lies_after(start, @text) and found.series == @series }
+
+  joined = @entry_after(start, @grammar.conjunctions)
+  if joined is none and not @pattern.is_plural { return none }
+  first = try (joined else @entry_after(start, @grammar.commas))
+
+  // The first joiner isn't a part of the list's span, so it's left as it is.
+  var (entries, up_to_conjunction) = @list_from(Entry { ..first, joiner: "" })
+  is_whole_list = ends_clause(@text, list_end(entries))
+    or (@pattern.is_plural and remark_end(@text, list_end(entries)) is not none)
+  if not is_whole_list {
+    if joined is none and up_to_conjunction == 1 { return none }
+    entries.truncate(up_to_conjunction)
+  }
+
+  Reference { series: @series, end: list_end(entries), entries, is_closed: false }
+}
+
+// Reads as many entries as there are. It also returns how many there are up to the one that follows
+// the last conjunction, or 1 if there's no conjunction.
+fn Reader.list_from(self, take first: Entry) -> (List<Entry>, Size) {
   require @text.is_boundary(first.end())
 
-  claim result.size >= 1 and result[0] == old first
-  claim old first.end() <= list_end(result) and @text.is_boundary(list_end(result))
+  claim 1 <= result.1 <= result.0.size and result.0[0] == old first
+  claim every entry in result.0 {
+    old first.end() <= entry.end() and @text.is_boundary(entry.end())
+  }
 
   spec first_end = first.end()
   var end = first.end(), entries: List<Entry> = [first], up_to_conjunction = 1
@@ -192,11 +257,7 @@ fn Reader.list_from(self, take first: Entry) -> List<Entry> {
     entries.push(entry)
   }
 
-  is_whole_list = @pattern.is_closed()
-    or ends_clause(@text, end)
-    or (@pattern.is_plural and up_to_conjunction == 1)
-  if not is_whole_list { entries.truncate(up_to_conjunction) }
-  entries
+  (entries, up_to_conjunction)
 }
 
 fn ends_clause(text: Str, at: Size) -> Bool {
@@ -208,7 +269,11 @@ fn ends_clause(text: Str, at: Size) -> Bool {
 fn Reader.entry_after(self, start: Size, joiners: [Phrase]) -> Entry? {
   require @text.is_boundary(start)
 
-  claim if result is some(found) { start < found.end() and @text.is_boundary(found.end()) }
+  claim if result is some(found) {
+    start <= found.first.span.start < found.end()
+      and @text.is_boundary(found.first.span.start)
+      and @text.is_boundary(found.end())
+  }
 
   for joiner in joiners {
     end = joiner.end_in(@text, start) else continue
@@ -298,7 +363,7 @@ fn Reader.suffixes_end(self, start: Size) -> Size {
   loop {
     decreases @text.size - end
 
-    if @has_number_after(end, joiners) { return end }
+    if @has_number_after(remark_end(@text, end) else end, joiners) { return end }
     end = @lone_suffix_after(end, joiners) else return first_end
   }
 }

@@ -3,9 +3,15 @@ import ./helpers { rewritten }
 
 // Here 4 becomes 2, 2 becomes 3, and 3 becomes 4.
 test rewritten {
-  "sections 3 (left) and 4 (right)" => "sections 4 (left) and 2 (right)"
-  "sections 2 (a), 3 (b) or 4 show" => "sections 3 (a), 4 (b) or 2 show"
-  "sections 2 (see §4) and 3"       => "sections 3 (see §2) and 4"
+  "sections 3 (left) and 4 (right)"   => "sections 4 (left) and 2 (right)"
+  "sections 2 (a), 3 (b) or 4 show"   => "sections 3 (a), 4 (b) or 2 show"
+  "sections 2 (see §4) and 3"         => "sections 3 (see §2) and 4"
+  "sections 3–4 (a), 2–4 (b)"         => "sections 4 and 2 (a), 3–4 and 2 (b)"
+
+  // These numbers belong to the next clause.
+  "In sections 2–3 (above), 4 people" => "In sections 3–4 (above), 4 people"
+  "In section 2 (above), 4 (8%) left" => "In section 3 (above), 4 (8%) left"
+  "[1] (above) and 4"                 => "[??1] (above) and 4"
 }
 
 // Each ~ is a place for a remark.
