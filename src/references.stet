@@ -9,6 +9,7 @@ import ./pattern { ReferencePattern }
 import ./phrase { Phrase, is_inside_word, skip_mark, skip_space }
 import ./suffix
 
+const decimal_digits = ascii_set("0123456789")
 const parentheses = ascii_set("()")
 
 // A number in a reference. In ??3(b), `written` is "3", `suffix` is "(b)" and the span covers it
@@ -277,10 +278,25 @@ fn Reader.entry_after(self, start: Size, joiners: [Phrase]) -> Entry? {
 
   for joiner in joiners {
     end = joiner.end_in(@text, start) else continue
+    if @has_quantity_at(end) { continue }
     if @entry_at(end, @text[start..end]) is some(entry) { return entry }
   }
 
   none
+}
+
+// Whether a joiner is followed by a number such as 4% or 2,500. Without a space before it, that
+// could be a part of a list such as 1,2,500.
+fn Reader.has_quantity_at(self, start: Size) -> Bool {
+  require @text.is_boundary(start)
+
+  if @pattern.is_closed() or @text.get(start - 1) is not some(' ' | '\n') { return false }
+  end = numeral.read_at(@text, start, :digits)?.span.end else return false
+  match @text.get(end) {
+    some('%') => true
+    some(',') => @text.bytes.skip(end + 1, decimal_digits) == end + 4
+    else => false
+  }
 }
 
 fn Reader.entry_at(self, start: Size, joiner: Str) -> Entry? {
@@ -307,6 +323,7 @@ fn Reader.range_end_at(self, start: Size) -> RangeEnd? {
 
   for dash in @grammar.dashes {
     end = dash.end_in(@text, start) else continue
+    if @has_quantity_at(end) { continue }
     last = @mention_at(end) else continue
     return RangeEnd { dash: @text[start..end], plain_dash: dash.plain_text(), last }
   }
