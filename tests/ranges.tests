@@ -62,3 +62,7 @@ test "a range's ends may each be a whole reference" {
   expect rewritten("compare section 3 to section 5") == "compare section 4 to section 5"
   expect renumbered("[2][3] [1]–[3]\n[1]: A\n[2]: B\n[3]: C").starts_with("[1][2] [3], [1]–[2]\n")
 }
+
+test "a reference is still updated if what follows its dash isn't one" {
+  expect renumbered("[7]-[2020 edition]\n[7]: A") == "[1]-[2020 edition]\n[1]: A"
+}
