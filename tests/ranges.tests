@@ -66,3 +66,12 @@ test "a range's ends may each be a whole reference" {
 test "a reference is still updated if what follows its dash isn't one" {
   expect renumbered("[7]-[2020 edition]\n[7]: A") == "[1]-[2020 edition]\n[1]: A"
 }
+
+test "no unfinished reference changes how the one before it is rewritten" {
+  reference = each("[3]", "[3, 1]", "[2–3]", "[1]–[3]", "[3]–[3, 2]")
+  rest = each("-", "–", " through ", ", ", "")
+    + each("[", "[2", "[2 ff.]", "[2, p. 5]", "[1–2, 3 more]", "[??2 x]", "[2b and 3")
+  notes = "\n[1]: A\n[2]: B\n[3]: C"
+  expect renumbered(reference + rest + notes)
+    == renumbered(reference + "¦" + notes).replace("¦", rest)
+}
