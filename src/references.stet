@@ -42,6 +42,8 @@ pub fn Entry.suffix_of(self, member: Size, count: Size) -> Text? {
   if text.is_empty() { none } else { text }
 }
 
+fn Entry.is_outer_range(self) -> Bool { @range is some(range) and not range.opening.is_empty() }
+
 fn Entry.end(self) -> Size {
   if @range is some(range) { range.last.span.end } else { @first.span.end }
 }
@@ -207,6 +209,14 @@ fn Reader.reference_at(self, start: Size) -> Reference? {
     or ends_clause(@text, list_end(entries))
     or (@pattern.is_plural and up_to_conjunction == 1)
   if not is_whole_list { entries.truncate(up_to_conjunction) }
+
+  // [3]-[5 more] isn't a range, but the [3] is still a reference.
+  if @pattern.after.end_in(@text, list_end(entries)) is none {
+    last = try entries.find_last_where(entry => entry.is_outer_range())
+    entries.truncate(last + 1)
+    entries[last].range = none
+  }
+
   end = try @pattern.after.end_in(@text, list_end(entries))
   Reference { series: @series, entries, is_closed: @pattern.is_closed(), end }
 }
@@ -237,18 +247,17 @@ fn Reader.sequel_at(self, start: Size) -> Reference? {
 // Reads as many entries as there are. It also returns how many there are up to the one that follows
 // the last conjunction, or 1 if there's no conjunction.
 fn Reader.list_from(self, take first: Entry) -> (List<Entry>, Size) {
-  require @text.is_boundary(first.end())
+  proved require first.is_in(@text)
+
+  spec start = (old first).first.span.start
 
   claim 1 <= result.1 <= result.0.size and result.0[0] == old first
-  claim every entry in result.0 {
-    old first.end() <= entry.end() and @text.is_boundary(entry.end())
-  }
+  claim every entry in result.0 { start <= entry.first.span.start and entry.is_in(@text) }
 
-  spec first_end = first.end()
   var end = first.end(), entries: List<Entry> = [first], up_to_conjunction = 1
   loop {
-    invariant first_end <= end
-      and every entry in entries { first_end <= entry.end() and @text.is_boundary(entry.end()) }
+    invariant start <= end
+      and every entry in entries { start <= entry.first.span.start and entry.is_in(@text) }
     decreases @text.size - end
 
     joined = @entry_after(end, @grammar.conjunctions)
@@ -270,11 +279,7 @@ fn ends_clause(text: Str, at: Size) -> Bool {
 fn Reader.entry_after(self, start: Size, joiners: [Phrase]) -> Entry? {
   require @text.is_boundary(start)
 
-  claim if result is some(found) {
-    start <= found.first.span.start < found.end()
-      and @text.is_boundary(found.first.span.start)
-      and @text.is_boundary(found.end())
-  }
+  claim if result is some(found) { start <= found.first.span.start and found.is_in(@text) }
 
   for joiner in joiners {
     end = joiner.end_in(@text, start) else continue
@@ -302,9 +307,7 @@ fn Reader.has_quantity_at(self, start: Size) -> Bool {
 fn Reader.entry_at(self, start: Size, joiner: Str) -> Entry? {
   require @text.is_boundary(start)
 
-  claim if result is some(found) {
-    start == found.first.span.start < found.end() and @text.is_boundary(found.end())
-  }
+  claim if result is some(found) { start == found.first.span.start and found.is_in(@text) }
 
   first = try @mention_at(start)
   Entry {
@@ -444,6 +447,10 @@ pub spec fn are_separate(
         i == j or are_apart(found[i].list_span(), found[j].list_span())
       }
     }
+}
+
+spec fn Entry.is_in(self, text: Str) -> Bool {
+  @first.span.is_in(text) and @first.span.start < @first.span.end <= @end() and @span().is_in(text)
 }
 
 spec fn Reference.lies_after(self, start: Int, text: Str) -> Bool {
