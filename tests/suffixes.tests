@@ -26,3 +26,8 @@ test "a lettered note is a mention, in its place among the others" {
   expect renumbered("[2a]: part\n\nSee [1].\n[1]: A\n[2]: B")
     == "[1a]: part\n\nSee [2].\n[2]: A\n[1]: B"
 }
+
+test "so does a heading such as 2A" {
+  expect renumbered("## 2 A\n## 2A B\n## 1 C\n## 1A D\nSee sections 2A and 1A.")
+    == "## 1 A\n## 1A B\n## 2 C\n## 2A D\nSee sections 1A and 2A."
+}
