@@ -31,3 +31,27 @@ test "so does a heading such as 2A" {
   expect renumbered("## 2 A\n## 2A B\n## 1 C\n## 1A D\nSee sections 2A and 1A.")
     == "## 1 A\n## 1A B\n## 2 C\n## 2A D\nSee sections 1A and 2A."
 }
+
+test "whatever suffix a reference has, it still names the same heading" {
+  suffix = each("a", "z", "A", "Z", "bis", "AA", "(a)", "(1)(b)", "A(2)")
+  (before, after) = each(("## ", " "), ("", ". "), ("Figure ", ": "))
+  gap = each("\n", "\n\n", "\nSome prose.\n")
+  noun = if before == "Figure " { "figure" } else { "section" }
+  (first, second) = each(("2", "1"), ("7", "9"), ("1", "2"))
+  expect renumbered(outline(before, after, gap, noun, first, second, suffix))
+    == outline(before, after, gap, noun, "1", "2", suffix)
+}
+
+fn outline(
+  before: Str,
+  after: Str,
+  gap: Str,
+  noun: Str,
+  first: Str,
+  second: Str,
+  suffix: Str,
+) -> Text {
+  numbers = [first + "", first + suffix, second + "", second + suffix]
+  numbers.map(number => "{before}{number}{after}Title{gap}").join("")
+    + "See {noun} {second}{suffix} and {noun} {first}{suffix}."
+}
