@@ -8,6 +8,7 @@ import ./numeral { Numeral }
 import ./pattern { LabelPattern }
 import ./phrase { skip_mark, skip_space }
 import ./style { Style }
+import ./suffix
 
 const byte_order_mark = "\u{feff}"
 
@@ -22,8 +23,15 @@ pub data Label {
 
 // The 3a of a heading or a caption. It's a part of item 3, and is treated as a reference to that,
 // so that it keeps in step with "see section 3a".
-// The span has any mark, the numeral and the letter.
-pub data Lettered { series: Size, span: Span, numeral: Numeral }
+// The span has any mark, the numeral and the suffix.
+pub data Lettered {
+  series: Size,
+  span: Span,
+  numeral: Numeral,
+
+  // A heading's 3A, 3bis or 3(a) is written just like "3D", "3rd" or "401(k)".
+  may_be_word: Bool = false,
+}
 
 type Opening = label(Label) | lettered(Lettered)
 
@@ -33,6 +41,8 @@ fn Opening.series(self) -> Size {
     :lettered(lettered) => lettered.series
   }
 }
+
+fn Opening.may_be_word(self) -> Bool { self is :lettered(lettered) and lettered.may_be_word }
 
 fn Opening.span(self) -> Span {
   match self {
@@ -66,25 +76,38 @@ pub fn split(text: Str, grammar: Grammar) -> Layout {
     if start == line.end {
       follows_prose = false
       blocks.close()
-    } else if opening_at(up_to_line_end, start, follows_prose, grammar) is some(opening) {
-      layout.add(opening)
-      layout.passages.push(Span { start: opening.span().end, end: line.end })
+      continue
+    }
+
+    found = opening_at(up_to_line_end, start, follows_prose, grammar)
+    if found is some(opening) and not opening.may_be_word() {
+      layout.add(opening, line.end)
       follows_prose = false
 
       // A note or a caption can wrap, but a heading ends with its line.
       can_wrap = grammar.style.series[opening.series()].order is not :by_depth
       blocks.add_labeled(line.text_in(text), can_wrap)
-    } else {
-      if not blocks.add_prose(line.text_in(text), grammar) { layout.passages.push(line) }
+      continue
+    }
+
+    follows_prose = true
+    carries_on = blocks.add_prose(line.text_in(text), grammar)
+    if found is some(opening)
+        and not (carries_on and grammar.awaits_number(lines[done - 1].text_in(text))) {
+      layout.add(opening, line.end)
+    } else if carries_on {
       layout.passages[layout.passages.size - 1].end = line.end
-      follows_prose = true
+    } else {
+      layout.passages.push(line)
     }
   }
 
   layout
 }
 
-fn Layout.add(edit self, opening: Opening) {
+// The rest of the opening's line begins a passage.
+fn Layout.add(edit self, opening: Opening, line_end: Size) {
+  @passages.push(Span { start: opening.span().end, end: line_end })
   match opening {
     :label(label) => @labels.push(label)
     :lettered(lettered) => @lettered.push(lettered)
@@ -112,16 +135,17 @@ fn opening_at(text: Str, start: Size, follows_prose: Bool, grammar: Grammar) -> 
   claim if result is some(opening) { start <= opening.span().start and opening.span().is_in(text) }
   claim if result is some(opening) { opening.fits(text) }
 
+  var doubtful: Opening? = none
   for series, patterns in grammar.patterns {
     if follows_prose and grammar.style.series[series].starts_paragraph { continue }
     for pattern in patterns.labels {
-      if match_opening(text, start, pattern, series, grammar.style) is some(opening) {
-        return opening
-      }
+      opening = match_opening(text, start, pattern, series, grammar.style) else continue
+      if not opening.may_be_word() { return opening }
+      if doubtful is none { doubtful = opening }
     }
   }
 
-  none
+  doubtful
 }
 
 fn match_opening(
@@ -156,8 +180,13 @@ fn match_opening(
     return :lettered(Lettered { series, span: Span { start: at, end: end + 1 }, numeral: written })
   }
 
-  if written.span.start > at or pattern.after.end_in(text, end) is none { return none }
-  :label(Label { series, number, number_span: written.span, marker_count })
+  if written.span.start == at and pattern.after.end_in(text, end) is not none {
+    return :label(Label { series, number, number_span: written.span, marker_count })
+  }
+
+  span = Span { start: at, end: try suffix.end_at(text, end) }
+  if pattern.after.end_in(text, span.end) is none { return none }
+  :lettered(Lettered { series, span, numeral: written, may_be_word: pattern.before.is_blank() })
 }
 
 // Everything is a part of the text and of one of the series, and no two parts overlap.

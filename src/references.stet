@@ -42,6 +42,10 @@ pub fn Entry.suffix_of(self, member: Size, count: Size) -> Text? {
   if text.is_empty() { none } else { text }
 }
 
+fn Entry.mentions(self) -> List<Mention> {
+  if @range is some(range) { [@first, range.last] } else { [@first] }
+}
+
 fn Entry.is_outer_range(self) -> Bool { @range is some(range) and not range.opening.is_empty() }
 
 fn Entry.end(self) -> Size {
@@ -81,6 +85,7 @@ pub fn find(document: Str, parts: Layout, grammar: Grammar) -> List<Reference> {
     found.append(find_in_passage(document, passage, grammar))
   }
 
+  cited = cited_parts(document, parts.lettered, found)
   for done, lettered in parts.lettered {
     invariant are_separate(found, parts.labels, document, grammar.style.series.size)
     invariant every reference in found {
@@ -89,12 +94,39 @@ pub fn find(document: Str, parts: Layout, grammar: Grammar) -> List<Reference> {
       }
     }
 
-    found.push(of_lettered(document, lettered))
+    if not lettered.may_be_word or cited.has((lettered.series, lettered.numeral.number)) {
+      found.push(of_lettered(document, lettered))
+    }
   }
 
   found.sort_by_int(reference => reference.end)
   found
 }
+
+// A reference to section 3A shows that the heading 3A isn't a word. 3B isn't either, then, so this
+// returns the series and the number, without the suffix.
+fn cited_parts(document: Str, lettered: [Lettered], found: [Reference]) -> Set<(Size, Number?)> {
+  var cited = Set<(Size, Number?)>()
+  doubtful = Set.of(
+    lettered
+      .filter(each => each.may_be_word)
+      .map(each => (each.series, each.numeral.number, initial(document, each.numeral.span.end)))
+  )
+
+  if doubtful.is_empty() { return cited }
+  for reference in found {
+    for mention in reference.entries.flat_map(entry => entry.mentions()) {
+      if doubtful.has((reference.series, mention.number, initial(mention.suffix, 0))) {
+        cited.add((reference.series, mention.number))
+      }
+    }
+  }
+
+  cited
+}
+
+// Suffixes are only compared by their first characters, since 3A(2) is a part of 3A.
+fn initial(text: Str, suffix_start: Size) -> u8? { text.get(suffix_start)?.lower_ascii() }
 
 fn of_lettered(document: Str, lettered: Lettered) -> Reference {
   require lettered.fits(document)

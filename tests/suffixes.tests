@@ -55,3 +55,12 @@ fn outline(
   numbers.map(number => "{before}{number}{after}Title{gap}").join("")
     + "See {noun} {second}{suffix} and {noun} {first}{suffix}."
 }
+
+test "a heading that may begin with a word only changes if the text refers to it" {
+  words = "## 3D printing\n## 2nd try\n## 401(k) plans\n"
+  expect renumbered("## 3 A\n{words}section 3(d)") == "## 1 A\n{words}section 1(d)"
+  expect renumbered("## 3 A\n## 3A B\n## 3B C\nsection 3a")
+    == "## 1 A\n## 1A B\n## 1B C\nsection 1a"
+  expect renumbered("## 3A B\nsection 3A") == "## ??3A B\nsection ??3A"
+  expect rewritten("sections 2 and\n4A. Then") == "sections 3 and\n2A. Then"
+}
