@@ -22,3 +22,12 @@ expect around_code("text\n```\n[1]") fails UnclosedFence { line: 2 }
 test "backticks are plain text unless the style says otherwise" {
   expect renumbered("`[1]`\n```") == "`[??1]`\n```"
 }
+
+test "code and prose aren't taken for each other" {
+  expect around_code("```\n> ```\n> [1]\n> ```\n```") == "```\n> ```\n> [1]\n> ```\n```"
+  expect around_code("```\n    ```\n[1]\n    ```\n```") == "```\n    ```\n[1]\n    ```\n```"
+  expect around_code("## 7 A\n\n    # 5 Install") == "## 1 A\n\n    # 5 Install"
+  expect around_code("\\\\`a` [1] `b`") == "\\\\`a` [??1] `b`"
+}
+
+expect around_code("> ```\n> a\n\n[1]\n\n```sh\nb\n```") fails UnclosedFence { line: 1 }
