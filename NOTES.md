@@ -26,6 +26,10 @@
 - 03 is the same number as 3, but is never III or C. A number too large for an Int never makes a label.
 - If several patterns match, a label goes to the first series, and a reference to the longest match and then to the first series.
 
+**Code**, with `skips_code`
+- A line that's indented by four columns can't be a heading with depth markers. Its references are still updated, since it may be a paragraph of a list or a note.
+- A fence that opens in a quotation has to close in it, or the call fails with `UnclosedFence`.
+
 **Marks**
 - A style is refused if its mark begins with a numeral of one of its series, as XXX does beside Roman numerals.
 

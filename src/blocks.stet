@@ -1,7 +1,7 @@
 // Finds where one block of text gives way to another with no empty line between them, as the items
 // of a list do. A reference that ran on into the next block would take a number from it.
 import ./grammar { Grammar }
-import ./margin { Margin }
+import ./margin { Columns, Margin }
 
 const digits = ascii_set("0123456789")
 const closers = ascii_set(".)")
@@ -13,10 +13,10 @@ pub type Blocks {
   quotes: Size = 0,
 
   // The column in which the text of the current list item starts, or 0 outside a list.
-  item_column: Int = 0,
+  item_column: Columns = 0,
 
   // The number of the last numbered item at each indentation.
-  item_numbers: Map<Size, Size> = Map(),
+  item_numbers: Map<Columns, Size> = Map(),
 }
 
 pub fn Blocks.new() -> Blocks { Blocks {} }

@@ -1,11 +1,14 @@
 // Finds Markdown's fenced code and code spans, in which items[1] isn't a reference.
 import ./edits { Span, are_in_order }
+import ./margin { Columns, Margin }
 
 const backticks = ascii_set("`")
 const tildes = ascii_set("~")
 
-// What can come before a fence in a quotation, and before one that opens an item of a list.
-const quoting = ascii_set(" \t>")
+// Markdown takes a line that's indented this far as code, whatever is on it.
+const code_indentation = 4
+
+// What can come before a fence that opens an item of a list.
 const bullets = ascii_set(" \t>-*+.)0123456789")
 
 // Going on would leave the rest of the document with its old numbers.
@@ -15,17 +18,24 @@ UnclosedFence is Shown {
   fn text(self) -> Text { "the code fence on line {@line} is never closed" }
 }
 
+// The backticks or tildes that opened a block, and their place.
+data Fence { run: Str, column: Columns, quotes: Size }
+
 // Empties each line that's part of a fenced block.
 pub fn hide_fenced_lines(text: Str, edit lines: List<Span>) {
   proved require are_in_order(lines, text)
 
   claim are_in_order(lines, text)
 
-  var open_fence: Str? = none, opened_on = 0
+  var open_fence: Fence? = none, opened_on = 0
   for at in 0..lines.size {
     line = lines[at].text_in(text)
     if open_fence is some(fence) {
-      if closes(line, fence) { open_fence = none }
+      margin = Margin(line)
+
+      // A fence that's left open in a quotation mustn't be closed by a later block's.
+      if margin.quotes < fence.quotes { break }
+      if closes(margin, fence) { open_fence = none }
     } else {
       fence = opening_fence(line) else continue
       open_fence = fence
@@ -38,17 +48,25 @@ pub fn hide_fenced_lines(text: Str, edit lines: List<Span>) {
   if open_fence is not none { fail UnclosedFence { line: opened_on } }
 }
 
-fn opening_fence(line: Str) -> Str? {
-  content = line.trim_start_chars(bullets)
-  fence = leading_run(content)
-  is_code_span = fence.has('`') and content[fence.size..].has('`')
-  if fence.size >= 3 and not is_code_span { fence } else { none }
+fn opening_fence(line: Str) -> Fence? {
+  margin = Margin(line, bullets)
+  run = leading_run(margin.rest)
+  is_code_span = run.has('`') and margin.rest[run.size..].has('`')
+  if run.size < 3 or is_code_span { return none }
+  Fence { run, column: margin.width, quotes: margin.quotes }
 }
 
-fn closes(line: Str, fence: Str) -> Bool {
-  content = line.trim_start_chars(quoting).trim_end()
-  content.starts_with(fence) and leading_run(content) == content
+// A fence that's quoted or indented inside the block is a part of its code.
+fn closes(margin: Margin, fence: Fence) -> Bool {
+  content = margin.rest.trim_end()
+  margin.quotes == fence.quotes
+    and margin.width - code_indentation < fence.column
+    and content.starts_with(fence.run)
+    and leading_run(content) == content
 }
+
+// Such a line could be a paragraph of a list or a note too, but not a heading.
+pub fn may_be_indented_code(line: Str) -> Bool { Margin(line).width >= code_indentation }
 
 fn leading_run(text: Str) -> Str {
   claim text.is_boundary(result.size)
@@ -63,7 +81,7 @@ pub fn span_end(text: Str, start: Size) -> Size? {
 
   claim if result is some(end) { start < end <= text.size }
 
-  if text[start] == '\\' and text.get(start + 1) == '`' { return start + 2 }
+  if text[start] == '\\' and text.get(start + 1) is some('`' | '\\') { return start + 2 }
   if text[start] != '`' { return none }
   content_start = text.bytes.skip(start + 1, backticks)
   var at = content_start

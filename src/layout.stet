@@ -79,7 +79,8 @@ pub fn split(text: Str, grammar: Grammar) -> Layout {
       continue
     }
 
-    found = opening_at(up_to_line_end, start, follows_prose, grammar)
+    may_be_code = grammar.style.skips_code and code.may_be_indented_code(line.text_in(text))
+    found = opening_at(up_to_line_end, start, follows_prose, may_be_code, grammar)
     if found is some(opening) and not opening.may_be_word() {
       layout.add(opening, line.end)
       follows_prose = false
@@ -128,7 +129,13 @@ fn line_spans(text: Str) -> List<Span> {
   }
 }
 
-fn opening_at(text: Str, start: Size, follows_prose: Bool, grammar: Grammar) -> Opening? {
+fn opening_at(
+  text: Str,
+  start: Size,
+  follows_prose: Bool,
+  may_be_code: Bool,
+  grammar: Grammar,
+) -> Opening? {
   require text.is_boundary(start)
 
   claim if result is some(opening) { opening.series() < grammar.style.series.size }
@@ -139,6 +146,7 @@ fn opening_at(text: Str, start: Size, follows_prose: Bool, grammar: Grammar) -> 
   for series, patterns in grammar.patterns {
     if follows_prose and grammar.style.series[series].starts_paragraph { continue }
     for pattern in patterns.labels {
+      if may_be_code and pattern.depth_marker is not none { continue }
       opening = match_opening(text, start, pattern, series, grammar.style) else continue
       if not opening.may_be_word() { return opening }
       if doubtful is none { doubtful = opening }

@@ -2,11 +2,24 @@
 
 const indentation = ascii_set(" \t>")
 
-// `quotes` is how many >s the line has, and `rest` is what comes after its margin.
-pub data Margin { width: Size, quotes: Size, rest: Str }
+// A tab goes on to the next multiple of 4.
+pub type Columns = Int where it >= 0
 
-pub fn Margin.new(line: Str) -> Margin {
-  rest = line.trim_start_chars(indentation)
+// `quotes` is how many >s there are, and `rest` is the rest of the line.
+pub data Margin { width: Columns, quotes: Size, rest: Str }
+
+// `filler` is what the margin is made of.
+pub fn Margin.new(line: Str, filler: AsciiSet = indentation) -> Margin {
+  claim result.width <= 4 * line.size
+
+  rest = line.trim_start_chars(filler)
   margin = line.bytes[..line.size - rest.size]
-  Margin { width: margin.size, quotes: margin.count(byte => byte == '>'), rest }
+  var width = 0
+  for done, byte in margin {
+    invariant 0 <= width <= 4 * done
+
+    width += if byte == '\t' { 4 - width % 4 } else { 1 }
+  }
+
+  Margin { width, quotes: margin.count(byte => byte == '>'), rest }
 }
