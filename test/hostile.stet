@@ -1,0 +1,19 @@
+// Each of these repeats something that makes the reader look ahead and find nothing. One takes a
+// fraction of a second, but would take minutes if the reader looked again each time.
+import renumber
+
+const scraps: List<Text> = ["\\`` "]
+
+fn main() -> u8 {
+  for scrap in scraps {
+    text = scrap.repeat(400_000 / scrap.size)
+    started = Clock.monotonic()
+    _ = renumber.apply(text, renumber.markdown)
+    if Clock.monotonic() - started > 20s {
+      Log.line("repeating {scrap} is too slow")
+      return 1
+    }
+  }
+
+  0
+}
