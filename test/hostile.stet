@@ -2,7 +2,10 @@
 // fraction of a second, but would take minutes if the reader looked again each time.
 import renumber
 
-const scraps: List<Text> = ["\\`` "]
+const scraps: List<Text> = [
+  "[^1]-[^1, 1]-", "[^1, ", "§1 (", "§§1 (a), ", "§§1a, b, ", "section ", "1. notes\n", "a\n1. ",
+  "## 1A a\n§1A\n", "§1–\n", "> ", " ", "#", "1.", "` `` ", "\\`", "\\`` ",
+]
 
 fn main() -> u8 {
   for scrap in scraps {
