@@ -75,8 +75,9 @@ fn leading_run(text: Str) -> Str {
 }
 
 // Returns where to go on reading, if code begins at `start`. Backticks that are escaped, or that
-// the same number of them don't close, hide nothing.
-pub fn span_end(text: Str, start: Size) -> Size? {
+// the same number of them don't close, hide nothing. `unclosed` has the lengths that are known not
+// to come again, so that the text is only searched for each once.
+pub fn span_end(text: Str, start: Size, edit unclosed: Set<Int>) -> Size? {
   require start < text.size
 
   claim if result is some(end) { start < end <= text.size }
@@ -84,14 +85,17 @@ pub fn span_end(text: Str, start: Size) -> Size? {
   if text[start] == '\\' and text.get(start + 1) is some('`' | '\\') { return start + 2 }
   if text[start] != '`' { return none }
   content_start = text.bytes.skip(start + 1, backticks)
+  length = content_start - start
+  if unclosed.has(length) { return content_start }
   var at = content_start
   while text.bytes[at..].find('`') is some(offset) {
     decreases text.size - at
 
     run_start = at + offset
     at = text.bytes.skip(run_start + 1, backticks)
-    if at - run_start == content_start - start { return at }
+    if at - run_start == length { return at }
   }
 
+  unclosed.add(length)
   content_start
 }

@@ -157,6 +157,7 @@ fn find_in_passage(document: Str, passage: Span, grammar: Grammar) -> List<Refer
 
   text = document[..passage.end]
   var found = List<Reference>(), at = passage.start, awaited: Sequel? = none
+  var unclosed_code = Set<Int>()
   while at < text.size {
     decreases text.size - at
     invariant passage.start <= at <= text.size
@@ -164,7 +165,7 @@ fn find_in_passage(document: Str, passage: Span, grammar: Grammar) -> List<Refer
       passage.start <= reference.list_span().start and reference.list_span().end <= at
     }
 
-    if grammar.style.skips_code and code.span_end(text, at) is some(end) {
+    if grammar.style.skips_code and code.span_end(text, at, edit unclosed_code) is some(end) {
       at = end
     } else if longest_at(text, at, grammar, awaited) is some((reference, sequel)) {
       at = reference.end
