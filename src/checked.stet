@@ -26,7 +26,13 @@ pub fn renumber(text: Str, grammar: Grammar) -> Renumbered {
   }
 
   claim if succeeds and layout.split(text, grammar) returns parts {
-    pass.lists_every_label(result, text, parts.labels, grammar.style)
+    pass.lists_every_label(
+      result,
+      text,
+      parts.labels,
+      references.find(text, parts, grammar),
+      grammar.style,
+    )
   }
 
   first = pass.run(text, grammar)

@@ -48,7 +48,13 @@ pub fn run(text: Str, grammar: Grammar) -> Outcome {
   }
 
   claim if succeeds and layout.split(text, grammar) returns parts {
-    lists_every_label(result.renumbered, text, parts.labels, grammar.style)
+    lists_every_label(
+      result.renumbered,
+      text,
+      parts.labels,
+      references.find(text, parts, grammar),
+      grammar.style,
+    )
   }
 
   parts = layout.split(text, grammar)
@@ -60,7 +66,7 @@ fn renumber_all(text: Str, style: Style, labels: [Label], found: [Reference]) ->
   proved require are_separate(found, labels, text, style.series.size)
 
   claim changes_only_numbers(result.renumbered.text, text, labels, found)
-  claim lists_every_label(result.renumbered, text, labels, style)
+  claim lists_every_label(result.renumbered, text, labels, found, style)
 
   var pass = Pass { text, style, lines: LineIndex(text) }
   for position, series in style.series {
@@ -207,26 +213,33 @@ pub spec fn changes_only_numbers(
   found: [Reference],
 ) -> Bool {
   any changes: List<Edit> {
-    edits.is_spliced(output, text, changes) and every change in changes {
-      (any label in labels { change.span == label.number_span })
-        or any reference in found { change.span == reference.list_span() }
-    }
+    edits.is_spliced(output, text, changes) and are_to_numbers(changes, labels, found)
+  }
+}
+
+spec fn are_to_numbers(changes: [Edit], labels: [Label], found: [Reference]) -> Bool {
+  every change in changes {
+    (any label in labels { change.span == label.number_span })
+      or any reference in found { change.span == reference.list_span() }
   }
 }
 
 // The table has a row for each label and no others, with the number that the text had there and the
-// one that took its place.
+// one that took its place. If other changes were allowed, a row could say 7 where the text has 27.
 pub spec fn lists_every_label(
   renumbered: Renumbered,
   text: Str,
   labels: [Label],
+  found: [Reference],
   style: Style,
 ) -> Bool {
   renumbered.table.size == labels.size and any changes: List<Edit> {
-    edits.is_spliced(renumbered.text, text, changes) and every label in labels {
-      style.series.get(label.series) is some(series)
-        and has_row(renumbered.table, label, series.name, text, changes)
-    }
+    edits.is_spliced(renumbered.text, text, changes)
+      and are_to_numbers(changes, labels, found)
+      and every label in labels {
+        style.series.get(label.series) is some(series)
+          and has_row(renumbered.table, label, series.name, text, changes)
+      }
   }
 }
 
