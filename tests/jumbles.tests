@@ -8,7 +8,8 @@ const scraps: List<Text> = [
   "\n1. ", "\n2. ", "\n3. ", "\n2.1 ", "\n## 2 ", "\n[2]:", "\n[1]:", "\nFigure 2:", "section ",
   "sections ", "section 1", "sections 1–3", "§", "§2", "figure ", "[", "]", "[1]", "[1–2]", ":",
   "–", "-", " to ", ", ", " and ", " or ", "??", "?", "a", "(b)", "é", "見", ">", "\n[^2]:", "[^1]",
-  "\n## 2a ", "§3b", "–3", ", 2", " through ", "`a[^1]` ",
+  "\n## 2a ", "§3b", "–3", ", 2", " through ", "`a[^1]` ", " (b c)", "\n- ", "\n## ", "\n## 2A ",
+  "§2A", "%", ",500",
 ] + ["\u{a0}", "\u{feff}"]
 
 const digits = ascii_set("0123456789")
