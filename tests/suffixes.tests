@@ -64,3 +64,8 @@ test "a heading that may begin with a word only changes if the text refers to it
   expect renumbered("## 3A B\nsection 3A") == "## ??3A B\nsection ??3A"
   expect rewritten("sections 2 and\n4A. Then") == "sections 3 and\n2A. Then"
 }
+
+test "a heading such as 1A moves with the others, though only 2A is referred to" {
+  expect renumbered("## 2 A\n## 2A B\n## 1 C\n## 1A D\nSee section 2A.")
+    == "## 1 A\n## 1A B\n## 2 C\n## 2A D\nSee section 1A."
+}
