@@ -69,3 +69,17 @@ test "a heading such as 1A moves with the others, though only 2A is referred to"
   expect renumbered("## 2 A\n## 2A B\n## 1 C\n## 1A D\nSee section 2A.")
     == "## 1 A\n## 1A B\n## 2 C\n## 2A D\nSee section 1A."
 }
+
+test "whichever of them is referred to, headings such as 2A all stay with their sections" {
+  (a, b) = each(("A", "B"), ("bis", "ter"), ("(a)", "(b)"))
+  other_parts = each("{a}", "{b}", "{a} {b}")
+  cited = each(a, b)
+  (first, second) = each(("2", "1"), ("7", "1"), ("7", "9"))
+  draft = with_parts(first, "{a} {b}") + with_parts(second, other_parts) + "§{first}{cited}"
+  expect renumbered(draft)
+    == with_parts("1", "{a} {b}") + with_parts("2", other_parts) + "§1{cited}"
+}
+
+fn with_parts(number: Str, suffixes: Str) -> Text {
+  "## {number} Title\n" + suffixes.words().map(suffix => "## {number}{suffix} Part\n").join("")
+}
