@@ -22,7 +22,7 @@
 - Any unmarked reference is a mention, even "see note 5" or one inside another note. Notes with no mention come last.
 - Duplicated labels are each flagged, and each gets a number of its own.
 - A heading or caption such as 3a isn't an item. It's a reference to item 3, and is updated or marked like one.
-- A heading's 3A, 3bis or 3(a) may be a word, as in "3D printing". It's treated like 3a if the text refers to it, or to another such heading with the same number, and is otherwise left alone.
+- A heading's 3A, 3bis or 3(a) may be a word, as in "3D printing". It's treated like 3a if the text refers to it, or to another such heading with the same number. So a reference to 3A brings in 3B, and those bring in 5A or 5B, with the rest of 5's. The others are left alone.
 - 03 is the same number as 3, but is never III or C. A number too large for an Int never makes a label.
 - If several patterns match, a label goes to the first series, and a reference to the longest match and then to the first series.
 

@@ -28,10 +28,14 @@ pub data Lettered {
   series: Size,
   span: Span,
   numeral: Numeral,
+  suffix: Text,
 
   // A heading's 3A, 3bis or 3(a) is written just like "3D", "3rd" or "401(k)".
   may_be_word: Bool = false,
 }
+
+// The series and the number of the item that it's a part of.
+pub fn Lettered.item(self) -> (Size, Number?) { (@series, @numeral.number) }
 
 type Opening = label(Label) | lettered(Lettered)
 
@@ -185,7 +189,8 @@ fn match_opening(
 
   end = written.span.end
   if text.get(end) is some('a'..='z') and pattern.after.end_in(text, end + 1) is not none {
-    return :lettered(Lettered { series, span: Span { start: at, end: end + 1 }, numeral: written })
+    span = Span { start: at, end: end + 1 }
+    return :lettered(Lettered { series, span, numeral: written, suffix: text[end..span.end] })
   }
 
   if written.span.start == at and pattern.after.end_in(text, end) is not none {
@@ -194,7 +199,13 @@ fn match_opening(
 
   span = Span { start: at, end: try suffix.end_at(text, end) }
   if pattern.after.end_in(text, span.end) is none { return none }
-  :lettered(Lettered { series, span, numeral: written, may_be_word: pattern.before.is_blank() })
+  :lettered(Lettered {
+    series,
+    span,
+    numeral: written,
+    suffix: text[end..span.end],
+    may_be_word: pattern.before.is_blank(),
+  })
 }
 
 // Everything is a part of the text and of one of the series, and no two parts overlap.

@@ -85,7 +85,7 @@ pub fn find(document: Str, parts: Layout, grammar: Grammar) -> List<Reference> {
     found.append(find_in_passage(document, passage, grammar))
   }
 
-  cited = cited_parts(document, parts.lettered, found)
+  with_parts = items_with_parts(parts.lettered, found)
   for done, lettered in parts.lettered {
     invariant are_separate(found, parts.labels, document, grammar.style.series.size)
     invariant every reference in found {
@@ -94,7 +94,7 @@ pub fn find(document: Str, parts: Layout, grammar: Grammar) -> List<Reference> {
       }
     }
 
-    if not lettered.may_be_word or cited.has((lettered.series, lettered.numeral.number)) {
+    if not lettered.may_be_word or with_parts.has(lettered.item()) {
       found.push(of_lettered(document, lettered))
     }
   }
@@ -103,30 +103,33 @@ pub fn find(document: Str, parts: Layout, grammar: Grammar) -> List<Reference> {
   found
 }
 
-// A reference to section 3A shows that the heading 3A isn't a word. 3B isn't either, then, so this
-// returns the series and the number, without the suffix.
-fn cited_parts(document: Str, lettered: [Lettered], found: [Reference]) -> Set<(Size, Number?)> {
-  var cited = Set<(Size, Number?)>()
-  doubtful = Set.of(
-    lettered
-      .filter(each => each.may_be_word)
-      .map(each => (each.series, each.numeral.number, initial(document, each.numeral.span.end)))
-  )
+// A reference to section 3A shows that the heading 3A isn't a word. 3B isn't either, then, and nor
+// are 5A and 5B. This returns the series and the number of each, without the suffix.
+fn items_with_parts(lettered: [Lettered], found: [Reference]) -> Set<(Size, Number?)> {
+  doubtful = lettered.filter(each => each.may_be_word)
+  cited = cited_items(doubtful, found)
+  suffixes =
+    Set.of(doubtful.filter(each => cited.has(each.item())).map(each => (each.series, each.suffix)))
 
-  if doubtful.is_empty() { return cited }
+  Set.of(doubtful.filter(each => suffixes.has((each.series, each.suffix))).map(each => each.item()))
+}
+
+fn cited_items(headings: [Lettered], found: [Reference]) -> Set<(Size, Number?)> {
+  var cited = Set<(Size, Number?)>()
+  if headings.is_empty() { return cited }
+  parts = Set.of(headings.map(each => (each.item(), initial(each.suffix))))
   for reference in found {
     for mention in reference.entries.flat_map(entry => entry.mentions()) {
-      if doubtful.has((reference.series, mention.number, initial(mention.suffix, 0))) {
-        cited.add((reference.series, mention.number))
-      }
+      item = (reference.series, mention.number)
+      if parts.has((item, initial(mention.suffix))) { cited.add(item) }
     }
   }
 
   cited
 }
 
-// Suffixes are only compared by their first characters, since 3A(2) is a part of 3A.
-fn initial(text: Str, suffix_start: Size) -> u8? { text.get(suffix_start)?.lower_ascii() }
+// A reference's suffix is only compared by its first character, since 3A(2) is a part of 3A.
+fn initial(written: Str) -> u8? { written.get(0)?.lower_ascii() }
 
 fn of_lettered(document: Str, lettered: Lettered) -> Reference {
   require lettered.fits(document)
@@ -140,7 +143,7 @@ fn of_lettered(document: Str, lettered: Lettered) -> Reference {
     is_marked: digits.start > span.start,
     written: digits.text_in(document),
     number: lettered.numeral.number,
-    suffix: document[digits.end..span.end],
+    suffix: lettered.suffix,
   }
 
   entries: List<Entry> = [Entry { joiner: "", first, range: none }]
