@@ -33,8 +33,10 @@ pub fn Grammar.new(style: Style) -> Grammar {
 
 // Whether a line ends with words that a reference could have before one of its numbers.
 pub fn Grammar.awaits_number(self, line: Str) -> Bool {
-  lead_ins = @patterns.flat_map(each => each.references.map(pattern => pattern.before))
-  (lead_ins + @commas + @conjunctions + @dashes).any(phrase => phrase.may_end(line))
+  @patterns.any(each => each.references.any(pattern => pattern.before.may_end(line)))
+    or @commas.any(phrase => phrase.may_end(line))
+    or @conjunctions.any(phrase => phrase.may_end(line))
+    or @dashes.any(phrase => phrase.may_end(line))
 }
 
 fn check_mark(mark: Str, series: [Series]) {

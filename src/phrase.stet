@@ -26,9 +26,16 @@ pub fn Phrase.plain_text(self) -> Text { @chars.map(char => "{char}").join("") }
 
 // Whether the line ends with the phrase's last word. The rest of it could be on earlier lines.
 pub fn Phrase.may_end(self, line: Str) -> Bool {
-  wording = @plain_text()
-  word = wording.words().last() else return false
-  Phrase(line).plain_text().trim_end().ends_with(word)
+  last = @chars.find_last_where(char => char != ' ') else return false
+  var rest = line.trim_end()
+  for back in 0..=last {
+    wanted = @chars[last - back]
+    if wanted == ' ' { break }
+    char = rest.next_back() else return false
+    if unicode.fold_char(char) != wanted { return false }
+  }
+
+  true
 }
 
 // Returns where the phrase ends, if the text has it at `start`. A space also matches the text's
