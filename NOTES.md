@@ -4,6 +4,14 @@
 - **Should the notes themselves be put in their new order?** SPEC.md only speaks of numbers, and plain text doesn't say where a note ends. So no text is moved, and a list of endnotes can come out as 1, 3, 2.
 - **Should a rewritten list be sorted?** It isn't, since "figures 1–3 show the mill, the weir and the pond" depends on its order. So a range can come out as "3, 1 and 2".
 - **What does a range mean once its items have been moved?** It's read by the old numbers, so "3–5" is whatever is labeled 3, 4 and 5, wherever those now stand.
+- **Should a number that may or may not belong to a list be flagged?** It's guessed by the rules under Lists, with no warning, and the guess can be wrong either way. The 4 is renumbered in "in sections 2–3, 4 people", and isn't in "see table 1, 4 for details" or "sections 1 and 2, 4–5 say". Flagging them would also flag a lot of ordinary prose.
+- **Should the default style know more ways to join numbers?** It leaves the 4 alone in "sections 2; 4", "2 as well as 4", "2 -- 4" and "2 (Fees) through 4". Each joiner that's added also takes in more prose, as the spaced dash does in "Table 1 - 2020 results", which is flagged and rewritten as a broken range.
+- **Are "from section 2 to section 4" and "between sections 2 and 4" ranges?** They're read as two references, as "section 2 – section 4" is, since they can also mean a move or a comparison. So their ends are updated, with no warning if other sections now lie between them.
+- **What should "sections 2(b)–4" become when it's broken up?** The suffix stays with its number, so where the 2 stands alone, "2(b)" no longer says "and the rest of 2".
+- **Should the Markdown style know more of Markdown?** It doesn't update a link's anchor, so `[section 4](#4-fees)` becomes a dead link. It does renumber references in indented code, and headings in HTML comments. A figure that's numbered in both its alt text and its caption is flagged as a duplicate.
+- **Is "## 2d graphics" a part of section 2?** A heading with one small letter is always taken for a part, so that one is renumbered, and "## 1990s" is marked.
+- **Can a numbered paragraph be a heading?** A heading ends with its line, so a reference that wraps out of the first line of a legal clause isn't seen.
+- **Should there be a limit on the result's size?** There's none, and README.md tells a caller what can make it large.
 
 ## Rules that must always hold
 1. Every reference points to the same items after renumbering as before, in the same order and with the same suffixes.
@@ -16,6 +24,7 @@
 
 ## Other rules
 **Labels**
+- Lines end at a line feed, so a text with only carriage returns is one line.
 - A heading with no number is left alone. To have it numbered, give it any number that's unused and outside every range, such as 0.
 - A skipped level counts as 0, so a third-level heading straight after 1 is 1.0.1. With depth markers, the shallowest numbered heading is the first level.
 - Notes and figures are numbered from 1 through the whole document, and not by chapter.
