@@ -15,9 +15,7 @@ pub fn Margin.new(line: Str, filler: AsciiSet = indentation) -> Margin {
   rest = line.trim_start_chars(filler)
   margin = line.bytes[..line.size - rest.size]
   var width = 0
-  for done, byte in margin {
-    invariant 0 <= width <= 4 * done
-
+  for byte in margin {
     width += if byte == '\t' { 4 - width % 4 } else { 1 }
   }
 

@@ -61,6 +61,8 @@ pub fn expand(first: Number, last: Number, index: Index) -> List<Stretch>? {
   for done, stop in stops {
     invariant is_listing(stretches, index.numbers) and stretches[0].first == first
     invariant end_of(stretches) == if done == 0 { first } else { stops[done - 1] }
+
+    // Nothing outside the range is listed, and no label that it has passed is left out.
     invariant every stretch in stretches { covers(first, last, stretch.first) }
     invariant every label in index.numbers {
       if label == first or stops[..done].has(label) { is_listed(label, stretches) }
@@ -92,8 +94,9 @@ fn extend_to(edit stretches: List<Stretch>, stop: Number, index: Index) {
 
   previous = stretches[stretches.size - 1].last
   for level in 0..stop.size {
-    // Gaps are filled from the top level down, so each one follows on from the last.
     invariant is_listing(stretches, index.numbers) and keeps_starts(stretches, old stretches)
+
+    // Gaps are filled from the top level down, so each one follows on from the last.
     invariant has_reached(end_of(stretches), previous, stop, level)
     invariant every i in old stretches.size..stretches.size {
       is_inside(previous, stop, stretches[i].first)
