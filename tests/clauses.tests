@@ -1,4 +1,5 @@
 // A heading with no depth marker may be a whole clause, whose references wrap as they do in prose.
+import random
 import renumber { Series, Style }
 import ./helpers { notes, sections }
 
@@ -17,4 +18,57 @@ test "a reference wraps out of a numbered clause" {
   expect result.text
     == "{opening}2 of this lease.\n\n2. Rent is due monthly.\n\n3. Repairs are shared."
   expect result.problems == []
+}
+
+// Many of these have a number that would look like a label at the start of a line.
+const sentences: List<Text> = [
+  "Pay as in section 3 of this lease.",
+  "See section 3.",
+  "Section 3.1 applies.",
+  "See section 9.",
+  "See sections 2 and 3.",
+  "See section 2, 3.",
+  "So section 2, 3.1 and 3 apply.",
+  "In section 2, 3 people sign.",
+  "See sections 2 to 3.",
+  "See sections 2 - 3.1 too.",
+  "See sections 2 (on repairs), 3.1 (on late rent) or 3.",
+  "See § 3a. It has notes [7, 8 and 9].",
+]
+
+// An "and" that has a line break isn't moved to the end of its list, so it counts as a comma here.
+fn outcome(clause: Str) -> (Text, List<Text>) {
+  others = "3. Rent\n3.1 Late rent\n\n2. Repairs\n\n[8]: A\n[7]: B"
+  result = renumber.apply("5. Terms\n{clause}\n\n{others}", lease)
+  (
+    result.text.words().list().join(" ").replace(" and", ","),
+    result.problems.map(problem => "{problem.kind} {problem.series} {problem.number}").sorted(),
+  )
+}
+
+test "where a clause is wrapped doesn't change what its references point to" (seed: Int) {
+  var rng = random.new(seed)
+  for label in ["6.", "5.1", "5a.", "5A."] {
+    for sentence in sentences {
+      line_break = ["\n", "\r\n", " \n   "][rng.below(3)]
+      wrapped = sentence.words().map(word => [" ", line_break][rng.below(2)] + word).join("")
+      expect outcome(label + wrapped) == outcome("{label} {sentence}")
+    }
+  }
+}
+
+test "a label can come straight after a clause whose references don't reach it" {
+  ending = each("rent,", "rent, and", "up to", "as in §1", "as in §1; and", "as in §1,")
+  expect renumbered("1. A\n1.7 Pay {ending}\n1.4 Repair") == "1. A\n1.1 Pay {ending}\n1.2 Repair"
+}
+
+test "a blank line keeps a title apart from what follows it" {
+  expect renumbered("4. This section\n\n4 people") == "1. This section\n\n4 people"
+  expect renumbered("4. This section\n\n4.1 Rent") == "1. This section\n\n1.1 Rent"
+}
+
+test "a heading with a depth marker ends with its line" {
+  heading = each("## N", "## N A\n## Na")
+  rest = " On this section\n4 people"
+  expect helpers.renumbered(heading.replace("N", "4") + rest) == heading.replace("N", "1") + rest
 }
