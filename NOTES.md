@@ -10,7 +10,6 @@
 - **What should "sections 2(b)–4" become when it's broken up?** The suffix stays with its number, so where the 2 stands alone, "2(b)" no longer says "and the rest of 2".
 - **Should the Markdown style know more of Markdown?** It doesn't update a link's anchor, so `[section 4](#4-fees)` becomes a dead link. It does renumber references in indented code, and headings in HTML comments. A figure that's numbered in both its alt text and its caption is flagged as a duplicate.
 - **Is "## 2d graphics" a part of section 2?** A heading with one small letter is always taken for a part, so that one is renumbered, and "## 1990s" is marked.
-- **Can a numbered paragraph be a heading?** A heading ends with its line, so a reference that wraps out of the first line of a legal clause isn't seen.
 - **Should there be a limit on the result's size?** There's none, and README.md tells a caller what can make it large.
 
 ## Rules that must always hold
@@ -21,6 +20,7 @@
 5. Nothing in my document changes but the numbers in its labels and references, and what joins them.
 6. The table has every label's old and new number.
 7. No text or style makes a call panic or loop forever.
+8. Where a clause's lines are wrapped doesn't change what its references point to.
 
 ## Other rules
 **Labels**
@@ -46,7 +46,8 @@
 - A list that nothing closes is read whole if it ends its clause. Otherwise it stops after its last conjunction, so "in sections 3 and 4, 25 people" leaves the 25 alone. With `{list}` and no conjunction, it takes every number.
 - A percentage, or a number such as 2,500, ends a list that nothing closes, if it has a space before it. So "notes 1 and 99,100" only refers to note 1.
 - A list goes on past a remark in parentheses if a conjunction follows, as in "figures 3 (left) and 4". If a comma follows, the list needs `{list}`, and a later conjunction, another remark or the end of its clause. Other words end a list, and so does a remark with parentheses inside it.
-- A reference doesn't wrap across a blank line, into a quotation, into or out of a heading, from one item of a list to the next, or onto a line that reads as a label.
+- A reference doesn't wrap across a blank line, into a quotation, into a heading, out of one that has a depth marker, from one item of a list to the next, or onto a line that reads as a label.
+- With `starts_paragraph`, a number that begins the line after a heading isn't a label if one of the heading's references wraps onto it. A label with words of its own, such as "Section 3.", still is.
 - A heading with no number is only known by its depth marker.
 - After a line that ends in a word such as "section", a list's first number, or one that's out of turn, is read as a wrapped reference. So is a list's first dash after a digit, unless the style has `skips_code`. A colon or a blank line prevents both.
 

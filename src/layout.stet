@@ -7,6 +7,7 @@ import ./numbering { Number }
 import ./numeral { Numeral }
 import ./pattern { LabelPattern }
 import ./phrase { skip_mark, skip_space }
+import ./references
 import ./style { Style }
 import ./suffix
 
@@ -29,6 +30,7 @@ pub data Lettered {
   span: Span,
   numeral: Numeral,
   suffix: Text,
+  has_marker: Bool,
 
   // A heading's 3A, 3bis or 3(a) is written just like "3D", "3rd" or "401(k)".
   may_be_word: Bool = false,
@@ -43,6 +45,13 @@ fn Opening.series(self) -> Size {
   match self {
     :label(label) => label.series
     :lettered(lettered) => lettered.series
+  }
+}
+
+fn Opening.has_marker(self) -> Bool {
+  match self {
+    :label(label) => label.marker_count is not none
+    :lettered(lettered) => lettered.has_marker
   }
 }
 
@@ -69,7 +78,7 @@ pub fn split(text: Str, grammar: Grammar) -> Layout {
   var lines = line_spans(text)
   if grammar.style.skips_code { code.hide_fenced_lines(text, edit lines) }
 
-  var layout = Layout {}, follows_prose = false, blocks = Blocks()
+  var layout = Layout {}, follows_prose = false, follows_heading = false, blocks = Blocks()
   for done, line in lines {
     invariant layout.fits(text, grammar.style.series.size)
     invariant layout.ends_by(if done == 0 { 0 } else { lines[done - 1].end })
@@ -79,23 +88,34 @@ pub fn split(text: Str, grammar: Grammar) -> Layout {
     start = skip_space(up_to_line_end, line.start)
     if start == line.end {
       follows_prose = false
+      follows_heading = false
       blocks.close()
       continue
     }
 
     may_be_code = grammar.style.skips_code and code.may_be_indented_code(line.text_in(text))
-    found = opening_at(up_to_line_end, start, follows_prose, may_be_code, grammar)
+    var found = opening_at(up_to_line_end, start, follows_prose, may_be_code, grammar)
+    if follows_heading
+        and found is some(opening)
+        and opening.span().start == start
+        and layout.passages.last() is some(heading)
+        and is_wrapped_number(text, heading, opening, lines[done + 1..], grammar) {
+      found = none
+    }
+
     if found is some(opening) and not opening.may_be_word() {
       layout.add(opening, line.end)
       follows_prose = false
+      follows_heading = grammar.style.series[opening.series()].order is :by_depth
 
-      // A note or a caption can wrap, but a heading ends with its line.
-      can_wrap = grammar.style.series[opening.series()].order is not :by_depth
+      // A heading with a depth marker ends with its line. Any other may be a whole clause.
+      can_wrap = not (follows_heading and opening.has_marker())
       blocks.add_labeled(line.text_in(text), can_wrap)
       continue
     }
 
     follows_prose = true
+    follows_heading = false
     carries_on = blocks.add_prose(line.text_in(text), grammar)
     if found is some(opening)
         and not (carries_on and grammar.awaits_number(lines[done - 1].text_in(text))) {
@@ -117,6 +137,35 @@ fn Layout.add(edit self, opening: Opening, line_end: Size) {
     :label(label) => @labels.push(label)
     :lettered(lettered) => @lettered.push(lettered)
   }
+}
+
+// `starts_paragraph` lets a label follow a heading's first line, but a reference that wraps out of
+// that line has the better claim to the number. `later` has the lines after the opening's.
+fn is_wrapped_number(
+  text: Str,
+  heading: Span,
+  opening: Opening,
+  later: [Span],
+  grammar: Grammar,
+) -> Bool {
+  require heading.is_in(text) and opening.series() < grammar.style.series.size
+  proved require every line in later { line.is_in(text) and heading.end <= line.start }
+
+  if not grammar.style.series[opening.series()].starts_paragraph { return false }
+  if not grammar.awaits_number(heading.text_in(text)) { return false }
+
+  // Where a list ends depends on what follows it, so this reads as far as the clause could go.
+  end = later.first_where(line => is_blank_or_labeled(text, line, grammar))?.end else text.size
+  references.find_in_passage(text, Span { start: heading.start, end }, grammar)
+    .any(each => each.list_span().start <= opening.span().start < each.list_span().end)
+}
+
+fn is_blank_or_labeled(text: Str, line: Span, grammar: Grammar) -> Bool {
+  require line.is_in(text)
+
+  up_to_line_end = text[..line.end]
+  start = skip_space(up_to_line_end, line.start)
+  start == line.end or opening_at(up_to_line_end, start, false, false, grammar) is not none
 }
 
 fn line_spans(text: Str) -> List<Span> {
@@ -188,9 +237,16 @@ fn match_opening(
   if pattern.needs_dot and number.size == 1 { return none }
 
   end = written.span.end
+  has_marker = marker_count is not none
   if text.get(end) is some('a'..='z') and pattern.after.end_in(text, end + 1) is not none {
     span = Span { start: at, end: end + 1 }
-    return :lettered(Lettered { series, span, numeral: written, suffix: text[end..span.end] })
+    return :lettered(Lettered {
+      series,
+      span,
+      numeral: written,
+      suffix: text[end..span.end],
+      has_marker,
+    })
   }
 
   if written.span.start == at and pattern.after.end_in(text, end) is not none {
@@ -204,6 +260,7 @@ fn match_opening(
     span,
     numeral: written,
     suffix: text[end..span.end],
+    has_marker,
     may_be_word: pattern.before.is_blank(),
   })
 }

@@ -150,7 +150,7 @@ fn of_lettered(document: Str, lettered: Lettered) -> Reference {
   Reference { series: lettered.series, entries, is_closed: false, end: span.end }
 }
 
-fn find_in_passage(document: Str, passage: Span, grammar: Grammar) -> List<Reference> {
+pub fn find_in_passage(document: Str, passage: Span, grammar: Grammar) -> List<Reference> {
   require passage.is_in(document)
 
   claim are_separate(result, [], document, grammar.style.series.size)

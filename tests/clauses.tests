@@ -62,6 +62,12 @@ test "a label can come straight after a clause whose references don't reach it" 
   expect renumbered("1. A\n1.7 Pay {ending}\n1.4 Repair") == "1. A\n1.1 Pay {ending}\n1.2 Repair"
 }
 
+test "so can a label that's written like a reference" {
+  style = Style { series: [Series { ..clauses, labels: [`Section {n}. `] }] }
+  expect renumber.apply("Section 7. Pay, and\nSection 4. Repair", style).text
+    == "Section 1. Pay, and\nSection 2. Repair"
+}
+
 test "a blank line keeps a title apart from what follows it" {
   expect renumbered("4. This section\n\n4 people") == "1. This section\n\n4 people"
   expect renumbered("4. This section\n\n4.1 Rent") == "1. This section\n\n1.1 Rent"

@@ -21,9 +21,9 @@ test "notes are numbered by first mention, and those without one come last" {
     == "a[1] b[2] c[3, 1]\n[1]: A\n[3]: C\n[4]: X\n[2]: B"
 }
 
-test "a caption's references may wrap, but a heading ends with its line" {
-  expect renumbered("4. On figure 7 and this section\n4 people\nFigure 7: as in section\n4")
-    == "1. On figure 1 and this section\n4 people\nFigure 1: as in section\n1"
+test "a caption's references may wrap, but a heading with a depth marker ends with its line" {
+  expect renumbered("## 4 On figure 7 and this section\n4 people\nFigure 7: as in section\n4")
+    == "## 1 On figure 1 and this section\n4 people\nFigure 1: as in section\n1"
 }
 
 test "a reference to a missing label is marked, and doesn't get the label that takes its number" {
