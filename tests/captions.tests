@@ -30,3 +30,73 @@ test "two such figures with one number are each flagged once" {
     "line 7: refers to figure 4, which is labeled more than once",
   ]
 }
+
+type Noun = figure | table
+type OldNumber = Int where 7 <= it <= 8
+
+table Gap | text: Str         | is_blank: Bool {
+  nothing | "\n"              | true
+  blank   | "\n\n"            | true
+  spaces  | "\r\n \t\r\n\r\n" | true
+  prose   | "\nProse.\n"      | false
+  fence   | "\n~~~\n\n~~~\n"  | false
+  quote   | "\n>\n"           | false
+}
+
+data Line { noun: Noun, number: OldNumber, is_image: Bool, gap: Gap }
+
+fn Line.text(self, number: Int) -> Text {
+  label = "{@noun} {number}: A"
+  @gap.text + if @is_image { "![{label}](a.png)" } else { "*{label}*" }
+}
+
+fn check(lines: [Line]) {
+  var draft = "", expected = "", rows = List<Row>(), unpaired: Line? = none
+  for line in lines {
+    draft.add(line.text(line.number))
+    count = rows.count(row => row.series == line.noun.name)
+    if unpaired is some(above)
+        and (above.noun, above.number) == (line.noun, line.number)
+        and above.is_image != line.is_image
+        and line.gap.is_blank {
+      expected.add(line.text(count))
+      unpaired = none
+    } else {
+      expected.add(line.text(count + 1))
+      unpaired = line
+      rows.push(Row {
+        series: line.noun.name,
+        old_number: "{line.number}",
+        new_number: "{count + 1}",
+        line: draft.count("\n") + 1,
+      })
+    }
+  }
+
+  result = renumber.apply(draft, markdown)
+  expect result.text == expected
+  expect result.table == rows.sorted_by(row => row.series)
+  duplicates = rows.filter(
+    row => rows.count(other => other.series == row.series and other.old_number == row.old_number)
+      > 1
+  )
+
+  expect result.problems.map(problem => problem.line) == duplicates.map(row => row.line)
+  again = renumber.apply(expected, markdown)
+  expect again.text == expected and again.problems == []
+}
+
+test "images and captions are paired from the top down, across blank lines only" (
+  lines: List<Line>,
+) {
+  check(lines)
+}
+
+test "so is every run of four with one number" {
+  check(List.filled_by(4, _ => Line {
+    noun: :figure,
+    number: 7,
+    is_image: each(true, false),
+    gap: :blank,
+  }))
+}
