@@ -8,7 +8,7 @@
 - **Should the default style know more ways to join numbers?** It leaves the 4 alone in "sections 2; 4", "2 as well as 4", "2 -- 4" and "2 (Fees) through 4". Each joiner that's added also takes in more prose, as the spaced dash does in "Table 1 - 2020 results", which is flagged and rewritten as a broken range.
 - **Are "from section 2 to section 4" and "between sections 2 and 4" ranges?** They're read as two references, as "section 2 – section 4" is, since they can also mean a move or a comparison. So their ends are updated, with no warning if other sections now lie between them.
 - **What should "sections 2(b)–4" become when it's broken up?** The suffix stays with its number, so where the 2 stands alone, "2(b)" no longer says "and the rest of 2".
-- **Should the Markdown style know more of Markdown?** It doesn't update a link's anchor, so `[section 4](#4-fees)` becomes a dead link. It does renumber references in indented code, and headings in HTML comments. A figure that's numbered in both its alt text and its caption is flagged as a duplicate.
+- **Should the Markdown style know more of Markdown?** It doesn't update a link's anchor, so `[section 4](#4-fees)` becomes a dead link. It does renumber references in indented code, and headings in HTML comments.
 - **Is "## 2d graphics" a part of section 2?** A heading with one small letter is always taken for a part, so that one is renumbered, and "## 1990s" is marked.
 - **Should there be a limit on the result's size?** There's none, and README.md tells a caller what can make it large.
 
@@ -21,6 +21,7 @@
 6. The table has every label's old and new number.
 7. No text or style makes a call panic or loop forever.
 8. Where a clause's lines are wrapped doesn't change what its references point to.
+9. An image and its caption always come out with the same number.
 
 ## Other rules
 **Labels**
@@ -30,6 +31,7 @@
 - Notes and figures are numbered from 1 through the whole document, and not by chapter.
 - Any unmarked reference is a mention, even "see note 5" or one inside another note. Notes with no mention come last.
 - Duplicated labels are each flagged, and each gets a number of its own.
+- With `pairs_captions`, pairs are made from the top down, for tables as for figures. A pair's row, and its flag if it's a duplicate, are at its first line. Two images, or two captions, are duplicates. So are an image and a caption with any other line that isn't blank between them, even the rest of a wrapped caption.
 - A heading or caption such as 3a isn't an item. It's a reference to item 3, and is updated or marked like one.
 - A heading's 3A, 3bis or 3(a) may be a word, as in "3D printing". It's treated like 3a if the text refers to it, or to another such heading with the same number. So a reference to 3A brings in 3B, and those bring in 5A or 5B, with the rest of 5's. The others are left alone.
 - 03 is the same number as 3, but is never III or C. A number too large for an Int never makes a label.

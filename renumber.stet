@@ -43,6 +43,7 @@ pub fn apply(text: Str, style: Style) -> Renumbered fails InvalidStyle | Unclose
 // Markdown with numbered headings, footnotes such as [^1], and captions such as "Figure 1:".
 pub const markdown: Style = Style {
   skips_code: true,
+  pairs_captions: true,
   series: [
     Series {
       name: "section",

@@ -20,6 +20,9 @@ pub data Label {
 
   // How many times the depth marker is repeated, if the label's pattern has one.
   marker_count: Size?,
+
+  // An image and its caption make one label. This is the number in the second of them.
+  twin_span: Span? = none,
 }
 
 // The 3a of a heading or a caption. It's a part of item 3, and is treated as a reference to that,
@@ -79,6 +82,7 @@ pub fn split(text: Str, grammar: Grammar) -> Layout {
   if grammar.style.skips_code { code.hide_fenced_lines(text, edit lines) }
 
   var layout = Layout {}, follows_prose = false, follows_heading = false, blocks = Blocks()
+  var label_line: Span? = none
   for done, line in lines {
     invariant layout.fits(text, grammar.style.series.size)
     invariant layout.ends_by(if done == 0 { 0 } else { lines[done - 1].end })
@@ -104,7 +108,11 @@ pub fn split(text: Str, grammar: Grammar) -> Layout {
     }
 
     if found is some(opening) and not opening.may_be_word() {
-      layout.add(opening, line.end)
+      may_pair = grammar.style.pairs_captions
+        and label_line is some(above)
+        and are_image_and_caption(text, above, line)
+      layout.add(opening, line.end, may_pair)
+      if opening is :label(_) { label_line = line }
       follows_prose = false
       follows_heading = grammar.style.series[opening.series()].order is :by_depth
 
@@ -131,12 +139,33 @@ pub fn split(text: Str, grammar: Grammar) -> Layout {
 }
 
 // The rest of the opening's line begins a passage.
-fn Layout.add(edit self, opening: Opening, line_end: Size) {
+fn Layout.add(edit self, opening: Opening, line_end: Size, may_pair: Bool = false) {
   @passages.push(Span { start: opening.span().end, end: line_end })
   match opening {
+    :label(label) if may_pair and @labels.last() is some(last) and last.can_pair_with(label) =>
+      @labels[@labels.size - 1].twin_span = label.number_span
     :label(label) => @labels.push(label)
     :lettered(lettered) => @lettered.push(lettered)
   }
+}
+
+fn Label.can_pair_with(self, next: Label) -> Bool {
+  @twin_span is none and @series == next.series and @number == next.number
+}
+
+// Whether just one of two lines is an image, and only blank lines part them. It looks at the text,
+// since fenced code has been emptied out of the list of lines.
+fn are_image_and_caption(text: Str, above: Span, below: Span) -> Bool {
+  require above.is_in(text) and below.is_in(text) and above.end <= below.start
+
+  is_image(text, above) != is_image(text, below)
+    and text[above.end..below.start].chars.all(char => char.is_space())
+}
+
+fn is_image(text: Str, line: Span) -> Bool {
+  require line.is_in(text)
+
+  text[skip_space(text, line.start)..].starts_with("![")
 }
 
 // `starts_paragraph` lets a label follow a heading's first line, but a reference that wraps out of
@@ -270,8 +299,8 @@ pub spec fn Layout.fits(self, text: Str, series_count: Int) -> Bool {
   are_in_order(@passages, text)
     and labels_fit(@labels, text, series_count)
     and (every label in @labels {
-      (every passage in @passages { are_apart(label.number_span, passage) })
-        and every lettered in @lettered { are_apart(label.number_span, lettered.span) }
+      (every passage in @passages { label.is_apart_from(passage) })
+        and every lettered in @lettered { label.is_apart_from(lettered.span) }
     })
     and every i, lettered in @lettered {
       lettered.fits(text)
@@ -285,12 +314,26 @@ pub spec fn labels_fit(labels: [Label], text: Str, series_count: Int) -> Bool {
   every i, label in labels {
     label.fits(text)
       and label.series < series_count
-      and every j in 0..i { labels[j].number_span.end <= label.number_span.start }
+      and every j in 0..i { labels[j].end() <= label.number_span.start }
   }
 }
 
 spec fn Label.fits(self, text: Str) -> Bool {
-  @number_span.is_in(text) and @number_span.start < @number_span.end
+  @number_span.is_in(text)
+    and @number_span.start < @number_span.end
+    and if @twin_span is some(twin) {
+      twin.is_in(text) and @number_span.end <= twin.start < twin.end
+    }
+}
+
+spec fn Label.end(self) -> Int { (@twin_span else @number_span).end }
+
+pub spec fn Label.has_number_at(self, span: Span) -> Bool {
+  span == @number_span or @twin_span == some(span)
+}
+
+pub spec fn Label.is_apart_from(self, span: Span) -> Bool {
+  are_apart(span, @number_span) and if @twin_span is some(twin) { are_apart(span, twin) }
 }
 
 pub fn Lettered.fits(self, text: Str) -> Bool {
@@ -302,7 +345,7 @@ pub fn Lettered.fits(self, text: Str) -> Bool {
 
 spec fn Opening.fits(self, text: Str) -> Bool {
   match self {
-    :label(label) => label.fits(text)
+    :label(label) => label.fits(text) and label.twin_span is none
     :lettered(lettered) => lettered.fits(text)
   }
 }
@@ -311,6 +354,6 @@ spec fn Opening.fits(self, text: Str) -> Bool {
 spec fn Layout.ends_by(self, end: Int) -> Bool {
   last = @passages.last() else return @labels.is_empty() and @lettered.is_empty()
   last.end <= end
-    and (every label in @labels { label.number_span.end <= last.start })
+    and (every label in @labels { label.end() <= last.start })
     and every lettered in @lettered { lettered.span.end <= last.start }
 }

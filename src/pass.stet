@@ -124,32 +124,39 @@ fn Pass.renumber(edit self, series: Series, labels: [Label], found: [Reference])
 
   for item, label in labels {
     invariant @table.size == old @table.size + item and every row in old @table { @table.has(row) }
-    invariant every i in 0..item {
-      is_row_of(
-        @table[old @table.size + i],
-        labels[i],
-        series.name,
-        @text,
-        @edits[old @edits.size + i],
-      )
-    }
+    invariant @text == old @text and are_disjoint(@edits, @text)
+    invariant has_added(@edits, old @edits, labels[..item], [])
+    invariant every i in 0..item { has_row(@table, labels[i], series.name, @text, @edits) }
 
-    span = label.number_span
-    old_number = span.text_in(@text)
-    new_number = numeral.write(new_index.numbers[item], series.numerals)
-    @edits.push(Edit { span, text: new_number })
-    @links.push((span, Link { series: label.series, is_label: true, item }))
-    @table.push(Row { series: series.name, old_number, new_number, line: @line_of(span) })
+    @relabel(label, item, series, numeral.write(new_index.numbers[item], series.numerals))
     if old_index.find(label.number) is :duplicated {
-      @flag(:duplicate_label, series, old_number, span)
+      @flag(:duplicate_label, series, label.number_span.text_in(@text), label.number_span)
     }
   }
 
   for position, reference in found {
     invariant @text == old @text and has_added(@edits, old @edits, labels, found[..position])
+    invariant are_disjoint(@edits, @text)
+    invariant every label in labels { has_row(@table, label, series.name, @text, @edits) }
 
     @update(reference, resolved[position], series, new_index)
   }
+}
+
+fn Pass.relabel(edit self, label: Label, item: Size, series: Series, new_number: Str) {
+  require label.number_span.is_in(@text)
+
+  span = label.number_span
+  link = Link { series: label.series, is_label: true, item }
+  @edits.push(Edit { span, text: new_number })
+  @links.push((span, link))
+  if label.twin_span is some(twin) {
+    @edits.push(Edit { span: twin, text: new_number })
+    @links.push((twin, link))
+  }
+
+  old_number = span.text_in(@text)
+  @table.push(Row { series: series.name, old_number, new_number, line: @line_of(span) })
 }
 
 fn mentioned_items(resolved: [List<Members>]) -> List<Size> {
@@ -218,10 +225,12 @@ pub spec fn changes_only_numbers(
 }
 
 spec fn are_to_numbers(changes: [Edit], labels: [Label], found: [Reference]) -> Bool {
-  every change in changes {
-    (any label in labels { change.span == label.number_span })
-      or any reference in found { change.span == reference.list_span() }
-  }
+  every change in changes { is_to_number(change, labels, found) }
+}
+
+spec fn is_to_number(change: Edit, labels: [Label], found: [Reference]) -> Bool {
+  (any label in labels { label.has_number_at(change.span) })
+    or any reference in found { change.span == reference.list_span() }
 }
 
 // The table has a row for each label and no others, with the number that the text had there and the
@@ -243,9 +252,13 @@ pub spec fn lists_every_label(
   }
 }
 
+// An image and its caption are both given their row's new number.
 spec fn has_row(table: [Row], label: Label, series: Str, text: Str, changes: [Edit]) -> Bool {
   any row in table {
-    any change in changes { is_row_of(row, label, series, text, change) }
+    (any change in changes { is_row_of(row, label, series, text, change) })
+      and if label.twin_span is some(twin) {
+        any change in changes { change.span == twin and change.text == row.new_number }
+      }
   }
 }
 

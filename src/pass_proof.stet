@@ -3,12 +3,12 @@ part of pass
 
 // It's a label's number or a reference's list, in one of the first `count` series.
 spec fn is_number_of(span: Span, labels: [Label], found: [Reference], count: Int) -> Bool {
-  (any label in labels { label.series < count and span == label.number_span })
+  (any label in labels { label.series < count and label.has_number_at(span) })
     or any reference in found { reference.series < count and span == reference.list_span() }
 }
 
 spec fn is_clear_of(span: Span, labels: [Label], found: [Reference]) -> Bool {
-  (every label in labels { are_apart(span, label.number_span) })
+  (every label in labels { label.is_apart_from(span) })
     and every reference in found { are_apart(span, reference.list_span()) }
 }
 
@@ -21,16 +21,10 @@ spec fn are_disjoint(changes: [Edit], text: Str) -> Bool {
     }
 }
 
-// There's one more edit for each label, and then one for each reference.
+// The earlier edits are kept, and each new one is to one of these labels or references.
 spec fn has_added(changes: [Edit], before: [Edit], labels: [Label], found: [Reference]) -> Bool {
-  changes.size == before.size + labels.size + found.size and every i, change in changes {
-    if i < before.size {
-      change == before[i]
-    } else if i < before.size + labels.size {
-      change.span == labels[i - before.size].number_span
-    } else {
-      change.span == found[i - before.size - labels.size].list_span()
-    }
+  changes.size >= before.size and every i, change in changes {
+    if i < before.size { change == before[i] } else { is_to_number(change, labels, found) }
   }
 }
 
@@ -46,7 +40,7 @@ proof fn series_are_apart(
   require is_number_of(span, labels, found, position)
 
   claim every label in labels {
-    if label.series == position { are_apart(span, label.number_span) }
+    if label.series == position { label.is_apart_from(span) }
   }
 
   claim every reference in found {

@@ -476,7 +476,7 @@ pub spec fn are_separate(
     span.is_in(text)
       and span.start < span.end
       and reference.series < series_count
-      and every label in labels { are_apart(span, label.number_span) }
+      and every label in labels { label.is_apart_from(span) }
   })
     and every i in 0..found.size {
       every j in 0..found.size {

@@ -35,6 +35,10 @@ pub data Style {
   // Whether to leave Markdown's fenced code and code spans alone.
   skips_code: Bool = false,
 
+  // Whether a Markdown image whose alt text is a label, and a caption next to it with the same
+  // number, are one item.
+  pairs_captions: Bool = false,
+
   // What's put before a number that points to no one item.
   mark: Text = "??",
   commas: Spellings = [", ", ","],

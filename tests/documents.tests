@@ -163,6 +163,7 @@ fn check(seed: Int, dialect: Dialect) {
           flags.push(Flag { line, series, kind: :duplicate_label, meaning: :marked(piece.text()) })
         }
       }
+      :twin(_) => written = rows[rows.size - 1].new_number
       :cite(cite) => {
         written = rest.cut_text(pieces[at + 1].text()).0
         expect meanings(read_members(written, cite), after[Int(cite.kind)])

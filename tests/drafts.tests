@@ -14,7 +14,8 @@ pub data Member { joiner: Text = "", first: End, dash: Text = "", last: End? = n
 // The members have `before` and `after` around them, and a range may repeat those.
 pub data Cite { kind: Kind, before: Text, members: List<Member>, after: Text = "" }
 
-pub type Piece = prose(Text) | label(Label) | cite(Cite)
+// A twin is the second of an image and its caption.
+pub type Piece = prose(Text) | label(Label) | twin(Label) | cite(Cite)
 
 pub fn dotted(number: [Int]) -> Text { number.map(part => "{part}").join(".") }
 
@@ -27,13 +28,21 @@ pub fn Member.text(self) -> Text { @first.text() + @dash + (@last?.text() else "
 pub fn Piece.text(self) -> Text {
   match self {
     :prose(text) => text
-    :label(label) => dotted(label.number)
+    :label(label) | :twin(label) => dotted(label.number)
     :cite(cite) =>
       cite.before + cite.members.map(each => each.joiner + each.text()).join("") + cite.after
   }
 }
 
-type Author { rng: Rng, dialect: Dialect, labels: List<Label> = [], pieces: List<Piece> = [] }
+type Author {
+  rng: Rng,
+  dialect: Dialect,
+  labels: List<Label> = [],
+  pieces: List<Piece> = [],
+
+  // The label on the last line that isn't blank, unless it's a twin, and whether it's an image.
+  unpaired: (Label, Bool)? = none,
+}
 
 // The prose after each reference has a ¦, by which the result's references can be found.
 pub fn draft(seed: Int, dialect: Dialect) -> List<Piece> {
@@ -46,6 +55,7 @@ pub fn draft(seed: Int, dialect: Dialect) -> List<Piece> {
     kind = waiting[author.rng.below(waiting.size)].kind
     label = waiting.remove(waiting.find_where(each => each.kind == kind) else panic("it's there"))
     author.write_label(label, newline)
+    if kind is :figure and author.one_in(6) { author.write_label(label, newline) }
   }
 
   for _ in 0..3 { author.write_sentence(newline) }
@@ -104,12 +114,16 @@ fn Author.write_label(edit self, label: Label, newline: Str) {
     (:figure, :markdown) => (@pick(["Figure ", "![Figure ", "**Figure "]), ": As in ")
   }
 
-  @pieces += [:prose(before), :label(label), :prose(after)]
+  is_image = before.starts_with("![")
+  is_twin = @unpaired == (label, not is_image)
+  @unpaired = if is_twin { none } else { (label, is_image) }
+  @pieces += [:prose(before), if is_twin { :twin(label) } else { :label(label) }, :prose(after)]
   if @one_in(4) { @write_cite(" ") }
   @pieces.push(:prose("the mill{newline}{@pick(["", newline])}"))
 
   // A lettered heading or caption refers to its item.
   if label.kind is not :note and @one_in(8) {
+    @unpaired = none
     members: List<Member> = [Member { first: End { number: label.number, suffix: "b" } }]
     @pieces += [:cite(Cite { kind: label.kind, before, members }), :prose("{after}¦{newline}")]
   }
@@ -118,6 +132,7 @@ fn Author.write_label(edit self, label: Label, newline: Str) {
 }
 
 fn Author.write_sentence(edit self, newline: Str) {
+  @unpaired = none
   @pieces.push(:prose(@pick(["In 1984 ", "Été, 2–3 ", "> At intersection 1, ", "見"])))
 
   // In the plain style, a wrapped line that began with a number would be a heading.
