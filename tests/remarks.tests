@@ -1,5 +1,5 @@
 // A list goes on past a remark in parentheses.
-import ./helpers { rewritten }
+import ./helpers { rewritten, rewritten_markdown }
 
 // Here 4 becomes 2, 2 becomes 3, and 3 becomes 4.
 test rewritten {
@@ -45,4 +45,10 @@ test "remarks change nothing about a list's numbers, and are kept" (places: u8) 
 // Where a broken range puts its "and" depends on what follows it.
 fn numbers(text: Str) -> Text {
   text.replace(", and", ",").replace(" and", ",").replace(" or", ",")
+}
+
+test "a range goes on past a remark" {
+  expect rewritten_markdown("sections 2 (Fees) through 3") == "sections 3 (Fees) through 4"
+  expect rewritten_markdown("See sections 2 (Fees) through 4 (Terms).")
+    == "See sections 3 (Fees) through 4 and 2 (Terms)."
 }

@@ -5,6 +5,7 @@ import ./helpers { rewritten_markdown }
 test rewritten_markdown {
   "sections 2–\n3 say"  => "sections 3–\n4 say"
   "sections 2-\n4 say"  => "sections 3-4 and 2 say"
+  "sections 2 -- 3."    => "sections 3 -- 4."
   "§2–\n§4"             => "§3–§4 and §2"
   "sections 2\u{2212}3" => "sections 3\u{2212}4"
 }
