@@ -1,4 +1,5 @@
 // A list goes on past a remark in parentheses.
+import renumber
 import ./helpers { rewritten, rewritten_markdown }
 
 // Here 4 becomes 2, 2 becomes 3, and 3 becomes 4.
@@ -51,4 +52,60 @@ test "a range goes on past a remark" {
   expect rewritten_markdown("sections 2 (Fees) through 3") == "sections 3 (Fees) through 4"
   expect rewritten_markdown("See sections 2 (Fees) through 4 (Terms).")
     == "See sections 3 (Fees) through 4 and 2 (Terms)."
+}
+
+// Section 6 is duplicated, and there's no 7 or 8.
+const headings = "## 1 A\n## 4 B\n## 2 C\n## 3 D\n## 5 E\n## 6 F\n## 6 G\n\n"
+
+// What 1 to 8 become.
+const new_numbers: List<Text> = ["1", "3", "4", "2", "5", "??6", "??7", "??8"]
+
+// Each ~ is a place for a range.
+const sentences: List<Text> = [
+  "sections ~ (x) say",
+  "section ~ (x) says",
+  "sections 1, ~.",
+  "sections 5 and ~, 1 people",
+  "sections ~, 4 say",
+  "sections ~, 4.",
+  "section ~, 4.",
+  "section ~, 1 people",
+  "section ~ or 2",
+  "sections 4 (x), ~ and ~",
+  "§§~, ~.",
+]
+
+type End = Int where 1 <= it <= 8
+
+test "a range means the same whatever its dash, and its remarks stay with their numbers" (
+  first: End,
+  last: End,
+) {
+  for sentence in sentences {
+    for dash in ["–", "--", " -- ", " – ", " to ", " through "] {
+      if dash is " -- " | " – " and sentence.starts_with("section ") { continue }
+      check_range(sentence, first, dash, last)
+    }
+  }
+}
+
+test "so does a range of two whole references" (first: End, last: End) {
+  check_range("§~ say", first, " through §", last)
+}
+
+fn check_range(sentence: Str, first: End, dash: Str, last: End) {
+  plain_dash = if dash.ends_with("§") { "–§" } else { "–" }
+  plain = with_range(sentence, "{first}a{plain_dash}{last}b")
+  result = with_range(sentence, "{first}a (see §4){dash}{last}b")
+  bare = result.text.replace(" (see §2)", "").replace(dash, plain_dash)
+  expect numbers(bare) == numbers(plain.text)
+  expect result.problems == plain.problems
+
+  ends = [first, last].map(end => if first <= last { new_numbers[end - 1] } else { "??{end}" })
+  expect result.text.count("{ends[0]}a (see §2)") == sentence.count("~")
+  expect result.text.count("{ends[1]}b (x)") == sentence.count("~ (x)")
+}
+
+fn with_range(sentence: Str, range: Str) -> renumber.Renumbered {
+  renumber.apply(headings + sentence.replace("~", range), renumber.markdown)
 }
