@@ -5,7 +5,7 @@
 - **Should a rewritten list be sorted?** It isn't, since "figures 1–3 show the mill, the weir and the pond" depends on its order. So a range can come out as "3, 1 and 2".
 - **What does a range mean once its items have been moved?** It's read by the old numbers, so "3–5" is whatever is labeled 3, 4 and 5, wherever those now stand.
 - **Should a number that may or may not belong to a list be flagged?** It's guessed by the rules under Lists, with no warning, and the guess can be wrong either way. The 4 is renumbered in "in sections 2–3, 4 people", and isn't in "see table 1, 4 for details" or "sections 1 and 2, 4–5 say". Flagging them would also flag a lot of ordinary prose.
-- **Should the default style know more ways to join numbers?** It leaves the 4 alone in "sections 2; 4", "2 as well as 4", "2 -- 4" and "2 (Fees) through 4". Each joiner that's added also takes in more prose, as the spaced dash does in "Table 1 - 2020 results", which is flagged and rewritten as a broken range.
+- **Should the default style know more ways to join numbers?** It leaves the 4 alone in "sections 2; 4" and "2 as well as 4". Each joiner that's added also takes in more prose, as the spaced dash does in "Table 1 - 2020 results", which is flagged and rewritten as a broken range.
 - **Are "from section 2 to section 4" and "between sections 2 and 4" ranges?** They're read as two references, as "section 2 – section 4" is, since they can also mean a move or a comparison. So their ends are updated, with no warning if other sections now lie between them.
 - **What should "sections 2(b)–4" become when it's broken up?** The suffix stays with its number, so where the 2 stands alone, "2(b)" no longer says "and the rest of 2".
 - **Should the Markdown style know more of Markdown?** It doesn't update a link's anchor, so `[section 4](#4-fees)` becomes a dead link. It does renumber references in indented code, and headings in HTML comments.
@@ -59,4 +59,5 @@
 - A number with no label isn't missing from a range that covers something under it, so 1.1–3.1 needs no label 2 if there's a 2.1.
 - A range that runs backward, or ends shallower than it starts, may be an abbreviation, as 21–3 and 2.1–3 may. It's flagged as unclear, and marked.
 - "[3]–[5]" and "section 3 through section 5" are ranges, but "section 3 to section 5" is two references.
+- A range that nothing closes goes on past a remark, as in "sections 2 (Fees) through 4" or "§2 (Fees)–§4". If it's broken up, each remark stays straight after its number. Where commas wouldn't carry the list past the remark, one becomes a conjunction, as in "section 4 (Fees) and 2 and 5".
 - Breaking a range up removes a line break beside its dash. If its ends are whole references, each piece repeats their words, with any line break among them. Lines in the table and the problems are those of the text that was passed in.

@@ -120,7 +120,7 @@ fn Pass.renumber(edit self, series: Series, labels: [Label], found: [Reference])
     reference => reference.entries.map(entry => targets.of_entry(entry, old_index, series.numerals))
   )
 
-  new_index = Index(plan.new_numbers(series.order, labels, mentioned_items(resolved)))
+  new_index = Index(plan.new_numbers(series.order, labels, mentioned_items(found, resolved)))
 
   for item, label in labels {
     invariant @table.size == old @table.size + item and every row in old @table { @table.has(row) }
@@ -159,7 +159,10 @@ fn Pass.relabel(edit self, label: Label, item: Size, series: Series, new_number:
   @table.push(Row { series: series.name, old_number, new_number, line: @line_of(span) })
 }
 
-fn mentioned_items(resolved: [List<Members>]) -> List<Size> {
+fn mentioned_items(found: [Reference], resolved: [List<Members>]) -> List<Size> {
+  require resolved.size == found.size
+  proved require every at, entries in resolved { entries.size == found[at].entries.size }
+
   claim every count: Size {
     if every entries in resolved {
       every members in entries { targets.are_within(members, count) }
@@ -168,9 +171,16 @@ fn mentioned_items(resolved: [List<Members>]) -> List<Size> {
     }
   }
 
-  resolved.flat_map(
-    entries => entries.flat_map(members => members.filter_map(each => each.found()))
-  )
+  var items = List<Size>()
+  for at, reference in found {
+    for position, entry in reference.entries {
+      for member, target in resolved[at][position] {
+        if entry.has_member(member) and target is :item(item) { items.push(item) }
+      }
+    }
+  }
+
+  items
 }
 
 fn Pass.update(
@@ -192,6 +202,7 @@ fn Pass.update(
   for position, entry in reference.entries {
     members = resolved[position]
     for at, target in members {
+      if not entry.has_member(at) { continue }
       suffix = entry.suffix_of(at, members.size).map(text => Box.of(text))
       @links.push(
         (
@@ -200,7 +211,7 @@ fn Pass.update(
         )
       )
       if target is :broken(broken) {
-        @flag(broken.kind, series, broken.ends.join("–"), entry.span())
+        @flag(broken.kind, series, broken.ends.join("–"), entry.first.span)
       }
     }
   }

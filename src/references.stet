@@ -24,7 +24,12 @@ pub data RangeEnd {
   plain_dash: Text,
   opening: Text = "",
   last: Mention,
+  side: Side? = none,
 }
+
+// A range such as "2 (Fees) through 4" is an entry of two References, one on each side of its
+// remark. Both know the whole range. The second's text starts where the remark ends.
+pub type Side = before_remark | after_remark(Size)
 
 // Returns what goes between two numbers that are written like this range's ends.
 pub fn RangeEnd.around(self, joiner: Str) -> Text { @closing + joiner + @opening }
@@ -32,7 +37,18 @@ pub fn RangeEnd.around(self, joiner: Str) -> Text { @closing + joiner + @opening
 // One member of a list. `joiner` is the text between it and the member before it.
 pub data Entry { joiner: Text, first: Mention, range: RangeEnd? }
 
-pub fn Entry.span(self) -> Span { Span { start: @first.span.start, end: @end() } }
+pub fn Entry.span(self) -> Span { Span { start: @start(), end: @end() } }
+
+pub fn Entry.side(self) -> Side? { (try @range).side }
+
+// Whether one of the members that it covers is on its side of any remark.
+pub fn Entry.has_member(self, member: Size) -> Bool {
+  match @side() {
+    none => true
+    some(:before_remark) => member == 0
+    some(:after_remark(_)) => member > 0
+  }
+}
 
 // The suffix of one of the `count` members that it covers. Only a range's ends have them.
 pub fn Entry.suffix_of(self, member: Size, count: Size) -> Text? {
@@ -46,22 +62,39 @@ fn Entry.mentions(self) -> List<Mention> {
   if @range is some(range) { [@first, range.last] } else { [@first] }
 }
 
-fn Entry.is_outer_range(self) -> Bool { @range is some(range) and not range.opening.is_empty() }
+pub fn Entry.is_outer_range(self) -> Bool { @range is some(range) and not range.opening.is_empty() }
 
-fn Entry.end(self) -> Size {
-  if @range is some(range) { range.last.span.end } else { @first.span.end }
+fn Entry.start(self) -> Size {
+  if @side() is some(:after_remark(start)) { start } else { @first.span.start }
 }
 
-pub data Reference { series: Size, entries: List<Entry>, is_closed: Bool, end: Size }
-  where entries.size >= 1
+fn Entry.end(self) -> Size {
+  if @range is some(range) and range.side is not some(:before_remark) {
+    range.last.span.end
+  } else {
+    @first.span.end
+  }
+}
+
+pub data Reference {
+  series: Size,
+  entries: List<Entry>,
+  is_closed: Bool,
+  end: Size,
+  is_plural: Bool = false,
+
+  // Whether it's a {list} that nothing closes, that has had no conjunction, even before a remark,
+  // and that doesn't end its clause.
+  is_open_ended: Bool = false,
+} where entries.size >= 1
 
 // Where a list may go on, after the remark in "figures 3 (left) and 4", and which of its series'
 // patterns began it. The rest is a Reference of its own, since the remark may have others in it.
-data Sequel { start: Size, series: Size, pattern: Size }
+data Sequel { start: Size, pattern: Size, earlier: Reference }
 
 // The numbers and what joins them, without the words around them.
 pub fn Reference.list_span(self) -> Span {
-  Span { start: @entries[0].first.span.start, end: list_end(@entries) }
+  Span { start: @entries[0].start(), end: list_end(@entries) }
 }
 
 fn list_end(entries: [Entry]) -> Size {
@@ -193,8 +226,9 @@ fn longest_at(text: Str, start: Size, grammar: Grammar, awaited: Sequel?) -> (Re
   for series, patterns in grammar.patterns {
     for position, pattern in patterns.references {
       reader = Reader { text, grammar, series, pattern }
-      reference = if awaited == Sequel { start, series, pattern: position } {
-        reader.sequel_at(start) else continue
+      reference = if awaited is some(rest)
+          and (rest.start, rest.earlier.series, rest.pattern) == (start, series, position) {
+        reader.sequel_at(start, rest.earlier) else continue
       } else {
         list_start = pattern.before.end_in(text, start) else continue
         reader.reference_at(list_start) else continue
@@ -207,7 +241,7 @@ fn longest_at(text: Str, start: Size, grammar: Grammar, awaited: Sequel?) -> (Re
         remark_end(text, list_end(reference.entries))
       }
 
-      sequel = remark.map(end => Sequel { start: end, series, pattern: position })
+      sequel = remark.map(end => Sequel { start: end, pattern: position, earlier: reference })
       longest = reference
     }
   }
@@ -241,10 +275,9 @@ fn Reader.reference_at(self, start: Size) -> Reference? {
   // A list that nothing closes may run into the next clause, as in "in sections 3 and 4, 25
   // people". So unless its own clause ends there, it stops after its last conjunction, and only a
   // plural makes a list with commas alone.
-  is_whole_list = @pattern.is_closed()
-    or ends_clause(@text, list_end(entries))
-    or (@pattern.is_plural and up_to_conjunction == 1)
-  if not is_whole_list { entries.truncate(up_to_conjunction) }
+  has_clear_end = @pattern.is_closed() or ends_clause(@text, list_end(entries))
+  is_open_ended = not has_clear_end and @pattern.is_plural and up_to_conjunction == 1
+  if not has_clear_end and not is_open_ended { entries.truncate(up_to_conjunction) }
 
   // [3]-[5 more] isn't a range, but the [3] is still a reference.
   if @pattern.after.end_in(@text, list_end(entries)) is none {
@@ -254,30 +287,59 @@ fn Reader.reference_at(self, start: Size) -> Reference? {
   }
 
   end = try @pattern.after.end_in(@text, list_end(entries))
-  Reference { series: @series, entries, is_closed: @pattern.is_closed(), end }
+  Reference {
+    series: @series,
+    entries,
+    is_closed: @pattern.is_closed(),
+    end,
+    is_plural: @pattern.is_plural,
+    is_open_ended,
+  }
 }
 
 // Reads the rest of a list, after a remark. A comma alone isn't enough to carry it on, because of
 // "in sections 3–5 (above), 25 people".
-fn Reader.sequel_at(self, start: Size) -> Reference? {
+fn Reader.sequel_at(self, start: Size, earlier: Reference) -> Reference? {
   require @text.is_boundary(start)
 
   claim if result is some(found) { found.lies_after(start, @text) and found.series == @series }
 
+  rest_of_range = @rest_of_range_at(start, earlier.entries[earlier.entries.size - 1])
   joined = @entry_after(start, @grammar.conjunctions)
-  if joined is none and not @pattern.is_plural { return none }
-  first = try (joined else @entry_after(start, @grammar.commas))
+  if rest_of_range is none and joined is none and not @pattern.is_plural { return none }
+  first = try (rest_of_range else joined else @entry_after(start, @grammar.commas))
 
   // The first joiner isn't a part of the list's span, so it's left as it is.
   var (entries, up_to_conjunction) = @list_from(Entry { ..first, joiner: "" })
-  is_whole_list = ends_clause(@text, list_end(entries))
+  has_clear_end = ends_clause(@text, list_end(entries))
+  is_open_ended =
+    earlier.is_open_ended and not has_clear_end and joined is none and up_to_conjunction == 1
+  is_whole_list = has_clear_end
+    or (is_open_ended and rest_of_range is not none)
     or (@pattern.is_plural and remark_end(@text, list_end(entries)) is not none)
   if not is_whole_list {
-    if joined is none and up_to_conjunction == 1 { return none }
+    if rest_of_range is none and joined is none and up_to_conjunction == 1 { return none }
     entries.truncate(up_to_conjunction)
   }
 
-  Reference { series: @series, end: list_end(entries), entries, is_closed: false }
+  Reference {
+    series: @series,
+    end: list_end(entries),
+    entries,
+    is_closed: false,
+    is_plural: @pattern.is_plural,
+    is_open_ended,
+  }
+}
+
+fn Reader.rest_of_range_at(self, start: Size, begun: Entry) -> Entry? {
+  require @text.is_boundary(start)
+
+  claim if result is some(found) { start == found.start() and found.is_in(@text) }
+
+  if begun.side() is not some(:before_remark) { return none }
+  range = try @range_end_at(start)
+  Entry { joiner: "", first: begun.first, range: RangeEnd { ..range, side: :after_remark(start) } }
 }
 
 // Reads as many entries as there are. It also returns how many there are up to the one that follows
@@ -285,15 +347,15 @@ fn Reader.sequel_at(self, start: Size) -> Reference? {
 fn Reader.list_from(self, take first: Entry) -> (List<Entry>, Size) {
   proved require first.is_in(@text)
 
-  spec start = (old first).first.span.start
+  spec start = (old first).start()
 
   claim 1 <= result.1 <= result.0.size and result.0[0] == old first
-  claim every entry in result.0 { start <= entry.first.span.start and entry.is_in(@text) }
+  claim every entry in result.0 { start <= entry.start() and entry.is_in(@text) }
 
   var end = first.end(), entries: List<Entry> = [first], up_to_conjunction = 1
   loop {
     invariant start <= end
-      and every entry in entries { start <= entry.first.span.start and entry.is_in(@text) }
+      and every entry in entries { start <= entry.start() and entry.is_in(@text) }
     decreases @text.size - end
 
     joined = @entry_after(end, @grammar.conjunctions)
@@ -315,7 +377,7 @@ fn ends_clause(text: Str, at: Size) -> Bool {
 fn Reader.entry_after(self, start: Size, joiners: [Phrase]) -> Entry? {
   require @text.is_boundary(start)
 
-  claim if result is some(found) { start <= found.first.span.start and found.is_in(@text) }
+  claim if result is some(found) { start <= found.start() and found.is_in(@text) }
 
   for joiner in joiners {
     end = joiner.end_in(@text, start) else continue
@@ -343,14 +405,22 @@ fn Reader.has_quantity_at(self, start: Size) -> Bool {
 fn Reader.entry_at(self, start: Size, joiner: Str) -> Entry? {
   require @text.is_boundary(start)
 
-  claim if result is some(found) { start == found.first.span.start and found.is_in(@text) }
+  claim if result is some(found) { start == found.start() and found.is_in(@text) }
 
   first = try @mention_at(start)
   Entry {
-    range: @range_end_at(first.span.end) else @outer_range_end_at(first.span.end),
+    range: @range_end_at(first.span.end) else @range_end_after_remark(first.span.end),
     first,
     joiner,
   }
+}
+
+fn Reader.range_end_after_remark(self, start: Size) -> RangeEnd? {
+  require @text.is_boundary(start)
+
+  if @pattern.is_closed() { return none }
+  range = try @range_end_at(try remark_end(@text, start))
+  RangeEnd { ..range, side: :before_remark }
 }
 
 fn Reader.range_end_at(self, start: Size) -> RangeEnd? {
@@ -367,7 +437,7 @@ fn Reader.range_end_at(self, start: Size) -> RangeEnd? {
     return RangeEnd { dash: @text[start..end], plain_dash: dash.plain_text(), last }
   }
 
-  none
+  @outer_range_end_at(start)
 }
 
 fn Reader.outer_range_end_at(self, start: Size) -> RangeEnd? {
@@ -486,7 +556,11 @@ pub spec fn are_separate(
 }
 
 spec fn Entry.is_in(self, text: Str) -> Bool {
-  @first.span.is_in(text) and @first.span.start < @first.span.end <= @end() and @span().is_in(text)
+  @start() < @end()
+    and @span().is_in(text)
+    and if @side() is not some(:after_remark(_)) {
+      @first.span.is_in(text) and @first.span.start < @first.span.end <= @end()
+    }
 }
 
 spec fn Reference.lies_after(self, start: Int, text: Str) -> Bool {

@@ -15,13 +15,23 @@ pub fn Writer.list_text(self, reference: Reference, resolved: [Members]) -> Text
   require resolved.size == reference.entries.size
   proved require every members in resolved { are_within(members, @index.numbers.size) }
 
-  var text = ""
+  conjunction = @style.conjunctions[0]
+  var text = "", needs_conjunction = false
   for position, entry in reference.entries {
-    pieces = @pieces(entry, resolved[position])
-    if pieces.size > 1 and position == resolved.size - 1 and not reference.is_closed {
+    var pieces = @pieces(entry, resolved[position])
+
+    // This range has broken at its remark, where a comma alone wouldn't carry the list on.
+    if pieces is ["", _, ..] and not entry.is_outer_range() {
+      if not reference.is_plural { pieces = [conjunction + pieces[1]] + pieces[2..] }
+      needs_conjunction = reference.is_open_ended
+    }
+
+    is_last = position == resolved.size - 1
+    if pieces.size > 1 and is_last and not reference.is_closed {
       text.add(@ending(entry, pieces))
     } else {
-      text.add(entry.joiner + pieces.join(inner_joiner(entry, @style.commas[0])))
+      joiner = if is_last and needs_conjunction { conjunction } else { entry.joiner }
+      text.add(joiner + pieces.join(inner_joiner(entry, @style.commas[0])))
     }
   }
 
@@ -47,11 +57,14 @@ fn inner_joiner(entry: Entry, joiner: Str) -> Text {
   if entry.range is some(range) { range.around(joiner) } else { joiner }
 }
 
-// Returns the numbers and ranges that take an entry's place.
+// Returns the numbers and ranges that take an entry's place. After a remark, a range's first number
+// is empty, since it was written before the remark.
 fn Writer.pieces(self, entry: Entry, members: Members) -> List<Text> {
   proved require are_within(members, @index.numbers.size)
 
-  range = entry.range else return [@ends(members[0])[0] + entry.first.suffix]
+  first = if entry.has_member(0) { @ends(members[0])[0] + entry.first.suffix } else { "" }
+  range = entry.range else return [first]
+  if range.side is some(:before_remark) { return [first] }
   runs = @runs(entry, members)
   dash = if runs.size == 1 { range.dash } else { range.plain_dash }
   runs.map(run => {
@@ -62,7 +75,7 @@ fn Writer.pieces(self, entry: Entry, members: Members) -> List<Text> {
       ends += @ends(members[run.last])
     }
 
-    if run.first == 0 { ends[0] += entry.first.suffix }
+    if run.first == 0 { ends[0] = first }
     if run.last == members.size - 1 { ends[ends.size - 1] += range.last.suffix }
     ends.join(range.around(dash))
   })

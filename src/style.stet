@@ -45,7 +45,8 @@ pub data Style {
   conjunctions: Spellings = [" and ", ", and ", " or ", ", or ", " and/or ", " & "],
 
   // What joins the two ends of a range.
-  dashes: List<Text> = ["–", "-", "--", "—", " – ", " - ", " to ", " through "] + look_alikes,
+  dashes: List<Text> =
+    ["–", "-", "--", "—", " – ", " - ", " -- ", " to ", " through "] + look_alikes,
 
   // What makes a range of two whole references, as in [3]–[5]. It leaves out " to ", because of
   // "compare figure 3 to figure 5".

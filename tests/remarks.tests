@@ -9,6 +9,12 @@ test rewritten {
   "sections 2 (see §4) and 3"         => "sections 3 (see §2) and 4"
   "sections 3–4 (a), 2–4 (b)"         => "sections 4 and 2 (a), 3–4 and 2 (b)"
 
+  // A range that breaks at its remark still has to be read as one list.
+  "sections 3 (x) to 5 (y)"           => "sections 4 (x), 2 and 5 (y)"
+  "section 3 (x) to 5 (y)"            => "section 4 (x) and 2 and 5 (y)"
+  "sections 3 (x) to 4, 6 say"        => "sections 4 (x), 2 and 6 say"
+  "§3 (x) through §5 (y)"             => "§4 (x), §2 and §5 (y)"
+
   // These numbers belong to the next clause.
   "In sections 2–3 (above), 4 people" => "In sections 3–4 (above), 4 people"
   "In section 2 (above), 4 (8%) left" => "In section 3 (above), 4 (8%) left"
@@ -52,6 +58,11 @@ test "a range goes on past a remark" {
   expect rewritten_markdown("sections 2 (Fees) through 3") == "sections 3 (Fees) through 4"
   expect rewritten_markdown("See sections 2 (Fees) through 4 (Terms).")
     == "See sections 3 (Fees) through 4 and 2 (Terms)."
+}
+
+test "a note in a range's remark is mentioned before the rest of the range" {
+  result = renumber.apply("notes 1 (see note 3) to 2\n\n[^1]:\n[^2]:\n[^3]:", renumber.markdown)
+  expect result.text == "notes 1 (see note 2) and 3\n\n[^1]:\n[^3]:\n[^2]:"
 }
 
 // Section 6 is duplicated, and there's no 7 or 8.
