@@ -5,7 +5,7 @@
 - **Should a rewritten list be sorted?** It isn't, since "figures 1–3 show the mill, the weir and the pond" depends on its order. So a range can come out as "3, 1 and 2".
 - **What does a range mean once its items have been moved?** It's read by the old numbers, so "3–5" is whatever is labeled 3, 4 and 5, wherever those now stand.
 - **Should a number that may or may not belong to a list be flagged?** It's guessed by the rules under Lists, with no warning, and the guess can be wrong either way. The 4 is renumbered in "in sections 2–3, 4 people", and isn't in "see table 1, 4 for details" or "sections 1 and 2, 4–5 say". Flagging them would also flag a lot of ordinary prose.
-- **Should the default style know more ways to join numbers?** It leaves the 4 alone in "sections 2; 4" and "2 as well as 4". Each joiner that's added also takes in more prose, as the spaced dash does in "Table 1 - 2020 results", which is flagged and rewritten as a broken range.
+- **Should the default style know more ways to join numbers?** It leaves the 4 alone in "sections 2; 4" and "2 as well as 4". Each joiner that's added also takes in more prose.
 - **Are "from section 2 to section 4" and "between sections 2 and 4" ranges?** They're read as two references, as "section 2 – section 4" is, since they can also mean a move or a comparison. So their ends are updated, with no warning if other sections now lie between them.
 - **What should "sections 2(b)–4" become when it's broken up?** The suffix stays with its number, so where the 2 stands alone, "2(b)" no longer says "and the rest of 2".
 - **Should the Markdown style know more of Markdown?** It doesn't update a link's anchor, so `[section 4](#4-fees)` becomes a dead link. It does renumber references in indented code, and headings in HTML comments.
@@ -54,6 +54,7 @@
 - After a line that ends in a word such as "section", a list's first number, or one that's out of turn, is read as a wrapped reference. So is a list's first dash after a digit, unless the style has `skips_code`. A colon or a blank line prevents both.
 
 **Ranges**
+- After a `{n}` that nothing closes, an em dash, or a dash with a space on each side, doesn't make a range, even if it's one of the style's `dashes`.
 - A range is flagged and marked for the numbers inside it that are missing or duplicated, and the rest of it is updated.
 - A range such as 1.3–2.2 covers the labels between its ends that are no deeper than its end, apart from those that contain its end. It stays whole if it still covers the same items.
 - A number with no label isn't missing from a range that covers something under it, so 1.1–3.1 needs no label 2 if there's a 2.1.

@@ -24,6 +24,17 @@ pub fn Phrase.is_blank(self) -> Bool { @chars.all(char => char == ' ') }
 
 pub fn Phrase.plain_text(self) -> Text { @chars.map(char => "{char}").join("") }
 
+// Whether it's an em dash, or a dash with a space on each side, as prose has between its clauses.
+pub fn Phrase.is_pause(self) -> Bool {
+  @chars.all(char => char == ' ' or is_dash(char))
+    and (@chars.has('—') or (@chars.first() == ' ' and @chars.last() == ' '))
+}
+
+// Unicode doesn't count the minus sign as one.
+fn is_dash(char: Char) -> Bool {
+  unicode.category(char) is :dash_punctuation or char == '\u{2212}'
+}
+
 // Whether the line ends with the phrase's last word. The rest of it could be on earlier lines.
 pub fn Phrase.may_end(self, line: Str) -> Bool {
   last = @chars.find_last_where(char => char != ' ') else return false

@@ -432,6 +432,9 @@ fn Reader.range_end_at(self, start: Size) -> RangeEnd? {
 
   for dash in @grammar.dashes {
     end = dash.end_in(@text, start) else continue
+
+    // "Table 1 - 2020 results" is one table.
+    if not @pattern.is_plural and not @pattern.is_closed() and dash.is_pause() { continue }
     if @has_quantity_at(end) { continue }
     last = @mention_at(end) else continue
     return RangeEnd { dash: @text[start..end], plain_dash: dash.plain_text(), last }
