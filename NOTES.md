@@ -4,8 +4,6 @@
 - **Should the notes themselves be put in their new order?** SPEC.md only speaks of numbers, and plain text doesn't say where a note ends. So no text is moved, and a list of endnotes can come out as 1, 3, 2.
 - **Should a rewritten list be sorted?** It isn't, since "figures 1–3 show the mill, the weir and the pond" depends on its order. So a range can come out as "3, 1 and 2".
 - **What does a range mean once its items have been moved?** It's read by the old numbers, so "3–5" is whatever is labeled 3, 4 and 5, wherever those now stand.
-- **Should a number that may or may not belong to a list be flagged?** It's guessed by the rules under Lists, with no warning, and the guess can be wrong either way. The 4 is renumbered in "in sections 2–3, 4 people", and isn't in "see table 1, 4 for details" or "sections 1 and 2, 4–5 say". Flagging them would also flag a lot of ordinary prose.
-- **Should the default style know more ways to join numbers?** It leaves the 4 alone in "sections 2; 4" and "2 as well as 4". Each joiner that's added also takes in more prose.
 - **Are "from section 2 to section 4" and "between sections 2 and 4" ranges?** They're read as two references, as "section 2 – section 4" is, since they can also mean a move or a comparison. So their ends are updated, with no warning if other sections now lie between them.
 - **What should "sections 2(b)–4" become when it's broken up?** The suffix stays with its number, so where the 2 stands alone, "2(b)" no longer says "and the rest of 2".
 - **Should the Markdown style know more of Markdown?** It doesn't update a link's anchor, so `[section 4](#4-fees)` becomes a dead link. It does renumber references in indented code, and headings in HTML comments.
@@ -52,6 +50,12 @@
 - With `starts_paragraph`, a number that begins the line after a heading isn't a label if one of the heading's references wraps onto it. A label with words of its own, such as "Section 3.", still is.
 - A heading with no number is only known by its depth marker.
 - After a line that ends in a word such as "section", a list's first number, or one that's out of turn, is read as a wrapped reference. So is a list's first dash after a digit, unless the style has `skips_code`. A colon or a blank line prevents both.
+
+**Doubtful numbers**, in a list that nothing closes
+- A number that's left out is reported if just one comma, semicolon, slash, dash or "as well as", with any spaces, parts it from the list's last number or suffix, in the same block. Any of Unicode's dashes, or a run of them, counts, whatever the style's `dashes` are.
+- It isn't reported if it stands for the same label before and after renumbering, or for none both times, as a marked one does. Nor is a percentage, or a number such as 2,500. One that was duplicated is reported.
+- The last entry of a `{list}` with commas and no conjunction is reported if it's given a new number, and its clause doesn't end straight after it. So it is in "sections 2, 4 (Terms).", where a remark comes first.
+- A range is judged and reported by its first number. The line is that number's.
 
 **Ranges**
 - After a `{n}` that nothing closes, an em dash, or a dash with a space on each side, doesn't make a range, even if it's one of the style's `dashes`.

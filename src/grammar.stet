@@ -4,6 +4,8 @@ import ./pattern { InvalidStyle, LabelPattern, ReferencePattern }
 import ./phrase { Phrase }
 import ./style { Series, Style }
 
+const other_separators: List<Text> = [",", ";", "/", "as well as"]
+
 pub data Patterns { labels: List<LabelPattern>, references: List<ReferencePattern> }
 
 pub data Grammar {
@@ -15,6 +17,9 @@ pub data Grammar {
   conjunctions: List<Phrase>,
   dashes: List<Phrase>,
   outer_dashes: List<Phrase>,
+
+  // What may part a list from a number that was meant to be in it, besides any dash.
+  separators: List<Phrase>,
 } where patterns.size == style.series.size
 
 pub fn Grammar.new(style: Style) -> Grammar {
@@ -28,8 +33,11 @@ pub fn Grammar.new(style: Style) -> Grammar {
     conjunctions: parse_punctuation(style.conjunctions),
     dashes: parse_punctuation(style.dashes),
     outer_dashes: parse_punctuation(style.outer_dashes),
+    separators: (style.commas + other_separators).map(text => Phrase(text.trim())),
   }
 }
+
+pub fn Grammar.joiners(self) -> List<Phrase> { @conjunctions + @commas + @dashes }
 
 // Whether a line ends with words that a reference could have before one of its numbers.
 pub fn Grammar.awaits_number(self, line: Str) -> Bool {

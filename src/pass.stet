@@ -2,6 +2,7 @@
 part pass_proof
 
 import scan { LineIndex }
+import ./doubts
 import ./edits { Edit, Span, are_apart }
 import ./grammar { Grammar }
 import ./index { Index }
@@ -140,6 +141,9 @@ fn Pass.renumber(edit self, series: Series, labels: [Label], found: [Reference])
     invariant every label in labels { has_row(@table, label, series.name, @text, @edits) }
 
     @update(reference, resolved[position], series, new_index)
+    for mention in doubts.of_reference(reference, resolved[position], old_index, new_index) {
+      @flag(:doubtful_number, series, mention.written, mention.span)
+    }
   }
 }
 

@@ -97,6 +97,16 @@ pub fn skip_space(text: Str, start: Size) -> Size {
   at
 }
 
+pub fn skip_dashes(text: Str, start: Size) -> Size {
+  require text.is_boundary(start)
+
+  claim start <= result and text.is_boundary(result)
+
+  var at = start
+  while char_at(text, at) is some((char, end)) and is_dash(char) { at = end }
+  at
+}
+
 // Returns where the number begins, which is `start` unless it's marked.
 pub fn skip_mark(text: Str, start: Size, mark: Str) -> Size {
   require text.is_boundary(start)

@@ -6,7 +6,7 @@ import ./layout { Label, Layout, Lettered }
 import ./numbering { Number }
 import ./numeral
 import ./pattern { ReferencePattern }
-import ./phrase { Phrase, is_inside_word, skip_mark, skip_space }
+import ./phrase { Phrase, is_inside_word, skip_dashes, skip_mark, skip_space }
 import ./suffix
 
 const decimal_digits = ascii_set("0123456789")
@@ -86,6 +86,15 @@ pub data Reference {
   // Whether it's a {list} that nothing closes, that has had no conjunction, even before a remark,
   // and that doesn't end its clause.
   is_open_ended: Bool = false,
+
+  // Whether its list had other entries before a remark.
+  has_earlier_entries: Bool = false,
+
+  // Whether its last entry may belong to the next clause, as in "in sections 2–3, 4 people".
+  ends_in_guess: Bool = false,
+
+  // A number that comes next, and may have been meant as a part of the list.
+  left_out: Mention? = none,
 } where entries.size >= 1
 
 // Where a list may go on, after the remark in "figures 3 (left) and 4", and which of its series'
@@ -96,6 +105,10 @@ data Sequel { start: Size, pattern: Size, earlier: Reference }
 pub fn Reference.list_span(self) -> Span {
   Span { start: @entries[0].start(), end: list_end(@entries) }
 }
+
+fn Reference.has_several_entries(self) -> Bool { @entries.size > 1 or @has_earlier_entries }
+
+pub fn Reference.last_entry(self) -> read Entry { @entries[@entries.size - 1] }
 
 fn list_end(entries: [Entry]) -> Size {
   require entries.size >= 1
@@ -242,7 +255,7 @@ fn longest_at(text: Str, start: Size, grammar: Grammar, awaited: Sequel?) -> (Re
       }
 
       sequel = remark.map(end => Sequel { start: end, pattern: position, earlier: reference })
-      longest = reference
+      longest = reader.with_guesses(reference, remark)
     }
   }
 
@@ -304,7 +317,7 @@ fn Reader.sequel_at(self, start: Size, earlier: Reference) -> Reference? {
 
   claim if result is some(found) { found.lies_after(start, @text) and found.series == @series }
 
-  rest_of_range = @rest_of_range_at(start, earlier.entries[earlier.entries.size - 1])
+  rest_of_range = @rest_of_range_at(start, earlier.last_entry())
   joined = @entry_after(start, @grammar.conjunctions)
   if rest_of_range is none and joined is none and not @pattern.is_plural { return none }
   first = try (rest_of_range else joined else @entry_after(start, @grammar.commas))
@@ -329,6 +342,7 @@ fn Reader.sequel_at(self, start: Size, earlier: Reference) -> Reference? {
     is_closed: false,
     is_plural: @pattern.is_plural,
     is_open_ended,
+    has_earlier_entries: rest_of_range is none or earlier.has_several_entries(),
   }
 }
 
@@ -393,13 +407,71 @@ fn Reader.entry_after(self, start: Size, joiners: [Phrase]) -> Entry? {
 fn Reader.has_quantity_at(self, start: Size) -> Bool {
   require @text.is_boundary(start)
 
-  if @pattern.is_closed() or @text.get(start - 1) is not some(' ' | '\n') { return false }
-  end = numeral.read_at(@text, start, :digits)?.span.end else return false
-  match @text.get(end) {
+  not @pattern.is_closed()
+    and @text.get(start - 1) is some(' ' | '\n')
+    and is_quantity(@text, start)
+}
+
+fn is_quantity(text: Str, start: Size) -> Bool {
+  require text.is_boundary(start)
+
+  end = numeral.read_at(text, start, :digits)?.span.end else return false
+  match text.get(end) {
     some('%') => true
-    some(',') => @text.bytes.skip(end + 1, decimal_digits) == end + 4
+    some(',') => text.bytes.skip(end + 1, decimal_digits) == end + 4
     else => false
   }
+}
+
+// Notes what's uncertain about where a list ends. `remark` is the end of any that follows it.
+fn Reader.with_guesses(self, take reference: Reference, remark: Size?) -> Reference {
+  require @text.is_boundary(list_end(reference.entries))
+  require if remark is some(end) { @text.is_boundary(end) }
+
+  if @pattern.is_closed() { return reference }
+  end = @lone_suffixes_end(reference.last_entry())
+  reference.left_out = @left_out_at(end)
+  reference.ends_in_guess = reference.is_open_ended
+    and reference.has_several_entries()
+    and not ends_clause(@text, end)
+    and not (remark is some(start) and @sequel_at(start, reference) is not none)
+  reference
+}
+
+// In "figures 3a–c; 4", the entry stops before the "–c".
+fn Reader.lone_suffixes_end(self, last: Entry) -> Size {
+  require @text.is_boundary(last.end())
+
+  claim @text.is_boundary(result)
+
+  var end = last.end()
+  if (last.range?.last.suffix else last.first.suffix).is_empty() { return end }
+  joiners = @grammar.joiners()
+  while @left_out_at(end) is none and @lone_suffix_after(end, joiners) is some(next) { end = next }
+  end
+}
+
+// Returns the number that comes next, if only a separator is before it.
+fn Reader.left_out_at(self, start: Size) -> Mention? {
+  require @text.is_boundary(start)
+
+  at = try @separator_end(start)
+  if is_quantity(@text, at) { none } else { @bare_mention_at(at) }
+}
+
+// The spaces on both sides are a part of it.
+fn Reader.separator_end(self, start: Size) -> Size? {
+  require @text.is_boundary(start)
+
+  claim if result is some(end) { @text.is_boundary(end) }
+
+  at = skip_space(@text, start)
+  for separator in @grammar.separators {
+    if separator.end_in(@text, at) is some(end) { return skip_space(@text, end) }
+  }
+
+  dashes_end = skip_dashes(@text, at)
+  if dashes_end > at { skip_space(@text, dashes_end) } else { none }
 }
 
 fn Reader.entry_at(self, start: Size, joiner: Str) -> Entry? {
@@ -487,7 +559,7 @@ fn Reader.suffixes_end(self, start: Size) -> Size {
   claim start <= result and @text.is_boundary(result)
 
   first_end = suffix.end_at(@text, start) else return start
-  joiners = @grammar.conjunctions + @grammar.commas + @grammar.dashes
+  joiners = @grammar.joiners()
   var end = first_end
   loop {
     decreases @text.size - end

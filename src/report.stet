@@ -9,6 +9,7 @@ pub type ProblemKind =
   | reference_to_duplicate
   | unclear_range
   | marked_reference
+  | doubtful_number
 
 // Something for the author to put right. `number` is the old number.
 pub data Problem { kind: ProblemKind, series: Text, number: Text, line: Int }
@@ -22,6 +23,7 @@ Problem is Shown {
       :reference_to_duplicate => "refers to {item}, which is labeled more than once"
       :unclear_range => "can't tell what {item} covers"
       :marked_reference => "the reference to {item} is still marked"
+      :doubtful_number => "can't tell whether {item} is meant"
     }
 
     "line {@line}: {message}"

@@ -169,6 +169,9 @@ fn check(seed: Int, dialect: Dialect) {
         expect meanings(read_members(written, cite), after[Int(cite.kind)])
           == meanings(cite.members, before[Int(cite.kind)])
         flags += flags_of(cite, line, before[Int(cite.kind)])
+        if not pieces[at + 1].text().starts_with(".") {
+          flags += doubts_of(cite, line, before[Int(cite.kind)], after[Int(cite.kind)])
+        }
       }
     }
 
@@ -204,6 +207,23 @@ fn flags_of(cite: Cite, first_line: Int, labels: [List<Int>]) -> List<Flag> {
   }
 
   flags
+}
+
+// For a reference whose clause goes on. A draft's lists are all plurals.
+fn doubts_of(cite: Cite, first_line: Int, before: [List<Int>], after: [List<Int>]) -> List<Flag> {
+  last = cite.members[cite.members.size - 1]
+  if not cite.after.is_empty() or last.joiner.trim() != "," { return [] }
+  :item(item) = pointers(last, before)[0].meaning else return []
+  if after[item] == before[item] { return [] }
+  line = first_line + Piece.cite(cite).text().count("\n") - last.dash.count("\n")
+  [
+    Flag {
+      line,
+      series: cite.kind.name,
+      kind: :doubtful_number,
+      meaning: :marked(dotted(last.first.number)),
+    },
+  ]
 }
 
 fn spelled_out(problem: renumber.Problem) -> List<Flag> {

@@ -87,6 +87,7 @@ test "nothing else is reported" {
       "sections 2–5 say",
       "sections 2 (x) to 5 say",
       "section 2, 5.",
+      "sections 1, 2a–c.",
       "sections 1, 5–2 say",
       "section 2, 5% say",
       "section 2/5%",

@@ -9,7 +9,7 @@ const scraps: List<Text> = [
   "sections ", "section 1", "sections 1–3", "§", "§2", "figure ", "[", "]", "[1]", "[1–2]", ":",
   "–", "-", " to ", ", ", " and ", " or ", "??", "?", "a", "(b)", "é", "見", ">", "\n[^2]:", "[^1]",
   "\n## 2a ", "§3b", "–3", ", 2", " through ", "`a[^1]` ", " (b c)", "\n- ", "\n## ", "\n## 2A ",
-  "§2A", "%", ",500",
+  "§2A", "%", ",500", "; ", "/", " -- ", " (§1) to 3",
 ] + ["\u{a0}", "\u{feff}"]
 
 const digits = ascii_set("0123456789")
@@ -53,7 +53,7 @@ fn check(text: Str, chosen: Style) {
   expect second.table.map(row => row.old_number) == first.table.map(row => row.new_number)
   expect second.problems.all(problem => problem.kind is :marked_reference)
   expect second.problems.size
-    == first.problems.count(problem => problem.kind is not :duplicate_label)
+    == first.problems.count(problem => problem.kind is not (:duplicate_label | :doubtful_number))
 
   before = text.split_text("\n\n").list()
   after = first.text.split_text("\n\n").list()

@@ -112,7 +112,17 @@ fn check(kind: Kind, labels: [Int], references: [Members]) {
     })
 
     expect spelled_out(kind, new_lines[at]) == expected
-    expect result.problems.any(problem => problem.line == at + 1) == new_lines[at].contains("??")
+    problems = result.problems.filter(problem => problem.line == at + 1)
+    expect problems.any(each => each.kind is not :doubtful_number) == new_lines[at].contains("??")
+
+    last = members[members.size - 1].first
+    is_doubtful = kind is not :note
+      and members.size > 1
+      and not lines[at].contains(" and ")
+      and only_holder(labels, last) is some(item)
+      and new_numbers[item] != number_text(kind, last, 7)
+    expect problems.filter(each => each.kind is :doubtful_number).map(each => each.number)
+      == if is_doubtful { [number_text(kind, last, 7)] } else { [] }
   }
 
   expect renumber.apply(result.text, style).text == result.text

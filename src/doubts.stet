@@ -1,0 +1,48 @@
+// Says which of the reader's guesses about where a list ends make a difference to the writer.
+import ./index { Index }
+import ./numbering { Number }
+import ./references { Mention, Reference }
+import ./targets { Members }
+
+// Returns the numbers to report. `resolved` has the targets of each of the reference's entries.
+pub fn of_reference(
+  reference: Reference,
+  resolved: [Members],
+  old_index: Index,
+  new_index: Index,
+) -> List<Mention> {
+  require resolved.size == reference.entries.size
+
+  var found = List<Mention>()
+  last = reference.last_entry().first
+  if reference.ends_in_guess
+      and resolved[resolved.size - 1][0] is :item(_)
+      and changes_meaning(last, old_index, new_index) {
+    found.push(last)
+  }
+
+  if reference.left_out is some(next) and changes_meaning(next, old_index, new_index) {
+    found.push(next)
+  }
+
+  found
+}
+
+// Whether the number would stand for other labels, if it were left as it is.
+fn changes_meaning(mention: Mention, old_index: Index, new_index: Index) -> Bool {
+  // A number that isn't reported can't have gained or lost a label.
+  claim if not result and not mention.is_marked and mention.number is some(written) {
+    every item: Size {
+      has_number(old_index.numbers, item, written) == has_number(new_index.numbers, item, written)
+    }
+  }
+
+  if mention.is_marked { return false }
+  number = mention.number else return false
+  before = old_index.find(number)
+  before is :duplicated or before != new_index.find(number)
+}
+
+spec fn has_number(labels: [Number], item: Int, number: Number) -> Bool {
+  0 <= item < labels.size and labels[item] == number
+}
