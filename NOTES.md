@@ -43,6 +43,7 @@
 - A style is refused if its mark begins with a numeral of one of its series, as XXX does beside Roman numerals.
 
 **Lists**
+- A reference can't begin inside a word, and a combining accent is a part of its word.
 - A list that nothing closes is read whole if it ends its clause. Otherwise it stops after its last conjunction, so "in sections 3 and 4, 25 people" leaves the 25 alone. With `{list}` and no conjunction, it takes every number.
 - A percentage, or a number such as 2,500, ends a list that nothing closes, if it has a space before it. So "notes 1 and 99,100" only refers to note 1.
 - A list goes on past a remark in parentheses if a conjunction follows, as in "figures 3 (left) and 4". If a comma follows, the list needs `{list}`, and a later conjunction, another remark or the end of its clause. Other words end a list, and so does a remark with parentheses inside it.

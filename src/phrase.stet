@@ -129,13 +129,30 @@ inline fn char_at(text: Str, start: Size) -> (Char, Size)? {
 }
 
 // Only letters that have a case count, since Chinese and Japanese put no spaces between words.
+// A combining accent is a part of the letter before it.
 pub fn is_inside_word(text: Str, at: Size) -> Bool {
   require text.is_boundary(at)
 
-  var before = text[..at], after = text[at..]
-  has_case(before.next_back()) and has_case(after.next_char())
+  (next, _) = char_at(text, at) else return false
+  if is_accent(next) { return true }
+  if not has_case(next) { return false }
+  var before = text[..at]
+  while before.next_back() is some(char) {
+    if not is_accent(char) { return has_case(char) }
+  }
+
+  false
 }
 
-fn has_case(char: Char?) -> Bool {
-  char is some(letter) and (unicode.is_lower(letter) or unicode.is_upper(letter))
+pub fn has_accent_at(text: Str, at: Size) -> Bool {
+  require text.is_boundary(at)
+
+  char_at(text, at) is some((char, _)) and is_accent(char)
 }
+
+// None comes before U+0300, so most text needs no lookup.
+fn is_accent(char: Char) -> Bool {
+  char >= '\u{300}' and unicode.category(char) is :nonspacing_mark | :spacing_mark | :enclosing_mark
+}
+
+fn has_case(char: Char) -> Bool { unicode.is_lower(char) or unicode.is_upper(char) }

@@ -1,4 +1,5 @@
 // Finds the suffixes that name a part of an item, as in "figure 3b" and "section 2(a)(i)".
+import ./phrase { has_accent_at }
 
 const letters = ascii_set_where(byte => byte.is_letter())
 const letters_and_digits = ascii_set_where(byte => byte.is_letter() or byte.is_digit())
@@ -10,6 +11,9 @@ pub fn end_at(text: Str, start: Size) -> Size? {
   claim if result is some(end) { start < end and text.is_boundary(end) }
 
   var end = text.bytes.skip(start, letters)
+
+  // A letter with an accent isn't one of these, however it's encoded.
+  if end > start and has_accent_at(text, end) { end -= 1 }
   while text.get(end) == '(' {
     closing = text.bytes.skip(end + 1, letters_and_digits)
     if text.get(closing) != ')' { break }

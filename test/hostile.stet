@@ -3,9 +3,28 @@
 import renumber
 
 const scraps: List<Text> = [
-  "[^1]-[^1, 1]-", "[^1, ", "§1 (", "§§1 (a), ", "§§1 (a) to 1, ", "§1 (a)–", "§§1a, b, ",
-  "section ", "1. notes\n", "a\n1. ", "## 1A a\n§1A\n", "§1–\n", "§1; 1 ", "§1---", "> ", " ", "#",
-  "1.", "` `` ", "\\`", "\\`` ",
+  "[^1]-[^1, 1]-",
+  "[^1, ",
+  "§1 (",
+  "§§1 (a), ",
+  "§§1 (a) to 1, ",
+  "§1 (a)–",
+  "§§1a, b, ",
+  "section ",
+  "1. notes\n",
+  "a\n1. ",
+  "## 1A a\n§1A\n",
+  "§1–\n",
+  "§1; 1 ",
+  "§1---",
+  "\u{301}",
+  "> ",
+  " ",
+  "#",
+  "1.",
+  "` `` ",
+  "\\`",
+  "\\`` ",
 ]
 
 fn main() -> u8 {
