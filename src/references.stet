@@ -365,6 +365,7 @@ fn Reader.list_from(self, take first: Entry) -> (List<Entry>, Size) {
 
   claim 1 <= result.1 <= result.0.size and result.0[0] == old first
   claim every entry in result.0 { start <= entry.start() and entry.is_in(@text) }
+  claim every i in 1..result.0.size { result.0[i].has_member(0) }
 
   var end = first.end(), entries: List<Entry> = [first], up_to_conjunction = 1
   loop {
@@ -391,7 +392,9 @@ fn ends_clause(text: Str, at: Size) -> Bool {
 fn Reader.entry_after(self, start: Size, joiners: [Phrase]) -> Entry? {
   require @text.is_boundary(start)
 
-  claim if result is some(found) { start <= found.start() and found.is_in(@text) }
+  claim if result is some(found) {
+    start <= found.start() and found.is_in(@text) and found.has_member(0)
+  }
 
   for joiner in joiners {
     end = joiner.end_in(@text, start) else continue
@@ -499,7 +502,7 @@ fn Reader.range_end_at(self, start: Size) -> RangeEnd? {
   require @text.is_boundary(start)
 
   claim if result is some(found) {
-    start < found.last.span.end and @text.is_boundary(found.last.span.end)
+    start < found.last.span.end and @text.is_boundary(found.last.span.end) and found.side is none
   }
 
   for dash in @grammar.dashes {
@@ -519,7 +522,7 @@ fn Reader.outer_range_end_at(self, start: Size) -> RangeEnd? {
   require @text.is_boundary(start)
 
   claim if result is some(found) {
-    start < found.last.span.end and @text.is_boundary(found.last.span.end)
+    start < found.last.span.end and @text.is_boundary(found.last.span.end) and found.side is none
   }
 
   dash_start = try @pattern.after.end_in(@text, start)
