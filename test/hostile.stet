@@ -1,6 +1,6 @@
 // Each of these repeats something that makes the reader look ahead and find nothing. One takes a
 // fraction of a second, but would take minutes if the reader looked again each time.
-import renumber
+import renumber { Series, Style }
 
 const scraps: List<Text> = [
   "[^1]-[^1, 1]-",
@@ -27,16 +27,25 @@ const scraps: List<Text> = [
   "\\`` ",
 ]
 
-fn main() -> u8 {
-  for scrap in scraps {
-    text = scrap.repeat(400_000 / scrap.size)
-    started = Clock.monotonic()
-    _ = renumber.apply(text, renumber.markdown)
-    if Clock.monotonic() - started > 20s {
-      Log.line("repeating {scrap} is too slow")
-      return 1
-    }
-  }
+const clauses = Series {
+  name: "section",
+  order: :by_depth,
+  labels: [`{n}. `],
+  references: [`§{n}`],
+  starts_paragraph: true,
+}
 
-  0
+fn is_quick(scrap: Str, style: Style) -> Bool {
+  text = scrap.repeat(400_000 / scrap.size)
+  started = Clock.monotonic()
+  _ = renumber.apply(text, style)
+  if Clock.monotonic() - started <= 20s { return true }
+  Log.line("repeating {scrap} is too slow")
+  false
+}
+
+fn main() -> u8 {
+  are_quick = scraps.all(scrap => is_quick(scrap, renumber.markdown))
+    and is_quick("1. a, and\n", Style { series: [clauses] })
+  if are_quick { 0 } else { 1 }
 }
