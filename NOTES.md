@@ -1,15 +1,5 @@
 # Notes
 
-## Open questions
-- **Should the notes themselves be put in their new order?** SPEC.md only speaks of numbers, and plain text doesn't say where a note ends. So no text is moved, and a list of endnotes can come out as 1, 3, 2.
-- **Should a rewritten list be sorted?** It isn't, since "figures 1–3 show the mill, the weir and the pond" depends on its order. So a range can come out as "3, 1 and 2".
-- **What does a range mean once its items have been moved?** It's read by the old numbers, so "3–5" is whatever is labeled 3, 4 and 5, wherever those now stand.
-- **Are "from section 2 to section 4" and "between sections 2 and 4" ranges?** They're read as two references, as "section 2 – section 4" is, since they can also mean a move or a comparison. So their ends are updated, with no warning if other sections now lie between them.
-- **What should "sections 2(b)–4" become when it's broken up?** The suffix stays with its number, so where the 2 stands alone, "2(b)" no longer says "and the rest of 2".
-- **Should the Markdown style know more of Markdown?** It doesn't update a link's anchor, so `[section 4](#4-fees)` becomes a dead link. It does renumber references in indented code, and headings in HTML comments.
-- **Is "## 2d graphics" a part of section 2?** A heading with one small letter is always taken for a part, so that one is renumbered, and "## 1990s" is marked.
-- **Should there be a limit on the result's size?** There's none, and README.md tells a caller what can make it large.
-
 ## Rules that must always hold
 1. Every reference points to the same items after renumbering as before, in the same order and with the same suffixes.
 2. A reference to a missing or duplicated label is flagged and marked, and never acquires a target.
@@ -18,7 +8,7 @@
 5. Nothing in my document changes but the numbers in its labels and references, and what joins them.
 6. The table has every label's old and new number.
 7. No text or style makes a call panic or loop forever.
-8. Where a clause's lines are wrapped doesn't change what its references point to.
+8. Where a clause's lines are wrapped doesn't change what its references point to. A line that reads as a label or as an item of a list isn't a part of the clause (see Lists).
 9. An image and its caption always come out with the same number.
 
 ## Other rules
@@ -27,10 +17,11 @@
 - A heading with no number is left alone. To have it numbered, give it any number that's unused and outside every range, such as 0.
 - A skipped level counts as 0, so a third-level heading straight after 1 is 1.0.1. With depth markers, the shallowest numbered heading is the first level.
 - Notes and figures are numbered from 1 through the whole document, and not by chapter.
+- No text is moved, so a list of endnotes can come out as 1, 3, 2.
 - Any unmarked reference is a mention, even "see note 5" or one inside another note. Notes with no mention come last.
 - Duplicated labels are each flagged, and each gets a number of its own.
 - With `pairs_captions`, pairs are made from the top down, for tables as for figures. A pair's row, and its flag if it's a duplicate, are at its first line. Two images, or two captions, are duplicates. So are an image and a caption with any other line that isn't blank between them, even the rest of a wrapped caption.
-- A heading or caption such as 3a isn't an item. It's a reference to item 3, and is updated or marked like one.
+- A heading or caption such as 3a isn't an item. It's a reference to item 3, and is updated or marked like one. That goes for "## 2d graphics" and "## 1990s" too.
 - A heading's 3A, 3bis or 3(a) may be a word, as in "3D printing". It's treated like 3a if the text refers to it, or to another such heading with the same number. So a reference to 3A brings in 3B, and those bring in 5A or 5B, with the rest of 5's. The others are left alone.
 - 03 is the same number as 3, but is never III or C. A number too large for an Int never makes a label.
 - If several patterns match, a label goes to the first series, and a reference to the longest match and then to the first series.
@@ -45,8 +36,10 @@
 **Lists**
 - A reference can't begin inside a word, and a combining accent is a part of its word.
 - A list that nothing closes is read whole if it ends its clause. Otherwise it stops after its last conjunction, so "in sections 3 and 4, 25 people" leaves the 25 alone. With `{list}` and no conjunction, it takes every number.
+- A list isn't sorted, so a range can come out as "3, 1 and 2".
 - A percentage, or a number such as 2,500, ends a list that nothing closes, if it has a space before it. So "notes 1 and 99,100" only refers to note 1.
 - A list goes on past a remark in parentheses if a conjunction follows, as in "figures 3 (left) and 4". If a comma follows, the list needs `{list}`, and a later conjunction, another remark or the end of its clause. Other words end a list, and so does a remark with parentheses inside it.
+- Where a list stops is decided at each remark, without looking past it. So "section 1, 2 (Fees) through 4." stops at the 1, and its 2 is a doubtful number.
 - A reference doesn't wrap across a blank line, into a quotation, into a heading, out of one that has a depth marker, from one item of a list to the next, or onto a line that reads as a label.
 - With `starts_paragraph`, a number that begins the line after a heading isn't a label if one of the heading's references wraps onto it. A label with words of its own, such as "Section 3.", still is.
 - A heading with no number is only known by its depth marker.
@@ -59,11 +52,13 @@
 - A range is judged and reported by its first number. The line is that number's.
 
 **Ranges**
+- A range is read by the old numbers, so "3–5" is whatever is labeled 3, 4 and 5, wherever those now stand.
 - After a `{n}` that nothing closes, an em dash, or a dash with a space on each side, doesn't make a range, even if it's one of the style's `dashes`.
 - A range is flagged and marked for the numbers inside it that are missing or duplicated, and the rest of it is updated.
 - A range such as 1.3–2.2 covers the labels between its ends that are no deeper than its end, apart from those that contain its end. It stays whole if it still covers the same items.
 - A number with no label isn't missing from a range that covers something under it, so 1.1–3.1 needs no label 2 if there's a 2.1.
 - A range that runs backward, or ends shallower than it starts, may be an abbreviation, as 21–3 and 2.1–3 may. It's flagged as unclear, and marked.
-- "[3]–[5]" and "section 3 through section 5" are ranges, but "section 3 to section 5" is two references.
+- "[3]–[5]" and "section 3 through section 5" are ranges, but "from section 3 to section 5", "between sections 3 and 5" and "section 3 – section 5" are two references each.
+- A suffix stays with its number when a range is broken up, so the "2(b)" of "2(b)–4" may come to stand alone.
 - A range that nothing closes goes on past a remark, as in "sections 2 (Fees) through 4" or "§2 (Fees)–§4". If it's broken up, each remark stays straight after its number. Where commas wouldn't carry the list past the remark, one becomes a conjunction, as in "section 4 (Fees) and 2 and 5".
 - Breaking a range up removes a line break beside its dash. If its ends are whole references, each piece repeats their words, with any line break among them. Lines in the table and the problems are those of the text that was passed in.
