@@ -18,6 +18,9 @@ pub data Grammar {
   dashes: List<Phrase>,
   outer_dashes: List<Phrase>,
 
+  // The conjunctions, the commas and the dashes.
+  joiners: List<Phrase>,
+
   // What may part a list from a number that was meant to be in it, besides any dash.
   separators: List<Phrase>,
 } where patterns.size == style.series.size
@@ -33,18 +36,15 @@ pub fn Grammar.new(style: Style) -> Grammar {
     conjunctions: parse_punctuation(style.conjunctions),
     dashes: parse_punctuation(style.dashes),
     outer_dashes: parse_punctuation(style.outer_dashes),
+    joiners: parse_punctuation(style.conjunctions + style.commas + style.dashes),
     separators: (style.commas + other_separators).map(text => Phrase(text.trim())),
   }
 }
 
-pub fn Grammar.joiners(self) -> List<Phrase> { @conjunctions + @commas + @dashes }
-
 // Whether a line ends with words that a reference could have before one of its numbers.
 pub fn Grammar.awaits_number(self, line: Str) -> Bool {
   @patterns.any(each => each.references.any(pattern => pattern.before.may_end(line)))
-    or @commas.any(phrase => phrase.may_end(line))
-    or @conjunctions.any(phrase => phrase.may_end(line))
-    or @dashes.any(phrase => phrase.may_end(line))
+    or @joiners.any(phrase => phrase.may_end(line))
 }
 
 fn check_mark(mark: Str, series: [Series]) {

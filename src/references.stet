@@ -449,7 +449,7 @@ fn Reader.lone_suffixes_end(self, last: Entry) -> Size {
 
   var end = last.end()
   if (last.range?.last.suffix else last.first.suffix).is_empty() { return end }
-  joiners = @grammar.joiners()
+  joiners = @grammar.joiners
   while @left_out_at(end) is none and @lone_suffix_after(end, joiners) is some(next) { end = next }
   end
 }
@@ -562,7 +562,7 @@ fn Reader.suffixes_end(self, start: Size) -> Size {
   claim start <= result and @text.is_boundary(result)
 
   first_end = suffix.end_at(@text, start) else return start
-  joiners = @grammar.joiners()
+  joiners = @grammar.joiners
   var end = first_end
   loop {
     decreases @text.size - end
