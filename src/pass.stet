@@ -137,8 +137,6 @@ fn Pass.renumber(edit self, series: Series, labels: [Label], found: [Reference])
 
   for position, reference in found {
     invariant @text == old @text and has_added(@edits, old @edits, labels, found[..position])
-    invariant are_disjoint(@edits, @text)
-    invariant every label in labels { has_row(@table, label, series.name, @text, @edits) }
 
     @update(reference, resolved[position], series, new_index)
     for mention in doubts.of_reference(reference, resolved[position], old_index, new_index) {

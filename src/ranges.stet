@@ -94,6 +94,7 @@ fn extend_to(edit stretches: List<Stretch>, stop: Number, index: Index) {
 
   previous = stretches[stretches.size - 1].last
   for level in 0..stop.size {
+    // Filling a gap leaves what was already listed in its place.
     invariant is_listing(stretches, index.numbers) and keeps_starts(stretches, old stretches)
 
     // Gaps are filled from the top level down, so each one follows on from the last.
