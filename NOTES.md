@@ -1,22 +1,27 @@
 # Notes
 
+## Open questions
+- Should a prefixed range be flagged if a chapter that it crossed has been deleted, heading and all? A range is read by the labels' old numbers, so "figures 1.1–3.1" takes chapter 2 to have no items if no label is 2.something, and doesn't look for a heading 2. It isn't flagged.
+
 ## Rules that must always hold
 1. Every reference points to the same items after renumbering as before, in the same order and with the same suffixes.
 2. A reference to a missing or duplicated label is flagged and marked, and never acquires a target.
 3. Renumbering the result changes nothing.
-4. Headings are numbered by depth, notes by first mention and figures by position, and no two of a kind share a number.
+4. Headings are numbered by depth, notes by first mention and figures by position, and no two of a kind share a number, unless they restart and are in different chapters.
 5. Nothing in my document changes but the numbers in its labels and references, and what joins them.
 6. The table has every label's old and new number.
 7. No text or style makes a call panic or loop forever.
 8. Where a clause's lines are wrapped doesn't change what its references point to. A line that reads as a label or as an item of a list isn't a part of the clause (see Lists).
 9. An image and its caption always come out with the same number.
+10. In a series that's numbered by chapter, every item's number agrees with the chapter where it stands, and each chapter counts from 1 with no gap or repeat.
+11. A reference to a restarting series never reaches a chapter that it neither stands in nor names.
 
 ## Other rules
 **Labels**
 - Lines end at a line feed, so a text with only carriage returns is one line.
 - A heading with no number is left alone. To have it numbered, give it any number that's unused and outside every range, such as 0.
 - A skipped level counts as 0, so a third-level heading straight after 1 is 1.0.1. With depth markers, the shallowest numbered heading is the first level.
-- Notes and figures are numbered from 1 through the whole document, and not by chapter.
+- Notes and figures are numbered from 1 through the whole document, unless their series has `by_chapter`.
 - No text is moved, so a list of endnotes can come out as 1, 3, 2.
 - Any unmarked reference is a mention, even "see note 5" or one inside another note. Notes with no mention come last.
 - Duplicated labels are each flagged, and each gets a number of its own.
@@ -25,6 +30,16 @@
 - A heading's 3A, 3bis or 3(a) may be a word, as in "3D printing". It's treated like 3a if the text refers to it, or to another such heading with the same number. So a reference to 3A brings in 3B, and those bring in 5A or 5B, with the rest of 5's. The others are left alone.
 - 03 is the same number as 3, but is never III or C. A number too large for an Int never makes a label.
 - If several patterns match, a label goes to the first series, and a reference to the longest match and then to the first series.
+
+**Chapters**, with `by_chapter`
+- A lettered heading such as 3a doesn't begin a chapter, and nor does one with no number. A subheading that comes before the first chapter is in chapter 0.
+- A row's `chapter` is written as its heading's new number is, so it may be II where the figure is 2.1.
+- A reference from another chapter is never a first mention, even if it names the item's chapter.
+- A prefixed range only passes over a chapter with no items if both its ends have a dot. So 1–3 still misses a 2, and 1.1–3.2 a 3.1.
+- A list names a chapter as a whole, past any remarks and lone suffixes, as in "notes 1 (left) and 2a–c of section 3". A remark just before the "of" prevents it, and so does a number that's left out of the list, as in "note 1, 2 of section 3".
+- The headings' list is taken whole too. It points to exactly one heading if all its numbers point to the same one, so "section 2(a)–2(c)" does, and "sections 2 (Fees) and 3" and "sections 2.1 and 2.2" don't.
+- A lettered label such as "Figure 3a" never names a chapter. Whether a 3A is a word is decided for the whole document, even in a restarting series.
+- A style is refused if one of its `chapter_words` is blank or a dot, or has a digit.
 
 **Code**, with `skips_code`
 - A line that's indented by four columns can't be a heading with depth markers. Its references are still updated, since it may be a paragraph of a list or a note.
@@ -61,4 +76,4 @@
 - "[3]–[5]" and "section 3 through section 5" are ranges, but "from section 3 to section 5", "between sections 3 and 5" and "section 3 – section 5" are two references each.
 - A suffix stays with its number when a range is broken up, so the "2(b)" of "2(b)–4" may come to stand alone.
 - A range that nothing closes goes on past a remark, as in "sections 2 (Fees) through 4" or "§2 (Fees)–§4". If it's broken up, each remark stays straight after its number. Where commas wouldn't carry the list past the remark, one becomes a conjunction, as in "section 4 (Fees) and 2 and 5".
-- Breaking a range up removes a line break beside its dash. If its ends are whole references, each piece repeats their words, with any line break among them. Lines in the table and the problems are those of the text that was passed in.
+- Breaking a range up removes a line break beside its dash. If its ends are whole references, each piece repeats their words, with any line break among them. But one that names a chapter stays one list, so "note 1 through note 3 of section 2" may become "note 3, 2 and 1 of section 2". Lines in the table and the problems are those of the text that was passed in.
