@@ -87,6 +87,11 @@ pub fn split(text: Str, grammar: Grammar) -> Layout {
     invariant layout.fits(text, grammar.style.series.size)
     invariant layout.ends_by(if done == 0 { 0 } else { lines[done - 1].end })
 
+    // `stet prove` can infer this, but `stet add` needs it to show that nothing panics.
+    invariant if label_line is some(above) {
+      done > 0 and above.is_in(text) and above.end <= lines[done - 1].end
+    }
+
     // Nothing in a label may match past the end of its line.
     up_to_line_end = text[..line.end]
     start = skip_space(up_to_line_end, line.start)
