@@ -18,6 +18,7 @@ import ./src/style as styles
 pub type Style = styles.Style
 pub type Series = styles.Series
 pub type Order = styles.Order
+pub type ByChapter = styles.ByChapter
 pub type Numerals = numeral.Numerals
 pub type Spellings = styles.Spellings
 

@@ -27,6 +27,7 @@ pub data Grammar {
 
 pub fn Grammar.new(style: Style) -> Grammar {
   check_mark(style.mark, style.series)
+  for series in style.series { check_chapters(series, style.series) }
   patterns = style.series.map(parse_patterns)
   check_unshared(style.series, patterns)
   Grammar {
@@ -58,6 +59,17 @@ fn check_mark(mark: Str, series: [Series]) {
   // With the mark XXX, figure XXX would go unseen, and figure XXXI would be a marked figure I.
   if series.any(each => numeral.read_at(mark, 0, each.numerals) is not none) {
     fail InvalidStyle { text: mark, flaw: :runs_into_number }
+  }
+}
+
+fn check_chapters(series: Series, all: [Series]) {
+  form = series.by_chapter else return
+  if series.order is :by_depth {
+    fail InvalidStyle { text: series.name, flaw: :headings_by_chapter }
+  }
+
+  if all.filter(each => each.name == form.headings()) is not [Series { order: :by_depth, .. }] {
+    fail InvalidStyle { text: form.headings(), flaw: :no_chapters }
   }
 }
 

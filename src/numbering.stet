@@ -144,3 +144,20 @@ spec fn follows_mentions(numbers: [Int], mentions: [Size], done: Int) -> Bool {
     }
   }
 }
+
+// Numbers items as chapter and count, given the chapter of each. Within a chapter, they go in the
+// order of their first mentions, and those that are never mentioned come last, in their own order.
+pub fn by_chapter(chapters: [Part], mentions: [Size]) -> List<Number> {
+  proved require every item in mentions { item < chapters.size }
+
+  ranks = by_first_mention(chapters.size, mentions)
+  order =
+    List.filled_by(chapters.size, item => item).sorted_by(item => (chapters[item], ranks[item]))
+  var numbers: List<Number> = chapters.map(chapter => [chapter, 0]), count = 0
+  for done, item in order {
+    count = if done > 0 and chapters[order[done - 1]] == chapters[item] { count + 1 } else { 1 }
+    numbers[item] = [chapters[item], count]
+  }
+
+  numbers
+}

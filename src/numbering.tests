@@ -13,3 +13,9 @@ test by_first_mention {
   4, [2]          => [2, 3, 1, 4]
   3, []           => [1, 2, 3]
 }
+
+test by_chapter {
+  [], []                     => []
+  [0, 1, 1, 3], []           => [[0, 1], [1, 1], [1, 2], [3, 1]]
+  [1, 1, 1, 2, 2], [4, 2, 4] => [[1, 2], [1, 3], [1, 1], [2, 2], [2, 1]]
+}

@@ -2,11 +2,13 @@
 part pass_proof
 
 import scan { LineIndex }
+import ./chapters { Chapters }
 import ./doubts
 import ./edits { Edit, Span, are_apart }
 import ./grammar { Grammar }
 import ./index { Index }
 import ./layout { Label, labels_fit }
+import ./numbering { Part }
 import ./numeral
 import ./plan
 import ./references { Reference, are_separate }
@@ -86,7 +88,7 @@ fn renumber_all(text: Str, style: Style, labels: [Label], found: [Reference]) ->
       series_are_apart(each.span, labels, found, position, text, style.series.size)
     }
 
-    pass.renumber(series, own_labels, own_found)
+    pass.renumber(series, own_labels, own_found, Chapters(series, style, labels))
   }
 
   pass.edits.sort_by_int(each => each.span.start)
@@ -104,7 +106,13 @@ fn renumber_all(text: Str, style: Style, labels: [Label], found: [Reference]) ->
   }
 }
 
-fn Pass.renumber(edit self, series: Series, labels: [Label], found: [Reference]) {
+fn Pass.renumber(
+  edit self,
+  series: Series,
+  labels: [Label],
+  found: [Reference],
+  chapters: Chapters,
+) {
   proved require labels_fit(labels, @text, @style.series.size)
   proved require are_separate(found, labels, @text, @style.series.size)
   proved require are_disjoint(@edits, @text)
@@ -121,7 +129,15 @@ fn Pass.renumber(edit self, series: Series, labels: [Label], found: [Reference])
     reference => reference.entries.map(entry => targets.of_entry(entry, old_index, series.numerals))
   )
 
-  new_index = Index(plan.new_numbers(series.order, labels, mentioned_items(found, resolved)))
+  homes = labels.map(label => chapters.at(label.number_span.start))
+  mentions = mentioned_items(found, resolved, chapters, homes)
+  new_index = Index(
+    if series.by_chapter is none {
+      plan.new_numbers(series.order, labels, mentions)
+    } else {
+      plan.new_numbers_by_chapter(series.order, homes, mentions)
+    }
+  )
 
   for item, label in labels {
     invariant @table.size == old @table.size + item and every row in old @table { @table.has(row) }
@@ -129,7 +145,8 @@ fn Pass.renumber(edit self, series: Series, labels: [Label], found: [Reference])
     invariant has_added(@edits, old @edits, labels[..item], [])
     invariant every i in 0..item { has_row(@table, labels[i], series.name, @text, @edits) }
 
-    @relabel(label, item, series, numeral.write(new_index.numbers[item], series.numerals))
+    chapter = series.by_chapter.map(_ => chapters.written(homes[item]))
+    @relabel(label, item, series, numeral.write(new_index.numbers[item], series.numerals), chapter)
     if old_index.find(label.number) is :duplicated {
       @flag(:duplicate_label, series, label.number_span.text_in(@text), label.number_span)
     }
@@ -145,7 +162,14 @@ fn Pass.renumber(edit self, series: Series, labels: [Label], found: [Reference])
   }
 }
 
-fn Pass.relabel(edit self, label: Label, item: Size, series: Series, new_number: Str) {
+fn Pass.relabel(
+  edit self,
+  label: Label,
+  item: Size,
+  series: Series,
+  new_number: Str,
+  take chapter: Text?,
+) {
   require label.number_span.is_in(@text)
 
   span = label.number_span
@@ -158,26 +182,32 @@ fn Pass.relabel(edit self, label: Label, item: Size, series: Series, new_number:
   }
 
   old_number = span.text_in(@text)
-  @table.push(Row { series: series.name, old_number, new_number, line: @line_of(span) })
+  @table.push(Row { series: series.name, old_number, new_number, line: @line_of(span), chapter })
 }
 
-fn mentioned_items(found: [Reference], resolved: [List<Members>]) -> List<Size> {
+// Only a reference in an item's own chapter counts. `homes` has the chapter of each item.
+fn mentioned_items(
+  found: [Reference],
+  resolved: [List<Members>],
+  chapters: Chapters,
+  homes: [Part],
+) -> List<Size> {
   require resolved.size == found.size
   proved require every at, entries in resolved { entries.size == found[at].entries.size }
-
-  claim every count: Size {
-    if every entries in resolved {
-      every members in entries { targets.are_within(members, count) }
-    } {
-      every item in result { item < count }
-    }
+  proved require every entries in resolved {
+    every members in entries { targets.are_within(members, homes.size) }
   }
+
+  claim every item in result { item < homes.size }
 
   var items = List<Size>()
   for at, reference in found {
+    chapter = chapters.at(reference.list_span().start)
     for position, entry in reference.entries {
       for member, target in resolved[at][position] {
-        if entry.has_member(member) and target is :item(item) { items.push(item) }
+        if entry.has_member(member) and target is :item(item) and homes[item] == chapter {
+          items.push(item)
+        }
       }
     }
   }

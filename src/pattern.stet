@@ -1,14 +1,16 @@
 // Parses the patterns in which a caller describes labels and references, such as `Figure {n}:`.
 import ./phrase { Phrase }
 
-pub table Flaw     | advice: Str {
-  label_slot       | `needs exactly one {n} or {n.n}`
-  reference_slot   | `needs exactly one {n} or {list}`
-  no_lead_in       | "needs some text before its number, or it would match every number"
-  leading_space    | "can't begin with a space"
-  shared_pattern   | "refers to two series that have the same numerals"
-  space_in_mark    | "can't be a mark, since it has a space"
-  runs_into_number | "can't be told apart from the numbers beside it"
+pub table Flaw        | advice: Str {
+  label_slot          | `needs exactly one {n} or {n.n}`
+  reference_slot      | `needs exactly one {n} or {list}`
+  no_lead_in          | "needs some text before its number, or it would match every number"
+  leading_space       | "can't begin with a space"
+  shared_pattern      | "refers to two series that have the same numerals"
+  space_in_mark       | "can't be a mark, since it has a space"
+  runs_into_number    | "can't be told apart from the numbers beside it"
+  headings_by_chapter | "is a series of headings, which can't be numbered by chapter"
+  no_chapters         | "has to be the name of just one series, a series of headings, to give chapters"
 }
 
 // `text` is the part of the style that's at fault.

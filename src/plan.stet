@@ -38,11 +38,22 @@ pub fn new_numbers(order: Order, labels: [Label], mentions: [Size]) -> List<Numb
   }
 }
 
+// The same for a series that's numbered by chapter, given the chapter where each label stands.
+pub fn new_numbers_by_chapter(order: Order, chapters: [Part], mentions: [Size]) -> List<Number> {
+  proved require every item in mentions { item < chapters.size }
+
+  if order is :by_first_mention {
+    numbering.by_chapter(chapters, mentions)
+  } else {
+    numbering.by_chapter(chapters, [])
+  }
+}
+
 fn single(part: Part) -> Number { [part] }
 
 // Markers count from the fewest that are used, since a document's title often takes the first
 // level.
-fn depths(labels: [Label]) -> List<Depth> {
+pub fn depths(labels: [Label]) -> List<Depth> {
   claim result.size == labels.size
   claim every item, depth in result { is_depth_of(labels[item], depth, labels) }
 

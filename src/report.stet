@@ -1,7 +1,15 @@
 // What a caller gets back. Lines are counted from 1, in the text that was passed in.
 
 // A row of the table: one label, with its numbers as they're written.
-pub data Row { series: Text, old_number: Text, new_number: Text, line: Int }
+pub data Row {
+  series: Text,
+  old_number: Text,
+  new_number: Text,
+  line: Int,
+
+  // The new number of the chapter where it stands, if its series is numbered by chapter.
+  chapter: Text? = none,
+}
 
 pub type ProblemKind =
   | duplicate_label

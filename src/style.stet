@@ -3,6 +3,16 @@ import ./numeral { Numerals }
 
 pub type Order = by_depth | by_first_mention | by_position
 
+// How a series is numbered by chapter, with the name of the series of headings that gives the
+// chapters. Prefixed numbers are written as in "Figure 2.1".
+pub type ByChapter = prefixed(Text)
+
+internal fn ByChapter.headings(self) -> Str {
+  match self {
+    :prefixed(name) => name
+  }
+}
+
 // One kind of item that's numbered on its own, such as sections or notes.
 pub data Series {
   // What the table and the problems call it.
@@ -20,6 +30,9 @@ pub data Series {
   // Whether a label has to follow a blank line or another label. Use it for wrapped text, in which
   // a line may happen to begin like a label.
   starts_paragraph: Bool = false,
+
+  // Without this, its items are counted through the whole document.
+  by_chapter: ByChapter? = none,
 }
 
 // All of these are read, and the first is the one that's written.

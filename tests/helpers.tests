@@ -23,6 +23,27 @@ pub const figures = Series {
 
 pub const style = Style { series: [sections, notes, figures] }
 
+// README.md's sections and notes, with figures that are prefixed.
+pub const book = Style {
+  series: [
+    Series {
+      ..sections,
+      labels: [`{n}. `, `{n.n} `],
+      references: [`section {n}`, `sections {list}`],
+      starts_paragraph: true,
+    },
+    Series { ..notes, references: [`[{list}]`, `note {n}`, `notes {list}`] },
+    Series { ..figures, by_chapter: :prefixed("section") },
+  ],
+}
+
+// Returns the new text and then its problems. A " / " stands for a blank line in both texts.
+pub fn in_book(text: Str, chosen: Style = book) -> Text {
+  result = renumber.apply(text.replace(" / ", "\n\n"), chosen)
+  expect renumber.apply(result.text, chosen).text == result.text
+  result.text.replace("\n\n", " / ") + result.problems.map(problem => " ¦ {problem}").join("")
+}
+
 pub fn renumbered(text: Str) -> Text { renumber.apply(text, style).text }
 
 // Renumbers some prose in a document whose sections run 1, 4, 2, 3, 5, 6. So 4 becomes 2, 2 becomes
