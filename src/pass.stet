@@ -9,7 +9,6 @@ import ./grammar { Grammar }
 import ./index { Index }
 import ./layout { Label, labels_fit }
 import ./numbering { Part }
-import ./numeral
 import ./plan
 import ./references { Reference, are_separate }
 import ./report { Problem, ProblemKind, Renumbered, Row }
@@ -126,7 +125,7 @@ fn Pass.renumber(
 
   old_index = Index(labels.map(label => label.number))
   resolved = found.map(
-    reference => reference.entries.map(entry => targets.of_entry(entry, old_index, series.numerals))
+    reference => reference.entries.map(entry => targets.of_entry(entry, old_index, series))
   )
 
   homes = labels.map(label => chapters.at(label.number_span.start))
@@ -146,7 +145,7 @@ fn Pass.renumber(
     invariant every i in 0..item { has_row(@table, labels[i], series.name, @text, @edits) }
 
     chapter = series.by_chapter.map(_ => chapters.written(homes[item]))
-    @relabel(label, item, series, numeral.write(new_index.numbers[item], series.numerals), chapter)
+    @relabel(label, item, series, series.write(new_index.numbers[item]), chapter)
     if old_index.find(label.number) is :duplicated {
       @flag(:duplicate_label, series, label.number_span.text_in(@text), label.number_span)
     }
@@ -229,7 +228,7 @@ fn Pass.update(
   claim @edits[..@edits.size - 1] == old @edits
     and @edits[@edits.size - 1].span == reference.list_span()
 
-  writer = Writer { index: new_index, numerals: series.numerals, style: @style }
+  writer = Writer { index: new_index, series, style: @style }
   @edits.push(Edit { span: reference.list_span(), text: writer.list_text(reference, resolved) })
   for position, entry in reference.entries {
     members = resolved[position]

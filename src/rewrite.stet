@@ -1,14 +1,13 @@
 // Writes a reference's list with its new numbers.
 import ./index { Index }
 import ./numbering { Number }
-import ./numeral { Numerals }
 import ./ranges { Run }
 import ./references { Entry, Reference }
-import ./style { Style }
+import ./style { Series, Style }
 import ./targets { Members, Target, are_within }
 
 // Writes references to one series. The index has its new numbers.
-pub data Writer { index: read Index, numerals: Numerals, style: read Style }
+pub data Writer { index: read Index, series: read Series, style: read Style }
 
 // `resolved` has the targets of each of the reference's entries.
 pub fn Writer.list_text(self, reference: Reference, resolved: [Members]) -> Text {
@@ -107,7 +106,7 @@ fn Writer.is_one_range(self, members: [Target], numbers: [Number?]) -> Bool {
 
   first = numbers[0] else return false
   last = numbers[numbers.size - 1] else return false
-  targets.of_range(first, last, @index, @numerals) is some(covered) and covered == members
+  targets.of_range(first, last, @index, @series) is some(covered) and covered == members
 }
 
 fn Writer.new_number(self, target: Target) -> Number? {
@@ -123,7 +122,7 @@ fn Writer.ends(self, target: Target) -> List<Text> {
   claim result.size >= 1
 
   match target {
-    :item(item) => [numeral.write(@index.numbers[item], @numerals)]
+    :item(item) => [@series.write(@index.numbers[item])]
     :broken(broken) => broken.ends.map(end => @style.mark + end)
   }
 }

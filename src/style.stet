@@ -1,4 +1,5 @@
 // What a caller says about how a document is written.
+import ./numbering { Number }
 import ./numeral { Numerals }
 
 pub type Order = by_depth | by_first_mention | by_position
@@ -34,6 +35,8 @@ pub data Series {
   // Without this, its items are counted through the whole document.
   by_chapter: ByChapter? = none,
 }
+
+internal fn Series.write(self, number: Number) -> Text { numeral.write(number, @numerals) }
 
 // All of these are read, and the first is the one that's written.
 pub type Spellings = List<Text> where it.size >= 1

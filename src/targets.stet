@@ -1,10 +1,10 @@
 // Works out what each member of a reference's list points to.
 import ./index { Index }
 import ./numbering { Number }
-import ./numeral { Numerals }
 import ./ranges { Stretch }
 import ./references { Entry, Mention }
 import ./report { ProblemKind }
+import ./style { Series }
 
 // A number, or the two ends of a range, that has to be marked.
 pub data Broken { kind: ProblemKind, ends: Ends }
@@ -26,7 +26,7 @@ pub spec fn are_within(members: [Target], item_count: Int) -> Bool {
   }
 }
 
-pub fn of_entry(entry: Entry, index: Index, numerals: Numerals) -> Members {
+pub fn of_entry(entry: Entry, index: Index, series: Series) -> Members {
   claim are_within(result, index.numbers.size)
   claim if entry.first.is_marked or (entry.range is some(marked) and marked.last.is_marked) {
     result is [:broken(_)]
@@ -58,20 +58,24 @@ pub fn of_entry(entry: Entry, index: Index, numerals: Numerals) -> Members {
 
   if entry.first.number is some(first)
       and range.last.number is some(last)
-      and of_range(first, last, index, numerals) is some(members) {
+      and of_range(first, last, index, series) is some(members) {
     return members
   }
 
   [:broken(Broken { kind: :unclear_range, ends })]
 }
 
-pub fn of_range(first: Number, last: Number, index: Index, numerals: Numerals) -> Members? {
+pub fn of_range(first: Number, last: Number, index: Index, series: Series) -> Members? {
   claim (result is none) == (last < first or last.size < first.size)
   claim if result is some(members) { are_members_of(first, last, members, index.numbers) }
 
-  stretches = try ranges.expand(first, last, index)
+  var stretches = try ranges.expand(first, last, index)
+  if series.by_chapter is some(:prefixed(_)) and first.size > 1 {
+    stretches.retain(stretch => not are_empty_chapters(stretch, index))
+  }
+
   members =
-    stretches.map(stretch => of_number(stretch.first, index, () => written_ends(stretch, numerals)))
+    stretches.map(stretch => of_number(stretch.first, index, () => written_ends(stretch, series)))
   prove every at, member in members { is_lookup(stretches[at].first, member, index.numbers) }
   spec is_clean = every member in members { member is :item(_) }
   prove if is_clean {
@@ -95,13 +99,14 @@ pub fn of_range(first: Number, last: Number, index: Index, numerals: Numerals) -
   members
 }
 
-fn written_ends(stretch: Stretch, numerals: Numerals) -> Ends {
-  first = numeral.write(stretch.first, numerals)
-  if stretch.first == stretch.last {
-    [first]
-  } else {
-    [first, numeral.write(stretch.last, numerals)]
-  }
+// Between 1.2 and 4.1, a range lists 2 and 3 if no label is or begins with them.
+fn are_empty_chapters(stretch: Stretch, index: Index) -> Bool {
+  stretch.first.size == 1 and index.find(stretch.first) is :missing
+}
+
+fn written_ends(stretch: Stretch, series: Series) -> Ends {
+  first = series.write(stretch.first)
+  if stretch.first == stretch.last { [first] } else { [first, series.write(stretch.last)] }
 }
 
 fn of_mention(mention: Mention, index: Index) -> Target {

@@ -21,6 +21,33 @@ test "plain numbers are converted" {
       + "See figures 1.1–1.2 and 3.1."
 }
 
+test "a chapter with no items isn't missing from a range that crosses it" {
+  text = "1. A / Figure 1.1: a / Figure 1.2: b / 2. B / 3. C / Figure 3.1: c / See figures 1.1–3.1."
+  expect in_book(text) == text
+}
+
+// Rewrites a reference to figures that each have a chapter of their own.
+fn rewritten(old_numbers: Str, prose: Str) -> Text {
+  labels = old_numbers.words().map(number => "9. A / Figure {number}: a").join(" / ")
+  in_book("{prose} / {labels}").cut_text(" / ").0
+}
+
+test rewritten {
+  "1.1 5.1", "figures 1.1–5.1"     => "figures 1.1–2.1"
+  "0.1 7.1 2.1", "figures 0.1–2.1" => "figures 1.1 and 3.1"
+  "1.1 3.2", "figures 1.1–3.2"     => "figures 1.1, ??3.1 and 2.1"
+  "1.1", "figures 1.1–3.1"         => "figures 1.1 and ??3.1"
+  "3.1", "figures 1.1–3.1"         => "figures ??1.1 and 1.1"
+  "1.1 2 2 3.1", "figures 1.1–3.1" => "figures 1.1, ??2 and 4.1"
+  "1 3", "figures 1–3"             => "figures 1.1, ??2 and 2.1"
+  "1 3.1", "figures 1–3.1"         => "figures 1.1, ??2 and 2.1"
+}
+
+test "a range stays whole if an empty chapter has come into it" {
+  expect in_book("1. A / Figure 1.1: a / 9. B / 2. C / Figure 2.1: b / figures 1.1–2.1")
+    == "1. A / Figure 1.1: a / 2. B / 3. C / Figure 3.1: b / figures 1.1–3.1"
+}
+
 test "only a first-level heading that's an item begins a chapter" {
   expect in_book("4.4 A / Figure 5: a / 4. B / 4a. C / 4.1 D / Figure 6: b")
     == "0.1 A / Figure 0.1: a / 1. B / 1a. C / 1.1 D / Figure 1.1: b"
