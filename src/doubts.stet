@@ -1,12 +1,14 @@
 // Says which of the reader's guesses about where a list ends make a difference to the writer.
 import ./index { Index }
-import ./numbering { Number }
+import ./numbering { Number, Part }
 import ./references { Mention, Reference }
 import ./targets { Members }
 
-// Returns the numbers to report. `resolved` has the targets of each of the reference's entries.
+// Returns the numbers to report. `resolved` has the targets of each of the reference's entries,
+// and `chapter` is the one that it points into, if its series restarts.
 pub fn of_reference(
   reference: Reference,
+  chapter: Part?,
   resolved: [Members],
   old_index: Index,
   new_index: Index,
@@ -17,11 +19,12 @@ pub fn of_reference(
   last = reference.last_entry().first
   if reference.ends_in_guess
       and resolved[resolved.size - 1][0] is :item(_)
-      and changes_meaning(last, old_index, new_index) {
+      and changes_meaning(last.within(chapter), old_index, new_index) {
     found.push(last)
   }
 
-  if reference.left_out is some(next) and changes_meaning(next, old_index, new_index) {
+  if reference.left_out is some(next)
+      and changes_meaning(next.within(chapter), old_index, new_index) {
     found.push(next)
   }
 

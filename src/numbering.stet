@@ -7,6 +7,12 @@ pub type Part = Int where it >= 0
 
 pub type Depth = Int where it >= 1
 
+// A restarting number only means something in its chapter, so note 3 of chapter 2 is looked up as
+// [2, 3]. `chapter` is none for a series whose numbers are looked up through the whole document.
+pub fn within(chapter: Part?, take number: Number) -> Number {
+  if chapter is some(first) { [first] + number } else { number }
+}
+
 // Numbers headings, given the depth of each.
 pub fn by_depth(depths: [Depth]) -> List<Number> {
   claim result.size == depths.size

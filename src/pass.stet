@@ -123,10 +123,12 @@ fn Pass.renumber(
   claim every row in old @table { @table.has(row) }
   claim every label in labels { has_row(@table, label, series.name, @text, @edits) }
 
-  old_index = Index(labels.map(label => label.number))
-  resolved = found.map(
-    reference => reference.entries.map(entry => targets.of_entry(entry, old_index, series))
-  )
+  old_index =
+    Index(labels.map(label => numbering.within(chapters.scope_of_label(label), label.number)))
+  resolved = found.map(reference => {
+    scope = chapters.scope_of(reference)
+    reference.entries.map(entry => targets.of_entry_in(scope, entry, old_index, series))
+  })
 
   homes = labels.map(label => chapters.at(label.number_span.start))
   mentions = mentioned_items(found, resolved, chapters, homes)
@@ -146,7 +148,7 @@ fn Pass.renumber(
 
     chapter = series.by_chapter.map(_ => chapters.written(homes[item]))
     @relabel(label, item, series, series.write(new_index.numbers[item]), chapter)
-    if old_index.find(label.number) is :duplicated {
+    if old_index.find(old_index.numbers[item]) is :duplicated {
       @flag(:duplicate_label, series, label.number_span.text_in(@text), label.number_span)
     }
   }
@@ -155,7 +157,8 @@ fn Pass.renumber(
     invariant @text == old @text and has_added(@edits, old @edits, labels, found[..position])
 
     @update(reference, resolved[position], series, new_index)
-    for mention in doubts.of_reference(reference, resolved[position], old_index, new_index) {
+    scope = chapters.scope_of(reference)
+    for mention in doubts.of_reference(reference, scope, resolved[position], old_index, new_index) {
       @flag(:doubtful_number, series, mention.written, mention.span)
     }
   }

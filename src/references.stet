@@ -3,7 +3,7 @@ import ./code
 import ./edits { Span, are_apart }
 import ./grammar { Grammar }
 import ./layout { Label, Layout, Lettered }
-import ./numbering { Number }
+import ./numbering { Number, Part }
 import ./numeral
 import ./pattern { ReferencePattern }
 import ./phrase { Phrase, is_inside_word, skip_dashes, skip_mark, skip_space }
@@ -15,6 +15,10 @@ const parentheses = ascii_set("()")
 // A number in a reference. In ??3(b), `written` is "3", `suffix` is "(b)" and the span covers it
 // all.
 pub data Mention { span: Span, is_marked: Bool, written: Text, number: Number?, suffix: Text = "" }
+
+pub fn Mention.within(self, chapter: Part?) -> Mention {
+  Mention { ..self, number: @number.map(number => numbering.within(chapter, number)) }
+}
 
 // The second half of a range. `dash` is as it was written, and `plain_dash` has no line break.
 // If each end is a whole reference, as in [3]–[5], `closing` is the "]" and `opening` is the "[".
@@ -38,6 +42,14 @@ pub fn RangeEnd.around(self, joiner: Str) -> Text { @closing + joiner + @opening
 pub data Entry { joiner: Text, first: Mention, range: RangeEnd? }
 
 pub fn Entry.span(self) -> Span { Span { start: @start(), end: @end() } }
+
+pub fn Entry.within(self, chapter: Part) -> Entry {
+  Entry {
+    joiner: @joiner,
+    first: @first.within(chapter),
+    range: @range.map(range => RangeEnd { ..range, last: range.last.within(chapter) }),
+  }
+}
 
 pub fn Entry.side(self) -> Side? { (try @range).side }
 

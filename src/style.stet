@@ -5,12 +5,13 @@ import ./numeral { Numerals }
 pub type Order = by_depth | by_first_mention | by_position
 
 // How a series is numbered by chapter, with the name of the series of headings that gives the
-// chapters. Prefixed numbers are written as in "Figure 2.1".
-pub type ByChapter = prefixed(Text)
+// chapters. Prefixed numbers are written as in "Figure 2.1", and restarting ones begin again at
+// 1 in each chapter.
+pub type ByChapter = prefixed(Text) | restarting(Text)
 
 internal fn ByChapter.headings(self) -> Str {
   match self {
-    :prefixed(name) => name
+    :prefixed(name) | :restarting(name) => name
   }
 }
 
@@ -36,7 +37,17 @@ pub data Series {
   by_chapter: ByChapter? = none,
 }
 
-internal fn Series.write(self, number: Number) -> Text { numeral.write(number, @numerals) }
+internal fn Series.restarts(self) -> Bool { @by_chapter is some(:restarting(_)) }
+
+// A restarting number is kept with its chapter in front (see numbering.within), which isn't
+// written.
+internal fn Series.write(self, number: Number) -> Text {
+  if @restarts() and number.size > 1 {
+    numeral.write(number[1..], @numerals)
+  } else {
+    numeral.write(number, @numerals)
+  }
+}
 
 // All of these are read, and the first is the one that's written.
 pub type Spellings = List<Text> where it.size >= 1

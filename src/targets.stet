@@ -1,6 +1,6 @@
 // Works out what each member of a reference's list points to.
 import ./index { Index }
-import ./numbering { Number }
+import ./numbering { Number, Part }
 import ./ranges { Stretch }
 import ./references { Entry, Mention }
 import ./report { ProblemKind }
@@ -23,6 +23,17 @@ pub type Members = List<Target> where it.size >= 1
 pub spec fn are_within(members: [Target], item_count: Int) -> Bool {
   every member in members {
     if member is :item(item) { item < item_count }
+  }
+}
+
+// `chapter` is the one that a reference to a restarting series points into.
+pub fn of_entry_in(chapter: Part?, entry: Entry, index: Index, series: Series) -> Members {
+  claim are_within(result, index.numbers.size)
+
+  if chapter is some(only) {
+    of_entry(entry.within(only), index, series)
+  } else {
+    of_entry(entry, index, series)
   }
 }
 

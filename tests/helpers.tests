@@ -23,7 +23,7 @@ pub const figures = Series {
 
 pub const style = Style { series: [sections, notes, figures] }
 
-// README.md's sections and notes, with figures that are prefixed.
+// README.md's sections and notes, where the notes restart, and figures that are prefixed.
 pub const book = Style {
   series: [
     Series {
@@ -32,7 +32,11 @@ pub const book = Style {
       references: [`section {n}`, `sections {list}`],
       starts_paragraph: true,
     },
-    Series { ..notes, references: [`[{list}]`, `note {n}`, `notes {list}`] },
+    Series {
+      ..notes,
+      references: [`[{list}]`, `note {n}`, `notes {list}`],
+      by_chapter: :restarting("section"),
+    },
     Series { ..figures, by_chapter: :prefixed("section") },
   ],
 }

@@ -77,16 +77,17 @@ test "each series may have chapters of its own" {
     == "1. A / Part 1: / 2. B / Figure 2.1: / [1.1]:"
 }
 
-fn with_chapters(position: Size, name: Str) -> Style {
+fn with_chapters(position: Size, name: Str, restarts: Bool) -> Style {
   var style = book
-  style.series[position].by_chapter = :prefixed(name)
+  style.series[position].by_chapter = if restarts { :restarting(name) } else { :prefixed(name) }
   style
 }
 
 test "chapters have to come from just one series, of headings" {
   text = each("", "1. A\n\nFigure 1: a")
+  restarts = each(true, false)
   for name in ["part", "note", "figure"] {
-    expect renumber.apply(text, with_chapters(2, name)) fails InvalidStyle {
+    expect renumber.apply(text, with_chapters(2, name, restarts)) fails InvalidStyle {
       text: name,
       flaw: :no_chapters,
     }
@@ -106,8 +107,8 @@ test "chapters have to come from just one series, of headings" {
 }
 
 test "headings can't be numbered by chapter" {
-  expect renumber.apply("", with_chapters(0, each("section", "part"))) fails InvalidStyle {
-    text: "section",
-    flaw: :headings_by_chapter,
-  }
+  expect renumber.apply(
+    "",
+    with_chapters(0, each("section", "part"), each(true, false)),
+  ) fails InvalidStyle { text: "section", flaw: :headings_by_chapter }
 }
