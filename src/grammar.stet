@@ -17,6 +17,7 @@ pub data Grammar {
   conjunctions: List<Phrase>,
   dashes: List<Phrase>,
   outer_dashes: List<Phrase>,
+  chapter_words: List<Phrase>,
 
   // The conjunctions, the commas and the dashes.
   joiners: List<Phrase>,
@@ -37,6 +38,7 @@ pub fn Grammar.new(style: Style) -> Grammar {
     conjunctions: parse_punctuation(style.conjunctions),
     dashes: parse_punctuation(style.dashes),
     outer_dashes: parse_punctuation(style.outer_dashes),
+    chapter_words: parse_punctuation(style.chapter_words.map(word => word.trim())),
     joiners: parse_punctuation(style.conjunctions + style.commas + style.dashes),
     separators: (style.commas + other_separators).map(text => Phrase(text.trim())),
   }

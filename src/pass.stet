@@ -87,7 +87,7 @@ fn renumber_all(text: Str, style: Style, labels: [Label], found: [Reference]) ->
       series_are_apart(each.span, labels, found, position, text, style.series.size)
     }
 
-    pass.renumber(series, own_labels, own_found, Chapters(series, style, labels))
+    pass.renumber(series, own_labels, own_found, Chapters(series, style, labels, found))
   }
 
   pass.edits.sort_by_int(each => each.span.start)

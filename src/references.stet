@@ -92,6 +92,9 @@ pub data Reference {
   series: Size,
   entries: List<Entry>,
   is_closed: Bool,
+
+  // Where its words begin. The parts of a list that has remarks in it all have the same start.
+  start: Size,
   end: Size,
   is_plural: Bool = false,
 
@@ -107,6 +110,9 @@ pub data Reference {
 
   // A number that comes next, and may have been meant as a part of the list.
   left_out: Mention? = none,
+
+  // Where the text goes on after the "of" in "note 3 of section 2", if its series restarts.
+  after_chapter_word: Size? = none,
 } where entries.size >= 1
 
 // Where a list may go on, after the remark in "figures 3 (left) and 4", and which of its series'
@@ -205,7 +211,7 @@ fn of_lettered(document: Str, lettered: Lettered) -> Reference {
   }
 
   entries: List<Entry> = [Entry { joiner: "", first, range: none }]
-  Reference { series: lettered.series, entries, is_closed: false, end: span.end }
+  Reference { series: lettered.series, entries, is_closed: false, start: span.start, end: span.end }
 }
 
 pub fn find_in_passage(document: Str, passage: Span, grammar: Grammar) -> List<Reference> {
@@ -256,7 +262,7 @@ fn longest_at(text: Str, start: Size, grammar: Grammar, awaited: Sequel?) -> (Re
         reader.sequel_at(start, rest.earlier) else continue
       } else {
         list_start = pattern.before.end_in(text, start) else continue
-        reader.reference_at(list_start) else continue
+        reader.reference_at(start, list_start) else continue
       }
 
       if reference.end <= (longest?.end else start) { continue }
@@ -267,7 +273,7 @@ fn longest_at(text: Str, start: Size, grammar: Grammar, awaited: Sequel?) -> (Re
       }
 
       sequel = remark.map(end => Sequel { start: end, pattern: position, earlier: reference })
-      longest = reader.with_guesses(reference, remark)
+      longest = reader.with_ending(reference, remark)
     }
   }
 
@@ -290,8 +296,8 @@ fn remark_end(text: Str, start: Size) -> Size? {
 type Reader { text: Str, grammar: read Grammar, series: Size, pattern: read ReferencePattern }
   where series < grammar.style.series.size
 
-fn Reader.reference_at(self, start: Size) -> Reference? {
-  require @text.is_boundary(start)
+fn Reader.reference_at(self, words_start: Size, start: Size) -> Reference? {
+  require @text.is_boundary(words_start) and @text.is_boundary(start)
 
   claim if result is some(found) { found.lies_after(start, @text) and found.series == @series }
 
@@ -316,6 +322,7 @@ fn Reader.reference_at(self, start: Size) -> Reference? {
     series: @series,
     entries,
     is_closed: @pattern.is_closed(),
+    start: skip_space(@text, words_start),
     end,
     is_plural: @pattern.is_plural,
     is_open_ended,
@@ -349,6 +356,7 @@ fn Reader.sequel_at(self, start: Size, earlier: Reference) -> Reference? {
 
   Reference {
     series: @series,
+    start: earlier.start,
     end: list_end(entries),
     entries,
     is_closed: false,
@@ -438,19 +446,35 @@ fn is_quantity(text: Str, start: Size) -> Bool {
   }
 }
 
-// Notes what's uncertain about where a list ends. `remark` is the end of any that follows it.
-fn Reader.with_guesses(self, take reference: Reference, remark: Size?) -> Reference {
+// Notes what comes after a list, and what's uncertain about where it ends. `remark` is the end of
+// any that follows it.
+fn Reader.with_ending(self, take reference: Reference, remark: Size?) -> Reference {
   require @text.is_boundary(list_end(reference.entries))
   require if remark is some(end) { @text.is_boundary(end) }
 
   if @pattern.is_closed() { return reference }
   end = @lone_suffixes_end(reference.last_entry())
+  reference.after_chapter_word = @chapter_word_end(end)
   reference.left_out = @left_out_at(end)
   reference.ends_in_guess = reference.is_open_ended
     and reference.has_several_entries()
     and not ends_clause(@text, end)
     and not (remark is some(start) and @sequel_at(start, reference) is not none)
   reference
+}
+
+// The spaces on both sides are a part of it. Of "de" and "de la", the longer wins.
+fn Reader.chapter_word_end(self, start: Size) -> Size? {
+  require @text.is_boundary(start)
+
+  if not @grammar.style.series[@series].restarts() { return none }
+  at = skip_space(@text, start)
+  @grammar.chapter_words
+    .filter_map(word => {
+      end = try word.end_in(@text, at)
+      if is_inside_word(@text, end) { none } else { skip_space(@text, end) }
+    })
+    .max()
 }
 
 // In "figures 3a–c; 4", the entry stops before the "–c".

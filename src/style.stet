@@ -78,4 +78,7 @@ pub data Style {
   // What makes a range of two whole references, as in [3]–[5]. It leaves out " to ", because of
   // "compare figure 3 to figure 5".
   outer_dashes: List<Text> = ["–", "-", "--", " through "] + look_alikes,
+
+  // What lets a reference to a restarting series name a chapter, as in "note 3 of section 2".
+  chapter_words: List<Text> = ["of", "in"],
 }
