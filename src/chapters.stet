@@ -88,5 +88,7 @@ pub fn Chapters.scope_of(self, reference: Reference) -> Part? {
   }
 }
 
+pub fn Chapters.is_named_by(self, reference: Reference) -> Bool { @named.has(reference.start) }
+
 // A chapter's number, as its heading has it.
 pub fn Chapters.written(self, chapter: Part) -> Text { numeral.write([chapter], @numerals) }

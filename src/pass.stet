@@ -156,7 +156,7 @@ fn Pass.renumber(
   for position, reference in found {
     invariant @text == old @text and has_added(@edits, old @edits, labels, found[..position])
 
-    @update(reference, resolved[position], series, new_index)
+    @update(reference, resolved[position], series, new_index, chapters)
     scope = chapters.scope_of(reference)
     for mention in doubts.of_reference(reference, scope, resolved[position], old_index, new_index) {
       @flag(:doubtful_number, series, mention.written, mention.span)
@@ -223,6 +223,7 @@ fn Pass.update(
   resolved: [Members],
   series: Series,
   new_index: Index,
+  chapters: Chapters,
 ) {
   require resolved.size == reference.entries.size
   proved require every members in resolved { targets.are_within(members, new_index.numbers.size) }
@@ -231,7 +232,7 @@ fn Pass.update(
   claim @edits[..@edits.size - 1] == old @edits
     and @edits[@edits.size - 1].span == reference.list_span()
 
-  writer = Writer { index: new_index, series, style: @style }
+  writer = Writer { index: new_index, series, style: @style, chapters }
   @edits.push(Edit { span: reference.list_span(), text: writer.list_text(reference, resolved) })
   for position, entry in reference.entries {
     members = resolved[position]

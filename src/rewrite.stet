@@ -1,4 +1,5 @@
 // Writes a reference's list with its new numbers.
+import ./chapters { Chapters }
 import ./index { Index }
 import ./numbering { Number }
 import ./ranges { Run }
@@ -7,7 +8,12 @@ import ./style { Series, Style }
 import ./targets { Members, Target, are_within }
 
 // Writes references to one series. The index has its new numbers.
-pub data Writer { index: read Index, series: read Series, style: read Style }
+pub data Writer {
+  index: read Index,
+  series: read Series,
+  style: read Style,
+  chapters: read Chapters,
+}
 
 // `resolved` has the targets of each of the reference's entries.
 pub fn Writer.list_text(self, reference: Reference, resolved: [Members]) -> Text {
@@ -15,22 +21,26 @@ pub fn Writer.list_text(self, reference: Reference, resolved: [Members]) -> Text
   proved require every members in resolved { are_within(members, @index.numbers.size) }
 
   conjunction = @style.conjunctions[0]
+
+  // In "note 3 and note 1 of section 2", only the second would name the chapter.
+  may_repeat_words = not @chapters.is_named_by(reference)
   var text = "", needs_conjunction = false
   for position, entry in reference.entries {
     var pieces = @pieces(entry, resolved[position])
+    repeats_words = may_repeat_words and entry.is_outer_range()
 
     // This range has broken at its remark, where a comma alone wouldn't carry the list on.
-    if pieces is ["", _, ..] and not entry.is_outer_range() {
+    if pieces is ["", _, ..] and not repeats_words {
       if not reference.is_plural { pieces = [conjunction + pieces[1]] + pieces[2..] }
       needs_conjunction = reference.is_open_ended
     }
 
     is_last = position == resolved.size - 1
     if pieces.size > 1 and is_last and not reference.is_closed {
-      text.add(@ending(entry, pieces))
+      text.add(@ending(entry, pieces, repeats_words))
     } else {
       joiner = if is_last and needs_conjunction { conjunction } else { entry.joiner }
-      text.add(joiner + pieces.join(inner_joiner(entry, @style.commas[0])))
+      text.add(joiner + pieces.join(inner_joiner(entry, @style.commas[0], repeats_words)))
     }
   }
 
@@ -38,22 +48,22 @@ pub fn Writer.list_text(self, reference: Reference, resolved: [Members]) -> Text
 }
 
 // Joins the pieces that end a list in a sentence. An "and" that came before them moves to the last.
-fn Writer.ending(self, entry: Entry, pieces: [Text]) -> Text {
+fn Writer.ending(self, entry: Entry, pieces: [Text], repeats_words: Bool) -> Text {
   require pieces.size >= 2
 
   comma = @style.commas[0]
   conjunction = @style.conjunctions[0]
-  leading = pieces[..pieces.size - 1].join(inner_joiner(entry, comma))
+  leading = pieces[..pieces.size - 1].join(inner_joiner(entry, comma, repeats_words))
   last = pieces[pieces.size - 1]
   if entry.joiner.ends_with(conjunction) {
-    comma + leading + inner_joiner(entry, entry.joiner) + last
+    comma + leading + inner_joiner(entry, entry.joiner, repeats_words) + last
   } else {
-    entry.joiner + leading + inner_joiner(entry, conjunction) + last
+    entry.joiner + leading + inner_joiner(entry, conjunction, repeats_words) + last
   }
 }
 
-fn inner_joiner(entry: Entry, joiner: Str) -> Text {
-  if entry.range is some(range) { range.around(joiner) } else { joiner }
+fn inner_joiner(entry: Entry, joiner: Str, repeats_words: Bool) -> Text {
+  if repeats_words and entry.range is some(range) { range.around(joiner) } else { joiner }
 }
 
 // Returns the numbers and ranges that take an entry's place. After a remark, a range's first number

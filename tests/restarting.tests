@@ -123,6 +123,15 @@ test "a reference that names a chapter may wrap" {
     == "> note{gaps[0]}3{gaps[1]}of{gaps[2]}section{gaps[3]}2 says"
 }
 
+// If each piece repeated its words, only the last would name the chapter.
+test "a range of whole references that names a chapter is broken up into one list" {
+  expect rewritten("note 4 through note 5 of section 1") == "note 2 and 1 of section 2"
+  expect rewritten("note 4 (x) through note 5 of section 1") == "note 2 (x) and 1 of section 2"
+  expect without_problems("note 1–note 5 of section 1")
+    == "note 3, ??2–note ??3, 2 and 1 of section 2"
+  expect rewritten("note 1 through note 2") == "note 2 and note 1"
+}
+
 test "a doubtful number is judged in the chapter that's named" {
   expect rewritten("notes 1, 5 of section 1")
     == "notes 3, 1 of section 2 ¦ line 9: can't tell whether note 5 is meant"
