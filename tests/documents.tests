@@ -1,7 +1,7 @@
 // Compares whole documents with a model that's written from NOTES.md, and uses none of the
 // package's code. Everything but the numbers and what joins them has to come back byte for byte.
-import renumber { ProblemKind, Row }
-import ./drafts { Cite, Dialect, End, Kind, Label, Member, Piece, dotted }
+import renumber { ProblemKind, Row, Style }
+import ./drafts { Cite, Dialect, End, Form, Forms, Kind, Label, Member, Piece, dotted }
 import ./helpers { style }
 
 // What one number of a list comes to, once its ranges are spelled out.
@@ -11,8 +11,8 @@ data Pointer { meaning: Meaning, suffix: Text = "", flag: ProblemKind? = none }
 fn has_prefix(number: [Int], start: [Int]) -> Bool { number.first_items(start.size) == start }
 
 // The labels that a range covers, and the numbers that have to come before them. One of those
-// isn't missed if the range has something under it.
-fn covered(first: List<Int>, last: List<Int>, labels: [List<Int>]) -> List<List<Int>> {
+// isn't missed if the range has something under it, or if it's a chapter between prefixed numbers.
+fn covered(first: List<Int>, last: List<Int>, labels: [List<Int>], form: Form) -> List<List<Int>> {
   var numbers = labels.filter(
     label => first < label < last and label.size <= last.size and not has_prefix(last, label)
   )
@@ -20,6 +20,7 @@ fn covered(first: List<Int>, last: List<Int>, labels: [List<Int>]) -> List<List<
   stops = copy numbers
   for stop in stops {
     for level, part in stop {
+      if form is :prefixed and first.size > 1 and level == 0 { continue }
       for earlier in 1..part {
         number = stop[..level] + [earlier]
         if not stops.any(each => has_prefix(each, number)) { numbers.push(number) }
@@ -36,7 +37,7 @@ fn covered(first: List<Int>, last: List<Int>, labels: [List<Int>]) -> List<List<
 fn marked(first: List<Int>, last: List<Int>, flag: ProblemKind) -> List<Pointer> {
   are_siblings = first.size == last.size and has_prefix(last, first[..first.size - 1])
   texts: List<Text> = if are_siblings and first <= last {
-    covered(first, last, []).map(number => dotted(number))
+    covered(first, last, [], :throughout).map(number => dotted(number))
   } else {
     ["{dotted(first)}–{dotted(last)}"]
   }
@@ -44,7 +45,7 @@ fn marked(first: List<Int>, last: List<Int>, flag: ProblemKind) -> List<Pointer>
   texts.map(text => Pointer { meaning: :marked(text), flag })
 }
 
-fn pointers(member: Member, labels: [List<Int>]) -> List<Pointer> {
+fn pointers(member: Member, labels: [List<Int>], form: Form) -> List<Pointer> {
   first = member.first
   last = member.last else End { number: first.number }
   var found = if first.is_marked or last.is_marked {
@@ -52,7 +53,7 @@ fn pointers(member: Member, labels: [List<Int>]) -> List<Pointer> {
   } else if last.number < first.number or last.number.size < first.number.size {
     marked(first.number, last.number, :unclear_range)
   } else {
-    covered(first.number, last.number, labels)
+    covered(first.number, last.number, labels, form)
       .map(number => match labels.count(label => label == number) {
         0 => Pointer { meaning: :marked(dotted(number)), flag: :reference_to_missing }
         1 => Pointer { meaning: :item(labels.find(number) else panic("it was counted")) }
@@ -77,20 +78,67 @@ fn old_numbers(pieces: [Piece], kind: Kind) -> List<List<Int>> {
   labels_of(pieces, kind).map(label => label.number)
 }
 
-fn new_numbers(pieces: [Piece], kind: Kind) -> List<List<Int>> {
+// A heading's number begins with its chapter's, and a piece is in that of the last heading so far.
+fn chapter_at(pieces: [Piece], at: Int) -> Int {
+  count = labels_of(pieces[..at + 1], :section).size
+  if count == 0 { 0 } else { outline(labels_of(pieces, :section))[count - 1][0] }
+}
+
+fn chapters_of_labels(pieces: [Piece], kind: Kind) -> List<Int> {
+  List
+    .filled_by(pieces.size, at => at)
+    .filter(at => pieces[at] is :label(label) and label.kind == kind)
+    .map(at => chapter_at(pieces, at))
+}
+
+// The chapter that a restarting reference points into, if any.
+fn chapter_cited(pieces: [Piece], at: Int, cite: Cite) -> Int? {
+  if not cite.after.is_empty() or pieces[at + 1].text().trim() is not ("of" | "in") {
+    return chapter_at(pieces, at)
+  }
+
+  :cite(heading) = pieces[at + 2] else panic("a draft has a heading there")
+  found = meanings(heading.members, old_numbers(pieces, :section), :throughout)
+  :item(item) = found[0].0 else return none
+  if found.any(each => each.0 != found[0].0) { return none }
+  chapters_of_labels(pieces, :section)[item]
+}
+
+// Blanks out the numbers of the labels that a reference can't reach.
+fn in_reach(
+  numbers: [List<Int>],
+  pieces: [Piece],
+  at: Int,
+  cite: Cite,
+  form: Form,
+) -> List<List<Int>> {
+  if form is not :restarting { return numbers }
+  chapter = chapter_cited(pieces, at, cite)
+  homes = chapters_of_labels(pieces, cite.kind)
+  List.filled_by(numbers.size, item => if homes[item] == chapter { numbers[item] } else { [] })
+}
+
+fn new_numbers(pieces: [Piece], kind: Kind, form: Form) -> List<List<Int>> {
   labels = labels_of(pieces, kind)
   if kind is :section { return outline(labels) }
+  homes = chapters_of_labels(pieces, kind)
   var order = List<Int>()
-  for piece in pieces {
+  for at, piece in pieces {
     if kind is :note and piece is :cite(cite) and cite.kind == kind {
-      for each in cite.members.flat_map(member => pointers(member, old_numbers(pieces, kind))) {
-        if each.meaning is :item(item) { order.push_unique(item) }
+      reached = in_reach(old_numbers(pieces, kind), pieces, at, cite, form)
+      for each in cite.members.flat_map(member => pointers(member, reached, form)) {
+        :item(item) = each.meaning else continue
+        if form is :throughout or homes[item] == chapter_at(pieces, at) { order.push_unique(item) }
       }
     }
   }
 
   for item in 0..labels.size { order.push_unique(item) }
-  List.filled_by(labels.size, item => [1 + (order.find(item) else panic("it was pushed"))])
+  List.filled_by(labels.size, item => {
+    rivals = order.filter(other => form is :throughout or homes[other] == homes[item])
+    count = 1 + (rivals.find(item) else panic("it was pushed"))
+    if form is :prefixed { [homes[item], count] } else { [count] }
+  })
 }
 
 // Each part counts the headings of its depth since the last shallower one.
@@ -142,13 +190,26 @@ fn read_members(text: Str, cite: Cite) -> List<Member> {
 // A problem, with a range in its number spelled out.
 data Flag { line: Int, series: Text, kind: ProblemKind, meaning: Meaning }
 
-fn check(seed: Int, dialect: Dialect) {
-  pieces = drafts.draft(seed, dialect)
+fn style_of(dialect: Dialect, forms: Forms) -> Style {
+  var chosen = if dialect is :plain { style } else { renumber.markdown }
+  for kind in Kind.all {
+    chosen.series[Int(kind)].by_chapter = match forms.of(kind) {
+      :throughout => none
+      :prefixed => :prefixed("section")
+      :restarting => :restarting("section")
+    }
+  }
+
+  chosen
+}
+
+fn check(seed: Int, dialect: Dialect, forms: Forms = Forms {}) {
+  pieces = drafts.draft(seed, dialect, forms)
   text = pieces.map(piece => piece.text()).join("")
-  chosen = if dialect is :plain { style } else { renumber.markdown }
+  chosen = style_of(dialect, forms)
   result = renumber.apply(text, chosen)
   before = Kind.all.map(kind => old_numbers(pieces, kind))
-  after = Kind.all.map(kind => new_numbers(pieces, kind))
+  after = Kind.all.map(kind => new_numbers(pieces, kind, forms.of(kind)))
 
   var rest = result.text[..], line = 1, rows = List<Row>(), flags = List<Flag>()
   for at, piece in pieces {
@@ -158,19 +219,24 @@ fn check(seed: Int, dialect: Dialect) {
       :label(label) => {
         series = label.kind.name
         written = dotted(after[Int(label.kind)][rows.count(row => row.series == series)])
-        rows.push(Row { series, old_number: piece.text(), new_number: written, line })
-        if before[Int(label.kind)].count(number => number == label.number) > 1 {
+        form = forms.of(label.kind)
+        chapter: Text? = if form is :throughout { none } else { "{chapter_at(pieces, at)}" }
+        rows.push(Row { series, old_number: piece.text(), new_number: written, line, chapter })
+        if is_duplicated(pieces, at, label, form) {
           flags.push(Flag { line, series, kind: :duplicate_label, meaning: :marked(piece.text()) })
         }
       }
       :twin(_) => written = rows[rows.size - 1].new_number
       :cite(cite) => {
         written = rest.cut_text(pieces[at + 1].text()).0
-        expect meanings(read_members(written, cite), after[Int(cite.kind)])
-          == meanings(cite.members, before[Int(cite.kind)])
-        flags += flags_of(cite, line, before[Int(cite.kind)])
+        form = forms.of(cite.kind)
+        old_labels = in_reach(before[Int(cite.kind)], pieces, at, cite, form)
+        new_labels = in_reach(after[Int(cite.kind)], pieces, at, cite, form)
+        expect meanings(read_members(written, cite), new_labels, form)
+          == meanings(cite.members, old_labels, form)
+        flags += flags_of(cite, line, old_labels, form)
         if not pieces[at + 1].text().starts_with(".") {
-          flags += doubts_of(cite, line, before[Int(cite.kind)], after[Int(cite.kind)])
+          flags += doubts_of(cite, line, old_labels, new_labels, form)
         }
       }
     }
@@ -190,15 +256,30 @@ fn check(seed: Int, dialect: Dialect) {
   expect again.problems.all(problem => problem.kind is :marked_reference)
 }
 
-fn meanings(members: [Member], labels: [List<Int>]) -> List<(Meaning, Text)> {
-  members.flat_map(member => pointers(member, labels)).map(each => (each.meaning, each.suffix))
+fn is_duplicated(pieces: [Piece], at: Int, label: Label, form: Form) -> Bool {
+  for other, piece in pieces {
+    if other != at
+        and piece is :label(each)
+        and (each.kind, each.number) == (label.kind, label.number)
+        and (form is not :restarting or chapter_at(pieces, other) == chapter_at(pieces, at)) {
+      return true
+    }
+  }
+
+  false
 }
 
-fn flags_of(cite: Cite, first_line: Int, labels: [List<Int>]) -> List<Flag> {
+fn meanings(members: [Member], labels: [List<Int>], form: Form) -> List<(Meaning, Text)> {
+  members
+    .flat_map(member => pointers(member, labels, form))
+    .map(each => (each.meaning, each.suffix))
+}
+
+fn flags_of(cite: Cite, first_line: Int, labels: [List<Int>], form: Form) -> List<Flag> {
   var flags = List<Flag>(), line = first_line + cite.before.count("\n")
   for member in cite.members {
     line += member.joiner.count("\n")
-    for each in pointers(member, labels) {
+    for each in pointers(member, labels, form) {
       kind = each.flag else continue
       flags.push(Flag { line, series: cite.kind.name, kind, meaning: each.meaning })
     }
@@ -210,10 +291,16 @@ fn flags_of(cite: Cite, first_line: Int, labels: [List<Int>]) -> List<Flag> {
 }
 
 // For a reference whose clause goes on. A draft's lists are all plurals.
-fn doubts_of(cite: Cite, first_line: Int, before: [List<Int>], after: [List<Int>]) -> List<Flag> {
+fn doubts_of(
+  cite: Cite,
+  first_line: Int,
+  before: [List<Int>],
+  after: [List<Int>],
+  form: Form,
+) -> List<Flag> {
   last = cite.members[cite.members.size - 1]
   if not cite.after.is_empty() or last.joiner.trim() != "," { return [] }
-  :item(item) = pointers(last, before)[0].meaning else return []
+  :item(item) = pointers(last, before, form)[0].meaning else return []
   if after[item] == before[item] { return [] }
   line = first_line + Piece.cite(cite).text().count("\n") - last.dash.count("\n")
   [
@@ -244,4 +331,12 @@ test "a whole document agrees with the model" (seed: Int, dialect: Dialect) { ch
 // These are the same on every run, however few inputs the test above is given.
 test "the first 300 documents of each dialect agree with the model" {
   check(each(0..300), each(Dialect.all))
+}
+
+test "so does one that's numbered by chapter" (seed: Int, dialect: Dialect, forms: Forms) {
+  check(seed, dialect, forms)
+}
+
+test "the first 60 documents of each form agree with the model" {
+  check(each(0..60), each(Dialect.all), Forms { notes: each(Form.all), figures: each(Form.all) })
 }

@@ -5,6 +5,18 @@ import random { Rng }
 pub type Dialect = plain | markdown
 pub type Kind = section | note | figure
 
+// How the notes and the figures are numbered. Their chapters come from the sections.
+pub type Form = throughout | prefixed | restarting
+pub data Forms { notes: Form = :throughout, figures: Form = :throughout }
+
+pub fn Forms.of(self, kind: Kind) -> Form {
+  match kind {
+    :section => :throughout
+    :note => @notes
+    :figure => @figures
+  }
+}
+
 // `markers` is how many #s a heading has, if any.
 pub data Label { kind: Kind, number: List<Int>, markers: Int = 0 }
 
@@ -37,6 +49,7 @@ pub fn Piece.text(self) -> Text {
 type Author {
   rng: Rng,
   dialect: Dialect,
+  forms: Forms,
   labels: List<Label> = [],
   pieces: List<Piece> = [],
 
@@ -45,8 +58,8 @@ type Author {
 }
 
 // The prose after each reference has a ¦, by which the result's references can be found.
-pub fn draft(seed: Int, dialect: Dialect) -> List<Piece> {
-  var author = Author { rng: random.new(seed), dialect }
+pub fn draft(seed: Int, dialect: Dialect, forms: Forms) -> List<Piece> {
+  var author = Author { rng: random.new(seed), dialect, forms }
   for kind in Kind.all { author.add_labels(kind) }
   newline = author.pick(["\n", "\n", "\r\n"])
   var waiting = copy author.labels
@@ -71,8 +84,13 @@ fn Author.add_labels(edit self, kind: Kind) {
   has_markers = kind is :section and (@dialect is :markdown or @one_in(3))
   title_levels = @rng.below(2)
   var labels = List<Label>(), number: List<Int> = [0]
+  if @forms.of(kind) is :prefixed and not @one_in(4) { number = [@rng.below(2), 0] }
   for _ in 0..@rng.below(13) {
-    if kind is :section and not labels.is_empty() and number.size < 3 and @one_in(2) {
+    if @forms.of(kind) is :prefixed {
+      if number.size == 2 and @one_in(3) { number = [number[0] + 1 + @rng.below(2), 0] }
+    } else if @forms.of(kind) is :restarting {
+      if number == [4] { number = [0] }
+    } else if kind is :section and not labels.is_empty() and number.size < 3 and @one_in(2) {
       number.push(0)
     } else if @one_in(2) {
       number.truncate(1 + @rng.below(number.size))
@@ -190,7 +208,23 @@ fn Author.write_cite(edit self, space: Str) {
   }
 
   before = if count == 1 { singular } else { plural }
-  @pieces += [:cite(Cite { kind, before, members, after }), :prose(@pick([". ¦", " had 2–3 ¦ "]))]
+  @pieces.push(:cite(Cite { kind, before, members, after }))
+  if @forms.of(kind) is not :throughout and @one_in(2) {
+    @pieces.push(:prose(@pick([" of{space}", "{space}in "])))
+    @write_chapter(space)
+  }
+
+  @pieces.push(:prose(@pick([". ¦", " had 2–3 ¦ "])))
+}
+
+// Usually one heading, as in "section 2.1".
+fn Author.write_chapter(edit self, space: Str) {
+  var members: List<Member> = [Member { first: @end(:section) }]
+  if @one_in(6) {
+    members.push(Member { joiner: " and ", first: @end(:section) })
+  }
+
+  @pieces.push(:cite(Cite { kind: :section, before: "section{space}", members }))
 }
 
 // Usually the number of one of the labels.

@@ -1,7 +1,7 @@
 // Scraps of labels, references and prose in any order, whose meaning isn't known.
 import random
 import renumber { Ambiguous, Style }
-import ./helpers { style }
+import ./helpers { book, style }
 
 const scraps: List<Text> = [
   "1", "2", "3", "0", "1.1", "2.1", "9223372036854775807", ".", ". ", " ", "\n", "\n\n", "\r\n",
@@ -9,7 +9,8 @@ const scraps: List<Text> = [
   "sections ", "section 1", "sections 1–3", "§", "§2", "figure ", "[", "]", "[1]", "[1–2]", ":",
   "–", "-", " to ", ", ", " and ", " or ", "??", "?", "a", "(b)", "é", "見", ">", "\n[^2]:", "[^1]",
   "\n## 2a ", "§3b", "–3", ", 2", " through ", "`a[^1]` ", " (b c)", "\n- ", "\n## ", "\n## 2A ",
-  "§2A", "%", ",500", "; ", "/", " -- ", " (§1) to 3",
+  "§2A", "%", ",500", "; ", "/", " -- ", " (§1) to 3", "note ", "notes 1", "note 2", " of ",
+  " in section 1",
 ] + ["\u{a0}", "\u{feff}"]
 
 const digits = ascii_set("0123456789")
@@ -32,8 +33,8 @@ fn masked(text: Str) -> Text {
 
 // What breaking a range up may add or remove: joiners, and the words that its ends repeat.
 const joining: List<Text> = [
-  "N", "–", "-", ",", "through", "to", "and", "sections", "section", "figure", "§", "[", "^", "]",
-  ">", " ", "\r", "\n",
+  "N", "–", "-", ",", "through", "to", "and", "sections", "section", "notes", "note", "figure", "§",
+  "[", "^", "]", ">", " ", "\r", "\n",
 ] + ["\u{a0}"]
 
 // A paragraph is kept exactly, apart from its numbers. If it may have a range, what joins its
@@ -69,6 +70,7 @@ test "any jumble is either refused, or keeps its marks and its prose and settles
 ) {
   text = picks.map(pick => scraps[Int(pick) % scraps.size]).join("")
   check(text, style)
+  check(text, book)
   check(text, renumber.markdown)
 }
 
@@ -78,6 +80,7 @@ test "long jumbles do too" (seed: Int) {
   for _ in 0..10 {
     text = List.filled_by(40, _ => scraps[rng.below(scraps.size)]).join("")
     check(text, style)
+    check(text, book)
     check(text, renumber.markdown)
   }
 }
