@@ -21,6 +21,8 @@ pub type Blocks {
 
 pub fn Blocks.new() -> Blocks { Blocks {} }
 
+pub spec fn Blocks.is_open(self) -> Bool { @open_line is not none }
+
 pub fn Blocks.close(edit self) { @open_line = none }
 
 // A line that has a label begins a block, and is never an item of a list.

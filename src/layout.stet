@@ -87,7 +87,8 @@ pub fn split(text: Str, grammar: Grammar) -> Layout {
     invariant layout.fits(text, grammar.style.series.size)
     invariant layout.ends_by(if done == 0 { 0 } else { lines[done - 1].end })
 
-    // `stet prove` can infer this, but `stet add` needs it to show that nothing panics.
+    // `stet prove` can infer these, but `stet add` needs them to show that nothing panics.
+    invariant if blocks.is_open() { done > 0 and not layout.passages.is_empty() }
     invariant if label_line is some(above) {
       done > 0 and above.is_in(text) and above.end <= lines[done - 1].end
     }

@@ -156,14 +156,96 @@ spec fn follows_mentions(numbers: [Int], mentions: [Size], done: Int) -> Bool {
 pub fn by_chapter(chapters: [Part], mentions: [Size]) -> List<Number> {
   proved require every item in mentions { item < chapters.size }
 
-  ranks = by_first_mention(chapters.size, mentions)
-  order =
-    List.filled_by(chapters.size, item => item).sorted_by(item => (chapters[item], ranks[item]))
-  var numbers: List<Number> = chapters.map(chapter => [chapter, 0]), count = 0
-  for done, item in order {
-    count = if done > 0 and chapters[order[done - 1]] == chapters[item] { count + 1 } else { 1 }
-    numbers[item] = [chapters[item], count]
+  claim is_counted_by_chapter(result, chapters)
+  claim every item in 0..result.size {
+    every other in 0..result.size {
+      if chapters[item] == chapters[other] and goes_before(item, other, mentions) {
+        result[item][1] < result[other][1]
+      }
+    }
   }
 
-  numbers
+  ranks = by_first_mention(chapters.size, mentions)
+  counts = counts_by_chapter(chapters, ranks)
+  List.filled_by(chapters.size, item => [chapters[item], counts[item]])
+}
+
+// Counts each chapter's items from 1, in the order of their ranks.
+fn counts_by_chapter(chapters: [Part], ranks: [Size]) -> List<Size> {
+  require ranks.size == chapters.size
+
+  claim result.size == chapters.size
+  claim every item, count in result {
+    count == 1
+      or (count > 1 and any other in 0..result.size {
+        chapters[other] == chapters[item] and result[other] == count - 1
+      })
+  }
+
+  claim every item in 0..result.size {
+    every other in 0..result.size {
+      if chapters[item] == chapters[other] and ranks[item] < ranks[other] {
+        result[item] < result[other]
+      }
+    }
+  }
+
+  keys = List.filled_by(ranks.size, item => (chapters[item], ranks[item], item)).sorted()
+  order = keys.map(((_, _, item)) => item)
+  prove every item in 0..ranks.size { order.has(item) }
+  prove every i in 0..order.size {
+    0 <= order[i] < ranks.size and every j in 0..i { order[j] != order[i] }
+  }
+
+  prove every i in 0..order.size {
+    every j in 0..i {
+      chapters[order[j]] < chapters[order[i]]
+        or (chapters[order[j]] == chapters[order[i]] and ranks[order[j]] <= ranks[order[i]])
+    }
+  }
+
+  var counts: List<Size> = List.filled(ranks.size, 0)
+  for done, item in order {
+    invariant counts.size == ranks.size and every count in counts { count <= done }
+    invariant every i in 0..done {
+      counts[order[i]]
+        == if i > 0 and chapters[order[i - 1]] == chapters[order[i]] {
+          counts[order[i - 1]] + 1
+        } else {
+          1
+        }
+    }
+
+    invariant every i in 0..done {
+      every j in 0..i {
+        if chapters[order[j]] == chapters[order[i]] { counts[order[j]] < counts[order[i]] }
+      }
+    }
+
+    carries_on = done > 0 and chapters[order[done - 1]] == chapters[item]
+    counts[item] = if carries_on { counts[order[done - 1]] + 1 } else { 1 }
+  }
+
+  counts
+}
+
+// Each number is its item's chapter and a count. No two are the same, and each count is 1 or comes
+// straight after another in its chapter.
+pub spec fn is_counted_by_chapter(numbers: [Number], chapters: [Part]) -> Bool {
+  numbers.size == chapters.size
+    and (every item, number in numbers {
+      number.size == 2 and number[0] == chapters[item] and number[1] >= 1
+    })
+    and (every i in 0..numbers.size {
+      every j in 0..i { numbers[i] != numbers[j] }
+    })
+    and every number in numbers {
+      number[1] == 1 or any other in numbers { other[0] == number[0] and other[1] == number[1] - 1 }
+    }
+}
+
+// Notes go by their first mentions. Those that have none come last, in their own order.
+pub spec fn goes_before(item: Int, other: Int, mentions: [Size]) -> Bool {
+  (any at in 0..mentions.size { mentions[at] == item and not mentions[..at + 1].has(other) })
+    or (item < other and not mentions.has(other))
 }

@@ -1,6 +1,6 @@
 // The old and new numbers of one series.
 import ./layout { Label }
-import ./numbering { Depth, Number, Part }
+import ./numbering { Depth, Number, Part, goes_before }
 import ./style { Order }
 
 // Returns a number for each label. `mentions` are the items that references point to, in order.
@@ -42,6 +42,19 @@ pub fn new_numbers(order: Order, labels: [Label], mentions: [Size]) -> List<Numb
 pub fn new_numbers_by_chapter(order: Order, chapters: [Part], mentions: [Size]) -> List<Number> {
   proved require every item in mentions { item < chapters.size }
 
+  claim numbering.is_counted_by_chapter(result, chapters)
+  claim every item in 0..result.size {
+    every other in 0..result.size {
+      is_earlier = if order is :by_first_mention {
+        goes_before(item, other, mentions)
+      } else {
+        item < other
+      }
+
+      if chapters[item] == chapters[other] and is_earlier { result[item][1] < result[other][1] }
+    }
+  }
+
   if order is :by_first_mention {
     numbering.by_chapter(chapters, mentions)
   } else {
@@ -53,7 +66,7 @@ fn single(part: Part) -> Number { [part] }
 
 // Markers count from the fewest that are used, since a document's title often takes the first
 // level.
-pub fn depths(labels: [Label]) -> List<Depth> {
+fn depths(labels: [Label]) -> List<Depth> {
   claim result.size == labels.size
   claim every item, depth in result { is_depth_of(labels[item], depth, labels) }
 
@@ -74,10 +87,4 @@ spec fn is_depth_of(label: Label, depth: Int, labels: [Label]) -> Bool {
     and every each in labels {
       if each.marker_count is some(other) { other >= fewest }
     }
-}
-
-// Notes go by their first mentions. Those that have none come last, in their own order.
-spec fn goes_before(item: Int, other: Int, mentions: [Size]) -> Bool {
-  (any at in 0..mentions.size { mentions[at] == item and not mentions[..at + 1].has(other) })
-    or (item < other and not mentions.has(other))
 }

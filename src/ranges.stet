@@ -7,9 +7,50 @@ import ./numbering { Number, begins_with }
 // Numbers that differ only in their last part, from `first` to `last`.
 pub data Stretch { first: Number, last: Number }
 
+// Returns what `expand` does, apart from the chapters with no items that a range of prefixed
+// numbers crosses, such as 2 and 3 between 1.2 and 4.1.
+pub fn listing(first: Number, last: Number, index: Index, is_prefixed: Bool) -> List<Stretch>? {
+  claim (result is none) == (last < first or last.size < first.size)
+  claim if result is some(found) { found.size >= 1 }
+  claim if result is some(found) {
+    (any stretch in found { stretch.first == first })
+      and any stretch in found { stretch.last == last }
+  }
+
+  claim if result is some(found) {
+    every stretch in found {
+      is_stretch(stretch, index.numbers) and covers(first, last, stretch.first)
+    }
+  }
+
+  claim if result is some(found) {
+    every label in index.numbers {
+      if covers(first, last, label) { is_listed(label, found) }
+    }
+  }
+
+  claim if result is some(found) {
+    every i in 0..found.size {
+      every j in 0..i { found[j].first < found[i].first }
+    }
+  }
+
+  claim if result is some(found) and are_under_one_parent(first, last) {
+    every number: Number {
+      if holds(Stretch { first, last }, number) {
+        any stretch in found { holds(stretch, number) }
+      }
+    }
+  }
+
+  stretches = try expand(first, last, index)
+  if not is_prefixed or first.size == 1 { return stretches }
+  stretches.filter(stretch => stretch.first.size > 1 or index.find(stretch.first) is not :missing)
+}
+
 // Returns what a range covers, in order: each number that has a label, and each stretch that has
 // none. It's none if the range may be short for another, as 21–3 and 2.1–3 may.
-pub fn expand(first: Number, last: Number, index: Index) -> List<Stretch>? {
+fn expand(first: Number, last: Number, index: Index) -> List<Stretch>? {
   claim (result is none) == (last < first or last.size < first.size)
   claim if result is some(found) { found.size >= 1 }
 

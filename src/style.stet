@@ -43,7 +43,7 @@ internal fn Series.restarts(self) -> Bool { @by_chapter is some(:restarting(_)) 
 // written.
 internal fn Series.write(self, number: Number) -> Text {
   if @restarts() and number.size > 1 {
-    numeral.write(number[1..], @numerals)
+    numeral.write(copy number[1..], @numerals)
   } else {
     numeral.write(number, @numerals)
   }

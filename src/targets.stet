@@ -30,6 +30,13 @@ pub spec fn are_within(members: [Target], item_count: Int) -> Bool {
 pub fn of_entry_in(chapter: Part?, entry: Entry, index: Index, series: Series) -> Members {
   claim are_within(result, index.numbers.size)
 
+  // Neither a lone number nor a range reaches an item of another chapter.
+  claim if chapter is some(only) {
+    every member in result {
+      if member is :item(item) { index.numbers[item][0] == only }
+    }
+  }
+
   if chapter is some(only) {
     of_entry(entry.within(only), index, series)
   } else {
@@ -80,11 +87,7 @@ pub fn of_range(first: Number, last: Number, index: Index, series: Series) -> Me
   claim (result is none) == (last < first or last.size < first.size)
   claim if result is some(members) { are_members_of(first, last, members, index.numbers) }
 
-  var stretches = try ranges.expand(first, last, index)
-  if series.by_chapter is some(:prefixed(_)) and first.size > 1 {
-    stretches.retain(stretch => not are_empty_chapters(stretch, index))
-  }
-
+  stretches = try ranges.listing(first, last, index, series.by_chapter is some(:prefixed(_)))
   members =
     stretches.map(stretch => of_number(stretch.first, index, () => written_ends(stretch, series)))
   prove every at, member in members { is_lookup(stretches[at].first, member, index.numbers) }
@@ -108,11 +111,6 @@ pub fn of_range(first: Number, last: Number, index: Index, series: Series) -> Me
   }
 
   members
-}
-
-// Between 1.2 and 4.1, a range lists 2 and 3 if no label is or begins with them.
-fn are_empty_chapters(stretch: Stretch, index: Index) -> Bool {
-  stretch.first.size == 1 and index.find(stretch.first) is :missing
 }
 
 fn written_ends(stretch: Stretch, series: Series) -> Ends {

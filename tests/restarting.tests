@@ -96,6 +96,8 @@ test without_problems {
   "note 1 of section 1(a)–1(c)"             => "note 3 of section 2(a)–2(c)"
   "notes 4–5 of sections 1–2"               => "notes ??4–??5 of sections 2 and 1"
   "note 1 of sections 1 and 9"              => "note ??1 of sections 2 and ??9"
+  "note 1 of sections 9 and 1"              => "note ??1 of sections ??9 and 2"
+  "note 1 of sections 1, 2 and 1"           => "note ??1 of sections 2, 1 and 2"
   "note 1 of sections 1 and 1.1"            => "note ??1 of sections 2 and 2.1"
   "note 1 of section ??1"                   => "note ??1 of section ??1"
 
