@@ -35,6 +35,21 @@ const clauses = Series {
   starts_paragraph: true,
 }
 
+const notes = Series {
+  name: "note",
+  order: :by_first_mention,
+  labels: [`[{n}]:`],
+  references: [`note {n}`],
+  by_chapter: :restarting("section"),
+}
+
+const chapter_scraps: List<Text> = [
+  "note 1 of ",
+  "note 1 of §1 ",
+  "note 1 (a) and 1 in §1 (a) and 1 ",
+  "1. a\n[1]:\n",
+]
+
 fn is_quick(scrap: Str, style: Style) -> Bool {
   text = scrap.repeat(400_000 / scrap.size)
   started = Clock.monotonic()
@@ -47,5 +62,6 @@ fn is_quick(scrap: Str, style: Style) -> Bool {
 fn main() -> u8 {
   are_quick = scraps.all(scrap => is_quick(scrap, renumber.markdown))
     and is_quick("1. a, and\n", Style { series: [clauses] })
+    and chapter_scraps.all(scrap => is_quick(scrap, Style { series: [clauses, notes] }))
   if are_quick { 0 } else { 1 }
 }
