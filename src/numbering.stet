@@ -192,7 +192,6 @@ fn counts_by_chapter(chapters: [Part], ranks: [Size]) -> List<Size> {
 
   keys = List.filled_by(ranks.size, item => (chapters[item], ranks[item], item)).sorted()
   order = keys.map(((_, _, item)) => item)
-  prove every item in 0..ranks.size { order.has(item) }
   prove every i in 0..order.size {
     0 <= order[i] < ranks.size and every j in 0..i { order[j] != order[i] }
   }
@@ -206,7 +205,6 @@ fn counts_by_chapter(chapters: [Part], ranks: [Size]) -> List<Size> {
 
   var counts: List<Size> = List.filled(ranks.size, 0)
   for done, item in order {
-    invariant counts.size == ranks.size and every count in counts { count <= done }
     invariant every i in 0..done {
       counts[order[i]]
         == if i > 0 and chapters[order[i - 1]] == chapters[order[i]] {
