@@ -23,7 +23,7 @@
 - A skipped level counts as 0, so a third-level heading straight after 1 is 1.0.1. With depth markers, the shallowest numbered heading is the first level.
 - Notes and figures are numbered from 1 through the whole document, unless their series has `by_chapter`.
 - No text is moved, so a list of endnotes can come out as 1, 3, 2.
-- Any unmarked reference is a mention, even "see note 5" or one inside another note. Notes with no mention come last.
+- Any unmarked reference is a mention, even "see note 5" or one inside another note (but see Chapters). Notes with no mention come last.
 - Duplicated labels are each flagged, and each gets a number of its own.
 - With `pairs_captions`, pairs are made from the top down, for tables as for figures. A pair's row, and its flag if it's a duplicate, are at its first line. Two images, or two captions, are duplicates. So are an image and a caption with any other line that isn't blank between them, even the rest of a wrapped caption.
 - A heading or caption such as 3a isn't an item. It's a reference to item 3, and is updated or marked like one. That goes for "## 2d graphics" and "## 1990s" too.
