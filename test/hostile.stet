@@ -60,8 +60,9 @@ fn is_quick(scrap: Str, style: Style) -> Bool {
 }
 
 fn main() -> u8 {
+  book = Style { series: [clauses, notes] }
   are_quick = scraps.all(scrap => is_quick(scrap, renumber.markdown))
     and is_quick("1. a, and\n", Style { series: [clauses] })
-    and chapter_scraps.all(scrap => is_quick(scrap, Style { series: [clauses, notes] }))
+    and chapter_scraps.all(scrap => is_quick(scrap, book))
   if are_quick { 0 } else { 1 }
 }
