@@ -1,20 +1,22 @@
 # Notes
 
 ## Open questions
-- Should a prefixed range be flagged if a chapter that it crossed has been deleted, heading and all? A range is read by the labels' old numbers, so "figures 1.1–3.1" takes chapter 2 to have no items if no label is 2.something, and doesn't look for a heading 2. It isn't flagged.
+- With `sorts_notes`, what should happen to notes that mention each other before anything else mentions them, as "[1]: See [2]." and "[2]: See [1]." do? Whichever stands first gives the other the lower number, so no order is both rising and by first mention, and every run would swap them. Rules 3 and 4 are kept, and the call fails with `Ambiguous`. The list could instead be left unsorted and reported.
 
 ## Rules that must always hold
 1. Every reference points to the same items after renumbering as before, in the same order and with the same suffixes.
 2. A reference to a missing or duplicated label is flagged and marked, and never acquires a target.
 3. Renumbering the result changes nothing.
 4. Headings are numbered by depth, notes by first mention and figures by position, and no two of a kind share a number, unless they restart and are in different chapters.
-5. Nothing in my document changes but the numbers in its labels and references, and what joins them.
+5. Nothing in my document changes but the numbers in its labels and references, what joins them, and the order of the notes in a list that I asked to have sorted.
 6. The table has every label's old and new number.
 7. No text or style makes a call panic or loop forever.
 8. Where a clause's lines are wrapped doesn't change what its references point to. A line that reads as a label or as an item of a list isn't a part of the clause (see Lists).
 9. An image and its caption always come out with the same number.
 10. In a series that's numbered by chapter, every item's number agrees with the chapter where it stands, and each chapter counts from 1 with no gap or repeat.
 11. A reference to a restarting series never reaches a chapter that it neither stands in nor names.
+12. When a series has `sorts_notes`, each of its lists comes out in rising order.
+13. Every note keeps its own text and stays in its own list, and no line is lost or repeated.
 
 ## Other rules
 **Labels**
@@ -22,7 +24,7 @@
 - A heading with no number is left alone. To have it numbered, give it any number that's unused and outside every range, such as 0.
 - A skipped level counts as 0, so a third-level heading straight after 1 is 1.0.1. With depth markers, the shallowest numbered heading is the first level.
 - Notes and figures are numbered from 1 through the whole document, unless their series has `by_chapter`.
-- No text is moved, so a list of endnotes can come out as 1, 3, 2.
+- Without `sorts_notes` no text is moved, so a list of endnotes can come out as 1, 3, 2.
 - Any unmarked reference is a mention, even "see note 5" or one inside another note (but see Chapters). Notes with no mention come last.
 - Duplicated labels are each flagged, and each gets a number of its own.
 - With `pairs_captions`, pairs are made from the top down, for tables as for figures. A pair's row, and its flag if it's a duplicate, are at its first line. Two images, or two captions, are duplicates. So are an image and a caption with any other line that isn't blank between them, even the rest of a wrapped caption.
@@ -40,6 +42,15 @@
 - The headings' list is taken whole too. It points to exactly one heading if all its numbers point to the same one, so "section 2(a)–2(c)" does, and "sections 2 (Fees) and 3" and "sections 2.1 and 2.2" don't.
 - A lettered label such as "Figure 3a" never names a chapter. Whether a 3A is a word is decided for the whole document, even in a restarting series.
 - A style is refused if one of its `chapter_words` is blank or a dot, or has a digit.
+
+**Lists of notes**, with `sorts_notes`
+- First mentions and positions are those of the sorted text. So a note that's first mentioned in another note, or a figure whose caption is in one, may get another number than it would without sorting.
+- A heading is never a part of a note, however deeply it's indented. That goes for one with only a depth marker, and for a lettered one such as 3a.
+- A paragraph is as deeply indented as its first line. Only spaces and tabs count, and a tab goes on to the next multiple of 4.
+- Only a label of the same series begins another note. Another series' label, or a lettered one such as "[3a]:", is like any other text.
+- A note takes in the whole of a fenced block that begins in it, blank lines and all, and both halves of a paired image and caption.
+- The line break after a note stays where it is, as does a byte order mark.
+- The table's order is that of the labels in the text that was passed in.
 
 **Code**, with `skips_code`
 - A line that's indented by four columns can't be a heading with depth markers. Its references are still updated, since it may be a paragraph of a list or a note.
