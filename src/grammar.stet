@@ -28,7 +28,13 @@ pub data Grammar {
 
 pub fn Grammar.new(style: Style) -> Grammar {
   check_mark(style.mark, style.series)
-  for series in style.series { check_chapters(series, style.series) }
+  for series in style.series {
+    check_chapters(series, style.series)
+    if series.sorts_notes and series.order is not :by_first_mention {
+      fail InvalidStyle { text: series.name, flaw: :not_by_mention }
+    }
+  }
+
   patterns = style.series.map(parse_patterns)
   check_unshared(style.series, patterns)
   Grammar {

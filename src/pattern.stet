@@ -11,6 +11,7 @@ pub table Flaw        | advice: Str {
   runs_into_number    | "can't be told apart from the numbers beside it"
   headings_by_chapter | "is a series of headings, which can't be numbered by chapter"
   no_chapters         | "has to be the name of just one series, a series of headings, to give chapters"
+  not_by_mention      | "can't have its notes sorted, since it isn't numbered by first mention"
 }
 
 // `text` is the part of the style that's at fault.

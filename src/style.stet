@@ -35,6 +35,10 @@ pub data Series {
 
   // Without this, its items are counted through the whole document.
   by_chapter: ByChapter? = none,
+
+  // Whether to put each of its lists of notes in the order of their new numbers. Only a series
+  // that's numbered by first mention can ask for this.
+  sorts_notes: Bool = false,
 }
 
 internal fn Series.restarts(self) -> Bool { @by_chapter is some(:restarting(_)) }
