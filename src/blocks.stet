@@ -93,7 +93,7 @@ fn list_marker(text: Str) -> Str? {
 }
 
 // Whether it begins with one of the style's depth markers, as a heading with no number does.
-fn is_heading(text: Str, grammar: Grammar) -> Bool {
+pub fn is_heading(text: Str, grammar: Grammar) -> Bool {
   first = text.get(0) else return false
   grammar.patterns.any(each => each.labels.any(label => label.depth_marker == first))
     and text.bytes.first_where(byte => byte != first) is some(' ' | '\t')

@@ -27,9 +27,20 @@ pub fn hide_fenced_lines(text: Str, edit lines: List<Span>) {
 
   claim are_in_order(lines, text)
 
-  var open_fence: Fence? = none, opened_on = 0
-  for at in 0..lines.size {
-    line = lines[at].text_in(text)
+  for at in fenced_lines(text, lines) { lines[at].end = lines[at].start }
+}
+
+// Returns the position of each line that's part of a fenced block.
+pub fn fenced_lines(text: Str, lines: [Span]) -> List<Size> {
+  proved require are_in_order(lines, text)
+
+  claim if succeeds {
+    every at in result { at < lines.size }
+  }
+
+  var fenced = List<Size>(), open_fence: Fence? = none, opened_on = 0
+  for at, span in lines {
+    line = span.text_in(text)
     if open_fence is some(fence) {
       margin = Margin(line)
 
@@ -42,10 +53,11 @@ pub fn hide_fenced_lines(text: Str, edit lines: List<Span>) {
       opened_on = at + 1
     }
 
-    lines[at].end = lines[at].start
+    fenced.push(at)
   }
 
   if open_fence is not none { fail UnclosedFence { line: opened_on } }
+  fenced
 }
 
 fn opening_fence(line: Str) -> Fence? {

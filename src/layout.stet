@@ -203,7 +203,7 @@ fn is_blank_or_labeled(text: Str, line: Span, grammar: Grammar) -> Bool {
   start == line.end or opening_at(up_to_line_end, start, false, false, grammar) is not none
 }
 
-fn line_spans(text: Str) -> List<Span> {
+pub fn line_spans(text: Str) -> List<Span> {
   claim are_in_order(result, text)
 
   var spans = List<Span>(), start = text.size - text.trim_prefix(byte_order_mark).size

@@ -1,0 +1,102 @@
+// Finds where each note of a series begins and ends, and which list it's in.
+import ./blocks
+import ./code
+import ./edits { Span, are_in_order }
+import ./grammar { Grammar }
+import ./layout { Layout }
+import ./margin { Margin }
+import ./numbering { Number }
+import ./phrase { skip_space }
+import ./references
+
+// A quotation's > isn't indentation here, or a quotation after a list would move with its last
+// note.
+const indentation = ascii_set(" \t")
+
+pub data Note {
+  number: Number,
+
+  // Whole lines, apart from the line break after the last. Lines are counted from 1.
+  span: Span,
+  first_line: Size,
+  last_line: Size,
+
+  // The position of its list's first note.
+  list: Size,
+}
+
+// Returns a note for each of the series' labels.
+pub fn find(text: Str, parts: Layout, series: Size, grammar: Grammar) -> List<Note> {
+  proved require parts.fits(text, grammar.style.series.size)
+
+  lines = layout.line_spans(text)
+  fenced = if grammar.style.skips_code {
+    Set.of(code.fenced_lines(text, lines))
+  } else {
+    Set<Size>()
+  }
+
+  headings = heading_places(text, parts, grammar)
+  labels = parts.labels.filter(label => label.series == series)
+
+  var notes = List<Note>(), is_in_list = false, follows_blank = false, label_width = 0
+  var twin: Span? = none
+  for at, line in lines {
+    is_code = fenced.has(at)
+    if not is_code and skip_space(text[..line.end], line.start) == line.end {
+      follows_blank = true
+      continue
+    }
+
+    content = line.text_in(text).trim_end_chars("\r")
+    span = Span { start: line.start, end: line.start + content.size }
+    margin = Margin(content, indentation)
+    if labels.get(notes.size) is some(label) and label.number_span.start < line.end {
+      list = if is_in_list { notes[notes.size - 1].list } else { notes.size }
+      notes.push(Note { number: label.number, span, first_line: at + 1, last_line: at + 1, list })
+      is_in_list = true
+      label_width = margin.width
+      twin = label.twin_span
+    } else if is_in_list {
+      awaits_twin = twin is some(second) and line.start <= second.start
+      is_in_list = (not follows_blank or margin.width > label_width or awaits_twin)
+        and (is_code or not is_heading(text, line, headings, grammar))
+      if is_in_list {
+        notes[notes.size - 1].span.end = span.end
+        notes[notes.size - 1].last_line = at + 1
+      }
+    }
+
+    follows_blank = false
+  }
+
+  notes
+}
+
+// Returns where each heading's number is, in order. One such as 3A only counts if it's taken for a
+// reference, and not for a word.
+fn heading_places(text: Str, parts: Layout, grammar: Grammar) -> List<Size> {
+  proved require parts.fits(text, grammar.style.series.size)
+
+  series = grammar.style.series
+  var lettered = parts.lettered.filter(each => series[each.series].order is :by_depth)
+  if lettered.any(each => each.may_be_word) {
+    starts = Set.of(references.find(text, parts, grammar).map(reference => reference.start))
+    lettered.retain(each => starts.has(each.span.start))
+  }
+
+  numbered = parts.labels.filter(label => series[label.series].order is :by_depth)
+  (numbered.map(label => label.number_span.start) + lettered.map(each => each.span.start)).sorted()
+}
+
+fn is_heading(text: Str, line: Span, places: [Size], grammar: Grammar) -> Bool {
+  require line.is_in(text)
+
+  if places.get(places.partition_point(place => place < line.start)) is some(place)
+      and place < line.end {
+    return true
+  }
+
+  blocks.is_heading(line.text_in(text).trim_start_chars(indentation), grammar)
+    and not (grammar.style.skips_code and code.may_be_indented_code(line.text_in(text)))
+}
