@@ -7,12 +7,12 @@ pub module
 must not panic
 must terminate
 
-import ./src/checked
 import ./src/code
 import ./src/grammar { Grammar }
 import ./src/numeral
 import ./src/pattern
 import ./src/report
+import ./src/sorting
 import ./src/style as styles
 
 pub type Style = styles.Style
@@ -36,9 +36,9 @@ pub type Flaw = pattern.Flaw
 // A reference that points to no one label doesn't make it fail, but is marked in the text.
 pub fn apply(text: Str, style: Style) -> Renumbered fails InvalidStyle | UnclosedFence | Ambiguous {
   // So what's proved and checked there holds of what a caller gets.
-  claim if succeeds { result == checked.renumber(text, Grammar(style)) }
+  claim if succeeds { result == sorting.renumber(text, Grammar(style)) }
 
-  checked.renumber(text, Grammar(style))
+  sorting.renumber(text, Grammar(style))
 }
 
 // Markdown with numbered headings, footnotes such as [^1], and captions such as "Figure 1:".

@@ -19,7 +19,15 @@ import ./targets { Members }
 // What a label or a reference means, apart from its numbers. An item is a position among the
 // series' labels, or none where a reference is marked. The suffix is the b of "figure 3b". It's
 // boxed because there's a link for each member of a range, and few have one.
-pub data Link { series: Size, is_label: Bool, item: Size?, suffix: Box<Text>? = none }
+pub data Link {
+  series: Size,
+  is_label: Bool,
+  item: Size?,
+  suffix: Box<Text>? = none,
+
+  // Whether it's a reference that could be its item's first mention.
+  is_mention: Bool = false,
+}
 
 pub data Outcome {
   renumbered: Renumbered,
@@ -156,7 +164,7 @@ fn Pass.renumber(
   for position, reference in found {
     invariant @text == old @text and has_added(@edits, old @edits, labels, found[..position])
 
-    @update(reference, resolved[position], series, new_index, chapters)
+    @update(reference, resolved[position], series, new_index, chapters, homes)
     scope = chapters.scope_of(reference)
     for mention in doubts.of_reference(reference, scope, resolved[position], old_index, new_index) {
       @flag(:doubtful_number, series, mention.written, mention.span)
@@ -224,8 +232,9 @@ fn Pass.update(
   series: Series,
   new_index: Index,
   chapters: Chapters,
+  homes: [Part],
 ) {
-  require resolved.size == reference.entries.size
+  require resolved.size == reference.entries.size, homes.size == new_index.numbers.size
   proved require every members in resolved { targets.are_within(members, new_index.numbers.size) }
 
   claim @text == old @text and @edits.size == old @edits.size + 1
@@ -234,17 +243,22 @@ fn Pass.update(
 
   writer = Writer { index: new_index, series, style: @style, chapters }
   @edits.push(Edit { span: reference.list_span(), text: writer.list_text(reference, resolved) })
+  chapter = chapters.at(reference.list_span().start)
   for position, entry in reference.entries {
     members = resolved[position]
     for at, target in members {
       if not entry.has_member(at) { continue }
       suffix = entry.suffix_of(at, members.size).map(text => Box.of(text))
-      @links.push(
-        (
-          entry.span(),
-          Link { series: reference.series, is_label: false, item: target.found(), suffix },
-        )
-      )
+      is_mention = target is :item(item) and homes[item] == chapter
+      link = Link {
+        series: reference.series,
+        is_label: false,
+        item: target.found(),
+        suffix,
+        is_mention,
+      }
+
+      @links.push((entry.span(), link))
       if target is :broken(broken) {
         @flag(broken.kind, series, broken.ends.join("–"), entry.first.span)
       }

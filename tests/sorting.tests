@@ -1,5 +1,20 @@
 import renumber { InvalidStyle, Series, Style }
-import ./helpers { figures, notes, sections }
+import ./helpers { book, figures, in_book, notes, sections }
+
+// README.md's first style.
+const plain = Style { series: [book.series[0], notes] }
+
+fn sorting(take style: Style) -> Style {
+  for edit series in style.series { series.sorts_notes = series.order is :by_first_mention }
+
+  style
+}
+
+fn sorted(text: Str) -> Text { in_book(text, sorting(plain)) }
+
+fn rows(text: Str, style: Style) -> List<Text> {
+  renumber.apply(text, style).table.map(row => "{row.old_number}>{row.new_number}@{row.line}")
+}
 
 test "only a series that's numbered by first mention can be sorted" {
   series = Series { ..each(sections, figures), sorts_notes: true }
@@ -8,4 +23,81 @@ test "only a series that's numbered by first mention can be sorted" {
     text: series.name,
     flaw: :not_by_mention,
   }
+}
+
+test "a list is sorted if its series asks, and the table stays as it was" {
+  ending = each("", "\n")
+  text = "Weir [3], mill [1], race [2].\n\n[1]: Mill\n[2]: Race\n[3]: Weir{ending}"
+  expect sorted(text) == "Weir [1], mill [2], race [3]. / [1]: Weir\n[2]: Mill\n[3]: Race{ending}"
+  expect rows(text, sorting(plain)) == ["1>2@3", "2>3@4", "3>1@5"]
+  expect in_book(text, plain)
+    == "Weir [1], mill [2], race [3]. / [2]: Mill\n[3]: Race\n[1]: Weir{ending}"
+}
+
+test "a note moves whole, and Markdown has to ask too" {
+  built = "Built in\nthe spring. /     Burnt in 1814."
+  text = "Weir[^2] and mill[^1]. / [^1]: {built} / [^2]: Of stone. / The end."
+  expect in_book(text, sorting(renumber.markdown))
+    == "Weir[^1] and mill[^2]. / [^1]: Of stone. / [^2]: {built} / The end."
+  expect in_book(text, renumber.markdown)
+    == "Weir[^1] and mill[^2]. / [^2]: {built} / [^1]: Of stone. / The end."
+}
+
+test "the blank lines between notes stay where they are" {
+  expect sorted("See [3], [2], [1]. / [1]: a\n[2]: b / [3]: c")
+    == "See [1], [2], [3]. / [1]: c\n[2]: b / [3]: a"
+}
+
+test "each list is sorted by itself" {
+  expect sorted("See [4], [3], [2], [1]. / [1]: a\n[2]: b / More text. / [3]: c\n[4]: d")
+    == "See [1], [2], [3], [4]. / [3]: b\n[4]: a / More text. / [1]: d\n[2]: c"
+}
+
+test "problems keep the lines of the text that was passed in" {
+  expect sorted("See [5], [9] and [2]. / [7]: a\n[2]: b\n[2]: c\n[5]: d")
+    == "See [1], [??9] and [??2]. / [1]: d\n[2]: a\n[3]: b\n[4]: c"
+      + " ¦ line 1: refers to note 9, which is missing"
+      + " ¦ line 1: refers to note 2, which is labeled more than once"
+      + " ¦ line 4: note 2 is labeled more than once ¦ line 5: note 2 is labeled more than once"
+  expect sorted("[2] / [1]: a\n[8] / [2]: b [9]")
+    == "[1] / [1]: b [??9] / [2]: a\n[??8]"
+      + " ¦ line 4: refers to note 8, which is missing ¦ line 6: refers to note 9, which is missing"
+}
+
+test "10 follows 9" {
+  list = "[1]: a\n[2]: b\n[3]: c\n[4]: d\n[5]: e\n[6]: f\n[7]: g\n[8]: h\n[9]: i\n[10]: j"
+  expect sorted("See [10] and [1–9]. / {list}")
+    == "See [1] and [2–10]. / "
+      + "[1]: j\n[2]: a\n[3]: b\n[4]: c\n[5]: d\n[6]: e\n[7]: f\n[8]: g\n[9]: h\n[10]: i"
+}
+
+test "notes that restart or are prefixed are sorted too" {
+  var style = sorting(plain)
+  style.series[1].by_chapter = :restarting("section")
+  expect in_book(
+    "2. A / See [2], [1]. / [1]: a\n[2]: b\n1. B / See [3], [1]. / [1]: c\n[3]: d",
+    style,
+  ) == "1. A / See [1], [2]. / [1]: b\n[2]: a\n2. B / See [1], [2]. / [1]: d\n[2]: c"
+
+  style.series[1].by_chapter = :prefixed("section")
+  expect in_book("1. A / [3] [2] / [1]: a\n[2]: b\n2. B / [4] / [3]: c\n[4]: d", style)
+    == "1. A / [2.2] [1.1] / [1.1]: b\n[1.2]: a\n2. B / [2.1] / [2.1]: d\n[2.2]: c"
+}
+
+test "line breaks and a byte order mark stay where they are" {
+  expect sorted("\u{feff}[1]: a\r\nb\r\n[2]: c\r\n\r\n[2]")
+    == "\u{feff}[1]: c\r\n[2]: a\r\nb\r\n\r\n[1]"
+  expect sorted("[2]\r\n\r\n[1]: a\r\n[2]: b") == "[1]\r\n\r\n[1]: b\r\n[2]: a"
+}
+
+test "a note's lines are still known if a broken range takes one away" {
+  expect sorted("[3] [2] [1–\n2] / [1]: [1–\n2]\n[2]: b\n[3]: [9]")
+    == "[1] [2] [3, 2] / [1]: [??9]\n[2]: b\n[3]: [3, 2] ¦ line 7: refers to note 9, which is missing"
+}
+
+test "a caption in a note is numbered where it comes to stand" {
+  text = "[2], figure 1\n\n[1]: a\nFigure 1: b\n[2]: c\nFigure 2: d"
+  style = sorting(Style { series: [figures, notes] })
+  expect in_book(text, style) == "[1], figure 2 / [1]: c\nFigure 1: d\n[2]: a\nFigure 2: b"
+  expect rows(text, style) == ["1>2@4", "2>1@6", "1>2@3", "2>1@5"]
 }
