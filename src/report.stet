@@ -50,6 +50,8 @@ pub data Renumbered {
 
 // The renumbered text wouldn't be read the way that the original was, as when a line that begins
 // with a rewritten range comes to look like a label. Rewrapping or rewording the line mends it.
+// Sorting notes can have the same effect, as when one would take in a paragraph that wasn't its
+// own.
 pub data Ambiguous { line: Int }
 
 Ambiguous is Shown {

@@ -4,9 +4,8 @@ import ./checked
 import ./draft { Draft }
 import ./grammar { Grammar }
 import ./layout { Label }
-import ./notes
 import ./numbering
-import ./pass
+import ./reading { Reading }
 import ./report { Ambiguous, Problem, Renumbered, Row }
 
 pub fn renumber(text: Str, grammar: Grammar) -> Renumbered {
@@ -44,14 +43,18 @@ fn original_table(table: [Row], arranged: Draft, labels: [Label]) -> List<Row> {
 }
 
 fn arrange(text: Str, grammar: Grammar) -> Draft {
-  var current = Draft(text)
-  for position, series in grammar.style.series {
-    if not series.sorts_notes { continue }
-    found = notes.find(current.text, layout.split(current.text, grammar), position, grammar)
-    mentions = pass.run(current.text, grammar).links
-      .filter(link => link.series == position and link.is_mention)
-      .filter_map(link => link.item)
-    current = current.sorted(found, numbering.by_first_mention(found.size, mentions))
+  var current = Draft(text), latest = Reading(current, grammar)
+  facts = latest.facts
+  for at in 0..latest.sortables.size {
+    sortable = latest.sortables[at]
+    mentions = sortable.mentions.map(mention => mention.item)
+    current =
+      current.sorted(sortable.notes, numbering.by_first_mention(sortable.notes.size, mentions))
+
+    // A label that has to start a paragraph may now follow prose, or a note may take in a paragraph
+    // that wasn't its own.
+    latest = Reading(current, grammar)
+    if reading.first_difference(facts, latest.facts) is some(line) { fail Ambiguous { line } }
   }
 
   current

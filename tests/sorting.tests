@@ -1,4 +1,4 @@
-import renumber { InvalidStyle, Series, Style }
+import renumber { Ambiguous, InvalidStyle, Series, Style }
 import ./helpers { book, figures, in_book, notes, sections }
 
 // README.md's first style.
@@ -100,4 +100,39 @@ test "a caption in a note is numbered where it comes to stand" {
   style = sorting(Style { series: [figures, notes] })
   expect in_book(text, style) == "[1], figure 2 / [1]: c\nFigure 1: d\n[2]: a\nFigure 2: b"
   expect rows(text, style) == ["1>2@4", "2>1@6", "1>2@3", "2>1@5"]
+}
+
+test "a move is refused if a label would stop being one" {
+  text = "[2]\n\n[1]: a\nb\n\n[2]: c\n1. A"
+  expect renumber.apply(text, sorting(plain)) fails Ambiguous { line: 3 }
+  expect sorted("[2] / [1]: a\nb / [2]: c / 1. A") == "[1] / [1]: c / [2]: a\nb / 1. A"
+
+  wrapped = sorting(Style { series: [Series { ..notes, starts_paragraph: true }] })
+  expect renumber.apply("[2]\n\n[1]: a\n[2]: b\nc", wrapped) fails Ambiguous { line: 3 }
+}
+
+test "a move is refused if a note would take in text that isn't its own" {
+  text = "[2]\n\n[1]: a\n  [2]: b\n\n  c"
+  expect renumber.apply(text, sorting(plain)) fails Ambiguous { line: 3 }
+  expect sorted("[2] / [1]: a\n  [2]: b / c") == "[1] /   [1]: b\n[2]: a / c"
+}
+
+const asides = Series { ..notes, name: "aside", labels: [`({n}):`], references: [`({list})`] }
+
+test "each series sorts its own lists, if it asks" {
+  both = sorting(Style { series: [notes, asides] })
+  text = "[2] (2) / [1]: a\n[2]: b / (1): c\n(2): d"
+  expect in_book(text, both) == "[1] (1) / [1]: b\n[2]: a / (1): d\n(2): c"
+  expect in_book(text, Style { series: [notes, both.series[1]] })
+    == "[1] (1) / [2]: a\n[1]: b / (1): d\n(2): c"
+  expect in_book("[2] (2) / [1]: a\n(1): c\n(2): d / [2]: b", both)
+    == "[1] (1) / [1]: b / [2]: a\n(1): d\n(2): c"
+
+  // The aside is in the second note, and the first note would come to be in the aside.
+  expect renumber.apply("[2]\n\n[1]: a\n[2]: b\n(1): c", both) fails Ambiguous { line: 5 }
+}
+
+test "a range that can't be rewritten is refused at its line in the text that was passed in" {
+  text = "2. B\n1. A\n3. C\n\n[2]\n\n[1]: sections 1-2-3\n[2]: b"
+  expect renumber.apply(text, sorting(plain)) fails Ambiguous { line: 7 }
 }
