@@ -51,7 +51,7 @@ pub data Renumbered {
 // The renumbered text wouldn't be read the way that the original was, as when a line that begins
 // with a rewritten range comes to look like a label. Rewrapping or rewording the line mends it.
 // Sorting notes can have the same effect, as when one would take in a paragraph that wasn't its
-// own.
+// own, or when notes first mention each other in a ring, and so would swap places on every run.
 pub data Ambiguous { line: Int }
 
 Ambiguous is Shown {

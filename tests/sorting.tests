@@ -136,3 +136,28 @@ test "a range that can't be rewritten is refused at its line in the text that wa
   text = "2. B\n1. A\n3. C\n\n[2]\n\n[1]: sections 1-2-3\n[2]: b"
   expect renumber.apply(text, sorting(plain)) fails Ambiguous { line: 7 }
 }
+
+// Numbering first, and then sorting, would give a text that a second run changed.
+test "a note that's first mentioned in another is numbered by where that one comes to stand" {
+  text = "[2] [1]\n\n[1]: a [3]\n[2]: b [4]\n[3]: c\n[4]: d"
+  expect sorted(text) == "[1] [2] / [1]: b [3]\n[2]: a [4]\n[3]: d\n[4]: c"
+  expect rows(text, sorting(plain)) == ["1>2@3", "2>1@4", "3>4@5", "4>3@6"]
+}
+
+test "so is one that's first mentioned in a note that nothing has mentioned yet" {
+  expect sorted("[1]: a [2]\n[2]: b [3]\n[3]: c") == "[1]: c\n[2]: b [1]\n[3]: a [2]"
+  expect sorted("[1]: a [3]\n[2]: b [4] / [2] [1] / [3]: c\n[4]: d")
+    == "[3]: b [1]\n[4]: a [2] / [3] [4] / [1]: d\n[2]: c"
+}
+
+test "sorting one series can reorder another" {
+  text = "(2) (1) / [1]: a\n[2]: b / x / (1): c [3]\n(2): d [4] / [3]: e\n[4]: f"
+  expect in_book(text, sorting(Style { series: [notes, asides] }))
+    == "(1) (2) / [3]: a\n[4]: b / x / (1): d [1]\n(2): c [2] / [1]: f\n[2]: e"
+}
+
+test "notes that first mention each other in a ring have no order, and are refused" {
+  ring = "[1]: a [2]\n[2]: b [1]"
+  expect renumber.apply(ring, sorting(plain)) fails Ambiguous { line: 1 }
+  expect sorted("[2] / {ring}") == "[1] / [1]: b [2]\n[2]: a [1]"
+}
