@@ -45,6 +45,7 @@
 
 **Lists of notes**, with `sorts_notes`
 - First mentions and positions are those of the sorted text. So a note that's first mentioned in another note, or a figure whose caption is in one, may get another number than it would without sorting.
+- A ring of notes that first mention each other may be refused even though a note that mentions itself would give it an order, as in "[1]: [2]", "[2]: [1]" and "[3]: [3] [1]".
 - A heading is never a part of a note, however deeply it's indented. That goes for one with only a depth marker, and for a lettered one such as 3a.
 - A paragraph is as deeply indented as its first line. Only spaces and tabs count, and a tab goes on to the next multiple of 4.
 - Only a label of the same series begins another note. Another series' label, or a lettered one such as "[3a]:", is like any other text.

@@ -1,6 +1,6 @@
 // Scraps of labels, references and prose in any order, whose meaning isn't known.
 import random
-import renumber { Ambiguous, Style }
+import renumber { Ambiguous, Row, Style }
 import ./helpers { book, style }
 
 const scraps: List<Text> = [
@@ -65,6 +65,29 @@ fn check(text: Str, chosen: Style) {
   }
 }
 
+// The lines without their numbers or their line breaks, whatever order they were in.
+fn masked_lines(text: Str) -> List<Text> {
+  text.trim_prefix("\u{feff}").split('\n').map(line => masked(line.trim_end_chars("\r"))).sorted()
+}
+
+fn check_sorted(text: Str, chosen: Style) {
+  var sorting = chosen
+  sorting.series[1].sorts_notes = true
+  sorted = renumber.apply(text, sorting) catch Ambiguous(_) { return }
+  expect renumber.apply(sorted.text, sorting).text == sorted.text
+  expect renumber.apply(sorted.text, chosen).text == sorted.text
+
+  unsorted = renumber.apply(text, chosen) catch Ambiguous(_) { return }
+  expect sorted.table.map(row => Row { ..row, new_number: "" })
+    == unsorted.table.map(row => Row { ..row, new_number: "" })
+  expect sorted.problems.filter(problem => problem.kind is not :doubtful_number)
+    == unsorted.problems.filter(problem => problem.kind is not :doubtful_number)
+  expect sorted.text.ends_with("\n") == text.ends_with("\n")
+  if sorted.table == unsorted.table {
+    expect masked_lines(sorted.text) == masked_lines(unsorted.text)
+  }
+}
+
 test "any jumble is either refused, or keeps its marks and its prose and settles at once" (
   picks: List<u8>,
 ) {
@@ -82,5 +105,21 @@ test "long jumbles do too" (seed: Int) {
     check(text, style)
     check(text, book)
     check(text, renumber.markdown)
+  }
+}
+
+test "sorting a jumble's notes keeps its lines, its rows and its problems" (seed: Int) {
+  var rng = random.new(seed)
+  for _ in 0..10 {
+    text = List
+      .filled_by(30, _ => match rng.below(5) {
+        0 => "\n{" ".repeat(rng.below(2))}[{1 + rng.below(5)}]: "
+        1 => "[{1 + rng.below(5)}] "
+        else => scraps[rng.below(scraps.size)]
+      })
+      .join("")
+    check_sorted(text, style)
+    check_sorted(text, book)
+    check_sorted(text.replace("[", "[^"), renumber.markdown)
   }
 }
