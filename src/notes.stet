@@ -1,7 +1,7 @@
 // Finds where each note of a series begins and ends, and which list it's in.
 import ./blocks
 import ./code
-import ./edits { Span, are_in_order }
+import ./edits { Span }
 import ./grammar { Grammar }
 import ./layout { Layout }
 import ./margin { Margin }
@@ -25,9 +25,20 @@ pub data Note {
   list: Size,
 }
 
+// The notes are parts of the text, in order, and each list's are next to each other.
+pub spec fn are_in_place(found: [Note], text: Str) -> Bool {
+  every i, note in found {
+    note.span.is_in(text) and every j in 0..i {
+      found[j].span.end <= note.span.start and found[j].list <= note.list
+    }
+  }
+}
+
 // Returns a note for each of the series' labels.
 pub fn find(text: Str, parts: Layout, series: Size, grammar: Grammar) -> List<Note> {
   proved require parts.fits(text, grammar.style.series.size)
+
+  claim if succeeds { are_in_place(result, text) }
 
   lines = layout.line_spans(text)
   fenced = if grammar.style.skips_code {

@@ -13,13 +13,19 @@ type Reader {
 
   // The notes that have been read or are waiting to be, and those that are waiting, by their list.
   known: Set<Size> = Set(),
-  waiting: Map<Size, Deque<Size>> = Map(),
+  waiting: Map<Size, Deque<Note>> = Map(),
 }
+  claim every mention in @mentions { mention.item < @notes.size }
+  claim every item in @mentioned { item < @notes.size }
 
 // Returns each note's rank. A list is read in the order in which its notes have been mentioned.
 // Those that haven't been are read as they stand, which is a guess, so their ranks may change again
 // once they've moved.
 pub fn ranks(sortable: Sortable) -> List<Size> {
+  proved require every mention in sortable.mentions { mention.item < sortable.notes.size }
+
+  claim result.size == sortable.notes.size
+
   var reader = Reader { notes: sortable.notes, mentions: sortable.mentions }, next_line = 1
   for item, note in sortable.notes {
     reader.read_lines(next_line, note.first_line - 1)
@@ -35,8 +41,8 @@ pub fn ranks(sortable: Sortable) -> List<Size> {
 fn Reader.read_waiting(edit self, list: Size) {
   // No note waits twice.
   for _ in 0..@notes.size {
-    item = @waiting.get_or_insert(list, Deque()).pop_front() else return
-    @read_lines(@notes[item].first_line, @notes[item].last_line)
+    note = @waiting.get_or_insert(list, Deque()).pop_front() else return
+    @read_lines(note.first_line, note.last_line)
   }
 }
 
@@ -46,7 +52,8 @@ fn Reader.read_lines(edit self, first: Int, last: Int) {
     if mention.line > last { break }
     @mentioned.push(mention.item)
     if @known.add(mention.item) {
-      @waiting.get_or_insert(@notes[mention.item].list, Deque()).push_back(mention.item)
+      note = @notes[mention.item]
+      @waiting.get_or_insert(note.list, Deque()).push_back(note)
     }
   }
 }

@@ -4,6 +4,7 @@ import ./grammar { Grammar }
 import ./layout
 import ./notes { Note }
 import ./pass { Outcome }
+import ./report { Ambiguous }
 
 // A reference that could be the first to mention an item.
 pub data Mention { line: Int, item: Size }
@@ -24,14 +25,18 @@ pub data Extent { lines: List<Int>, list: Int }
 pub data Reading { sortables: List<Sortable>, facts: List<Fact> }
 
 pub fn Reading.new(draft: Draft, grammar: Grammar) -> Reading {
+  claim if succeeds { are_of(result.sortables, draft.text) }
+
   parts = layout.split(draft.text, grammar)
   outcome = pass.run(draft.text, grammar)
   var sortables = List<Sortable>(), facts = link_facts(outcome, draft)
   for position, series in grammar.style.series {
+    invariant are_of(sortables, draft.text)
+
     if not series.sorts_notes { continue }
     found = notes.find(draft.text, parts, position, grammar)
     facts.append(note_facts(found, position, draft))
-    sortables.push(Sortable { notes: found, mentions: mentions_of(position, outcome) })
+    sortables.push(Sortable { notes: found, mentions: mentions_of(position, found.size, outcome) })
   }
 
   facts.sort_by_int(fact => fact.line)
@@ -48,11 +53,19 @@ pub fn first_difference(one: [Fact], other: [Fact]) -> Int? {
   other.get(one.size)?.line
 }
 
-fn mentions_of(series: Size, outcome: Outcome) -> List<Mention> {
+fn mentions_of(series: Size, note_count: Size, outcome: Outcome) -> List<Mention> {
+  claim if succeeds {
+    every mention in result { mention.item < note_count }
+  }
+
   var mentions = List<Mention>()
   for at, link in outcome.links {
     if link.series == series and link.is_mention and link.item is some(item) {
-      mentions.push(Mention { line: outcome.link_lines[at], item })
+      line = outcome.link_lines[at]
+
+      // Every label begins a note, so only a bug could fail here, and the package may not panic.
+      if item >= note_count { fail Ambiguous { line } }
+      mentions.push(Mention { line, item })
     }
   }
 
@@ -91,4 +104,11 @@ fn note_facts(found: [Note], series: Size, draft: Draft) -> List<Fact> {
   }
 
   facts
+}
+
+pub spec fn are_of(sortables: [Sortable], text: Str) -> Bool {
+  every each in sortables {
+    notes.are_in_place(each.notes, text)
+      and every mention in each.mentions { mention.item < each.notes.size }
+  }
 }

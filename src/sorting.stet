@@ -10,6 +10,18 @@ import ./reading { Reading, Sortable }
 import ./report { Ambiguous, Problem, Renumbered, Row }
 
 pub fn renumber(text: Str, grammar: Grammar) -> Renumbered {
+  spec is_asked = any series in grammar.style.series { series.sorts_notes }
+
+  // So what's proved and checked there holds of the text itself, or else of its sorted draft.
+  claim if succeeds and not is_asked { result == checked.renumber(text, grammar) }
+  claim if succeeds and is_asked {
+    result.text == checked.renumber(arrange(text, grammar).text, grammar).text
+  }
+
+  claim if succeeds and is_asked {
+    has_same_rows(result.table, checked.renumber(arrange(text, grammar).text, grammar).table)
+  }
+
   if not grammar.style.series.any(series => series.sorts_notes) {
     return checked.renumber(text, grammar)
   }
@@ -62,6 +74,8 @@ fn first_out_of_order<K: Ordered>(found: [Note], key: fn(Size) -> K) -> Int? {
 fn original_table(table: [Row], arranged: Draft, labels: [Label]) -> List<Row> {
   require table.size == labels.size
 
+  claim has_same_rows(result, table)
+
   series = labels.map(label => label.series).sorted()
   List
     .filled_by(
@@ -81,6 +95,7 @@ fn arrange(text: Str, grammar: Grammar) -> Draft {
   // with an earlier one, which is replaced half as often each time (Brent's algorithm).
   var earlier = current.text, rounds_left = facts.size, round = 0
   loop {
+    invariant reading.are_of(latest.sortables, current.text)
     decreases rounds_left
 
     (next, moved_line) = next_draft(current, latest.sortables) else return current
@@ -99,6 +114,8 @@ fn arrange(text: Str, grammar: Grammar) -> Draft {
 
 // Sorts the first series that needs it, if any. It also returns the line of a note that moved.
 fn next_draft(current: Draft, sortables: [Sortable]) -> (Draft, Int)? {
+  proved require reading.are_of(sortables, current.text)
+
   for sortable in sortables {
     ranks = ranking.ranks(sortable)
     line = first_out_of_order(sortable.notes, item => ranks[item]) else continue
@@ -106,4 +123,11 @@ fn next_draft(current: Draft, sortables: [Sortable]) -> (Draft, Int)? {
   }
 
   none
+}
+
+// Only their order and their lines may differ.
+spec fn has_same_rows(table: [Row], other: [Row]) -> Bool {
+  table.size == other.size and every row in other {
+    any each in table { each == Row { ..row, line: each.line } }
+  }
 }
