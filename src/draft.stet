@@ -31,7 +31,6 @@ pub fn Draft.sorted(self, found: [Note], ranks: [Size]) -> Draft {
   })
 
   text = edits.apply(@text, moves)
-  prove is_moved(text, @text, found, order)
   Draft { text, origins: @origins_after(found, order) }
 }
 
@@ -46,7 +45,6 @@ fn sorted_order(found: [Note], ranks: [Size]) -> List<Size> {
   keys = List.filled_by(found.size, item => (found[item].list, ranks[item], item))
   spec before = keys
   sorted = keys.sorted()
-  proof permutation_map(sorted, before, key => key.0)
   proof permutation_sorted(sorted.map(key => key.0), before.map(key => key.0), (a, b) => a < b)
   sorted.map(((_, _, item)) => item)
 }

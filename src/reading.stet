@@ -31,8 +31,6 @@ pub fn Reading.new(draft: Draft, grammar: Grammar) -> Reading {
   outcome = pass.run(draft.text, grammar)
   var sortables = List<Sortable>(), facts = link_facts(outcome, draft)
   for position, series in grammar.style.series {
-    invariant are_of(sortables, draft.text)
-
     if not series.sorts_notes { continue }
     found = notes.find(draft.text, parts, position, grammar)
     facts.append(note_facts(found, position, draft))

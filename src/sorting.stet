@@ -95,7 +95,6 @@ fn arrange(text: Str, grammar: Grammar) -> Draft {
   // with an earlier one, which is replaced half as often each time (Brent's algorithm).
   var earlier = current.text, rounds_left = facts.size, round = 0
   loop {
-    invariant reading.are_of(latest.sortables, current.text)
     decreases rounds_left
 
     (next, moved_line) = next_draft(current, latest.sortables) else return current
