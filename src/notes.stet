@@ -35,11 +35,10 @@ pub spec fn are_in_place(found: [Note], text: Str) -> Bool {
 }
 
 // Returns a note for each of the series' labels.
-pub fn find(text: Str, parts: Layout, series: Size, grammar: Grammar) -> List<Note> {
-  proved require parts.fits(text, grammar.style.series.size)
-
+pub fn find(text: Str, series: Size, grammar: Grammar) -> List<Note> {
   claim if succeeds { are_in_place(result, text) }
 
+  parts = layout.split(text, grammar)
   lines = layout.line_spans(text)
   fenced = if grammar.style.skips_code {
     Set.of(code.fenced_lines(text, lines))

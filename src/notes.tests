@@ -24,7 +24,7 @@ const mixed = Style {
 fn outlined(text: Str) -> Text {
   grammar = Grammar(mixed)
   var output = "", copied = 0
-  for at, note in find(text, layout.split(text, grammar), 0, grammar) {
+  for at, note in find(text, 0, grammar) {
     expect note.first_line == text[..note.span.start].count("\n") + 1
     expect note.last_line == text[..note.span.end].count("\n") + 1
     inner = note.span.text_in(text)

@@ -1,7 +1,6 @@
 // Reads a draft, to find its notes and to tell whether moving them has changed what it means.
 import ./draft { Draft }
 import ./grammar { Grammar }
-import ./layout
 import ./notes { Note }
 import ./pass { Outcome }
 import ./report { Ambiguous }
@@ -27,12 +26,11 @@ pub data Reading { sortables: List<Sortable>, facts: List<Fact> }
 pub fn Reading.new(draft: Draft, grammar: Grammar) -> Reading {
   claim if succeeds { are_of(result.sortables, draft.text) }
 
-  parts = layout.split(draft.text, grammar)
   outcome = pass.run(draft.text, grammar)
   var sortables = List<Sortable>(), facts = link_facts(outcome, draft)
   for position, series in grammar.style.series {
     if not series.sorts_notes { continue }
-    found = notes.find(draft.text, parts, position, grammar)
+    found = notes.find(draft.text, position, grammar)
     facts.append(note_facts(found, position, draft))
     sortables.push(Sortable { notes: found, mentions: mentions_of(position, found.size, outcome) })
   }
