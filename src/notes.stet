@@ -52,6 +52,12 @@ pub fn find(text: Str, series: Size, grammar: Grammar) -> List<Note> {
   var notes = List<Note>(), is_in_list = false, follows_blank = false, label_width = 0
   var twin: Span? = none
   for at, line in lines {
+    // `stet prove` can infer these, but takes much longer.
+    invariant are_in_place(notes, text) and if is_in_list { not notes.is_empty() }
+    invariant every note in notes {
+      at > 0 and note.span.end <= lines[at - 1].end and note.list < notes.size
+    }
+
     is_code = fenced.has(at)
     if not is_code and skip_space(text[..line.end], line.start) == line.end {
       follows_blank = true
