@@ -58,3 +58,65 @@ These follow the written rules, but could hurt a user. None reports a problem, u
 - **A named footnote splits a list.** "[^1]: a" / "[^x]: b" / "[^2]: c" can still read 2, x, 1 when it's sorted.
 - **Two leftover notes that mention each other fail the whole call,** when it sorts (the open question in NOTES.md). The message, "line 4 would be read differently once it's renumbered", doesn't hint at a ring.
 - **A chain of notes that nothing above mentions is slow to sort,** as README.md says: 4,000 notes, in 94 KB, took 48 s.
+
+## 2027-01-08, a second review, at 8c9eedc
+The code is the same, so the bugs above are still open. I read it, and tried what that review didn't, through the demo and a scratch caller:
+- About 150 texts written by hand: Markdown's tables, HTML and underlined headings, styles in other languages, words that look like Roman numerals or letters, and other ways to number headings.
+- 6,000 generated sentences, each spaced or wrapped in ten ways, with tabs, quotations, CR LF and no-break spaces. Bug 1 was the only difference.
+- 20,000 generated lists of ranges with known answers, in all four kinds of numerals, four languages and three marks, with missing and duplicated labels. All were right.
+- Twelve kinds of large text, at two sizes up to 1.3 MB, such as duplicates, paired captions, lettered headings and named chapters. The slowest took 1.5 s.
+
+### Bugs
+None of these reports a problem. Bugs 1 to 3 use `renumber.markdown`, and their text follows "## 2 A" / "## 3 B" / "## 1 C" and a blank line.
+
+**1. A percentage or an amount is changed if a tab or a no-break space comes before it.** Take "- Rent is in section 2 and" + a tab and "3% is added."
+- Right: "section 1 and" + "3% is added.", by NOTES.md's rules 5 and 8 and its rule on percentages. That's what comes out on one line, or with spaces for the tab.
+- Got: "section 1 and" + "2% is added."
+- The same goes for a numbered clause in README.md's first style, and for ">Rent is in section 2 and" + ">3% is added." With U+00A0 before the amount, "section 2 and 3,500" becomes "section 1 and 2,500".
+
+**2. After fenced code that's commented out, prose and headings are skipped.** This is like the earlier bug 1, with neither a footnote nor indented code.
+````text
+<!-- ```sh
+make
+``` -->
+
+See section 2.
+
+## 9 D
+
+```sh
+ls
+```
+````
+- Right: "See section 1." and "## 4 D", by rules 1, 4 and 6, since those lines are outside both the comment and the code.
+- Got: all of this unchanged, so the reference to A now points to B.
+
+**3. A lone backtick in a table hides references, up to a backtick in a later row.**
+```text
+| Key | Use |
+|-|-|
+| ` | Console, see section 2 |
+| `q` | Quit, see section 2 |
+```
+- Right: "section 1" in both rows, by rule 1. A code span can't leave its cell, so neither is code.
+- Got: "Console, see section 2", which now points to B, and "Quit, see section 1".
+- It also happens after an underlined heading: "The \` key" + "=====" + "See section 2 and \`x\`." keeps its 2.
+
+**4. A pattern with an accent misses the same word with a combining accent.** Take headings with the label `{n}. ` and the reference `sección {n}`, with ó as U+00F3. The text is "2. A" / "1. B" / "Véase la sección 2.", with ó as "o" and U+0301.
+- Right: "sección 1", as with U+00F3. README.md says that the encoding of accents doesn't change a reference's numbers.
+- Got: "1. A" / "2. B" / "Véase la sección 2.", which now points to B.
+
+**5. Some words aren't matched in capitals.** Take bug 4's headings, the reference `şekil {n}` and the text "ŞEKİL 2."
+- Right: "ŞEKİL 1.", since README.md says that case doesn't matter. "РАЗДЕЛ 2" is updated for `раздел {n}`.
+- Got: "ŞEKİL 2.", which now points to B. So it is with "FUSSNOTE" for `Fußnote`, and "ΣΧΗΜΑ" for `σχήμα`.
+
+### For the owner to decide
+These follow the written rules, but could hurt a user. None reports a problem. Those that give no headings have the ones above.
+- **Headings such as "1.0" lose their outline.** In README.md's first style, 1.0, 1.1, 2.0 and 2.1 become 0.1, 0.2, 0.3 and 0.4. A paragraph that begins "3.5 million people" is a heading too, and became "1.1 million people".
+- **Only the first number that's left out of a list is judged.** Under the headings 1, 2, 4, 3, "section 1, 2, 3 for more", "sections 1; 2; 3" and "section 1, 2–3 for more" keep a 3 that's now another section's. README.md reads as if a number straight after a comma were noticed.
+- **Words are taken for Roman numerals and letters.** With the first two items swapped, "In this chapter I argue" becomes "chapter II argue", "clause ii, i.e. the fee" becomes "clause i, ii.e. the fee", and "exhibit B, A. Smith's letter" becomes "exhibit A, B. Smith's letter".
+- **A range of percentages isn't taken for a quantity.** "section 2 and 1–3% of cases" becomes "section 1, 3 and 1–2% of cases".
+- **A comment in `<pre>` can be a heading.** "# 4 workers" becomes "# 1 workers", and the real headings become 0.1, 0.2 and 0.3.
+- **A footnote named `[^1-2]` is read as a range.** If notes 1 and 2 swap, it and its label become `[^2, 1]`.
+- **More wordings keep an old number:** the 3 of "sections 1, S2 and 3", of `sections 1[^1] and 3` and of `sections 1 ([Fees](#fees)) and 3`, the 2 of "Figures 1(a,b), 2 show", `section&nbsp;2`, `Section [2](#a)`, "Fig.1", and "chapter IIA" in Roman numerals.
+- **"[1]—[3]" and "[1] – [3]" only have their ends updated,** and came out running from 2 to 1.
