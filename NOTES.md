@@ -1,7 +1,7 @@
 # Notes
 
 ## Open questions
-- With `sorts_notes`, what should happen to notes that mention each other before anything else mentions them, as "[1]: See [2]." and "[2]: See [1]." do? Whichever stands first gives the other the lower number, so no order is both rising and by first mention, and every run would swap them. Rules 3 and 4 are kept, and the call fails with `Ambiguous`. The list could instead be left unsorted and reported.
+None.
 
 ## Rules that must always hold
 1. Every reference points to the same items after renumbering as before, in the same order and with the same suffixes.
@@ -45,7 +45,7 @@
 
 **Lists of notes**, with `sorts_notes`
 - First mentions and positions are those of the sorted text. So a note that's first mentioned in another note, or a figure whose caption is in one, may get another number than it would without sorting.
-- A ring of notes that first mention each other may be refused even though a note that mentions itself would give it an order, as in "[1]: [2]", "[2]: [1]" and "[3]: [3] [1]".
+- A ring of notes that first mention each other is refused, since every run would swap them. It may be refused even though a note that mentions itself would give it an order, as in "[1]: [2]", "[2]: [1]" and "[3]: [3] [1]".
 - A heading is never a part of a note, however deeply it's indented. That goes for one with only a depth marker, and for a lettered one such as 3a.
 - A paragraph is as deeply indented as its first line. Only spaces and tabs count, and a tab goes on to the next multiple of 4.
 - Only a label of the same series begins another note. Another series' label, or a lettered one such as "[3a]:", is like any other text.
