@@ -1,5 +1,6 @@
 // Prose is never taken for code, whatever backticks or tildes come before it.
-import renumber { markdown }
+import random { Rng }
+import renumber { UnclosedFence, markdown }
 
 fn manual(note: Str, usage: Int, setup: Int) -> Text {
   "## {usage} Usage\n\nRun it.[^1]\n\n{note}\n\nSee section {usage}.\n\n"
@@ -20,4 +21,84 @@ test "a traceback's tildes aren't refused" {
   text = "It fails:\n\n    print(a[0] / b)\n          ~~~~~^~~\n    ZeroDivisionError"
   result = renumber.apply(text, markdown)
   expect result.text == text and result.problems == []
+}
+
+// In what follows, "§@" is a reference that has to be updated, and "§2" is code that has to be
+// kept.
+
+fn pick(edit rng: Rng, choices: [Str]) -> Text { choices[rng.below(choices.size)] }
+
+fn prose(edit rng: Rng) -> Text {
+  pick(edit rng, ["See §@.", "See §@, `§2` and §@.", "See §@ and ```§2```.", "A `b\n§2` §@"])
+}
+
+// A fence, or anything else that could open code if it stood in prose.
+fn ticks(edit rng: Rng) -> Text {
+  pick(edit rng, ["```", "```sh", "````", "~~~", "  ~~~~^~~", "- ```", "> ```", "a ` b"])
+}
+
+fn with_margin(text: Str, first: Str, later: Str) -> Text {
+  first + text.replace("\n", "\n{later}")
+}
+
+fn fenced(edit rng: Rng) -> Text {
+  fence = pick(edit rng, ["```", "~~~"])
+  content = pick(edit rng, ["§2", "\n§2\n\n# 2 §2", "§2\n    {fence}\n§2", "<!-- §2", "§2 -->"])
+  "{fence}{pick(edit rng, ["", "sh"])}\n{content}\n{fence}"
+}
+
+// The prose before it keeps it out of any list, and the prose after it ends it.
+fn indented(edit rng: Rng) -> Text {
+  code = if rng.below(3) == 0 { fenced(edit rng) } else { "§@\n\n{ticks(edit rng)}\n§@" }
+  "Like so:\n\n{with_margin(code, "    ", "    ")}{pick(edit rng, ["\n", "\n\n"])}{prose(edit rng)}"
+}
+
+// What comes before the first line of each, and before its other lines.
+const containers: List<(Text, Text)> = [
+  ("> ", "> "),
+  ("- ", "  "),
+  ("10. ", "    "),
+  ("[^x]: A\n    ", "    "),
+]
+
+fn block(edit rng: Rng, depth: Int) -> Text {
+  match rng.below(if depth == 0 { 3 } else { 5 }) {
+    0 => prose(edit rng)
+    1 => fenced(edit rng)
+    2 => indented(edit rng)
+    else => {
+      (first, later) = containers[rng.below(containers.size)]
+      with_margin(blocks(edit rng, depth - 1), first, later)
+    }
+  }
+}
+
+fn blocks(edit rng: Rng, depth: Int) -> Text {
+  List.filled_by(1 + rng.below(3), _ => block(edit rng, depth)).join("\n\n")
+}
+
+fn check(seed: Int) {
+  var rng = random.new(seed)
+  text = "## @ A\n\n{blocks(edit rng, 3)}\n\n## ¦ B\n\n{blocks(edit rng, 1)}".replace(
+    "\n",
+    pick(edit rng, ["\n", "\r\n"]),
+  )
+  result = renumber.apply(text.replace("@", "2").replace("¦", "1"), markdown)
+  expect result.text == text.replace("@", "1").replace("¦", "2")
+  expect result.problems == []
+}
+
+test "however blocks are nested, the prose is updated and the code is kept" (seed: Int) {
+  check(seed)
+}
+
+// These are the same on every run, however few inputs the test above is given.
+test "so they are in the first 500 documents" { check(each(0..500)) }
+
+test "a fence that never ends is refused, however deeply it's nested" {
+  (outer, outer_later) = each(containers)
+  (inner, inner_later) = each(containers)
+  item = with_margin("A\n\n{each("```", "~~~sh")}\n§2", inner, inner_later)
+  text = with_margin(item, outer, outer_later)
+  expect renumber.apply(text, markdown) fails UnclosedFence { line: text.count("\n") }
 }
