@@ -25,6 +25,12 @@ test "wrapped references can look like a list" {
   expect rewritten("Sections 2\n- 3 or sections 2\n- 3") == "Sections 3\n- 4 or sections 3\n- 4"
 }
 
+test "a reference wraps in a quotation that opens on an item's or a note's first line" {
+  (first, later) = each(("- ", "  "), ("10. - ", "      "), ("> - ", ">   "), ("[^x]: ", "    "))
+  expect rewritten_markdown("{first}> A `b\n{later}> §2` in section\n{later}> 4")
+    == "{first}> A `b\n{later}> §2` in section\n{later}> 2"
+}
+
 fn pick(edit rng: Rng, choices: [Str]) -> Text { choices[rng.below(choices.size)] }
 
 // Text that could carry on a reference before it, and be carried on by what comes after it. Some
