@@ -29,7 +29,7 @@ pub fn Blocks.close(edit self) { @open_line = none }
 pub fn Blocks.add_labeled(edit self, line: Str, can_wrap: Bool) {
   from line
 
-  @begin(Margin(line))
+  @begin(line)
   @open_line = if can_wrap { line } else { none }
 }
 
@@ -47,7 +47,7 @@ pub fn Blocks.add_prose(edit self, line: Str, grammar: Grammar) -> Bool {
     and margin.quotes <= @quotes
     and not (marker is some(text) and @begins_item(text, margin, previous, grammar))
   if not carries_on {
-    @begin(margin)
+    @begin(line)
     if marker is some(text) {
       @item_column = margin.width + text.size + 1
       if number_of(text) is some(number) { @item_numbers[margin.width] = number }
@@ -58,9 +58,30 @@ pub fn Blocks.add_prose(edit self, line: Str, grammar: Grammar) -> Bool {
   carries_on
 }
 
-fn Blocks.begin(edit self, margin: Margin) {
-  @quotes = margin.quotes
-  @item_column = min(@item_column, margin.width)
+fn Blocks.begin(edit self, line: Str) {
+  @quotes = quotes_in(line)
+  @item_column = min(@item_column, Margin(line).width)
+}
+
+// A quotation can also open after an item's marker or a note's label, as in "- > Text".
+fn quotes_in(line: Str) -> Size {
+  var at = 0, quotes = 0
+  loop {
+    invariant quotes <= at and line.is_boundary(at)
+    decreases line.size - at
+
+    margin = Margin(line[at..])
+    quotes += margin.quotes
+    opening = (list_marker(margin.rest) else note_label(margin.rest)) else return quotes
+    at = line.size - margin.rest.size + opening.size
+  }
+}
+
+// Returns the footnote's label that the text begins with, such as "[^1]:" or "[^weir]:".
+fn note_label(text: Str) -> Str? {
+  if not text.starts_with("[^") { return none }
+  closing = try text.find(']')
+  if text.get(closing + 1) == ':' { text[..closing + 2] } else { none }
 }
 
 // If not, it may end a wrapped reference, such as "section 4." or "sections 3 - 5".
