@@ -55,6 +55,8 @@ None.
 
 **Code**, with `skips_code`
 - A line that's indented by four columns can't be a heading with depth markers. Its references are still updated, since it may be a paragraph of a list or a note.
+- An item's text begins one column after its marker, and a footnote's four columns in, however long its label is. For telling what's indented code, either ends at the first line that's indented less.
+- A code span that opens in indented code has to close in it, or it hides nothing.
 - A fence that opens in a quotation has to close in it, or the call fails with `UnclosedFence`.
 
 **Marks**

@@ -78,7 +78,7 @@ fn quotes_in(line: Str) -> Size {
 }
 
 // Returns the footnote's label that the text begins with, such as "[^1]:" or "[^weir]:".
-fn note_label(text: Str) -> Str? {
+pub fn note_label(text: Str) -> Str? {
   if not text.starts_with("[^") { return none }
   closing = try text.find(']')
   if text.get(closing + 1) == ':' { text[..closing + 2] } else { none }
@@ -102,7 +102,7 @@ fn number_of(marker: Str) -> Size? { Size.of(try marker.trim_end_chars(closers).
 fn ends_in_digit(line: Str) -> Bool { line.trim_end().bytes.last() is some('0'..='9') }
 
 // Returns the bullet or the number that the text begins with, if it's written like a list item.
-fn list_marker(text: Str) -> Str? {
+pub fn list_marker(text: Str) -> Str? {
   size = text.bytes.skip(0, digits)
   is_marker = match text.get(size) {
     some('-' | '*' | '+') => size == 0

@@ -1,15 +1,10 @@
 // Finds Markdown's fenced code and code spans, in which items[1] isn't a reference.
 import ./edits { Span, are_in_order }
-import ./margin { Columns, Margin }
+import ./margin { Columns, Margin, bullets }
+import ./nesting { Indent, Nesting, code_indentation }
 
 const backticks = ascii_set("`")
 const tildes = ascii_set("~")
-
-// Markdown takes a line that's indented this far as code, whatever is on it.
-const code_indentation = 4
-
-// What can come before a fence that opens an item of a list.
-const bullets = ascii_set(" \t>-*+.)0123456789")
 
 // Going on would leave the rest of the document with its old numbers.
 pub data UnclosedFence { line: Int }
@@ -21,43 +16,111 @@ UnclosedFence is Shown {
 // The backticks or tildes that opened a block, and their place.
 data Fence { run: Str, column: Columns, quotes: Size }
 
+pub data Code {
+  // The position of each line that's part of a fenced block.
+  fenced: List<Size> = [],
+
+  // The stretches of indented code, in order. A code span that opens in one has to close in it.
+  enclosures: List<Span> = [],
+}
+
 // Empties each line that's part of a fenced block.
-pub fn hide_fenced_lines(text: Str, edit lines: List<Span>) {
-  proved require are_in_order(lines, text)
+pub fn Code.hide_fenced_lines(self, text: Str, edit lines: List<Span>) {
+  proved require are_in_order(lines, text) and every at in @fenced { at < lines.size }
 
   claim are_in_order(lines, text)
 
-  for at in fenced_lines(text, lines) { lines[at].end = lines[at].start }
+  for at in @fenced { lines[at].end = lines[at].start }
 }
 
-// Returns the position of each line that's part of a fenced block.
-pub fn fenced_lines(text: Str, lines: [Span]) -> List<Size> {
+pub fn find(text: Str, lines: [Span]) -> Code {
   proved require are_in_order(lines, text)
 
   claim if succeeds {
-    every at in result { at < lines.size }
+    every at in result.fenced { at < lines.size }
   }
 
-  var fenced = List<Size>(), open_fence: Fence? = none, opened_on = 0
+  var code = Code {}, nested = Nesting(), is_in_paragraph = false, unclosed = Map<Text, Size>()
   for at, span in lines {
+    if code.fenced.last() is some(last) and at <= last { continue }
     line = span.text_in(text)
-    if open_fence is some(fence) {
-      margin = Margin(line)
-
-      // A fence that's left open in a quotation mustn't be closed by a later block's.
-      if margin.quotes < fence.quotes { break }
-      if closes(margin, fence) { open_fence = none }
-    } else {
-      fence = opening_fence(line) else continue
-      open_fence = fence
-      opened_on = at + 1
+    indented = nested.add(line)
+    last: Size? = match (opening_fence(line), indented) {
+      (none, _) => none
+      (some(fence), some(indent)) => enclosed_block_end(
+        text,
+        lines,
+        at,
+        fence,
+        edit unclosed,
+        next => indent.holds(next.text_in(text)),
+      )
+      (some(fence), none) => block_end(text, lines, at, fence)
+        else fail UnclosedFence { line: at + 1 }
     }
 
-    fenced.push(at)
+    if last is some(end) {
+      for each in at..=end { code.fenced.push(each) }
+      is_in_paragraph = false
+    } else if indented is not none and not is_in_paragraph {
+      code.add_indented(span)
+    } else {
+      content = Margin(line).rest
+      is_in_paragraph = not content.is_blank() and not content.starts_with("#")
+    }
   }
 
-  if open_fence is not none { fail UnclosedFence { line: opened_on } }
-  fenced
+  code
+}
+
+fn Code.add_indented(edit self, line: Span) {
+  if @enclosures.last() is some(above) and above.end == line.start - 1 {
+    @enclosures[@enclosures.size - 1].end = line.end
+  } else {
+    @enclosures.push(line)
+  }
+}
+
+// Returns the line that closes the block that opens on line `first`.
+fn block_end(text: Str, lines: [Span], first: Size, fence: Fence) -> Size? {
+  proved require are_in_order(lines, text)
+
+  claim if result is some(last) { last < lines.size }
+
+  for at in first + 1..lines.size {
+    margin = Margin(lines[at].text_in(text))
+
+    // A fence that's left open in a quotation mustn't be closed by a later block's.
+    if margin.quotes < fence.quotes { break }
+    if closes(margin, fence) { return at }
+  }
+
+  none
+}
+
+// The same for a fence in indented code, which is only being shown unless it's closed there too.
+// `unclosed` has the line up to which each run stays open, so that the text is only searched once.
+fn enclosed_block_end(
+  text: Str,
+  lines: [Span],
+  first: Size,
+  fence: Fence,
+  edit unclosed: Map<Text, Size>,
+  is_enclosed: fn(Span) -> Bool,
+) -> Size? {
+  proved require are_in_order(lines, text)
+
+  claim if result is some(last) { last < lines.size }
+
+  if unclosed.get(fence.run) is some(end) and first < end { return none }
+  var at = first + 1
+  while at < lines.size and is_enclosed(lines[at]) {
+    if closes(Margin(lines[at].text_in(text)), fence) { return at }
+    at += 1
+  }
+
+  unclosed[fence.run] = at
+  none
 }
 
 fn opening_fence(line: Str) -> Fence? {
@@ -89,7 +152,7 @@ fn leading_run(text: Str) -> Str {
 // Returns where to go on reading, if code begins at `start`. Backticks that are escaped, or that
 // the same number of them don't close, hide nothing. `unclosed` has the lengths that are known not
 // to come again, so that the text is only searched for each once.
-pub fn span_end(text: Str, start: Size, edit unclosed: Set<Int>) -> Size? {
+pub fn span_end(text: Str, start: Size, enclosures: [Span], edit unclosed: Set<Int>) -> Size? {
   require start < text.size
 
   claim if result is some(end) { start < end <= text.size }
@@ -105,9 +168,16 @@ pub fn span_end(text: Str, start: Size, edit unclosed: Set<Int>) -> Size? {
 
     run_start = at + offset
     at = text.bytes.skip(run_start + 1, backticks)
-    if at - run_start == length { return at }
+    if at - run_start != length { continue }
+    return if leaves_enclosure(start, at, enclosures) { content_start } else { at }
   }
 
   unclosed.add(length)
   content_start
+}
+
+fn leaves_enclosure(start: Size, end: Size, enclosures: [Span]) -> Bool {
+  enclosures.get(enclosures.partition_point(each => each.end <= start)) is some(enclosure)
+    and enclosure.start <= start
+    and enclosure.end < end
 }

@@ -1,6 +1,6 @@
 // Goes through a document's lines, and separates its labels from its prose.
 import ./blocks { Blocks }
-import ./code
+import ./code { Code }
 import ./edits { Span, are_apart, are_in_order }
 import ./grammar { Grammar }
 import ./numbering { Number }
@@ -73,15 +73,20 @@ pub data Layout {
 
   // The stretches of prose. A reference may wrap from line to line, but only within one of these.
   passages: List<Span> = [],
+  code: Code,
 }
 
 pub fn split(text: Str, grammar: Grammar) -> Layout {
   claim if succeeds { result.fits(text, grammar.style.series.size) }
 
   var lines = line_spans(text)
-  if grammar.style.skips_code { code.hide_fenced_lines(text, edit lines) }
+  found_code = if grammar.style.skips_code { code.find(text, lines) } else { Code {} }
+  found_code.hide_fenced_lines(text, edit lines)
 
-  var layout = Layout {}, follows_prose = false, follows_heading = false, blocks = Blocks()
+  var layout = Layout { code: found_code }
+  var follows_prose = false
+  var follows_heading = false
+  var blocks = Blocks()
   var label_line: Span? = none
   for done, line in lines {
     invariant layout.fits(text, grammar.style.series.size)
@@ -109,7 +114,7 @@ pub fn split(text: Str, grammar: Grammar) -> Layout {
         and found is some(opening)
         and opening.span().start == start
         and layout.passages.last() is some(heading)
-        and is_wrapped_number(text, heading, opening, lines[done + 1..], grammar) {
+        and is_wrapped_number(text, heading, opening, lines[done + 1..], layout.code, grammar) {
       found = none
     }
 
@@ -181,6 +186,7 @@ fn is_wrapped_number(
   heading: Span,
   opening: Opening,
   later: [Span],
+  found_code: Code,
   grammar: Grammar,
 ) -> Bool {
   require heading.is_in(text) and opening.series() < grammar.style.series.size
@@ -191,7 +197,7 @@ fn is_wrapped_number(
 
   // Where a list ends depends on what follows it, so this reads as far as the clause could go.
   end = later.first_where(line => is_blank_or_labeled(text, line, grammar))?.end else text.size
-  references.find_in_passage(text, Span { start: heading.start, end }, grammar)
+  references.find_in_passage(text, Span { start: heading.start, end }, found_code, grammar)
     .any(each => each.list_span().start <= opening.span().start < each.list_span().end)
 }
 

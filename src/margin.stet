@@ -2,8 +2,15 @@
 
 const indentation = ascii_set(" \t>")
 
-// A tab goes on to the next multiple of 4.
+// What can come before the text of an item of a list.
+pub const bullets = ascii_set(" \t>-*+.)0123456789")
+
 pub type Columns = Int where it >= 0
+
+// A tab goes on to the next multiple of 4.
+pub inline fn next_column(column: Columns, byte: u8) -> Columns {
+  column + if byte == '\t' { 4 - column % 4 } else { 1 }
+}
 
 // `quotes` is how many >s there are, and `rest` is the rest of the line.
 pub data Margin { width: Columns, quotes: Size, rest: Str }
@@ -15,9 +22,7 @@ pub fn Margin.new(line: Str, filler: AsciiSet = indentation) -> Margin {
   rest = line.trim_start_chars(filler)
   margin = line.bytes[..line.size - rest.size]
   var width = 0
-  for byte in margin {
-    width += if byte == '\t' { 4 - width % 4 } else { 1 }
-  }
+  for byte in margin { width = next_column(width, byte) }
 
   Margin { width, quotes: margin.count(byte => byte == '>'), rest }
 }

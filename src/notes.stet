@@ -40,12 +40,7 @@ pub fn find(text: Str, series: Size, grammar: Grammar) -> List<Note> {
 
   parts = layout.split(text, grammar)
   lines = layout.line_spans(text)
-  fenced = if grammar.style.skips_code {
-    Set.of(code.fenced_lines(text, lines))
-  } else {
-    Set<Size>()
-  }
-
+  fenced = Set.of(parts.code.fenced)
   headings = heading_places(text, parts, grammar)
   labels = parts.labels.filter(label => label.series == series)
 

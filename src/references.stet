@@ -1,5 +1,5 @@
 // Finds the references in a document, and takes their lists apart.
-import ./code
+import ./code { Code }
 import ./edits { Span, are_apart }
 import ./grammar { Grammar }
 import ./layout { Label, Layout, Lettered }
@@ -146,7 +146,7 @@ pub fn find(document: Str, parts: Layout, grammar: Grammar) -> List<Reference> {
       done > 0 and reference.list_span().end <= parts.passages[done - 1].end
     }
 
-    found.append(find_in_passage(document, passage, grammar))
+    found.append(find_in_passage(document, passage, parts.code, grammar))
   }
 
   with_parts = items_with_parts(parts.lettered, found)
@@ -214,7 +214,12 @@ fn of_lettered(document: Str, lettered: Lettered) -> Reference {
   Reference { series: lettered.series, entries, is_closed: false, start: span.start, end: span.end }
 }
 
-pub fn find_in_passage(document: Str, passage: Span, grammar: Grammar) -> List<Reference> {
+pub fn find_in_passage(
+  document: Str,
+  passage: Span,
+  found_code: Code,
+  grammar: Grammar,
+) -> List<Reference> {
   require passage.is_in(document)
 
   claim are_separate(result, [], document, grammar.style.series.size)
@@ -232,7 +237,8 @@ pub fn find_in_passage(document: Str, passage: Span, grammar: Grammar) -> List<R
       passage.start <= reference.list_span().start and reference.list_span().end <= at
     }
 
-    if grammar.style.skips_code and code.span_end(text, at, edit unclosed_code) is some(end) {
+    if grammar.style.skips_code
+        and code.span_end(text, at, found_code.enclosures, edit unclosed_code) is some(end) {
       at = end
     } else if longest_at(text, at, grammar, awaited) is some((reference, sequel)) {
       at = reference.end

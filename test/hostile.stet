@@ -25,6 +25,11 @@ const scraps: List<Text> = [
   "` `` ",
   "\\`",
   "\\`` ",
+  "    ~~~a\n",
+  "    ```\n",
+  "    `\na\n",
+  "- ",
+  "[^a",
 ]
 
 const clauses = Series {

@@ -1,0 +1,85 @@
+// Follows Markdown's quotations, lists and notes. Four columns of indentation make code at the
+// margin, but not in an item or a note whose own text is indented that far.
+import ./blocks
+import ./margin { Columns, Margin, bullets, next_column }
+
+// Markdown takes a line that's indented this far as code, whatever is on it.
+pub const code_indentation = 4
+
+// Where the lines of an item, a note or some indented code begin.
+pub data Indent { quotes: Size, column: Columns }
+
+// Whether a line is blank, or goes on at this indentation.
+pub fn Indent.holds(self, line: Str) -> Bool {
+  var column = 0, quotes = 0
+  for byte in line.bytes {
+    if byte == '>' and quotes < @quotes {
+      quotes += 1
+    } else if not byte.is_space() {
+      return quotes == @quotes and column >= @column
+    }
+
+    column = next_column(column, byte)
+  }
+
+  true
+}
+
+// The items and notes that are open, outermost first.
+pub type Nesting { items: List<Indent> = [] }
+
+pub fn Nesting.new() -> Nesting { Nesting {} }
+
+// Takes the next line. If it's indented like code, this returns how far such code is indented.
+pub fn Nesting.add(edit self, line: Str) -> Indent? {
+  if Margin(line).rest.is_blank() { return none }
+
+  // "* * *" isn't three lists.
+  may_have_bullet = not Margin(line, bullets).rest.is_blank()
+  var at = 0, column = 0, quotes = 0, text_column = 0, depth = 0
+  while line.get(at) is some(byte) {
+    if byte is ' ' | '\t' {
+      column = next_column(column, byte)
+      at += 1
+      continue
+    }
+
+    while @items.get(depth) is some(item) and item.quotes == quotes and item.column <= column {
+      text_column = item.column
+      depth += 1
+    }
+
+    if column - text_column >= code_indentation {
+      @items.truncate(depth)
+      return Indent { quotes, column: text_column + code_indentation }
+    }
+
+    if byte == '>' {
+      at += 1
+      column += 1
+      quotes += 1
+      text_column = column + 1
+      continue
+    }
+
+    if may_have_bullet and blocks.list_marker(line[at..]) is some(marker) {
+      at += marker.size
+      column += marker.size
+      text_column = column + 1
+    } else if blocks.note_label(line[at..]) is some(label) {
+      // A note's text counts as indented by four columns, however long its label is.
+      at = line.size - line[at + label.size..].trim_start().size
+      text_column += code_indentation
+      column = text_column
+    } else {
+      break
+    }
+
+    @items.truncate(depth)
+    @items.push(Indent { quotes, column: text_column })
+    depth += 1
+  }
+
+  @items.truncate(depth)
+  none
+}
