@@ -23,6 +23,10 @@ test "a traceback's tildes aren't refused" {
   expect result.text == text and result.problems == []
 }
 
+test "code can open on a footnote's first line" {
+  check_manual("[^1]: ```\n    grep section 2\n    ```")
+}
+
 // In what follows, "§@" is a reference that has to be updated, and "§2" is code that has to be
 // kept.
 
