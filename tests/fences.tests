@@ -63,6 +63,8 @@ const containers: List<(Text, Text)> = [
   ("- ", "  "),
   ("10. ", "    "),
   ("[^x]: A\n    ", "    "),
+  ("[^x]: ", "    "),
+  ("[^a-long-name]:", "    "),
 ]
 
 fn block(edit rng: Rng, depth: Int) -> Text {
@@ -99,10 +101,29 @@ test "however blocks are nested, the prose is updated and the code is kept" (see
 // These are the same on every run, however few inputs the test above is given.
 test "so they are in the first 500 documents" { check(each(0..500)) }
 
-test "a fence that never ends is refused, however deeply it's nested" {
+test "a fence that never ends is refused, however deeply it's nested, and whatever comes later" {
   (outer, outer_later) = each(containers)
   (inner, inner_later) = each(containers)
-  item = with_margin("A\n\n{each("```", "~~~sh")}\n§2", inner, inner_later)
+  item = with_margin("{each("", "A\n\n")}```\n§2", inner, inner_later)
   text = with_margin(item, outer, outer_later)
-  expect renumber.apply(text, markdown) fails UnclosedFence { line: text.count("\n") }
+  later =
+    each("", "\n\nA\n\n```sh\nb\n```", "\n\nA\n\n```\nb\n```", "\n\n[^y]: ```\n    b\n    ```")
+  expect renumber.apply(text + later, markdown) fails UnclosedFence { line: text.count("\n") }
+}
+
+test "a block in an item or a note is kept, even if its lines aren't all indented" {
+  (first, later) = each(("- ", "  "), ("1. A\n\n    ", "    "), ("[^x]: ", "    "))
+  rest = each("§2\n```", "{later}§2\n\n```", "§2\n\n# 2 §2\n~~~\n{later}```")
+  text = "## @ A\n\n{first}```\n{rest}\n\nSee §@."
+  expect renumber.apply(text.replace("@", "2"), markdown).text == text.replace("@", "1")
+}
+
+test "a note that opens with code is numbered and sorted like any other" {
+  var style = markdown
+  style.series[1].sorts_notes = true
+  style.series[1].labels.push(`[{n}]:`)
+  caret = each("^", "")
+  code = "```\n    [^7]\n\n    ```"
+  expect renumber.apply("[^8] [^7]\n\n[{caret}7]: {code}\n[^8]: B", style).text
+    == "[^1] [^2]\n\n[^1]: B\n[{caret}2]: {code}"
 }
