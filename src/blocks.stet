@@ -77,11 +77,14 @@ fn quotes_in(line: Str) -> Size {
   }
 }
 
-// Returns the footnote's label that the text begins with, such as "[^1]:" or "[^weir]:".
+// Returns the footnote's label that the text begins with, such as "[^1]:" or "[^weir]:". Markdown's
+// "[1]:" defines a link, so it only counts before a fence.
 pub fn note_label(text: Str) -> Str? {
-  if not text.starts_with("[^") { return none }
+  if not text.starts_with("[") { return none }
   closing = try text.find(']')
-  if text.get(closing + 1) == ':' { text[..closing + 2] } else { none }
+  rest = (try text[closing + 1..].strip_prefix(":")).trim_start()
+  is_note = text.starts_with("[^") or rest.starts_with("```") or rest.starts_with("~~~")
+  if is_note { text[..closing + 2] } else { none }
 }
 
 // If not, it may end a wrapped reference, such as "section 4." or "sections 3 - 5".

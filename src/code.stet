@@ -1,7 +1,7 @@
 // Finds Markdown's fenced code and code spans, in which items[1] isn't a reference.
 import ./edits { Span, are_in_order }
 import ./margin { Columns, Margin, bullets }
-import ./nesting { Indent, Nesting, code_indentation }
+import ./nesting { Indent, LineStart, Nesting, code_indentation }
 
 const backticks = ascii_set("`")
 const tildes = ascii_set("~")
@@ -16,53 +16,70 @@ UnclosedFence is Shown {
 // The backticks or tildes that opened a block, and their place.
 data Fence { run: Str, column: Columns, quotes: Size }
 
+// Each list is in the document's order.
 pub data Code {
-  // The position of each line that's part of a fenced block.
-  fenced: List<Size> = [],
+  // From where each fenced block opens to the end of its last line.
+  fenced: List<Span> = [],
 
-  // The stretches of indented code, in order. A code span that opens in one has to close in it.
+  // The stretches of indented code. A code span that opens in one has to close in it.
   enclosures: List<Span> = [],
 }
 
-// Empties each line that's part of a fenced block.
+// Returns the fenced block that a line is a part of.
+pub fn Code.block_of(self, line: Span) -> Span? {
+  claim if result is some(block) { @fenced.has(block) and block.start <= line.end }
+
+  block = try @fenced.get(@fenced.partition_point(each => each.end < line.end))
+  if block.start <= line.end { block } else { none }
+}
+
+// Empties each line that's part of a fenced block, apart from any note's label.
 pub fn Code.hide_fenced_lines(self, text: Str, edit lines: List<Span>) {
-  proved require are_in_order(lines, text) and every at in @fenced { at < lines.size }
+  proved require are_in_order(lines, text)
+  proved require every block in @fenced { text.is_boundary(block.start) }
 
   claim are_in_order(lines, text)
 
-  for at in @fenced { lines[at].end = lines[at].start }
+  for edit line in lines {
+    if @block_of(line) is some(block) { line.end = max(line.start, block.start) }
+  }
 }
 
 pub fn find(text: Str, lines: [Span]) -> Code {
   proved require are_in_order(lines, text)
 
   claim if succeeds {
-    every at in result.fenced { at < lines.size }
+    every block in result.fenced { text.is_boundary(block.start) }
   }
 
   var code = Code {}, nested = Nesting(), is_in_paragraph = false, unclosed = Map<Text, Size>()
   for at, span in lines {
-    if code.fenced.last() is some(last) and at <= last { continue }
+    if code.fenced.last() is some(block) and span.end <= block.end { continue }
     line = span.text_in(text)
-    indented = nested.add(line)
-    last: Size? = match (opening_fence(line), indented) {
-      (none, _) => none
-      (some(fence), some(indent)) => enclosed_block_end(
-        text,
-        lines,
-        at,
-        fence,
-        edit unclosed,
-        next => indent.holds(next.text_in(text)),
-      )
-      (some(fence), none) => block_end(text, lines, at, fence)
-        else fail UnclosedFence { line: at + 1 }
+    start = nested.add(line)
+    later = lines[at + 1..]
+    if opening_fence(line, start, later.first()?.text_in(text) else "") is some(fence) {
+      end: Size? = if start.code is some(indent) {
+        enclosed_block_end(
+          text,
+          span,
+          later,
+          fence,
+          edit unclosed,
+          next => indent.holds(next.text_in(text)),
+        )
+      } else {
+        block_end(text, later, fence, nested.innermost()) else fail UnclosedFence { line: at + 1 }
+      }
+
+      if end is some(last) {
+        code.fenced.push(Span { start: span.start + start.label_size, end: last })
+        is_in_paragraph = false
+        continue
+      }
     }
 
-    if last is some(end) {
-      for each in at..=end { code.fenced.push(each) }
-      is_in_paragraph = false
-    } else if indented is not none and not is_in_paragraph {
+    if start.code is not none and not is_in_paragraph {
       code.add_indented(span)
     } else {
       content = Margin(line).rest
@@ -81,54 +98,69 @@ fn Code.add_indented(edit self, line: Span) {
   }
 }
 
-// Returns the line that closes the block that opens on line `first`.
-fn block_end(text: Str, lines: [Span], first: Size, fence: Fence) -> Size? {
-  proved require are_in_order(lines, text)
+// Returns where a block ends. `later` has the lines after its fence, and `item` is the item or the
+// note that it's in.
+fn block_end(text: Str, later: [Span], fence: Fence, item: Indent?) -> Size? {
+  proved require every span in later { span.is_in(text) }
 
-  claim if result is some(last) { last < lines.size }
+  var follows_blank = false, has_left_item = false
+  for span in later {
+    line = span.text_in(text)
+    margin = Margin(line)
+    is_outside = item is some(indent) and not indent.holds(line)
 
-  for at in first + 1..lines.size {
-    margin = Margin(lines[at].text_in(text))
-
-    // A fence that's left open in a quotation mustn't be closed by a later block's.
+    // A fence that's left open in a quotation, an item or a note mustn't be closed by a later
+    // block's. But code is often pasted into an item without its indentation.
     if margin.quotes < fence.quotes { break }
-    if closes(margin, fence) { return at }
+    if closes(margin, fence) and not (has_left_item and is_outside) { return span.end }
+    if follows_blank and is_outside { has_left_item = true }
+    if has_left_item and line.contains(fence.run) { break }
+    follows_blank = margin.rest.is_blank()
   }
 
   none
 }
 
 // The same for a fence in indented code, which is only being shown unless it's closed there too.
-// `unclosed` has the line up to which each run stays open, so that the text is only searched once.
+// `unclosed` has how far each run is known to stay open, so that the text is only searched once.
 fn enclosed_block_end(
   text: Str,
-  lines: [Span],
-  first: Size,
+  first: Span,
+  later: [Span],
   fence: Fence,
   edit unclosed: Map<Text, Size>,
   is_enclosed: fn(Span) -> Bool,
 ) -> Size? {
-  proved require are_in_order(lines, text)
+  proved require every span in later { span.is_in(text) }
 
-  claim if result is some(last) { last < lines.size }
-
-  if unclosed.get(fence.run) is some(end) and first < end { return none }
-  var at = first + 1
-  while at < lines.size and is_enclosed(lines[at]) {
-    if closes(Margin(lines[at].text_in(text)), fence) { return at }
-    at += 1
+  if unclosed.get(fence.run) is some(end) and first.end <= end { return none }
+  var searched = first.end
+  for span in later {
+    if not is_enclosed(span) { break }
+    if closes(Margin(span.text_in(text)), fence) { return span.end }
+    searched = span.end
   }
 
-  unclosed[fence.run] = at
+  unclosed[fence.run] = searched
   none
 }
 
-fn opening_fence(line: Str) -> Fence? {
-  margin = Margin(line, bullets)
+fn opening_fence(line: Str, start: LineStart, next_line: Str) -> Fence? {
+  require line.is_boundary(start.label_size)
+
+  margin = Margin(line[start.label_size..], bullets)
   run = leading_run(margin.rest)
   is_code_span = run.has('`') and margin.rest[run.size..].has('`')
   if run.size < 3 or is_code_span { return none }
-  Fence { run, column: margin.width, quotes: margin.quotes }
+  column = start.note.column + margin.width
+
+  // After a note's label, the code and its closing fence may be lined up with the opening one.
+  may_line_up = start.label_size > 0 and not next_line.contains(run)
+  Fence {
+    run,
+    column: if may_line_up { max(column, Margin(next_line).width) } else { column },
+    quotes: start.note.quotes + margin.quotes,
+  }
 }
 
 // A fence that's quoted or indented inside the block is a part of its code.

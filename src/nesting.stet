@@ -30,9 +30,23 @@ pub type Nesting { items: List<Indent> = [] }
 
 pub fn Nesting.new() -> Nesting { Nesting {} }
 
-// Takes the next line. If it's indented like code, this returns how far such code is indented.
-pub fn Nesting.add(edit self, line: Str) -> Indent? {
-  if Margin(line).rest.is_blank() { return none }
+pub fn Nesting.innermost(self) -> Indent? { @items.last() }
+
+pub data LineStart {
+  // On a note's first line, how far its label goes, and how the text after it counts as indented.
+  label_size: Size = 0,
+  note: Indent = Indent { quotes: 0, column: 0 },
+
+  // If the line is indented like code, how far such code is indented.
+  code: Indent? = none,
+}
+
+// Takes the next line.
+pub fn Nesting.add(edit self, line: Str) -> LineStart {
+  claim line.is_boundary(result.label_size)
+
+  var start = LineStart {}
+  if Margin(line).rest.is_blank() { return start }
 
   // "* * *" isn't three lists.
   may_have_bullet = not Margin(line, bullets).rest.is_blank()
@@ -50,8 +64,8 @@ pub fn Nesting.add(edit self, line: Str) -> Indent? {
     }
 
     if column - text_column >= code_indentation {
-      @items.truncate(depth)
-      return Indent { quotes, column: text_column + code_indentation }
+      start.code = Indent { quotes, column: text_column + code_indentation }
+      break
     }
 
     if byte == '>' {
@@ -71,6 +85,7 @@ pub fn Nesting.add(edit self, line: Str) -> Indent? {
       at = line.size - line[at + label.size..].trim_start().size
       text_column += code_indentation
       column = text_column
+      start = LineStart { label_size: at, note: Indent { quotes, column } }
     } else {
       break
     }
@@ -81,5 +96,5 @@ pub fn Nesting.add(edit self, line: Str) -> Indent? {
   }
 
   @items.truncate(depth)
-  none
+  start
 }

@@ -40,7 +40,6 @@ pub fn find(text: Str, series: Size, grammar: Grammar) -> List<Note> {
 
   parts = layout.split(text, grammar)
   lines = layout.line_spans(text)
-  fenced = Set.of(parts.code.fenced)
   headings = heading_places(text, parts, grammar)
   labels = parts.labels.filter(label => label.series == series)
 
@@ -53,7 +52,7 @@ pub fn find(text: Str, series: Size, grammar: Grammar) -> List<Note> {
       at > 0 and note.span.end <= lines[at - 1].end and note.list < notes.size
     }
 
-    is_code = fenced.has(at)
+    is_code = parts.code.block_of(line) is not none
     if not is_code and skip_space(text[..line.end], line.start) == line.end {
       follows_blank = true
       continue

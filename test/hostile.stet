@@ -29,7 +29,7 @@ const scraps: List<Text> = [
   "    ```\n",
   "    `\na\n",
   "- ",
-  "[^a",
+  "[^a]: ",
 ]
 
 const clauses = Series {

@@ -118,6 +118,11 @@ test "a block in an item or a note is kept, even if its lines aren't all indente
   expect renumber.apply(text.replace("@", "2"), markdown).text == text.replace("@", "1")
 }
 
+test "a note's closing fence can be under its opening one" {
+  text = "[^weir]: ~~~\n         §2\n         ~~~\n\n## @ A"
+  expect renumber.apply(text.replace("@", "2"), markdown).text == text.replace("@", "1")
+}
+
 test "a note that opens with code is numbered and sorted like any other" {
   var style = markdown
   style.series[1].sorts_notes = true
@@ -126,4 +131,9 @@ test "a note that opens with code is numbered and sorted like any other" {
   code = "```\n    [^7]\n\n    ```"
   expect renumber.apply("[^8] [^7]\n\n[{caret}7]: {code}\n[^8]: B", style).text
     == "[^1] [^2]\n\n[^1]: B\n[{caret}2]: {code}"
+}
+
+test "a fence in a note's code doesn't close it by happening to stand under the opening one" {
+  text = "[^abc]: ```\n    §2\n        ```\n    §2\n    ```\n\n## @ A"
+  expect renumber.apply(text.replace("@", "2"), markdown).text == text.replace("@", "1")
 }
