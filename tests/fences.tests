@@ -27,6 +27,10 @@ test "code can open on a footnote's first line" {
   check_manual("[^1]: ```\n    grep section 2\n    ```")
 }
 
+test "a fence that's commented out hides nothing" {
+  check_manual("[^1]: Type this.\n\n<!-- ```sh\nmake\n``` -->")
+}
+
 // In what follows, "§@" is a reference that has to be updated, and "§2" is code that has to be
 // kept.
 
