@@ -61,6 +61,20 @@ fn indented(edit rng: Rng) -> Text {
   "Like so:\n\n{with_margin(code, "    ", "    ")}{pick(edit rng, ["\n", "\n\n"])}{prose(edit rng)}"
 }
 
+// One that begins a line may have blank lines in it.
+fn comment(edit rng: Rng) -> Text {
+  before = pick(edit rng, ["", "", "<!-- a --> ", "`<!--` §@ "])
+  gap = if before.is_empty() { pick(edit rng, ["\n", "\n\n"]) } else { "\n" }
+  content = match rng.below(4) {
+    0 => " {ticks(edit rng)} "
+    1 => " ```sh{gap}make\n``` "
+    2 => " §@\n~~~\n§2{gap}§2\n~~~\n"
+    else => "{gap}{ticks(edit rng)}{gap}§@\n"
+  }
+
+  "{before}<!--{content}-->{pick(edit rng, [" ", "\n", "\n\n"])}{prose(edit rng)}"
+}
+
 // What comes before the first line of each, and before its other lines.
 const containers: List<(Text, Text)> = [
   ("> ", "> "),
@@ -72,10 +86,11 @@ const containers: List<(Text, Text)> = [
 ]
 
 fn block(edit rng: Rng, depth: Int) -> Text {
-  match rng.below(if depth == 0 { 3 } else { 5 }) {
+  match rng.below(if depth == 0 { 4 } else { 6 }) {
     0 => prose(edit rng)
     1 => fenced(edit rng)
     2 => indented(edit rng)
+    3 => comment(edit rng)
     else => {
       (first, later) = containers[rng.below(containers.size)]
       with_margin(blocks(edit rng, depth - 1), first, later)
@@ -113,6 +128,18 @@ test "a fence that never ends is refused, however deeply it's nested, and whatev
   later =
     each("", "\n\nA\n\n```sh\nb\n```", "\n\nA\n\n```\nb\n```", "\n\n[^y]: ```\n    b\n    ```")
   expect renumber.apply(text + later, markdown) fails UnclosedFence { line: text.count("\n") }
+}
+
+test "what only looks like a comment's opening leaves the code after it alone" {
+  opening = each("`<!--`\n", "Type <!-- first.\n\n", "    <!--\n\n", "```\n<!--\n```\n", "<!-->\n")
+  text = "## @ A\n\n{opening}```\n§2 --> §2\n```\n§@"
+  expect renumber.apply(text.replace("@", "2"), markdown).text == text.replace("@", "1")
+}
+
+test "a comment that never ends hides no fence" {
+  for text in ["<!--\n```\n", "<!--\n```\n<!-- a -->"] {
+    expect renumber.apply(text, markdown) fails UnclosedFence { line: 2 }
+  }
 }
 
 test "a block in an item or a note is kept, even if its lines aren't all indented" {
