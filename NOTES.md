@@ -57,7 +57,7 @@ None.
 - A line that's indented by four columns can't be a heading with depth markers. Its references are still updated, since it may be a paragraph of a list or a note.
 - An item's text begins one column after its marker, and a footnote's four columns in, however long its label is. For telling what's indented code, either ends at the first line that's indented less.
 - A fence opens on a note's first line after any label such as "[^1]:", "[^weir]:" or "[1]:", whatever the style's own labels are. Its closing fence may be indented like the note's text, or like the first line of its code.
-- A code span that opens in indented code has to close in it, or it hides nothing.
+- A code span that opens in indented code or in a comment has to close in it, or it hides nothing.
 - A fence that opens in a quotation has to close in it, or the call fails with `UnclosedFence`.
 
 **Marks**

@@ -1,4 +1,5 @@
 // Finds Markdown's fenced code and code spans, in which items[1] isn't a reference.
+import ./comments
 import ./edits { Span, are_in_order }
 import ./margin { Columns, Margin, bullets }
 import ./nesting { Indent, LineStart, Nesting, code_indentation }
@@ -21,7 +22,8 @@ pub data Code {
   // From where each fenced block opens to the end of its last line.
   fenced: List<Span> = [],
 
-  // The stretches of indented code. A code span that opens in one has to close in it.
+  // The comments and the stretches of indented code. A code span that opens in one has to close in
+  // it.
   enclosures: List<Span> = [],
 }
 
@@ -52,42 +54,80 @@ pub fn find(text: Str, lines: [Span]) -> Code {
     every block in result.fenced { text.is_boundary(block.start) }
   }
 
-  var code = Code {}, nested = Nesting(), is_in_paragraph = false, unclosed = Map<Text, Size>()
-  for at, span in lines {
-    if code.fenced.last() is some(block) and span.end <= block.end { continue }
-    line = span.text_in(text)
-    start = nested.add(line)
-    later = lines[at + 1..]
-    if opening_fence(line, start, later.first()?.text_in(text) else "") is some(fence) {
-      end: Size? = if start.code is some(indent) {
-        enclosed_block_end(
-          text,
-          span,
-          later,
-          fence,
-          edit unclosed,
-          next => indent.holds(next.text_in(text)),
-        )
-      } else {
-        block_end(text, later, fence, nested.innermost()) else fail UnclosedFence { line: at + 1 }
-      }
+  var finder = Finder { text }
+  for at, line in lines {
+    if finder.code.fenced.last() is some(block) and line.end <= block.end { continue }
+    finder.add(line, lines[at + 1..], at + 1)
+  }
 
-      if end is some(last) {
-        code.fenced.push(Span { start: span.start + start.label_size, end: last })
-        is_in_paragraph = false
-        continue
-      }
+  finder.code
+}
+
+type Finder {
+  text: Str,
+  code: Code = Code {},
+  nesting: Nesting = Nesting(),
+  is_in_paragraph: Bool = false,
+
+  // Where the latest comment ends.
+  comment_end: Size = 0,
+
+  // How far each run is known to stay open, so that an enclosure is only searched for it once.
+  unclosed: Map<Text, Size> = Map(),
+}
+
+// Takes the next line that's outside any fenced block. `later` has the lines after it.
+fn Finder.add(edit self, span: Span, later: [Span], line_number: Int) {
+  proved require span.is_in(@text) and every each in later { each.is_in(@text) }
+
+  line = span.text_in(@text)
+  is_in_comment = span.start < @comment_end
+  start = if is_in_comment { LineStart {} } else { @nesting.add(line) }
+  if opening_fence(line, start, later.first()?.text_in(@text) else "") is some(fence) {
+    end: Size? = if is_in_comment or start.code is not none {
+      @enclosed_block_end(span, later, fence, start.code)
+    } else {
+      block_end(@text, later, fence, @nesting.innermost())
+        else fail UnclosedFence { line: line_number }
     }
 
-    if start.code is not none and not is_in_paragraph {
-      code.add_indented(span)
-    } else {
-      content = Margin(line).rest
-      is_in_paragraph = not content.is_blank() and not content.starts_with("#")
+    if end is some(last) {
+      @code.fenced.push(Span { start: span.start + start.label_size, end: last })
+      @is_in_paragraph = false
+      return
     }
   }
 
-  code
+  if start.code is not none and not @is_in_paragraph {
+    @code.add_indented(span)
+    return
+  }
+
+  content = Margin(line).rest
+  @is_in_paragraph = not content.is_blank() and not content.starts_with("#")
+  if line.contains(comments.opening) {
+    @add_comments(span, span.end - Margin(line[start.label_size..], bullets).rest.size)
+  }
+}
+
+// `text_start` is where the line goes on after its margin.
+fn Finder.add_comments(edit self, line: Span, text_start: Int) {
+  require line.is_in(@text)
+
+  var at = max(line.start, @comment_end), unclosed = Set<Int>()
+  while at < line.end {
+    decreases line.end - at
+
+    if span_end(@text[..line.end], at, [], edit unclosed) is some(end) {
+      at = end
+    } else if comments.end_at(@text, at, at == text_start) is some(end) {
+      @code.enclosures.push(Span { start: at, end })
+      @comment_end = end
+      at = end
+    } else {
+      at += 1
+    }
+  }
 }
 
 fn Code.add_indented(edit self, line: Span) {
@@ -121,27 +161,27 @@ fn block_end(text: Str, later: [Span], fence: Fence, item: Indent?) -> Size? {
   none
 }
 
-// The same for a fence in indented code, which is only being shown unless it's closed there too.
-// `unclosed` has how far each run is known to stay open, so that the text is only searched once.
-fn enclosed_block_end(
-  text: Str,
+// The same for a fence in indented code, or with no `indent`, in a comment. Unless it's closed
+// there too, it's only being shown.
+fn Finder.enclosed_block_end(
+  edit self,
   first: Span,
   later: [Span],
   fence: Fence,
-  edit unclosed: Map<Text, Size>,
-  is_enclosed: fn(Span) -> Bool,
+  indent: Indent?,
 ) -> Size? {
-  proved require every span in later { span.is_in(text) }
+  proved require every span in later { span.is_in(@text) }
 
-  if unclosed.get(fence.run) is some(end) and first.end <= end { return none }
+  if @unclosed.get(fence.run) is some(end) and first.end <= end { return none }
   var searched = first.end
   for span in later {
-    if not is_enclosed(span) { break }
-    if closes(Margin(span.text_in(text)), fence) { return span.end }
+    line = span.text_in(@text)
+    if not (indent?.holds(line) else (span.end <= @comment_end)) { break }
+    if closes(Margin(line), fence) { return span.end }
     searched = span.end
   }
 
-  unclosed[fence.run] = searched
+  @unclosed[fence.run] = searched
   none
 }
 

@@ -30,6 +30,10 @@ const scraps: List<Text> = [
   "    `\na\n",
   "- ",
   "[^a]: ",
+  "<!--",
+  "<!--\n",
+  "<!-- ` -->",
+  "<!--\n~~~\n-->\n",
 ]
 
 const clauses = Series {
