@@ -17,6 +17,7 @@ None.
 11. A reference to a restarting series never reaches a chapter that it neither stands in nor names.
 12. When a series has `sorts_notes`, each of its lists comes out in rising order.
 13. Every note keeps its own text and stays in its own list, and no line is lost or repeated.
+14. My file names, as README.md describes them, come out as I wrote them.
 
 ## Other rules
 **Labels**
@@ -66,6 +67,7 @@ None.
 **Lists**
 - A reference can't begin inside a word, and a combining accent is a part of its word.
 - A list that nothing closes is read whole if it ends its clause. Otherwise it stops after its last conjunction, so "in sections 3 and 4, 25 people" leaves the 25 alone. With `{list}` and no conjunction, it takes every number.
+- A file's name ends a list, as a word does. Its suffix may have dashes, as in "Figure 2a-c.png", and its extension ends at anything but a digit, an accent or a letter that has a case.
 - A list isn't sorted, so a range can come out as "3, 1 and 2".
 - A percentage, or a number such as 2,500, ends a list that nothing closes, if it has a space before it. So "notes 1 and 99,100" only refers to note 1.
 - A list goes on past a remark in parentheses if a conjunction follows, as in "figures 3 (left) and 4". If a comma follows, the list needs `{list}`, and a later conjunction, another remark or the end of its clause. Other words end a list, and so does a remark with parentheses inside it.

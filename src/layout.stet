@@ -2,6 +2,7 @@
 import ./blocks { Blocks }
 import ./code { Code }
 import ./edits { Span, are_apart, are_in_order }
+import ./files
 import ./grammar { Grammar }
 import ./numbering { Number }
 import ./numeral { Numeral }
@@ -278,6 +279,7 @@ fn match_opening(
   if pattern.needs_dot and number.size == 1 { return none }
 
   end = written.span.end
+  if files.has_extension_at(text, end) { return none }
   has_marker = marker_count is not none
   if text.get(end) is some('a'..='z') and pattern.after.end_in(text, end + 1) is not none {
     span = Span { start: at, end: end + 1 }

@@ -1,6 +1,7 @@
 // Finds the references in a document, and takes their lists apart.
 import ./code { Code }
 import ./edits { Span, are_apart }
+import ./files
 import ./grammar { Grammar }
 import ./layout { Label, Layout, Lettered }
 import ./numbering { Number, Part }
@@ -646,6 +647,7 @@ fn Reader.bare_mention_at(self, start: Size) -> Mention? {
   number_start = skip_mark(@text, start, @grammar.style.mark)
   numerals = @grammar.style.series[@series].numerals
   found = try numeral.read_at(@text, number_start, numerals)
+  if files.has_extension_at(@text, found.span.end) { return none }
   Mention {
     span: Span { start, end: found.span.end },
     is_marked: number_start > start,

@@ -2,7 +2,7 @@
 import ./phrase { has_accent_at }
 
 const letters = ascii_set_where(byte => byte.is_letter())
-const letters_and_digits = ascii_set_where(byte => byte.is_letter() or byte.is_digit())
+pub const letters_and_digits = ascii_set_where(byte => byte.is_letter() or byte.is_digit())
 
 // Returns where a suffix ends, if there's one after the number that ends at `start`.
 pub fn end_at(text: Str, start: Size) -> Size? {

@@ -17,6 +17,7 @@ const scraps: List<Text> = [
   "§1–\n",
   "§1; 1 ",
   "§1---",
+  "§1a-b-",
   "\u{301}",
   "> ",
   " ",
