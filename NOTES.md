@@ -91,6 +91,7 @@ None.
 - A number with no label isn't missing from a range that covers something under it, so 1.1–3.1 needs no label 2 if there's a 2.1.
 - A range that runs backward, or ends shallower than it starts, may be an abbreviation, as 21–3 and 2.1–3 may. It's flagged as unclear, and marked.
 - "[3]–[5]" and "section 3 through section 5" are ranges, but "from section 3 to section 5", "between sections 3 and 5" and "section 3 – section 5" are two references each.
+- A range's two ends may have any of their series' wordings that nothing closes, as "§§1–§3" and "Figure 5 through Fig. 7" do. The list then goes on as it would after its second end alone, so "§§1–§3, 4 people" leaves the 4 alone.
 - A suffix stays with its number when a range is broken up, so the "2(b)" of "2(b)–4" may come to stand alone.
 - A range that nothing closes goes on past a remark, as in "sections 2 (Fees) through 4" or "§2 (Fees)–§4". If it's broken up, each remark stays straight after its number. Where commas wouldn't carry the list past the remark, one becomes a conjunction, as in "section 4 (Fees) and 2 and 5".
-- Breaking a range up removes a line break beside its dash. If its ends are whole references, each piece repeats their words, with any line break among them. But one that names a chapter stays one list, so "note 1 through note 3 of section 2" may become "note 3, 2 and 1 of section 2". Lines in the table and the problems are those of the text that was passed in.
+- Breaking a range up removes a line break beside its dash. If its ends are whole references, the first number keeps the first end's words, and the others take the second's, with any line break among them. But one that names a chapter stays one list, so "note 1 through note 3 of section 2" may become "note 3, 2 and 1 of section 2". Lines in the table and the problems are those of the text that was passed in.

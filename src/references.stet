@@ -30,6 +30,9 @@ pub data RangeEnd {
   opening: Text = "",
   last: Mention,
   side: Side? = none,
+
+  // Whether the words that `last` comes under are a plural's.
+  is_plural: Bool,
 }
 
 // A range such as "2 (Fees) through 4" is an entry of two References, one on each side of its
@@ -39,14 +42,15 @@ pub type Side = before_remark | after_remark(Size)
 // Returns what goes between two numbers that are written like this range's ends.
 pub fn RangeEnd.around(self, joiner: Str) -> Text { @closing + joiner + @opening }
 
-// One member of a list. `joiner` is the text between it and the member before it.
-pub data Entry { joiner: Text, first: Mention, range: RangeEnd? }
+// One member of a list. `joiner` is the text between it and the member before it. `is_plural` is
+// whether the latest words are a plural's where it ends. It can change, as it does in "§§1–§3".
+pub data Entry { joiner: Text, first: Mention, range: RangeEnd?, is_plural: Bool = false }
 
 pub fn Entry.span(self) -> Span { Span { start: @start(), end: @end() } }
 
 pub fn Entry.within(self, chapter: Part) -> Entry {
   Entry {
-    joiner: @joiner,
+    ..self,
     first: @first.within(chapter),
     range: @range.map(range => RangeEnd { ..range, last: range.last.within(chapter) }),
   }
@@ -263,10 +267,10 @@ fn longest_at(text: Str, start: Size, grammar: Grammar, awaited: Sequel?) -> (Re
   var longest: Reference? = none, sequel: Sequel? = none
   for series, patterns in grammar.patterns {
     for position, pattern in patterns.references {
-      reader = Reader { text, grammar, series, pattern }
+      reader = Reader { text, grammar, series, pattern, is_plural: pattern.is_plural }
       reference = if awaited is some(rest)
           and (rest.start, rest.earlier.series, rest.pattern) == (start, series, position) {
-        reader.sequel_at(start, rest.earlier) else continue
+        reader.after(rest.earlier.last_entry()).sequel_at(start, rest.earlier) else continue
       } else {
         list_start = pattern.before.end_in(text, start) else continue
         reader.reference_at(start, list_start) else continue
@@ -300,8 +304,20 @@ fn remark_end(text: Str, start: Size) -> Size? {
 }
 
 // Reads the references that one pattern describes. The text stops where the passage does.
-type Reader { text: Str, grammar: read Grammar, series: Size, pattern: read ReferencePattern }
-  where series < grammar.style.series.size
+type Reader {
+  text: Str,
+  grammar: read Grammar,
+  series: Size,
+  pattern: read ReferencePattern,
+  is_plural: Bool,
+} where series < grammar.style.series.size
+
+// A list goes on as its latest words allow, and a range's second end may have brought new ones.
+inline fn Reader.after(self, entry: Entry) -> Reader {
+  from self
+
+  Reader { ..self, is_plural: entry.is_plural }
+}
 
 fn Reader.reference_at(self, words_start: Size, start: Size) -> Reference? {
   require @text.is_boundary(words_start) and @text.is_boundary(start)
@@ -314,8 +330,11 @@ fn Reader.reference_at(self, words_start: Size, start: Size) -> Reference? {
   // people". So unless its own clause ends there, it stops after its last conjunction, and only a
   // plural makes a list with commas alone.
   has_clear_end = @pattern.is_closed() or ends_clause(@text, list_end(entries))
-  is_open_ended = not has_clear_end and @pattern.is_plural and up_to_conjunction == 1
-  if not has_clear_end and not is_open_ended { entries.truncate(up_to_conjunction) }
+  is_open_ended =
+    not has_clear_end and (@is_plural or entries[0].is_plural) and up_to_conjunction == 1
+  if not has_clear_end {
+    entries.truncate(if is_open_ended { up_to_singular(entries) } else { up_to_conjunction })
+  }
 
   // [3]-[5 more] isn't a range, but the [3] is still a reference.
   if @pattern.after.end_in(@text, list_end(entries)) is none {
@@ -331,7 +350,7 @@ fn Reader.reference_at(self, words_start: Size, start: Size) -> Reference? {
     is_closed: @pattern.is_closed(),
     start: skip_space(@text, words_start),
     end,
-    is_plural: @pattern.is_plural,
+    is_plural: @is_plural,
     is_open_ended,
   }
 }
@@ -345,18 +364,21 @@ fn Reader.sequel_at(self, start: Size, earlier: Reference) -> Reference? {
 
   rest_of_range = @rest_of_range_at(start, earlier.last_entry())
   joined = @entry_after(start, @grammar.conjunctions)
-  if rest_of_range is none and joined is none and not @pattern.is_plural { return none }
+  if rest_of_range is none and joined is none and not @is_plural { return none }
   first = try (rest_of_range else joined else @entry_after(start, @grammar.commas))
 
   // The first joiner isn't a part of the list's span, so it's left as it is.
   var (entries, up_to_conjunction) = @list_from(Entry { ..first, joiner: "" })
   has_clear_end = ends_clause(@text, list_end(entries))
-  is_open_ended =
-    earlier.is_open_ended and not has_clear_end and joined is none and up_to_conjunction == 1
-  is_whole_list = has_clear_end
-    or (is_open_ended and rest_of_range is not none)
-    or (@pattern.is_plural and remark_end(@text, list_end(entries)) is not none)
-  if not is_whole_list {
+  is_open_ended = (earlier.is_open_ended or (entries[0].is_plural and not @is_plural))
+    and not has_clear_end
+    and joined is none
+    and up_to_conjunction == 1
+  takes_commas = (is_open_ended and rest_of_range is not none)
+    or (@is_plural and remark_end(@text, list_end(entries)) is not none)
+  if not has_clear_end and takes_commas {
+    entries.truncate(max(up_to_singular(entries), up_to_conjunction))
+  } else if not has_clear_end {
     if rest_of_range is none and joined is none and up_to_conjunction == 1 { return none }
     entries.truncate(up_to_conjunction)
   }
@@ -367,7 +389,7 @@ fn Reader.sequel_at(self, start: Size, earlier: Reference) -> Reference? {
     end: list_end(entries),
     entries,
     is_closed: false,
-    is_plural: @pattern.is_plural,
+    is_plural: @is_plural,
     is_open_ended,
     has_earlier_entries: rest_of_range is none or earlier.has_several_entries(),
   }
@@ -380,7 +402,12 @@ fn Reader.rest_of_range_at(self, start: Size, begun: Entry) -> Entry? {
 
   if begun.side() is not some(:before_remark) { return none }
   range = try @range_end_at(start)
-  Entry { joiner: "", first: begun.first, range: RangeEnd { ..range, side: :after_remark(start) } }
+  Entry {
+    joiner: "",
+    first: begun.first,
+    is_plural: range.is_plural,
+    range: RangeEnd { ..range, side: :after_remark(start) },
+  }
 }
 
 // Reads as many entries as there are. It also returns how many there are up to the one that follows
@@ -400,14 +427,22 @@ fn Reader.list_from(self, take first: Entry) -> (List<Entry>, Size) {
       and every entry in entries { start <= entry.start() and entry.is_in(@text) }
     decreases @text.size - end
 
-    joined = @entry_after(end, @grammar.conjunctions)
+    reader = @after(entries[entries.size - 1])
+    joined = reader.entry_after(end, @grammar.conjunctions)
     if joined is not none { up_to_conjunction = entries.size + 1 }
-    entry = (joined else @entry_after(end, @grammar.commas)) else break
+    entry = (joined else reader.entry_after(end, @grammar.commas)) else break
     end = entry.end()
     entries.push(entry)
   }
 
   (entries, up_to_conjunction)
+}
+
+// How many entries commas alone can join, which is up to the first with a singular's words.
+fn up_to_singular(entries: [Entry]) -> Size {
+  claim min(1, entries.size) <= result <= entries.size
+
+  entries.find_where(entry => not entry.is_plural).map(at => at + 1) else entries.size
 }
 
 fn ends_clause(text: Str, at: Size) -> Bool {
@@ -526,8 +561,10 @@ fn Reader.entry_at(self, start: Size, joiner: Str) -> Entry? {
   claim if result is some(found) { start == found.start() and found.is_in(@text) }
 
   first = try @mention_at(start)
+  range = @range_end_at(first.span.end)
   Entry {
-    range: @range_end_at(first.span.end) else @range_end_after_remark(first.span.end),
+    is_plural: range?.is_plural else @is_plural,
+    range: range else @range_end_after_remark(first.span.end),
     first,
     joiner,
   }
@@ -552,10 +589,15 @@ fn Reader.range_end_at(self, start: Size) -> RangeEnd? {
     end = dash.end_in(@text, start) else continue
 
     // "Table 1 - 2020 results" is one table.
-    if not @pattern.is_plural and not @pattern.is_closed() and dash.is_pause() { continue }
+    if not @is_plural and not @pattern.is_closed() and dash.is_pause() { continue }
     if @has_quantity_at(end) { continue }
     last = @mention_at(end) else continue
-    return RangeEnd { dash: @text[start..end], plain_dash: dash.plain_text(), last }
+    return RangeEnd {
+      dash: @text[start..end],
+      plain_dash: dash.plain_text(),
+      last,
+      is_plural: @is_plural,
+    }
   }
 
   @outer_range_end_at(start)
@@ -571,18 +613,42 @@ fn Reader.outer_range_end_at(self, start: Size) -> RangeEnd? {
   dash_start = try @pattern.after.end_in(@text, start)
   for dash in @grammar.outer_dashes {
     dash_end = dash.end_in(@text, dash_start) else continue
-    end = @pattern.before.end_in(@text, dash_end) else continue
-    last = @mention_at(end) else continue
+    (last, is_plural) = @second_end_at(dash_end) else continue
     return RangeEnd {
       closing: @text[start..dash_start],
       dash: @text[dash_start..dash_end],
       plain_dash: dash.plain_text(),
-      opening: @text[dash_end..end],
+      opening: @text[dash_end..last.span.start],
       last,
+      is_plural,
     }
   }
 
   none
+}
+
+// Reads a range's second end, and returns whether its words are a plural's. Unless something closes
+// the first end, they can be those of any of the series' patterns that nothing closes.
+fn Reader.second_end_at(self, start: Size) -> (Mention, Bool)? {
+  require @text.is_boundary(start)
+
+  claim if result is some((found, _)) {
+    start <= found.span.start < found.span.end and found.span.is_in(@text)
+  }
+
+  var longest: (Mention, Bool)? = none
+  for pattern in @grammar.patterns[@series].references {
+    if (@pattern.is_closed() or pattern.is_closed()) and pattern != @pattern { continue }
+    last = @mention_at(pattern.before.end_in(@text, start) else continue) else continue
+    if longest is some((other, is_plural))
+        and (other.span.end, is_plural) >= (last.span.end, pattern.is_plural) {
+      continue
+    }
+
+    longest = (last, pattern.is_plural)
+  }
+
+  longest
 }
 
 fn Reader.mention_at(self, start: Size) -> Mention? {

@@ -15,6 +15,9 @@ const scraps: List<Text> = [
   "a\n1. ",
   "## 1A a\n§1A\n",
   "§1–\n",
+  "§§1–§1, ",
+  "§1–§§1, ",
+
   "§1; 1 ",
   "§1---",
   "§1a-b-",
