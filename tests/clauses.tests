@@ -1,7 +1,7 @@
 // A heading with no depth marker may be a whole clause, whose references wrap as they do in prose.
 import random
 import renumber { Series, Style }
-import ./helpers { notes, sections }
+import ./helpers { in_book, notes, sections }
 
 const clauses = Series { ..sections, labels: [`{n}. `, `{n.n} `], starts_paragraph: true }
 const lease = Style { series: [clauses, notes] }
@@ -77,4 +77,16 @@ test "a heading with a depth marker ends with its line" {
   heading = each("## N", "## N A\n## Na")
   rest = " On this section\n4 people"
   expect helpers.renumbered(heading.replace("N", "4") + rest) == heading.replace("N", "1") + rest
+}
+
+test "a year on a note's second line isn't a heading" {
+  text = "1. A\n\nSee [1].\n\n[1]: Smith, Mills, London,\n1990. Page 4."
+  result = renumber.apply(text, lease)
+  expect result.text == text and result.problems == []
+  expect result.table.map(row => row.series) == ["section", "note"]
+}
+
+test "nor is a reference that wraps onto that line" {
+  expect in_book("2. A\n2.1 B / See [1] and section 2.1. / [1]: See section\n2.1 for more.", lease)
+    == "1. A\n1.1 B / See [1] and section 1.1. / [1]: See section\n1.1 for more."
 }
