@@ -1,7 +1,7 @@
 // A heading with no depth marker may be a whole clause, whose references wrap as they do in prose.
 import random
 import renumber { Series, Style }
-import ./helpers { in_book, notes, sections }
+import ./helpers { figures, in_book, notes, sections }
 
 const clauses = Series { ..sections, labels: [`{n}. `, `{n.n} `], starts_paragraph: true }
 const lease = Style { series: [clauses, notes] }
@@ -89,4 +89,35 @@ test "a year on a note's second line isn't a heading" {
 test "nor is a reference that wraps onto that line" {
   expect in_book("2. A\n2.1 B / See [1] and section 2.1. / [1]: See section\n2.1 for more.", lease)
     == "1. A\n1.1 B / See [1] and section 1.1. / [1]: See section\n1.1 for more."
+}
+
+const illustrated = Style {
+  series: [
+    Series { ..clauses, labels: clauses.labels + [`{#} {n} `, `Section {n}: `] },
+    Series { ..notes, starts_paragraph: true },
+    Series { ..figures, labels: [`Figure {n}:`, `{n} `], starts_paragraph: true },
+  ],
+}
+
+test "a note's or a caption's second line is read as its third would be" {
+  label = each("[7]:", "[7a]:", "Figure 7:", "Figure 7b:")
+  ending = each("London,", "see section", "sections 1 and", "§1,")
+  line_break = each("\n", "\r\n", "\n  ")
+  for line in ["1990. Page 4.", "3. A", "3.1 a", "3a. A", "3A. A", "??3a. A", "1. A\n3. B"] {
+    text = "3. A\n3.1 B / 1. C / §3A / {label} ¦{ending}{line_break}{line}"
+    second = renumber.apply(text.replace(" / ", "\n\n"), illustrated)
+    third = renumber.apply(text.replace(" / ", "\n\n").replace("¦", "\n¦"), illustrated)
+    expect second.text == third.text.replace("\n¦", "¦")
+    expect second.table == third.table
+    expect second.problems.map(each => each.number) == third.problems.map(each => each.number)
+  }
+}
+
+test "any other label still counts straight after a note's or a caption's" {
+  label = each("[1]: a", "Figure 1: a")
+  next = each("\n@. A", "## @ A", "Section @: A", "## @ A\n2. B")
+  expect in_book("{label}\n{next.replace("@", "7")}", illustrated)
+    == in_book("{label}\n{next.replace("@", "1")}", illustrated)
+  expect in_book("[7]: a\n[8]: b\n9 c", illustrated) == "[1]: a\n[2]: b\n1 c"
+  expect helpers.renumbered("{label}\n7. A") == "{label}\n1. A"
 }
