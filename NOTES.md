@@ -29,6 +29,7 @@ None.
 - Any unmarked reference is a mention, even "see note 5" or one inside another note (but see Chapters). Notes with no mention come last.
 - Duplicated labels are each flagged, and each gets a number of its own.
 - With `pairs_captions`, pairs are made from the top down, for tables as for figures. A pair's row, and its flag if it's a duplicate, are at its first line. Two images, or two captions, are duplicates. So are an image and a caption with any other line that isn't blank between them, even the rest of a wrapped caption.
+- With `starts_paragraph`, a heading that begins with its number can't follow a lettered note or caption either, such as "[3a]:". That goes for a lettered heading too.
 - A heading or caption such as 3a isn't an item. It's a reference to item 3, and is updated or marked like one. That goes for "## 2d graphics" and "## 1990s" too.
 - A heading's 3A, 3bis or 3(a) may be a word, as in "3D printing". It's treated like 3a if the text refers to it, or to another such heading with the same number. So a reference to 3A brings in 3B, and those bring in 5A or 5B, with the rest of 5's. The others are left alone.
 - 03 is the same number as 3, but is never III or C. A number too large for an Int never makes a label.

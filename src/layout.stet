@@ -68,6 +68,17 @@ fn Opening.span(self) -> Span {
   }
 }
 
+// Whether it's a heading that has to start a paragraph, and has nothing before its number to tell
+// it from wrapped text.
+fn Opening.needs_blank_line(self, line_start: Size, style: Style) -> Bool {
+  require @series() < style.series.size
+
+  series = style.series[@series()]
+  series.order is :by_depth and series.starts_paragraph and @span().start == line_start
+}
+
+type LineKind = blank | prose | heading | note_or_caption
+
 pub data Layout {
   labels: List<Label> = [],
   lettered: List<Lettered> = [],
@@ -84,10 +95,7 @@ pub fn split(text: Str, grammar: Grammar) -> Layout {
   found_code = if grammar.style.skips_code { code.find(text, lines) } else { Code {} }
   found_code.hide_fenced_lines(text, edit lines)
 
-  var layout = Layout { code: found_code }
-  var follows_prose = false
-  var follows_heading = false
-  var blocks = Blocks()
+  var layout = Layout { code: found_code }, previous = LineKind.blank, blocks = Blocks()
   var label_line: Span? = none
   for done, line in lines {
     invariant layout.fits(text, grammar.style.series.size)
@@ -103,15 +111,22 @@ pub fn split(text: Str, grammar: Grammar) -> Layout {
     up_to_line_end = text[..line.end]
     start = skip_space(up_to_line_end, line.start)
     if start == line.end {
-      follows_prose = false
-      follows_heading = false
+      previous = :blank
       blocks.close()
       continue
     }
 
     may_be_code = grammar.style.skips_code and code.may_be_indented_code(line.text_in(text))
-    var found = opening_at(up_to_line_end, start, follows_prose, may_be_code, grammar)
-    if follows_heading
+    var found = opening_at(up_to_line_end, start, previous is :prose, may_be_code, grammar)
+
+    // Such a line is a part of the note or the caption, and is read as its third line would be.
+    if previous is :note_or_caption
+        and found is some(opening)
+        and opening.needs_blank_line(start, grammar.style) {
+      found = opening_at(up_to_line_end, start, true, may_be_code, grammar)
+    }
+
+    if previous is :heading
         and found is some(opening)
         and opening.span().start == start
         and layout.passages.last() is some(heading)
@@ -125,17 +140,16 @@ pub fn split(text: Str, grammar: Grammar) -> Layout {
         and are_image_and_caption(text, above, line)
       layout.add(opening, line.end, may_pair)
       if opening is :label(_) { label_line = line }
-      follows_prose = false
-      follows_heading = grammar.style.series[opening.series()].order is :by_depth
+      is_heading = grammar.style.series[opening.series()].order is :by_depth
+      previous = if is_heading { :heading } else { :note_or_caption }
 
       // A heading with a depth marker ends with its line. Any other may be a whole clause.
-      can_wrap = not (follows_heading and opening.has_marker())
+      can_wrap = not (is_heading and opening.has_marker())
       blocks.add_labeled(line.text_in(text), can_wrap)
       continue
     }
 
-    follows_prose = true
-    follows_heading = false
+    previous = :prose
     carries_on = blocks.add_prose(line.text_in(text), grammar)
     if found is some(opening)
         and not (carries_on and grammar.awaits_number(lines[done - 1].text_in(text))) {

@@ -30,7 +30,8 @@ pub data Series {
   references: List<Text>,
 
   // Whether a label has to follow a blank line or another label. Use it for wrapped text, in which
-  // a line may happen to begin like a label.
+  // a line may happen to begin like a label. A heading that begins with its number can't follow a
+  // note's or a caption's label.
   starts_paragraph: Bool = false,
 
   // Without this, its items are counted through the whole document.

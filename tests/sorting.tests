@@ -75,13 +75,13 @@ test "notes that restart or are prefixed are sorted too" {
   var style = sorting(plain)
   style.series[1].by_chapter = :restarting("section")
   expect in_book(
-    "2. A / See [2], [1]. / [1]: a\n[2]: b\n1. B / See [3], [1]. / [1]: c\n[3]: d",
+    "2. A / See [2], [1]. / [1]: a\n[2]: b / 1. B / See [3], [1]. / [1]: c\n[3]: d",
     style,
-  ) == "1. A / See [1], [2]. / [1]: b\n[2]: a\n2. B / See [1], [2]. / [1]: d\n[2]: c"
+  ) == "1. A / See [1], [2]. / [1]: b\n[2]: a / 2. B / See [1], [2]. / [1]: d\n[2]: c"
 
   style.series[1].by_chapter = :prefixed("section")
-  expect in_book("1. A / [3] [2] / [1]: a\n[2]: b\n2. B / [4] / [3]: c\n[4]: d", style)
-    == "1. A / [2.2] [1.1] / [1.1]: b\n[1.2]: a\n2. B / [2.1] / [2.1]: d\n[2.2]: c"
+  expect in_book("1. A / [3] [2] / [1]: a\n[2]: b / 2. B / [4] / [3]: c\n[4]: d", style)
+    == "1. A / [2.2] [1.1] / [1.1]: b\n[1.2]: a / 2. B / [2.1] / [2.1]: d\n[2.2]: c"
 }
 
 test "line breaks and a byte order mark stay where they are" {
@@ -103,12 +103,17 @@ test "a caption in a note is numbered where it comes to stand" {
 }
 
 test "a move is refused if a label would stop being one" {
-  text = "[2]\n\n[1]: a\nb\n\n[2]: c\n1. A"
-  expect renumber.apply(text, sorting(plain)) fails Ambiguous { line: 3 }
+  worded = sorting(Style { series: [Series { ..plain.series[0], labels: [`Part {n}. `] }, notes] })
+  text = "[2]\n\n[1]: a\nb\n\n[2]: c\nPart 1. A"
+  expect renumber.apply(text, worded) fails Ambiguous { line: 3 }
   expect sorted("[2] / [1]: a\nb / [2]: c / 1. A") == "[1] / [1]: c / [2]: a\nb / 1. A"
 
   wrapped = sorting(Style { series: [Series { ..notes, starts_paragraph: true }] })
   expect renumber.apply("[2]\n\n[1]: a\n[2]: b\nc", wrapped) fails Ambiguous { line: 3 }
+}
+
+test "a second line that looks like a heading moves with its note" {
+  expect sorted("[2] / [1]: a\nb / [2]: c\n1990. A") == "[1] / [1]: c\n1990. A / [2]: a\nb"
 }
 
 test "a move is refused if a note would take in text that isn't its own" {
