@@ -1,7 +1,7 @@
 # Notes
 
 ## Open questions
-None.
+- Should a list with no space after its comma be given one, if its new numbers would make it look like an amount, as "note 1,2" would by becoming "note 1,200"? For now the call fails with `Ambiguous`, as for any line that would be read differently.
 
 ## Rules that must always hold
 1. Every reference points to the same items after renumbering as before, in the same order and with the same suffixes.
@@ -17,7 +17,7 @@ None.
 11. A reference to a restarting series never reaches a chapter that it neither stands in nor names.
 12. When a series has `sorts_notes`, each of its lists comes out in rising order.
 13. Every note keeps its own text and stays in its own list, and no line is lost or repeated.
-14. My file names, as README.md describes them, come out as I wrote them.
+14. My file names and amounts, as README.md describes them, come out as I wrote them.
 
 ## Other rules
 **Labels**
@@ -70,7 +70,8 @@ None.
 - A list that nothing closes is read whole if it ends its clause. Otherwise it stops after its last conjunction, so "in sections 3 and 4, 25 people" leaves the 25 alone. With `{list}` and no conjunction, it takes every number.
 - A file's name ends a list, as a word does. Its suffix may have dashes, as in "Figure 2a-c.png", and its extension ends at anything but a digit, an accent or a letter that has a case.
 - A list isn't sorted, so a range can come out as "3, 1 and 2".
-- A percentage, or a number such as 2,500, ends a list that nothing closes, if it has a space before it. So "notes 1 and 99,100" only refers to note 1.
+- A percentage, or a number such as 2,500, ends a list that nothing closes, if it has white space before it, with or without a quotation's ">". So "notes 1 and 99,100" only refers to note 1.
+- A singular's word is whatever comes before a `{n}` that nothing closes, even "§". An amount straight after one doesn't end a range either, as in "§1–§2%". Its parts are all the numbers that bare commas join, and are judged in the chapter where they stand.
 - A list goes on past a remark in parentheses if a conjunction follows, as in "figures 3 (left) and 4". If a comma follows, the list needs `{list}`, and a later conjunction, another remark or the end of its clause. Other words end a list, and so does a remark with parentheses inside it.
 - Where a list stops is decided at each remark, without looking past it. So "section 1, 2 (Fees) through 4." stops at the 1, and its 2 is a doubtful number.
 - A reference doesn't wrap across a blank line, into a quotation, into a heading, out of one that has a depth marker, from one item of a list to the next, or onto a line that reads as a label.

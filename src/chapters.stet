@@ -95,8 +95,8 @@ pub fn Chapters.at(self, place: Size) -> Part {
 }
 
 // These two return the chapter in which a number is looked up, or none for the whole document.
-pub fn Chapters.scope_of_label(self, label: Label) -> Part? {
-  if @restarts { @at(label.number_span.start) } else { none }
+pub fn Chapters.scope_at(self, place: Size) -> Part? {
+  if @restarts { @at(place) } else { none }
 }
 
 pub fn Chapters.scope_of(self, reference: Reference) -> Part? {

@@ -21,7 +21,7 @@ pub fn renumber(text: Str, grammar: Grammar) -> Renumbered {
       result.text,
       text,
       parts.labels,
-      references.find(text, parts, grammar),
+      references.find(text, parts, grammar).references,
     )
   }
 
@@ -30,7 +30,7 @@ pub fn renumber(text: Str, grammar: Grammar) -> Renumbered {
       result,
       text,
       parts.labels,
-      references.find(text, parts, grammar),
+      references.find(text, parts, grammar).references,
       grammar.style,
     )
   }

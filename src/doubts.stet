@@ -1,7 +1,8 @@
 // Says which of the reader's guesses about where a list ends make a difference to the writer.
+import ./chapters { Chapters }
 import ./index { Index }
 import ./numbering { Number, Part }
-import ./references { Mention, Reference }
+import ./references { Mention, Quantity, Reference }
 import ./targets { Members }
 
 // Returns the numbers to report. `resolved` has the targets of each of the reference's entries,
@@ -29,6 +30,20 @@ pub fn of_reference(
   }
 
   found
+}
+
+// Returns the parts to report, of quantities such as "note 99,100".
+pub fn of_quantities(
+  quantities: [Quantity],
+  chapters: Chapters,
+  old_index: Index,
+  new_index: Index,
+) -> List<Mention> {
+  quantities
+    .flat_map(quantity => quantity.parts)
+    .filter(
+      part => changes_meaning(part.within(chapters.scope_at(part.span.start)), old_index, new_index)
+    )
 }
 
 // Whether the number would stand for other labels, if it were left as it is.

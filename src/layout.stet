@@ -212,8 +212,12 @@ fn is_wrapped_number(
 
   // Where a list ends depends on what follows it, so this reads as far as the clause could go.
   end = later.first_where(line => is_blank_or_labeled(text, line, grammar))?.end else text.size
-  references.find_in_passage(text, Span { start: heading.start, end }, found_code, grammar)
-    .any(each => each.list_span().start <= opening.span().start < each.list_span().end)
+  references.find_in_passage(
+    text,
+    Span { start: heading.start, end },
+    found_code,
+    grammar,
+  ).references.any(each => each.list_span().start <= opening.span().start < each.list_span().end)
 }
 
 fn is_blank_or_labeled(text: Str, line: Span, grammar: Grammar) -> Bool {

@@ -91,7 +91,8 @@ fn heading_places(text: Str, parts: Layout, grammar: Grammar) -> List<Size> {
   series = grammar.style.series
   var lettered = parts.lettered.filter(each => series[each.series].order is :by_depth)
   if lettered.any(each => each.may_be_word) {
-    starts = Set.of(references.find(text, parts, grammar).map(reference => reference.start))
+    starts =
+      Set.of(references.find(text, parts, grammar).references.map(reference => reference.start))
     lettered.retain(each => starts.has(each.span.start))
   }
 

@@ -10,7 +10,7 @@ import ./index { Index }
 import ./layout { Label, labels_fit }
 import ./numbering { Part }
 import ./plan
-import ./references { Reference, are_separate }
+import ./references { Mention, Quantity, Reference, are_separate }
 import ./report { Problem, ProblemKind, Renumbered, Row }
 import ./rewrite { Writer }
 import ./style { Series, Style }
@@ -53,7 +53,7 @@ pub fn run(text: Str, grammar: Grammar) -> Outcome {
       result.renumbered.text,
       text,
       parts.labels,
-      references.find(text, parts, grammar),
+      references.find(text, parts, grammar).references,
     )
   }
 
@@ -62,16 +62,23 @@ pub fn run(text: Str, grammar: Grammar) -> Outcome {
       result.renumbered,
       text,
       parts.labels,
-      references.find(text, parts, grammar),
+      references.find(text, parts, grammar).references,
       grammar.style,
     )
   }
 
   parts = layout.split(text, grammar)
-  renumber_all(text, grammar.style, parts.labels, references.find(text, parts, grammar))
+  found = references.find(text, parts, grammar)
+  renumber_all(text, grammar.style, parts.labels, found.references, found.quantities)
 }
 
-fn renumber_all(text: Str, style: Style, labels: [Label], found: [Reference]) -> Outcome {
+fn renumber_all(
+  text: Str,
+  style: Style,
+  labels: [Label],
+  found: [Reference],
+  quantities: [Quantity],
+) -> Outcome {
   proved require labels_fit(labels, text, style.series.size)
   proved require are_separate(found, labels, text, style.series.size)
 
@@ -95,7 +102,14 @@ fn renumber_all(text: Str, style: Style, labels: [Label], found: [Reference]) ->
       series_are_apart(each.span, labels, found, position, text, style.series.size)
     }
 
-    pass.renumber(series, own_labels, own_found, Chapters(series, style, labels, found))
+    own_quantities = quantities.filter(quantity => quantity.series == position)
+    pass.renumber(
+      series,
+      own_labels,
+      own_found,
+      own_quantities,
+      Chapters(series, style, labels, found),
+    )
   }
 
   pass.edits.sort_by_int(each => each.span.start)
@@ -118,6 +132,7 @@ fn Pass.renumber(
   series: Series,
   labels: [Label],
   found: [Reference],
+  quantities: [Quantity],
   chapters: Chapters,
 ) {
   proved require labels_fit(labels, @text, @style.series.size)
@@ -131,8 +146,9 @@ fn Pass.renumber(
   claim every row in old @table { @table.has(row) }
   claim every label in labels { has_row(@table, label, series.name, @text, @edits) }
 
-  old_index =
-    Index(labels.map(label => numbering.within(chapters.scope_of_label(label), label.number)))
+  old_index = Index(
+    labels.map(label => numbering.within(chapters.scope_at(label.number_span.start), label.number))
+  )
   resolved = found.map(reference => {
     scope = chapters.scope_of(reference)
     reference.entries.map(entry => targets.of_entry_in(scope, entry, old_index, series))
@@ -161,14 +177,28 @@ fn Pass.renumber(
     }
   }
 
+  var doubtful_parts = doubts.of_quantities(quantities, chapters, old_index, new_index).reversed()
   for position, reference in found {
     invariant @text == old @text and has_added(@edits, old @edits, labels, found[..position])
 
+    @flag_before(reference.end, edit doubtful_parts, series)
     @update(reference, resolved[position], series, new_index, chapters, homes)
     scope = chapters.scope_of(reference)
     for mention in doubts.of_reference(reference, scope, resolved[position], old_index, new_index) {
       @flag(:doubtful_number, series, mention.written, mention.span)
     }
+  }
+
+  @flag_before(@text.size, edit doubtful_parts, series)
+}
+
+// Keeps a line's problems in the order that they stand in. `doubtful` has the last number first.
+fn Pass.flag_before(edit self, end: Size, edit doubtful: List<Mention>, series: Series) {
+  while doubtful.last() is some(mention) and mention.span.start < end {
+    decreases doubtful.size
+
+    @flag(:doubtful_number, series, mention.written, mention.span)
+    _ = doubtful.pop()
   }
 }
 

@@ -97,6 +97,14 @@ pub fn skip_space(text: Str, start: Size) -> Size {
   at
 }
 
+// Whether white space comes straight before a place, apart from any ">" of a quotation.
+pub fn follows_space(text: Str, at: Size) -> Bool {
+  require text.is_boundary(at)
+
+  var before = text[..at].trim_end_chars(">")
+  before.next_back() is some(char) and char.is_space()
+}
+
 pub fn skip_dashes(text: Str, start: Size) -> Size {
   require text.is_boundary(start)
 

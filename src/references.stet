@@ -7,7 +7,7 @@ import ./layout { Label, Layout, Lettered }
 import ./numbering { Number, Part }
 import ./numeral
 import ./pattern { ReferencePattern }
-import ./phrase { Phrase, is_inside_word, skip_dashes, skip_mark, skip_space }
+import ./phrase { Phrase, follows_space, is_inside_word, skip_dashes, skip_mark, skip_space }
 import ./suffix
 
 const decimal_digits = ascii_set("0123456789")
@@ -120,6 +120,16 @@ pub data Reference {
   after_chapter_word: Size? = none,
 } where entries.size >= 1
 
+// The 1,200 of "the figure 1,200". It's left alone, though its parts may have been meant as a list.
+pub data Quantity { series: Size, parts: List<Mention> } where parts.size >= 1
+
+pub fn Quantity.end(self) -> Size { @parts[@parts.size - 1].span.end }
+
+// Each list is in the document's order.
+pub data Found { references: List<Reference> = [], quantities: List<Quantity> = [] }
+
+type Match = reference(Reference, Sequel?) | quantity(Quantity)
+
 // Where a list may go on, after the remark in "figures 3 (left) and 4", and which of its series'
 // patterns began it. The rest is a Reference of its own, since the remark may have others in it.
 data Sequel { start: Size, pattern: Size, earlier: Reference }
@@ -139,19 +149,20 @@ fn list_end(entries: [Entry]) -> Size {
   entries[entries.size - 1].end()
 }
 
-// Returns the references in the document's order.
-pub fn find(document: Str, parts: Layout, grammar: Grammar) -> List<Reference> {
+pub fn find(document: Str, parts: Layout, grammar: Grammar) -> Found {
   proved require parts.fits(document, grammar.style.series.size)
 
-  claim are_separate(result, parts.labels, document, grammar.style.series.size)
+  claim are_separate(result.references, parts.labels, document, grammar.style.series.size)
 
-  var found = List<Reference>()
+  var found = List<Reference>(), quantities = List<Quantity>()
   for done, passage in parts.passages {
     invariant every reference in found {
       done > 0 and reference.list_span().end <= parts.passages[done - 1].end
     }
 
-    found.append(find_in_passage(document, passage, parts.code, grammar))
+    in_passage = find_in_passage(document, passage, parts.code, grammar)
+    found.append(take in_passage.references)
+    quantities.append(take in_passage.quantities)
   }
 
   with_parts = items_with_parts(parts.lettered, found)
@@ -169,7 +180,7 @@ pub fn find(document: Str, parts: Layout, grammar: Grammar) -> List<Reference> {
   }
 
   found.sort_by_int(reference => reference.end)
-  found
+  Found { references: found, quantities }
 }
 
 // A reference to section 3A shows that the heading 3A isn't a word. 3B isn't either, then, and nor
@@ -219,22 +230,17 @@ fn of_lettered(document: Str, lettered: Lettered) -> Reference {
   Reference { series: lettered.series, entries, is_closed: false, start: span.start, end: span.end }
 }
 
-pub fn find_in_passage(
-  document: Str,
-  passage: Span,
-  found_code: Code,
-  grammar: Grammar,
-) -> List<Reference> {
+pub fn find_in_passage(document: Str, passage: Span, found_code: Code, grammar: Grammar) -> Found {
   require passage.is_in(document)
 
-  claim are_separate(result, [], document, grammar.style.series.size)
-  claim every reference in result {
+  claim are_separate(result.references, [], document, grammar.style.series.size)
+  claim every reference in result.references {
     passage.start <= reference.list_span().start and reference.list_span().end <= passage.end
   }
 
   text = document[..passage.end]
   var found = List<Reference>(), at = passage.start, awaited: Sequel? = none
-  var unclosed_code = Set<Int>()
+  var quantities = List<Quantity>(), unclosed_code = Set<Int>()
   while at < text.size {
     decreases text.size - at
     invariant passage.start <= at <= text.size
@@ -245,26 +251,35 @@ pub fn find_in_passage(
     if grammar.style.skips_code
         and code.span_end(text, at, found_code.enclosures, edit unclosed_code) is some(end) {
       at = end
-    } else if longest_at(text, at, grammar, awaited) is some((reference, sequel)) {
-      at = reference.end
-      awaited = sequel else awaited
-      found.push(reference)
-    } else {
-      at += 1
+      continue
+    }
+
+    match longest_at(text, at, grammar, awaited) {
+      some(:reference(reference, sequel)) => {
+        at = reference.end
+        awaited = sequel else awaited
+        found.push(reference)
+      }
+      some(:quantity(quantity)) => {
+        at = quantity.end()
+        quantities.push(quantity)
+      }
+      none => at += 1
     }
   }
 
-  found
+  Found { references: found, quantities }
 }
 
-fn longest_at(text: Str, start: Size, grammar: Grammar, awaited: Sequel?) -> (Reference, Sequel?)? {
-  claim if result is some((found, _)) { start < found.end <= text.size }
-  claim if result is some((found, _)) {
+fn longest_at(text: Str, start: Size, grammar: Grammar, awaited: Sequel?) -> Match? {
+  claim if result is some(:quantity(found)) { start < found.end() <= text.size }
+  claim if result is some(:reference(found, _)) { start < found.end <= text.size }
+  claim if result is some(:reference(found, _)) {
     found.lies_after(start, text) and found.series < grammar.style.series.size
   }
 
   if not text.is_boundary(start) or is_inside_word(text, start) { return none }
-  var longest: Reference? = none, sequel: Sequel? = none
+  var longest: Reference? = none, sequel: Sequel? = none, quantity: Quantity? = none
   for series, patterns in grammar.patterns {
     for position, pattern in patterns.references {
       reader = Reader { text, grammar, series, pattern, is_plural: pattern.is_plural }
@@ -273,6 +288,12 @@ fn longest_at(text: Str, start: Size, grammar: Grammar, awaited: Sequel?) -> (Re
         reader.after(rest.earlier.last_entry()).sequel_at(start, rest.earlier) else continue
       } else {
         list_start = pattern.before.end_in(text, start) else continue
+        if begins_with_quantity(pattern, text, list_start) {
+          parts = reader.quantity_parts_at(list_start)
+          if quantity is none and not parts.is_empty() { quantity = Quantity { series, parts } }
+          continue
+        }
+
         reader.reference_at(start, list_start) else continue
       }
 
@@ -288,7 +309,7 @@ fn longest_at(text: Str, start: Size, grammar: Grammar, awaited: Sequel?) -> (Re
     }
   }
 
-  (try longest, sequel)
+  if longest is some(reference) { :reference(reference, sequel) } else { :quantity(try quantity) }
 }
 
 // Returns where a remark in parentheses ends, if one comes next.
@@ -467,14 +488,41 @@ fn Reader.entry_after(self, start: Size, joiners: [Phrase]) -> Entry? {
   none
 }
 
-// Whether a joiner is followed by a number such as 4% or 2,500. Without a space before it, that
+// Whether a joiner is followed by a number such as 4% or 2,500. Without white space before it, that
 // could be a part of a list such as 1,2,500.
 fn Reader.has_quantity_at(self, start: Size) -> Bool {
   require @text.is_boundary(start)
 
-  not @pattern.is_closed()
-    and @text.get(start - 1) is some(' ' | '\n')
-    and is_quantity(@text, start)
+  not @pattern.is_closed() and is_quantity(@text, start) and follows_space(@text, start)
+}
+
+// The same straight after a pattern's words, where a plural's "1,200" is a list.
+fn begins_with_quantity(pattern: ReferencePattern, text: Str, start: Size) -> Bool {
+  require text.is_boundary(start)
+
+  not pattern.is_plural and not pattern.is_closed() and is_quantity(text, start)
+}
+
+// Returns the numbers that a quantity such as 99,100 would have if it were a list. A percentage
+// couldn't be one.
+fn Reader.quantity_parts_at(self, start: Size) -> List<Mention> {
+  require @text.is_boundary(start)
+
+  claim every part in result { start < part.span.end <= @text.size }
+
+  var parts = List<Mention>(), at = start
+  while @bare_mention_at(at) is some(part) {
+    invariant start <= at and @text.is_boundary(at)
+    decreases @text.size - at
+
+    next = @text.get(part.span.end)
+    if next == '%' { return [] }
+    at = part.span.end + 1
+    parts.push(part)
+    if next != ',' { break }
+  }
+
+  parts
 }
 
 fn is_quantity(text: Str, start: Size) -> Bool {
@@ -639,7 +687,9 @@ fn Reader.second_end_at(self, start: Size) -> (Mention, Bool)? {
   var longest: (Mention, Bool)? = none
   for pattern in @grammar.patterns[@series].references {
     if (@pattern.is_closed() or pattern.is_closed()) and pattern != @pattern { continue }
-    last = @mention_at(pattern.before.end_in(@text, start) else continue) else continue
+    words_end = pattern.before.end_in(@text, start) else continue
+    if begins_with_quantity(pattern, @text, words_end) { continue }
+    last = @mention_at(words_end) else continue
     if longest is some((other, is_plural))
         and (other.span.end, is_plural) >= (last.span.end, pattern.is_plural) {
       continue

@@ -19,6 +19,8 @@ const scraps: List<Text> = [
   "§1–§§1, ",
 
   "§1; 1 ",
+  "§1,000",
+  "§1,000 §1 ",
   "§1---",
   "§1a-b-",
   "\u{301}",
