@@ -187,6 +187,7 @@ fn Finder.enclosed_block_end(
 
 fn opening_fence(line: Str, start: LineStart, next_line: Str) -> Fence? {
   require line.is_boundary(start.label_size)
+  require start.note.column <= 4 * start.label_size and start.note.quotes <= start.label_size
 
   margin = Margin(line[start.label_size..], bullets)
   run = leading_run(margin.rest)

@@ -8,7 +8,11 @@ pub const bullets = ascii_set(" \t>-*+.)0123456789")
 pub type Columns = Int where it >= 0
 
 // A tab goes on to the next multiple of 4.
-pub inline fn next_column(column: Columns, byte: u8) -> Columns {
+pub fn next_column(column: Columns, byte: u8) -> Columns {
+  require column <= Int.max_value() - 4
+
+  claim column < result <= column + 4
+
   column + if byte == '\t' { 4 - column % 4 } else { 1 }
 }
 
@@ -17,7 +21,7 @@ pub data Margin { width: Columns, quotes: Size, rest: Str }
 
 // `filler` is what the margin is made of.
 pub fn Margin.new(line: Str, filler: AsciiSet = indentation) -> Margin {
-  claim result.width <= 4 * line.size
+  claim result.width <= 4 * line.size and result.quotes <= line.size
 
   rest = line.trim_start_chars(filler)
   margin = line.bytes[..line.size - rest.size]

@@ -44,6 +44,7 @@ pub data LineStart {
 // Takes the next line.
 pub fn Nesting.add(edit self, line: Str) -> LineStart {
   claim line.is_boundary(result.label_size)
+  claim result.note.column <= 4 * result.label_size and result.note.quotes <= result.label_size
 
   var start = LineStart {}
   if Margin(line).rest.is_blank() { return start }
@@ -52,6 +53,9 @@ pub fn Nesting.add(edit self, line: Str) -> LineStart {
   may_have_bullet = not Margin(line, bullets).rest.is_blank()
   var at = 0, column = 0, quotes = 0, text_column = 0, depth = 0
   while line.get(at) is some(byte) {
+    invariant column <= 4 * at and text_column <= 4 * at and quotes <= at <= line.size
+    invariant start.note.column <= 4 * start.label_size and start.note.quotes <= start.label_size
+
     if byte is ' ' | '\t' {
       column = next_column(column, byte)
       at += 1
