@@ -173,12 +173,20 @@ fn Finder.enclosed_block_end(
   proved require every span in later { span.is_in(@text) }
 
   if @unclosed.get(fence.run) is some(end) and first.end <= end { return none }
-  var searched = first.end
-  for span in later {
+  var searched = first.end, follows_blank = false
+  for at, span in later {
     line = span.text_in(@text)
-    if not (indent?.holds(line) else (span.end <= @comment_end)) { break }
-    if closes(Margin(line), fence) { return span.end }
+    margin = Margin(line)
+    is_enclosed = indent?.holds(line) else (span.end <= @comment_end)
+
+    // One that's straight under indented code, with nothing under it, isn't opening another block.
+    ends_paragraph = indent is not none
+      and not follows_blank
+      and (later.get(at + 1)?.text_in(@text) else "").is_blank()
+    if closes(margin, fence) and (is_enclosed or ends_paragraph) { return span.end }
+    if not is_enclosed { break }
     searched = span.end
+    follows_blank = margin.rest.is_blank()
   }
 
   @unclosed[fence.run] = searched

@@ -149,6 +149,12 @@ test "a block in an item or a note is kept, even if its lines aren't all indente
   expect renumber.apply(text.replace("@", "2"), markdown).text == text.replace("@", "1")
 }
 
+test "an indented block may be closed at the margin, but not by a fence that opens another" {
+  code = each("§2\n```", "§@\n```\n§2\n```", "§@\n\n```\n\n§2\n```")
+  text = "## @ A\n\n    ```\n    {code}{each("", "\n\nSee §@.")}"
+  expect renumber.apply(text.replace("@", "2"), markdown).text == text.replace("@", "1")
+}
+
 test "a note's closing fence can be under its opening one" {
   text = "[^weir]: ~~~\n         §2\n         ~~~\n\n## @ A"
   expect renumber.apply(text.replace("@", "2"), markdown).text == text.replace("@", "1")
