@@ -10,7 +10,7 @@ const scraps: List<Text> = [
   "–", "-", " to ", ", ", " and ", " or ", "??", "?", "a", "(b)", "é", "見", ">", "\n[^2]:", "[^1]",
   "\n## 2a ", "§3b", "–3", ", 2", " through ", "`a[^1]` ", " (b c)", "\n- ", "\n## ", "\n## 2A ",
   "§2A", "%", ",500", "; ", "/", " -- ", " (§1) to 3", "note ", "notes 1", "note 2", " of ",
-  " in section 1",
+  " in section 1", ".png", "\t", "§§1", "–§", "<!--", "-->",
 ] + ["\u{a0}", "\u{feff}"]
 
 const digits = ascii_set("0123456789")
@@ -34,7 +34,7 @@ fn masked(text: Str) -> Text {
 // What breaking a range up may add or remove: joiners, and the words that its ends repeat.
 const joining: List<Text> = [
   "N", "–", "-", ",", "through", "to", "and", "sections", "section", "notes", "note", "figure", "§",
-  "[", "^", "]", ">", " ", "\r", "\n",
+  "[", "^", "]", ">", " ", "\r", "\n", "\t",
 ] + ["\u{a0}"]
 
 // A paragraph is kept exactly, apart from its numbers. If it may have a range, what joins its
