@@ -44,7 +44,7 @@ pub fn Blocks.add_prose(edit self, line: Str, grammar: Grammar) -> Bool {
   marker = list_marker(margin.rest)
   carries_on = @open_line is some(previous)
     and not ends_block
-    and margin.quotes <= @quotes
+    and quotes_in(line) <= @quotes
     and not (marker is some(text) and @begins_item(text, margin, previous, grammar))
   if not carries_on {
     @begin(line)

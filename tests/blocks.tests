@@ -27,8 +27,9 @@ test "wrapped references can look like a list" {
 
 test "a reference wraps in a quotation that opens on an item's or a note's first line" {
   (first, later) = each(("- ", "  "), ("10. - ", "      "), ("> - ", ">   "), ("[^x]: ", "    "))
-  expect rewritten_markdown("{first}> A `b\n{later}> §2` in section\n{later}> 4")
-    == "{first}> A `b\n{later}> §2` in section\n{later}> 2"
+  opening = each("", "[^y]: A\n") + first
+  expect rewritten_markdown("{opening}> A `b\n{later}> §2` in section\n{later}> 4")
+    == "{opening}> A `b\n{later}> §2` in section\n{later}> 2"
 }
 
 fn pick(edit rng: Rng, choices: [Str]) -> Text { choices[rng.below(choices.size)] }
