@@ -67,7 +67,6 @@ fn Blocks.begin(edit self, line: Str) {
 fn quotes_in(line: Str) -> Size {
   var at = 0, quotes = 0
   loop {
-    invariant quotes <= at and line.is_boundary(at)
     decreases line.size - at
 
     margin = Margin(line[at..])

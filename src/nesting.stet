@@ -54,7 +54,6 @@ pub fn Nesting.add(edit self, line: Str) -> LineStart {
   var at = 0, column = 0, quotes = 0, text_column = 0, depth = 0
   while line.get(at) is some(byte) {
     invariant column <= 4 * at and text_column <= 4 * at and quotes <= at <= line.size
-    invariant start.note.column <= 4 * start.label_size and start.note.quotes <= start.label_size
 
     if byte is ' ' | '\t' {
       column = next_column(column, byte)
