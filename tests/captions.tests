@@ -1,5 +1,6 @@
 // An image whose alt text has a number, and a caption beside it with that number, are one figure.
-import renumber { Row, markdown }
+import renumber { Row, Style, markdown }
+import ./helpers { in_book }
 
 fn weir_and_mill(weir: Int, mill: Int, cited: Str) -> Text {
   "![Figure {weir}: Weir](w.png)\n\n*Figure {weir}: Weir*\n\n"
@@ -29,6 +30,15 @@ test "two such figures with one number are each flagged once" {
     "line 4: figure 4 is labeled more than once",
     "line 7: refers to figure 4, which is labeled more than once",
   ]
+}
+
+test "without `pairs_captions`, an image and its caption are duplicates" {
+  style = Style { ..markdown, pairs_captions: false }
+  expect in_book("![Figure 2: Weir](w.png) / *Figure 2: Weir* / See figure 2.", style)
+    == "![Figure 1: Weir](w.png) / *Figure 2: Weir* / See figure ??2."
+      + " ¦ line 1: figure 2 is labeled more than once"
+      + " ¦ line 3: figure 2 is labeled more than once"
+      + " ¦ line 5: refers to figure 2, which is labeled more than once"
 }
 
 type Noun = figure | table

@@ -23,15 +23,18 @@ pub const figures = Series {
 
 pub const style = Style { series: [sections, notes, figures] }
 
-// README.md's sections and notes, where the notes restart, and figures that are prefixed.
+// With `notes`, these make README.md's first style.
+pub const readme_sections = Series {
+  ..sections,
+  labels: [`{n}. `, `{n.n} `],
+  references: [`section {n}`, `sections {list}`],
+  starts_paragraph: true,
+}
+
+// Its notes restart, and its figures are prefixed.
 pub const book = Style {
   series: [
-    Series {
-      ..sections,
-      labels: [`{n}. `, `{n.n} `],
-      references: [`section {n}`, `sections {list}`],
-      starts_paragraph: true,
-    },
+    readme_sections,
     Series {
       ..notes,
       references: [`[{list}]`, `note {n}`, `notes {list}`],

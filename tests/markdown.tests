@@ -1,4 +1,5 @@
 import renumber { markdown }
+import ./helpers { in_book }
 
 const edited: [u8] = embed "../demo/mill.md"
 const expected: [u8] = embed "golden/mill.md"
@@ -15,6 +16,12 @@ test "a caption may be emphasized" {
   caption = each("Table 7: x", "*Table 7. x*", "**Table 7:** x", "**Table 7**: x")
   text = "{caption}\n\nSee table 7."
   expect renumber.apply(text, markdown).text == text.replace("7", "1")
+}
+
+test "references in a table are updated, and its other numbers are left alone" {
+  top = "| Where | Page |\n|-|-|\n"
+  expect in_book("## 2 A / ## 1 B / {top}| section 2 | 1 |\n| sections 1–2 | 2 |", markdown)
+    == "## 1 A / ## 2 B / {top}| section 1 | 1 |\n| sections 2 and 1 | 2 |"
 }
 
 // Item 7 is the second of its kind, and is mentioned first.

@@ -1,11 +1,18 @@
 import renumber { InvalidStyle, Numerals, Series, Style }
-import ./helpers { figures, sections }
+import ./helpers { figures, in_book, notes, readme_sections, sections }
 
 test "Roman numerals are renumbered in labels, ranges and problems" {
   style = Style { series: [Series { ..figures, numerals: :upper_roman }] }
   result = renumber.apply("Figure V: a\nFigure III: b\nSee figures III–V, and figure Vb.", style)
   expect result.text == "Figure I: a\nFigure II: b\nSee figures II, ??IV and I, and figure Ib."
   expect result.problems.map(problem => problem.number) == ["IV"]
+}
+
+test "a range of letters is broken up, and marked where one is missing" {
+  style = Style { series: [Series { ..readme_sections, numerals: :letters }, notes] }
+  expect in_book("A. x / C. y / B. z / See sections A–D.", style)
+    == "A. x / B. y / C. z / See sections A, C, B and ??D."
+      + " ¦ line 7: refers to section D, which is missing"
 }
 
 test "two series can share their patterns if their numerals differ" {

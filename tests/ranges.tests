@@ -1,5 +1,5 @@
-import renumber
-import ./helpers { renumbered, rewritten, rewritten_under, style }
+import renumber { Style }
+import ./helpers { in_book, notes, readme_sections, renumbered, rewritten, rewritten_under, style }
 
 // Here 4 becomes 2, 2 becomes 3, and 3 becomes 4.
 test rewritten {
@@ -44,8 +44,8 @@ test rewritten_under {
 }
 
 test "a range mentions each of its notes, and is broken up with commas inside brackets" {
-  notes = "\n[1]: A\n[2]: B\n[3]: C"
-  expect renumbered("[2–3] [1–3]{notes}") == "[1–2] [3, 1–2]\n[3]: A\n[1]: B\n[2]: C"
+  labels = "\n[1]: A\n[2]: B\n[3]: C"
+  expect renumbered("[2–3] [1–3]{labels}") == "[1–2] [3, 1–2]\n[3]: A\n[1]: B\n[2]: C"
 }
 
 test "a missing stretch or an unclear range is one problem" {
@@ -71,7 +71,24 @@ test "no unfinished reference changes how the one before it is rewritten" {
   reference = each("[3]", "[3, 1]", "[2–3]", "[1]–[3]", "[3]–[3, 2]")
   rest = each("-", "–", " through ", ", ", "")
     + each("[", "[2", "[2 ff.]", "[2, p. 5]", "[1–2, 3 more]", "[??2 x]", "[2b and 3")
-  notes = "\n[1]: A\n[2]: B\n[3]: C"
-  expect renumbered(reference + rest + notes)
-    == renumbered(reference + "¦" + notes).replace("¦", rest)
+  labels = "\n[1]: A\n[2]: B\n[3]: C"
+  expect renumbered(reference + rest + labels)
+    == renumbered(reference + "¦" + labels).replace("¦", rest)
+}
+
+test "a range is read and broken up with the style's own words" {
+  german = Style {
+    series: [readme_sections, notes],
+    conjunctions: [" und ", " oder "],
+    dashes: ["–", " bis "],
+    outer_dashes: [" bis "],
+  }
+
+  (prose, expected) = each(
+    ("See sections 1 bis 3 oder 4.", "See sections 1, 3, 2 oder 4."),
+    ("See section 1 bis section 3.", "See section 1, section 3 und section 2."),
+  )
+
+  expect in_book("1. A / 3. C / 2. B / 4. D / {prose}", german)
+    == "1. A / 2. C / 3. B / 4. D / {expected}"
 }

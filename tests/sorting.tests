@@ -64,6 +64,14 @@ test "problems keep the lines of the text that was passed in" {
       + " ¦ line 4: refers to note 8, which is missing ¦ line 6: refers to note 9, which is missing"
 }
 
+test "an amount and a file's name move with their notes, and a doubt keeps its old line" {
+  (amount, file) = ("The note 1,200 is wrong.", "See Figure 2.png.")
+  text = "Weir[^2] and mill[^1]. / [^1]: {amount}\n[^2]: {file}"
+  expect in_book(text, sorting(renumber.markdown))
+    == "Weir[^1] and mill[^2]. / [^1]: {file}\n[^2]: {amount}"
+      + " ¦ line 3: can't tell whether note 1 is meant"
+}
+
 test "10 follows 9" {
   list = "[1]: a\n[2]: b\n[3]: c\n[4]: d\n[5]: e\n[6]: f\n[7]: g\n[8]: h\n[9]: i\n[10]: j"
   expect sorted("See [10] and [1–9]. / {list}")
