@@ -2,7 +2,7 @@
 import ./chapters { Chapters }
 import ./index { Index }
 import ./numbering { Number, Part }
-import ./references { Mention, Quantity, Reference }
+import ./references { Amount, CitedNumber, Reference }
 import ./targets { Members }
 
 // Returns the numbers to report. `resolved` has the targets of each of the reference's entries,
@@ -13,10 +13,10 @@ pub fn of_reference(
   resolved: [Members],
   old_index: Index,
   new_index: Index,
-) -> List<Mention> {
+) -> List<CitedNumber> {
   require resolved.size == reference.entries.size
 
-  var found = List<Mention>()
+  var found = List<CitedNumber>()
   last = reference.last_entry().first
   if reference.ends_in_guess
       and resolved[resolved.size - 1][0] is :item(_)
@@ -32,31 +32,31 @@ pub fn of_reference(
   found
 }
 
-// Returns the parts to report, of quantities such as "note 99,100".
-pub fn of_quantities(
-  quantities: [Quantity],
+// Returns the parts to report, of amounts such as "note 99,100".
+pub fn of_amounts(
+  amounts: [Amount],
   chapters: Chapters,
   old_index: Index,
   new_index: Index,
-) -> List<Mention> {
-  quantities
-    .flat_map(quantity => quantity.parts)
+) -> List<CitedNumber> {
+  amounts
+    .flat_map(amount => amount.parts)
     .filter(
       part => changes_meaning(part.within(chapters.scope_at(part.span.start)), old_index, new_index)
     )
 }
 
 // Whether the number would stand for other labels, if it were left as it is.
-fn changes_meaning(mention: Mention, old_index: Index, new_index: Index) -> Bool {
+fn changes_meaning(cited: CitedNumber, old_index: Index, new_index: Index) -> Bool {
   // A number that isn't reported can't have gained or lost a label.
-  claim if not result and not mention.is_marked and mention.number is some(written) {
+  claim if not result and not cited.is_marked and cited.number is some(written) {
     every item: Size {
       has_number(old_index.numbers, item, written) == has_number(new_index.numbers, item, written)
     }
   }
 
-  if mention.is_marked { return false }
-  number = mention.number else return false
+  if cited.is_marked { return false }
+  number = cited.number else return false
   before = old_index.find(number)
   before is :duplicated or before != new_index.find(number)
 }

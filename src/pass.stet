@@ -10,7 +10,7 @@ import ./index { Index }
 import ./layout { Label, labels_fit }
 import ./numbering { Part }
 import ./plan
-import ./references { Mention, Quantity, Reference, are_separate }
+import ./references { Amount, CitedNumber, Reference, are_separate }
 import ./report { Problem, ProblemKind, Renumbered, Row }
 import ./rewrite { Writer }
 import ./style { Series, Style }
@@ -69,7 +69,7 @@ pub fn run(text: Str, grammar: Grammar) -> Outcome {
 
   parts = layout.split(text, grammar)
   found = references.find(text, parts, grammar)
-  renumber_all(text, grammar.style, parts.labels, found.references, found.quantities)
+  renumber_all(text, grammar.style, parts.labels, found.references, found.amounts)
 }
 
 fn renumber_all(
@@ -77,7 +77,7 @@ fn renumber_all(
   style: Style,
   labels: [Label],
   found: [Reference],
-  quantities: [Quantity],
+  amounts: [Amount],
 ) -> Outcome {
   proved require labels_fit(labels, text, style.series.size)
   proved require are_separate(found, labels, text, style.series.size)
@@ -102,12 +102,12 @@ fn renumber_all(
       series_are_apart(each.span, labels, found, position, text, style.series.size)
     }
 
-    own_quantities = quantities.filter(quantity => quantity.series == position)
+    own_amounts = amounts.filter(amount => amount.series == position)
     pass.renumber(
       series,
       own_labels,
       own_found,
-      own_quantities,
+      own_amounts,
       Chapters(series, style, labels, found),
     )
   }
@@ -132,7 +132,7 @@ fn Pass.renumber(
   series: Series,
   labels: [Label],
   found: [Reference],
-  quantities: [Quantity],
+  amounts: [Amount],
   chapters: Chapters,
 ) {
   proved require labels_fit(labels, @text, @style.series.size)
@@ -177,15 +177,15 @@ fn Pass.renumber(
     }
   }
 
-  var doubtful_parts = doubts.of_quantities(quantities, chapters, old_index, new_index).reversed()
+  var doubtful_parts = doubts.of_amounts(amounts, chapters, old_index, new_index).reversed()
   for position, reference in found {
     invariant @text == old @text and has_added(@edits, old @edits, labels, found[..position])
 
     @flag_before(reference.end, edit doubtful_parts, series)
     @update(reference, resolved[position], series, new_index, chapters, homes)
     scope = chapters.scope_of(reference)
-    for mention in doubts.of_reference(reference, scope, resolved[position], old_index, new_index) {
-      @flag(:doubtful_number, series, mention.written, mention.span)
+    for cited in doubts.of_reference(reference, scope, resolved[position], old_index, new_index) {
+      @flag(:doubtful_number, series, cited.written, cited.span)
     }
   }
 
@@ -193,11 +193,11 @@ fn Pass.renumber(
 }
 
 // Keeps a line's problems in the order that they stand in. `doubtful` has the last number first.
-fn Pass.flag_before(edit self, end: Size, edit doubtful: List<Mention>, series: Series) {
-  while doubtful.last() is some(mention) and mention.span.start < end {
+fn Pass.flag_before(edit self, end: Size, edit doubtful: List<CitedNumber>, series: Series) {
+  while doubtful.last() is some(cited) and cited.span.start < end {
     decreases doubtful.size
 
-    @flag(:doubtful_number, series, mention.written, mention.span)
+    @flag(:doubtful_number, series, cited.written, cited.span)
     _ = doubtful.pop()
   }
 }

@@ -4,7 +4,7 @@ import ./notes { Note }
 import ./numbering
 import ./reading { Mention, Sortable }
 
-type Reader {
+type Ranker {
   notes: [Note],
   mentions: [Mention],
 
@@ -26,19 +26,19 @@ pub fn ranks(sortable: Sortable) -> List<Size> {
 
   claim result.size == sortable.notes.size
 
-  var reader = Reader { notes: sortable.notes, mentions: sortable.mentions }, next_line = 1
+  var ranker = Ranker { notes: sortable.notes, mentions: sortable.mentions }, next_line = 1
   for item, note in sortable.notes {
-    reader.read_lines(next_line, note.first_line - 1)
-    reader.read_waiting(note.list)
-    if reader.known.add(item) { reader.read_lines(note.first_line, note.last_line) }
+    ranker.read_lines(next_line, note.first_line - 1)
+    ranker.read_waiting(note.list)
+    if ranker.known.add(item) { ranker.read_lines(note.first_line, note.last_line) }
     next_line = note.last_line + 1
   }
 
-  reader.read_lines(next_line, Int.max_value())
-  numbering.by_first_mention(sortable.notes.size, reader.mentioned)
+  ranker.read_lines(next_line, Int.max_value())
+  numbering.by_first_mention(sortable.notes.size, ranker.mentioned)
 }
 
-fn Reader.read_waiting(edit self, list: Size) {
+fn Ranker.read_waiting(edit self, list: Size) {
   // No note waits twice.
   for _ in 0..@notes.size {
     note = @waiting.get_or_insert(list, Deque()).pop_front() else return
@@ -46,7 +46,7 @@ fn Reader.read_waiting(edit self, list: Size) {
   }
 }
 
-fn Reader.read_lines(edit self, first: Int, last: Int) {
+fn Ranker.read_lines(edit self, first: Int, last: Int) {
   later = @mentions[@mentions.partition_point(mention => mention.line < first)..]
   for mention in later {
     if mention.line > last { break }

@@ -15,10 +15,16 @@ const parentheses = ascii_set("()")
 
 // A number in a reference. In ??3(b), `written` is "3", `suffix` is "(b)" and the span covers it
 // all.
-pub data Mention { span: Span, is_marked: Bool, written: Text, number: Number?, suffix: Text = "" }
+pub data CitedNumber {
+  span: Span,
+  is_marked: Bool,
+  written: Text,
+  number: Number?,
+  suffix: Text = "",
+}
 
-pub fn Mention.within(self, chapter: Part?) -> Mention {
-  Mention { ..self, number: @number.map(number => numbering.within(chapter, number)) }
+pub fn CitedNumber.within(self, chapter: Part?) -> CitedNumber {
+  CitedNumber { ..self, number: @number.map(number => numbering.within(chapter, number)) }
 }
 
 // The second half of a range. `dash` is as it was written, and `plain_dash` has no line break.
@@ -28,7 +34,7 @@ pub data RangeEnd {
   dash: Text,
   plain_dash: Text,
   opening: Text = "",
-  last: Mention,
+  last: CitedNumber,
   side: Side? = none,
 
   // Whether the words that `last` comes under are a plural's.
@@ -44,7 +50,7 @@ pub fn RangeEnd.around(self, joiner: Str) -> Text { @closing + joiner + @opening
 
 // One member of a list. `joiner` is the text between it and the member before it. `is_plural` is
 // whether the latest words are a plural's where it ends. It can change, as it does in "§§1–§3".
-pub data Entry { joiner: Text, first: Mention, range: RangeEnd?, is_plural: Bool = false }
+pub data Entry { joiner: Text, first: CitedNumber, range: RangeEnd?, is_plural: Bool = false }
 
 pub fn Entry.span(self) -> Span { Span { start: @start(), end: @end() } }
 
@@ -75,7 +81,7 @@ pub fn Entry.suffix_of(self, member: Size, count: Size) -> Text? {
   if text.is_empty() { none } else { text }
 }
 
-fn Entry.mentions(self) -> List<Mention> {
+fn Entry.ends(self) -> List<CitedNumber> {
   if @range is some(range) { [@first, range.last] } else { [@first] }
 }
 
@@ -114,21 +120,21 @@ pub data Reference {
   ends_in_guess: Bool = false,
 
   // A number that comes next, and may have been meant as a part of the list.
-  left_out: Mention? = none,
+  left_out: CitedNumber? = none,
 
   // Where the text goes on after the "of" in "note 3 of section 2", if its series restarts.
   after_chapter_word: Size? = none,
 } where entries.size >= 1
 
 // The 1,200 of "the figure 1,200". It's left alone, though its parts may have been meant as a list.
-pub data Quantity { series: Size, parts: List<Mention> } where parts.size >= 1
+pub data Amount { series: Size, parts: List<CitedNumber> } where parts.size >= 1
 
-pub fn Quantity.end(self) -> Size { @parts[@parts.size - 1].span.end }
+pub fn Amount.end(self) -> Size { @parts[@parts.size - 1].span.end }
 
 // Each list is in the document's order.
-pub data Found { references: List<Reference> = [], quantities: List<Quantity> = [] }
+pub data Found { references: List<Reference> = [], amounts: List<Amount> = [] }
 
-type Match = reference(Reference, Sequel?) | quantity(Quantity)
+type Match = reference(Reference, Sequel?) | amount(Amount)
 
 // Where a list may go on, after the remark in "figures 3 (left) and 4", and which of its series'
 // patterns began it. The rest is a Reference of its own, since the remark may have others in it.
@@ -154,7 +160,7 @@ pub fn find(document: Str, parts: Layout, grammar: Grammar) -> Found {
 
   claim are_separate(result.references, parts.labels, document, grammar.style.series.size)
 
-  var found = List<Reference>(), quantities = List<Quantity>()
+  var found = List<Reference>(), amounts = List<Amount>()
   for done, passage in parts.passages {
     invariant every reference in found {
       done > 0 and reference.list_span().end <= parts.passages[done - 1].end
@@ -162,7 +168,7 @@ pub fn find(document: Str, parts: Layout, grammar: Grammar) -> Found {
 
     in_passage = find_in_passage(document, passage, parts.code, grammar)
     found.append(take in_passage.references)
-    quantities.append(take in_passage.quantities)
+    amounts.append(take in_passage.amounts)
   }
 
   with_parts = items_with_parts(parts.lettered, found)
@@ -180,7 +186,7 @@ pub fn find(document: Str, parts: Layout, grammar: Grammar) -> Found {
   }
 
   found.sort_by_int(reference => reference.end)
-  Found { references: found, quantities }
+  Found { references: found, amounts }
 }
 
 // A reference to section 3A shows that the heading 3A isn't a word. 3B isn't either, then, and nor
@@ -195,17 +201,17 @@ fn items_with_parts(lettered: [Lettered], found: [Reference]) -> Set<(Size, Numb
 }
 
 fn cited_items(headings: [Lettered], found: [Reference]) -> Set<(Size, Number?)> {
-  var cited = Set<(Size, Number?)>()
-  if headings.is_empty() { return cited }
+  var items = Set<(Size, Number?)>()
+  if headings.is_empty() { return items }
   parts = Set.of(headings.map(each => (each.item(), initial(each.suffix))))
   for reference in found {
-    for mention in reference.entries.flat_map(entry => entry.mentions()) {
-      item = (reference.series, mention.number)
-      if parts.has((item, initial(mention.suffix))) { cited.add(item) }
+    for cited in reference.entries.flat_map(entry => entry.ends()) {
+      item = (reference.series, cited.number)
+      if parts.has((item, initial(cited.suffix))) { items.add(item) }
     }
   }
 
-  cited
+  items
 }
 
 // A reference's suffix is only compared by its first character, since 3A(2) is a part of 3A.
@@ -218,7 +224,7 @@ fn of_lettered(document: Str, lettered: Lettered) -> Reference {
 
   span = lettered.span
   digits = lettered.numeral.span
-  first = Mention {
+  first = CitedNumber {
     span,
     is_marked: digits.start > span.start,
     written: digits.text_in(document),
@@ -240,7 +246,7 @@ pub fn find_in_passage(document: Str, passage: Span, found_code: Code, grammar: 
 
   text = document[..passage.end]
   var found = List<Reference>(), at = passage.start, awaited: Sequel? = none
-  var quantities = List<Quantity>(), unclosed_code = Set<Int>()
+  var amounts = List<Amount>(), unclosed_code = Set<Int>()
   while at < text.size {
     decreases text.size - at
     invariant passage.start <= at <= text.size
@@ -260,37 +266,37 @@ pub fn find_in_passage(document: Str, passage: Span, found_code: Code, grammar: 
         awaited = sequel else awaited
         found.push(reference)
       }
-      some(:quantity(quantity)) => {
-        at = quantity.end()
-        quantities.push(quantity)
+      some(:amount(amount)) => {
+        at = amount.end()
+        amounts.push(amount)
       }
       none => at += 1
     }
   }
 
-  Found { references: found, quantities }
+  Found { references: found, amounts }
 }
 
 fn longest_at(text: Str, start: Size, grammar: Grammar, awaited: Sequel?) -> Match? {
-  claim if result is some(:quantity(found)) { start < found.end() <= text.size }
+  claim if result is some(:amount(found)) { start < found.end() <= text.size }
   claim if result is some(:reference(found, _)) { start < found.end <= text.size }
   claim if result is some(:reference(found, _)) {
     found.lies_after(start, text) and found.series < grammar.style.series.size
   }
 
   if not text.is_boundary(start) or is_inside_word(text, start) { return none }
-  var longest: Reference? = none, sequel: Sequel? = none, quantity: Quantity? = none
+  var longest: Reference? = none, sequel: Sequel? = none, amount: Amount? = none
   for series, patterns in grammar.patterns {
     for position, pattern in patterns.references {
-      reader = Reader { text, grammar, series, pattern, is_plural: pattern.is_plural }
+      reader = ListReader { text, grammar, series, pattern, is_plural: pattern.is_plural }
       reference = if awaited is some(rest)
           and (rest.start, rest.earlier.series, rest.pattern) == (start, series, position) {
         reader.after(rest.earlier.last_entry()).sequel_at(start, rest.earlier) else continue
       } else {
         list_start = pattern.before.end_in(text, start) else continue
-        if begins_with_quantity(pattern, text, list_start) {
-          parts = reader.quantity_parts_at(list_start)
-          if quantity is none and not parts.is_empty() { quantity = Quantity { series, parts } }
+        if begins_with_amount(pattern, text, list_start) {
+          parts = reader.amount_parts_at(list_start)
+          if amount is none and not parts.is_empty() { amount = Amount { series, parts } }
           continue
         }
 
@@ -309,7 +315,7 @@ fn longest_at(text: Str, start: Size, grammar: Grammar, awaited: Sequel?) -> Mat
     }
   }
 
-  if longest is some(reference) { :reference(reference, sequel) } else { :quantity(try quantity) }
+  if longest is some(reference) { :reference(reference, sequel) } else { :amount(try amount) }
 }
 
 // Returns where a remark in parentheses ends, if one comes next.
@@ -325,7 +331,7 @@ fn remark_end(text: Str, start: Size) -> Size? {
 }
 
 // Reads the references that one pattern describes. The text stops where the passage does.
-type Reader {
+type ListReader {
   text: Str,
   grammar: read Grammar,
   series: Size,
@@ -334,13 +340,13 @@ type Reader {
 } where series < grammar.style.series.size
 
 // A list goes on as its latest words allow, and a range's second end may have brought new ones.
-inline fn Reader.after(self, entry: Entry) -> Reader {
+inline fn ListReader.after(self, entry: Entry) -> ListReader {
   from self
 
-  Reader { ..self, is_plural: entry.is_plural }
+  ListReader { ..self, is_plural: entry.is_plural }
 }
 
-fn Reader.reference_at(self, words_start: Size, start: Size) -> Reference? {
+fn ListReader.reference_at(self, words_start: Size, start: Size) -> Reference? {
   require @text.is_boundary(words_start) and @text.is_boundary(start)
 
   claim if result is some(found) { found.lies_after(start, @text) and found.series == @series }
@@ -378,7 +384,7 @@ fn Reader.reference_at(self, words_start: Size, start: Size) -> Reference? {
 
 // Reads the rest of a list, after a remark. A comma alone isn't enough to carry it on, because of
 // "in sections 3–5 (above), 25 people".
-fn Reader.sequel_at(self, start: Size, earlier: Reference) -> Reference? {
+fn ListReader.sequel_at(self, start: Size, earlier: Reference) -> Reference? {
   require @text.is_boundary(start)
 
   claim if result is some(found) { found.lies_after(start, @text) and found.series == @series }
@@ -416,7 +422,7 @@ fn Reader.sequel_at(self, start: Size, earlier: Reference) -> Reference? {
   }
 }
 
-fn Reader.rest_of_range_at(self, start: Size, begun: Entry) -> Entry? {
+fn ListReader.rest_of_range_at(self, start: Size, begun: Entry) -> Entry? {
   require @text.is_boundary(start)
 
   claim if result is some(found) { start == found.start() and found.is_in(@text) }
@@ -433,7 +439,7 @@ fn Reader.rest_of_range_at(self, start: Size, begun: Entry) -> Entry? {
 
 // Reads as many entries as there are. It also returns how many there are up to the one that follows
 // the last conjunction, or 1 if there's no conjunction.
-fn Reader.list_from(self, take first: Entry) -> (List<Entry>, Size) {
+fn ListReader.list_from(self, take first: Entry) -> (List<Entry>, Size) {
   proved require first.is_in(@text)
 
   spec start = (old first).start()
@@ -472,7 +478,7 @@ fn ends_clause(text: Str, at: Size) -> Bool {
   text.get(at) is some('.' | ';' | '?' | '!' | ')' | ']') or skip_space(text, at) == text.size
 }
 
-fn Reader.entry_after(self, start: Size, joiners: [Phrase]) -> Entry? {
+fn ListReader.entry_after(self, start: Size, joiners: [Phrase]) -> Entry? {
   require @text.is_boundary(start)
 
   claim if result is some(found) {
@@ -481,7 +487,7 @@ fn Reader.entry_after(self, start: Size, joiners: [Phrase]) -> Entry? {
 
   for joiner in joiners {
     end = joiner.end_in(@text, start) else continue
-    if @has_quantity_at(end) { continue }
+    if @has_amount_at(end) { continue }
     if @entry_at(end, @text[start..end]) is some(entry) { return entry }
   }
 
@@ -490,28 +496,28 @@ fn Reader.entry_after(self, start: Size, joiners: [Phrase]) -> Entry? {
 
 // Whether a joiner is followed by a number such as 4% or 2,500. Without white space before it, that
 // could be a part of a list such as 1,2,500.
-fn Reader.has_quantity_at(self, start: Size) -> Bool {
+fn ListReader.has_amount_at(self, start: Size) -> Bool {
   require @text.is_boundary(start)
 
-  not @pattern.is_closed() and is_quantity(@text, start) and follows_space(@text, start)
+  not @pattern.is_closed() and is_amount(@text, start) and follows_space(@text, start)
 }
 
 // The same straight after a pattern's words, where a plural's "1,200" is a list.
-fn begins_with_quantity(pattern: ReferencePattern, text: Str, start: Size) -> Bool {
+fn begins_with_amount(pattern: ReferencePattern, text: Str, start: Size) -> Bool {
   require text.is_boundary(start)
 
-  not pattern.is_plural and not pattern.is_closed() and is_quantity(text, start)
+  not pattern.is_plural and not pattern.is_closed() and is_amount(text, start)
 }
 
-// Returns the numbers that a quantity such as 99,100 would have if it were a list. A percentage
+// Returns the numbers that an amount such as 99,100 would have if it were a list. A percentage
 // couldn't be one.
-fn Reader.quantity_parts_at(self, start: Size) -> List<Mention> {
+fn ListReader.amount_parts_at(self, start: Size) -> List<CitedNumber> {
   require @text.is_boundary(start)
 
   claim every part in result { start < part.span.end <= @text.size }
 
-  var parts = List<Mention>(), at = start
-  while @bare_mention_at(at) is some(part) {
+  var parts = List<CitedNumber>(), at = start
+  while @bare_number_at(at) is some(part) {
     invariant start <= at and @text.is_boundary(at)
     decreases @text.size - at
 
@@ -525,7 +531,7 @@ fn Reader.quantity_parts_at(self, start: Size) -> List<Mention> {
   parts
 }
 
-fn is_quantity(text: Str, start: Size) -> Bool {
+fn is_amount(text: Str, start: Size) -> Bool {
   require text.is_boundary(start)
 
   end = numeral.read_at(text, start, :digits)?.span.end else return false
@@ -538,7 +544,7 @@ fn is_quantity(text: Str, start: Size) -> Bool {
 
 // Notes what comes after a list, and what's uncertain about where it ends. `remark` is the end of
 // any that follows it.
-fn Reader.with_ending(self, take reference: Reference, remark: Size?) -> Reference {
+fn ListReader.with_ending(self, take reference: Reference, remark: Size?) -> Reference {
   require @text.is_boundary(list_end(reference.entries))
   require if remark is some(end) { @text.is_boundary(end) }
 
@@ -554,7 +560,7 @@ fn Reader.with_ending(self, take reference: Reference, remark: Size?) -> Referen
 }
 
 // The spaces on both sides are a part of it. Of "de" and "de la", the longer wins.
-fn Reader.chapter_word_end(self, start: Size) -> Size? {
+fn ListReader.chapter_word_end(self, start: Size) -> Size? {
   require @text.is_boundary(start)
 
   if not @grammar.style.series[@series].restarts() { return none }
@@ -568,7 +574,7 @@ fn Reader.chapter_word_end(self, start: Size) -> Size? {
 }
 
 // In "figures 3a–c; 4", the entry stops before the "–c".
-fn Reader.lone_suffixes_end(self, last: Entry) -> Size {
+fn ListReader.lone_suffixes_end(self, last: Entry) -> Size {
   require @text.is_boundary(last.end())
 
   claim @text.is_boundary(result)
@@ -581,15 +587,15 @@ fn Reader.lone_suffixes_end(self, last: Entry) -> Size {
 }
 
 // Returns the number that comes next, if only a separator is before it.
-fn Reader.left_out_at(self, start: Size) -> Mention? {
+fn ListReader.left_out_at(self, start: Size) -> CitedNumber? {
   require @text.is_boundary(start)
 
   at = try @separator_end(start)
-  if is_quantity(@text, at) { none } else { @bare_mention_at(at) }
+  if is_amount(@text, at) { none } else { @bare_number_at(at) }
 }
 
 // The spaces on both sides are a part of it.
-fn Reader.separator_end(self, start: Size) -> Size? {
+fn ListReader.separator_end(self, start: Size) -> Size? {
   require @text.is_boundary(start)
 
   claim if result is some(end) { @text.is_boundary(end) }
@@ -603,12 +609,12 @@ fn Reader.separator_end(self, start: Size) -> Size? {
   if dashes_end > at { skip_space(@text, dashes_end) } else { none }
 }
 
-fn Reader.entry_at(self, start: Size, joiner: Str) -> Entry? {
+fn ListReader.entry_at(self, start: Size, joiner: Str) -> Entry? {
   require @text.is_boundary(start)
 
   claim if result is some(found) { start == found.start() and found.is_in(@text) }
 
-  first = try @mention_at(start)
+  first = try @number_at(start)
   range = @range_end_at(first.span.end)
   Entry {
     is_plural: range?.is_plural else @is_plural,
@@ -618,7 +624,7 @@ fn Reader.entry_at(self, start: Size, joiner: Str) -> Entry? {
   }
 }
 
-fn Reader.range_end_after_remark(self, start: Size) -> RangeEnd? {
+fn ListReader.range_end_after_remark(self, start: Size) -> RangeEnd? {
   require @text.is_boundary(start)
 
   if @pattern.is_closed() { return none }
@@ -626,7 +632,7 @@ fn Reader.range_end_after_remark(self, start: Size) -> RangeEnd? {
   RangeEnd { ..range, side: :before_remark }
 }
 
-fn Reader.range_end_at(self, start: Size) -> RangeEnd? {
+fn ListReader.range_end_at(self, start: Size) -> RangeEnd? {
   require @text.is_boundary(start)
 
   claim if result is some(found) {
@@ -638,8 +644,8 @@ fn Reader.range_end_at(self, start: Size) -> RangeEnd? {
 
     // "Table 1 - 2020 results" is one table.
     if not @is_plural and not @pattern.is_closed() and dash.is_pause() { continue }
-    if @has_quantity_at(end) { continue }
-    last = @mention_at(end) else continue
+    if @has_amount_at(end) { continue }
+    last = @number_at(end) else continue
     return RangeEnd {
       dash: @text[start..end],
       plain_dash: dash.plain_text(),
@@ -651,7 +657,7 @@ fn Reader.range_end_at(self, start: Size) -> RangeEnd? {
   @outer_range_end_at(start)
 }
 
-fn Reader.outer_range_end_at(self, start: Size) -> RangeEnd? {
+fn ListReader.outer_range_end_at(self, start: Size) -> RangeEnd? {
   require @text.is_boundary(start)
 
   claim if result is some(found) {
@@ -677,19 +683,19 @@ fn Reader.outer_range_end_at(self, start: Size) -> RangeEnd? {
 
 // Reads a range's second end, and returns whether its words are a plural's. Unless something closes
 // the first end, they can be those of any of the series' patterns that nothing closes.
-fn Reader.second_end_at(self, start: Size) -> (Mention, Bool)? {
+fn ListReader.second_end_at(self, start: Size) -> (CitedNumber, Bool)? {
   require @text.is_boundary(start)
 
   claim if result is some((found, _)) {
     start <= found.span.start < found.span.end and found.span.is_in(@text)
   }
 
-  var longest: (Mention, Bool)? = none
+  var longest: (CitedNumber, Bool)? = none
   for pattern in @grammar.patterns[@series].references {
     if (@pattern.is_closed() or pattern.is_closed()) and pattern != @pattern { continue }
     words_end = pattern.before.end_in(@text, start) else continue
-    if begins_with_quantity(pattern, @text, words_end) { continue }
-    last = @mention_at(words_end) else continue
+    if begins_with_amount(pattern, @text, words_end) { continue }
+    last = @number_at(words_end) else continue
     if longest is some((other, is_plural))
         and (other.span.end, is_plural) >= (last.span.end, pattern.is_plural) {
       continue
@@ -701,21 +707,21 @@ fn Reader.second_end_at(self, start: Size) -> (Mention, Bool)? {
   longest
 }
 
-fn Reader.mention_at(self, start: Size) -> Mention? {
+fn ListReader.number_at(self, start: Size) -> CitedNumber? {
   require @text.is_boundary(start)
 
   claim if result is some(found) {
     start == found.span.start < found.span.end and @text.is_boundary(found.span.end)
   }
 
-  mention = try @bare_mention_at(start)
-  end = @suffixes_end(mention.span.end)
-  Mention { ..mention, span: Span { start, end }, suffix: @text[mention.span.end..end] }
+  cited = try @bare_number_at(start)
+  end = @suffixes_end(cited.span.end)
+  CitedNumber { ..cited, span: Span { start, end }, suffix: @text[cited.span.end..end] }
 }
 
 // In "figures 3a–c and 4", the "–c" has to be passed to reach the 4. If no number follows, it's
 // left to be read as prose, since it may begin another reference.
-fn Reader.suffixes_end(self, start: Size) -> Size {
+fn ListReader.suffixes_end(self, start: Size) -> Size {
   require @text.is_boundary(start)
 
   claim start <= result and @text.is_boundary(result)
@@ -731,16 +737,16 @@ fn Reader.suffixes_end(self, start: Size) -> Size {
   }
 }
 
-fn Reader.has_number_after(self, start: Size, joiners: [Phrase]) -> Bool {
+fn ListReader.has_number_after(self, start: Size, joiners: [Phrase]) -> Bool {
   require @text.is_boundary(start)
 
   joiners.any(
-    joiner => joiner.end_in(@text, start) is some(next) and @bare_mention_at(next) is not none
+    joiner => joiner.end_in(@text, start) is some(next) and @bare_number_at(next) is not none
   )
 }
 
 // Returns where the suffix ends.
-fn Reader.lone_suffix_after(self, start: Size, joiners: [Phrase]) -> Size? {
+fn ListReader.lone_suffix_after(self, start: Size, joiners: [Phrase]) -> Size? {
   require @text.is_boundary(start)
 
   claim if result is some(end) { start < end and @text.is_boundary(end) }
@@ -753,18 +759,18 @@ fn Reader.lone_suffix_after(self, start: Size, joiners: [Phrase]) -> Size? {
   none
 }
 
-fn Reader.bare_mention_at(self, start: Size) -> Mention? {
+fn ListReader.bare_number_at(self, start: Size) -> CitedNumber? {
   require @text.is_boundary(start)
 
-  claim if result is some(mention) {
-    start == mention.span.start < mention.span.end and @text.is_boundary(mention.span.end)
+  claim if result is some(cited) {
+    start == cited.span.start < cited.span.end and @text.is_boundary(cited.span.end)
   }
 
   number_start = skip_mark(@text, start, @grammar.style.mark)
   numerals = @grammar.style.series[@series].numerals
   found = try numeral.read_at(@text, number_start, numerals)
   if files.has_extension_at(@text, found.span.end) { return none }
-  Mention {
+  CitedNumber {
     span: Span { start, end: found.span.end },
     is_marked: number_start > start,
     written: @text[number_start..found.span.end],

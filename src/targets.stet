@@ -2,7 +2,7 @@
 import ./index { Index }
 import ./numbering { Number, Part }
 import ./ranges { Stretch }
-import ./references { Entry, Mention }
+import ./references { CitedNumber, Entry }
 import ./report { ProblemKind }
 import ./style { Series }
 
@@ -68,7 +68,7 @@ pub fn of_entry(entry: Entry, index: Index, series: Series) -> Members {
     }
   }
 
-  range = entry.range else return [of_mention(entry.first, index)]
+  range = entry.range else return [of_cited(entry.first, index)]
   ends: Ends = [entry.first.written, range.last.written]
   if entry.first.is_marked or range.last.is_marked {
     return [:broken(Broken { kind: :marked_reference, ends })]
@@ -118,22 +118,22 @@ fn written_ends(stretch: Stretch, series: Series) -> Ends {
   if stretch.first == stretch.last { [first] } else { [first, series.write(stretch.last)] }
 }
 
-fn of_mention(mention: Mention, index: Index) -> Target {
-  claim is_target_of(mention, result, index.numbers)
+fn of_cited(cited: CitedNumber, index: Index) -> Target {
+  claim is_target_of(cited, result, index.numbers)
 
   // A marked number never gets a target, and another only gets the one label that has it.
   claim if result is :item(item) {
-    not mention.is_marked
+    not cited.is_marked
       and item < index.numbers.size
-      and every i, number in index.numbers { (mention.number == some(number)) == (i == item) }
+      and every i, number in index.numbers { (cited.number == some(number)) == (i == item) }
   }
 
-  if not mention.is_marked and mention.number is some(number) {
-    return of_number(number, index, () => [mention.written])
+  if not cited.is_marked and cited.number is some(number) {
+    return of_number(number, index, () => [cited.written])
   }
 
-  kind: ProblemKind = if mention.is_marked { :marked_reference } else { :reference_to_missing }
-  :broken(Broken { kind, ends: [mention.written] })
+  kind: ProblemKind = if cited.is_marked { :marked_reference } else { :reference_to_missing }
+  :broken(Broken { kind, ends: [cited.written] })
 }
 
 fn of_number(number: Number, index: Index, ends: fn() -> Ends) -> Target {
@@ -157,8 +157,8 @@ spec fn is_lookup(number: Number, target: Target, labels: [Number]) -> Bool {
   }
 }
 
-spec fn is_target_of(mention: Mention, target: Target, labels: [Number]) -> Bool {
-  if not mention.is_marked and mention.number is some(number) {
+spec fn is_target_of(cited: CitedNumber, target: Target, labels: [Number]) -> Bool {
+  if not cited.is_marked and cited.number is some(number) {
     is_lookup(number, target, labels)
   } else {
     target is :broken(_)

@@ -1,4 +1,4 @@
-// A number that's written as only a quantity would be is never a member of a list.
+// A number that's written as only an amount would be is never a member of a list.
 import renumber { Ambiguous, markdown }
 import ./helpers { in_book, rewritten }
 
@@ -8,15 +8,15 @@ test rewritten {
   "rose from section 2 to 4%"       => "rose from section 3 to 4%"
 }
 
-test "a quantity is left alone, whatever joins it to a reference" {
+test "an amount is left alone, whatever joins it to a reference" {
   reference = each("section 2", "sections 2–4", "sections 2, 3", "sections 2 and 3b", "§2 (a b)")
   joiner = each(", ", " and ", ", or\n", " to ", " – ")
-  quantity = each("4%", "2.5%", "3,000", "4,250,000", "12,345.6")
-  rest = "{joiner}{quantity}{each(" more", ".")}"
+  amount = each("4%", "2.5%", "3,000", "4,250,000", "12,345.6")
+  rest = "{joiner}{amount}{each(" more", ".")}"
   expect rewritten(reference + rest) == rewritten(reference) + rest
 }
 
-test "a list with no spaces isn't taken for a quantity" {
+test "a list with no spaces isn't taken for an amount" {
   expect rewritten("sections 4,100 and 2,3") == "sections 2,??100 and 3,4"
   expect rewritten("sections 2–3,100,101") == "sections 3–4,??100,??101"
   expect rewritten("[1, 2,100]") == "[??1, ??2,??100]"
