@@ -3,7 +3,7 @@
 import ./grammar { Grammar }
 import ./layout
 import ./pass { Outcome }
-import ./references
+import ./search
 import ./report { Ambiguous, Renumbered }
 
 pub fn renumber(text: Str, grammar: Grammar) -> Renumbered {
@@ -21,7 +21,7 @@ pub fn renumber(text: Str, grammar: Grammar) -> Renumbered {
       result.text,
       text,
       parts.labels,
-      references.find(text, parts, grammar).references,
+      search.find(text, parts, grammar).references,
     )
   }
 
@@ -30,7 +30,7 @@ pub fn renumber(text: Str, grammar: Grammar) -> Renumbered {
       result,
       text,
       parts.labels,
-      references.find(text, parts, grammar).references,
+      search.find(text, parts, grammar).references,
       grammar.style,
     )
   }

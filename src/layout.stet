@@ -8,7 +8,7 @@ import ./numbering { Number }
 import ./numeral { Numeral }
 import ./pattern { LabelPattern }
 import ./phrase { skip_mark, skip_space }
-import ./references
+import ./search
 import ./style { Style }
 import ./suffix
 
@@ -212,12 +212,8 @@ fn is_wrapped_number(
 
   // Where a list ends depends on what follows it, so this reads as far as the clause could go.
   end = later.first_where(line => is_blank_or_labeled(text, line, grammar))?.end else text.size
-  references.find_in_passage(
-    text,
-    Span { start: heading.start, end },
-    found_code,
-    grammar,
-  ).references.any(each => each.list_span().start <= opening.span().start < each.list_span().end)
+  search.find_in_passage(text, Span { start: heading.start, end }, found_code, grammar).references
+    .any(each => each.list_span().start <= opening.span().start < each.list_span().end)
 }
 
 fn is_blank_or_labeled(text: Str, line: Span, grammar: Grammar) -> Bool {

@@ -7,7 +7,7 @@ import ./layout { Layout }
 import ./margin { Margin }
 import ./numbering { Number }
 import ./phrase { skip_space }
-import ./references
+import ./search
 
 // A quotation's > isn't indentation here, or a quotation after a list would move with its last
 // note.
@@ -91,8 +91,7 @@ fn heading_places(text: Str, parts: Layout, grammar: Grammar) -> List<Size> {
   series = grammar.style.series
   var lettered = parts.lettered.filter(each => series[each.series].order is :by_depth)
   if lettered.any(each => each.may_be_word) {
-    starts =
-      Set.of(references.find(text, parts, grammar).references.map(reference => reference.start))
+    starts = Set.of(search.find(text, parts, grammar).references.map(reference => reference.start))
     lettered.retain(each => starts.has(each.span.start))
   }
 

@@ -13,6 +13,7 @@ import ./plan
 import ./references { Amount, CitedNumber, Reference, are_separate }
 import ./report { Problem, ProblemKind, Renumbered, Row }
 import ./rewrite { Writer }
+import ./search
 import ./style { Series, Style }
 import ./targets { Members }
 
@@ -53,7 +54,7 @@ pub fn run(text: Str, grammar: Grammar) -> Outcome {
       result.renumbered.text,
       text,
       parts.labels,
-      references.find(text, parts, grammar).references,
+      search.find(text, parts, grammar).references,
     )
   }
 
@@ -62,13 +63,13 @@ pub fn run(text: Str, grammar: Grammar) -> Outcome {
       result.renumbered,
       text,
       parts.labels,
-      references.find(text, parts, grammar).references,
+      search.find(text, parts, grammar).references,
       grammar.style,
     )
   }
 
   parts = layout.split(text, grammar)
-  found = references.find(text, parts, grammar)
+  found = search.find(text, parts, grammar)
   renumber_all(text, grammar.style, parts.labels, found.references, found.amounts)
 }
 

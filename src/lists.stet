@@ -1,0 +1,472 @@
+// Reads a reference's list, and decides where it stops.
+import ./edits { Span }
+import ./files
+import ./grammar { Grammar }
+import ./numeral
+import ./pattern { ReferencePattern }
+import ./phrase { Phrase, follows_space, is_inside_word, skip_dashes, skip_mark, skip_space }
+import ./references { CitedNumber, Entry, RangeEnd, Reference, list_end }
+import ./suffix
+
+const decimal_digits = ascii_set("0123456789")
+const parentheses = ascii_set("()")
+
+// Returns where a remark in parentheses ends, if one comes next.
+pub fn remark_end(text: Str, start: Size) -> Size? {
+  require text.is_boundary(start)
+
+  claim if result is some(end) { text.is_boundary(end) }
+
+  opening = skip_space(text, start)
+  if text.get(opening) != '(' { return none }
+  closing = opening + 1 + try text.bytes[opening + 1..].find_in(parentheses)
+  if text[closing] == ')' { closing + 1 } else { none }
+}
+
+// Reads the references that one pattern describes. The text stops where the passage does.
+pub data ListReader {
+  text: Str,
+  grammar: read Grammar,
+  series: Size,
+  pattern: read ReferencePattern,
+  is_plural: Bool,
+} where series < grammar.style.series.size
+
+// A list goes on as its latest words allow, and a range's second end may have brought new ones.
+pub inline fn ListReader.after(self, entry: Entry) -> ListReader {
+  from self
+
+  ListReader { ..self, is_plural: entry.is_plural }
+}
+
+pub fn ListReader.reference_at(self, words_start: Size, start: Size) -> Reference? {
+  require @text.is_boundary(words_start) and @text.is_boundary(start)
+
+  claim if result is some(found) { found.lies_after(start, @text) and found.series == @series }
+
+  var (entries, up_to_conjunction) = @list_from(try @entry_at(start, ""))
+
+  // A list that nothing closes may run into the next clause, as in "in sections 3 and 4, 25
+  // people". So unless its own clause ends there, it stops after its last conjunction, and only a
+  // plural makes a list with commas alone.
+  has_clear_end = @pattern.is_closed() or ends_clause(@text, list_end(entries))
+  is_open_ended =
+    not has_clear_end and (@is_plural or entries[0].is_plural) and up_to_conjunction == 1
+  if not has_clear_end {
+    entries.truncate(if is_open_ended { up_to_singular(entries) } else { up_to_conjunction })
+  }
+
+  // [3]-[5 more] isn't a range, but the [3] is still a reference.
+  if @pattern.after.end_in(@text, list_end(entries)) is none {
+    last = try entries.find_last_where(entry => entry.is_outer_range())
+    entries.truncate(last + 1)
+    entries[last].range = none
+  }
+
+  end = try @pattern.after.end_in(@text, list_end(entries))
+  Reference {
+    series: @series,
+    entries,
+    is_closed: @pattern.is_closed(),
+    start: skip_space(@text, words_start),
+    end,
+    is_plural: @is_plural,
+    is_open_ended,
+  }
+}
+
+// Reads the rest of a list, after a remark. A comma alone isn't enough to carry it on, because of
+// "in sections 3–5 (above), 25 people".
+pub fn ListReader.sequel_at(self, start: Size, earlier: Reference) -> Reference? {
+  require @text.is_boundary(start)
+
+  claim if result is some(found) { found.lies_after(start, @text) and found.series == @series }
+
+  rest_of_range = @rest_of_range_at(start, earlier.last_entry())
+  joined = @entry_after(start, @grammar.conjunctions)
+  if rest_of_range is none and joined is none and not @is_plural { return none }
+  first = try (rest_of_range else joined else @entry_after(start, @grammar.commas))
+
+  // The first joiner isn't a part of the list's span, so it's left as it is.
+  var (entries, up_to_conjunction) = @list_from(Entry { ..first, joiner: "" })
+  has_clear_end = ends_clause(@text, list_end(entries))
+  is_open_ended = (earlier.is_open_ended or (entries[0].is_plural and not @is_plural))
+    and not has_clear_end
+    and joined is none
+    and up_to_conjunction == 1
+  takes_commas = (is_open_ended and rest_of_range is not none)
+    or (@is_plural and remark_end(@text, list_end(entries)) is not none)
+  if not has_clear_end and takes_commas {
+    entries.truncate(max(up_to_singular(entries), up_to_conjunction))
+  } else if not has_clear_end {
+    if rest_of_range is none and joined is none and up_to_conjunction == 1 { return none }
+    entries.truncate(up_to_conjunction)
+  }
+
+  Reference {
+    series: @series,
+    start: earlier.start,
+    end: list_end(entries),
+    entries,
+    is_closed: false,
+    is_plural: @is_plural,
+    is_open_ended,
+    has_earlier_entries: rest_of_range is none or earlier.has_several_entries(),
+  }
+}
+
+fn ListReader.rest_of_range_at(self, start: Size, begun: Entry) -> Entry? {
+  require @text.is_boundary(start)
+
+  claim if result is some(found) { start == found.start() and found.is_in(@text) }
+
+  if begun.side() is not some(:before_remark) { return none }
+  range = try @range_end_at(start)
+  Entry {
+    joiner: "",
+    first: begun.first,
+    is_plural: range.is_plural,
+    range: RangeEnd { ..range, side: :after_remark(start) },
+  }
+}
+
+// Reads as many entries as there are. It also returns how many there are up to the one that follows
+// the last conjunction, or 1 if there's no conjunction.
+fn ListReader.list_from(self, take first: Entry) -> (List<Entry>, Size) {
+  proved require first.is_in(@text)
+
+  spec start = (old first).start()
+
+  claim 1 <= result.1 <= result.0.size and result.0[0] == old first
+  claim every entry in result.0 { start <= entry.start() and entry.is_in(@text) }
+  claim every i in 1..result.0.size { result.0[i].has_member(0) }
+
+  var end = first.end(), entries: List<Entry> = [first], up_to_conjunction = 1
+  loop {
+    invariant start <= end
+      and every entry in entries { start <= entry.start() and entry.is_in(@text) }
+    decreases @text.size - end
+
+    reader = @after(entries[entries.size - 1])
+    joined = reader.entry_after(end, @grammar.conjunctions)
+    if joined is not none { up_to_conjunction = entries.size + 1 }
+    entry = (joined else reader.entry_after(end, @grammar.commas)) else break
+    end = entry.end()
+    entries.push(entry)
+  }
+
+  (entries, up_to_conjunction)
+}
+
+// How many entries commas alone can join, which is up to the first with a singular's words.
+fn up_to_singular(entries: [Entry]) -> Size {
+  claim min(1, entries.size) <= result <= entries.size
+
+  entries.find_where(entry => not entry.is_plural).map(at => at + 1) else entries.size
+}
+
+fn ends_clause(text: Str, at: Size) -> Bool {
+  require text.is_boundary(at)
+
+  text.get(at) is some('.' | ';' | '?' | '!' | ')' | ']') or skip_space(text, at) == text.size
+}
+
+fn ListReader.entry_after(self, start: Size, joiners: [Phrase]) -> Entry? {
+  require @text.is_boundary(start)
+
+  claim if result is some(found) {
+    start <= found.start() and found.is_in(@text) and found.has_member(0)
+  }
+
+  for joiner in joiners {
+    end = joiner.end_in(@text, start) else continue
+    if @has_amount_at(end) { continue }
+    if @entry_at(end, @text[start..end]) is some(entry) { return entry }
+  }
+
+  none
+}
+
+// Whether a joiner is followed by a number such as 4% or 2,500. Without white space before it, that
+// could be a part of a list such as 1,2,500.
+fn ListReader.has_amount_at(self, start: Size) -> Bool {
+  require @text.is_boundary(start)
+
+  not @pattern.is_closed() and is_amount(@text, start) and follows_space(@text, start)
+}
+
+// The same straight after a pattern's words, where a plural's "1,200" is a list.
+pub fn begins_with_amount(pattern: ReferencePattern, text: Str, start: Size) -> Bool {
+  require text.is_boundary(start)
+
+  not pattern.is_plural and not pattern.is_closed() and is_amount(text, start)
+}
+
+// Returns the numbers that an amount such as 99,100 would have if it were a list. A percentage
+// couldn't be one.
+pub fn ListReader.amount_parts_at(self, start: Size) -> List<CitedNumber> {
+  require @text.is_boundary(start)
+
+  claim every part in result { start < part.span.end <= @text.size }
+
+  var parts = List<CitedNumber>(), at = start
+  while @bare_number_at(at) is some(part) {
+    invariant start <= at and @text.is_boundary(at)
+    decreases @text.size - at
+
+    next = @text.get(part.span.end)
+    if next == '%' { return [] }
+    at = part.span.end + 1
+    parts.push(part)
+    if next != ',' { break }
+  }
+
+  parts
+}
+
+fn is_amount(text: Str, start: Size) -> Bool {
+  require text.is_boundary(start)
+
+  end = numeral.read_at(text, start, :digits)?.span.end else return false
+  match text.get(end) {
+    some('%') => true
+    some(',') => text.bytes.skip(end + 1, decimal_digits) == end + 4
+    else => false
+  }
+}
+
+// Notes what comes after a list, and what's uncertain about where it ends. `remark` is the end of
+// any that follows it.
+pub fn ListReader.with_ending(self, take reference: Reference, remark: Size?) -> Reference {
+  require @text.is_boundary(list_end(reference.entries))
+  require if remark is some(end) { @text.is_boundary(end) }
+
+  if @pattern.is_closed() { return reference }
+  end = @lone_suffixes_end(reference.last_entry())
+  reference.after_chapter_word = @chapter_word_end(end)
+  reference.left_out = @left_out_at(end)
+  reference.ends_in_guess = reference.is_open_ended
+    and reference.has_several_entries()
+    and not ends_clause(@text, end)
+    and not (remark is some(start) and @sequel_at(start, reference) is not none)
+  reference
+}
+
+// The spaces on both sides are a part of it. Of "de" and "de la", the longer wins.
+fn ListReader.chapter_word_end(self, start: Size) -> Size? {
+  require @text.is_boundary(start)
+
+  if not @grammar.style.series[@series].restarts() { return none }
+  at = skip_space(@text, start)
+  @grammar.chapter_words
+    .filter_map(word => {
+      end = try word.end_in(@text, at)
+      if is_inside_word(@text, end) { none } else { skip_space(@text, end) }
+    })
+    .max()
+}
+
+// In "figures 3a–c; 4", the entry stops before the "–c".
+fn ListReader.lone_suffixes_end(self, last: Entry) -> Size {
+  require @text.is_boundary(last.end())
+
+  claim @text.is_boundary(result)
+
+  var end = last.end()
+  if (last.range?.last.suffix else last.first.suffix).is_empty() { return end }
+  joiners = @grammar.joiners
+  while @left_out_at(end) is none and @lone_suffix_after(end, joiners) is some(next) { end = next }
+  end
+}
+
+// Returns the number that comes next, if only a separator is before it.
+fn ListReader.left_out_at(self, start: Size) -> CitedNumber? {
+  require @text.is_boundary(start)
+
+  at = try @separator_end(start)
+  if is_amount(@text, at) { none } else { @bare_number_at(at) }
+}
+
+// The spaces on both sides are a part of it.
+fn ListReader.separator_end(self, start: Size) -> Size? {
+  require @text.is_boundary(start)
+
+  claim if result is some(end) { @text.is_boundary(end) }
+
+  at = skip_space(@text, start)
+  for separator in @grammar.separators {
+    if separator.end_in(@text, at) is some(end) { return skip_space(@text, end) }
+  }
+
+  dashes_end = skip_dashes(@text, at)
+  if dashes_end > at { skip_space(@text, dashes_end) } else { none }
+}
+
+fn ListReader.entry_at(self, start: Size, joiner: Str) -> Entry? {
+  require @text.is_boundary(start)
+
+  claim if result is some(found) { start == found.start() and found.is_in(@text) }
+
+  first = try @number_at(start)
+  range = @range_end_at(first.span.end)
+  Entry {
+    is_plural: range?.is_plural else @is_plural,
+    range: range else @range_end_after_remark(first.span.end),
+    first,
+    joiner,
+  }
+}
+
+fn ListReader.range_end_after_remark(self, start: Size) -> RangeEnd? {
+  require @text.is_boundary(start)
+
+  if @pattern.is_closed() { return none }
+  range = try @range_end_at(try remark_end(@text, start))
+  RangeEnd { ..range, side: :before_remark }
+}
+
+fn ListReader.range_end_at(self, start: Size) -> RangeEnd? {
+  require @text.is_boundary(start)
+
+  claim if result is some(found) {
+    start < found.last.span.end and @text.is_boundary(found.last.span.end) and found.side is none
+  }
+
+  for dash in @grammar.dashes {
+    end = dash.end_in(@text, start) else continue
+
+    // "Table 1 - 2020 results" is one table.
+    if not @is_plural and not @pattern.is_closed() and dash.is_pause() { continue }
+    if @has_amount_at(end) { continue }
+    last = @number_at(end) else continue
+    return RangeEnd {
+      dash: @text[start..end],
+      plain_dash: dash.plain_text(),
+      last,
+      is_plural: @is_plural,
+    }
+  }
+
+  @outer_range_end_at(start)
+}
+
+fn ListReader.outer_range_end_at(self, start: Size) -> RangeEnd? {
+  require @text.is_boundary(start)
+
+  claim if result is some(found) {
+    start < found.last.span.end and @text.is_boundary(found.last.span.end) and found.side is none
+  }
+
+  dash_start = try @pattern.after.end_in(@text, start)
+  for dash in @grammar.outer_dashes {
+    dash_end = dash.end_in(@text, dash_start) else continue
+    (last, is_plural) = @second_end_at(dash_end) else continue
+    return RangeEnd {
+      closing: @text[start..dash_start],
+      dash: @text[dash_start..dash_end],
+      plain_dash: dash.plain_text(),
+      opening: @text[dash_end..last.span.start],
+      last,
+      is_plural,
+    }
+  }
+
+  none
+}
+
+// Reads a range's second end, and returns whether its words are a plural's. Unless something closes
+// the first end, they can be those of any of the series' patterns that nothing closes.
+fn ListReader.second_end_at(self, start: Size) -> (CitedNumber, Bool)? {
+  require @text.is_boundary(start)
+
+  claim if result is some((found, _)) {
+    start <= found.span.start < found.span.end and found.span.is_in(@text)
+  }
+
+  var longest: (CitedNumber, Bool)? = none
+  for pattern in @grammar.patterns[@series].references {
+    if (@pattern.is_closed() or pattern.is_closed()) and pattern != @pattern { continue }
+    words_end = pattern.before.end_in(@text, start) else continue
+    if begins_with_amount(pattern, @text, words_end) { continue }
+    last = @number_at(words_end) else continue
+    if longest is some((other, is_plural))
+        and (other.span.end, is_plural) >= (last.span.end, pattern.is_plural) {
+      continue
+    }
+
+    longest = (last, pattern.is_plural)
+  }
+
+  longest
+}
+
+fn ListReader.number_at(self, start: Size) -> CitedNumber? {
+  require @text.is_boundary(start)
+
+  claim if result is some(found) {
+    start == found.span.start < found.span.end and @text.is_boundary(found.span.end)
+  }
+
+  cited = try @bare_number_at(start)
+  end = @suffixes_end(cited.span.end)
+  CitedNumber { ..cited, span: Span { start, end }, suffix: @text[cited.span.end..end] }
+}
+
+// In "figures 3a–c and 4", the "–c" has to be passed to reach the 4. If no number follows, it's
+// left to be read as prose, since it may begin another reference.
+fn ListReader.suffixes_end(self, start: Size) -> Size {
+  require @text.is_boundary(start)
+
+  claim start <= result and @text.is_boundary(result)
+
+  first_end = suffix.end_at(@text, start) else return start
+  joiners = @grammar.joiners
+  var end = first_end
+  loop {
+    decreases @text.size - end
+
+    if @has_number_after(remark_end(@text, end) else end, joiners) { return end }
+    end = @lone_suffix_after(end, joiners) else return first_end
+  }
+}
+
+fn ListReader.has_number_after(self, start: Size, joiners: [Phrase]) -> Bool {
+  require @text.is_boundary(start)
+
+  joiners.any(
+    joiner => joiner.end_in(@text, start) is some(next) and @bare_number_at(next) is not none
+  )
+}
+
+// Returns where the suffix ends.
+fn ListReader.lone_suffix_after(self, start: Size, joiners: [Phrase]) -> Size? {
+  require @text.is_boundary(start)
+
+  claim if result is some(end) { start < end and @text.is_boundary(end) }
+
+  for joiner in joiners {
+    next = joiner.end_in(@text, start) else continue
+    if suffix.lone_end_at(@text, next) is some(end) { return end }
+  }
+
+  none
+}
+
+fn ListReader.bare_number_at(self, start: Size) -> CitedNumber? {
+  require @text.is_boundary(start)
+
+  claim if result is some(cited) {
+    start == cited.span.start < cited.span.end and @text.is_boundary(cited.span.end)
+  }
+
+  number_start = skip_mark(@text, start, @grammar.style.mark)
+  numerals = @grammar.style.series[@series].numerals
+  found = try numeral.read_at(@text, number_start, numerals)
+  if files.has_extension_at(@text, found.span.end) { return none }
+  CitedNumber {
+    span: Span { start, end: found.span.end },
+    is_marked: number_start > start,
+    written: @text[number_start..found.span.end],
+    number: found.number,
+  }
+}
