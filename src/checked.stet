@@ -3,8 +3,8 @@
 import ./grammar { Grammar }
 import ./layout
 import ./pass { Outcome }
-import ./search
 import ./report { Ambiguous, Renumbered }
+import ./search
 
 pub fn renumber(text: Str, grammar: Grammar) -> Renumbered {
   claim if succeeds {

@@ -44,6 +44,7 @@ pub fn of_lettered(document: Str, lettered: Lettered) -> Reference {
     written: digits.text_in(document),
     number: lettered.numeral.number,
     suffix: lettered.suffix,
+    plurality: :singular,
   }
 
   entries: List<Entry> = [Entry { joiner: "", first, range: none }]

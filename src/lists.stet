@@ -3,7 +3,7 @@ import ./edits { Span }
 import ./files
 import ./grammar { Grammar }
 import ./numeral
-import ./pattern { ReferencePattern }
+import ./pattern { Plurality, ReferencePattern }
 import ./phrase { Phrase, follows_space, is_inside_word, skip_dashes, skip_mark, skip_space }
 import ./references { CitedNumber, Entry, RangeEnd, Reference, list_end }
 import ./suffix
@@ -29,29 +29,22 @@ pub data ListReader {
   grammar: read Grammar,
   series: Size,
   pattern: read ReferencePattern,
-  is_plural: Bool,
 } where series < grammar.style.series.size
-
-// A list goes on as its latest words allow, and a range's second end may have brought new ones.
-pub inline fn ListReader.after(self, entry: Entry) -> ListReader {
-  from self
-
-  ListReader { ..self, is_plural: entry.is_plural }
-}
 
 pub fn ListReader.reference_at(self, words_start: Size, start: Size) -> Reference? {
   require @text.is_boundary(words_start) and @text.is_boundary(start)
 
   claim if result is some(found) { found.lies_after(start, @text) and found.series == @series }
 
-  var (entries, up_to_conjunction) = @list_from(try @entry_at(start, ""))
+  var (entries, up_to_conjunction) = @list_from(try @entry_at(start, "", @pattern.plurality))
 
   // A list that nothing closes may run into the next clause, as in "in sections 3 and 4, 25
   // people". So unless its own clause ends there, it stops after its last conjunction, and only a
   // plural makes a list with commas alone.
   has_clear_end = @pattern.is_closed() or ends_clause(@text, list_end(entries))
-  is_open_ended =
-    not has_clear_end and (@is_plural or entries[0].is_plural) and up_to_conjunction == 1
+  is_open_ended = not has_clear_end
+    and (@pattern.plurality is :plural or entries[0].final_plurality() is :plural)
+    and up_to_conjunction == 1
   if not has_clear_end {
     entries.truncate(if is_open_ended { up_to_singular(entries) } else { up_to_conjunction })
   }
@@ -70,32 +63,37 @@ pub fn ListReader.reference_at(self, words_start: Size, start: Size) -> Referenc
     is_closed: @pattern.is_closed(),
     start: skip_space(@text, words_start),
     end,
-    is_plural: @is_plural,
     is_open_ended,
   }
 }
 
 // Reads the rest of a list, after a remark. A comma alone isn't enough to carry it on, because of
 // "in sections 3–5 (above), 25 people".
-pub fn ListReader.sequel_at(self, start: Size, earlier: Reference) -> Reference? {
+pub fn ListReader.sequel_at(
+  self,
+  start: Size,
+  earlier: Reference,
+  plurality: Plurality,
+) -> Reference? {
   require @text.is_boundary(start)
 
   claim if result is some(found) { found.lies_after(start, @text) and found.series == @series }
 
-  rest_of_range = @rest_of_range_at(start, earlier.last_entry())
-  joined = @entry_after(start, @grammar.conjunctions)
-  if rest_of_range is none and joined is none and not @is_plural { return none }
-  first = try (rest_of_range else joined else @entry_after(start, @grammar.commas))
+  rest_of_range = @rest_of_range_at(start, earlier.last_entry(), plurality)
+  joined = @entry_after(start, @grammar.conjunctions, plurality)
+  if rest_of_range is none and joined is none and plurality is :singular { return none }
+  first = try (rest_of_range else joined else @entry_after(start, @grammar.commas, plurality))
 
   // The first joiner isn't a part of the list's span, so it's left as it is.
   var (entries, up_to_conjunction) = @list_from(Entry { ..first, joiner: "" })
   has_clear_end = ends_clause(@text, list_end(entries))
-  is_open_ended = (earlier.is_open_ended or (entries[0].is_plural and not @is_plural))
+  is_open_ended = (earlier.is_open_ended
+      or (entries[0].final_plurality() is :plural and plurality is :singular))
     and not has_clear_end
     and joined is none
     and up_to_conjunction == 1
   takes_commas = (is_open_ended and rest_of_range is not none)
-    or (@is_plural and remark_end(@text, list_end(entries)) is not none)
+    or (plurality is :plural and remark_end(@text, list_end(entries)) is not none)
   if not has_clear_end and takes_commas {
     entries.truncate(max(up_to_singular(entries), up_to_conjunction))
   } else if not has_clear_end {
@@ -109,25 +107,19 @@ pub fn ListReader.sequel_at(self, start: Size, earlier: Reference) -> Reference?
     end: list_end(entries),
     entries,
     is_closed: false,
-    is_plural: @is_plural,
     is_open_ended,
     has_earlier_entries: rest_of_range is none or earlier.has_several_entries(),
   }
 }
 
-fn ListReader.rest_of_range_at(self, start: Size, begun: Entry) -> Entry? {
+fn ListReader.rest_of_range_at(self, start: Size, begun: Entry, plurality: Plurality) -> Entry? {
   require @text.is_boundary(start)
 
   claim if result is some(found) { start == found.start() and found.is_in(@text) }
 
   if begun.side() is not some(:before_remark) { return none }
-  range = try @range_end_at(start)
-  Entry {
-    joiner: "",
-    first: begun.first,
-    is_plural: range.is_plural,
-    range: RangeEnd { ..range, side: :after_remark(start) },
-  }
+  range = try @range_end_at(start, plurality)
+  Entry { joiner: "", first: begun.first, range: RangeEnd { ..range, side: :after_remark(start) } }
 }
 
 // Reads as many entries as there are. It also returns how many there are up to the one that follows
@@ -147,10 +139,10 @@ fn ListReader.list_from(self, take first: Entry) -> (List<Entry>, Size) {
       and every entry in entries { start <= entry.start() and entry.is_in(@text) }
     decreases @text.size - end
 
-    reader = @after(entries[entries.size - 1])
-    joined = reader.entry_after(end, @grammar.conjunctions)
+    plurality = entries[entries.size - 1].final_plurality()
+    joined = @entry_after(end, @grammar.conjunctions, plurality)
     if joined is not none { up_to_conjunction = entries.size + 1 }
-    entry = (joined else reader.entry_after(end, @grammar.commas)) else break
+    entry = (joined else @entry_after(end, @grammar.commas, plurality)) else break
     end = entry.end()
     entries.push(entry)
   }
@@ -162,7 +154,8 @@ fn ListReader.list_from(self, take first: Entry) -> (List<Entry>, Size) {
 fn up_to_singular(entries: [Entry]) -> Size {
   claim min(1, entries.size) <= result <= entries.size
 
-  entries.find_where(entry => not entry.is_plural).map(at => at + 1) else entries.size
+  entries.find_where(entry => entry.final_plurality() is :singular).map(at => at + 1)
+    else entries.size
 }
 
 fn ends_clause(text: Str, at: Size) -> Bool {
@@ -171,7 +164,7 @@ fn ends_clause(text: Str, at: Size) -> Bool {
   text.get(at) is some('.' | ';' | '?' | '!' | ')' | ']') or skip_space(text, at) == text.size
 }
 
-fn ListReader.entry_after(self, start: Size, joiners: [Phrase]) -> Entry? {
+fn ListReader.entry_after(self, start: Size, joiners: [Phrase], plurality: Plurality) -> Entry? {
   require @text.is_boundary(start)
 
   claim if result is some(found) {
@@ -181,7 +174,7 @@ fn ListReader.entry_after(self, start: Size, joiners: [Phrase]) -> Entry? {
   for joiner in joiners {
     end = joiner.end_in(@text, start) else continue
     if @has_amount_at(end) { continue }
-    if @entry_at(end, @text[start..end]) is some(entry) { return entry }
+    if @entry_at(end, @text[start..end], plurality) is some(entry) { return entry }
   }
 
   none
@@ -199,7 +192,7 @@ fn ListReader.has_amount_at(self, start: Size) -> Bool {
 pub fn begins_with_amount(pattern: ReferencePattern, text: Str, start: Size) -> Bool {
   require text.is_boundary(start)
 
-  not pattern.is_plural and not pattern.is_closed() and is_amount(text, start)
+  pattern.plurality is :singular and not pattern.is_closed() and is_amount(text, start)
 }
 
 // Returns the numbers that an amount such as 99,100 would have if it were a list. A percentage
@@ -210,7 +203,7 @@ pub fn ListReader.amount_parts_at(self, start: Size) -> List<CitedNumber> {
   claim every part in result { start < part.span.end <= @text.size }
 
   var parts = List<CitedNumber>(), at = start
-  while @bare_number_at(at) is some(part) {
+  while @bare_number_at(at, :singular) is some(part) {
     invariant start <= at and @text.is_boundary(at)
     decreases @text.size - at
 
@@ -242,13 +235,14 @@ pub fn ListReader.with_ending(self, take reference: Reference, remark: Size?) ->
   require if remark is some(end) { @text.is_boundary(end) }
 
   if @pattern.is_closed() { return reference }
-  end = @lone_suffixes_end(reference.last_entry())
+  last = reference.last_entry()
+  end = @lone_suffixes_end(last)
+  reference.left_out = @left_out_at(end, last.final_plurality())
   reference.after_chapter_word = @chapter_word_end(end)
-  reference.left_out = @left_out_at(end)
   reference.ends_in_guess = reference.is_open_ended
     and reference.has_several_entries()
     and not ends_clause(@text, end)
-    and not (remark is some(start) and @sequel_at(start, reference) is not none)
+    and not (remark is some(start) and @sequel_at(start, reference, @pattern.plurality) is not none)
   reference
 }
 
@@ -275,16 +269,20 @@ fn ListReader.lone_suffixes_end(self, last: Entry) -> Size {
   var end = last.end()
   if (last.range?.last.suffix else last.first.suffix).is_empty() { return end }
   joiners = @grammar.joiners
-  while @left_out_at(end) is none and @lone_suffix_after(end, joiners) is some(next) { end = next }
+  while @left_out_at(end, last.final_plurality()) is none
+      and @lone_suffix_after(end, joiners) is some(next) {
+    end = next
+  }
+
   end
 }
 
 // Returns the number that comes next, if only a separator is before it.
-fn ListReader.left_out_at(self, start: Size) -> CitedNumber? {
+fn ListReader.left_out_at(self, start: Size, plurality: Plurality) -> CitedNumber? {
   require @text.is_boundary(start)
 
   at = try @separator_end(start)
-  if is_amount(@text, at) { none } else { @bare_number_at(at) }
+  if is_amount(@text, at) { none } else { @bare_number_at(at, plurality) }
 }
 
 // The spaces on both sides are a part of it.
@@ -302,30 +300,26 @@ fn ListReader.separator_end(self, start: Size) -> Size? {
   if dashes_end > at { skip_space(@text, dashes_end) } else { none }
 }
 
-fn ListReader.entry_at(self, start: Size, joiner: Str) -> Entry? {
+fn ListReader.entry_at(self, start: Size, joiner: Str, plurality: Plurality) -> Entry? {
   require @text.is_boundary(start)
 
   claim if result is some(found) { start == found.start() and found.is_in(@text) }
 
-  first = try @number_at(start)
-  range = @range_end_at(first.span.end)
-  Entry {
-    is_plural: range?.is_plural else @is_plural,
-    range: range else @range_end_after_remark(first.span.end),
-    first,
-    joiner,
-  }
+  first = try @number_at(start, plurality)
+  end = first.span.end
+  range = @range_end_at(end, plurality) else @range_end_after_remark(end, plurality)
+  Entry { joiner, first, range }
 }
 
-fn ListReader.range_end_after_remark(self, start: Size) -> RangeEnd? {
+fn ListReader.range_end_after_remark(self, start: Size, plurality: Plurality) -> RangeEnd? {
   require @text.is_boundary(start)
 
   if @pattern.is_closed() { return none }
-  range = try @range_end_at(try remark_end(@text, start))
+  range = try @range_end_at(try remark_end(@text, start), plurality)
   RangeEnd { ..range, side: :before_remark }
 }
 
-fn ListReader.range_end_at(self, start: Size) -> RangeEnd? {
+fn ListReader.range_end_at(self, start: Size, plurality: Plurality) -> RangeEnd? {
   require @text.is_boundary(start)
 
   claim if result is some(found) {
@@ -336,15 +330,10 @@ fn ListReader.range_end_at(self, start: Size) -> RangeEnd? {
     end = dash.end_in(@text, start) else continue
 
     // "Table 1 - 2020 results" is one table.
-    if not @is_plural and not @pattern.is_closed() and dash.is_pause() { continue }
+    if plurality is :singular and not @pattern.is_closed() and dash.is_pause() { continue }
     if @has_amount_at(end) { continue }
-    last = @number_at(end) else continue
-    return RangeEnd {
-      dash: @text[start..end],
-      plain_dash: dash.plain_text(),
-      last,
-      is_plural: @is_plural,
-    }
+    last = @number_at(end, plurality) else continue
+    return RangeEnd { dash: @text[start..end], plain_dash: dash.plain_text(), last }
   }
 
   @outer_range_end_at(start)
@@ -360,54 +349,52 @@ fn ListReader.outer_range_end_at(self, start: Size) -> RangeEnd? {
   dash_start = try @pattern.after.end_in(@text, start)
   for dash in @grammar.outer_dashes {
     dash_end = dash.end_in(@text, dash_start) else continue
-    (last, is_plural) = @second_end_at(dash_end) else continue
+    last = @second_end_at(dash_end) else continue
     return RangeEnd {
       closing: @text[start..dash_start],
       dash: @text[dash_start..dash_end],
       plain_dash: dash.plain_text(),
       opening: @text[dash_end..last.span.start],
       last,
-      is_plural,
     }
   }
 
   none
 }
 
-// Reads a range's second end, and returns whether its words are a plural's. Unless something closes
-// the first end, they can be those of any of the series' patterns that nothing closes.
-fn ListReader.second_end_at(self, start: Size) -> (CitedNumber, Bool)? {
+// Reads the second end of a range of whole references. Unless something closes the first end, its
+// words can be those of any of the series' patterns that nothing closes.
+fn ListReader.second_end_at(self, start: Size) -> CitedNumber? {
   require @text.is_boundary(start)
 
-  claim if result is some((found, _)) {
+  claim if result is some(found) {
     start <= found.span.start < found.span.end and found.span.is_in(@text)
   }
 
-  var longest: (CitedNumber, Bool)? = none
+  var longest: CitedNumber? = none
   for pattern in @grammar.patterns[@series].references {
     if (@pattern.is_closed() or pattern.is_closed()) and pattern != @pattern { continue }
     words_end = pattern.before.end_in(@text, start) else continue
     if begins_with_amount(pattern, @text, words_end) { continue }
-    last = @number_at(words_end) else continue
-    if longest is some((other, is_plural))
-        and (other.span.end, is_plural) >= (last.span.end, pattern.is_plural) {
-      continue
-    }
-
-    longest = (last, pattern.is_plural)
+    last = @number_at(words_end, pattern.plurality) else continue
+    if longest is some(other) and rank(other) >= rank(last) { continue }
+    longest = last
   }
 
   longest
 }
 
-fn ListReader.number_at(self, start: Size) -> CitedNumber? {
+// The longer reading wins, and then the plural.
+fn rank(cited: CitedNumber) -> (Size, Bool) { (cited.span.end, cited.plurality is :plural) }
+
+fn ListReader.number_at(self, start: Size, plurality: Plurality) -> CitedNumber? {
   require @text.is_boundary(start)
 
   claim if result is some(found) {
     start == found.span.start < found.span.end and @text.is_boundary(found.span.end)
   }
 
-  cited = try @bare_number_at(start)
+  cited = try @bare_number_at(start, plurality)
   end = @suffixes_end(cited.span.end)
   CitedNumber { ..cited, span: Span { start, end }, suffix: @text[cited.span.end..end] }
 }
@@ -434,7 +421,8 @@ fn ListReader.has_number_after(self, start: Size, joiners: [Phrase]) -> Bool {
   require @text.is_boundary(start)
 
   joiners.any(
-    joiner => joiner.end_in(@text, start) is some(next) and @bare_number_at(next) is not none
+    joiner => joiner.end_in(@text, start) is some(next)
+      and @bare_number_at(next, @pattern.plurality) is not none
   )
 }
 
@@ -452,7 +440,7 @@ fn ListReader.lone_suffix_after(self, start: Size, joiners: [Phrase]) -> Size? {
   none
 }
 
-fn ListReader.bare_number_at(self, start: Size) -> CitedNumber? {
+fn ListReader.bare_number_at(self, start: Size, plurality: Plurality) -> CitedNumber? {
   require @text.is_boundary(start)
 
   claim if result is some(cited) {
@@ -468,5 +456,6 @@ fn ListReader.bare_number_at(self, start: Size) -> CitedNumber? {
     is_marked: number_start > start,
     written: @text[number_start..found.span.end],
     number: found.number,
+    plurality,
   }
 }

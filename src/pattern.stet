@@ -29,7 +29,10 @@ pub data LabelPattern {
   after: Phrase,
 }
 
-pub data ReferencePattern { text: Text, before: Phrase, is_plural: Bool, after: Phrase }
+// A pattern with {n} is a singular, and one with {list} is a plural.
+pub type Plurality = singular | plural
+
+pub data ReferencePattern { text: Text, before: Phrase, plurality: Plurality, after: Phrase }
 
 pub fn LabelPattern.parse(pattern: Str) -> LabelPattern {
   depth_marker = leading_marker(pattern)
@@ -47,7 +50,8 @@ pub fn ReferencePattern.parse(pattern: Str) -> ReferencePattern {
     else fail InvalidStyle { text: pattern, flaw: :reference_slot }
 
   if before.is_blank() { fail InvalidStyle { text: pattern, flaw: :no_lead_in } }
-  ReferencePattern { text: pattern, before, is_plural: slot == `{list}`, after }
+  plurality: Plurality = if slot == `{list}` { :plural } else { :singular }
+  ReferencePattern { text: pattern, before, plurality, after }
 }
 
 // Whether some text, such as a bracket, shows where the list of numbers ends.

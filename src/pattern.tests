@@ -6,7 +6,7 @@ test "a pattern is split around its number" {
   expect ReferencePattern.parse(`\ref{{list}}`) == ReferencePattern {
     text: `\ref{{list}}`,
     before: Phrase(`\ref{`),
-    is_plural: true,
+    plurality: :plural,
     after: Phrase(`}`),
   }
 }

@@ -2,6 +2,7 @@
 import ./edits { Span, are_apart }
 import ./layout { Label }
 import ./numbering { Number, Part }
+import ./pattern { Plurality }
 
 // A number in a reference. In ??3(b), `written` is "3", `suffix` is "(b)" and the span covers it
 // all.
@@ -11,6 +12,10 @@ pub data CitedNumber {
   written: Text,
   number: Number?,
   suffix: Text = "",
+
+  // That of the latest words before it, which decide how its list may go on. In "§§1–§3, 4", the 1
+  // is a plural's, and the 3 and the 4 are a singular's.
+  plurality: Plurality,
 }
 
 pub fn CitedNumber.within(self, chapter: Part?) -> CitedNumber {
@@ -26,9 +31,6 @@ pub data RangeEnd {
   opening: Text = "",
   last: CitedNumber,
   side: Side? = none,
-
-  // Whether the words that `last` comes under are a plural's.
-  is_plural: Bool,
 }
 
 // A range such as "2 (Fees) through 4" is an entry of two References, one on each side of its
@@ -38,9 +40,8 @@ pub type Side = before_remark | after_remark(Size)
 // Returns what goes between two numbers that are written like this range's ends.
 pub fn RangeEnd.around(self, joiner: Str) -> Text { @closing + joiner + @opening }
 
-// One member of a list. `joiner` is the text between it and the member before it. `is_plural` is
-// whether the latest words are a plural's where it ends. It can change, as it does in "§§1–§3".
-pub data Entry { joiner: Text, first: CitedNumber, range: RangeEnd?, is_plural: Bool = false }
+// One member of a list. `joiner` is the text between it and the member before it.
+pub data Entry { joiner: Text, first: CitedNumber, range: RangeEnd? }
 
 pub fn Entry.span(self) -> Span { Span { start: @start(), end: @end() } }
 
@@ -89,6 +90,15 @@ pub fn Entry.end(self) -> Size {
   }
 }
 
+// That of the last number on its side of any remark.
+pub fn Entry.final_plurality(self) -> Plurality {
+  if @range is some(range) and range.side is not some(:before_remark) {
+    range.last.plurality
+  } else {
+    @first.plurality
+  }
+}
+
 pub data Reference {
   series: Size,
   entries: List<Entry>,
@@ -97,7 +107,6 @@ pub data Reference {
   // Where its words begin. The parts of a list that has remarks in it all have the same start.
   start: Size,
   end: Size,
-  is_plural: Bool = false,
 
   // Whether it's a {list} that nothing closes, that has had no conjunction, even before a remark,
   // and that doesn't end its clause.

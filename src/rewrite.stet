@@ -31,7 +31,7 @@ pub fn Writer.list_text(self, reference: Reference, resolved: [Members]) -> Text
 
     // This range has broken at its remark, where a comma alone wouldn't carry the list on.
     if pieces is ["", _, ..] and not repeats_words {
-      if not reference.is_plural { pieces = [conjunction + pieces[1]] + pieces[2..] }
+      if entry.first.plurality is :singular { pieces = [conjunction + pieces[1]] + pieces[2..] }
       needs_conjunction = reference.is_open_ended
     }
 

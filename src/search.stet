@@ -103,10 +103,11 @@ fn longest_at(text: Str, start: Size, grammar: Grammar, awaited: Sequel?) -> Mat
   var longest: Reference? = none, sequel: Sequel? = none, amount: Amount? = none
   for series, patterns in grammar.patterns {
     for position, pattern in patterns.references {
-      reader = ListReader { text, grammar, series, pattern, is_plural: pattern.is_plural }
+      reader = ListReader { text, grammar, series, pattern }
       reference = if awaited is some(rest)
           and (rest.start, rest.earlier.series, rest.pattern) == (start, series, position) {
-        reader.after(rest.earlier.last_entry()).sequel_at(start, rest.earlier) else continue
+        reader.sequel_at(start, rest.earlier, rest.earlier.last_entry().final_plurality())
+          else continue
       } else {
         list_start = pattern.before.end_in(text, start) else continue
         if begins_with_amount(pattern, text, list_start) {
