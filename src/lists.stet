@@ -31,23 +31,29 @@ pub data ListReader {
   pattern: read ReferencePattern,
 } where series < grammar.style.series.size
 
+// What comes before a list's first entry, or before the first one after a remark.
+type Lead = words | dash | conjunction | comma
+
+// As many entries as joiners lead to, though the list may stop short of the last.
+data Chain {
+  entries: List<Entry>,
+
+  // How many there are up to the one that follows the last conjunction, or 1 if there's none.
+  up_to_conjunction: Size,
+}
+
+// How many of a chain's entries are in the list. See Reference for `is_open_ended`.
+data Stop { size: Size, is_open_ended: Bool }
+
 pub fn ListReader.reference_at(self, words_start: Size, start: Size) -> Reference? {
   require @text.is_boundary(words_start) and @text.is_boundary(start)
 
   claim if result is some(found) { found.lies_after(start, @text) and found.series == @series }
 
-  var (entries, up_to_conjunction) = @list_from(try @entry_at(start, "", @pattern.plurality))
-
-  // A list that nothing closes may run into the next clause, as in "in sections 3 and 4, 25
-  // people". So unless its own clause ends there, it stops after its last conjunction, and only a
-  // plural makes a list with commas alone.
-  has_clear_end = @pattern.is_closed() or ends_clause(@text, list_end(entries))
-  is_open_ended = not has_clear_end
-    and (@pattern.plurality is :plural or entries[0].final_plurality() is :plural)
-    and up_to_conjunction == 1
-  if not has_clear_end {
-    entries.truncate(if is_open_ended { up_to_singular(entries) } else { up_to_conjunction })
-  }
+  chain = @chain_from(try @entry_at(start, "", @pattern.plurality))
+  stop = try @stop_in(chain, :words, was_open_ended: @pattern.plurality is :plural)
+  var entries = take chain.entries
+  entries.truncate(stop.size)
 
   // [3]-[5 more] isn't a range, but the [3] is still a reference.
   if @pattern.after.end_in(@text, list_end(entries)) is none {
@@ -63,12 +69,11 @@ pub fn ListReader.reference_at(self, words_start: Size, start: Size) -> Referenc
     is_closed: @pattern.is_closed(),
     start: skip_space(@text, words_start),
     end,
-    is_open_ended,
+    is_open_ended: stop.is_open_ended,
   }
 }
 
-// Reads the rest of a list, after a remark. A comma alone isn't enough to carry it on, because of
-// "in sections 3–5 (above), 25 people".
+// Reads the rest of a list, after a remark.
 pub fn ListReader.sequel_at(
   self,
   start: Size,
@@ -79,37 +84,83 @@ pub fn ListReader.sequel_at(
 
   claim if result is some(found) { found.lies_after(start, @text) and found.series == @series }
 
-  rest_of_range = @rest_of_range_at(start, earlier.last_entry(), plurality)
-  joined = @entry_after(start, @grammar.conjunctions, plurality)
-  if rest_of_range is none and joined is none and plurality is :singular { return none }
-  first = try (rest_of_range else joined else @entry_after(start, @grammar.commas, plurality))
+  (first, lead) = try @entry_after_remark(start, earlier.last_entry(), plurality)
 
   // The first joiner isn't a part of the list's span, so it's left as it is.
-  var (entries, up_to_conjunction) = @list_from(Entry { ..first, joiner: "" })
-  has_clear_end = ends_clause(@text, list_end(entries))
-  is_open_ended = (earlier.is_open_ended
-      or (entries[0].final_plurality() is :plural and plurality is :singular))
-    and not has_clear_end
-    and joined is none
-    and up_to_conjunction == 1
-  takes_commas = (is_open_ended and rest_of_range is not none)
-    or (plurality is :plural and remark_end(@text, list_end(entries)) is not none)
-  if not has_clear_end and takes_commas {
-    entries.truncate(max(up_to_singular(entries), up_to_conjunction))
-  } else if not has_clear_end {
-    if rest_of_range is none and joined is none and up_to_conjunction == 1 { return none }
-    entries.truncate(up_to_conjunction)
-  }
-
+  chain = @chain_from(Entry { ..first, joiner: "" })
+  stop = try @stop_in(chain, lead, was_open_ended: earlier.is_open_ended)
+  var entries = take chain.entries
+  entries.truncate(stop.size)
   Reference {
     series: @series,
     start: earlier.start,
     end: list_end(entries),
+    has_earlier_entries: entries[0].has_member(0) or earlier.has_several_entries(),
     entries,
     is_closed: false,
-    is_open_ended,
-    has_earlier_entries: rest_of_range is none or earlier.has_several_entries(),
+    is_open_ended: stop.is_open_ended,
   }
+}
+
+// A list that nothing closes may run into the next clause, as in "in sections 3 and 4, 25 people".
+// So unless its own clause ends there, it stops after its last conjunction, and only a plural goes
+// on with commas alone. It's none if even the first entry belongs to the next clause, as the 25 of
+// "in sections 3–5 (above), 25 people" does.
+fn ListReader.stop_in(self, chain: Chain, lead: Lead, was_open_ended: Bool) -> Stop? {
+  proved require 1 <= chain.up_to_conjunction <= chain.entries.size
+  proved require @text.is_boundary(list_end(chain.entries))
+
+  claim if result is some(stop) { 1 <= stop.size <= chain.entries.size }
+
+  end = list_end(chain.entries)
+  if @pattern.is_closed() or ends_clause(@text, end) {
+    return Stop { size: chain.entries.size, is_open_ended: false }
+  }
+
+  first = chain.entries[0]
+  has_conjunction = lead is :conjunction or chain.up_to_conjunction > 1
+  is_open_ended = not has_conjunction and (was_open_ended or turns_plural(first))
+  if (is_open_ended and lead is :words | :dash) or @is_plural_between_remarks(first, lead, end) {
+    return Stop { size: max(up_to_singular(chain.entries), chain.up_to_conjunction), is_open_ended }
+  }
+
+  if lead is :comma and not has_conjunction { return none }
+  Stop { size: chain.up_to_conjunction, is_open_ended }
+}
+
+// As "§1–§§3" does.
+fn turns_plural(entry: Entry) -> Bool {
+  entry.first.plurality is :singular and entry.final_plurality() is :plural
+}
+
+// As the 2 and the 3 of "sections 1 (a), 2, 3 (b)" are. `end` is where their chain ends.
+fn ListReader.is_plural_between_remarks(self, first: Entry, lead: Lead, end: Size) -> Bool {
+  require @text.is_boundary(end)
+
+  lead is not :words and first.first.plurality is :plural and remark_end(@text, end) is not none
+}
+
+// `earlier` is the entry before the remark. Only a plural goes on with a comma.
+fn ListReader.entry_after_remark(
+  self,
+  start: Size,
+  earlier: Entry,
+  plurality: Plurality,
+) -> (Entry, Lead)? {
+  require @text.is_boundary(start)
+
+  claim if result is some((found, _)) { start <= found.start() and found.is_in(@text) }
+
+  rest_of_range = @rest_of_range_at(start, earlier, plurality)
+
+  // A style may have the same word for a dash and for a conjunction, and then it counts as both.
+  if @entry_after(start, @grammar.conjunctions, plurality) is some(entry) {
+    return (rest_of_range else entry, :conjunction)
+  }
+
+  if rest_of_range is some(entry) { return (entry, :dash) }
+  if plurality is :singular { return none }
+  (try @entry_after(start, @grammar.commas, plurality), :comma)
 }
 
 fn ListReader.rest_of_range_at(self, start: Size, begun: Entry, plurality: Plurality) -> Entry? {
@@ -122,16 +173,14 @@ fn ListReader.rest_of_range_at(self, start: Size, begun: Entry, plurality: Plura
   Entry { joiner: "", first: begun.first, range: RangeEnd { ..range, side: :after_remark(start) } }
 }
 
-// Reads as many entries as there are. It also returns how many there are up to the one that follows
-// the last conjunction, or 1 if there's no conjunction.
-fn ListReader.list_from(self, take first: Entry) -> (List<Entry>, Size) {
+fn ListReader.chain_from(self, take first: Entry) -> Chain {
   proved require first.is_in(@text)
 
   spec start = (old first).start()
 
-  claim 1 <= result.1 <= result.0.size and result.0[0] == old first
-  claim every entry in result.0 { start <= entry.start() and entry.is_in(@text) }
-  claim every i in 1..result.0.size { result.0[i].has_member(0) }
+  claim 1 <= result.up_to_conjunction <= result.entries.size and result.entries[0] == old first
+  claim every entry in result.entries { start <= entry.start() and entry.is_in(@text) }
+  claim every i in 1..result.entries.size { result.entries[i].has_member(0) }
 
   var end = first.end(), entries: List<Entry> = [first], up_to_conjunction = 1
   loop {
@@ -147,7 +196,7 @@ fn ListReader.list_from(self, take first: Entry) -> (List<Entry>, Size) {
     entries.push(entry)
   }
 
-  (entries, up_to_conjunction)
+  Chain { entries, up_to_conjunction }
 }
 
 // How many entries commas alone can join, which is up to the first with a singular's words.
