@@ -2,8 +2,8 @@
 // of a list do. A reference that ran on into the next block would take a number from it.
 import ./grammar { Grammar }
 import ./margin { Columns, Margin }
+import ./numeral { digits }
 
-const digits = ascii_set("0123456789")
 const closers = ascii_set(".)")
 
 // What has to be remembered of the lines so far.

@@ -1,8 +1,9 @@
 // Says which of the reader's guesses about where a list ends make a difference to the writer.
+import ./amounts { Amount }
 import ./chapters { Chapters }
 import ./index { Index }
 import ./numbering { Number, Part }
-import ./references { Amount, CitedNumber, Reference }
+import ./references { CitedNumber, Reference }
 import ./targets { Members }
 
 // Returns the numbers to report. `resolved` has the targets of each of the reference's entries,

@@ -47,6 +47,6 @@ pub fn of_lettered(document: Str, lettered: Lettered) -> Reference {
     plurality: :singular,
   }
 
-  entries: List<Entry> = [Entry { joiner: "", first, range: none }]
+  entries: List<Entry> = [Entry { first, range: none }]
   Reference { series: lettered.series, entries, is_closed: false, start: span.start, end: span.end }
 }

@@ -1,26 +1,41 @@
 // Reads a reference's list, and decides where it stops.
+import ./amounts { Amount, Before }
 import ./edits { Span }
 import ./files
 import ./grammar { Grammar }
 import ./numeral
 import ./pattern { Plurality, ReferencePattern }
-import ./phrase { Phrase, follows_space, is_inside_word, skip_dashes, skip_mark, skip_space }
+import ./phrase { Phrase, is_inside_word, skip_dashes, skip_mark, skip_space }
 import ./references { CitedNumber, Entry, RangeEnd, Reference, list_end }
 import ./suffix
 
-const decimal_digits = ascii_set("0123456789")
 const parentheses = ascii_set("()")
 
-// Returns where a remark in parentheses ends, if one comes next.
-pub fn remark_end(text: Str, start: Size) -> Size? {
-  require text.is_boundary(start)
+// What one pattern finds at one place.
+pub type Match = reference(Reference, Sequel?) | amount(Amount)
 
-  claim if result is some(end) { text.is_boundary(end) }
+// How far its reference goes. An amount has none, so any reference outdoes it.
+pub fn Match.reach(self) -> Size {
+  match self {
+    :reference(reference, _) => reference.end
+    :amount(_) => 0
+  }
+}
 
-  opening = skip_space(text, start)
-  if text.get(opening) != '(' { return none }
-  closing = opening + 1 + try text.bytes[opening + 1..].find_in(parentheses)
-  if text[closing] == ')' { closing + 1 } else { none }
+pub spec fn Match.lies_after(self, start: Int, text: Str, series_count: Int) -> Bool {
+  match self {
+    :reference(found, _) => found.lies_after(start, text) and found.series < series_count
+    :amount(found) => start < found.end() <= text.size
+  }
+}
+
+// Where a list may go on, after the remark in "figures 3 (left) and 4", and the position of the
+// pattern that began it. The rest is a Reference of its own, since the remark may have others in
+// it.
+pub data Sequel { start: Size, position: Size, earlier: Reference }
+
+pub fn Sequel.is_for(self, reader: ListReader, start: Size) -> Bool {
+  @start == start and @earlier.series == reader.series and @position == reader.position
 }
 
 // Reads the references that one pattern describes. The text stops where the passage does.
@@ -28,8 +43,30 @@ pub data ListReader {
   text: Str,
   grammar: read Grammar,
   series: Size,
+
+  // The pattern, and which of its series' it is.
   pattern: read ReferencePattern,
+  position: Size,
 } where series < grammar.style.series.size
+
+// Reads what follows the pattern's words, which run from `words_start` to `start`.
+pub fn ListReader.match_list(self, words_start: Size, start: Size) -> Match? {
+  require @text.is_boundary(words_start) and @text.is_boundary(start)
+
+  claim if result is some(found) { found.lies_after(start, @text, @grammar.style.series.size) }
+
+  if @reference_at(words_start, start) is some(reference) { return @with_ending(reference) }
+  :amount(try @amount_at(start))
+}
+
+// Reads the rest of the list that `earlier` began, after its remark.
+pub fn ListReader.match_sequel(self, start: Size, earlier: Reference) -> Match? {
+  require @text.is_boundary(start)
+
+  claim if result is some(found) { found.lies_after(start, @text, @grammar.style.series.size) }
+
+  @with_ending(try @sequel_at(start, earlier, earlier.last_entry().final_plurality()))
+}
 
 // What comes before a list's first entry, or before the first one after a remark.
 type Lead = words | dash | conjunction | comma
@@ -45,12 +82,12 @@ data Chain {
 // How many of a chain's entries are in the list. See Reference for `is_open_ended`.
 data Stop { size: Size, is_open_ended: Bool }
 
-pub fn ListReader.reference_at(self, words_start: Size, start: Size) -> Reference? {
+fn ListReader.reference_at(self, words_start: Size, start: Size) -> Reference? {
   require @text.is_boundary(words_start) and @text.is_boundary(start)
 
   claim if result is some(found) { found.lies_after(start, @text) and found.series == @series }
 
-  chain = @chain_from(try @entry_at(start, "", @pattern.plurality))
+  chain = @chain_from(try @entry_at(start, :words, @pattern.plurality))
   stop = try @stop_in(chain, :words, was_open_ended: @pattern.plurality is :plural)
   var entries = take chain.entries
   entries.truncate(stop.size)
@@ -73,13 +110,7 @@ pub fn ListReader.reference_at(self, words_start: Size, start: Size) -> Referenc
   }
 }
 
-// Reads the rest of a list, after a remark.
-pub fn ListReader.sequel_at(
-  self,
-  start: Size,
-  earlier: Reference,
-  plurality: Plurality,
-) -> Reference? {
+fn ListReader.sequel_at(self, start: Size, earlier: Reference, plurality: Plurality) -> Reference? {
   require @text.is_boundary(start)
 
   claim if result is some(found) { found.lies_after(start, @text) and found.series == @series }
@@ -170,7 +201,7 @@ fn ListReader.rest_of_range_at(self, start: Size, begun: Entry, plurality: Plura
 
   if begun.side() is not some(:before_remark) { return none }
   range = try @range_end_at(start, plurality)
-  Entry { joiner: "", first: begun.first, range: RangeEnd { ..range, side: :after_remark(start) } }
+  Entry { first: begun.first, range: RangeEnd { ..range, side: :after_remark(start) } }
 }
 
 fn ListReader.chain_from(self, take first: Entry) -> Chain {
@@ -207,6 +238,18 @@ fn up_to_singular(entries: [Entry]) -> Size {
     else entries.size
 }
 
+// Returns where a remark in parentheses ends, if one comes next.
+fn remark_end(text: Str, start: Size) -> Size? {
+  require text.is_boundary(start)
+
+  claim if result is some(end) { text.is_boundary(end) }
+
+  opening = skip_space(text, start)
+  if text.get(opening) != '(' { return none }
+  closing = opening + 1 + try text.bytes[opening + 1..].find_in(parentheses)
+  if text[closing] == ')' { closing + 1 } else { none }
+}
+
 fn ends_clause(text: Str, at: Size) -> Bool {
   require text.is_boundary(at)
 
@@ -222,77 +265,32 @@ fn ListReader.entry_after(self, start: Size, joiners: [Phrase], plurality: Plura
 
   for joiner in joiners {
     end = joiner.end_in(@text, start) else continue
-    if @has_amount_at(end) { continue }
-    if @entry_at(end, @text[start..end], plurality) is some(entry) { return entry }
+    entry = @entry_at(end, :joiner, plurality) else continue
+    return Entry { ..entry, joiner: @text[start..end] }
   }
 
   none
 }
 
-// Whether a joiner is followed by a number such as 4% or 2,500. Without white space before it, that
-// could be a part of a list such as 1,2,500.
-fn ListReader.has_amount_at(self, start: Size) -> Bool {
-  require @text.is_boundary(start)
-
-  not @pattern.is_closed() and is_amount(@text, start) and follows_space(@text, start)
-}
-
-// The same straight after a pattern's words, where a plural's "1,200" is a list.
-pub fn begins_with_amount(pattern: ReferencePattern, text: Str, start: Size) -> Bool {
-  require text.is_boundary(start)
-
-  pattern.plurality is :singular and not pattern.is_closed() and is_amount(text, start)
-}
-
-// Returns the numbers that an amount such as 99,100 would have if it were a list. A percentage
-// couldn't be one.
-pub fn ListReader.amount_parts_at(self, start: Size) -> List<CitedNumber> {
-  require @text.is_boundary(start)
-
-  claim every part in result { start < part.span.end <= @text.size }
-
-  var parts = List<CitedNumber>(), at = start
-  while @bare_number_at(at, :singular) is some(part) {
-    invariant start <= at and @text.is_boundary(at)
-    decreases @text.size - at
-
-    next = @text.get(part.span.end)
-    if next == '%' { return [] }
-    at = part.span.end + 1
-    parts.push(part)
-    if next != ',' { break }
-  }
-
-  parts
-}
-
-fn is_amount(text: Str, start: Size) -> Bool {
-  require text.is_boundary(start)
-
-  end = numeral.read_at(text, start, :digits)?.span.end else return false
-  match text.get(end) {
-    some('%') => true
-    some(',') => text.bytes.skip(end + 1, decimal_digits) == end + 4
-    else => false
-  }
-}
-
-// Notes what comes after a list, and what's uncertain about where it ends. `remark` is the end of
-// any that follows it.
-pub fn ListReader.with_ending(self, take reference: Reference, remark: Size?) -> Reference {
+// Notes what comes after a list, and what's uncertain about where it ends.
+fn ListReader.with_ending(self, take reference: Reference) -> Match {
   require @text.is_boundary(list_end(reference.entries))
-  require if remark is some(end) { @text.is_boundary(end) }
 
-  if @pattern.is_closed() { return reference }
+  if @pattern.is_closed() { return :reference(reference, none) }
+  remark = remark_end(@text, list_end(reference.entries))
+  sequel = remark.map(start => Sequel { start, position: @position, earlier: reference })
   last = reference.last_entry()
   end = @lone_suffixes_end(last)
   reference.left_out = @left_out_at(end, last.final_plurality())
   reference.after_chapter_word = @chapter_word_end(end)
+
+  // Whether the list goes on past a remark is judged here by its first words, and not its latest.
+  // So the 4 of "§1–§§3, 4 (a), 5 (b)" is a guess, though match_sequel will read the 5.
   reference.ends_in_guess = reference.is_open_ended
     and reference.has_several_entries()
     and not ends_clause(@text, end)
     and not (remark is some(start) and @sequel_at(start, reference, @pattern.plurality) is not none)
-  reference
+  :reference(reference, sequel)
 }
 
 // The spaces on both sides are a part of it. Of "de" and "de la", the longer wins.
@@ -331,7 +329,7 @@ fn ListReader.left_out_at(self, start: Size, plurality: Plurality) -> CitedNumbe
   require @text.is_boundary(start)
 
   at = try @separator_end(start)
-  if is_amount(@text, at) { none } else { @bare_number_at(at, plurality) }
+  if @has_amount_at(at, :separator, plurality) { none } else { @bare_number_at(at, plurality) }
 }
 
 // The spaces on both sides are a part of it.
@@ -349,15 +347,15 @@ fn ListReader.separator_end(self, start: Size) -> Size? {
   if dashes_end > at { skip_space(@text, dashes_end) } else { none }
 }
 
-fn ListReader.entry_at(self, start: Size, joiner: Str, plurality: Plurality) -> Entry? {
+fn ListReader.entry_at(self, start: Size, before: Before, plurality: Plurality) -> Entry? {
   require @text.is_boundary(start)
 
   claim if result is some(found) { start == found.start() and found.is_in(@text) }
 
-  first = try @number_at(start, plurality)
+  first = try @number_at(start, before, plurality)
   end = first.span.end
   range = @range_end_at(end, plurality) else @range_end_after_remark(end, plurality)
-  Entry { joiner, first, range }
+  Entry { first, range }
 }
 
 fn ListReader.range_end_after_remark(self, start: Size, plurality: Plurality) -> RangeEnd? {
@@ -380,8 +378,7 @@ fn ListReader.range_end_at(self, start: Size, plurality: Plurality) -> RangeEnd?
 
     // "Table 1 - 2020 results" is one table.
     if plurality is :singular and not @pattern.is_closed() and dash.is_pause() { continue }
-    if @has_amount_at(end) { continue }
-    last = @number_at(end, plurality) else continue
+    last = @number_at(end, :joiner, plurality) else continue
     return RangeEnd { dash: @text[start..end], plain_dash: dash.plain_text(), last }
   }
 
@@ -424,8 +421,7 @@ fn ListReader.second_end_at(self, start: Size) -> CitedNumber? {
   for pattern in @grammar.patterns[@series].references {
     if (@pattern.is_closed() or pattern.is_closed()) and pattern != @pattern { continue }
     words_end = pattern.before.end_in(@text, start) else continue
-    if begins_with_amount(pattern, @text, words_end) { continue }
-    last = @number_at(words_end, pattern.plurality) else continue
+    last = @number_at(words_end, :words, pattern.plurality) else continue
     if longest is some(other) and rank(other) >= rank(last) { continue }
     longest = last
   }
@@ -436,13 +432,14 @@ fn ListReader.second_end_at(self, start: Size) -> CitedNumber? {
 // The longer reading wins, and then the plural.
 fn rank(cited: CitedNumber) -> (Size, Bool) { (cited.span.end, cited.plurality is :plural) }
 
-fn ListReader.number_at(self, start: Size, plurality: Plurality) -> CitedNumber? {
+fn ListReader.number_at(self, start: Size, before: Before, plurality: Plurality) -> CitedNumber? {
   require @text.is_boundary(start)
 
   claim if result is some(found) {
     start == found.span.start < found.span.end and @text.is_boundary(found.span.end)
   }
 
+  if @has_amount_at(start, before, plurality) { return none }
   cited = try @bare_number_at(start, plurality)
   end = @suffixes_end(cited.span.end)
   CitedNumber { ..cited, span: Span { start, end }, suffix: @text[cited.span.end..end] }
@@ -489,6 +486,37 @@ fn ListReader.lone_suffix_after(self, start: Size, joiners: [Phrase]) -> Size? {
   none
 }
 
+fn ListReader.has_amount_at(self, start: Size, before: Before, plurality: Plurality) -> Bool {
+  require @text.is_boundary(start)
+
+  not @pattern.is_closed() and amounts.is_at(@text, start, before, plurality)
+}
+
+// Reads an amount such as 99,100 after the pattern's words, as the numbers that it would have if it
+// were a list. A percentage couldn't be one.
+fn ListReader.amount_at(self, start: Size) -> Amount? {
+  require @text.is_boundary(start)
+
+  claim if result is some(found) { start < found.end() <= @text.size }
+
+  if not @has_amount_at(start, :words, @pattern.plurality) { return none }
+  var parts = List<CitedNumber>(), at = start
+  while @bare_number_at(at, @pattern.plurality) is some(part) {
+    invariant start <= at and @text.is_boundary(at)
+    invariant every each in parts { start < each.span.end <= @text.size }
+    decreases @text.size - at
+
+    next = @text.get(part.span.end)
+    if next == '%' { return none }
+    at = part.span.end + 1
+    parts.push(part)
+    if next != ',' { break }
+  }
+
+  if parts.is_empty() { none } else { Amount { series: @series, parts } }
+}
+
+// Reads a number with no suffix, even if it's a part of an amount.
 fn ListReader.bare_number_at(self, start: Size, plurality: Plurality) -> CitedNumber? {
   require @text.is_boundary(start)
 

@@ -3,7 +3,7 @@ import ./edits { Span }
 import ./numbering { Number, Part }
 import ./phrase { is_inside_word }
 
-const digits = ascii_set("0123456789")
+pub const digits = ascii_set("0123456789")
 const capitals = ascii_set_where(byte => byte is 'A'..='Z')
 const lower_signs = ascii_set("ivxlcdm")
 

@@ -2,6 +2,7 @@
 part pass_proof
 
 import scan { LineIndex }
+import ./amounts { Amount }
 import ./chapters { Chapters }
 import ./doubts
 import ./edits { Edit, Span, are_apart }
@@ -10,7 +11,7 @@ import ./index { Index }
 import ./layout { Label, labels_fit }
 import ./numbering { Part }
 import ./plan
-import ./references { Amount, CitedNumber, Reference, are_separate }
+import ./references { CitedNumber, Reference, are_separate }
 import ./report { Problem, ProblemKind, Renumbered, Row }
 import ./rewrite { Writer }
 import ./search

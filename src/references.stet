@@ -41,7 +41,7 @@ pub type Side = before_remark | after_remark(Size)
 pub fn RangeEnd.around(self, joiner: Str) -> Text { @closing + joiner + @opening }
 
 // One member of a list. `joiner` is the text between it and the member before it.
-pub data Entry { joiner: Text, first: CitedNumber, range: RangeEnd? }
+pub data Entry { joiner: Text = "", first: CitedNumber, range: RangeEnd? }
 
 pub fn Entry.span(self) -> Span { Span { start: @start(), end: @end() } }
 
@@ -124,11 +124,6 @@ pub data Reference {
   // Where the text goes on after the "of" in "note 3 of section 2", if its series restarts.
   after_chapter_word: Size? = none,
 } where entries.size >= 1
-
-// The 1,200 of "the figure 1,200". It's left alone, though its parts may have been meant as a list.
-pub data Amount { series: Size, parts: List<CitedNumber> } where parts.size >= 1
-
-pub fn Amount.end(self) -> Size { @parts[@parts.size - 1].span.end }
 
 // The numbers and what joins them, without the words around them.
 pub fn Reference.list_span(self) -> Span {

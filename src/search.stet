@@ -1,21 +1,16 @@
 // Goes through a document's passages, and finds its references and its amounts.
+import ./amounts { Amount }
 import ./code { Code }
 import ./edits { Span, are_apart }
 import ./grammar { Grammar }
 import ./layout { Layout }
 import ./lettered { items_with_parts, of_lettered }
-import ./lists { ListReader, begins_with_amount, remark_end }
+import ./lists { ListReader, Match, Sequel }
 import ./phrase { is_inside_word }
-import ./references { Amount, Reference, are_separate, list_end }
+import ./references { Reference, are_separate }
 
 // Each list is in the document's order.
 pub data Found { references: List<Reference> = [], amounts: List<Amount> = [] }
-
-type Match = reference(Reference, Sequel?) | amount(Amount)
-
-// Where a list may go on, after the remark in "figures 3 (left) and 4", and which of its series'
-// patterns began it. The rest is a Reference of its own, since the remark may have others in it.
-data Sequel { start: Size, pattern: Size, earlier: Reference }
 
 pub fn find(document: Str, parts: Layout, grammar: Grammar) -> Found {
   proved require parts.fits(document, grammar.style.series.size)
@@ -92,44 +87,25 @@ pub fn find_in_passage(document: Str, passage: Span, found_code: Code, grammar: 
   Found { references: found, amounts }
 }
 
+// Of matches that reach equally far, the first wins.
 fn longest_at(text: Str, start: Size, grammar: Grammar, awaited: Sequel?) -> Match? {
-  claim if result is some(:amount(found)) { start < found.end() <= text.size }
-  claim if result is some(:reference(found, _)) { start < found.end <= text.size }
-  claim if result is some(:reference(found, _)) {
-    found.lies_after(start, text) and found.series < grammar.style.series.size
-  }
+  claim if result is some(found) { found.lies_after(start, text, grammar.style.series.size) }
 
   if not text.is_boundary(start) or is_inside_word(text, start) { return none }
-  var longest: Reference? = none, sequel: Sequel? = none, amount: Amount? = none
+  var longest: Match? = none
   for series, patterns in grammar.patterns {
     for position, pattern in patterns.references {
-      reader = ListReader { text, grammar, series, pattern }
-      reference = if awaited is some(rest)
-          and (rest.start, rest.earlier.series, rest.pattern) == (start, series, position) {
-        reader.sequel_at(start, rest.earlier, rest.earlier.last_entry().final_plurality())
-          else continue
+      reader = ListReader { text, grammar, series, position, pattern }
+      found = if awaited is some(sequel) and sequel.is_for(reader, start) {
+        reader.match_sequel(start, sequel.earlier) else continue
       } else {
-        list_start = pattern.before.end_in(text, start) else continue
-        if begins_with_amount(pattern, text, list_start) {
-          parts = reader.amount_parts_at(list_start)
-          if amount is none and not parts.is_empty() { amount = Amount { series, parts } }
-          continue
-        }
-
-        reader.reference_at(start, list_start) else continue
+        reader.match_list(start, pattern.before.end_in(text, start) else continue) else continue
       }
 
-      if reference.end <= (longest?.end else start) { continue }
-      remark = if reference.is_closed {
-        none
-      } else {
-        remark_end(text, list_end(reference.entries))
-      }
-
-      sequel = remark.map(end => Sequel { start: end, pattern: position, earlier: reference })
-      longest = reader.with_ending(reference, remark)
+      if longest is some(other) and other.reach() >= found.reach() { continue }
+      longest = found
     }
   }
 
-  if longest is some(reference) { :reference(reference, sequel) } else { :amount(try amount) }
+  longest
 }
