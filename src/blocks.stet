@@ -1,12 +1,14 @@
 // Finds where one block of text gives way to another with no empty line between them, as the items
 // of a list do. A reference that ran on into the next block would take a number from it.
 import ./grammar { Grammar }
-import ./margin { Columns, Margin }
-import ./numeral { digits }
+import ./margin { Columns, Margin, list_marker, quote_depth }
+import ./nesting { code_indentation }
 
 const closers = ascii_set(".)")
 
-// What has to be remembered of the lines so far.
+// What has to be remembered of the lines so far. Nesting follows lists too, but takes each marker
+// for an item, as Markdown does. Here any style's "4." may instead be the end of a wrapped
+// reference.
 pub type Blocks {
   // The last line, if its block can go on to another.
   open_line: Str? = none,
@@ -44,7 +46,7 @@ pub fn Blocks.add_prose(edit self, line: Str, grammar: Grammar) -> Bool {
   marker = list_marker(margin.rest)
   carries_on = @open_line is some(previous)
     and not ends_block
-    and quotes_in(line) <= @quotes
+    and quote_depth(line) <= @quotes
     and not (marker is some(text) and @begins_item(text, margin, previous, grammar))
   if not carries_on {
     @begin(line)
@@ -59,31 +61,8 @@ pub fn Blocks.add_prose(edit self, line: Str, grammar: Grammar) -> Bool {
 }
 
 fn Blocks.begin(edit self, line: Str) {
-  @quotes = quotes_in(line)
+  @quotes = quote_depth(line)
   @item_column = min(@item_column, Margin(line).width)
-}
-
-// A quotation can also open after an item's marker or a note's label, as in "- > Text".
-fn quotes_in(line: Str) -> Size {
-  var at = 0, quotes = 0
-  loop {
-    decreases line.size - at
-
-    margin = Margin(line[at..])
-    quotes += margin.quotes
-    opening = (list_marker(margin.rest) else note_label(margin.rest)) else return quotes
-    at = line.size - margin.rest.size + opening.size
-  }
-}
-
-// Returns the footnote's label that the text begins with, such as "[^1]:" or "[^weir]:". Markdown's
-// "[1]:" defines a link, so it only counts before a fence.
-pub fn note_label(text: Str) -> Str? {
-  if not text.starts_with("[") { return none }
-  closing = try text.find(']')
-  rest = (try text[closing + 1..].strip_prefix(":")).trim_start()
-  is_note = text.starts_with("[^") or rest.starts_with("```") or rest.starts_with("~~~")
-  if is_note { text[..closing + 2] } else { none }
 }
 
 // If not, it may end a wrapped reference, such as "section 4." or "sections 3 - 5".
@@ -103,21 +82,15 @@ fn number_of(marker: Str) -> Size? { Size.of(try marker.trim_end_chars(closers).
 
 fn ends_in_digit(line: Str) -> Bool { line.trim_end().bytes.last() is some('0'..='9') }
 
-// Returns the bullet or the number that the text begins with, if it's written like a list item.
-pub fn list_marker(text: Str) -> Str? {
-  size = text.bytes.skip(0, digits)
-  is_marker = match text.get(size) {
-    some('-' | '*' | '+') => size == 0
-    some('.' | ')') => size > 0
-    else => false
-  }
-
-  if is_marker and text.get(size + 1) is some(' ' | '\t') { text[..size + 1] } else { none }
-}
-
 // Whether it begins with one of the style's depth markers, as a heading with no number does.
 pub fn is_heading(text: Str, grammar: Grammar) -> Bool {
   first = text.get(0) else return false
   grammar.patterns.any(each => each.labels.any(label => label.depth_marker == first))
     and text.bytes.first_where(byte => byte != first) is some(' ' | '\t')
+}
+
+// In Markdown, a heading can't be four columns in. That's counted from the edge of the page, so
+// such a line needn't be indented code, and may be a paragraph of an item or a note.
+pub fn allows_depth_marker(line: Str, grammar: Grammar) -> Bool {
+  not grammar.style.skips_code or Margin(line).width < code_indentation
 }

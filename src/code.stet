@@ -1,7 +1,7 @@
 // Finds Markdown's fenced code and code spans, in which items[1] isn't a reference.
 import ./comments
 import ./edits { Span, are_in_order }
-import ./margin { Columns, Margin, bullets }
+import ./margin { Columns, Margin }
 import ./nesting { Indent, LineStart, Nesting, code_indentation }
 
 const backticks = ascii_set("`")
@@ -84,8 +84,8 @@ fn Finder.add(edit self, span: Span, later: [Span], line_number: Int) {
   is_in_comment = span.start < @comment_end
   start = if is_in_comment { LineStart {} } else { @nesting.add(line) }
   if opening_fence(line, start, later.first()?.text_in(@text) else "") is some(fence) {
-    end: Size? = if is_in_comment or start.code is not none {
-      @enclosed_block_end(span, later, fence, start.code)
+    end: Size? = if is_in_comment or start.indented_code is not none {
+      @enclosed_block_end(span, later, fence, start.indented_code)
     } else {
       block_end(@text, later, fence, @nesting.innermost())
         else fail UnclosedFence { line: line_number }
@@ -98,7 +98,7 @@ fn Finder.add(edit self, span: Span, later: [Span], line_number: Int) {
     }
   }
 
-  if start.code is not none and not @is_in_paragraph {
+  if start.indented_code is not none and not @is_in_paragraph {
     @code.add_indented(span)
     return
   }
@@ -106,7 +106,7 @@ fn Finder.add(edit self, span: Span, later: [Span], line_number: Int) {
   content = Margin(line).rest
   @is_in_paragraph = not content.is_blank() and not content.starts_with("#")
   if line.contains(comments.opening) {
-    @add_comments(span, span.end - Margin(line[start.label_size..], bullets).rest.size)
+    @add_comments(span, span.end - Margin.with_markers(line[start.label_size..]).rest.size)
   }
 }
 
@@ -197,7 +197,7 @@ fn opening_fence(line: Str, start: LineStart, next_line: Str) -> Fence? {
   require line.is_boundary(start.label_size)
   require start.note.column <= 4 * start.label_size and start.note.quotes <= start.label_size
 
-  margin = Margin(line[start.label_size..], bullets)
+  margin = Margin.with_markers(line[start.label_size..])
   run = leading_run(margin.rest)
   is_code_span = run.has('`') and margin.rest[run.size..].has('`')
   if run.size < 3 or is_code_span { return none }
@@ -220,9 +220,6 @@ fn closes(margin: Margin, fence: Fence) -> Bool {
     and content.starts_with(fence.run)
     and leading_run(content) == content
 }
-
-// Such a line could be a paragraph of a list or a note too, but not a heading.
-pub fn may_be_indented_code(line: Str) -> Bool { Margin(line).width >= code_indentation }
 
 fn leading_run(text: Str) -> Str {
   claim text.is_boundary(result.size)

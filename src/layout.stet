@@ -1,5 +1,5 @@
 // Goes through a document's lines, and separates its labels from its prose.
-import ./blocks { Blocks }
+import ./blocks { Blocks, allows_depth_marker }
 import ./code { Code }
 import ./edits { Span, are_apart, are_in_order }
 import ./files
@@ -116,14 +116,14 @@ pub fn split(text: Str, grammar: Grammar) -> Layout {
       continue
     }
 
-    may_be_code = grammar.style.skips_code and code.may_be_indented_code(line.text_in(text))
-    var found = opening_at(up_to_line_end, start, previous is :prose, may_be_code, grammar)
+    is_too_deep = not allows_depth_marker(line.text_in(text), grammar)
+    var found = opening_at(up_to_line_end, start, previous is :prose, is_too_deep, grammar)
 
     // Such a line is a part of the note or the caption, and is read as its third line would be.
     if previous is :note_or_caption
         and found is some(opening)
         and opening.needs_blank_line(start, grammar.style) {
-      found = opening_at(up_to_line_end, start, true, may_be_code, grammar)
+      found = opening_at(up_to_line_end, start, true, is_too_deep, grammar)
     }
 
     if previous is :heading
@@ -242,7 +242,7 @@ fn opening_at(
   text: Str,
   start: Size,
   follows_prose: Bool,
-  may_be_code: Bool,
+  is_too_deep: Bool,
   grammar: Grammar,
 ) -> Opening? {
   require text.is_boundary(start)
@@ -255,7 +255,7 @@ fn opening_at(
   for series, patterns in grammar.patterns {
     if follows_prose and grammar.style.series[series].starts_paragraph { continue }
     for pattern in patterns.labels {
-      if may_be_code and pattern.depth_marker is not none { continue }
+      if is_too_deep and pattern.depth_marker is not none { continue }
       opening = match_opening(text, start, pattern, series, grammar.style) else continue
       if not opening.may_be_word() { return opening }
       if doubtful is none { doubtful = opening }

@@ -1,7 +1,6 @@
 // Follows Markdown's quotations, lists and notes. Four columns of indentation make code at the
 // margin, but not in an item or a note whose own text is indented that far.
-import ./blocks
-import ./margin { Columns, Margin, bullets, next_column }
+import ./margin { Columns, Margin, next_column, opener_of }
 
 // Markdown takes a line that's indented this far as code, whatever is on it.
 pub const code_indentation = 4
@@ -37,8 +36,8 @@ pub data LineStart {
   label_size: Size = 0,
   note: Indent = Indent { quotes: 0, column: 0 },
 
-  // If the line is indented like code, how far such code is indented.
-  code: Indent? = none,
+  // If the line is four columns beyond the text of its item or note, where such code begins.
+  indented_code: Indent? = none,
 }
 
 // Takes the next line.
@@ -50,7 +49,7 @@ pub fn Nesting.add(edit self, line: Str) -> LineStart {
   if Margin(line).rest.is_blank() { return start }
 
   // "* * *" isn't three lists.
-  may_have_bullet = not Margin(line, bullets).rest.is_blank()
+  may_have_bullet = not Margin.with_markers(line).rest.is_blank()
   var at = 0, column = 0, quotes = 0, text_column = 0, depth = 0
   while line.get(at) is some(byte) {
     invariant column <= 4 * at and text_column <= 4 * at and quotes <= at <= line.size
@@ -67,30 +66,32 @@ pub fn Nesting.add(edit self, line: Str) -> LineStart {
     }
 
     if column - text_column >= code_indentation {
-      start.code = Indent { quotes, column: text_column + code_indentation }
+      start.indented_code = Indent { quotes, column: text_column + code_indentation }
       break
     }
 
-    if byte == '>' {
-      at += 1
-      column += 1
-      quotes += 1
-      text_column = column + 1
-      continue
-    }
-
-    if may_have_bullet and blocks.list_marker(line[at..]) is some(marker) {
-      at += marker.size
-      column += marker.size
-      text_column = column + 1
-    } else if blocks.note_label(line[at..]) is some(label) {
-      // A note's text counts as indented by four columns, however long its label is.
-      at = line.size - line[at + label.size..].trim_start().size
-      text_column += code_indentation
-      column = text_column
-      start = LineStart { label_size: at, note: Indent { quotes, column } }
-    } else {
-      break
+    opener = opener_of(line[at..]) else break
+    match opener.kind {
+      :quotation => {
+        at += 1
+        column += 1
+        quotes += 1
+        text_column = column + 1
+        continue
+      }
+      :item => {
+        if not may_have_bullet { break }
+        at += opener.size
+        column += opener.size
+        text_column = column + 1
+      }
+      :note => {
+        // A note's text counts as indented by four columns, however long its label is.
+        at = line.size - line[at + opener.size..].trim_start().size
+        text_column += code_indentation
+        column = text_column
+        start = LineStart { label_size: at, note: Indent { quotes, column } }
+      }
     }
 
     @items.truncate(depth)

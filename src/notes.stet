@@ -1,17 +1,12 @@
 // Finds where each note of a series begins and ends, and which list it's in.
 import ./blocks
-import ./code
 import ./edits { Span }
 import ./grammar { Grammar }
 import ./layout { Layout }
-import ./margin { Margin }
+import ./margin { Margin, indentation }
 import ./numbering { Number }
 import ./phrase { skip_space }
 import ./search
-
-// A quotation's > isn't indentation here, or a quotation after a list would move with its last
-// note.
-const indentation = ascii_set(" \t")
 
 pub data Note {
   number: Number,
@@ -60,7 +55,9 @@ pub fn find(text: Str, series: Size, grammar: Grammar) -> List<Note> {
 
     content = line.text_in(text).trim_end_chars("\r")
     span = Span { start: line.start, end: line.start + content.size }
-    margin = Margin(content, indentation)
+
+    // If a > counted as indentation, a quotation after a list would move with its last note.
+    margin = Margin.before_quotes(content)
     if labels.get(notes.size) is some(label) and label.number_span.start < line.end {
       list = if is_in_list { notes[notes.size - 1].list } else { notes.size }
       notes.push(Note { number: label.number, span, first_line: at + 1, last_line: at + 1, list })
@@ -108,5 +105,5 @@ fn is_heading(text: Str, line: Span, places: [Size], grammar: Grammar) -> Bool {
   }
 
   blocks.is_heading(line.text_in(text).trim_start_chars(indentation), grammar)
-    and not (grammar.style.skips_code and code.may_be_indented_code(line.text_in(text)))
+    and blocks.allows_depth_marker(line.text_in(text), grammar)
 }
