@@ -17,6 +17,22 @@ UnclosedFence is Shown {
 // The backticks or tildes that opened a block, and their place.
 data Fence { run: Str, column: Columns, quotes: Size }
 
+// What a fence stands in. An item may be a note, and a comment has the place where it ends.
+type Container = document | item(Indent) | indented_code(Indent) | comment(Size)
+
+// Whether a fence that isn't closed in it is only being shown, rather than left open.
+fn Container.is_enclosure(self) -> Bool { self is :indented_code(_) | :comment(_) }
+
+fn Container.holds(self, text: Str, line: Span) -> Bool {
+  require line.is_in(text)
+
+  match self {
+    :document => true
+    :item(indent) | :indented_code(indent) => indent.holds(line.text_in(text))
+    :comment(end) => line.end <= end
+  }
+}
+
 // Each list is in the document's order.
 pub data Code {
   // From where each fenced block opens to the end of its last line.
@@ -84,18 +100,14 @@ fn Finder.add(edit self, span: Span, later: [Span], line_number: Int) {
   is_in_comment = span.start < @comment_end
   start = if is_in_comment { LineStart {} } else { @nesting.add(line) }
   if opening_fence(line, start, later.first()?.text_in(@text) else "") is some(fence) {
-    end: Size? = if is_in_comment or start.indented_code is not none {
-      @enclosed_block_end(span, later, fence, start.indented_code)
-    } else {
-      block_end(@text, later, fence, @nesting.innermost())
-        else fail UnclosedFence { line: line_number }
-    }
-
-    if end is some(last) {
-      @code.fenced.push(Span { start: span.start + start.label_size, end: last })
+    container = if is_in_comment { Container.comment(@comment_end) } else { @container_of(start) }
+    if @block_end(span, later, fence, container) is some(end) {
+      @code.fenced.push(Span { start: span.start + start.label_size, end })
       @is_in_paragraph = false
       return
     }
+
+    if not container.is_enclosure() { fail UnclosedFence { line: line_number } }
   }
 
   if start.indented_code is not none and not @is_in_paragraph {
@@ -108,6 +120,12 @@ fn Finder.add(edit self, span: Span, later: [Span], line_number: Int) {
   if line.contains(comments.opening) {
     @add_comments(span, span.end - Margin.with_markers(line[start.label_size..]).rest.size)
   }
+}
+
+// For the line that the nesting has just taken.
+fn Finder.container_of(self, start: LineStart) -> Container {
+  if start.indented_code is some(indent) { return :indented_code(indent) }
+  if @nesting.innermost() is some(indent) { :item(indent) } else { :document }
 }
 
 // `text_start` is where the line goes on after its margin.
@@ -138,53 +156,47 @@ fn Code.add_indented(edit self, line: Span) {
   }
 }
 
-// Returns where a block ends. `later` has the lines after its fence, and `item` is the item or the
-// note that it's in.
-fn block_end(text: Str, later: [Span], fence: Fence, item: Indent?) -> Size? {
-  proved require every span in later { span.is_in(text) }
-
-  var follows_blank = false, has_left_item = false
-  for span in later {
-    line = span.text_in(text)
-    margin = Margin(line)
-    is_outside = item is some(indent) and not indent.holds(line)
-
-    // A fence that's left open in a quotation, an item or a note mustn't be closed by a later
-    // block's. But code is often pasted into an item without its indentation.
-    if margin.quotes < fence.quotes { break }
-    if closes(margin, fence) and not (has_left_item and is_outside) { return span.end }
-    if follows_blank and is_outside { has_left_item = true }
-    if has_left_item and line.contains(fence.run) { break }
-    follows_blank = margin.rest.is_blank()
-  }
-
-  none
-}
-
-// The same for a fence in indented code, or with no `indent`, in a comment. Unless it's closed
-// there too, it's only being shown.
-fn Finder.enclosed_block_end(
+// Returns where a block ends. `first` is its fence's line, and `later` has the lines after that.
+fn Finder.block_end(
   edit self,
   first: Span,
   later: [Span],
   fence: Fence,
-  indent: Indent?,
+  container: Container,
 ) -> Size? {
   proved require every span in later { span.is_in(@text) }
 
-  if @unclosed.get(fence.run) is some(end) and first.end <= end { return none }
-  var searched = first.end, follows_blank = false
+  is_enclosed = container.is_enclosure()
+  if is_enclosed and @unclosed.get(fence.run) is some(end) and first.end <= end { return none }
+  var searched = first.end, follows_blank = false, has_left = false
   for at, span in later {
     line = span.text_in(@text)
     margin = Margin(line)
-    is_enclosed = indent?.holds(line) else (span.end <= @comment_end)
+    is_inside = container.holds(@text, span)
+    if closes(margin, fence) {
+      may_be_outside = match container {
+        // Code is often pasted into an item without its indentation.
+        :document | :item(_) => not has_left
 
-    // One that's straight under indented code, with nothing under it, isn't opening another block.
-    ends_paragraph = indent is not none
-      and not follows_blank
-      and (later.get(at + 1)?.text_in(@text) else "").is_blank()
-    if closes(margin, fence) and (is_enclosed or ends_paragraph) { return span.end }
-    if not is_enclosed { break }
+        // One that's straight under the code, with nothing under it, isn't opening another block.
+        :indented_code(_) =>
+          not follows_blank and (later.get(at + 1)?.text_in(@text) else "").is_blank()
+        :comment(_) => false
+      }
+
+      if is_inside or may_be_outside { return span.end }
+    }
+
+    // A fence that's left open in a quotation, an item or a note mustn't be closed by a later
+    // block's.
+    if follows_blank and not is_inside { has_left = true }
+    is_over = if is_enclosed {
+      not is_inside
+    } else {
+      margin.quotes < fence.quotes or (has_left and line.contains(fence.run))
+    }
+
+    if is_over { break }
     searched = span.end
     follows_blank = margin.rest.is_blank()
   }
