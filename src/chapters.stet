@@ -1,7 +1,7 @@
 // Says which chapter a label or a reference stands in, and which one a reference points into. A
 // chapter is known by its new number.
 import ./index { Index }
-import ./layout { Label }
+import ./labels { Label }
 import ./numbering { Part }
 import ./numeral { Numerals }
 import ./plan

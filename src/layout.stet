@@ -2,80 +2,12 @@
 import ./blocks { Blocks, allows_depth_marker }
 import ./code { Code }
 import ./edits { Span, are_apart, are_in_order }
-import ./files
 import ./grammar { Grammar }
-import ./numbering { Number }
-import ./numeral { Numeral }
-import ./pattern { LabelPattern }
-import ./phrase { skip_mark, skip_space }
+import ./labels { Allowed, Label, Lettered, Opening, any_label, labels_fit, opening_at }
+import ./phrase { skip_space }
 import ./search
-import ./style { Style }
-import ./suffix
 
 const byte_order_mark = "\u{feff}"
-
-pub data Label {
-  series: Size,
-  number: Number,
-  number_span: Span,
-
-  // How many times the depth marker is repeated, if the label's pattern has one.
-  marker_count: Size?,
-
-  // An image and its caption make one label. This is the number in the second of them.
-  twin_span: Span? = none,
-}
-
-// The 3a of a heading or a caption. It's a part of item 3, and is treated as a reference to that,
-// so that it keeps in step with "see section 3a".
-// The span has any mark, the numeral and the suffix.
-pub data Lettered {
-  series: Size,
-  span: Span,
-  numeral: Numeral,
-  suffix: Text,
-  has_marker: Bool,
-
-  // A heading's 3A, 3bis or 3(a) is written just like "3D", "3rd" or "401(k)".
-  may_be_word: Bool = false,
-}
-
-// The series and the number of the item that it's a part of.
-pub fn Lettered.item(self) -> (Size, Number?) { (@series, @numeral.number) }
-
-type Opening = label(Label) | lettered(Lettered)
-
-fn Opening.series(self) -> Size {
-  match self {
-    :label(label) => label.series
-    :lettered(lettered) => lettered.series
-  }
-}
-
-fn Opening.has_marker(self) -> Bool {
-  match self {
-    :label(label) => label.marker_count is not none
-    :lettered(lettered) => lettered.has_marker
-  }
-}
-
-fn Opening.may_be_word(self) -> Bool { self is :lettered(lettered) and lettered.may_be_word }
-
-fn Opening.span(self) -> Span {
-  match self {
-    :label(label) => label.number_span
-    :lettered(lettered) => lettered.span
-  }
-}
-
-// Whether it's a heading that has to start a paragraph, and has nothing before its number to tell
-// it from wrapped text.
-fn Opening.needs_blank_line(self, line_start: Size, style: Style) -> Bool {
-  require @series() < style.series.size
-
-  series = style.series[@series()]
-  series.order is :by_depth and series.starts_paragraph and @span().start == line_start
-}
 
 type LineKind = blank | prose | heading | note_or_caption
 
@@ -116,14 +48,19 @@ pub fn split(text: Str, grammar: Grammar) -> Layout {
       continue
     }
 
-    is_too_deep = not allows_depth_marker(line.text_in(text), grammar)
-    var found = opening_at(up_to_line_end, start, previous is :prose, is_too_deep, grammar)
+    allowed = Allowed {
+      paragraph_start: previous is not :prose,
+      depth_marker: allows_depth_marker(line.text_in(text), grammar),
+    }
+
+    var found = opening_at(up_to_line_end, start, allowed, grammar)
 
     // Such a line is a part of the note or the caption, and is read as its third line would be.
     if previous is :note_or_caption
         and found is some(opening)
         and opening.needs_blank_line(start, grammar.style) {
-      found = opening_at(up_to_line_end, start, true, is_too_deep, grammar)
+      found =
+        opening_at(up_to_line_end, start, Allowed { ..allowed, paragraph_start: false }, grammar)
     }
 
     if previous is :heading
@@ -175,10 +112,6 @@ fn Layout.add(edit self, opening: Opening, line_end: Size, may_pair: Bool = fals
   }
 }
 
-fn Label.can_pair_with(self, next: Label) -> Bool {
-  @twin_span is none and @series == next.series and @number == next.number
-}
-
 // Whether just one of two lines is an image, and only blank lines part them. It looks at the text,
 // since fenced code has been emptied out of the list of lines.
 fn are_image_and_caption(text: Str, above: Span, below: Span) -> Bool {
@@ -221,7 +154,7 @@ fn is_blank_or_labeled(text: Str, line: Span, grammar: Grammar) -> Bool {
 
   up_to_line_end = text[..line.end]
   start = skip_space(up_to_line_end, line.start)
-  start == line.end or opening_at(up_to_line_end, start, false, false, grammar) is not none
+  start == line.end or opening_at(up_to_line_end, start, any_label, grammar) is not none
 }
 
 pub fn line_spans(text: Str) -> List<Span> {
@@ -238,90 +171,6 @@ pub fn line_spans(text: Str) -> List<Span> {
   }
 }
 
-fn opening_at(
-  text: Str,
-  start: Size,
-  follows_prose: Bool,
-  is_too_deep: Bool,
-  grammar: Grammar,
-) -> Opening? {
-  require text.is_boundary(start)
-
-  claim if result is some(opening) { opening.series() < grammar.style.series.size }
-  claim if result is some(opening) { start <= opening.span().start and opening.span().is_in(text) }
-  claim if result is some(opening) { opening.fits(text) }
-
-  var doubtful: Opening? = none
-  for series, patterns in grammar.patterns {
-    if follows_prose and grammar.style.series[series].starts_paragraph { continue }
-    for pattern in patterns.labels {
-      if is_too_deep and pattern.depth_marker is not none { continue }
-      opening = match_opening(text, start, pattern, series, grammar.style) else continue
-      if not opening.may_be_word() { return opening }
-      if doubtful is none { doubtful = opening }
-    }
-  }
-
-  doubtful
-}
-
-fn match_opening(
-  text: Str,
-  start: Size,
-  pattern: LabelPattern,
-  series: Size,
-  style: Style,
-) -> Opening? {
-  require text.is_boundary(start) and series < style.series.size
-
-  claim if result is some(opening) { opening.series() == series }
-  claim if result is some(opening) { start <= opening.span().start and opening.span().is_in(text) }
-  claim if result is some(opening) { opening.fits(text) }
-
-  var at = start, marker_count: Size? = none
-  if pattern.depth_marker is some(marker) {
-    while text.get(at) == marker { at += 1 }
-
-    if at == start { return none }
-    marker_count = at - start
-  }
-
-  at = try pattern.before.end_in(text, at)
-  written =
-    try numeral.read_at(text, skip_mark(text, at, style.mark), style.series[series].numerals)
-  number = try written.number
-  if pattern.needs_dot and number.size == 1 { return none }
-
-  end = written.span.end
-  if files.has_extension_at(text, end) { return none }
-  has_marker = marker_count is not none
-  if text.get(end) is some('a'..='z') and pattern.after.end_in(text, end + 1) is not none {
-    span = Span { start: at, end: end + 1 }
-    return :lettered(Lettered {
-      series,
-      span,
-      numeral: written,
-      suffix: text[end..span.end],
-      has_marker,
-    })
-  }
-
-  if written.span.start == at and pattern.after.end_in(text, end) is not none {
-    return :label(Label { series, number, number_span: written.span, marker_count })
-  }
-
-  span = Span { start: at, end: try suffix.end_at(text, end) }
-  if pattern.after.end_in(text, span.end) is none { return none }
-  :lettered(Lettered {
-    series,
-    span,
-    numeral: written,
-    suffix: text[end..span.end],
-    has_marker,
-    may_be_word: pattern.before.is_blank(),
-  })
-}
-
 // Everything is a part of the text and of one of the series, and no two parts overlap.
 pub spec fn Layout.fits(self, text: Str, series_count: Int) -> Bool {
   are_in_order(@passages, text)
@@ -336,46 +185,6 @@ pub spec fn Layout.fits(self, text: Str, series_count: Int) -> Bool {
         and (every j in 0..i { @lettered[j].span.end <= lettered.span.start })
         and every passage in @passages { are_apart(lettered.span, passage) }
     }
-}
-
-pub spec fn labels_fit(labels: [Label], text: Str, series_count: Int) -> Bool {
-  every i, label in labels {
-    label.fits(text)
-      and label.series < series_count
-      and every j in 0..i { labels[j].end() <= label.number_span.start }
-  }
-}
-
-spec fn Label.fits(self, text: Str) -> Bool {
-  @number_span.is_in(text)
-    and @number_span.start < @number_span.end
-    and if @twin_span is some(twin) {
-      twin.is_in(text) and @number_span.end <= twin.start < twin.end
-    }
-}
-
-spec fn Label.end(self) -> Int { (@twin_span else @number_span).end }
-
-pub spec fn Label.has_number_at(self, span: Span) -> Bool {
-  span == @number_span or @twin_span == some(span)
-}
-
-pub spec fn Label.is_apart_from(self, span: Span) -> Bool {
-  are_apart(span, @number_span) and if @twin_span is some(twin) { are_apart(span, twin) }
-}
-
-pub fn Lettered.fits(self, text: Str) -> Bool {
-  @span.is_in(text)
-    and @numeral.span.is_in(text)
-    and @span.start <= @numeral.span.start
-    and @numeral.span.end < @span.end
-}
-
-spec fn Opening.fits(self, text: Str) -> Bool {
-  match self {
-    :label(label) => label.fits(text) and label.twin_span is none
-    :lettered(lettered) => lettered.fits(text)
-  }
 }
 
 // Nothing goes past `end`, and the last passage comes after every number, so it's free to grow.

@@ -1,5 +1,5 @@
 // Decides whether a heading's 3A is a part of item 3 or a word, and makes a reference of a part.
-import ./layout { Lettered }
+import ./labels { Lettered }
 import ./numbering { Number }
 import ./references { CitedNumber, Entry, Reference }
 

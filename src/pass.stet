@@ -8,7 +8,8 @@ import ./doubts
 import ./edits { Edit, Span, are_apart }
 import ./grammar { Grammar }
 import ./index { Index }
-import ./layout { Label, labels_fit }
+import ./labels { Label, labels_fit }
+import ./layout
 import ./numbering { Part }
 import ./plan
 import ./references { CitedNumber, Reference, are_separate }

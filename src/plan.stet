@@ -1,5 +1,5 @@
 // The old and new numbers of one series.
-import ./layout { Label }
+import ./labels { Label }
 import ./numbering { Depth, Number, Part, goes_before }
 import ./style { Order }
 

@@ -1,6 +1,6 @@
 // What the reader finds in a text: references, and the parts of their lists.
 import ./edits { Span, are_apart }
-import ./layout { Label }
+import ./labels { Label }
 import ./numbering { Number, Part }
 import ./pattern { Plurality }
 

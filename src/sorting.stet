@@ -3,7 +3,8 @@
 import ./checked
 import ./draft { Draft }
 import ./grammar { Grammar }
-import ./layout { Label }
+import ./labels { Label }
+import ./layout
 import ./notes { Note }
 import ./ranking
 import ./reading { Reading, Sortable }
