@@ -5,7 +5,7 @@ import ./grammar { Grammar }
 import ./numbering { Number }
 import ./numeral { Numeral }
 import ./pattern { LabelPattern }
-import ./phrase { skip_mark }
+import ./phrase { skip_mark, skip_space }
 import ./style { Style }
 import ./suffix
 
@@ -17,12 +17,11 @@ pub data Label {
   // How many times the depth marker is repeated, if the label's pattern has one.
   marker_count: Size?,
 
+  // Whether its line begins with a Markdown image.
+  is_image: Bool,
+
   // An image and its caption make one label. This is the number in the second of them.
   twin_span: Span? = none,
-}
-
-pub fn Label.can_pair_with(self, next: Label) -> Bool {
-  @twin_span is none and @series == next.series and @number == next.number
 }
 
 // The 3a of a heading or a caption. It's a part of item 3, and is treated as a reference to that,
@@ -67,13 +66,18 @@ pub fn Opening.span(self) -> Span {
   }
 }
 
-// Whether it's a heading that has to start a paragraph, and has nothing before its number to tell
-// it from wrapped text.
-pub fn Opening.needs_blank_line(self, line_start: Size, style: Style) -> Bool {
+pub fn Opening.is_heading(self, style: Style) -> Bool {
   require @series() < style.series.size
 
-  series = style.series[@series()]
-  series.order is :by_depth and series.starts_paragraph and @span().start == line_start
+  style.series[@series()].order is :by_depth
+}
+
+// Whether its series asks to be told from wrapped text, and it has nothing before its number that
+// would tell.
+pub fn Opening.looks_wrapped(self, text: Str, line: Span, style: Style) -> Bool {
+  require line.is_in(text) and @series() < style.series.size
+
+  style.series[@series()].starts_paragraph and @span().start == skip_space(text, line.start)
 }
 
 // Which kinds of label a line's place allows. A label of a series with `starts_paragraph` is a
@@ -82,14 +86,16 @@ pub data Allowed { paragraph_start: Bool, depth_marker: Bool }
 
 pub const any_label = Allowed { paragraph_start: true, depth_marker: true }
 
-// The text stops where the line does. What may be a word only counts if nothing else matches.
-pub fn opening_at(text: Str, start: Size, allowed: Allowed, grammar: Grammar) -> Opening? {
-  require text.is_boundary(start)
+// What may be a word only counts if nothing else matches.
+pub fn opening_of(document: Str, line: Span, allowed: Allowed, grammar: Grammar) -> Opening? {
+  require line.is_in(document)
 
   claim if result is some(opening) { opening.series() < grammar.style.series.size }
-  claim if result is some(opening) { start <= opening.span().start and opening.span().is_in(text) }
-  claim if result is some(opening) { opening.fits(text) }
+  claim if result is some(opening) { opening.is_on(line, document) }
 
+  // Nothing in a label may match past the end of its line.
+  text = document[..line.end]
+  start = skip_space(text, line.start)
   var doubtful: Opening? = none
   for series, patterns in grammar.patterns {
     if not allowed.paragraph_start and grammar.style.series[series].starts_paragraph { continue }
@@ -137,7 +143,8 @@ fn match_opening(
     text.get(end) is some('a'..='z') and pattern.after.end_in(text, end + 1) is not none
   is_marked = written.span.start > at
   if not has_small_letter and not is_marked and pattern.after.end_in(text, end) is not none {
-    return :label(Label { series, number, number_span: written.span, marker_count })
+    is_image = text[start..].starts_with("![")
+    return :label(Label { series, number, number_span: written.span, marker_count, is_image })
   }
 
   span = Span {
@@ -189,9 +196,13 @@ pub fn Lettered.fits(self, text: Str) -> Bool {
     and @numeral.span.end < @span.end
 }
 
-pub spec fn Opening.fits(self, text: Str) -> Bool {
+spec fn Opening.fits(self, text: Str) -> Bool {
   match self {
     :label(label) => label.fits(text) and label.twin_span is none
     :lettered(lettered) => lettered.fits(text)
   }
+}
+
+pub spec fn Opening.is_on(self, line: Span, text: Str) -> Bool {
+  @fits(text) and @span().is_in(text) and line.start <= @span().start and @span().end <= line.end
 }

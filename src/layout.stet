@@ -1,9 +1,10 @@
 // Goes through a document's lines, and separates its labels from its prose.
 import ./blocks { Blocks, allows_depth_marker }
+import ./captions
 import ./code { Code }
 import ./edits { Span, are_apart, are_in_order }
 import ./grammar { Grammar }
-import ./labels { Allowed, Label, Lettered, Opening, any_label, labels_fit, opening_at }
+import ./labels { Allowed, Label, Lettered, Opening, any_label, labels_fit }
 import ./phrase { skip_space }
 import ./search
 
@@ -27,65 +28,45 @@ pub fn split(text: Str, grammar: Grammar) -> Layout {
   found_code = if grammar.style.skips_code { code.find(text, lines) } else { Code {} }
   found_code.hide_fenced_lines(text, edit lines)
 
+  var layout = of_lines(text, lines, found_code, grammar)
+  if grammar.style.pairs_captions {
+    layout.labels = captions.paired(layout.labels, text, grammar.style.series.size)
+  }
+
+  layout
+}
+
+fn of_lines(text: Str, lines: [Span], take found_code: Code, grammar: Grammar) -> Layout {
+  proved require are_in_order(lines, text)
+
+  claim result.fits(text, grammar.style.series.size)
+
   var layout = Layout { code: found_code }, previous = LineKind.blank, blocks = Blocks()
-  var label_line: Span? = none
   for done, line in lines {
     invariant layout.fits(text, grammar.style.series.size)
     invariant layout.ends_by(if done == 0 { 0 } else { lines[done - 1].end })
 
-    // `stet prove` can infer these, but `stet add` needs them to show that nothing panics.
+    // `stet prove` can infer this, but `stet add` needs it to show that nothing panics.
     invariant if blocks.is_open() { done > 0 and not layout.passages.is_empty() }
-    invariant if label_line is some(above) {
-      done > 0 and above.is_in(text) and above.end <= lines[done - 1].end
-    }
 
-    // Nothing in a label may match past the end of its line.
-    up_to_line_end = text[..line.end]
-    start = skip_space(up_to_line_end, line.start)
-    if start == line.end {
+    if is_blank(text, line) {
       previous = :blank
       blocks.close()
       continue
     }
 
-    allowed = Allowed {
-      paragraph_start: previous is not :prose,
-      depth_marker: allows_depth_marker(line.text_in(text), grammar),
-    }
-
-    var found = opening_at(up_to_line_end, start, allowed, grammar)
-
-    // Such a line is a part of the note or the caption, and is read as its third line would be.
-    if previous is :note_or_caption
-        and found is some(opening)
-        and opening.needs_blank_line(start, grammar.style) {
-      found =
-        opening_at(up_to_line_end, start, Allowed { ..allowed, paragraph_start: false }, grammar)
-    }
-
-    if previous is :heading
-        and found is some(opening)
-        and opening.span().start == start
-        and layout.passages.last() is some(heading)
-        and is_wrapped_number(text, heading, opening, lines[done + 1..], layout.code, grammar) {
-      found = none
-    }
-
+    found = layout.opening_of(text, line, previous, lines[done + 1..], grammar)
     if found is some(opening) and not opening.may_be_word() {
-      may_pair = grammar.style.pairs_captions
-        and label_line is some(above)
-        and are_image_and_caption(text, above, line)
-      layout.add(opening, line.end, may_pair)
-      if opening is :label(_) { label_line = line }
-      is_heading = grammar.style.series[opening.series()].order is :by_depth
+      layout.add(opening, line.end)
+      is_heading = opening.is_heading(grammar.style)
       previous = if is_heading { :heading } else { :note_or_caption }
 
       // A heading with a depth marker ends with its line. Any other may be a whole clause.
-      can_wrap = not (is_heading and opening.has_marker())
-      blocks.add_labeled(line.text_in(text), can_wrap)
+      blocks.add_labeled(line.text_in(text), can_wrap: not (is_heading and opening.has_marker()))
       continue
     }
 
+    // A 3A that may be a word is kept for later, unless a reference may wrap onto it.
     previous = :prose
     carries_on = blocks.add_prose(line.text_in(text), grammar)
     if found is some(opening)
@@ -102,59 +83,86 @@ pub fn split(text: Str, grammar: Grammar) -> Layout {
 }
 
 // The rest of the opening's line begins a passage.
-fn Layout.add(edit self, opening: Opening, line_end: Size, may_pair: Bool = false) {
+fn Layout.add(edit self, opening: Opening, line_end: Size) {
   @passages.push(Span { start: opening.span().end, end: line_end })
   match opening {
-    :label(label) if may_pair and @labels.last() is some(last) and last.can_pair_with(label) =>
-      @labels[@labels.size - 1].twin_span = label.number_span
     :label(label) => @labels.push(label)
     :lettered(lettered) => @lettered.push(lettered)
   }
 }
 
-// Whether just one of two lines is an image, and only blank lines part them. It looks at the text,
-// since fenced code has been emptied out of the list of lines.
-fn are_image_and_caption(text: Str, above: Span, below: Span) -> Bool {
-  require above.is_in(text) and below.is_in(text) and above.end <= below.start
+// Returns what the next line opens with, unless that's only the line above carrying on. `later` has
+// the lines after it.
+fn Layout.opening_of(
+  self,
+  text: Str,
+  line: Span,
+  previous: LineKind,
+  later: [Span],
+  grammar: Grammar,
+) -> Opening? {
+  proved require line.is_in(text)
+    and every each in later { each.is_in(text) and line.end <= each.start }
+  proved require if @passages.last() is some(above) {
+    above.is_in(text) and above.end <= line.start
+  }
 
-  is_image(text, above) != is_image(text, below)
-    and text[above.end..below.start].chars.all(char => char.is_space())
-}
+  claim if result is some(opening) { opening.series() < grammar.style.series.size }
+  claim if result is some(opening) { opening.is_on(line, text) }
 
-fn is_image(text: Str, line: Span) -> Bool {
-  require line.is_in(text)
+  allowed = Allowed {
+    paragraph_start: previous is not :prose,
+    depth_marker: allows_depth_marker(line.text_in(text), grammar),
+  }
 
-  text[skip_space(text, line.start)..].starts_with("![")
+  opening = try labels.opening_of(text, line, allowed, grammar)
+  match previous {
+    // Such a line is a part of the note or the caption, and is read as its third line would be.
+    :note_or_caption
+      if opening.is_heading(grammar.style) and opening.looks_wrapped(text, line, grammar.style) =>
+        labels.opening_of(text, line, Allowed { ..allowed, paragraph_start: false }, grammar)
+    :heading if @is_wrapped_number(opening, text, line, later, grammar) => none
+    else => opening
+  }
 }
 
 // `starts_paragraph` lets a label follow a heading's first line, but a reference that wraps out of
-// that line has the better claim to the number. `later` has the lines after the opening's.
-fn is_wrapped_number(
-  text: Str,
-  heading: Span,
+// that line has the better claim to the number.
+fn Layout.is_wrapped_number(
+  self,
   opening: Opening,
+  text: Str,
+  line: Span,
   later: [Span],
-  found_code: Code,
   grammar: Grammar,
 ) -> Bool {
-  require heading.is_in(text) and opening.series() < grammar.style.series.size
-  proved require every line in later { line.is_in(text) and heading.end <= line.start }
+  require line.is_in(text) and opening.series() < grammar.style.series.size
+  proved require every each in later { each.is_in(text) and line.end <= each.start }
+  proved require if @passages.last() is some(above) {
+    above.is_in(text) and above.end <= line.start
+  }
 
-  if not grammar.style.series[opening.series()].starts_paragraph { return false }
+  if not opening.looks_wrapped(text, line, grammar.style) { return false }
+  heading = @passages.last() else return false
   if not grammar.awaits_number(heading.text_in(text)) { return false }
 
   // Where a list ends depends on what follows it, so this reads as far as the clause could go.
-  end = later.first_where(line => is_blank_or_labeled(text, line, grammar))?.end else text.size
-  search.find_in_passage(text, Span { start: heading.start, end }, found_code, grammar).references
+  end = later.first_where(each => is_blank_or_labeled(text, each, grammar))?.end else text.size
+  clause = Span { start: heading.start, end }
+  search.find_in_passage(text, clause, @code, grammar).references
     .any(each => each.list_span().start <= opening.span().start < each.list_span().end)
 }
 
 fn is_blank_or_labeled(text: Str, line: Span, grammar: Grammar) -> Bool {
   require line.is_in(text)
 
-  up_to_line_end = text[..line.end]
-  start = skip_space(up_to_line_end, line.start)
-  start == line.end or opening_at(up_to_line_end, start, any_label, grammar) is not none
+  is_blank(text, line) or labels.opening_of(text, line, any_label, grammar) is not none
+}
+
+pub fn is_blank(text: Str, line: Span) -> Bool {
+  require line.is_in(text)
+
+  skip_space(text[..line.end], line.start) == line.end
 }
 
 pub fn line_spans(text: Str) -> List<Span> {

@@ -5,7 +5,6 @@ import ./grammar { Grammar }
 import ./layout { Layout }
 import ./margin { Margin, indentation }
 import ./numbering { Number }
-import ./phrase { skip_space }
 import ./search
 
 pub data Note {
@@ -48,7 +47,7 @@ pub fn find(text: Str, series: Size, grammar: Grammar) -> List<Note> {
     }
 
     is_code = parts.code.block_of(line) is not none
-    if not is_code and skip_space(text[..line.end], line.start) == line.end {
+    if not is_code and layout.is_blank(text, line) {
       follows_blank = true
       continue
     }
