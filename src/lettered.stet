@@ -3,9 +3,15 @@ import ./labels { Lettered }
 import ./numbering { Number }
 import ./references { CitedNumber, Entry, Reference }
 
+// `found` has the references in the document's prose.
+pub fn without_words(lettered: [Lettered], found: [Reference]) -> List<Lettered> {
+  with_parts = items_with_parts(lettered, found)
+  lettered.filter(each => not each.may_be_word or with_parts.has(each.item()))
+}
+
 // A reference to section 3A shows that the heading 3A isn't a word. 3B isn't either, then, and nor
 // are 5A and 5B. This returns the series and the number of each, without the suffix.
-pub fn items_with_parts(lettered: [Lettered], found: [Reference]) -> Set<(Size, Number?)> {
+fn items_with_parts(lettered: [Lettered], found: [Reference]) -> Set<(Size, Number?)> {
   doubtful = lettered.filter(each => each.may_be_word)
   cited = cited_items(doubtful, found)
   suffixes =
@@ -31,7 +37,7 @@ fn cited_items(headings: [Lettered], found: [Reference]) -> Set<(Size, Number?)>
 // A reference's suffix is only compared by its first character, since 3A(2) is a part of 3A.
 fn initial(written: Str) -> u8? { written.get(0)?.lower_ascii() }
 
-pub fn of_lettered(document: Str, lettered: Lettered) -> Reference {
+pub fn reference_of(lettered: Lettered, document: Str) -> Reference {
   require lettered.fits(document)
 
   claim result.list_span() == lettered.span and result.series == lettered.series

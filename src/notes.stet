@@ -2,10 +2,12 @@
 import ./blocks
 import ./edits { Span }
 import ./grammar { Grammar }
+import ./labels { Label, Lettered }
 import ./layout { Layout }
 import ./margin { Margin, indentation }
 import ./numbering { Number }
-import ./search
+import ./search { Found }
+import ./style { Series }
 
 pub data Note {
   number: Number,
@@ -29,12 +31,14 @@ pub spec fn are_in_place(found: [Note], text: Str) -> Bool {
 }
 
 // Returns a note for each of the series' labels.
-pub fn find(text: Str, series: Size, grammar: Grammar) -> List<Note> {
-  claim if succeeds { are_in_place(result, text) }
+pub fn find(text: Str, parts: Layout, found: Found, series: Size, grammar: Grammar) -> List<Note> {
+  proved require every label in parts.labels { label.series < grammar.style.series.size }
+  proved require every each in found.lettered { each.series < grammar.style.series.size }
 
-  parts = layout.split(text, grammar)
+  claim are_in_place(result, text)
+
   lines = layout.line_spans(text)
-  headings = heading_places(text, parts, grammar)
+  headings = heading_places(parts.labels, found.lettered, grammar.style.series)
   labels = parts.labels.filter(label => label.series == series)
 
   var notes = List<Note>(), is_in_list = false, follows_blank = false, label_width = 0
@@ -79,20 +83,17 @@ pub fn find(text: Str, series: Size, grammar: Grammar) -> List<Note> {
   notes
 }
 
-// Returns where each heading's number is, in order. One such as 3A only counts if it's taken for a
-// reference, and not for a word.
-fn heading_places(text: Str, parts: Layout, grammar: Grammar) -> List<Size> {
-  proved require parts.fits(text, grammar.style.series.size)
+// Returns where each heading's number is, in order.
+fn heading_places(numbered: [Label], lettered: [Lettered], series: [Series]) -> List<Size> {
+  proved require every label in numbered { label.series < series.size }
+  proved require every each in lettered { each.series < series.size }
 
-  series = grammar.style.series
-  var lettered = parts.lettered.filter(each => series[each.series].order is :by_depth)
-  if lettered.any(each => each.may_be_word) {
-    starts = Set.of(search.find(text, parts, grammar).references.map(reference => reference.start))
-    lettered.retain(each => starts.has(each.span.start))
-  }
-
-  numbered = parts.labels.filter(label => series[label.series].order is :by_depth)
-  (numbered.map(label => label.number_span.start) + lettered.map(each => each.span.start)).sorted()
+  places = numbered
+    .filter(label => series[label.series].order is :by_depth)
+    .map(label => label.number_span.start)
+  lettered_places =
+    lettered.filter(each => series[each.series].order is :by_depth).map(each => each.span.start)
+  (places + lettered_places).sorted()
 }
 
 fn is_heading(text: Str, line: Span, places: [Size], grammar: Grammar) -> Bool {

@@ -23,8 +23,9 @@ const mixed = Style {
 // Puts each list's first note in « and », and its others in ‹ and ›.
 fn outlined(text: Str) -> Text {
   grammar = Grammar(mixed)
+  parts = layout.split(text, grammar)
   var output = "", copied = 0
-  for at, note in find(text, 0, grammar) {
+  for at, note in find(text, parts, search.find(text, parts, grammar), 0, grammar) {
     expect note.first_line == text[..note.span.start].count("\n") + 1
     expect note.last_line == text[..note.span.end].count("\n") + 1
     inner = note.span.text_in(text)

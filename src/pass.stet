@@ -15,7 +15,7 @@ import ./plan
 import ./references { CitedNumber, Reference, are_separate }
 import ./report { Problem, ProblemKind, Renumbered, Row }
 import ./rewrite { Writer }
-import ./search
+import ./search { Found }
 import ./style { Series, Style }
 import ./targets { Members }
 
@@ -72,22 +72,18 @@ pub fn run(text: Str, grammar: Grammar) -> Outcome {
 
   parts = layout.split(text, grammar)
   found = search.find(text, parts, grammar)
-  renumber_all(text, grammar.style, parts.labels, found.references, found.amounts)
+  renumber_all(text, grammar.style, parts.labels, found)
 }
 
-fn renumber_all(
-  text: Str,
-  style: Style,
-  labels: [Label],
-  found: [Reference],
-  amounts: [Amount],
-) -> Outcome {
+// The same, for a caller that has already read the text.
+pub fn renumber_all(text: Str, style: Style, labels: [Label], contents: Found) -> Outcome {
   proved require labels_fit(labels, text, style.series.size)
-  proved require are_separate(found, labels, text, style.series.size)
+  proved require are_separate(contents.references, labels, text, style.series.size)
 
-  claim changes_only_numbers(result.renumbered.text, text, labels, found)
-  claim lists_every_label(result.renumbered, text, labels, found, style)
+  claim changes_only_numbers(result.renumbered.text, text, labels, contents.references)
+  claim lists_every_label(result.renumbered, text, labels, contents.references, style)
 
+  found = contents.references
   var pass = Pass { text, style, lines: LineIndex(text) }
   for position, series in style.series {
     invariant are_disjoint(pass.edits, text)
@@ -105,7 +101,7 @@ fn renumber_all(
       series_are_apart(each.span, labels, found, position, text, style.series.size)
     }
 
-    own_amounts = amounts.filter(amount => amount.series == position)
+    own_amounts = contents.amounts.filter(amount => amount.series == position)
     pass.renumber(
       series,
       own_labels,

@@ -1,9 +1,11 @@
 // Reads a draft, to find its notes and to tell whether moving them has changed what it means.
 import ./draft { Draft }
 import ./grammar { Grammar }
+import ./layout
 import ./notes { Note }
 import ./pass { Outcome }
 import ./report { Ambiguous }
+import ./search
 
 // A reference that could be the first to mention an item.
 pub data Mention { line: Int, item: Size }
@@ -26,13 +28,15 @@ pub data Reading { sortables: List<Sortable>, facts: List<Fact> }
 pub fn Reading.new(draft: Draft, grammar: Grammar) -> Reading {
   claim if succeeds { are_of(result.sortables, draft.text) }
 
-  outcome = pass.run(draft.text, grammar)
+  parts = layout.split(draft.text, grammar)
+  found = search.find(draft.text, parts, grammar)
+  outcome = pass.renumber_all(draft.text, grammar.style, parts.labels, found)
   var sortables = List<Sortable>(), facts = link_facts(outcome, draft)
   for position, series in grammar.style.series {
     if not series.sorts_notes { continue }
-    found = notes.find(draft.text, position, grammar)
-    facts.append(note_facts(found, position, draft))
-    sortables.push(Sortable { notes: found, mentions: mentions_of(position, found.size, outcome) })
+    own = notes.find(draft.text, parts, found, position, grammar)
+    facts.append(note_facts(own, position, draft))
+    sortables.push(Sortable { notes: own, mentions: mentions_of(position, own.size, outcome) })
   }
 
   facts.sort_by_int(fact => fact.line)

@@ -3,19 +3,27 @@ import ./amounts { Amount }
 import ./code { Code }
 import ./edits { Span, are_apart }
 import ./grammar { Grammar }
+import ./labels { Lettered }
 import ./layout { Layout }
-import ./lettered { items_with_parts, of_lettered }
+import ./lettered { reference_of, without_words }
 import ./lists { ListReader, Match, Sequel }
 import ./phrase { is_inside_word }
 import ./references { Reference, are_separate }
 
 // Each list is in the document's order.
-pub data Found { references: List<Reference> = [], amounts: List<Amount> = [] }
+pub data Found {
+  references: List<Reference> = [],
+  amounts: List<Amount> = [],
+
+  // The lettered labels that aren't words. Each is among the references too.
+  lettered: List<Lettered> = [],
+}
 
 pub fn find(document: Str, parts: Layout, grammar: Grammar) -> Found {
   proved require parts.fits(document, grammar.style.series.size)
 
   claim are_separate(result.references, parts.labels, document, grammar.style.series.size)
+  claim every each in result.lettered { each.series < grammar.style.series.size }
 
   var found = List<Reference>(), amounts = List<Amount>()
   for done, passage in parts.passages {
@@ -28,22 +36,18 @@ pub fn find(document: Str, parts: Layout, grammar: Grammar) -> Found {
     amounts.append(take in_passage.amounts)
   }
 
-  with_parts = items_with_parts(parts.lettered, found)
-  for done, lettered in parts.lettered {
+  counted = without_words(parts.lettered, found)
+  for done, lettered in counted {
     invariant are_separate(found, parts.labels, document, grammar.style.series.size)
     invariant every reference in found {
-      every later in done..parts.lettered.size {
-        are_apart(reference.list_span(), parts.lettered[later].span)
-      }
+      every later in done..counted.size { are_apart(reference.list_span(), counted[later].span) }
     }
 
-    if not lettered.may_be_word or with_parts.has(lettered.item()) {
-      found.push(of_lettered(document, lettered))
-    }
+    found.push(reference_of(lettered, document))
   }
 
   found.sort_by_int(reference => reference.end)
-  Found { references: found, amounts }
+  Found { references: found, amounts, lettered: counted }
 }
 
 pub fn find_in_passage(document: Str, passage: Span, found_code: Code, grammar: Grammar) -> Found {
