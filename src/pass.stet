@@ -10,27 +10,14 @@ import ./grammar { Grammar }
 import ./index { Index }
 import ./labels { Label, labels_fit }
 import ./layout
-import ./numbering { Part }
-import ./plan
+import ./links { Link }
 import ./references { CitedNumber, Reference, are_separate }
+import ./renumbering { Renumbering }
 import ./report { Problem, ProblemKind, Renumbered, Row }
 import ./rewrite { Writer }
 import ./search { Found }
 import ./style { Series, Style }
 import ./targets { Members }
-
-// What a label or a reference means, apart from its numbers. An item is a position among the
-// series' labels, or none where a reference is marked. The suffix is the b of "figure 3b". It's
-// boxed because there's a link for each member of a range, and few have one.
-pub data Link {
-  series: Size,
-  is_label: Bool,
-  item: Size?,
-  suffix: Box<Text>? = none,
-
-  // Whether it's a reference that could be its item's first mention.
-  is_mention: Bool = false,
-}
 
 pub data Outcome {
   renumbered: Renumbered,
@@ -102,13 +89,9 @@ pub fn renumber_all(text: Str, style: Style, labels: [Label], contents: Found) -
     }
 
     own_amounts = contents.amounts.filter(amount => amount.series == position)
-    pass.renumber(
-      series,
-      own_labels,
-      own_found,
-      own_amounts,
-      Chapters(series, style, labels, found),
-    )
+    renumbering = Renumbering(series, own_labels, own_found, Chapters(series, style, labels, found))
+    pass.renumber(renumbering, own_labels, own_found, own_amounts)
+    pass.links.append(take renumbering.links)
   }
 
   pass.edits.sort_by_int(each => each.span.start)
@@ -128,12 +111,12 @@ pub fn renumber_all(text: Str, style: Style, labels: [Label], contents: Found) -
 
 fn Pass.renumber(
   edit self,
-  series: Series,
+  renumbering: Renumbering,
   labels: [Label],
   found: [Reference],
   amounts: [Amount],
-  chapters: Chapters,
 ) {
+  proved require renumbering.is_of(labels, found)
   proved require labels_fit(labels, @text, @style.series.size)
   proved require are_separate(found, labels, @text, @style.series.size)
   proved require are_disjoint(@edits, @text)
@@ -143,26 +126,11 @@ fn Pass.renumber(
   claim has_added(@edits, old @edits, labels, found)
   claim @table.size == old @table.size + labels.size
   claim every row in old @table { @table.has(row) }
-  claim every label in labels { has_row(@table, label, series.name, @text, @edits) }
+  claim every label in labels {
+    has_row(@table, label, renumbering.series.name, @text, @edits)
+  }
 
-  old_index = Index(
-    labels.map(label => numbering.within(chapters.scope_at(label.number_span.start), label.number))
-  )
-  resolved = found.map(reference => {
-    scope = chapters.scope_of(reference)
-    reference.entries.map(entry => targets.of_entry_in(scope, entry, old_index, series))
-  })
-
-  homes = labels.map(label => chapters.at(label.number_span.start))
-  mentions = mentioned_items(found, resolved, chapters, homes)
-  new_index = Index(
-    if series.by_chapter is none {
-      plan.new_numbers(series.order, labels, mentions)
-    } else {
-      plan.new_numbers_by_chapter(series.order, homes, mentions)
-    }
-  )
-
+  Renumbering { series, chapters, homes, old_index, new_index, resolved, .. } = renumbering
   for item, label in labels {
     invariant @table.size == old @table.size + item and every row in old @table { @table.has(row) }
     invariant @text == old @text and are_disjoint(@edits, @text)
@@ -181,7 +149,7 @@ fn Pass.renumber(
     invariant @text == old @text and has_added(@edits, old @edits, labels, found[..position])
 
     @flag_before(reference.end, edit doubtful_parts, series)
-    @update(reference, resolved[position], series, new_index, chapters, homes)
+    @update(reference, resolved[position], series, new_index, chapters)
     scope = chapters.scope_of(reference)
     for cited in doubts.of_reference(reference, scope, resolved[position], old_index, new_index) {
       @flag(:doubtful_number, series, cited.written, cited.span)
@@ -224,36 +192,6 @@ fn Pass.relabel(
   @table.push(Row { series: series.name, old_number, new_number, line: @line_of(span), chapter })
 }
 
-// Only a reference in an item's own chapter counts. `homes` has the chapter of each item.
-fn mentioned_items(
-  found: [Reference],
-  resolved: [List<Members>],
-  chapters: Chapters,
-  homes: [Part],
-) -> List<Size> {
-  require resolved.size == found.size
-  proved require every at, entries in resolved { entries.size == found[at].entries.size }
-  proved require every entries in resolved {
-    every members in entries { targets.are_within(members, homes.size) }
-  }
-
-  claim every item in result { item < homes.size }
-
-  var items = List<Size>()
-  for at, reference in found {
-    chapter = chapters.at(reference.list_span().start)
-    for position, entry in reference.entries {
-      for member, target in resolved[at][position] {
-        if entry.has_member(member) and target is :item(item) and homes[item] == chapter {
-          items.push(item)
-        }
-      }
-    }
-  }
-
-  items
-}
-
 fn Pass.update(
   edit self,
   reference: Reference,
@@ -261,9 +199,8 @@ fn Pass.update(
   series: Series,
   new_index: Index,
   chapters: Chapters,
-  homes: [Part],
 ) {
-  require resolved.size == reference.entries.size, homes.size == new_index.numbers.size
+  require resolved.size == reference.entries.size
   proved require every members in resolved { targets.are_within(members, new_index.numbers.size) }
 
   claim @text == old @text and @edits.size == old @edits.size + 1
@@ -272,23 +209,9 @@ fn Pass.update(
 
   writer = Writer { index: new_index, series, style: @style, chapters }
   @edits.push(Edit { span: reference.list_span(), text: writer.list_text(reference, resolved) })
-  chapter = chapters.at(reference.list_span().start)
   for position, entry in reference.entries {
-    members = resolved[position]
-    for at, target in members {
-      if not entry.has_member(at) { continue }
-      suffix = entry.suffix_of(at, members.size).map(text => Box.of(text))
-      is_mention = target is :item(item) and homes[item] == chapter
-      link = Link {
-        series: reference.series,
-        is_label: false,
-        item: target.found(),
-        suffix,
-        is_mention,
-      }
-
-      @links.push((entry.span(), link))
-      if target is :broken(broken) {
+    for at, target in resolved[position] {
+      if entry.has_member(at) and target is :broken(broken) {
         @flag(broken.kind, series, broken.ends.join("–"), entry.first.span)
       }
     }
