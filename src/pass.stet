@@ -2,22 +2,19 @@
 part pass_proof
 
 import scan { LineIndex }
-import ./amounts { Amount }
 import ./chapters { Chapters }
-import ./doubts
 import ./edits { Edit, Span, are_apart }
+import ./faults { Fault }
 import ./grammar { Grammar }
-import ./index { Index }
 import ./labels { Label, labels_fit }
 import ./layout
 import ./links { Link }
-import ./references { CitedNumber, Reference, are_separate }
+import ./references { Reference, are_separate }
 import ./renumbering { Renumbering }
-import ./report { Problem, ProblemKind, Renumbered, Row }
+import ./report { Problem, Renumbered, Row }
 import ./rewrite { Writer }
 import ./search { Found }
 import ./style { Series, Style }
-import ./targets { Members }
 
 pub data Outcome {
   renumbered: Renumbered,
@@ -88,9 +85,12 @@ pub fn renumber_all(text: Str, style: Style, labels: [Label], contents: Found) -
       series_are_apart(each.span, labels, found, position, text, style.series.size)
     }
 
-    own_amounts = contents.amounts.filter(amount => amount.series == position)
     renumbering = Renumbering(series, own_labels, own_found, Chapters(series, style, labels, found))
-    pass.renumber(renumbering, own_labels, own_found, own_amounts)
+    pass.write(renumbering, own_labels, own_found)
+
+    own_amounts = contents.amounts.filter(amount => amount.series == position)
+    pass.flag(faults.of_labels(own_labels, renumbering, text), series)
+    pass.flag(faults.of_prose(own_found, own_amounts, renumbering), series)
     pass.links.append(take renumbering.links)
   }
 
@@ -109,13 +109,8 @@ pub fn renumber_all(text: Str, style: Style, labels: [Label], contents: Found) -
   }
 }
 
-fn Pass.renumber(
-  edit self,
-  renumbering: Renumbering,
-  labels: [Label],
-  found: [Reference],
-  amounts: [Amount],
-) {
+// Puts one series' new numbers in the place of its old ones.
+fn Pass.write(edit self, renumbering: Renumbering, labels: [Label], found: [Reference]) {
   proved require renumbering.is_of(labels, found)
   proved require labels_fit(labels, @text, @style.series.size)
   proved require are_separate(found, labels, @text, @style.series.size)
@@ -130,7 +125,7 @@ fn Pass.renumber(
     has_row(@table, label, renumbering.series.name, @text, @edits)
   }
 
-  Renumbering { series, chapters, homes, old_index, new_index, resolved, .. } = renumbering
+  Renumbering { series, chapters, homes, new_index, resolved, .. } = renumbering
   for item, label in labels {
     invariant @table.size == old @table.size + item and every row in old @table { @table.has(row) }
     invariant @text == old @text and are_disjoint(@edits, @text)
@@ -139,33 +134,14 @@ fn Pass.renumber(
 
     chapter = series.by_chapter.map(_ => chapters.written(homes[item]))
     @relabel(label, item, series, series.write(new_index.numbers[item]), chapter)
-    if old_index.find(old_index.numbers[item]) is :duplicated {
-      @flag(:duplicate_label, series, label.number_span.text_in(@text), label.number_span)
-    }
   }
 
-  var doubtful_parts = doubts.of_amounts(amounts, chapters, old_index, new_index).reversed()
+  writer = Writer { index: new_index, series, style: @style, chapters }
   for position, reference in found {
     invariant @text == old @text and has_added(@edits, old @edits, labels, found[..position])
 
-    @flag_before(reference.end, edit doubtful_parts, series)
-    @update(reference, resolved[position], series, new_index, chapters)
-    scope = chapters.scope_of(reference)
-    for cited in doubts.of_reference(reference, scope, resolved[position], old_index, new_index) {
-      @flag(:doubtful_number, series, cited.written, cited.span)
-    }
-  }
-
-  @flag_before(@text.size, edit doubtful_parts, series)
-}
-
-// Keeps a line's problems in the order that they stand in. `doubtful` has the last number first.
-fn Pass.flag_before(edit self, end: Size, edit doubtful: List<CitedNumber>, series: Series) {
-  while doubtful.last() is some(cited) and cited.span.start < end {
-    decreases doubtful.size
-
-    @flag(:doubtful_number, series, cited.written, cited.span)
-    _ = doubtful.pop()
+    text = writer.list_text(reference, resolved[position])
+    @edits.push(Edit { span: reference.list_span(), text })
   }
 }
 
@@ -192,34 +168,11 @@ fn Pass.relabel(
   @table.push(Row { series: series.name, old_number, new_number, line: @line_of(span), chapter })
 }
 
-fn Pass.update(
-  edit self,
-  reference: Reference,
-  resolved: [Members],
-  series: Series,
-  new_index: Index,
-  chapters: Chapters,
-) {
-  require resolved.size == reference.entries.size
-  proved require every members in resolved { targets.are_within(members, new_index.numbers.size) }
-
-  claim @text == old @text and @edits.size == old @edits.size + 1
-  claim @edits[..@edits.size - 1] == old @edits
-    and @edits[@edits.size - 1].span == reference.list_span()
-
-  writer = Writer { index: new_index, series, style: @style, chapters }
-  @edits.push(Edit { span: reference.list_span(), text: writer.list_text(reference, resolved) })
-  for position, entry in reference.entries {
-    for at, target in resolved[position] {
-      if entry.has_member(at) and target is :broken(broken) {
-        @flag(broken.kind, series, broken.ends.join("–"), entry.first.span)
-      }
-    }
+fn Pass.flag(edit self, take found: List<Fault>, series: Series) {
+  for fault in take found {
+    Fault { kind, number, span } = take fault
+    @problems.push(Problem { kind, series: series.name, number, line: @line_of(span) })
   }
-}
-
-fn Pass.flag(edit self, kind: ProblemKind, series: Series, number: Str, span: Span) {
-  @problems.push(Problem { kind, series: series.name, number, line: @line_of(span) })
 }
 
 fn Pass.line_of(self, span: Span) -> Int { @lines.line_at(span.start) }
