@@ -10,7 +10,14 @@ import ./report { ProblemKind }
 import ./targets { Members }
 
 // A problem, before it's given its series and its line. `number` is the old one, as it's written.
-pub data Fault { kind: ProblemKind, number: Text, span: Span }
+pub data Fault {
+  kind: ProblemKind,
+  number: Text,
+  span: Span,
+
+  // Where it comes among the faults of its line. All of a reference's come where that ends.
+  place: Size,
+}
 
 pub fn of_labels(labels: [Label], renumbering: Renumbering, text: Str) -> List<Fault> {
   proved require renumbering.old_index.numbers.size == labels.size
@@ -20,53 +27,58 @@ pub fn of_labels(labels: [Label], renumbering: Renumbering, text: Str) -> List<F
   for item, label in labels {
     if renumbering.old_index.find(renumbering.old_index.numbers[item]) is :duplicated {
       span = label.number_span
-      faults.push(Fault { kind: :duplicate_label, number: span.text_in(text), span })
+      faults.push(Fault {
+        kind: :duplicate_label,
+        number: span.text_in(text),
+        span,
+        place: span.start,
+      })
     }
   }
 
   faults
 }
 
-// They're in the text's order, with all of a reference's faults where that reference ends.
+// They're in order of their places.
 pub fn of_prose(found: [Reference], amounts: [Amount], renumbering: Renumbering) -> List<Fault> {
   proved require are_resolved(found, renumbering.resolved, renumbering.homes.size)
 
   Renumbering { chapters, old_index, new_index, resolved, .. } = renumbering
-  var placed = List<(Size, Fault)>()
+  var faults = List<Fault>()
   for at, reference in found {
+    add_broken(edit faults, reference, resolved[at])
     scope = chapters.scope_of(reference)
-    doubtful = doubts.of_reference(reference, scope, resolved[at], old_index, new_index)
-    for fault in take of_targets(reference, resolved[at]) { placed.push((reference.end, fault)) }
-    for cited in doubtful { placed.push((reference.end, of_doubt(cited))) }
+    for cited in doubts.of_reference(reference, scope, resolved[at], old_index, new_index) {
+      faults.push(of_doubt(cited, reference.end))
+    }
   }
 
   for part in doubts.of_amounts(amounts, chapters, old_index, new_index) {
-    placed.push((part.span.start, of_doubt(part)))
+    faults.push(of_doubt(part, part.span.start))
   }
 
-  placed.sort_by_int(((place, _)) => place)
-  placed.map(((_, fault)) => fault)
+  faults.sort_by_int(fault => fault.place)
+  faults
 }
 
-fn of_targets(reference: Reference, resolved: [Members]) -> List<Fault> {
+fn add_broken(edit faults: List<Fault>, reference: Reference, resolved: [Members]) {
   require resolved.size == reference.entries.size
 
-  var faults = List<Fault>()
   for position, entry in reference.entries {
     for member, target in resolved[position] {
       if entry.has_member(member) and target is :broken(broken) {
+        number = broken.ends.join("–")
         faults.push(Fault {
           kind: broken.kind,
-          number: broken.ends.join("–"),
+          number,
           span: entry.first.span,
+          place: reference.end,
         })
       }
     }
   }
-
-  faults
 }
 
-fn of_doubt(cited: CitedNumber) -> Fault {
-  Fault { kind: :doubtful_number, number: cited.written, span: cited.span }
+fn of_doubt(cited: CitedNumber, place: Size) -> Fault {
+  Fault { kind: :doubtful_number, number: cited.written, span: cited.span, place }
 }

@@ -57,12 +57,12 @@ fn of_lines(text: Str, lines: [Span], take found_code: Code, grammar: Grammar) -
 
     found = layout.opening_of(text, line, previous, lines[done + 1..], grammar)
     if found is some(opening) and not opening.may_be_word() {
-      layout.add(opening, line.end)
       is_heading = opening.is_heading(grammar.style)
       previous = if is_heading { :heading } else { :note_or_caption }
 
       // A heading with a depth marker ends with its line. Any other may be a whole clause.
       blocks.add_labeled(line.text_in(text), can_wrap: not (is_heading and opening.has_marker()))
+      layout.add(opening, line.end)
       continue
     }
 
@@ -83,9 +83,9 @@ fn of_lines(text: Str, lines: [Span], take found_code: Code, grammar: Grammar) -
 }
 
 // The rest of the opening's line begins a passage.
-fn Layout.add(edit self, opening: Opening, line_end: Size) {
+fn Layout.add(edit self, take opening: Opening, line_end: Size) {
   @passages.push(Span { start: opening.span().end, end: line_end })
-  match opening {
+  match take opening {
     :label(label) => @labels.push(label)
     :lettered(lettered) => @lettered.push(lettered)
   }

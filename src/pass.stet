@@ -170,7 +170,7 @@ fn Pass.relabel(
 
 fn Pass.flag(edit self, take found: List<Fault>, series: Series) {
   for fault in take found {
-    Fault { kind, number, span } = take fault
+    Fault { kind, number, span, .. } = take fault
     @problems.push(Problem { kind, series: series.name, number, line: @line_of(span) })
   }
 }

@@ -50,8 +50,9 @@ pub fn Phrase.may_end(self, line: Str) -> Bool {
 }
 
 // Returns where the phrase ends, if the text has it at `start`. A space also matches the text's
-// end, so that a heading needs no title.
-pub fn Phrase.end_in(self, text: Str, start: Size) -> Size? {
+// end, so that a heading needs no title. It's inline because the search tries every pattern at
+// nearly every word.
+pub inline fn Phrase.end_in(self, text: Str, start: Size) -> Size? {
   require text.is_boundary(start)
 
   claim if result is some(end) { start <= end and text.is_boundary(end) }
