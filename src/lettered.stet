@@ -5,6 +5,10 @@ import ./references { CitedNumber, Entry, Reference }
 
 // `found` has the references in the document's prose.
 pub fn without_words(lettered: [Lettered], found: [Reference]) -> List<Lettered> {
+  proved require are_in_order(lettered)
+
+  claim are_in_order(result) and every each in result { lettered.has(each) }
+
   with_parts = items_with_parts(lettered, found)
   lettered.filter(each => not each.may_be_word or with_parts.has(each.item()))
 }
@@ -55,4 +59,10 @@ pub fn reference_of(lettered: Lettered, document: Str) -> Reference {
 
   entries: List<Entry> = [Entry { first, range: none }]
   Reference { series: lettered.series, entries, is_closed: false, start: span.start, end: span.end }
+}
+
+pub spec fn are_in_order(lettered: [Lettered]) -> Bool {
+  every i, each in lettered {
+    every j in 0..i { lettered[j].span.end <= each.span.start }
+  }
 }

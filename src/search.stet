@@ -31,12 +31,20 @@ pub fn find(document: Str, parts: Layout, grammar: Grammar) -> Found {
       done > 0 and reference.list_span().end <= parts.passages[done - 1].end
     }
 
+    invariant every reference in found {
+      every each in parts.lettered { are_apart(reference.list_span(), each.span) }
+    }
+
     in_passage = find_in_passage(document, passage, parts.code, grammar)
     found.append(take in_passage.references)
     amounts.append(take in_passage.amounts)
   }
 
   counted = without_words(parts.lettered, found)
+  prove every each in counted {
+    every passage in parts.passages { are_apart(each.span, passage) }
+  }
+
   for done, lettered in counted {
     invariant are_separate(found, parts.labels, document, grammar.style.series.size)
     invariant every reference in found {
