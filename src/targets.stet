@@ -119,14 +119,8 @@ fn written_ends(stretch: Stretch, series: Series) -> Ends {
 }
 
 fn of_cited(cited: CitedNumber, index: Index) -> Target {
-  claim is_target_of(cited, result, index.numbers)
-
   // A marked number never gets a target, and another only gets the one label that has it.
-  claim if result is :item(item) {
-    not cited.is_marked
-      and item < index.numbers.size
-      and every i, number in index.numbers { (cited.number == some(number)) == (i == item) }
-  }
+  claim is_target_of(cited, result, index.numbers)
 
   if not cited.is_marked and cited.number is some(number) {
     return of_number(number, index, () => [cited.written])
