@@ -1,8 +1,7 @@
 // A number that's written as only an amount would be is never a member of a list.
 import renumber { Ambiguous, markdown }
-import ./helpers { in_book, rewritten }
+import ./helpers { in_book, outcome, outcome_under, rewritten }
 
-// Here 4 becomes 2, 2 becomes 3, and 3 becomes 4.
 test rewritten {
   "in section 3 and 2,500 patients" => "in section 4 and 2,500 patients"
   "rose from section 2 to 4%"       => "rose from section 3 to 4%"
@@ -23,13 +22,13 @@ test "a list with no spaces isn't taken for an amount" {
 }
 
 // 2 becomes 1, 3 becomes 2, and 1 becomes 3.
-const headings = "## 2 A / ## 3 B / ## 1 C / "
+const headings = "## 2 A / ## 3 B / ## 1 C"
 
-fn outcome(prose: Str) -> Text {
-  in_book(headings + prose, markdown).trim_prefix("## 1 A / ## 2 B / ## 3 C / ")
-}
+expect outcome(headings, markdown) == "## 1 A / ## 2 B / ## 3 C"
 
-test outcome {
+fn under_headings(prose: Str) -> Text { outcome_under(headings, prose) }
+
+test under_headings {
   "- Rent is in section 2 and\n\t3% is added." => "- Rent is in section 1 and\n\t3% is added."
   ">Rent is in section 2 and\n>3% is added."   => ">Rent is in section 1 and\n>3% is added."
   "See section 2 and\u{a0}3,500 more."         => "See section 1 and\u{a0}3,500 more."
@@ -38,9 +37,9 @@ test outcome {
 test "an amount after a singular's word is left alone, and reported if it could be a list" {
   prose = "The figure 1,200 is too high, and the figure 2% is too low."
   ordered = "Figure 1: a / Figure 2: b / {prose}"
-  expect in_book("Figure 2: a / Figure 1: b / {prose}", markdown)
+  expect outcome("Figure 2: a / Figure 1: b / {prose}", markdown)
     == "{ordered} ¦ line 5: can't tell whether figure 1 is meant"
-  expect in_book(ordered, markdown) == ordered
+  expect outcome(ordered, markdown) == ordered
 }
 
 const amounts: List<Text> = ["3%", "2.5%", "3,500", "1,002,003", "2,345.6", "1,200%"]
@@ -63,10 +62,10 @@ test "any white space before an amount does as well as a space" {
   reference = each("section 2", "sections 2, 3", "sections 2–3", "§2 (a b)", "sections 2a, b")
   joiner = each(",", " and", ", or", " to", " –", ";")
   for amount in amounts {
-    expected = outcome(">>{reference}{joiner} {amount} more")
+    expected = under_headings(">>{reference}{joiner} {amount} more")
     expect expected.contains(" {amount} more")
     for space in spaces {
-      expect outcome(">>{reference}{joiner}{space}{amount} more")
+      expect under_headings(">>{reference}{joiner}{space}{amount} more")
         == expected.replace(" {amount} more", "{space}{amount} more")
     }
   }
@@ -76,8 +75,8 @@ test "an amount comes out as it was written after any singular's word, wherever 
   before = each("section ", "§", "§ ", "> Section\n>", "§2–§", "§§2 (a b) through section\t")
   for amount in amounts {
     for after in [" more", "."] {
-      (text, _) = outcome(before + amount + after).cut_text(" ¦")
-      expect text == outcome(before + "x").trim_suffix("x") + amount + after
+      (text, _) = under_headings(before + amount + after).cut_text(" ¦")
+      expect text == under_headings(before + "x").trim_suffix("x") + amount + after
     }
   }
 }
@@ -116,7 +115,7 @@ test "it's judged in the chapter where it stands, if its series restarts" {
       + " ¦ line 3: can't tell whether note 1 is meant"
 }
 
-test outcome {
+test under_headings {
   "sections 2,300." => "sections 1,??300. ¦ line 7: refers to section 300, which is missing"
   "section 2,3000." => "section 1,??3000. ¦ line 7: refers to section 3000, which is missing"
   "section 2,3."    => "section 1,2."

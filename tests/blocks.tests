@@ -3,7 +3,6 @@ import random { Rng }
 import renumber { Series, Style }
 import ./helpers { rewritten, rewritten_markdown, sections }
 
-// Here 4 becomes 2, 2 becomes 3, and 3 becomes 4.
 test rewritten_markdown {
   "- see section 3\n- 4 apples"   => "- see section 4\n- 4 apples"
   "1. Read this section\n2. Sign" => "1. Read this section\n2. Sign"

@@ -1,6 +1,6 @@
 // An image whose alt text has a number, and a caption beside it with that number, are one figure.
 import renumber { Row, Style, markdown }
-import ./helpers { in_book }
+import ./helpers { outcome }
 
 fn weir_and_mill(weir: Int, mill: Int, cited: Str) -> Text {
   "![Figure {weir}: Weir](w.png)\n\n*Figure {weir}: Weir*\n\n"
@@ -34,7 +34,7 @@ test "two such figures with one number are each flagged once" {
 
 test "without `pairs_captions`, an image and its caption are duplicates" {
   style = Style { ..markdown, pairs_captions: false }
-  expect in_book("![Figure 2: Weir](w.png) / *Figure 2: Weir* / See figure 2.", style)
+  expect outcome("![Figure 2: Weir](w.png) / *Figure 2: Weir* / See figure 2.", style)
     == "![Figure 1: Weir](w.png) / *Figure 2: Weir* / See figure ??2."
       + " ¦ line 1: figure 2 is labeled more than once"
       + " ¦ line 3: figure 2 is labeled more than once"

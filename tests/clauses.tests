@@ -1,12 +1,12 @@
 // A heading with no depth marker may be a whole clause, whose references wrap as they do in prose.
 import random
 import renumber { Series, Style }
-import ./helpers { figures, in_book, notes, sections }
+import ./helpers { figures, notes, outcome, renumbered, sections, spaced_out }
 
 const clauses = Series { ..sections, labels: [`{n}. `, `{n.n} `], starts_paragraph: true }
 const lease = Style { series: [clauses, notes] }
 
-fn renumbered(text: Str) -> Text { renumber.apply(text, lease).text }
+fn in_lease(text: Str) -> Text { renumber.apply(text, lease).text }
 
 test "a reference wraps out of a numbered clause" {
   opening = "1. The tenant pays as set out in section\n"
@@ -37,7 +37,7 @@ const sentences: List<Text> = [
 ]
 
 // An "and" that has a line break isn't moved to the end of its list, so it counts as a comma here.
-fn outcome(clause: Str) -> (Text, List<Text>) {
+fn meaning(clause: Str) -> (Text, List<Text>) {
   others = "3. Rent\n3.1 Late rent\n\n2. Repairs\n\n[8]: A\n[7]: B"
   result = renumber.apply("5. Terms\n{clause}\n\n{others}", lease)
   (
@@ -52,14 +52,14 @@ test "where a clause is wrapped doesn't change what its references point to" (se
     for sentence in sentences {
       line_break = ["\n", "\r\n", " \n   "][rng.below(3)]
       wrapped = sentence.words().map(word => [" ", line_break][rng.below(2)] + word).join("")
-      expect outcome(label + wrapped) == outcome("{label} {sentence}")
+      expect meaning(label + wrapped) == meaning("{label} {sentence}")
     }
   }
 }
 
 test "a label can come straight after a clause whose references don't reach it" {
   ending = each("rent,", "rent, and", "up to", "as in §1", "as in §1; and", "as in §1,")
-  expect renumbered("1. A\n1.7 Pay {ending}\n1.4 Repair") == "1. A\n1.1 Pay {ending}\n1.2 Repair"
+  expect in_lease("1. A\n1.7 Pay {ending}\n1.4 Repair") == "1. A\n1.1 Pay {ending}\n1.2 Repair"
 }
 
 test "so can a label that's written like a reference" {
@@ -69,14 +69,14 @@ test "so can a label that's written like a reference" {
 }
 
 test "a blank line keeps a title apart from what follows it" {
-  expect renumbered("4. This section\n\n4 people") == "1. This section\n\n4 people"
-  expect renumbered("4. This section\n\n4.1 Rent") == "1. This section\n\n1.1 Rent"
+  expect in_lease("4. This section\n\n4 people") == "1. This section\n\n4 people"
+  expect in_lease("4. This section\n\n4.1 Rent") == "1. This section\n\n1.1 Rent"
 }
 
 test "a heading with a depth marker ends with its line" {
   heading = each("## N", "## N A\n## Na")
   rest = " On this section\n4 people"
-  expect helpers.renumbered(heading.replace("N", "4") + rest) == heading.replace("N", "1") + rest
+  expect renumbered(heading.replace("N", "4") + rest) == heading.replace("N", "1") + rest
 }
 
 test "a year on a note's second line isn't a heading" {
@@ -87,7 +87,7 @@ test "a year on a note's second line isn't a heading" {
 }
 
 test "nor is a reference that wraps onto that line" {
-  expect in_book("2. A\n2.1 B / See [1] and section 2.1. / [1]: See section\n2.1 for more.", lease)
+  expect outcome("2. A\n2.1 B / See [1] and section 2.1. / [1]: See section\n2.1 for more.", lease)
     == "1. A\n1.1 B / See [1] and section 1.1. / [1]: See section\n1.1 for more."
 }
 
@@ -105,8 +105,8 @@ test "a note's or a caption's second line is read as its third would be" {
   line_break = each("\n", "\r\n", "\n  ")
   for line in ["1990. Page 4.", "3. A", "3.1 a", "3a. A", "3A. A", "??3a. A", "1. A\n3. B"] {
     text = "3. A\n3.1 B / 1. C / §3A / {label} ¦{ending}{line_break}{line}"
-    second = renumber.apply(text.replace(" / ", "\n\n"), illustrated)
-    third = renumber.apply(text.replace(" / ", "\n\n").replace("¦", "\n¦"), illustrated)
+    second = renumber.apply(spaced_out(text), illustrated)
+    third = renumber.apply(spaced_out(text).replace("¦", "\n¦"), illustrated)
     expect second.text == third.text.replace("\n¦", "¦")
     expect second.table == third.table
     expect second.problems.map(each => each.number) == third.problems.map(each => each.number)
@@ -116,8 +116,8 @@ test "a note's or a caption's second line is read as its third would be" {
 test "any other label still counts straight after a note's or a caption's" {
   label = each("[1]: a", "Figure 1: a")
   next = each("\n@. A", "## @ A", "Section @: A", "## @ A\n2. B")
-  expect in_book("{label}\n{next.replace("@", "7")}", illustrated)
-    == in_book("{label}\n{next.replace("@", "1")}", illustrated)
-  expect in_book("[7]: a\n[8]: b\n9 c", illustrated) == "[1]: a\n[2]: b\n1 c"
-  expect helpers.renumbered("{label}\n7. A") == "{label}\n1. A"
+  expect outcome("{label}\n{next.replace("@", "7")}", illustrated)
+    == outcome("{label}\n{next.replace("@", "1")}", illustrated)
+  expect outcome("[7]: a\n[8]: b\n9 c", illustrated) == "[1]: a\n[2]: b\n1 c"
+  expect renumbered("{label}\n7. A") == "{label}\n1. A"
 }

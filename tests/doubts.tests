@@ -1,18 +1,12 @@
 // A guess about where a list ends is reported if it makes a difference.
 import renumber { markdown }
+import ./helpers { outcome_under }
 
-// Here 4 becomes 2, 2 becomes 3, and 3 becomes 4.
-const headings = "## 1 A\n## 4 B\n## 2 C\n## 3 D\n\n"
-
-// The new prose, and then its problems.
-fn outcome(prose: Str) -> Text {
-  result = renumber.apply(headings + prose, markdown)
-  result.text[headings.size..] + result.problems.map(problem => " ¦ {problem}").join("")
-}
+fn with_doubts(prose: Str) -> Text { outcome_under("## 1 A\n## 4 B\n## 2 C\n## 3 D", prose) }
 
 const doubt = " ¦ line 6: can't tell whether section 4 is meant"
 
-test outcome {
+test with_doubts {
   "See section 2 - 4."               => "See section 3 - 4.{doubt}"
   "See sections 2; 4."               => "See sections 3; 4.{doubt}"
   "See section 1, 4 for details."    => "See section 1, 4 for details.{doubt}"

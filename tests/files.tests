@@ -1,13 +1,13 @@
 // A number that ends a file's name is neither a reference nor a label.
 import renumber { Numerals, Row, Series, Style, markdown }
-import ./helpers { figures, in_book }
+import ./helpers { figures, outcome }
 
 fn pictures(weir: Int, mill: Int) -> Text {
   "![Figure {weir}: Weir](<Figure 2.png>) / ![Figure {mill}: Mill](<Figure 1.png>) / "
     + "<img src=\"Figure 2b.JPG\"> / Open Table 7.csv, and see figure {weir}."
 }
 
-test "pictures keep their files" { expect in_book(pictures(2, 1), markdown) == pictures(1, 2) }
+test "pictures keep their files" { expect outcome(pictures(2, 1), markdown) == pictures(1, 2) }
 
 test "a file's name in an image's alt text isn't its label" {
   result = renumber.apply("![Figure 2.png](w.png)\n\nFigure 2: Weir", markdown)
@@ -48,10 +48,10 @@ test "wherever a file's name stands, it's read as a word with no number would be
   (numerals, one, two, seven) = each(kinds)
   captions = "Figure {two}: a\nFigure {one}: b\n\n"
   place = each(places).replace("ONE", one)
-  expected = in_book(captions + place, style_of(numerals))
+  expected = outcome(captions + place, style_of(numerals))
   for number in [two + "", seven + "", "{two}.1", "{two}(a)", "{two}(a)-(c)"] {
     name = "{number}.png"
-    expect in_book(captions + place.replace("@", name), style_of(numerals))
+    expect outcome(captions + place.replace("@", name), style_of(numerals))
       == expected.replace("@", name)
   }
 }
@@ -73,5 +73,5 @@ test "an extension counts in any case, after any suffix, but only as a whole wor
 
 test "other names, and sentences, are still renumbered" {
   rest = each(" weir.png", ". png", ".txt", ".The", "a, b.png")
-  expect in_book("Figure 2: a / figure 2{rest}", markdown) == "Figure 1: a / figure 1{rest}"
+  expect outcome("Figure 2: a / figure 2{rest}", markdown) == "Figure 1: a / figure 1{rest}"
 }

@@ -1,4 +1,4 @@
-import renumber { Series, Style }
+import renumber { Renumbered, Series, Style }
 
 pub const sections = Series {
   name: "section",
@@ -44,28 +44,49 @@ pub const book = Style {
   ],
 }
 
-// Returns the new text and then its problems. A " / " stands for a blank line in both texts.
-pub fn in_book(text: Str, chosen: Style = book) -> Text {
-  result = renumber.apply(text.replace(" / ", "\n\n"), chosen)
+// In the texts of these helpers, " / " stands for a blank line.
+pub fn spaced_out(text: Str) -> Text { text.replace(" / ", "\n\n") }
+
+// Renumbers a text, and checks that a second run changes nothing.
+fn settled(text: Str, chosen: Style) -> Renumbered {
+  result = renumber.apply(text, chosen)
   expect renumber.apply(result.text, chosen).text == result.text
+  result
+}
+
+fn with_problems(result: Renumbered) -> Text {
   result.text.replace("\n\n", " / ") + result.problems.map(problem => " ¦ {problem}").join("")
 }
 
-pub fn renumbered(text: Str) -> Text { renumber.apply(text, style).text }
-
-// Renumbers some prose in a document whose sections run 1, 4, 2, 3, 5, 6. So 4 becomes 2, 2 becomes
-// 3, and 3 becomes 4.
-pub fn rewritten(prose: Str) -> Text { rewritten_under("1 4 2 3 5 6", prose) }
-
-pub fn rewritten_under(old_numbers: Str, prose: Str) -> Text {
-  headings = old_numbers.words().map(number => "{number}. Heading").join("\n")
-  text = renumbered("{headings}\n\n{prose}")
-  text.cut_text("\n\n").1 else panic("the blank line was lost")
+// Returns the new text and then its problems.
+pub fn outcome(text: Str, chosen: Style) -> Text {
+  with_problems(settled(spaced_out(text), chosen))
 }
 
-// The same sections, in the Markdown style. There are no notes, figures or tables.
+pub fn in_book(text: Str) -> Text { outcome(text, book) }
+
+pub fn renumbered(text: Str) -> Text { renumber.apply(text, style).text }
+
+// Renumbers some prose that follows `labels` and a blank line, and cuts those off again.
+fn under(labels: Str, prose: Str, chosen: Style) -> Renumbered {
+  top = spaced_out(labels) + "\n\n"
+  result = settled(top + prose, chosen)
+  Renumbered { ..result, text: result.text.split('\n').list()[top.count("\n")..].join("\n") }
+}
+
+// Returns the new prose and then the problems, in the Markdown style.
+pub fn outcome_under(labels: Str, prose: Str) -> Text {
+  with_problems(under(labels, prose, renumber.markdown))
+}
+
+pub fn rewritten_under(old_numbers: Str, prose: Str) -> Text {
+  under(old_numbers.words().map(number => "{number}. Heading").join("\n"), prose, style).text
+}
+
+// These two return the new prose, under sections that run 1, 4, 2, 3, 5, 6. So 4 becomes 2, 2
+// becomes 3, and 3 becomes 4. There are no notes, figures or tables.
+pub fn rewritten(prose: Str) -> Text { rewritten_under("1 4 2 3 5 6", prose) }
+
 pub fn rewritten_markdown(prose: Str) -> Text {
-  headings = "1 4 2 3 5 6".words().map(number => "## {number} Heading").join("\n")
-  text = renumber.apply("{headings}\n\n{prose}", renumber.markdown).text
-  text.cut_text("\n\n").1 else panic("the blank line was lost")
+  under("## 1 A\n## 4 B\n## 2 C\n## 3 D\n## 5 E\n## 6 F", prose, renumber.markdown).text
 }

@@ -1,5 +1,5 @@
 import renumber { Row, Series, Style }
-import ./helpers { in_book, notes, readme_sections, renumbered, sections, style }
+import ./helpers { notes, outcome, readme_sections, renumbered, sections, style }
 
 test "a heading is as deep as its old number" {
   expect renumbered("4. A\n9.9 B\n1.1 C\n1.1.7 D\n2. E") == "1. A\n1.1 B\n1.2 C\n1.2.1 D\n2. E"
@@ -11,7 +11,7 @@ test "a depth marker overrules the old number, and counts from the highest numbe
 
 test "a depth marker can be a character other than #" {
   wiki = Style { series: [Series { ..readme_sections, labels: [`{=} {n} `] }, notes] }
-  expect in_book("== 2 A / === 9 B / == 1 C / See sections 9 and 1.", wiki)
+  expect outcome("== 2 A / === 9 B / == 1 C / See sections 9 and 1.", wiki)
     == "== 1 A / === 1.1 B / == 2 C / See sections 1.1 and 2."
 }
 

@@ -1,5 +1,5 @@
 import renumber { markdown }
-import ./helpers { in_book }
+import ./helpers { outcome }
 
 const edited: [u8] = embed "../demo/mill.md"
 const expected: [u8] = embed "golden/mill.md"
@@ -20,19 +20,19 @@ test "a caption may be emphasized" {
 
 test "references in a table are updated, and its other numbers are left alone" {
   top = "| Where | Page |\n|-|-|\n"
-  expect in_book("## 2 A / ## 1 B / {top}| section 2 | 1 |\n| sections 1–2 | 2 |", markdown)
+  expect outcome("## 2 A / ## 1 B / {top}| section 2 | 1 |\n| sections 1–2 | 2 |", markdown)
     == "## 1 A / ## 2 B / {top}| section 1 | 1 |\n| sections 2 and 1 | 2 |"
 }
 
 // Item 7 is the second of its kind, and is mentioned first.
-fn rewritten(prose: Str) -> Text {
+fn before_labels(prose: Str) -> Text {
   labels = [
     "# 8 a", "# 7: b", "[^8]:", "[^7]:", "*Figure 8:", "![Figure 7.", "Table 8:", "**Table 7.",
   ]
   renumber.apply("{prose}\n\n{labels.join("\n")}", markdown).text.lines()[0]
 }
 
-test rewritten {
+test before_labels {
   "section 7; subsection 7; §7; § 7"        => "section 2; subsection 2; §2; § 2"
   "sections 7, 8 and subsections 7, 8 show" => "sections 2, 1 and subsections 2, 1 show"
   "§§7, 8 and §§ 7, 8 show"                 => "§§2, 1 and §§ 2, 1 show"

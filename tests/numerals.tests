@@ -1,5 +1,5 @@
 import renumber { InvalidStyle, Numerals, Series, Style }
-import ./helpers { figures, in_book, notes, readme_sections, sections }
+import ./helpers { figures, notes, outcome, readme_sections, sections }
 
 test "Roman numerals are renumbered in labels, ranges and problems" {
   style = Style { series: [Series { ..figures, numerals: :upper_roman }] }
@@ -10,7 +10,7 @@ test "Roman numerals are renumbered in labels, ranges and problems" {
 
 test "a range of letters is broken up, and marked where one is missing" {
   style = Style { series: [Series { ..readme_sections, numerals: :letters }, notes] }
-  expect in_book("A. x / C. y / B. z / See sections A–D.", style)
+  expect outcome("A. x / C. y / B. z / See sections A–D.", style)
     == "A. x / B. y / C. z / See sections A, C, B and ??D."
       + " ¦ line 7: refers to section D, which is missing"
 }

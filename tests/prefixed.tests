@@ -1,9 +1,9 @@
 // Series whose numbers begin with their chapter's, as in "Figure 2.1".
 import renumber { InvalidStyle, Series, Style }
-import ./helpers { book, figures, in_book, notes, sections }
+import ./helpers { book, figures, in_book, notes, outcome, sections, spaced_out }
 
 fn chapters_of_rows(text: Str, style: Style) -> List<Text> {
-  renumber.apply(text.replace(" / ", "\n\n"), style).table.map(row => row.chapter else "-")
+  renumber.apply(spaced_out(text), style).table.map(row => row.chapter else "-")
 }
 
 test "a figure belongs to the chapter where it stands, whatever its old number says" {
@@ -27,12 +27,12 @@ test "a chapter with no items isn't missing from a range that crosses it" {
 }
 
 // Rewrites a reference to figures that each have a chapter of their own.
-fn rewritten(old_numbers: Str, prose: Str) -> Text {
+fn before_figures(old_numbers: Str, prose: Str) -> Text {
   labels = old_numbers.words().map(number => "9. A / Figure {number}: a").join(" / ")
   in_book("{prose} / {labels}").cut_text(" / ").0
 }
 
-test rewritten {
+test before_figures {
   "1.1 5.1", "figures 1.1–5.1"     => "figures 1.1–2.1"
   "0.1 7.1 2.1", "figures 0.1–2.1" => "figures 1.1 and 3.1"
   "1.1 3.2", "figures 1.1–3.2"     => "figures 1.1, ??3.1 and 2.1"
@@ -55,7 +55,7 @@ test "only a first-level heading that's an item begins a chapter" {
 
 test "only a reference in the item's own chapter is a first mention" {
   style = Style { series: [Series { ..notes, by_chapter: :prefixed("section") }, sections] }
-  expect in_book("1. A [3] / 2. B [4] / [3]: a / [4]: b / [5]: c / 3. C [5]", style)
+  expect outcome("1. A [3] / 2. B [4] / [3]: a / [4]: b / [5]: c / 3. C [5]", style)
     == "1. A [2.2] / 2. B [2.1] / [2.2]: a / [2.1]: b / [2.3]: c / 3. C [2.3]"
 }
 
@@ -64,7 +64,7 @@ test "a number is in its series' numerals, and a row's chapter is in its heading
   plates = Series { ..figures, numerals: :letters, by_chapter: :prefixed("section") }
   style = Style { series: [parts, plates] }
   text = "Figure X: a / I. A / V. B / Figure C: b / See figure C."
-  expect in_book(text, style) == "Figure 0.1: a / I. A / II. B / Figure B.1: b / See figure B.1."
+  expect outcome(text, style) == "Figure 0.1: a / I. A / II. B / Figure B.1: b / See figure B.1."
   expect chapters_of_rows(text, style) == ["-", "-", "0", "II"]
 }
 
@@ -73,7 +73,7 @@ test "each series may have chapters of its own" {
   style = Style { series: book.series + [parts] }
   var by_part = style
   by_part.series[1].by_chapter = :prefixed("part")
-  expect in_book("1. A / Part 1: / 2. B / Figure 1: / [1]:", by_part)
+  expect outcome("1. A / Part 1: / 2. B / Figure 1: / [1]:", by_part)
     == "1. A / Part 1: / 2. B / Figure 2.1: / [1.1]:"
 }
 

@@ -1,7 +1,6 @@
 import renumber { Style }
-import ./helpers { in_book, notes, readme_sections, renumbered, rewritten, rewritten_under, style }
+import ./helpers { notes, outcome, readme_sections, renumbered, rewritten, rewritten_under, style }
 
-// Here 4 becomes 2, 2 becomes 3, and 3 becomes 4.
 test rewritten {
   "sections 2–3"           => "sections 3–4"
   "sections 2 to\n3"       => "sections 3 to\n4"
@@ -89,6 +88,6 @@ test "a range is read and broken up with the style's own words" {
     ("See section 1 bis section 3.", "See section 1, section 3 und section 2."),
   )
 
-  expect in_book("1. A / 3. C / 2. B / 4. D / {prose}", german)
+  expect outcome("1. A / 3. C / 2. B / 4. D / {prose}", german)
     == "1. A / 2. C / 3. B / 4. D / {expected}"
 }

@@ -2,7 +2,6 @@
 import renumber
 import ./helpers { rewritten, rewritten_markdown }
 
-// Here 4 becomes 2, 2 becomes 3, and 3 becomes 4.
 test rewritten {
   "sections 3 (left) and 4 (right)"   => "sections 4 (left) and 2 (right)"
   "sections 2 (a), 3 (b) or 4 show"   => "sections 3 (a), 4 (b) or 2 show"

@@ -1,6 +1,6 @@
 // Series whose numbers begin again at 1 in each chapter.
 import renumber { InvalidStyle, Row, Series, Style }
-import ./helpers { book, in_book }
+import ./helpers { book, in_book, outcome }
 
 test "a reference points into the chapter where it stands" {
   text = "1. A / Weir [2], mill [1]. / [1]: Mill / [2]: Weir / "
@@ -43,14 +43,14 @@ test "prefixed numbers are converted, and a lettered label stays with its chapte
 test "the count is in the series' own numerals" {
   var style = book
   style.series[1].numerals = :lower_roman
-  expect in_book("1. A / 2. B / [iv–vi] / [iv]:", style)
+  expect outcome("1. A / 2. B / [iv–vi] / [iv]:", style)
     == "1. A / 2. B / [i, ??v–??vi] / [i]: ¦ line 5: refers to note v–vi, which is missing"
 }
 
 // Puts a sentence on line 9, in the first of two chapters. There notes 1 and 2 change places. The
 // second was section 1, and its notes 1, 4 and 5 become 3, 2 and 1.
-fn rewritten(sentence: Str, style: Style = book) -> Text {
-  text = in_book(
+fn in_first_chapter(sentence: Str, style: Style = book) -> Text {
+  text = outcome(
     "2. A / Weir [2], mill [1]. / [1]: Mill / [2]: Weir / {sentence} / 1. B / 1.1 C / "
       + "Pond [5], leat [4], race [1]. / [1]: Race / [4]: Leat / [5]: Pond",
     style,
@@ -63,31 +63,32 @@ fn rewritten(sentence: Str, style: Style = book) -> Text {
 }
 
 test "a doubtful number is judged within its chapter" {
-  expect rewritten("See notes 1; 2.")
+  expect in_first_chapter("See notes 1; 2.")
     == "See notes 2; 2. ¦ line 9: can't tell whether note 2 is meant"
-  expect rewritten("See notes 1; 5.") == "See notes 2; 5."
-  expect rewritten("In notes 1, 2 say")
+  expect in_first_chapter("See notes 1; 5.") == "See notes 2; 5."
+  expect in_first_chapter("In notes 1, 2 say")
     == "In notes 2, 1 say ¦ line 9: can't tell whether note 2 is meant"
 }
 
 test "a reference can name another chapter, by a heading at any depth" {
-  expect rewritten("See note 1 of section 1, then notes 4–5 in section 1.1, then note 1.")
+  expect in_first_chapter("See note 1 of section 1, then notes 4–5 in section 1.1, then note 1.")
     == "See note 3 of section 2, then notes 2 and 1 in section 2.1, then note 2."
 }
 
 test "a closed reference names no chapter" {
-  expect rewritten("The mill [1] in section 1 is old.") == "The mill [2] in section 2 is old."
+  expect in_first_chapter("The mill [1] in section 1 is old.")
+    == "The mill [2] in section 2 is old."
 }
 
 test "the numbers are missing unless just one heading is named" {
   missing = " ¦ line 9: refers to note 1, which is missing"
-  expect rewritten("See note 1 of section 9.")
+  expect in_first_chapter("See note 1 of section 9.")
     == "See note ??1 of section ??9. ¦ line 9: refers to section 9, which is missing{missing}"
-  expect rewritten("See note 1 of sections 1 and 2.")
+  expect in_first_chapter("See note 1 of sections 1 and 2.")
     == "See note ??1 of sections 2 and 1.{missing}"
 }
 
-fn without_problems(sentence: Str) -> Text { rewritten(sentence).cut_text(" ¦").0 }
+fn without_problems(sentence: Str) -> Text { in_first_chapter(sentence).cut_text(" ¦").0 }
 
 test without_problems {
   "NOTE 1 OF SECTION 1"                     => "NOTE 3 OF SECTION 2"
@@ -121,21 +122,22 @@ test without_problems {
 
 test "a reference that names a chapter may wrap" {
   gaps = List.filled_by(4, _ => each(" ", "\n", " \r\n> "))
-  expect rewritten("> note{gaps[0]}1{gaps[1]}of{gaps[2]}section{gaps[3]}1 says")
+  expect in_first_chapter("> note{gaps[0]}1{gaps[1]}of{gaps[2]}section{gaps[3]}1 says")
     == "> note{gaps[0]}3{gaps[1]}of{gaps[2]}section{gaps[3]}2 says"
 }
 
 // If each piece repeated its words, only the last would name the chapter.
 test "a range of whole references that names a chapter is broken up into one list" {
-  expect rewritten("note 4 through note 5 of section 1") == "note 2 and 1 of section 2"
-  expect rewritten("note 4 (x) through note 5 of section 1") == "note 2 (x) and 1 of section 2"
+  expect in_first_chapter("note 4 through note 5 of section 1") == "note 2 and 1 of section 2"
+  expect in_first_chapter("note 4 (x) through note 5 of section 1")
+    == "note 2 (x) and 1 of section 2"
   expect without_problems("note 1–note 5 of section 1")
     == "note 3, ??2–note ??3, 2 and 1 of section 2"
-  expect rewritten("note 1 through note 2") == "note 2 and note 1"
+  expect in_first_chapter("note 1 through note 2") == "note 2 and note 1"
 }
 
 test "a doubtful number is judged in the chapter that's named" {
-  expect rewritten("notes 1, 5 of section 1")
+  expect in_first_chapter("notes 1, 5 of section 1")
     == "notes 3, 1 of section 2 ¦ line 9: can't tell whether note 5 is meant"
 }
 
@@ -150,15 +152,15 @@ test "only a restarting series names chapters, and only by its own headings" {
 
   parts = Series { name: "part", order: :by_depth, labels: [`Part {n}:`], references: [`part {n}`] }
   style = Style { series: book.series + [parts] }
-  expect in_book("Part 1: / [7]: / 1. A / [8]: / note 8 of part 1", style)
+  expect outcome("Part 1: / [7]: / 1. A / [8]: / note 8 of part 1", style)
     == "Part 1: / [1]: / 1. A / [1]: / note 1 of part 1"
 }
 
 test "a style can replace the words" {
   style = Style { ..book, chapter_words: ["de", " de la ", ","] }
-  expect rewritten("note 1 de la section 1; note 1, section 1; note 1 of section 1", style)
+  expect in_first_chapter("note 1 de la section 1; note 1, section 1; note 1 of section 1", style)
     == "note 3 de la section 2; note 3, section 2; note 2 of section 2"
-  expect rewritten("note 1 of section 1", Style { ..book, chapter_words: [] })
+  expect in_first_chapter("note 1 of section 1", Style { ..book, chapter_words: [] })
     == "note 2 of section 2"
   expect renumber.apply("", Style {
     ..book,

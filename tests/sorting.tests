@@ -1,5 +1,5 @@
 import renumber { Ambiguous, InvalidStyle, Series, Style }
-import ./helpers { book, figures, in_book, notes, sections }
+import ./helpers { book, figures, notes, outcome, sections }
 
 // README.md's first style.
 const plain = Style { series: [book.series[0], notes] }
@@ -10,7 +10,7 @@ fn sorting(take style: Style) -> Style {
   style
 }
 
-fn sorted(text: Str) -> Text { in_book(text, sorting(plain)) }
+fn sorted(text: Str) -> Text { outcome(text, sorting(plain)) }
 
 fn rows(text: Str, style: Style) -> List<Text> {
   renumber.apply(text, style).table.map(row => "{row.old_number}>{row.new_number}@{row.line}")
@@ -30,16 +30,16 @@ test "a list is sorted if its series asks, and the table stays as it was" {
   text = "Weir [3], mill [1], race [2].\n\n[1]: Mill\n[2]: Race\n[3]: Weir{ending}"
   expect sorted(text) == "Weir [1], mill [2], race [3]. / [1]: Weir\n[2]: Mill\n[3]: Race{ending}"
   expect rows(text, sorting(plain)) == ["1>2@3", "2>3@4", "3>1@5"]
-  expect in_book(text, plain)
+  expect outcome(text, plain)
     == "Weir [1], mill [2], race [3]. / [2]: Mill\n[3]: Race\n[1]: Weir{ending}"
 }
 
 test "a note moves whole, and Markdown has to ask too" {
   built = "Built in\nthe spring. /     Burnt in 1814."
   text = "Weir[^2] and mill[^1]. / [^1]: {built} / [^2]: Of stone. / The end."
-  expect in_book(text, sorting(renumber.markdown))
+  expect outcome(text, sorting(renumber.markdown))
     == "Weir[^1] and mill[^2]. / [^1]: Of stone. / [^2]: {built} / The end."
-  expect in_book(text, renumber.markdown)
+  expect outcome(text, renumber.markdown)
     == "Weir[^1] and mill[^2]. / [^2]: {built} / [^1]: Of stone. / The end."
 }
 
@@ -67,7 +67,7 @@ test "problems keep the lines of the text that was passed in" {
 test "an amount and a file's name move with their notes, and a doubt keeps its old line" {
   (amount, file) = ("The note 1,200 is wrong.", "See Figure 2.png.")
   text = "Weir[^2] and mill[^1]. / [^1]: {amount}\n[^2]: {file}"
-  expect in_book(text, sorting(renumber.markdown))
+  expect outcome(text, sorting(renumber.markdown))
     == "Weir[^1] and mill[^2]. / [^1]: {file}\n[^2]: {amount}"
       + " ¦ line 3: can't tell whether note 1 is meant"
 }
@@ -82,13 +82,13 @@ test "10 follows 9" {
 test "notes that restart or are prefixed are sorted too" {
   var style = sorting(plain)
   style.series[1].by_chapter = :restarting("section")
-  expect in_book(
+  expect outcome(
     "2. A / See [2], [1]. / [1]: a\n[2]: b / 1. B / See [3], [1]. / [1]: c\n[3]: d",
     style,
   ) == "1. A / See [1], [2]. / [1]: b\n[2]: a / 2. B / See [1], [2]. / [1]: d\n[2]: c"
 
   style.series[1].by_chapter = :prefixed("section")
-  expect in_book("1. A / [3] [2] / [1]: a\n[2]: b / 2. B / [4] / [3]: c\n[4]: d", style)
+  expect outcome("1. A / [3] [2] / [1]: a\n[2]: b / 2. B / [4] / [3]: c\n[4]: d", style)
     == "1. A / [2.2] [1.1] / [1.1]: b\n[1.2]: a / 2. B / [2.1] / [2.1]: d\n[2.2]: c"
 }
 
@@ -106,7 +106,7 @@ test "a note's lines are still known if a broken range takes one away" {
 test "a caption in a note is numbered where it comes to stand" {
   text = "[2], figure 1\n\n[1]: a\nFigure 1: b\n[2]: c\nFigure 2: d"
   style = sorting(Style { series: [figures, notes] })
-  expect in_book(text, style) == "[1], figure 2 / [1]: c\nFigure 1: d\n[2]: a\nFigure 2: b"
+  expect outcome(text, style) == "[1], figure 2 / [1]: c\nFigure 1: d\n[2]: a\nFigure 2: b"
   expect rows(text, style) == ["1>2@4", "2>1@6", "1>2@3", "2>1@5"]
 }
 
@@ -135,10 +135,10 @@ const asides = Series { ..notes, name: "aside", labels: [`({n}):`], references: 
 test "each series sorts its own lists, if it asks" {
   both = sorting(Style { series: [notes, asides] })
   text = "[2] (2) / [1]: a\n[2]: b / (1): c\n(2): d"
-  expect in_book(text, both) == "[1] (1) / [1]: b\n[2]: a / (1): d\n(2): c"
-  expect in_book(text, Style { series: [notes, both.series[1]] })
+  expect outcome(text, both) == "[1] (1) / [1]: b\n[2]: a / (1): d\n(2): c"
+  expect outcome(text, Style { series: [notes, both.series[1]] })
     == "[1] (1) / [2]: a\n[1]: b / (1): d\n(2): c"
-  expect in_book("[2] (2) / [1]: a\n(1): c\n(2): d / [2]: b", both)
+  expect outcome("[2] (2) / [1]: a\n(1): c\n(2): d / [2]: b", both)
     == "[1] (1) / [1]: b / [2]: a\n(1): d\n(2): c"
 
   // The aside is in the second note, and the first note would come to be in the aside.
@@ -165,7 +165,7 @@ test "so is one that's first mentioned in a note that nothing has mentioned yet"
 
 test "sorting one series can reorder another" {
   text = "(2) (1) / [1]: a\n[2]: b / x / (1): c [3]\n(2): d [4] / [3]: e\n[4]: f"
-  expect in_book(text, sorting(Style { series: [notes, asides] }))
+  expect outcome(text, sorting(Style { series: [notes, asides] }))
     == "(1) (2) / [3]: a\n[4]: b / x / (1): d [1]\n(2): c [2] / [1]: f\n[2]: e"
 }
 

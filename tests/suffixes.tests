@@ -1,6 +1,5 @@
 import ./helpers { renumbered, rewritten }
 
-// Here 4 becomes 2, 2 becomes 3, and 3 becomes 4.
 test rewritten {
   "sections 2a and 4bis"     => "sections 3a and 2bis"
   "sections 2(a)(1), 4(3)"   => "sections 3(a)(1), 2(3)"

@@ -1,14 +1,9 @@
 // Two references to one series make a range, whichever of its wordings each has.
-import renumber { markdown }
-import ./helpers { in_book }
-
-fn outcome(labels: Str, prose: Str) -> Text {
-  in_book("{labels} / {prose}", markdown).split_text(" / ").last() else panic("it has a part")
-}
+import ./helpers { in_book, outcome_under }
 
 const three = "## 1 A / ## 3 C / ## 2 B"
 
-test outcome {
+test outcome_under {
   three, "See §§1–§3."                  => "See §§1, §3 and §2."
   three, "sections 1 through section 3" => "sections 1, section 3 and section 2"
   three, "Section 1 to section 3"       => "Section 1 to section 2"
@@ -16,11 +11,11 @@ test outcome {
 }
 
 test "a range that stays whole keeps the words of each end" {
-  expect outcome("Figure 5: A / Figure 6: B / Figure 7: C", "See Figure 5 through Fig. 7.")
+  expect outcome_under("Figure 5: A / Figure 6: B / Figure 7: C", "See Figure 5 through Fig. 7.")
     == "See Figure 1 through Fig. 3."
 }
 
-// Here 4 becomes 2, 2 becomes 3, and 3 becomes 4. Section 6 is duplicated, and there's no 7.
+// These are the sections of `helpers.rewritten`, except that 6 is duplicated. There's no 7.
 const headings = "## 1 A / ## 4 B / ## 2 C / ## 3 D / ## 5 E / ## 6 F / ## 6 G"
 const singulars: List<Text> = ["section ", "Subsection ", "§", "§ "]
 const plurals: List<Text> = ["sections ", "subsections ", "§§", "§§ "]
@@ -45,8 +40,8 @@ test "any two wordings make a range, with the problems that one wording would gi
   second = each(singulars + plurals)
   dash = each("–", " through ")
   for (range, expected) in ranges {
-    (_, problems) = outcome(headings, worded(range, "§", "–", "§")).cut_text(" ¦")
-    expect outcome(headings, worded("{range} say", first, dash, second))
+    (_, problems) = outcome_under(headings, worded(range, "§", "–", "§")).cut_text(" ¦")
+    expect outcome_under(headings, worded("{range} say", first, dash, second))
       == worded("{expected} say ¦", first, dash, second) + (problems else panic("6 is duplicated"))
   }
 }
@@ -57,8 +52,8 @@ test "a list goes on after such a range as it would after its second end alone" 
   remark = each("", " (x)")
   (last, new_last) = each(("3", "–{second}4"), ("4", "–{second}4, {second}2"))
   for rest in [", 3 say", ", 3.", " and 3, 4 say", ", 2 - 3 say", " (y), 3 (z) say", "; 3"] {
-    alone = outcome(headings, "{second}1{rest}").trim_prefix("{second}1")
-    result = outcome(headings, "{first}2{remark}–{second}{last}{rest}")
+    alone = outcome_under(headings, "{second}1{rest}").trim_prefix("{second}1")
+    result = outcome_under(headings, "{first}2{remark}–{second}{last}{rest}")
     expect result.replace(" and {second}", ", {second}") == "{first}3{remark}{new_last}{alone}"
   }
 }
@@ -66,7 +61,8 @@ test "a list goes on after such a range as it would after its second end alone" 
 test "references to two series, or one that's closed, make no range" {
   notes = "[^1]: A / [^2]: B / [^3]: C / Table 3: D"
   (first, second) = each(("note 1", "[^3]"), ("[^1]", "note 3"), ("note 1", "table 3"))
-  expect outcome(notes, "{first}–{second}") == outcome(notes, "{first}¦{second}").replace("¦", "–")
+  expect outcome_under(notes, "{first}–{second}")
+    == outcome_under(notes, "{first}¦{second}").replace("¦", "–")
 }
 
 test "one that names a chapter stays one list" {
