@@ -1,7 +1,7 @@
 // A reference may wrap from line to line, but not from one block of text into the next.
 import random { Rng }
 import renumber { Series, Style }
-import ./helpers { rewritten, rewritten_markdown, sections }
+import ./helpers { pick, rewritten, rewritten_markdown, sections }
 
 test rewritten_markdown {
   "- see section 3\n- 4 apples"   => "- see section 4\n- 4 apples"
@@ -30,8 +30,6 @@ test "a reference wraps in a quotation that opens on an item's or a note's first
   expect rewritten_markdown("{opening}> A `b\n{later}> §2` in section\n{later}> 4")
     == "{opening}> A `b\n{later}> §2` in section\n{later}> 2"
 }
-
-fn pick(edit rng: Rng, choices: [Str]) -> Text { choices[rng.below(choices.size)] }
 
 // Text that could carry on a reference before it, and be carried on by what comes after it. Some
 // has a reference that wraps, onto a line that begins with `margin`.

@@ -2,7 +2,7 @@
 // package's code. Everything but the numbers and what joins them has to come back byte for byte.
 import renumber { ProblemKind, Row, Style }
 import ./drafts { Cite, Dialect, End, Form, Forms, Kind, Label, Member, Piece, dotted }
-import ./helpers { style }
+import ./helpers { style, with_series }
 
 // What one number of a list comes to, once its ranges are spelled out.
 type Meaning = item(Int) | marked(Text)
@@ -193,11 +193,8 @@ data Flag { line: Int, series: Text, kind: ProblemKind, meaning: Meaning }
 fn style_of(dialect: Dialect, forms: Forms) -> Style {
   var chosen = if dialect is :plain { style } else { renumber.markdown }
   for kind in Kind.all {
-    chosen.series[Int(kind)].by_chapter = match forms.of(kind) {
-      :throughout => none
-      :prefixed => :prefixed("section")
-      :restarting => :restarting("section")
-    }
+    chosen =
+      with_series(chosen, kind.name, series => series.by_chapter = forms.of(kind).by_chapter())
   }
 
   chosen

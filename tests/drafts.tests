@@ -1,6 +1,8 @@
 // Generates drafts whose meaning is known: outlines that have been edited, with every kind of label
 // and reference in one document.
 import random { Rng }
+import renumber { ByChapter }
+import ./helpers { pick }
 
 pub type Dialect = plain | markdown
 pub type Kind = section | note | figure
@@ -8,6 +10,14 @@ pub type Kind = section | note | figure
 // How the notes and the figures are numbered. Their chapters come from the sections.
 pub type Form = throughout | prefixed | restarting
 pub data Forms { notes: Form = :throughout, figures: Form = :throughout }
+
+pub fn Form.by_chapter(self) -> ByChapter? {
+  match self {
+    :throughout => none
+    :prefixed => :prefixed("section")
+    :restarting => :restarting("section")
+  }
+}
 
 pub fn Forms.of(self, kind: Kind) -> Form {
   match kind {
@@ -61,7 +71,7 @@ type Author {
 pub fn draft(seed: Int, dialect: Dialect, forms: Forms) -> List<Piece> {
   var author = Author { rng: random.new(seed), dialect, forms }
   for kind in Kind.all { author.add_labels(kind) }
-  newline = author.pick(["\n", "\n", "\r\n"])
+  newline = pick(edit author.rng, ["\n", "\n", "\r\n"])
   var waiting = copy author.labels
   while not waiting.is_empty() {
     // The kinds are mixed, but each keeps its order.
@@ -74,8 +84,6 @@ pub fn draft(seed: Int, dialect: Dialect, forms: Forms) -> List<Piece> {
   for _ in 0..3 { author.write_sentence(newline) }
   author.pieces
 }
-
-fn Author.pick(edit self, choices: [Str]) -> Text { choices[@rng.below(choices.size)] }
 
 fn Author.one_in(edit self, count: Int) -> Bool { @rng.below(count) == 0 }
 
@@ -125,11 +133,11 @@ fn Author.add_labels(edit self, kind: Kind) {
 fn Author.write_label(edit self, label: Label, newline: Str) {
   (before, after) = match (label.kind, @dialect) {
     (:section, _) if label.markers > 0 => ("#".repeat(label.markers) + " ", " On ")
-    (:section, _) => (@pick(["", "  "]), ". On ")
+    (:section, _) => (pick(edit @rng, ["", "  "]), ". On ")
     (:note, :plain) => ("[", "]: See ")
     (:note, :markdown) => ("[^", "]: See ")
     (:figure, :plain) => ("Figure ", ": As in ")
-    (:figure, :markdown) => (@pick(["Figure ", "![Figure ", "**Figure "]), ": As in ")
+    (:figure, :markdown) => (pick(edit @rng, ["Figure ", "![Figure ", "**Figure "]), ": As in ")
   }
 
   is_image = before.starts_with("![")
@@ -137,7 +145,7 @@ fn Author.write_label(edit self, label: Label, newline: Str) {
   @unpaired = if is_twin { none } else { (label, is_image) }
   @pieces += [:prose(before), if is_twin { :twin(label) } else { :label(label) }, :prose(after)]
   if @one_in(4) { @write_cite(" ") }
-  @pieces.push(:prose("the mill{newline}{@pick(["", newline])}"))
+  @pieces.push(:prose("the mill{newline}{pick(edit @rng, ["", newline])}"))
 
   // A lettered heading or caption refers to its item.
   if label.kind is not :note and @one_in(8) {
@@ -151,15 +159,19 @@ fn Author.write_label(edit self, label: Label, newline: Str) {
 
 fn Author.write_sentence(edit self, newline: Str) {
   @unpaired = none
-  @pieces.push(:prose(@pick(["In 1984 ", "Été, 2–3 ", "> At intersection 1, ", "見"])))
+  @pieces.push(:prose(pick(edit @rng, ["In 1984 ", "Été, 2–3 ", "> At intersection 1, ", "見"])))
 
   // In the plain style, a wrapped line that began with a number would be a heading.
   for _ in 0..=@rng.below(2) {
-    @write_cite(if @dialect is :plain { " " } else { @pick([" ", " ", newline]) })
+    @write_cite(if @dialect is :plain { " " } else { pick(edit @rng, [" ", " ", newline]) })
   }
 
   if @dialect is :markdown {
-    @pieces.push(:prose(@pick(["", "`section 2` ", "{newline}```{newline}# 2 [^1]{newline}```"])))
+    @pieces.push(:prose(pick(edit @rng, [
+      "",
+      "`section 2` ",
+      "{newline}```{newline}# 2 [^1]{newline}```",
+    ])))
   }
 
   @pieces.push(:prose(newline))
@@ -169,7 +181,7 @@ fn Author.write_cite(edit self, space: Str) {
   kind = Kind.all[@rng.below(3)]
   in_words = @one_in(2)
   (singular, plural, after) = match (kind, @dialect) {
-    (:section, _) => (@pick(["Section{space}", "§"]), "sections{space}", "")
+    (:section, _) => (pick(edit @rng, ["Section{space}", "§"]), "sections{space}", "")
     (:figure, _) => ("figure{space}", "Figures{space}", "")
     (:note, :plain) => ("[", "[", "]")
     (:note, :markdown) if not in_words => ("[^", "[^", "]")
@@ -181,12 +193,13 @@ fn Author.write_cite(edit self, space: Str) {
   for at in 0..count {
     var member = Member { first: @end(kind) }
     if at > 0 {
-      member.joiner = @pick(
+      member.joiner = pick(
+        edit @rng,
         if at < count - 1 {
           [", ", ",", ",{space}", ", "]
         } else {
           [", ", " and{space}", ", and ", " or "]
-        }
+        },
       )
     }
 
@@ -198,9 +211,9 @@ fn Author.write_cite(edit self, space: Str) {
       }
 
       member.dash = if count == 1 and @one_in(3) {
-        after + @pick(["–", " through "]) + singular
+        after + pick(edit @rng, ["–", " through "]) + singular
       } else {
-        @pick(["–", "-", " to{space}"])
+        pick(edit @rng, ["–", "-", " to{space}"])
       }
     }
 
@@ -210,11 +223,11 @@ fn Author.write_cite(edit self, space: Str) {
   before = if count == 1 { singular } else { plural }
   @pieces.push(:cite(Cite { kind, before, members, after }))
   if @forms.of(kind) is not :throughout and @one_in(2) {
-    @pieces.push(:prose(@pick([" of{space}", "{space}in "])))
+    @pieces.push(:prose(pick(edit @rng, [" of{space}", "{space}in "])))
     @write_chapter(space)
   }
 
-  @pieces.push(:prose(@pick([". ¦", " had 2–3 ¦ "])))
+  @pieces.push(:prose(pick(edit @rng, [". ¦", " had 2–3 ¦ "])))
 }
 
 // Usually one heading, as in "section 2.1".
@@ -233,7 +246,7 @@ fn Author.end(edit self, kind: Kind) -> End {
   if @one_in(8) { number[number.size - 1] = @rng.below(8) }
   End {
     number,
-    suffix: if @one_in(6) { @pick(["a", "(b)", "c(1)"]) } else { "" },
+    suffix: if @one_in(6) { pick(edit @rng, ["a", "(b)", "c(1)"]) } else { "" },
     is_marked: @one_in(30),
   }
 }

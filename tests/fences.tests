@@ -1,6 +1,7 @@
 // Prose is never taken for code, whatever backticks or tildes come before it.
 import random { Rng }
 import renumber { UnclosedFence, markdown }
+import ./helpers { pick, sorting, with_series }
 
 fn manual(note: Str, usage: Int, setup: Int) -> Text {
   "## {usage} Usage\n\nRun it.[^1]\n\n{note}\n\nSee section {usage}.\n\n"
@@ -33,8 +34,6 @@ test "a fence that's commented out hides nothing" {
 
 // In what follows, "§@" is a reference that has to be updated, and "§2" is code that has to be
 // kept.
-
-fn pick(edit rng: Rng, choices: [Str]) -> Text { choices[rng.below(choices.size)] }
 
 fn prose(edit rng: Rng) -> Text {
   pick(edit rng, ["See §@.", "See §@, `§2` and §@.", "See §@ and ```§2```.", "A `b\n§2` §@"])
@@ -161,9 +160,7 @@ test "a note's closing fence can be under its opening one" {
 }
 
 test "a note that opens with code is numbered and sorted like any other" {
-  var style = markdown
-  style.series[1].sorts_notes = true
-  style.series[1].labels.push(`[{n}]:`)
+  style = with_series(sorting(markdown), "note", series => series.labels.push(`[{n}]:`))
   caret = each("^", "")
   code = "```\n    [^7]\n\n    ```"
   expect renumber.apply("[^8] [^7]\n\n[{caret}7]: {code}\n[^8]: B", style).text

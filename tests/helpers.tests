@@ -1,3 +1,4 @@
+import random { Rng }
 import renumber { Renumbered, Series, Style }
 
 pub const sections = Series {
@@ -43,6 +44,23 @@ pub const book = Style {
     Series { ..figures, by_chapter: :prefixed("section") },
   ],
 }
+
+// Returns the style with a change to the series that has this name.
+pub fn with_series(take chosen: Style, name: Str, change: fn(edit Series)) -> Style {
+  edit series =
+    chosen.series.first_where(each => each.name == name) else panic("no series is {name}")
+  change(edit series)
+  chosen
+}
+
+// Returns the style with every series of notes sorted.
+pub fn sorting(take chosen: Style) -> Style {
+  for edit series in chosen.series { series.sorts_notes = series.order is :by_first_mention }
+
+  chosen
+}
+
+pub fn pick(edit rng: Rng, choices: [Text]) -> Text { choices[rng.below(choices.size)] }
 
 // In the texts of these helpers, " / " stands for a blank line.
 pub fn spaced_out(text: Str) -> Text { text.replace(" / ", "\n\n") }

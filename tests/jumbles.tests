@@ -1,7 +1,7 @@
 // Scraps of labels, references and prose in any order, whose meaning isn't known.
 import random
 import renumber { Ambiguous, Row, Style }
-import ./helpers { book, style }
+import ./helpers { book, sorting, style }
 
 const scraps: List<Text> = [
   "1", "2", "3", "0", "1.1", "2.1", "9223372036854775807", ".", ". ", " ", "\n", "\n\n", "\r\n",
@@ -71,10 +71,8 @@ fn masked_lines(text: Str) -> List<Text> {
 }
 
 fn check_sorted(text: Str, chosen: Style) {
-  var sorting = chosen
-  sorting.series[1].sorts_notes = true
-  sorted = renumber.apply(text, sorting) catch Ambiguous(_) { return }
-  expect renumber.apply(sorted.text, sorting).text == sorted.text
+  sorted = renumber.apply(text, sorting(chosen)) catch Ambiguous(_) { return }
+  expect renumber.apply(sorted.text, sorting(chosen)).text == sorted.text
   expect renumber.apply(sorted.text, chosen).text == sorted.text
 
   unsorted = renumber.apply(text, chosen) catch Ambiguous(_) { return }

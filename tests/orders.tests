@@ -3,6 +3,7 @@
 import random { Rng }
 import renumber { Ambiguous, Row }
 import ./drafts { Form }
+import ./helpers { pick, sorting, with_series }
 
 // `number` is a note's old one. In `text`, each @ stands for the next of its mentions.
 data Block { kind: Kind, number: Int = 0, chapter: Int, text: Text, mentions: List<Int> = [] }
@@ -19,8 +20,6 @@ const bodies: List<Text> = [
   "e\n```\n\n[^1]: code\n```",
   "f\n\n\t~~~\n\n# code\n\t~~~",
 ]
-
-fn pick(edit rng: Rng, choices: [Text]) -> Text { choices[rng.below(choices.size)] }
 
 // A note's old number is 10 more than its block's position.
 fn document(seed: Int, form: Form) -> Document {
@@ -144,14 +143,8 @@ fn Document.has_ring_and_self_mention(self) -> Bool {
 }
 
 fn check(seed: Int, form: Form) {
-  var style = renumber.markdown
-  style.series[1].sorts_notes = true
-  style.series[1].by_chapter = match form {
-    :throughout => none
-    :prefixed => :prefixed("section")
-    :restarting => :restarting("section")
-  }
-
+  style =
+    with_series(sorting(renumber.markdown), "note", series => series.by_chapter = form.by_chapter())
   draft = document(seed, form)
   text = draft.written(draft.blocks, number => "{number}")
   result = renumber.apply(text, style) catch Ambiguous(_) {

@@ -1,6 +1,6 @@
 // Series whose numbers begin with their chapter's, as in "Figure 2.1".
-import renumber { InvalidStyle, Series, Style }
-import ./helpers { book, figures, in_book, notes, outcome, sections, spaced_out }
+import renumber { ByChapter, InvalidStyle, Series, Style }
+import ./helpers { book, figures, in_book, notes, outcome, sections, spaced_out, with_series }
 
 fn chapters_of_rows(text: Str, style: Style) -> List<Text> {
   renumber.apply(spaced_out(text), style).table.map(row => row.chapter else "-")
@@ -71,23 +71,21 @@ test "a number is in its series' numerals, and a row's chapter is in its heading
 test "each series may have chapters of its own" {
   parts = Series { name: "part", order: :by_depth, labels: [`Part {n}:`], references: [] }
   style = Style { series: book.series + [parts] }
-  var by_part = style
-  by_part.series[1].by_chapter = :prefixed("part")
+  by_part = with_series(style, "note", series => series.by_chapter = :prefixed("part"))
   expect outcome("1. A / Part 1: / 2. B / Figure 1: / [1]:", by_part)
     == "1. A / Part 1: / 2. B / Figure 2.1: / [1.1]:"
 }
 
-fn with_chapters(position: Size, name: Str, restarts: Bool) -> Style {
-  var style = book
-  style.series[position].by_chapter = if restarts { :restarting(name) } else { :prefixed(name) }
-  style
+fn with_chapters(own: Str, headings: Str, restarts: Bool) -> Style {
+  form: ByChapter = if restarts { :restarting(headings) } else { :prefixed(headings) }
+  with_series(book, own, series => series.by_chapter = form)
 }
 
 test "chapters have to come from just one series, of headings" {
   text = each("", "1. A\n\nFigure 1: a")
   restarts = each(true, false)
   for name in ["part", "note", "figure"] {
-    expect renumber.apply(text, with_chapters(2, name, restarts)) fails InvalidStyle {
+    expect renumber.apply(text, with_chapters("figure", name, restarts)) fails InvalidStyle {
       text: name,
       flaw: :no_chapters,
     }
@@ -109,6 +107,6 @@ test "chapters have to come from just one series, of headings" {
 test "headings can't be numbered by chapter" {
   expect renumber.apply(
     "",
-    with_chapters(0, each("section", "part"), each(true, false)),
+    with_chapters("section", each("section", "part"), each(true, false)),
   ) fails InvalidStyle { text: "section", flaw: :headings_by_chapter }
 }

@@ -1,6 +1,6 @@
 // Series whose numbers begin again at 1 in each chapter.
 import renumber { InvalidStyle, Row, Series, Style }
-import ./helpers { book, in_book, outcome }
+import ./helpers { book, in_book, outcome, with_series }
 
 test "a reference points into the chapter where it stands" {
   text = "1. A / Weir [2], mill [1]. / [1]: Mill / [2]: Weir / "
@@ -41,8 +41,7 @@ test "prefixed numbers are converted, and a lettered label stays with its chapte
 }
 
 test "the count is in the series' own numerals" {
-  var style = book
-  style.series[1].numerals = :lower_roman
+  style = with_series(book, "note", series => series.numerals = :lower_roman)
   expect outcome("1. A / 2. B / [iv–vi] / [iv]:", style)
     == "1. A / 2. B / [i, ??v–??vi] / [i]: ¦ line 5: refers to note v–vi, which is missing"
 }

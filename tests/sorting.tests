@@ -1,14 +1,8 @@
 import renumber { Ambiguous, InvalidStyle, Series, Style }
-import ./helpers { book, figures, notes, outcome, sections }
+import ./helpers { figures, notes, outcome, readme_sections, sections, sorting, with_series }
 
 // README.md's first style.
-const plain = Style { series: [book.series[0], notes] }
-
-fn sorting(take style: Style) -> Style {
-  for edit series in style.series { series.sorts_notes = series.order is :by_first_mention }
-
-  style
-}
+const plain = Style { series: [readme_sections, notes] }
 
 fn sorted(text: Str) -> Text { outcome(text, sorting(plain)) }
 
@@ -80,15 +74,15 @@ test "10 follows 9" {
 }
 
 test "notes that restart or are prefixed are sorted too" {
-  var style = sorting(plain)
-  style.series[1].by_chapter = :restarting("section")
+  restarting =
+    with_series(sorting(plain), "note", series => series.by_chapter = :restarting("section"))
   expect outcome(
     "2. A / See [2], [1]. / [1]: a\n[2]: b / 1. B / See [3], [1]. / [1]: c\n[3]: d",
-    style,
+    restarting,
   ) == "1. A / See [1], [2]. / [1]: b\n[2]: a / 2. B / See [1], [2]. / [1]: d\n[2]: c"
 
-  style.series[1].by_chapter = :prefixed("section")
-  expect outcome("1. A / [3] [2] / [1]: a\n[2]: b / 2. B / [4] / [3]: c\n[4]: d", style)
+  prefixed = with_series(sorting(plain), "note", series => series.by_chapter = :prefixed("section"))
+  expect outcome("1. A / [3] [2] / [1]: a\n[2]: b / 2. B / [4] / [3]: c\n[4]: d", prefixed)
     == "1. A / [2.2] [1.1] / [1.1]: b\n[1.2]: a / 2. B / [2.1] / [2.1]: d\n[2.2]: c"
 }
 
@@ -111,7 +105,7 @@ test "a caption in a note is numbered where it comes to stand" {
 }
 
 test "a move is refused if a label would stop being one" {
-  worded = sorting(Style { series: [Series { ..plain.series[0], labels: [`Part {n}. `] }, notes] })
+  worded = sorting(Style { series: [Series { ..readme_sections, labels: [`Part {n}. `] }, notes] })
   text = "[2]\n\n[1]: a\nb\n\n[2]: c\nPart 1. A"
   expect renumber.apply(text, worded) fails Ambiguous { line: 3 }
   expect sorted("[2] / [1]: a\nb / [2]: c / 1. A") == "[1] / [1]: c / [2]: a\nb / 1. A"
@@ -136,7 +130,7 @@ test "each series sorts its own lists, if it asks" {
   both = sorting(Style { series: [notes, asides] })
   text = "[2] (2) / [1]: a\n[2]: b / (1): c\n(2): d"
   expect outcome(text, both) == "[1] (1) / [1]: b\n[2]: a / (1): d\n(2): c"
-  expect outcome(text, Style { series: [notes, both.series[1]] })
+  expect outcome(text, Style { series: [notes, Series { ..asides, sorts_notes: true }] })
     == "[1] (1) / [2]: a\n[1]: b / (1): d\n(2): c"
   expect outcome("[2] (2) / [1]: a\n(1): c\n(2): d / [2]: b", both)
     == "[1] (1) / [1]: b / [2]: a\n(1): d\n(2): c"
