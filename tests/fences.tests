@@ -1,7 +1,32 @@
-// Prose is never taken for code, whatever backticks or tildes come before it.
+// Fenced code is kept, and prose is never taken for it, whatever backticks or tildes come before
+// it.
 import random { Rng }
 import renumber { UnclosedFence, markdown }
-import ./helpers { pick, sorting, with_series }
+import ./helpers { around_code, pick, sorting, with_series }
+
+test around_code {
+  "```sh\n# 5 x\n\n[1]\n```\n# 7 y"   => "```sh\n# 5 x\n\n[1]\n```\n# 1 y"
+  "````\n```\n[1]\n~~~~\n````\r\n[2]" => "````\n```\n[1]\n~~~~\n````\r\n[??2]"
+  "- ~~~\n  [1]\n  ~~~\n[2]"          => "- ~~~\n  [1]\n  ~~~\n[??2]"
+}
+
+expect around_code("text\n```\n[1]") fails UnclosedFence { line: 2 }
+
+test "a fence that's quoted or indented inside a block doesn't close it" {
+  expect around_code("```\n> ```\n> [1]\n> ```\n```") == "```\n> ```\n> [1]\n> ```\n```"
+  expect around_code("```\n    ```\n[1]\n    ```\n```") == "```\n    ```\n[1]\n    ```\n```"
+}
+
+expect around_code("> ```\n> a\n\n[1]\n\n```sh\nb\n```") fails UnclosedFence { line: 1 }
+
+test "whatever is in a fenced block is kept, and the prose after it is read" {
+  (opening, margin) = each(("", ""), ("> ", "> "), ("- ", "  "), ("> 10. ", ">     "), ("\t", "\t"))
+  fence = each("```", "~~~~")
+  inner = each("> ", ">", "    ", "\t\t", "- ", "x") + each(fence, "```", "~~~~~")
+  lines = [inner + "", "# 5 [1]", "", inner + "", fence + ""].map(line => margin + line)
+  block = "{opening}{fence}md\n{lines.join("\n")}"
+  expect around_code("{block}\n\n[2]\n## 7 A") == "{block}\n\n[??2]\n## 1 A"
+}
 
 fn manual(note: Str, usage: Int, setup: Int) -> Text {
   "## {usage} Usage\n\nRun it.[^1]\n\n{note}\n\nSee section {usage}.\n\n"

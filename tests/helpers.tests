@@ -85,6 +85,11 @@ pub fn in_book(text: Str) -> Text { outcome(text, book) }
 
 pub fn renumbered(text: Str) -> Text { renumber.apply(text, style).text }
 
+// The same, leaving code alone. With no notes, each [1] that's read gets marked.
+pub fn around_code(text: Str) -> Text {
+  renumber.apply(text, Style { ..style, skips_code: true }).text
+}
+
 // Renumbers some prose that follows `labels` and a blank line, and cuts those off again.
 fn under(labels: Str, prose: Str, chosen: Style) -> Renumbered {
   top = spaced_out(labels) + "\n\n"
