@@ -48,7 +48,7 @@ test "a note runs up to a blank line or its series' next label" {
   check("\u{feff}«[1]: a\r\nb»\r\n\r\n‹[2]: c›\r\n")
 }
 
-test "it takes in paragraphs that are indented more deeply than its label" {
+test "a note takes in paragraphs that are indented more deeply than its label" {
   check("«[1]: a\n\n b\nc\n\n\n\td»\n\n‹    [2]: e›\n\n\tf")
   check("«  [1]: a\n\n   b»\n‹[2]: c›\n\n> d")
   check("«[1]: a»\n\nb\n\n    c")
@@ -60,7 +60,9 @@ test "a heading ends a note and its list, however it's indented" {
   check("«[1]: a»{gap}{heading}{gap}«[2]: b»")
 }
 
-test "what only looks like a heading doesn't" { check("«[1]: a\n3D. b\n#c\n\n    # d»\n‹[2]: e›") }
+test "what only looks like a heading doesn't end a note" {
+  check("«[1]: a\n3D. b\n#c\n\n    # d»\n‹[2]: e›")
+}
 
 test "fenced code is never split, and isn't blank" {
   check(

@@ -92,7 +92,7 @@ fn doubts(prose: Str) -> List<Text> {
     .map(problem => "{problem.kind} {problem.number} at {problem.line}")
 }
 
-test "each part of such a number is reported if it would stand for another label" {
+test "each part of an amount is reported if it would stand for another label" {
   parts = [each("1", "99", "999"), each("100", "101", "102"), each("101", "103", "500")]
   doubtful = parts.filter(part => part is "99" | "100" | "102" | "103")
   expect doubts("note {parts.join(",")}.") == doubtful.map(part => "doubtful_number {part} at 3")
@@ -100,7 +100,7 @@ test "each part of such a number is reported if it would stand for another label
   expect doubts("note {parts.join(",")}% and note {parts[0]}%") == []
 }
 
-test "it's reported in its place among the line's other problems" {
+test "an amount's part is reported in its place among the line's other problems" {
   expect doubts("note 99,101; note ??5; note 1,100; note 1; 99") == [
     "doubtful_number 99 at 3",
     "marked_reference 5 at 3",
@@ -109,7 +109,7 @@ test "it's reported in its place among the line's other problems" {
   ]
 }
 
-test "it's judged in the chapter where it stands, if its series restarts" {
+test "an amount's part is judged in the chapter where it stands, if its series restarts" {
   expect in_book("1. A / [2] note 1,200 / [1]:\n[2]: / 2. B / note 1,200 / [1]:")
     == "1. A / [1] note 1,200 / [2]:\n[1]: / 2. B / note 1,200 / [1]:"
       + " ¦ line 3: can't tell whether note 1 is meant"

@@ -22,7 +22,7 @@ fn mill_and_weir(mill: Int, weir: Int, cited: Str) -> Text {
     + "![Figure {weir}: Weir](w.png)\n*Figure {weir}: Weir*\n\nSee figure {cited}."
 }
 
-test "two such figures with one number are each flagged once" {
+test "two captioned images with one number are each flagged once" {
   result = renumber.apply(mill_and_weir(4, 4, "4"), markdown)
   expect result.text == mill_and_weir(1, 2, "??4")
   expect result.problems.map(problem => "{problem}") == [
@@ -102,7 +102,7 @@ test "images and captions are paired from the top down, across blank lines only"
   check(lines)
 }
 
-test "so is every run of four with one number" {
+test "every run of four images and captions with one number is paired from the top down" {
   check(List.filled_by(4, _ => Line {
     noun: :figure,
     number: 7,

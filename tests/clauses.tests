@@ -62,7 +62,7 @@ test "a label can come straight after a clause whose references don't reach it" 
   expect in_lease("1. A\n1.7 Pay {ending}\n1.4 Repair") == "1. A\n1.1 Pay {ending}\n1.2 Repair"
 }
 
-test "so can a label that's written like a reference" {
+test "a label that's written like a reference can come straight after a clause" {
   style = Style { series: [Series { ..clauses, labels: [`Section {n}. `] }] }
   expect renumber.apply("Section 7. Pay, and\nSection 4. Repair", style).text
     == "Section 1. Pay, and\nSection 2. Repair"
@@ -86,7 +86,7 @@ test "a year on a note's second line isn't a heading" {
   expect result.table.map(row => row.series) == ["section", "note"]
 }
 
-test "nor is a reference that wraps onto that line" {
+test "a reference that wraps onto a note's second line isn't a heading" {
   expect outcome("2. A\n2.1 B / See [1] and section 2.1. / [1]: See section\n2.1 for more.", lease)
     == "1. A\n1.1 B / See [1] and section 1.1. / [1]: See section\n1.1 for more."
 }
@@ -113,7 +113,7 @@ test "a note's or a caption's second line is read as its third would be" {
   }
 }
 
-test "any other label still counts straight after a note's or a caption's" {
+test "only a heading that begins with its number needs a blank line after a note or a caption" {
   label = each("[1]: a", "Figure 1: a")
   next = each("\n@. A", "## @ A", "Section @: A", "## @ A\n2. B")
   expect outcome("{label}\n{next.replace("@", "7")}", illustrated)

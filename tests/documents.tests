@@ -330,7 +330,11 @@ test "the first 300 documents of each dialect agree with the model" {
   check(each(0..300), each(Dialect.all))
 }
 
-test "so does one that's numbered by chapter" (seed: Int, dialect: Dialect, forms: Forms) {
+test "a document that's numbered by chapter agrees with the model" (
+  seed: Int,
+  dialect: Dialect,
+  forms: Forms,
+) {
   check(seed, dialect, forms)
 }
 

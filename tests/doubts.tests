@@ -74,7 +74,7 @@ test "the last entry of a list with only commas is reported if it changes and it
   }
 }
 
-test "nothing else is reported" {
+test "a number isn't reported unless a separator or a guess leaves it in doubt" {
   expect doubts(
     each(
       "sections 2 say",

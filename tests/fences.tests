@@ -142,7 +142,9 @@ test "however blocks are nested, the prose is updated and the code is kept" (see
 }
 
 // These are the same on every run, however few inputs the test above is given.
-test "so they are in the first 500 documents" { check(each(0..500)) }
+test "the first 500 nested documents have their prose updated and their code kept" {
+  check(each(0..500))
+}
 
 test "a fence that never ends is refused, however deeply it's nested, and whatever comes later" {
   (outer, outer_later) = each(containers)

@@ -71,7 +71,7 @@ test "an extension counts in any case, after any suffix, but only as a whole wor
   }
 }
 
-test "other names, and sentences, are still renumbered" {
+test "a number that doesn't end a file's name is renumbered" {
   rest = each(" weir.png", ". png", ".txt", ".The", "a, b.png")
   expect outcome("Figure 2: a / figure 2{rest}", markdown) == "Figure 1: a / figure 1{rest}"
 }

@@ -96,7 +96,9 @@ test "any jumble is either refused, or keeps its marks and its prose and settles
 }
 
 // Generated lists tend to be short, and seldom have both a label and a reference to it.
-test "long jumbles do too" (seed: Int) {
+test "a long jumble is either refused, or keeps its marks and its prose and settles at once" (
+  seed: Int,
+) {
   var rng = random.new(seed)
   for _ in 0..10 {
     text = List.filled_by(40, _ => scraps[rng.below(scraps.size)]).join("")

@@ -165,4 +165,6 @@ test "a document is given an order that rises, and is only refused if there's no
 }
 
 // These are the same on every run, however few inputs the test above is given.
-test "so are the first 300 of each form" { check(each(0..300), each(Form.all)) }
+test "the first 300 documents of each form are sorted as the model says" {
+  check(each(0..300), each(Form.all))
+}

@@ -16,13 +16,13 @@ test "what follows a pause is left alone, wherever in a singular's list it comes
   expect rewritten_markdown(reference + rest) == rewritten_markdown(reference) + rest
 }
 
-test "a plural, or a pattern that something closes, still makes a range of it" {
+test "a plural, or a pattern that something closes, makes a range with a spaced dash or an em dash" {
   dash = each(pauses)
   expect rewritten_markdown("sections 2{dash}3 say") == "sections 3{dash}4 say"
   expect renumber.apply("[^7{dash}8]\n\n[^7]:\n[^8]:", markdown).text.starts_with("[^1{dash}2]")
 }
 
-test "words and other dashes still make a range after a singular" {
+test "words and unspaced dashes make a range after a singular" {
   dash = each("–", "-", "--", "–\n", "\u{2212}", " to ", " through ")
   expect rewritten_markdown("section 2{dash}3 say") == "section 3{dash}4 say"
 }

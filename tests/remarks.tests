@@ -99,7 +99,7 @@ test "a range means the same whatever its dash, and its remarks stay with their 
   }
 }
 
-test "so does a range of two whole references" (first: End, last: End) {
+test "a range of two whole references keeps its meaning and its remarks" (first: End, last: End) {
   check_range("§~ say", first, " through §", last)
 }
 

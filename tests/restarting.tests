@@ -155,7 +155,7 @@ test "only a restarting series names chapters, and only by its own headings" {
     == "Part 1: / [1]: / 1. A / [1]: / note 1 of part 1"
 }
 
-test "a style can replace the words" {
+test "a style can replace the words that name a chapter" {
   style = Style { ..book, chapter_words: ["de", " de la ", ","] }
   expect in_first_chapter("note 1 de la section 1; note 1, section 1; note 1 of section 1", style)
     == "note 3 de la section 2; note 3, section 2; note 2 of section 2"

@@ -151,7 +151,7 @@ test "a note that's first mentioned in another is numbered by where that one com
   expect rows(text, sorting(plain)) == ["1>2@3", "2>1@4", "3>4@5", "4>3@6"]
 }
 
-test "so is one that's first mentioned in a note that nothing has mentioned yet" {
+test "a note is numbered by where its mention comes to stand, even in a note with no mention yet" {
   expect sorted("[1]: a [2]\n[2]: b [3]\n[3]: c") == "[1]: c\n[2]: b [1]\n[3]: a [2]"
   expect sorted("[1]: a [3]\n[2]: b [4] / [2] [1] / [3]: c\n[4]: d")
     == "[3]: b [1]\n[4]: a [2] / [3] [4] / [1]: d\n[2]: c"

@@ -21,14 +21,14 @@ test "a lettered heading or caption keeps in step with the references to it" {
   expect renumbered("## 3D printing") == "## 3D printing"
 }
 
+test "a heading such as 2A keeps in step with the references to it" {
+  expect renumbered("## 2 A\n## 2A B\n## 1 C\n## 1A D\nSee sections 2A and 1A.")
+    == "## 1 A\n## 1A B\n## 2 C\n## 2A D\nSee sections 1A and 2A."
+}
+
 test "a lettered note is a mention, in its place among the others" {
   expect renumbered("[2a]: part\n\nSee [1].\n[1]: A\n[2]: B")
     == "[1a]: part\n\nSee [2].\n[2]: A\n[1]: B"
-}
-
-test "so does a heading such as 2A" {
-  expect renumbered("## 2 A\n## 2A B\n## 1 C\n## 1A D\nSee sections 2A and 1A.")
-    == "## 1 A\n## 1A B\n## 2 C\n## 2A D\nSee sections 1A and 2A."
 }
 
 test "whatever suffix a reference has, it still names the same heading" {
@@ -69,7 +69,7 @@ test "a heading such as 1A moves with the others, though only 2A is referred to"
     == "## 1 A\n## 1A B\n## 2 C\n## 2A D\nSee section 1A."
 }
 
-test "whichever of them is referred to, headings such as 2A all stay with their sections" {
+test "headings such as 2A and 2B all stay with their sections, whichever is referred to" {
   (a, b) = each(("A", "B"), ("bis", "ter"), ("(a)", "(b)"))
   other_parts = each("{a}", "{b}", "{a} {b}")
   cited = each(a, b)

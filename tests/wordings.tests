@@ -46,7 +46,7 @@ test "any two wordings make a range, with the problems that one wording would gi
   }
 }
 
-test "a list goes on after such a range as it would after its second end alone" {
+test "a list goes on after a range in two wordings as it would after its second end alone" {
   first = each("§", "§§")
   second = each("§", "§§")
   remark = each("", " (x)")
@@ -65,7 +65,7 @@ test "references to two series, or one that's closed, make no range" {
     == outcome_under(notes, "{first}¦{second}").replace("¦", "–")
 }
 
-test "one that names a chapter stays one list" {
+test "a range in two wordings that names a chapter stays one list" {
   expect in_book(
     "1. A / [3] [2] [1] / [1]:\n[2]:\n[3]: / 2. B / notes 1 through note 3 of section 1"
   ).ends_with(" / notes 3, 2 and 1 of section 1")
