@@ -1,7 +1,9 @@
 // Compares whole documents with a model that's written from NOTES.md, and uses none of the
 // package's code. Everything but the numbers and what joins them has to come back byte for byte.
 import renumber { ProblemKind, Row, Style }
-import ./drafts { Cite, Dialect, End, Form, Forms, Kind, Label, Member, Piece, dotted }
+import ./manuscripts {
+  Cite, Dialect, End, Form, Forms, Kind, Label, Member, Piece, dotted, manuscript,
+}
 import ./helpers { style, with_series }
 
 // What one number of a list comes to, once its ranges are spelled out.
@@ -97,7 +99,7 @@ fn chapter_cited(pieces: [Piece], at: Int, cite: Cite) -> Int? {
     return chapter_at(pieces, at)
   }
 
-  :cite(heading) = pieces[at + 2] else panic("a draft has a heading there")
+  :cite(heading) = pieces[at + 2] else panic("a manuscript has a heading there")
   found = meanings(heading.members, old_numbers(pieces, :section), :throughout)
   :item(item) = found[0].0 else return none
   if found.any(each => each.0 != found[0].0) { return none }
@@ -201,7 +203,7 @@ fn style_of(dialect: Dialect, forms: Forms) -> Style {
 }
 
 fn check(seed: Int, dialect: Dialect, forms: Forms = Forms {}) {
-  pieces = drafts.draft(seed, dialect, forms)
+  pieces = manuscript(seed, dialect, forms)
   text = pieces.map(piece => piece.text()).join("")
   chosen = style_of(dialect, forms)
   result = renumber.apply(text, chosen)
@@ -287,7 +289,7 @@ fn flags_of(cite: Cite, first_line: Int, labels: [List<Int>], form: Form) -> Lis
   flags
 }
 
-// For a reference whose clause goes on. A draft's lists are all plurals.
+// For a reference whose clause goes on. A manuscript's lists are all plurals.
 fn doubts_of(
   cite: Cite,
   first_line: Int,

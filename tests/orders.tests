@@ -2,7 +2,7 @@
 // package's code.
 import random { Rng }
 import renumber { Ambiguous, Row }
-import ./drafts { Form }
+import ./manuscripts { Form }
 import ./helpers { pick, sorting, with_series }
 
 // `number` is a note's old one. In `text`, each @ stands for the next of its mentions.

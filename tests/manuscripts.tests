@@ -1,5 +1,5 @@
-// Generates drafts whose meaning is known: outlines that have been edited, with every kind of label
-// and reference in one document.
+// Generates manuscripts whose meaning is known: outlines that have been edited, with every kind of
+// label and reference in one document.
 import random { Rng }
 import renumber { ByChapter }
 import ./helpers { pick }
@@ -68,7 +68,7 @@ type Author {
 }
 
 // The prose after each reference has a ¦, by which the result's references can be found.
-pub fn draft(seed: Int, dialect: Dialect, forms: Forms) -> List<Piece> {
+pub fn manuscript(seed: Int, dialect: Dialect, forms: Forms) -> List<Piece> {
   var author = Author { rng: random.new(seed), dialect, forms }
   for kind in Kind.all { author.add_labels(kind) }
   newline = pick(edit author.rng, ["\n", "\n", "\r\n"])
