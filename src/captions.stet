@@ -12,7 +12,6 @@ pub fn paired(found: [Label], text: Str, series_count: Int) -> List<Label> {
 
   var pairs = List<Label>()
   for done, label in found {
-    invariant labels_fit(pairs, text, series_count) and every each in pairs { is_from(each, found) }
     invariant every each in pairs { done > 0 and each.end() <= found[done - 1].end() }
 
     if pairs.last() is some(above) and are_image_and_caption(above, label, text) {

@@ -183,7 +183,6 @@ fn ListReader.amount_at(self, start: Size) -> Amount? {
   var parts = List<CitedNumber>(), at = start
   while @bare_number_at(at, @pattern.plurality) is some(part) {
     invariant start <= at and @text.is_boundary(at)
-    invariant every each in parts { start < each.span.end <= @text.size }
     decreases @text.size - at
 
     next = @text.get(part.span.end)

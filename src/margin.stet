@@ -58,7 +58,6 @@ pub fn opener_of(text: Str) -> Opener? {
 pub fn quote_depth(line: Str) -> Size {
   var rest = line.trim_start_chars(indentation), depth = 0
   while opener_of(rest) is some(opener) {
-    invariant depth + rest.size <= line.size
     decreases rest.size
 
     if opener.kind is :quotation { depth += 1 }

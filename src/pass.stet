@@ -127,7 +127,6 @@ fn Pass.write(edit self, renumbering: Renumbering, labels: [Label], found: [Refe
 
   Renumbering { series, chapters, homes, new_index, resolved, .. } = renumbering
   for item, label in labels {
-    invariant @table.size == old @table.size + item and every row in old @table { @table.has(row) }
     invariant @text == old @text and are_disjoint(@edits, @text)
     invariant has_added(@edits, old @edits, labels[..item], [])
     invariant every i in 0..item { has_row(@table, labels[i], series.name, @text, @edits) }

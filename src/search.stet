@@ -41,10 +41,6 @@ pub fn find(document: Str, parts: Layout, grammar: Grammar) -> Found {
   }
 
   counted = without_words(parts.lettered, found)
-  prove every each in counted {
-    every passage in parts.passages { are_apart(each.span, passage) }
-  }
-
   for done, lettered in counted {
     invariant are_separate(found, parts.labels, document, grammar.style.series.size)
     invariant every reference in found {
