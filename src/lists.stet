@@ -32,8 +32,7 @@ pub spec fn Match.lies_after(self, start: Int, text: Str, series_count: Int) -> 
 }
 
 // Where a list may go on, after the remark in "figures 3 (left) and 4", and the position of the
-// pattern that began it. The rest is a Reference of its own, since the remark may have others in
-// it.
+// pattern that began it. The rest is a Reference of its own, since the remark may hold others.
 pub data Sequel { start: Size, position: Size, earlier: Reference }
 
 pub fn Sequel.is_for(self, reader: ListReader, start: Size) -> Bool {
@@ -98,6 +97,9 @@ fn ListReader.reference_at(self, words_start: Size, start: Size) -> Reference? {
   if @pattern.after.end_in(@text, list_end(entries)) is none {
     last = try entries.find_last_where(entry => entry.is_outer_range())
     entries.truncate(last + 1)
+
+    // If the dash reads as a remark, the list still goes on as the second end's words allow.
+    entries[last].first.plurality = entries[last].final_plurality()
     entries[last].range = none
   }
 

@@ -1,5 +1,6 @@
 // Two references to one series make a range, whichever of its wordings each has.
-import ./helpers { in_book, outcome_under }
+import renumber { Series, Style }
+import ./helpers { in_book, outcome, outcome_under, sections }
 
 const three = "## 1 A / ## 3 C / ## 2 B"
 
@@ -69,4 +70,10 @@ test "a range in two wordings that names a chapter stays one list" {
   expect in_book(
     "1. A / [3] [2] [1] / [1]:\n[2]:\n[3]: / 2. B / notes 1 through note 3 of section 1"
   ).ends_with(" / notes 3, 2 and 1 of section 1")
+}
+
+test "the second end's words carry a list on, even if the range comes to nothing" {
+  series = Series { ..sections, references: [`§{n} `, `,{list} `] }
+  expect outcome("2. a / 1. b / §1 (x),2.", Style { series: [series], outer_dashes: ["(x)"] })
+    == "1. a / 2. b / §2 (x),1."
 }
