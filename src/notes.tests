@@ -1,3 +1,5 @@
+import ./draft { Draft }
+import ./reading { Reading }
 import ./style { Series, Style }
 
 const mixed = Style {
@@ -9,6 +11,7 @@ const mixed = Style {
       order: :by_first_mention,
       labels: [`[{n}]:`, `![{n}]:`],
       references: [],
+      sorts_notes: true,
     },
     Series {
       name: "section",
@@ -22,10 +25,8 @@ const mixed = Style {
 
 // Puts each list's first note in « and », and its others in ‹ and ›.
 fn outlined(text: Str) -> Text {
-  grammar = Grammar(mixed)
-  parts = layout.split(text, grammar)
   var output = "", copied = 0
-  for at, note in find(text, parts, search.find(text, parts, grammar), 0, grammar) {
+  for at, note in Reading(Draft(text), Grammar(mixed)).sortables[0].notes {
     expect note.first_line == text[..note.span.start].count("\n") + 1
     expect note.last_line == text[..note.span.end].count("\n") + 1
     inner = note.span.text_in(text)
