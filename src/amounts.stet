@@ -1,6 +1,6 @@
 // Tells an amount, such as 4% or 2,500, from a number in a reference.
+import ./edits { Span }
 import ./numeral { digits }
-import ./pattern { Plurality }
 import ./phrase { follows_space }
 import ./references { CitedNumber }
 
@@ -13,27 +13,25 @@ pub fn Amount.end(self) -> Size { @parts[@parts.size - 1].span.end }
 // a list from a number that's left out of it.
 pub type Before = words | joiner | separator
 
-// Whether there's an amount at `start`, in or after a list that nothing closes.
-pub fn is_at(text: Str, start: Size, before: Before, plurality: Plurality) -> Bool {
-  require text.is_boundary(start)
+// Whether a number with no suffix begins an amount, in or after a list that nothing closes.
+pub fn begins_with(cited: CitedNumber, before: Before, text: Str) -> Bool {
+  require cited.span.is_in(text)
+
+  if not is_written_like_one(cited.span, text) { return false }
 
   // "notes 99,100" and "notes 1,2,500" are lists.
-  may_be_amount = match before {
-    :words => plurality is :singular
-    :joiner => follows_space(text, start)
+  match before {
+    :words => cited.plurality is :singular
+    :joiner => follows_space(text, cited.span.start)
     :separator => true
   }
-
-  may_be_amount and is_written_like_one(text, start)
 }
 
-fn is_written_like_one(text: Str, start: Size) -> Bool {
-  require text.is_boundary(start)
-
-  end = numeral.read_at(text, start, :digits)?.span.end else return false
-  match text.get(end) {
+fn is_written_like_one(number: Span, text: Str) -> Bool {
+  if text.get(number.start) is not some('0'..='9') { return false }
+  match text.get(number.end) {
     some('%') => true
-    some(',') => text.bytes.skip(end + 1, digits) == end + 4
+    some(',') => text.bytes.skip(number.end + 1, digits) == number.end + 4
     else => false
   }
 }

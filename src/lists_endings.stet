@@ -57,8 +57,8 @@ fn ListReader.lone_suffixes_end(self, last: Entry) -> Size {
 fn ListReader.left_out_at(self, start: Size, plurality: Plurality) -> CitedNumber? {
   require @text.is_boundary(start)
 
-  at = try @separator_end(start)
-  if @has_amount_at(at, :separator, plurality) { none } else { @bare_number_at(at, plurality) }
+  cited = try @bare_number_at(try @separator_end(start), plurality)
+  if @begins_amount(cited, :separator) { none } else { cited }
 }
 
 // The spaces on both sides are a part of it.

@@ -119,8 +119,8 @@ fn ListReader.number_at(self, start: Size, before: Before, plurality: Plurality)
     start == found.span.start < found.span.end and @text.is_boundary(found.span.end)
   }
 
-  if @has_amount_at(start, before, plurality) { return none }
   cited = try @bare_number_at(start, plurality)
+  if @begins_amount(cited, before) { return none }
   end = @suffixes_end(cited.span.end)
   CitedNumber { ..cited, span: Span { start, end }, suffix: @text[cited.span.end..end] }
 }
@@ -166,10 +166,10 @@ fn ListReader.lone_suffix_after(self, start: Size, joiners: [Phrase]) -> Size? {
   none
 }
 
-fn ListReader.has_amount_at(self, start: Size, before: Before, plurality: Plurality) -> Bool {
-  require @text.is_boundary(start)
+fn ListReader.begins_amount(self, cited: CitedNumber, before: Before) -> Bool {
+  require cited.span.is_in(@text)
 
-  not @pattern.is_closed() and amounts.is_at(@text, start, before, plurality)
+  not @pattern.is_closed() and amounts.begins_with(cited, before, @text)
 }
 
 // Reads an amount such as 99,100 after the pattern's words, as the numbers that it would have if it
@@ -179,12 +179,12 @@ fn ListReader.amount_at(self, start: Size) -> Amount? {
 
   claim if result is some(found) { start < found.end() <= @text.size }
 
-  if not @has_amount_at(start, :words, @pattern.plurality) { return none }
   var parts = List<CitedNumber>(), at = start
   while @bare_number_at(at, @pattern.plurality) is some(part) {
     invariant start <= at and @text.is_boundary(at)
     decreases @text.size - at
 
+    if parts.is_empty() and not @begins_amount(part, :words) { return none }
     next = @text.get(part.span.end)
     if next == '%' { return none }
     at = part.span.end + 1
